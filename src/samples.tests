@@ -1,0 +1,33 @@
+// Shapes for the tests, written out or generated.
+import ./grid { Point, Stroke }
+import ./shapes { Shape }
+
+fn point(text: Str) -> Point {
+  [x, y] = text.split(',').filter_map(number => number.to_int()) else panic("not a point")
+  Point { x, y }
+}
+
+// Reads what Shape.outline writes, as well as paths of more than two points.
+pub fn shape(paths: Str) -> Shape {
+  var strokes = List<Stroke>()
+  for path in paths.split(';') {
+    points = path.words().map(point)
+    for i in 1..points.size { strokes.push(Stroke.between(points[i - 1], points[i])) }
+  }
+
+  Shape.of(strokes)
+}
+
+// The grid is small, so that generated strokes often meet, overlap and recur.
+pub type Small = Int where 0 <= it <= 3
+
+pub data Line { x1: Small, y1: Small, x2: Small, y2: Small }
+
+// Leaves out the lines that have no length.
+pub fn strokes_of(lines: [Line]) -> List<Stroke> {
+  lines.filter_map(line => {
+    from = Point { x: line.x1, y: line.y1 }
+    to = Point { x: line.x2, y: line.y2 }
+    if from == to { none } else { Stroke.between(from, to) }
+  })
+}
