@@ -1,5 +1,6 @@
 // A shape is the ink that some strokes leave, with no record of how they were entered.
 import ./grid { Stroke }
+import ./mirrors { Orientation, Placement }
 
 // Each step runs from one grid point to the next one on its line.
 pub type Shape { pub readonly steps: Set<Stroke> }
@@ -28,4 +29,20 @@ pub fn Shape.strokes(self) -> List<Stroke> {
 // Writes the shape's strokes, as in "0,0 2,0; 1,0 1,3".
 pub fn Shape.outline(self) -> Text {
   @strokes().map(stroke => "{stroke.from.x},{stroke.from.y} {stroke.to.x},{stroke.to.y}").join("; ")
+}
+
+fn Shape.has_placed(self, step: Stroke, placement: Placement) -> Bool {
+  placement.of_stroke(step) is some(placed) and @steps.has(placed)
+}
+
+// Other strokes of the symbol may touch, cross or continue the shape.
+pub fn Shape.appears_in(self, symbol: Shape, orientations: [Orientation]) -> Bool {
+  if @steps.is_empty() { return true }
+
+  // Wherever the shape is, its first step is on one of the symbol's.
+  anchor = @steps.key_at(0)
+  orientations.any(orientation => symbol.steps.any(target => {
+    orientation.aligning(anchor, target) is some(placement)
+      and @steps.all(step => symbol.has_placed(step, placement))
+  }))
 }

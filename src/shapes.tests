@@ -1,3 +1,5 @@
+import ./mirrors { Mirror }
+import ./model
 import ./samples { Line, shape, strokes_of }
 
 test "aligned halves are the same as the whole" {
@@ -34,4 +36,46 @@ test "a shape's strokes draw it again" (lines: List<Line>) {
   drawn = Shape.of(strokes_of(lines))
   expect Shape.of(drawn.strokes()) == drawn
   expect drawn.strokes().size <= lines.size
+}
+
+fn appears(part: Str, symbol: Str, permitted: [Mirror]) -> Bool {
+  shape(part).appears_in(shape(symbol), mirrors.orientations(permitted))
+}
+
+test "a shape is found after a shift, and inside longer strokes" {
+  expect appears("0,0 0,1 1,1", "7,-5 7,0; 5,-2 9,-2", [])
+  expect not appears("0,0 0,2 1,2", "0,0 0,1 2,1", [])
+  expect appears("-32767,-32767 -32766,-32767", "32766,32767 32767,32767", [])
+}
+
+table image(mirror: Mirror) -> Str {
+  :left_right   => "1,0 1,2 0,2"
+  :up_down      => "0,2 0,0 1,0"
+  :diagonal     => "0,0 2,0 2,1"
+  :antidiagonal => "0,0 0,1 2,1"
+}
+
+test "a reflection counts only if it's the permitted one" {
+  drawn = each(Mirror.all)
+  permitted = each(Mirror.all)
+  expect not appears("0,0 0,2 1,2", image(drawn), [])
+  expect appears("0,0 0,2 1,2", image(drawn), [permitted]) == (drawn == permitted)
+}
+
+test "two reflections make a turn" {
+  expect appears("0,0 0,2 1,2", "0,0 1,0 1,2", [:left_right, :up_down])
+  expect not appears("0,0 0,2 1,2", "0,0 1,0 1,2", [:left_right])
+  expect mirrors.orientations([:left_right, :up_down]).size == 4
+  expect mirrors.orientations([:left_right, :diagonal]).size == 8
+}
+
+test "finding a shape agrees with trying every shift" (
+  part: [Line; 2],
+  symbol: List<Line>,
+  permitted: List<Mirror>,
+) {
+  small = Shape.of(strokes_of(part))
+  large = Shape.of(strokes_of(symbol))
+  expect small.appears_in(large, mirrors.orientations(permitted))
+    == model.appears(model.ink_of(small), model.ink_of(large), permitted)
 }

@@ -1,0 +1,59 @@
+// The reflections that a puzzle can permit, and the ways that they let a shape be put down.
+import ./grid { Point, Shift, Stroke }
+
+pub table Mirror | word: Str {
+  left_right     | "left-right"
+  up_down        | "up-down"
+  diagonal       | "diagonal"
+  antidiagonal   | "antidiagonal"
+}
+
+// One of the grid's eight symmetries. The axes are swapped before they're flipped.
+pub data Orientation { swaps_axes: Bool = false, flips_x: Bool = false, flips_y: Bool = false }
+
+// A shape is put down by orienting it about 0,0 and then shifting it.
+pub data Placement { orientation: Orientation, shift: Shift }
+
+fn Orientation.followed_by(self, mirror: Mirror) -> Orientation {
+  swapped = Orientation { swaps_axes: not @swaps_axes, flips_x: @flips_y, flips_y: @flips_x }
+  match mirror {
+    :left_right => Orientation { ..self, flips_x: not @flips_x }
+    :up_down => Orientation { ..self, flips_y: not @flips_y }
+    :diagonal => swapped
+    :antidiagonal => Orientation { ..swapped, flips_x: not @flips_y, flips_y: not @flips_x }
+  }
+}
+
+// Returns every orientation that a series of these reflections can reach, with the upright one
+// first. The search relies on that: a copy of a copy of a shape has to be a copy of that shape.
+pub fn orientations(permitted: [Mirror]) -> List<Orientation> {
+  var reached: List<Orientation> = [Orientation {}], done = 0
+  while done < reached.size {
+    for mirror in Mirror.all {
+      if permitted.has(mirror) { reached.push_unique(reached[done].followed_by(mirror)) }
+    }
+
+    done += 1
+  }
+
+  reached
+}
+
+fn Orientation.of_point(self, point: Point) -> Point {
+  (x, y) = if @swaps_axes { (point.y, point.x) } else { (point.x, point.y) }
+  Point { x: if @flips_x { -x } else { x }, y: if @flips_y { -y } else { y } }
+}
+
+// Returns the placement in this orientation that puts `stroke` on `target`, if there is one.
+pub fn Orientation.aligning(self, stroke: Stroke, target: Stroke) -> Placement? {
+  oriented = Stroke.between(@of_point(stroke.from), @of_point(stroke.to))
+  if oriented.span() != target.span() { return none }
+  Placement { orientation: self, shift: oriented.from.shift_to(target.from) }
+}
+
+// Returns none if the stroke would leave the grid.
+pub fn Placement.of_stroke(self, stroke: Stroke) -> Stroke? {
+  from = try @orientation.of_point(stroke.from).shifted(@shift)
+  to = try @orientation.of_point(stroke.to).shifted(@shift)
+  Stroke.between(from, to)
+}

@@ -1,0 +1,53 @@
+// A slow, plain version of the rules, which calls none of the code that it's compared with.
+import ./mirrors { Mirror }
+import ./shapes { Shape }
+
+pub type Spot = (Int, Int)
+pub type Ink = List<(Spot, Spot)>
+
+pub fn ink_of(shape: Shape) -> Ink {
+  shape.steps.map(step => ((Int(step.from.x), Int(step.from.y)), (Int(step.to.x), Int(step.to.y))))
+}
+
+fn reflected(spot: Spot, mirror: Mirror) -> Spot {
+  (x, y) = spot
+  match mirror {
+    :left_right => (-x, y)
+    :up_down => (x, -y)
+    :diagonal => (y, x)
+    :antidiagonal => (-y, -x)
+  }
+}
+
+// Returns the ink, and all that comes of reflecting it again and again.
+fn reflections(ink: Ink, permitted: [Mirror]) -> List<Ink> {
+  var all: List<Ink> = [ink]
+  for _ in 0..4 {
+    for each in copy all {
+      for mirror in permitted {
+        all.push_unique(each.map(((a, b)) => (reflected(a, mirror), reflected(b, mirror))))
+      }
+    }
+  }
+
+  all
+}
+
+// Tries every shift that can matter on the small grid of the generated shapes.
+pub fn appears(part: Ink, symbol: Ink, permitted: [Mirror]) -> Bool {
+  for each in reflections(part, permitted) {
+    for dx in -3..=6 {
+      for dy in -3..=6 {
+        fits = each.all(((a, b)) => {
+          from = (a.0 + dx, a.1 + dy)
+          to = (b.0 + dx, b.1 + dy)
+          symbol.has((from, to)) or symbol.has((to, from))
+        })
+
+        if fits { return true }
+      }
+    }
+  }
+
+  false
+}
