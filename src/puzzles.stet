@@ -1,0 +1,165 @@
+// A puzzle, and how it's read from its file. README.md describes the format.
+import unicode
+import ./grid { Point, Stroke }
+import ./mirrors { Mirror }
+import ./shapes { Shape }
+
+pub data Symbol { name: Text, features: List<Text>, shape: Shape }
+
+pub data Puzzle {
+  mirrors: List<Mirror> = [],
+  examples: List<Symbol> = [],
+  tests: List<Symbol> = [],
+}
+
+pub type Problem =
+  | not_utf8
+  | unknown_word(Text)
+  | unknown_mirror(Text)
+  | no_mirror
+  | late_setting
+  | bad_heading
+  | control_character
+  | name_taken(Text)
+  | blank_feature
+  | repeated_feature(Text)
+  | stroke_without_symbol
+  | bad_point(Text)
+  | no_length
+  | no_strokes(Text)
+  | no_examples
+
+pub data Mistake { line_number: Int, problem: Problem }
+
+const mirror_words = Mirror.all.map(mirror => copy mirror.word).join(", ")
+
+pub fn Problem.message(self) -> Text {
+  match self {
+    :not_utf8 => "this isn't UTF-8 text"
+    :unknown_word(word) => "expected mirror, example, test or a point, but found '{word}'"
+    :unknown_mirror(word) => "'{word}' isn't a reflection: choose from {mirror_words}"
+    :no_mirror => "name at least one of {mirror_words}"
+    :late_setting => "this line has to come before the first symbol"
+    :bad_heading => "expected a name, a colon and the features, as in 'example 1: water, plural'"
+    :control_character => "a name or a feature has a control character in it"
+    :name_taken(name) => "there's already a symbol named '{name}'"
+    :blank_feature => "a feature is blank"
+    :repeated_feature(feature) => "the feature '{feature}' is listed twice"
+    :stroke_without_symbol => "strokes have to follow an example or a test line"
+    :bad_point(word) => {
+      limit = grid.max_coordinate
+      "'{word}' isn't a point: write x,y with no space, in whole numbers from -{limit} to {limit}"
+    }
+    :no_length => "a stroke needs two different points"
+    :no_strokes(name) => "the symbol '{name}' has no strokes"
+    :no_examples => "the puzzle has no examples"
+  }
+}
+
+// A symbol as it was entered, whose heading is at line_number.
+type Entry { line_number: Int, is_test: Bool, features: List<Text>, strokes: List<Stroke> = [] }
+
+type Draft { mirrors: List<Mirror> = [], entries: Map<Text, Entry> = Map() }
+
+fn read_mirror(word: Str) -> Mirror {
+  Mirror.all.first_where(mirror => mirror.word == word) else fail Problem.unknown_mirror(word)
+}
+
+// Spellings that differ only in spacing, or in how an accent is encoded, are the same name.
+fn read_name(text: Str) -> Text {
+  name = unicode.nfc(unicode.words(text).join(" "))
+  if name.chars.any(c => c.is_unsafe_to_print()) { fail Problem.control_character }
+  name
+}
+
+fn read_features(text: Str) -> List<Text> {
+  var features = List<Text>()
+  if text.is_blank() { return features }
+  for item in text.split(',') {
+    feature = read_name(item)
+    if feature.is_empty() { fail Problem.blank_feature }
+    if features.has(feature) { fail Problem.repeated_feature(feature) }
+    features.push(feature)
+  }
+
+  features
+}
+
+fn read_point(word: Str) -> Point? {
+  (x, y) = word.cut(',')
+  Point.at(try x.to_int(), try (try y).to_int())
+}
+
+// A path is a series of points, each joined to the next by a stroke.
+fn read_path(path: Str) -> List<Stroke> {
+  points = path.words().map(word => read_point(word) else fail Problem.bad_point(word))
+  if points.size < 2 { fail Problem.no_length }
+  var strokes = List<Stroke>()
+  for i in 1..points.size {
+    if points[i - 1] == points[i] { fail Problem.no_length }
+    strokes.push(Stroke.between(points[i - 1], points[i]))
+  }
+
+  strokes
+}
+
+fn Draft.add_mirrors(edit self, words: Str) {
+  if not @entries.is_empty() { fail Problem.late_setting }
+  named = words.replace(",", " ").words().map(read_mirror)
+  if named.is_empty() { fail Problem.no_mirror }
+  for mirror in named { @mirrors.push_unique(mirror) }
+}
+
+fn Draft.add_heading(edit self, heading: Str, line_number: Int, is_test: Bool) {
+  (title, some(features)) = heading.cut(':') else fail Problem.bad_heading
+  name = read_name(title)
+  if name.is_empty() { fail Problem.bad_heading }
+  if @entries.has(name) { fail Problem.name_taken(name) }
+  @entries[name] = Entry { line_number, is_test, features: read_features(features) }
+}
+
+fn Draft.add_paths(edit self, paths: Str) {
+  if @entries.is_empty() { fail Problem.stroke_without_symbol }
+  edit entry = @entries.value_at(@entries.size - 1)
+  for path in paths.split(';') { entry.strokes.append(read_path(path)) }
+}
+
+fn Draft.add_line(edit self, bytes: [u8], line_number: Int) {
+  text = bytes.utf8() else fail Problem.not_utf8
+
+  // A comment starts at a word, so that a feature can be named as "k#" is.
+  line = text.words().list().split_where(word => word.starts_with("#"))[0].join(" ")
+  (word, rest) = line.cut(' ')
+  match word {
+    "" => {}
+    "mirror" => @add_mirrors(rest else "")
+    "example" | "test" => @add_heading(rest else "", line_number, is_test: word == "test")
+    _ if word.has(',') or word[0].is_digit() => @add_paths(line)
+    else => fail Problem.unknown_word(word)
+  }
+}
+
+pub fn read(file: [u8]) -> Puzzle {
+  var draft = Draft {}, last_line_number = 1
+  for index, line in (file.strip_prefix("\u{feff}") else file).split('\n').list() {
+    line_number = index + 1
+    draft.add_line(line, line_number) catch problem { fail Mistake { line_number, problem } }
+    if not line.is_empty() { last_line_number = line_number }
+  }
+
+  var puzzle = Puzzle { mirrors: draft.mirrors }
+  for name, entry in draft.entries {
+    if entry.strokes.is_empty() {
+      fail Mistake { line_number: entry.line_number, problem: :no_strokes(name) }
+    }
+
+    symbol = Symbol { name, features: entry.features, shape: Shape.of(entry.strokes) }
+    if entry.is_test { puzzle.tests.push(symbol) } else { puzzle.examples.push(symbol) }
+  }
+
+  if puzzle.examples.is_empty() {
+    fail Mistake { line_number: last_line_number, problem: :no_examples }
+  }
+
+  puzzle
+}

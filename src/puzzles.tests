@@ -1,0 +1,74 @@
+import ./samples { shape }
+
+const sample = """
+  # A comment
+  mirror left-right, diagonal
+
+  example big river: water,  very   big  # another comment
+    0,0 0,2 1,2
+    -1,0 1,0; 3,3 4,5
+  test A:
+    0,0 1,1
+  example 2: k#, a:
+  0,0 1,0
+  """
+
+test "reads each kind of line" {
+  expect read(sample) == Puzzle {
+    mirrors: [:left_right, :diagonal],
+    examples: [
+      Symbol {
+        name: "big river",
+        features: ["water", "very big"],
+        shape: shape("0,0 0,2 1,2; -1,0 1,0; 3,3 4,5"),
+      },
+      Symbol { name: "2", features: ["k#", "a:"], shape: shape("0,0 1,0") },
+    ],
+    tests: [Symbol { name: "A", features: [], shape: shape("0,0 1,1") }],
+  }
+}
+
+test "a byte-order mark, CR LF and tabs make no difference" {
+  expect read("\u{feff}" + sample.replace("\n", "\r\n").replace(" ", "\t")) == read(sample)
+}
+
+test "accents match however they're encoded, but capitals differ" {
+  expect read("example 1: e\u{301}, T, t\n0,0 1,0").examples[0].features == ["\u{e9}", "T", "t"]
+}
+
+fn mistake_in(file: [u8]) -> (Int, Problem)? {
+  _ = read(file) catch mistake { return (mistake.line_number, mistake.problem) }
+  none
+}
+
+test "a mistake in a heading or a setting is refused with its line" {
+  expect mistake_in("") == (1, :no_examples)
+  expect mistake_in("test A: x\n0,0 1,0\n") == (2, :no_examples)
+  expect mistake_in([u8('\n'), 0xff]) == (2, :not_utf8)
+  expect mistake_in("exmaple 1: x") == (1, :unknown_word("exmaple"))
+  expect mistake_in("mirror sideways") == (1, :unknown_mirror("sideways"))
+  expect mistake_in(each("mirror", "mirror ,")) == (1, :no_mirror)
+  expect mistake_in("example 1: x\n0,0 1,0\nmirror up-down") == (3, :late_setting)
+  expect mistake_in(each("example", "example 1 x", "test : x")) == (1, :bad_heading)
+  expect mistake_in("example 1: \u{1b}[2J") == (1, :control_character)
+  expect mistake_in("example 1: x\n0,0 1,0\ntest 1: x") == (3, :name_taken("1"))
+  expect mistake_in("example 1: x,,y") == (1, :blank_feature)
+  expect mistake_in("example 1: x, x") == (1, :repeated_feature("x"))
+  expect mistake_in("example 1: x\nexample 2: y\n0,0 1,0") == (1, :no_strokes("1"))
+}
+
+test "a mistake in a stroke is refused with its line" {
+  expect mistake_in("0,0 1,0") == (1, :stroke_without_symbol)
+  expect mistake_in("example 1: x\n" + each("0,0", "0,0 0,0", "0,0 1,0;")) == (2, :no_length)
+  point = each("1", "1,", "1,2,3", "0.5,1", "32768,0", "0,-32768", "99999999999999999999,0")
+  expect mistake_in("example 1: x\n0,0 {point}") == (2, :bad_point(point))
+}
+
+test "a damaged file is read or refused" (position: u16, new_byte: u8?) {
+  var file = copy sample.bytes
+  index = Int(position) % file.size
+  if new_byte is some(byte) { file[index] = byte } else { file.truncate(index) }
+  if mistake_in(file) is some((line_number, _)) {
+    expect 1 <= line_number <= file.split('\n').count()
+  }
+}
