@@ -49,3 +49,17 @@ pub fn Stroke.steps(self) -> List<Stroke> {
     to: Point { x: @from.x + (i + 1) * dx, y: @from.y + (i + 1) * dy },
   })
 }
+
+// Returns 1 or -1 for the side of the stroke's line that the point is on, or 0 if it's on the line.
+fn Stroke.side_of(self, point: Point) -> Int {
+  along = @span()
+  across = @from.shift_to(point)
+  (along.x * across.y - along.y * across.x).sign()
+}
+
+// Says whether two steps touch. Neither has a grid point inside it, so they can only share an end
+// or cross between grid points.
+pub fn steps_touch(a: Stroke, b: Stroke) -> Bool {
+  if a.from == b.from or a.from == b.to or a.to == b.from or a.to == b.to { return true }
+  a.side_of(b.from) * a.side_of(b.to) < 0 and b.side_of(a.from) * b.side_of(a.to) < 0
+}

@@ -51,3 +51,23 @@ pub fn appears(part: Ink, symbol: Ink, permitted: [Mirror]) -> Bool {
 
   false
 }
+
+// Solves a + t(b - a) = c + u(d - c), with t and u from 0 to 1.
+fn meet(first: (Spot, Spot), second: (Spot, Spot)) -> Bool {
+  (a, b) = first
+  (c, d) = second
+  whole = (b.0 - a.0) * (d.1 - c.1) - (b.1 - a.1) * (d.0 - c.0)
+  if whole == 0 { return [a, b].has(c) or [a, b].has(d) }
+  t = ((c.0 - a.0) * (d.1 - c.1) - (c.1 - a.1) * (d.0 - c.0)) * whole.sign()
+  u = ((c.0 - a.0) * (b.1 - a.1) - (c.1 - a.1) * (b.0 - a.0)) * whole.sign()
+  0 <= t <= whole.abs() and 0 <= u <= whole.abs()
+}
+
+pub fn is_connected(ink: Ink) -> Bool {
+  var reached = copy ink.first_items(1)
+  for _ in ink {
+    reached = ink.filter(step => reached.any(other => meet(step, other)))
+  }
+
+  reached.size == ink.size
+}

@@ -46,3 +46,40 @@ pub fn Shape.appears_in(self, symbol: Shape, orientations: [Orientation]) -> Boo
       and @steps.all(step => symbol.has_placed(step, placement))
   }))
 }
+
+// Splits the shape into its connected pieces.
+pub fn Shape.pieces(self) -> List<Shape> {
+  var pieces = List<Shape>(), left = @steps.keys()
+  while left.pop() is some(seed) {
+    var piece: List<Stroke> = [seed], done = 0
+    while done < piece.size and not left.is_empty() {
+      step = piece[done]
+      piece.append(left.filter(other => grid.steps_touch(step, other)))
+      left.retain(other => not grid.steps_touch(step, other))
+      done += 1
+    }
+
+    pieces.push(Shape { steps: Set.of(piece.sorted()) })
+  }
+
+  pieces.reversed()
+}
+
+// Returns each placement that puts at least one of the shape's steps on the symbol.
+pub fn Shape.placements_on(self, symbol: Shape, orientations: [Orientation]) -> Set<Placement> {
+  var placements = Set<Placement>()
+  for orientation in orientations {
+    for step in @steps {
+      for target in symbol.steps {
+        if orientation.aligning(step, target) is some(placement) { placements.add(placement) }
+      }
+    }
+  }
+
+  placements
+}
+
+// Returns those of the shape's steps that the placement puts on the symbol, where they were before.
+pub fn Shape.overlap(self, symbol: Shape, placement: Placement) -> Shape {
+  Shape { steps: @steps.filter(step => symbol.has_placed(step, placement)) }
+}

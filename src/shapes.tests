@@ -79,3 +79,36 @@ test "finding a shape agrees with trying every shift" (
   expect small.appears_in(large, mirrors.orientations(permitted))
     == model.appears(model.ink_of(small), model.ink_of(large), permitted)
 }
+
+fn pieces_of(paths: Str) -> List<Text> {
+  shape(paths).pieces().map(piece => piece.outline()).sorted()
+}
+
+test "strokes that meet or cross are one piece" {
+  expect pieces_of("0,0 2,0; 1,0 1,1") == ["0,0 2,0; 1,0 1,1"]
+  expect pieces_of("0,0 1,1; 0,1 1,0") == ["0,0 1,1; 0,1 1,0"]
+  expect pieces_of("0,0 2,1; 1,0 1,1") == ["0,0 2,1; 1,0 1,1"]
+}
+
+test "strokes that only come close are separate pieces" {
+  expect pieces_of("0,0 1,0; 2,0 3,0") == ["0,0 1,0", "2,0 3,0"]
+  expect pieces_of("0,0 2,1; 1,1 1,2") == ["0,0 2,1", "1,1 1,2"]
+}
+
+test "the pieces are the model's" (lines: [Line; 5]) {
+  drawn = Shape.of(strokes_of(lines))
+  pieces = drawn.pieces().map(model.ink_of)
+  expect pieces.flatten().sorted() == model.ink_of(drawn).sorted()
+  for i, piece in pieces {
+    expect model.is_connected(piece)
+    for other in pieces[..i] { expect not model.is_connected(piece + other) }
+  }
+}
+
+test "an overlap is what two shapes share in one placement" {
+  corner = shape("0,0 0,1 1,1")
+  cross = shape("5,4 5,6; 4,5 6,5")
+  overlaps = corner.placements_on(cross, mirrors.orientations([]))
+    .map(placement => corner.overlap(cross, placement).outline())
+  expect overlaps.sorted() == ["0,0 0,1", "0,0 0,1; 0,1 1,1", "0,1 1,1"]
+}
