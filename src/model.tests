@@ -71,3 +71,17 @@ pub fn is_connected(ink: Ink) -> Bool {
 
   reached.size == ink.size
 }
+
+pub data Example { ink: Ink, has_feature: Bool }
+
+// Tries every subset of the steps of one example that has the feature.
+pub fn all_matches(examples: [Example], permitted: [Mirror]) -> List<Ink> {
+  first = examples.first_where(example => example.has_feature) else return []
+  var subsets: List<Ink> = [[]]
+  for step in first.ink { subsets.append(subsets.map(subset => subset + [step])) }
+  subsets.filter(subset => {
+    subset.size > 0
+      and is_connected(subset)
+      and examples.all(example => appears(subset, example.ink, permitted) == example.has_feature)
+  })
+}

@@ -1,4 +1,5 @@
 // Shapes for the tests, written out or generated.
+import random
 import ./grid { Point, Stroke }
 import ./shapes { Shape }
 
@@ -30,4 +31,24 @@ pub fn strokes_of(lines: [Line]) -> List<Stroke> {
     to = Point { x: line.x2, y: line.y2 }
     if from == to { none } else { Stroke.between(from, to) }
   })
+}
+
+// Draws up to `count` short strokes on a grid of 3 by 3 points.
+pub fn scribble(edit rng: random.Rng, count: Int) -> Shape {
+  var strokes = List<Stroke>()
+  for _ in 0..count {
+    from = Point { x: rng.below(2), y: rng.below(2) }
+    (x, y, dx, dy) = match rng.below(12) {
+      0..=3 => (0, rng.below(2), 1, 0)
+      4..=7 => (rng.below(2), 0, 0, 1)
+      8 | 9 => (0, 0, 1, 1)
+      10 => (0, 1, 1, -1)
+      else => (-from.x, 0, 2, 1)
+    }
+
+    start = Point { x: from.x + x, y: from.y + y }
+    strokes.push(Stroke.between(start, Point { x: start.x + dx, y: start.y + dy }))
+  }
+
+  Shape.of(strokes)
 }

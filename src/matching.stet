@@ -1,0 +1,58 @@
+// Finds the shapes that appear in exactly the examples that have a feature.
+//
+// A shape that's missing from an example stays missing as it grows. So every match is a piece of a
+// largest shape that the feature's examples share, and that shape is a match too. The search starts
+// with the whole of one example, and cuts it down to what each of the others shares with it.
+import ./mirrors { Orientation }
+import ./puzzles { Symbol }
+import ./shapes { Shape }
+
+type Search { examples: [Symbol], feature: Str, orientations: [Orientation] }
+
+fn Search.is_seen_without_feature(self, shape: Shape) -> Bool {
+  @examples.any(example => {
+    not example.features.has(@feature) and shape.appears_in(example.shape, @orientations)
+  })
+}
+
+// Adds the shape unless it can't match or is a piece of another, and drops its own pieces.
+fn Search.offer(self, edit kept: List<Shape>, shape: Shape) {
+  if @is_seen_without_feature(shape) { return }
+  if kept.any(other => shape.appears_in(other, @orientations)) { return }
+  kept.retain(other => not other.appears_in(shape, @orientations))
+  kept.push(shape)
+}
+
+// Returns the largest pieces of the candidates that the symbol has too.
+fn Search.narrow(self, candidates: [Shape], symbol: Shape) -> List<Shape> {
+  var kept = List<Shape>()
+  for candidate in candidates {
+    if candidate.appears_in(symbol, @orientations) {
+      @offer(edit kept, candidate)
+      continue
+    }
+
+    for placement in candidate.placements_on(symbol, @orientations) {
+      for piece in candidate.overlap(symbol, placement).pieces() { @offer(edit kept, piece) }
+    }
+  }
+
+  kept
+}
+
+// Returns the matches that aren't pieces of other matches, largest first. Each has the coordinates
+// that it has in the first example with the feature.
+pub fn largest_matches(
+  examples: [Symbol],
+  feature: Str,
+  orientations: [Orientation],
+) -> List<Shape> {
+  first = examples.first_where(example => example.features.has(feature)) else return []
+  search = Search { examples, feature, orientations }
+  var candidates = first.shape.pieces()
+  for example in examples {
+    if example.features.has(feature) { candidates = search.narrow(candidates, example.shape) }
+  }
+
+  candidates.sorted_by(shape => (-shape.steps.size, shape.strokes()))
+}

@@ -1,0 +1,67 @@
+import random
+import ./mirrors { Mirror }
+import ./model
+import ./samples { scribble }
+
+fn matches_of_x(file: Str) -> List<Text> {
+  puzzle = puzzles.read(file)
+  largest_matches(puzzle.examples, "x", mirrors.orientations(puzzle.mirrors))
+    .map(shape => shape.outline())
+}
+
+const two_corners = "example 1: x\n0,0 0,1 1,1 2,0\nexample 2: x\n5,5 5,6 6,6 7,7\n"
+
+test "the shared shape is matched, wherever it's drawn" {
+  expect matches_of_x(two_corners + "example 3:\n0,0 1,0 1,1") == ["0,0 0,1; 0,1 1,1"]
+}
+
+test "one example that has the shape without the feature spoils the match" {
+  expect matches_of_x(two_corners + "example 3:\n0,0 2,0; 1,-1 1,1") == []
+}
+
+test "one example that has the feature without the shape spoils the match" {
+  expect matches_of_x(two_corners + "example 3: x\n0,0 2,1") == []
+}
+
+test "a permitted reflection can make a match, or spoil one" {
+  mirrored = "example 1: x\n0,0 0,1 1,1\nexample 2: x\n1,0 1,1 0,1\nexample 3:\n0,1 0,0 1,0"
+  expect matches_of_x(mirrored) == []
+  expect matches_of_x("mirror left-right\n" + mirrored) == ["0,0 0,1; 0,1 1,1"]
+  expect matches_of_x("mirror left-right up-down\n" + mirrored) == []
+}
+
+test "competing matches are all found, and a repeated one only once" {
+  file = "example 1: x\n0,0 0,2 1,3\nexample 2: x\n0,0 1,1; 3,0 3,2; 5,0 6,1"
+  expect matches_of_x(file) == ["0,0 0,2", "0,2 1,3"]
+}
+
+test "a feature that no example has is never matched" {
+  expect matches_of_x("example 1: y\n0,0 0,1") == []
+}
+
+test "the search agrees with trying every subset of an example" (seed: u32) {
+  var rng = random.new(seed)
+  permitted = Mirror.all.filter(_ => rng.below(5) == 0)
+  examples = List.filled_by(2 + rng.below(4), i => {
+    features: List<Text> = if rng.below(3) > 0 { ["x"] } else { [] }
+    Symbol { name: "{i}", features, shape: scribble(edit rng, 4 + 5 * features.size) }
+  })
+
+  found = largest_matches(examples, "x", mirrors.orientations(permitted)).map(model.ink_of)
+  expected = model.all_matches(
+    examples.map(example => model.Example {
+      ink: model.ink_of(example.shape),
+      has_feature: example.features.has("x"),
+    }),
+    permitted,
+  )
+
+  for ink in expected {
+    expect found.any(larger => model.appears(ink, larger, permitted))
+  }
+
+  for ink in found {
+    expect expected.has(ink)
+    expect found.count(other => model.appears(ink, other, permitted)) == 1
+  }
+}
