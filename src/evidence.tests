@@ -1,0 +1,27 @@
+// Gives each feature's status, matches and twins.
+fn findings_of(file: Str) -> List<Text> {
+  puzzle = puzzles.read(file)
+  weigh(puzzle.examples, mirrors.orientations(puzzle.mirrors)).map(finding => {
+    details = finding.matches.map(shape => shape.outline()) + finding.twins
+    "{finding.feature} {finding.status()}: {details.join(" | ")}"
+  })
+}
+
+test "a feature with one match is inferred" {
+  expect findings_of("example 1: x\n0,0 1,0\nexample 2: x, y\n0,0 1,0; 0,1 1,2")
+    == ["x inferred: 0,0 1,0", "y inferred: 0,1 1,2"]
+}
+
+test "a feature with two matches is ambiguous" {
+  expect findings_of("example 1: x\n0,0 1,0; 0,1 1,2") == ["x ambiguous: 0,0 1,0 | 0,1 1,2"]
+}
+
+test "features that only come together compete for their match" {
+  expect findings_of("example 1: x, y\n0,0 1,0\nexample 2:\n0,0 0,1")
+    == ["x ambiguous: 0,0 1,0 | y", "y ambiguous: 0,0 1,0 | x"]
+}
+
+test "one symbol with two meanings matches neither" {
+  expect findings_of("example 1: x\n0,0 1,0\nexample 2: y\n0,0 1,0")
+    == ["x unmatched: ", "y unmatched: "]
+}
