@@ -1,0 +1,76 @@
+// These tests run the real main on a simulated machine.
+import server/scenarios { CommandResult, run_command }
+
+fn with_tool(scene: fn()) {
+  scenarios.run(main, autostart: false, files: [("one.txt", "example 1: x\n0,0 1,0\n")], scene)
+}
+
+test "a puzzle with enough evidence exits with 0" with scenarios {
+  expected = """
+    Inferred parts
+      x (example 1)
+        No example is without it.
+        in 1: 0,0 1,0
+
+    Enough evidence: 1 of 1 feature inferred.
+
+    """
+
+  with_tool(() => {
+    expect run_command("one.txt") == CommandResult { stdout: expected }
+  })
+}
+
+test "ambiguous and unmatched features are explained, and exit with 1" with scenarios {
+  input = """
+    example 1: sun, hot
+      0,0 1,0
+    example 2: moon
+      0,0 1,1; 3,0 3,1
+    example 3: star
+      0,0 2,1
+    example 4: star
+      0,1 2,0
+    """
+
+  expected = """
+    Ambiguous features
+      sun (example 1)
+        It's in just the same examples as 'hot'.
+        in 1: 0,0 1,0
+      hot (example 1)
+        It's in just the same examples as 'sun'.
+        in 1: 0,0 1,0
+      moon (example 2)
+        2 shapes compete for it.
+        in 2: 0,0 1,1
+        in 2: 3,0 3,1
+
+    Features with no part
+      star (examples 3, 4)
+        No shape appears in exactly the examples that have it.
+
+    Not enough evidence: 0 of 4 features inferred.
+
+    """
+
+  with_tool(() => {
+    expect run_command("-", input: input) == CommandResult { exit_code: 1, stdout: expected }
+  })
+}
+
+test "a puzzle that can't be read exits with 2" with scenarios {
+  with_tool(() => {
+    expect run_command("-", input: "example 1: x\n0,0 0,0\n") == CommandResult {
+      exit_code: 2,
+      stderr: "scriptcheck: line 2: a stroke needs two different points\n",
+    }
+
+    expect run_command("lost.txt") == CommandResult {
+      exit_code: 2,
+      stderr: "scriptcheck: \"lost.txt\": no such file or folder\n",
+    }
+
+    expect run_command("").exit_code == 2
+  })
+}
