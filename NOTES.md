@@ -3,7 +3,10 @@
 ## Open questions about the spec
 - **Does a piece of a match compete with it?** A shape that matches a feature usually has many pieces
   that match too, so counting them would make nearly every feature ambiguous. The largest matches
-  are reported, and each stands for its own pieces.
+  are reported, and each stands for its own pieces. There's one exception. If a feature is never
+  shown without a second one, and its match has the second one's part in it, then what's left without
+  that part competes too, provided that it matches. A solver might settle that by elimination, but
+  the spec's rule doesn't, so the feature is called ambiguous.
 - **Must a component be in one piece?** It's taken to be strokes that touch or cross.
 - **Do permitted reflections combine?** They do, since two shapes that are each the same as a third
   have to be the same as each other. So left-right with up-down also permits a half turn.

@@ -9,7 +9,8 @@ pub type Status = inferred | ambiguous | unmatched
 pub data Finding {
   feature: Text,
   matches: List<Shape>,
-  twins: List<Text>,  // The other features that are in just the same examples.
+  twins: List<Text> = [],       // The other features that are in just the same examples.
+  companions: List<Text> = [],  // The features that are in all of those examples, and in more.
 }
 
 pub fn Finding.status(self) -> Status {
@@ -24,13 +25,30 @@ fn always_comes_with(examples: [Symbol], feature: Str, other: Str) -> Bool {
 // Returns a finding for each feature of the examples, in the order that they first come up.
 pub fn weigh(examples: [Symbol], orientations: [Orientation]) -> List<Finding> {
   features = Set.of(examples.flat_map(example => example.features)).keys()
-  features.map(feature => Finding {
-    feature,
-    matches: matching.largest_matches(examples, feature, orientations),
-    twins: features.filter(other => {
-      other != feature
-        and always_comes_with(examples, feature, other)
-        and always_comes_with(examples, other, feature)
-    }),
-  })
+  largest = features.map(feature => matching.largest_matches(examples, feature, orientations))
+  var findings = List<Finding>()
+  for index, feature in features {
+    var finding = Finding { feature, matches: largest[index] }, companion_parts = List<Shape>()
+    for other_index, other in features {
+      if other == feature or not always_comes_with(examples, feature, other) { continue }
+      if always_comes_with(examples, other, feature) {
+        finding.twins.push(other)
+      } else {
+        finding.companions.push(other)
+        companion_parts.extend(largest[other_index])
+      }
+    }
+
+    // A companion's part may have been swept into a match. No example shows whether it belongs.
+    for whole in largest[index] {
+      for piece in matching.remainders(whole, companion_parts, examples, feature, orientations) {
+        is_listed = finding.matches.any(shape => shape.is_copy_of(piece, orientations))
+        if not is_listed { finding.matches.push(piece) }
+      }
+    }
+
+    findings.push(finding)
+  }
+
+  findings
 }

@@ -25,3 +25,25 @@ test "one symbol with two meanings matches neither" {
   expect findings_of("example 1: x\n0,0 1,0\nexample 2: y\n0,0 1,0")
     == ["x unmatched: ", "y unmatched: "]
 }
+
+const plain_x = "example 1: x\n0,0 0,2\n"
+
+test "a part that's only shown joined to another competes with the two together" {
+  expect findings_of(plain_x + "example 2: x, y\n0,0 0,2 1,3")
+    == ["x inferred: 0,0 0,2", "y ambiguous: 0,0 0,2; 0,2 1,3 | 0,2 1,3"]
+}
+
+test "an example that joins them in another way settles it" {
+  expect findings_of(plain_x + "example 2: x, y\n0,0 0,2 1,3\nexample 3: x, y\n0,2 0,0 1,1")
+    == ["x inferred: 0,0 0,2", "y inferred: 0,2 1,3"]
+}
+
+test "what's left doesn't compete unless it matches" {
+  expect findings_of(plain_x + "example 2: x, y\n0,0 0,2 1,3\nexample 3:\n0,0 1,1")
+    == ["x inferred: 0,0 0,2", "y inferred: 0,0 0,2; 0,2 1,3"]
+}
+
+test "one copy of the other part is taken out, even if they can't all be" {
+  expect findings_of(plain_x + "example 2: x, y\n0,0 0,3 1,4\nexample 3:\n0,0 1,1")
+    == ["x inferred: 0,0 0,2", "y ambiguous: 0,0 0,3; 0,3 1,4 | 0,2 0,3; 0,3 1,4"]
+}

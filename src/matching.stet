@@ -56,3 +56,25 @@ pub fn largest_matches(
 
   candidates.sorted_by(shape => (-shape.steps.size, shape.strokes()))
 }
+
+// Takes copies of other features' parts out of a match, for as long as a piece of it still matches.
+// Returns the pieces that match then, or none of them if nothing could be taken out.
+pub fn remainders(
+  whole: Shape,
+  parts: [Shape],
+  examples: [Symbol],
+  feature: Str,
+  orientations: [Orientation],
+) -> List<Shape> {
+  search = Search { examples, feature, orientations }
+  var rest = copy whole
+  for drawn in parts.flat_map(part => whole.copies_of(part, orientations)) {
+    smaller = rest.without(drawn)
+    if smaller.pieces().any(piece => not search.is_seen_without_feature(piece)) { rest = smaller }
+  }
+
+  var kept = List<Shape>()
+  if rest == whole { return kept }
+  for piece in rest.pieces() { search.offer(edit kept, piece) }
+  kept
+}

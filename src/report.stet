@@ -30,6 +30,10 @@ fn finding_lines(puzzle: Puzzle, finding: Finding) -> Text {
   }
 
   if finding.matches.size > 1 {
+    if not finding.companions.is_empty() {
+      text.add("    It's never shown without {quoted(finding.companions)}.\n")
+    }
+
     text.add("    {finding.matches.size} shapes compete for it.\n")
   }
 

@@ -47,6 +47,10 @@ pub fn Shape.appears_in(self, symbol: Shape, orientations: [Orientation]) -> Boo
   }))
 }
 
+pub fn Shape.is_copy_of(self, other: Shape, orientations: [Orientation]) -> Bool {
+  @steps.size == other.steps.size and @appears_in(other, orientations)
+}
+
 // Splits the shape into its connected pieces.
 pub fn Shape.pieces(self) -> List<Shape> {
   var pieces = List<Shape>(), left = @steps.keys()
@@ -82,4 +86,27 @@ pub fn Shape.placements_on(self, symbol: Shape, orientations: [Orientation]) -> 
 // Returns those of the shape's steps that the placement puts on the symbol, where they were before.
 pub fn Shape.overlap(self, symbol: Shape, placement: Placement) -> Shape {
   Shape { steps: @steps.filter(step => symbol.has_placed(step, placement)) }
+}
+
+// Returns each copy of the part that's in this shape. Copies may overlap.
+pub fn Shape.copies_of(self, part: Shape, orientations: [Orientation]) -> List<Shape> {
+  var copies = List<Shape>()
+  if part.steps.is_empty() { return copies }
+  anchor = part.steps.key_at(0)
+  for orientation in orientations {
+    for target in @steps {
+      placement = orientation.aligning(anchor, target) else continue
+      if part.steps.all(step => @has_placed(step, placement)) {
+        copies.push(Shape {
+          steps: Set.of(part.steps.filter_map(step => placement.of_stroke(step))),
+        })
+      }
+    }
+  }
+
+  copies
+}
+
+pub fn Shape.without(self, other: Shape) -> Shape {
+  Shape { steps: @steps.filter(step => not other.steps.has(step)) }
 }
