@@ -50,7 +50,46 @@ test "ambiguous and unmatched features are explained, and exit with 1" with scen
       star (examples 3, 4)
         No shape appears in exactly the examples that have it.
 
+    Example strokes that belong to no part
+      in 3: 0,0 2,1
+      in 4: 0,1 2,0
+
     Not enough evidence: 0 of 4 features inferred.
+
+    """
+
+  with_tool(() => {
+    expect run_command("-", input: input) == CommandResult { exit_code: 1, stdout: expected }
+  })
+}
+
+test "an unsupported test symbol is explained, and exits with 1" with scenarios {
+  input = """
+    example 1: sun
+      0,0 1,0
+    example 2: moon
+      0,0 0,1
+    test A: sun, moon
+      0,0 1,0 1,1
+    test B: moon, star
+      0,0 1,0 2,1
+    """
+
+  expected = """
+    Inferred parts
+      sun (example 1)
+        in 1: 0,0 1,0
+      moon (example 2)
+        in 2: 0,0 0,1
+
+    Test symbols that depend on something never shown
+      B
+        No example has the feature 'star'.
+        It has the shape shown for 'sun', but not that feature.
+        It has the feature 'moon', but not the whole shape shown for it.
+        No example explains these strokes: 1,0 2,1
+
+    Not enough evidence: 2 of 2 features inferred, 1 of 2 test symbols supported.
 
     """
 

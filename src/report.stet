@@ -1,6 +1,7 @@
 // Words the outcome for the committee.
 import ./checks { Outcome }
 import ./evidence { Finding, Status }
+import ./fairness { Fault }
 import ./puzzles { Puzzle }
 import ./shapes { Shape }
 
@@ -41,15 +42,36 @@ fn finding_lines(puzzle: Puzzle, finding: Finding) -> Text {
   text
 }
 
+fn fault_lines(fault: Fault) -> Text {
+  sentence = match fault {
+    :unseen_feature(feature) => "No example has the feature '{feature}'."
+    :unmatched_feature(feature) => "It has the feature '{feature}', which no shape matches."
+    :separates_twins(listed, left_out) => {
+      "It has '{listed}' without '{left_out}', but the examples only show them together."
+    }
+    :missing_part(feature) =>
+      "It has the feature '{feature}', but not the whole shape shown for it."
+    :unlisted_part(feature) => "It has the shape shown for '{feature}', but not that feature."
+    :matches_disagree(feature) => "It has only some of the shapes that compete for '{feature}'."
+    :unseen_strokes(shape) => return shape_lines("No example explains these strokes", shape)
+  }
+
+  "    {sentence}\n"
+}
+
 // A section with nothing in it is left out.
 fn section(title: Str, entries: [Text]) -> Text {
   if entries.is_empty() { "" } else { "{title}\n{entries.join("")}\n" }
 }
 
 fn verdict_line(outcome: Outcome) -> Text {
-  inferred = outcome.findings.count(finding => finding.status() == :inferred)
   verdict = if outcome.has_enough_evidence() { "Enough evidence" } else { "Not enough evidence" }
-  "{verdict}: {inferred} of {outcome.findings.size.with_noun("feature", "features")} inferred.\n"
+  inferred = outcome.findings.count(finding => finding.status() == :inferred)
+  features = outcome.findings.size.with_noun("feature", "features")
+  if outcome.faults.is_empty() { return "{verdict}: {inferred} of {features} inferred.\n" }
+  fair = outcome.faults.count(faults => faults.is_empty())
+  tests = outcome.faults.size.with_noun("test symbol", "test symbols")
+  "{verdict}: {inferred} of {features} inferred, {fair} of {tests} supported.\n"
 }
 
 pub fn write(puzzle: Puzzle, outcome: Outcome) -> Text {
@@ -59,5 +81,18 @@ pub fn write(puzzle: Puzzle, outcome: Outcome) -> Text {
     text.add(section(heading(status), findings.map(finding => finding_lines(puzzle, finding))))
   }
 
+  var fillers = List<Text>(), unfair = List<Text>()
+  for index, filler in outcome.fillers {
+    if filler.steps.is_empty() { continue }
+    fillers.push("  in {puzzle.examples[index].name}: {filler.outline()}\n")
+  }
+
+  for index, faults in outcome.faults {
+    if faults.is_empty() { continue }
+    unfair.push("  {puzzle.tests[index].name}\n{faults.map(fault_lines).join("")}")
+  }
+
+  text.add(section("Example strokes that belong to no part", fillers))
+  text.add(section("Test symbols that depend on something never shown", unfair))
   text + verdict_line(outcome)
 }
