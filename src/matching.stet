@@ -3,6 +3,7 @@
 // A shape that's missing from an example stays missing as it grows. So every match is a piece of a
 // largest shape that the feature's examples share, and that shape is a match too. The search starts
 // with the whole of one example, and cuts it down to what each of the others shares with it.
+import ./grid { Stroke }
 import ./mirrors { Orientation }
 import ./puzzles { Symbol }
 import ./shapes { Shape }
@@ -15,17 +16,20 @@ fn Search.is_seen_without_feature(self, shape: Shape) -> Bool {
   })
 }
 
+fn Search.is_piece_of(self, shape: Shape, other: Shape) -> Bool {
+  shape.steps.size <= other.steps.size and shape.appears_in(other, @orientations)
+}
+
 // Adds the shape unless it can't match or is a piece of another, and drops its own pieces.
 fn Search.offer(self, edit kept: List<Shape>, shape: Shape) {
-  if @is_seen_without_feature(shape) { return }
-  if kept.any(other => shape.appears_in(other, @orientations)) { return }
-  kept.retain(other => not other.appears_in(shape, @orientations))
+  if @is_seen_without_feature(shape) or kept.any(other => @is_piece_of(shape, other)) { return }
+  kept.retain(other => not @is_piece_of(other, shape))
   kept.push(shape)
 }
 
 // Returns the largest pieces of the candidates that the symbol has too.
 fn Search.narrow(self, candidates: [Shape], symbol: Shape) -> List<Shape> {
-  var kept = List<Shape>()
+  var kept = List<Shape>(), offered = Set<List<Stroke>>()
   for candidate in candidates {
     if candidate.appears_in(symbol, @orientations) {
       @offer(edit kept, candidate)
@@ -33,7 +37,10 @@ fn Search.narrow(self, candidates: [Shape], symbol: Shape) -> List<Shape> {
     }
 
     for placement in candidate.placements_on(symbol, @orientations) {
-      for piece in candidate.overlap(symbol, placement).pieces() { @offer(edit kept, piece) }
+      for piece in candidate.overlap(symbol, placement).pieces() {
+        // Most pieces turn up in many placements.
+        if offered.put(piece.strokes()) { @offer(edit kept, piece) }
+      }
     }
   }
 

@@ -1,4 +1,5 @@
 // A shape is the ink that some strokes leave, with no record of how they were entered.
+import graph
 import ./grid { Stroke }
 import ./mirrors { Orientation, Placement }
 
@@ -41,8 +42,12 @@ pub fn Shape.appears_in(self, symbol: Shape, orientations: [Orientation]) -> Boo
 
   // Wherever the shape is, its first step is on one of the symbol's.
   anchor = @steps.key_at(0)
+
+  // The far end rules out most placements, without a walk along the strokes in between.
+  far_end = @steps.key_at(@steps.size - 1)
   orientations.any(orientation => symbol.steps.any(target => {
     orientation.aligning(anchor, target) is some(placement)
+      and symbol.has_placed(far_end, placement)
       and @steps.all(step => symbol.has_placed(step, placement))
   }))
 }
@@ -53,20 +58,22 @@ pub fn Shape.is_copy_of(self, other: Shape, orientations: [Orientation]) -> Bool
 
 // Splits the shape into its connected pieces.
 pub fn Shape.pieces(self) -> List<Shape> {
-  var pieces = List<Shape>(), left = @steps.keys()
-  while left.pop() is some(seed) {
-    var piece: List<Stroke> = [seed], done = 0
-    while done < piece.size and not left.is_empty() {
-      step = piece[done]
-      piece.append(left.filter(other => grid.steps_touch(step, other)))
-      left.retain(other => not grid.steps_touch(step, other))
-      done += 1
+  steps = @steps.keys().sorted()
+  var groups = graph.UnionFind.new()
+  for i, step in steps {
+    for j in i + 1..steps.size {
+      // Every point of a step sorts between its ends, so nothing from here on can touch this one.
+      if steps[j].from > step.to { break }
+      if grid.steps_touch(step, steps[j]) { _ = groups.union(i, j) }
     }
-
-    pieces.push(Shape { steps: Set.of(piece.sorted()) })
   }
 
-  pieces.reversed()
+  var pieces = Map<Int, Shape>()
+  for i, step in steps {
+    pieces.get_or_insert(groups.find(i), Shape { steps: Set() }).steps.add(step)
+  }
+
+  pieces.values()
 }
 
 // Returns each placement that puts at least one of the shape's steps on the symbol.
