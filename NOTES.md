@@ -7,7 +7,8 @@
   shown without a second one, and its match has the second one's part in it, then what's left without
   that part competes too, provided that it matches. A solver might settle that by elimination, but
   the spec's rule doesn't, so the feature is called ambiguous.
-- **Must a component be in one piece?** It's taken to be strokes that touch or cross.
+- **Must a component be in one piece?** It's taken to be strokes that touch or cross, since otherwise
+  any strokes that happen to be the same distance apart compete. A puzzle can say `allow gaps`.
 - **Do permitted reflections combine?** They do, since two shapes that are each the same as a third
   have to be the same as each other. So left-right with up-down also permits a half turn.
 - **Is a permitted reflection something that the solver has to be shown?** It's taken as given, so a

@@ -13,7 +13,7 @@ pub data Outcome {
 
 pub fn check(puzzle: Puzzle) -> Outcome {
   orientations = mirrors.orientations(puzzle.mirrors)
-  findings = evidence.weigh(puzzle.examples, orientations)
+  findings = evidence.weigh(puzzle.examples, orientations, puzzle.allows_gaps)
   fillers = puzzle.examples.map(example => fairness.leftover(example.shape, findings, orientations))
   faults = puzzle.tests.map(symbol => fairness.faults(symbol, findings, fillers, orientations))
   Outcome { findings, fillers, faults }

@@ -1,5 +1,5 @@
 // What the examples show about each feature.
-import ./matching
+import ./matching { Search }
 import ./mirrors { Orientation }
 import ./puzzles { Symbol }
 import ./shapes { Shape }
@@ -23,9 +23,11 @@ fn always_comes_with(examples: [Symbol], feature: Str, other: Str) -> Bool {
 }
 
 // Returns a finding for each feature of the examples, in the order that they first come up.
-pub fn weigh(examples: [Symbol], orientations: [Orientation]) -> List<Finding> {
+pub fn weigh(examples: [Symbol], orientations: [Orientation], allows_gaps: Bool) -> List<Finding> {
   features = Set.of(examples.flat_map(example => example.features)).keys()
-  largest = features.map(feature => matching.largest_matches(examples, feature, orientations))
+  largest = features.map(
+    feature => Search { examples, feature, orientations, allows_gaps }.largest_matches()
+  )
   var findings = List<Finding>()
   for index, feature in features {
     var finding = Finding { feature, matches: largest[index] }, companion_parts = List<Shape>()
@@ -40,8 +42,9 @@ pub fn weigh(examples: [Symbol], orientations: [Orientation]) -> List<Finding> {
     }
 
     // A companion's part may have been swept into a match. No example shows whether it belongs.
+    search = Search { examples, feature, orientations, allows_gaps }
     for whole in largest[index] {
-      for piece in matching.remainders(whole, companion_parts, examples, feature, orientations) {
+      for piece in search.remainders(whole, companion_parts) {
         is_listed = finding.matches.any(shape => shape.is_copy_of(piece, orientations))
         if not is_listed { finding.matches.push(piece) }
       }

@@ -1,7 +1,7 @@
 // Gives each feature's status, matches and twins.
 fn findings_of(file: Str) -> List<Text> {
   puzzle = puzzles.read(file)
-  weigh(puzzle.examples, mirrors.orientations(puzzle.mirrors)).map(finding => {
+  weigh(puzzle.examples, mirrors.orientations(puzzle.mirrors), puzzle.allows_gaps).map(finding => {
     details = finding.matches.map(shape => shape.outline()) + finding.twins
     "{finding.feature} {finding.status()}: {details.join(" | ")}"
   })

@@ -8,7 +8,13 @@ import ./mirrors { Orientation }
 import ./puzzles { Symbol }
 import ./shapes { Shape }
 
-type Search { examples: [Symbol], feature: Str, orientations: [Orientation] }
+// The search for one feature's matches.
+pub data Search { examples: [Symbol], feature: Str, orientations: [Orientation], allows_gaps: Bool }
+
+// Returns the largest shapes in this one that could be a part.
+fn Search.components(self, shape: Shape) -> List<Shape> {
+  if @allows_gaps and not shape.steps.is_empty() { [shape] } else { shape.pieces() }
+}
 
 fn Search.is_seen_without_feature(self, shape: Shape) -> Bool {
   @examples.any(example => {
@@ -37,7 +43,7 @@ fn Search.narrow(self, candidates: [Shape], symbol: Shape) -> List<Shape> {
     }
 
     for placement in candidate.placements_on(symbol, @orientations) {
-      for piece in candidate.overlap(symbol, placement).pieces() {
+      for piece in @components(candidate.overlap(symbol, placement)) {
         // Most pieces turn up in many placements.
         if offered.put(piece.strokes()) { @offer(edit kept, piece) }
       }
@@ -49,39 +55,27 @@ fn Search.narrow(self, candidates: [Shape], symbol: Shape) -> List<Shape> {
 
 // Returns the matches that aren't pieces of other matches, largest first. Each has the coordinates
 // that it has in the first example with the feature.
-pub fn largest_matches(
-  examples: [Symbol],
-  feature: Str,
-  orientations: [Orientation],
-) -> List<Shape> {
-  first = examples.first_where(example => example.features.has(feature)) else return []
-  search = Search { examples, feature, orientations }
-  var candidates = first.shape.pieces()
-  for example in examples {
-    if example.features.has(feature) { candidates = search.narrow(candidates, example.shape) }
+pub fn Search.largest_matches(self) -> List<Shape> {
+  first = @examples.first_where(example => example.features.has(@feature)) else return []
+  var candidates = @components(first.shape)
+  for example in @examples {
+    if example.features.has(@feature) { candidates = @narrow(candidates, example.shape) }
   }
 
   candidates.sorted_by(shape => (-shape.steps.size, shape.strokes()))
 }
 
 // Takes copies of other features' parts out of a match, for as long as a piece of it still matches.
-// Returns the pieces that match then, or none of them if nothing could be taken out.
-pub fn remainders(
-  whole: Shape,
-  parts: [Shape],
-  examples: [Symbol],
-  feature: Str,
-  orientations: [Orientation],
-) -> List<Shape> {
-  search = Search { examples, feature, orientations }
+// Returns the pieces that match then, or an empty list if nothing could be taken out.
+pub fn Search.remainders(self, whole: Shape, parts: [Shape]) -> List<Shape> {
   var rest = copy whole
-  for drawn in parts.flat_map(part => whole.copies_of(part, orientations)) {
+  for drawn in parts.flat_map(part => whole.copies_of(part, @orientations)) {
     smaller = rest.without(drawn)
-    if smaller.pieces().any(piece => not search.is_seen_without_feature(piece)) { rest = smaller }
+    if @components(smaller).any(piece => not @is_seen_without_feature(piece)) { rest = smaller }
   }
 
   var kept = List<Shape>()
   if rest == whole { return kept }
-  for piece in rest.pieces() { search.offer(edit kept, piece) }
+  for piece in @components(rest) { @offer(edit kept, piece) }
   kept
 }

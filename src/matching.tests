@@ -1,12 +1,21 @@
 import random
 import ./mirrors { Mirror }
 import ./model
+import ./puzzles { Puzzle }
 import ./samples { scribble }
 
+fn search_for_x(puzzle: Puzzle) -> List<Shape> {
+  orientations = mirrors.orientations(puzzle.mirrors)
+  Search {
+    examples: puzzle.examples,
+    feature: "x",
+    orientations,
+    allows_gaps: puzzle.allows_gaps,
+  }.largest_matches()
+}
+
 fn matches_of_x(file: Str) -> List<Text> {
-  puzzle = puzzles.read(file)
-  largest_matches(puzzle.examples, "x", mirrors.orientations(puzzle.mirrors))
-    .map(shape => shape.outline())
+  search_for_x(puzzles.read(file)).map(shape => shape.outline())
 }
 
 const two_corners = "example 1: x\n0,0 0,1 1,1 2,0\nexample 2: x\n5,5 5,6 6,6 7,7\n"
@@ -39,7 +48,13 @@ test "a feature that no example has is never matched" {
   expect matches_of_x("example 1: y\n0,0 0,1") == []
 }
 
-test "the search agrees with trying every subset of an example" (seed: u32) {
+test "strokes that don't touch are one part only if gaps are allowed" {
+  file = "example 1: x\n0,0 1,0; 0,1 1,1\nexample 2: x\n4,4 5,4; 4,5 6,5\nexample 3:\n0,0 1,0"
+  expect matches_of_x(file) == []
+  expect matches_of_x("allow gaps\n" + file) == ["0,0 1,0; 0,1 1,1"]
+}
+
+test "the search agrees with trying every subset of an example" (seed: u32, allows_gaps: Bool) {
   var rng = random.new(seed)
   permitted = Mirror.all.filter(_ => rng.below(5) == 0)
   examples = List.filled_by(2 + rng.below(4), i => {
@@ -47,13 +62,14 @@ test "the search agrees with trying every subset of an example" (seed: u32) {
     Symbol { name: "{i}", features, shape: scribble(edit rng, 4 + 5 * features.size) }
   })
 
-  found = largest_matches(examples, "x", mirrors.orientations(permitted)).map(model.ink_of)
+  found = search_for_x(Puzzle { mirrors: permitted, allows_gaps, examples }).map(model.ink_of)
   expected = model.all_matches(
     examples.map(example => model.Example {
       ink: model.ink_of(example.shape),
       has_feature: example.features.has("x"),
     }),
     permitted,
+    allows_gaps,
   )
 
   for ink in expected {

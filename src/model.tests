@@ -75,13 +75,13 @@ pub fn is_connected(ink: Ink) -> Bool {
 pub data Example { ink: Ink, has_feature: Bool }
 
 // Tries every subset of the steps of one example that has the feature.
-pub fn all_matches(examples: [Example], permitted: [Mirror]) -> List<Ink> {
+pub fn all_matches(examples: [Example], permitted: [Mirror], allows_gaps: Bool) -> List<Ink> {
   first = examples.first_where(example => example.has_feature) else return []
   var subsets: List<Ink> = [[]]
   for step in first.ink { subsets.append(subsets.map(subset => subset + [step])) }
   subsets.filter(subset => {
     subset.size > 0
-      and is_connected(subset)
+      and (allows_gaps or is_connected(subset))
       and examples.all(example => appears(subset, example.ink, permitted) == example.has_feature)
   })
 }

@@ -8,6 +8,7 @@ pub data Symbol { name: Text, features: List<Text>, shape: Shape }
 
 pub data Puzzle {
   mirrors: List<Mirror> = [],
+  allows_gaps: Bool = false,  // Whether a part's strokes can be apart, as those of = are.
   examples: List<Symbol> = [],
   tests: List<Symbol> = [],
 }
@@ -17,6 +18,7 @@ pub type Problem =
   | unknown_word(Text)
   | unknown_mirror(Text)
   | no_mirror
+  | unknown_allowance
   | late_setting
   | bad_heading
   | control_character
@@ -36,9 +38,10 @@ const mirror_words = Mirror.all.map(mirror => copy mirror.word).join(", ")
 pub fn Problem.message(self) -> Text {
   match self {
     :not_utf8 => "this isn't UTF-8 text"
-    :unknown_word(word) => "expected mirror, example, test or a point, but found '{word}'"
+    :unknown_word(word) => "expected mirror, allow, example, test or a point, but found '{word}'"
     :unknown_mirror(word) => "'{word}' isn't a reflection: choose from {mirror_words}"
     :no_mirror => "name at least one of {mirror_words}"
+    :unknown_allowance => "expected 'allow gaps'"
     :late_setting => "this line has to come before the first symbol"
     :bad_heading => "expected a name, a colon and the features, as in 'example 1: water, plural'"
     :control_character => "a name or a feature has a control character in it"
@@ -59,7 +62,11 @@ pub fn Problem.message(self) -> Text {
 // A symbol as it was entered, whose heading is at line_number.
 type Entry { line_number: Int, is_test: Bool, features: List<Text>, strokes: List<Stroke> = [] }
 
-type Draft { mirrors: List<Mirror> = [], entries: Map<Text, Entry> = Map() }
+type Draft {
+  mirrors: List<Mirror> = [],
+  allows_gaps: Bool = false,
+  entries: Map<Text, Entry> = Map(),
+}
 
 fn read_mirror(word: Str) -> Mirror {
   Mirror.all.first_where(mirror => mirror.word == word) else fail Problem.unknown_mirror(word)
@@ -110,6 +117,12 @@ fn Draft.add_mirrors(edit self, words: Str) {
   for mirror in named { @mirrors.push_unique(mirror) }
 }
 
+fn Draft.allow(edit self, words: Str) {
+  if not @entries.is_empty() { fail Problem.late_setting }
+  if words != "gaps" { fail Problem.unknown_allowance }
+  @allows_gaps = true
+}
+
 fn Draft.add_heading(edit self, heading: Str, line_number: Int, is_test: Bool) {
   (title, some(features)) = heading.cut(':') else fail Problem.bad_heading
   name = read_name(title)
@@ -133,6 +146,7 @@ fn Draft.add_line(edit self, bytes: [u8], line_number: Int) {
   match word {
     "" => {}
     "mirror" => @add_mirrors(rest else "")
+    "allow" => @allow(rest else "")
     "example" | "test" => @add_heading(rest else "", line_number, is_test: word == "test")
     _ if word.has(',') or word[0].is_digit() => @add_paths(line)
     else => fail Problem.unknown_word(word)
@@ -147,7 +161,7 @@ pub fn read(file: [u8]) -> Puzzle {
     if not line.is_empty() { last_line_number = line_number }
   }
 
-  var puzzle = Puzzle { mirrors: draft.mirrors }
+  var puzzle = Puzzle { mirrors: draft.mirrors, allows_gaps: draft.allows_gaps }
   for name, entry in draft.entries {
     if entry.strokes.is_empty() {
       fail Mistake { line_number: entry.line_number, problem: :no_strokes(name) }

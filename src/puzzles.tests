@@ -3,6 +3,7 @@ import ./samples { shape }
 const sample = """
   # A comment
   mirror left-right, diagonal
+  allow gaps
 
   example big river: water,  very   big  # another comment
     0,0 0,2 1,2
@@ -16,6 +17,7 @@ const sample = """
 test "reads each kind of line" {
   expect read(sample) == Puzzle {
     mirrors: [:left_right, :diagonal],
+    allows_gaps: true,
     examples: [
       Symbol {
         name: "big river",
@@ -48,7 +50,9 @@ test "a mistake in a heading or a setting is refused with its line" {
   expect mistake_in("exmaple 1: x") == (1, :unknown_word("exmaple"))
   expect mistake_in("mirror sideways") == (1, :unknown_mirror("sideways"))
   expect mistake_in(each("mirror", "mirror ,")) == (1, :no_mirror)
-  expect mistake_in("example 1: x\n0,0 1,0\nmirror up-down") == (3, :late_setting)
+  expect mistake_in(each("allow", "allow turns")) == (1, :unknown_allowance)
+  expect mistake_in("example 1: x\n0,0 1,0\n" + each("mirror up-down", "allow gaps"))
+    == (3, :late_setting)
   expect mistake_in(each("example", "example 1 x", "test : x")) == (1, :bad_heading)
   expect mistake_in("example 1: \u{1b}[2J") == (1, :control_character)
   expect mistake_in("example 1: x\n0,0 1,0\ntest 1: x") == (3, :name_taken("1"))
