@@ -11,6 +11,7 @@ test "a puzzle with enough evidence exits with 0" with scenarios {
       x (example 1)
         No example is without it.
         in 1: 0,0 1,0
+          o---o
 
     Enough evidence: 1 of 1 feature inferred.
 
@@ -38,13 +39,21 @@ test "ambiguous and unmatched features are explained, and exit with 1" with scen
       sun (example 1)
         It's in just the same examples as 'hot'.
         in 1: 0,0 1,0
+          o---o
       hot (example 1)
         It's in just the same examples as 'sun'.
         in 1: 0,0 1,0
+          o---o
       moon (example 2)
         2 shapes compete for it.
         in 2: 0,0 1,1
+          o
+            \\
+              o
         in 2: 3,0 3,1
+          o
+          |
+          o
 
     Features with no part
       star (examples 3, 4)
@@ -79,8 +88,12 @@ test "an unsupported test symbol is explained, and exits with 1" with scenarios 
     Inferred parts
       sun (example 1)
         in 1: 0,0 1,0
+          o---o
       moon (example 2)
         in 2: 0,0 0,1
+          o
+          |
+          o
 
     Test symbols that depend on something never shown
       B
@@ -88,6 +101,9 @@ test "an unsupported test symbol is explained, and exits with 1" with scenarios 
         It has the shape shown for 'sun', but not that feature.
         It has the feature 'moon', but not the whole shape shown for it.
         No example explains these strokes: 1,0 2,1
+          o
+            \\
+              o
 
     Not enough evidence: 2 of 2 features inferred, 1 of 2 test symbols supported.
 

@@ -2,6 +2,7 @@
 import ./checks { Outcome }
 import ./evidence { Finding, Status }
 import ./fairness { Fault }
+import ./pictures
 import ./puzzles { Puzzle }
 import ./shapes { Shape }
 
@@ -13,7 +14,16 @@ table heading(status: Status) -> Str {
 
 fn quoted(names: [Text]) -> Text { names.map(name => "'{name}'").join(", ") }
 
-fn shape_lines(label: Str, shape: Shape) -> Text { "    {label}: {shape.outline()}\n" }
+fn shape_lines(label: Str, shape: Shape) -> Text {
+  var text = "    {label}: {shape.outline()}\n"
+  if pictures.draw(shape) is some(lines) {
+    for line in lines {
+      text.add(if line.is_empty() { "\n" } else { "      {line}\n" })
+    }
+  }
+
+  text
+}
 
 fn finding_lines(puzzle: Puzzle, finding: Finding) -> Text {
   names = puzzle.examples
