@@ -1,4 +1,10 @@
-import ./samples { shape }
+import random
+import ./grid { Point, Stroke }
+import ./mirrors { Mirror }
+import ./model
+import ./puzzles { Symbol }
+import ./report
+import ./samples { scribble, shape }
 
 fn faults_of(examples: Str, features: Str, strokes: Str) -> List<Fault> {
   check(puzzles.read("{examples}\ntest A: {features}\n{strokes}")).faults[0]
@@ -57,4 +63,124 @@ test "twins are a fault only where they're separated" {
   expect faults_of(twins, "y, x", "0,0 1,0") == []
   expect faults_of(twins, "y", "0,0 1,0") == [:separates_twins("y", "x")]
   expect faults_of(twins, "", "0,0 1,0") == [:unlisted_part("x"), :unlisted_part("y")]
+}
+
+// Builds each symbol from its features' parts, and now and then gets that wrong.
+fn invent_puzzle(edit rng: random.Rng) -> Puzzle {
+  parts = List.filled_by(4, _ => scribble(edit rng, 3))
+  symbols = List.filled_by(8, number => {
+    var features = List<Text>(), strokes = List<Stroke>()
+    for index, part in parts {
+      if rng.below(3) > 0 { continue }
+      if rng.below(20) > 0 { features.push("f{index}") }
+      shift = grid.Shift { x: rng.below(2), y: rng.below(2) }
+      for step in part.steps {
+        strokes.push(Stroke {
+          from: step.from.shifted(shift) else panic("off the grid"),
+          to: step.to.shifted(shift) else panic("off the grid"),
+        })
+      }
+    }
+
+    if strokes.is_empty() or rng.below(20) == 0 { strokes.append(scribble(edit rng, 1).strokes()) }
+    Symbol { name: "{number}", features, shape: Shape.of(strokes) }
+  })
+
+  Puzzle {
+    mirrors: Mirror.all.filter(_ => rng.below(5) == 0),
+    allows_gaps: rng.below(4) == 0,
+    examples: symbols[..6],
+    tests: symbols[6..],
+  }
+}
+
+// Writes the puzzle's file, with each symbol drawn by the strokes that `draw` gives.
+fn file_of(puzzle: Puzzle, draw: fn(Shape) -> List<Stroke>) -> Text {
+  var file = if puzzle.allows_gaps { "allow gaps\n" } else { "" }
+  for mirror in puzzle.mirrors { file.add("mirror {mirror.word}\n") }
+  for index, symbol in puzzle.examples + puzzle.tests {
+    kind = if index < puzzle.examples.size { "example" } else { "test" }
+    file.add("{kind} {symbol.name}: {symbol.features.join(", ")}\n")
+    for stroke in draw(symbol.shape) {
+      file.add("{stroke.to.x},{stroke.to.y} {stroke.from.x},{stroke.from.y}\n")
+    }
+  }
+
+  file
+}
+
+fn report_on(file: Str) -> Text {
+  puzzle = puzzles.read(file)
+  report.write(puzzle, check(puzzle))
+}
+
+test "the report is the same however the strokes are entered" (seed: u32) {
+  var rng = random.new(seed)
+  puzzle = invent_puzzle(edit rng)
+  in_pieces = file_of(puzzle, drawn => {
+    var steps = drawn.steps.keys() + drawn.steps.keys().first_items(2)
+    rng.shuffle(edit steps)
+    steps
+  })
+
+  expect report_on(in_pieces) == report_on(file_of(puzzle, drawn => drawn.strokes()))
+}
+
+test "moving, mirroring and reordering the symbols changes no feature's status" (seed: u32) {
+  var rng = random.new(seed)
+  var puzzle = invent_puzzle(edit rng)
+  puzzle.mirrors.push_unique(:left_right)
+  var moved = puzzles.read(file_of(puzzle, drawn => {
+    sign = 1 - 2 * rng.below(2)
+    offset = rng.below(200) - 100
+    drawn.strokes().map(
+      stroke => Stroke.between(
+        Point { x: sign * stroke.from.x + offset, y: stroke.from.y - offset },
+        Point { x: sign * stroke.to.x + offset, y: stroke.to.y - offset },
+      )
+    )
+  }))
+
+  rng.shuffle(edit moved.examples)
+  before = check(puzzle)
+  after = check(moved)
+  expect Map.of(after.findings, finding => (finding.feature, finding.status()))
+    == Map.of(before.findings, finding => (finding.feature, finding.status()))
+  expect after.faults.map(each => each.is_empty()) == before.faults.map(each => each.is_empty())
+  expect after.has_enough_evidence() == before.has_enough_evidence()
+}
+
+test "a solver who goes by any one match reads each supported test symbol correctly" (seed: u32) {
+  var rng = random.new(seed)
+  puzzle = invent_puzzle(edit rng)
+  outcome = check(puzzle)
+  var readable = copy puzzle.examples
+  for index, symbol in puzzle.tests {
+    if outcome.faults[index].is_empty() { readable.push(symbol) }
+  }
+
+  for finding in outcome.findings {
+    for part in finding.matches.map(model.ink_of) {
+      for symbol in readable {
+        expect model.appears(part, model.ink_of(symbol.shape), puzzle.mirrors)
+          == symbol.features.has(finding.feature)
+      }
+    }
+  }
+}
+
+test "a test symbol that repeats an example is supported, apart from its unmatched features" (
+  seed: u32,
+) {
+  var rng = random.new(seed)
+  var puzzle = invent_puzzle(edit rng)
+  puzzle.tests = puzzle.examples
+  outcome = check(puzzle)
+  unmatched = outcome.findings.filter(finding => finding.matches.is_empty())
+  for index, symbol in puzzle.tests {
+    expected = unmatched
+      .filter(finding => symbol.features.has(finding.feature))
+      .map(finding => Fault.unmatched_feature(finding.feature))
+    expect outcome.faults[index] == expected
+  }
 }

@@ -33,7 +33,7 @@ fn reflections(ink: Ink, permitted: [Mirror]) -> List<Ink> {
   all
 }
 
-// Tries every shift that can matter on the small grid of the generated shapes.
+// Tries every shift that can matter when both are drawn between 0,0 and 3,3.
 pub fn appears(part: Ink, symbol: Ink, permitted: [Mirror]) -> Bool {
   for each in reflections(part, permitted) {
     for dx in -3..=6 {
