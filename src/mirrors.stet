@@ -39,6 +39,19 @@ pub fn orientations(permitted: [Mirror]) -> List<Orientation> {
   reached
 }
 
+spec fn Placement.puts(self, point: Point, image: Point) -> Bool {
+  across = if @orientation.swaps_axes { point.y } else { point.x }
+  down = if @orientation.swaps_axes { point.x } else { point.y }
+  image.x - @shift.x == (if @orientation.flips_x { -1 } else { 1 }) * across
+    and image.y - @shift.y == (if @orientation.flips_y { -1 } else { 1 }) * down
+}
+
+// The placement puts the stroke exactly on the target, either way round.
+pub spec fn Placement.lands(self, stroke: Stroke, target: Stroke) -> Bool {
+  (@puts(stroke.from, target.from) and @puts(stroke.to, target.to))
+    or (@puts(stroke.from, target.to) and @puts(stroke.to, target.from))
+}
+
 fn Orientation.of_point(self, point: Point) -> Point {
   (x, y) = if @swaps_axes { (point.y, point.x) } else { (point.x, point.y) }
   Point { x: if @flips_x { -x } else { x }, y: if @flips_y { -y } else { y } }
@@ -46,6 +59,10 @@ fn Orientation.of_point(self, point: Point) -> Point {
 
 // Returns the placement in this orientation that puts `stroke` on `target`, if there is one.
 pub fn Orientation.aligning(self, stroke: Stroke, target: Stroke) -> Placement? {
+  claim every placement: Placement {
+    (result == placement) == (placement.orientation == self and placement.lands(stroke, target))
+  }
+
   oriented = Stroke.between(@of_point(stroke.from), @of_point(stroke.to))
   if oriented.span() != target.span() { return none }
   Placement { orientation: self, shift: oriented.from.shift_to(target.from) }
@@ -53,6 +70,8 @@ pub fn Orientation.aligning(self, stroke: Stroke, target: Stroke) -> Placement? 
 
 // Returns none if the stroke would leave the grid.
 pub fn Placement.of_stroke(self, stroke: Stroke) -> Stroke? {
+  claim every target: Stroke { (result == target) == @lands(stroke, target) }
+
   from = try @orientation.of_point(stroke.from).shifted(@shift)
   to = try @orientation.of_point(stroke.to).shifted(@shift)
   Stroke.between(from, to)

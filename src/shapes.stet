@@ -32,12 +32,31 @@ pub fn Shape.outline(self) -> Text {
   @strokes().map(stroke => "{stroke.from.x},{stroke.from.y} {stroke.to.x},{stroke.to.y}").join("; ")
 }
 
+spec fn Shape.covers(self, step: Stroke, placement: Placement) -> Bool {
+  any target in @steps { placement.lands(step, target) }
+}
+
+pub spec fn Shape.fits(self, symbol: Shape, placement: Placement) -> Bool {
+  every step in @steps { symbol.covers(step, placement) }
+}
+
+// What it means for a shape to appear in a symbol: some shift, in one of the orientations, puts every
+// one of its steps on a step of the symbol.
+pub spec fn Shape.occurs_in(self, symbol: Shape, orientations: [Orientation]) -> Bool {
+  @steps.is_empty()
+    or any placement: Placement { orientations.has(placement.orientation) and @fits(symbol, placement) }
+}
+
 fn Shape.has_placed(self, step: Stroke, placement: Placement) -> Bool {
+  claim result == @covers(step, placement)
+
   placement.of_stroke(step) is some(placed) and @steps.has(placed)
 }
 
 // Other strokes of the symbol may touch, cross or continue the shape.
 pub fn Shape.appears_in(self, symbol: Shape, orientations: [Orientation]) -> Bool {
+  claim result == @occurs_in(symbol, orientations)
+
   if @steps.is_empty() { return true }
 
   // Wherever the shape is, its first step is on one of the symbol's.
