@@ -24,6 +24,12 @@ fn always_comes_with(examples: [Symbol], feature: Str, other: Str) -> Bool {
 
 // Returns a finding for each feature of the examples, in the order that they first come up.
 pub fn weigh(examples: [Symbol], orientations: [Orientation], allows_gaps: Bool) -> List<Finding> {
+  claim every finding in result {
+    every shape in finding.matches {
+      matching.is_match(shape, examples, finding.feature, orientations)
+    }
+  }
+
   features = Set.of(examples.flat_map(example => example.features)).keys()
   largest = features.map(
     feature => Search { examples, feature, orientations, allows_gaps }.largest_matches()

@@ -40,11 +40,23 @@ pub spec fn Shape.fits(self, symbol: Shape, placement: Placement) -> Bool {
   every step in @steps { symbol.covers(step, placement) }
 }
 
-// What it means for a shape to appear in a symbol: some shift, in one of the orientations, puts every
-// one of its steps on a step of the symbol.
+// What it means for a shape to appear in a symbol: some shift, in one of the orientations, puts
+// every one of its steps on a step of the symbol.
 pub spec fn Shape.occurs_in(self, symbol: Shape, orientations: [Orientation]) -> Bool {
-  @steps.is_empty()
-    or any placement: Placement { orientations.has(placement.orientation) and @fits(symbol, placement) }
+  @steps.is_empty() or any placement: Placement {
+    orientations.has(placement.orientation) and @fits(symbol, placement)
+  }
+}
+
+// The shape is some of the other's steps, right where they are.
+pub spec fn Shape.is_cut_from(self, other: Shape) -> Bool {
+  every step in @steps { other.steps.has(step) }
+}
+
+pub proof fn piece_occurs(piece: Shape, whole: Shape, symbol: Shape, orientations: [Orientation]) {
+  claim if piece.is_cut_from(whole) and whole.occurs_in(symbol, orientations) {
+    piece.occurs_in(symbol, orientations)
+  }
 }
 
 fn Shape.has_placed(self, step: Stroke, placement: Placement) -> Bool {
@@ -77,6 +89,8 @@ pub fn Shape.is_copy_of(self, other: Shape, orientations: [Orientation]) -> Bool
 
 // Splits the shape into its connected pieces.
 pub fn Shape.pieces(self) -> List<Shape> {
+  claim every piece in result { not piece.steps.is_empty() and piece.is_cut_from(self) }
+
   steps = @steps.keys().sorted()
   var groups = graph.UnionFind.new()
   for i, step in steps {
@@ -97,6 +111,8 @@ pub fn Shape.pieces(self) -> List<Shape> {
 
 // Returns each placement that puts at least one of the shape's steps on the symbol.
 pub fn Shape.placements_on(self, symbol: Shape, orientations: [Orientation]) -> Set<Placement> {
+  claim every placement in result { orientations.has(placement.orientation) }
+
   var placements = Set<Placement>()
   for orientation in orientations {
     for step in @steps {
@@ -111,6 +127,8 @@ pub fn Shape.placements_on(self, symbol: Shape, orientations: [Orientation]) -> 
 
 // Returns those of the shape's steps that the placement puts on the symbol, where they were before.
 pub fn Shape.overlap(self, symbol: Shape, placement: Placement) -> Shape {
+  claim result.is_cut_from(self) and result.fits(symbol, placement)
+
   Shape { steps: @steps.filter(step => symbol.has_placed(step, placement)) }
 }
 
@@ -134,5 +152,7 @@ pub fn Shape.copies_of(self, part: Shape, orientations: [Orientation]) -> List<S
 }
 
 pub fn Shape.without(self, other: Shape) -> Shape {
+  claim result.is_cut_from(self)
+
   Shape { steps: @steps.filter(step => not other.steps.has(step)) }
 }
