@@ -1,6 +1,7 @@
 // Checks a whole puzzle.
 import ./evidence { Finding }
 import ./fairness { Fault }
+import ./matching
 import ./mirrors
 import ./puzzles { Puzzle }
 import ./shapes { Shape }
@@ -12,6 +13,38 @@ pub data Outcome {
 }
 
 pub fn check(puzzle: Puzzle) -> Outcome {
+  claim result.faults.size == puzzle.tests.size
+
+  // No shape is reported for a feature unless it's in exactly the examples with that feature.
+  claim every finding in result.findings {
+    every shape in finding.matches {
+      matching.is_match(
+        shape,
+        puzzle.examples,
+        finding.feature,
+        mirrors.orientations(puzzle.mirrors),
+      )
+    }
+  }
+
+  // No test symbol passes with a feature that the solver was never shown.
+  claim every at, symbol in puzzle.tests {
+    if result.faults[at].is_empty() {
+      every feature in symbol.features {
+        any example in puzzle.examples { example.features.has(feature) }
+      }
+    }
+  }
+
+  // No test symbol passes if a reported shape would mislead the solver about it.
+  claim every at, symbol in puzzle.tests {
+    if result.faults[at].is_empty() {
+      every finding in result.findings {
+        fairness.is_readable(symbol, finding, mirrors.orientations(puzzle.mirrors))
+      }
+    }
+  }
+
   orientations = mirrors.orientations(puzzle.mirrors)
   findings = evidence.weigh(puzzle.examples, orientations, puzzle.allows_gaps)
   fillers = puzzle.examples.map(example => fairness.leftover(example.shape, findings, orientations))

@@ -13,22 +13,30 @@ pub type Fault =
   | matches_disagree(Text)
   | unseen_strokes(Shape)
 
+// Whichever match a solver goes by, they're right about whether the symbol has the feature.
+pub spec fn is_readable(symbol: Symbol, finding: Finding, orientations: [Orientation]) -> Bool {
+  is_listed = symbol.features.has(finding.feature)
+  (not is_listed or finding.matches.size > 0)
+    and every part in finding.matches { part.occurs_in(symbol.shape, orientations) == is_listed }
+}
+
 // An ambiguous feature does no harm if each of its matches leads to the right answer.
 fn feature_fault(symbol: Symbol, finding: Finding, orientations: [Orientation]) -> Fault? {
+  claim if result is none { is_readable(symbol, finding, orientations) }
+
   feature = finding.feature
   is_any_drawn = finding.matches.any(part => part.appears_in(symbol.shape, orientations))
   are_all_drawn = finding.matches.all(part => part.appears_in(symbol.shape, orientations))
   if not symbol.features.has(feature) {
-    // If a twin is listed, then that twin's fault says what's wrong.
-    if not is_any_drawn or finding.twins.any(twin => symbol.features.has(twin)) { return none }
+    if finding.twins.first_where(twin => symbol.features.has(twin)) is some(twin) {
+      return :separates_twins(twin, feature)
+    }
+
+    if not is_any_drawn { return none }
     return if are_all_drawn { :unlisted_part(feature) } else { :matches_disagree(feature) }
   }
 
   if finding.matches.is_empty() { return :unmatched_feature(feature) }
-  if finding.twins.first_where(twin => not symbol.features.has(twin)) is some(twin) {
-    return :separates_twins(feature, twin)
-  }
-
   if are_all_drawn { return none }
   if is_any_drawn { :matches_disagree(feature) } else { :missing_part(feature) }
 }
@@ -52,6 +60,16 @@ pub fn faults(
   fillers: [Shape],
   orientations: [Orientation],
 ) -> List<Fault> {
+  claim if result.is_empty() {
+    every feature in symbol.features {
+      any finding in findings { finding.feature == feature }
+    }
+  }
+
+  claim if result.is_empty() {
+    every finding in findings { is_readable(symbol, finding, orientations) }
+  }
+
   var faults = List<Fault>()
   for feature in symbol.features {
     if not findings.any(finding => finding.feature == feature) {
