@@ -40,6 +40,14 @@ pub fn Stroke.span(self) -> Shift { @from.shift_to(@to) }
 // Cuts the stroke at every grid point that it passes through. However a line was entered, it has
 // the same steps.
 pub fn Stroke.steps(self) -> List<Stroke> {
+  claim result.size == @step_count()
+  claim every i, step in result {
+    step.from.x == @from.x + i * @step_x()
+      and step.from.y == @from.y + i * @step_y()
+      and step.to.x == @from.x + (i + 1) * @step_x()
+      and step.to.y == @from.y + (i + 1) * @step_y()
+  }
+
   span = @span()
   count = span.x.gcd(span.y)
   dx = span.x / count
@@ -62,4 +70,69 @@ fn Stroke.side_of(self, point: Point) -> Int {
 pub fn steps_touch(a: Stroke, b: Stroke) -> Bool {
   if a.from == b.from or a.from == b.to or a.to == b.from or a.to == b.to { return true }
   a.side_of(b.from) * a.side_of(b.to) < 0 and b.side_of(a.from) * b.side_of(a.to) < 0
+}
+
+spec fn Stroke.step_count(self) -> Int { (@to.x - @from.x).gcd(@to.y - @from.y) }
+spec fn Stroke.step_x(self) -> Int { (@to.x - @from.x) / @step_count() }
+spec fn Stroke.step_y(self) -> Int { (@to.y - @from.y) / @step_count() }
+
+// A stroke that's drawn in two aligned halves has the same steps as one that's drawn whole.
+pub proof fn halves_make_the_whole(first: Stroke, second: Stroke) {
+  require first.to == second.from
+  require first.span().x * second.span().y == first.span().y * second.span().x
+  claim Stroke { from: first.from, to: second.to }.steps() == first.steps() + second.steps()
+
+  spec whole = Stroke { from: first.from, to: second.to }
+  parallel_steps_match(first, second)
+  step_is_smallest(first)
+  step_is_smallest(second)
+  spec count = first.step_count() + second.step_count()
+  prove whole.span().x == count * first.step_x() and whole.span().y == count * first.step_y()
+  gcd_scales(first.step_x(), first.step_y(), count)
+  prove whole.step_count() == count
+  prove whole.step_x() == first.step_x() and whole.step_y() == first.step_y()
+}
+
+proof fn step_is_smallest(stroke: Stroke) {
+  claim stroke.span().x == stroke.step_count() * stroke.step_x()
+  claim stroke.span().y == stroke.step_count() * stroke.step_y()
+  claim stroke.step_x().gcd(stroke.step_y()) == 1
+
+  gcd_scales(stroke.step_x(), stroke.step_y(), stroke.step_count())
+}
+
+proof fn parallel_steps_match(a: Stroke, b: Stroke) {
+  require a.span().x * b.span().y == a.span().y * b.span().x
+  claim a.step_x() == b.step_x() and a.step_y() == b.step_y()
+
+  // Scaled by each other's length along one axis, the two strokes are equal.
+  spec a_length = if a.span().x > 0 { a.span().x } else { a.span().y }
+  spec b_length = if a.span().x > 0 { b.span().x } else { b.span().y }
+  prove a_length > 0 and b_length > 0
+  prove b_length * a.span().x == a_length * b.span().x
+    and b_length * a.span().y == a_length * b.span().y
+  gcd_scales(a.span().x, a.span().y, b_length)
+  gcd_scales(b.span().x, b.span().y, a_length)
+  spec scale = b_length * a.step_count()
+  prove scale == a_length * b.step_count() and scale > 0
+  step_is_smallest(a)
+  step_is_smallest(b)
+  prove scale * a.step_x() == scale * b.step_x() and scale * a.step_y() == scale * b.step_y()
+}
+
+proof fn gcd_scales(x: Distance, y: Distance, times: Distance) {
+  require times > 0, x != 0 or y != 0
+  claim (times * x).gcd(times * y) == times * x.gcd(y)
+
+  spec small = x.gcd(y)
+  spec large = (times * x).gcd(times * y)
+  prove times * x == (x / small) * (times * small) and times * y == (y / small) * (times * small)
+  prove (times * x) % (times * small) == 0 and (times * y) % (times * small) == 0
+  prove large % (times * small) == 0
+  spec extra = large / (times * small)
+  prove large == times * (small * extra) and extra >= 1
+  prove x == (times * x / large) * (small * extra) and y == (times * y / large) * (small * extra)
+  prove x % (small * extra) == 0 and y % (small * extra) == 0
+  prove small % (small * extra) == 0
+  prove extra == 1
 }

@@ -7,6 +7,10 @@ import ./mirrors { Orientation, Placement }
 pub type Shape { pub readonly steps: Set<Stroke> }
 
 pub fn Shape.of(strokes: [Stroke]) -> Shape {
+  claim every step: Stroke {
+    result.steps.has(step) == any stroke in strokes { stroke.steps().has(step) }
+  }
+
   // Sorting keeps the order of entry from deciding which copy of a part gets reported.
   Shape { steps: Set.of(strokes.flat_map(stroke => stroke.steps()).sorted()) }
 }
