@@ -69,6 +69,15 @@ fn Shape.has_placed(self, step: Stroke, placement: Placement) -> Bool {
   placement.of_stroke(step) is some(placed) and @steps.has(placed)
 }
 
+fn Shape.has_all_placed(self, part: Shape, placement: Placement) -> Bool {
+  require not part.steps.is_empty()
+  claim result == part.fits(self, placement)
+
+  // The far end rules out most placements, without a walk along the strokes in between.
+  far_end = part.steps.key_at(part.steps.size - 1)
+  @has_placed(far_end, placement) and part.steps.all(step => @has_placed(step, placement))
+}
+
 // Other strokes of the symbol may touch, cross or continue the shape.
 pub fn Shape.appears_in(self, symbol: Shape, orientations: [Orientation]) -> Bool {
   claim result == @occurs_in(symbol, orientations)
@@ -77,13 +86,9 @@ pub fn Shape.appears_in(self, symbol: Shape, orientations: [Orientation]) -> Boo
 
   // Wherever the shape is, its first step is on one of the symbol's.
   anchor = @steps.key_at(0)
-
-  // The far end rules out most placements, without a walk along the strokes in between.
-  far_end = @steps.key_at(@steps.size - 1)
   orientations.any(orientation => symbol.steps.any(target => {
     orientation.aligning(anchor, target) is some(placement)
-      and symbol.has_placed(far_end, placement)
-      and @steps.all(step => symbol.has_placed(step, placement))
+      and symbol.has_all_placed(self, placement)
   }))
 }
 
@@ -144,7 +149,7 @@ pub fn Shape.copies_of(self, part: Shape, orientations: [Orientation]) -> List<S
   for orientation in orientations {
     for target in @steps {
       placement = orientation.aligning(anchor, target) else continue
-      if part.steps.all(step => @has_placed(step, placement)) {
+      if @has_all_placed(part, placement) {
         copies.push(Shape {
           steps: Set.of(part.steps.filter_map(step => placement.of_stroke(step))),
         })
