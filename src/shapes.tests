@@ -69,6 +69,15 @@ test "two reflections make a turn" {
   expect mirrors.orientations([:left_right, :diagonal]).size == 8
 }
 
+test "each set of reflections permits just the orientations that the model's does" {
+  permitted = Mirror.all.filter(_ => each(false, true))
+  turned = ["0,0 0,2 1,2", "0,0 1,0 1,2", "0,1 2,1 2,0", "0,1 0,0 2,0"]
+  for drawn in turned + Mirror.all.map(mirror => image(mirror)) {
+    expect appears("0,0 0,2 1,2", drawn, permitted)
+      == model.appears(model.ink_of(shape("0,0 0,2 1,2")), model.ink_of(shape(drawn)), permitted)
+  }
+}
+
 test "finding a shape agrees with trying every shift" (
   part: [Line; 2],
   symbol: List<Line>,

@@ -1,0 +1,45 @@
+#!/bin/sh
+# Runs the built program, $PROGRAM, on the README's puzzle and on large ones.
+set -e
+examples=$(dirname "$0")/../examples
+
+# Checks a puzzle, saves the report in the file out, and compares the exit code.
+check() {
+  code=0
+  "$PROGRAM" "$2" > out || code=$?
+  [ "$code" = "$1" ] || { echo "$2: expected exit code $1, but got $code"; exit 1; }
+}
+
+expect_line() {
+  grep -qxF -- "$1" out || { echo "expected '$1', but got:"; cat out; exit 1; }
+}
+
+check 1 - < "$examples/landscape.txt"
+diff "$examples/landscape.report" out
+check 2 missing.txt
+
+# A syllabary of 30 consonants and 30 vowels, which join in three ways. Its tests are the syllables
+# that the examples leave out.
+awk 'BEGIN {
+  print "mirror left-right up-down"
+  for (c = 1; c <= 30; c++) for (v = 1; v <= 30; v++) {
+    print (c == v ? "test" : "example"), c "-" v ": c" c ", v" v
+    print "0,0 0,1 " (c + 1) ",2"
+    y = (c + v) % 3 - 1
+    print "0," y " -1," y " -2," (y - v - 1)
+  }
+}' > syllabary.txt
+check 0 syllabary.txt
+expect_line "Enough evidence: 60 of 60 features inferred, 30 of 30 test symbols supported."
+
+# Strokes that span all of the coordinates.
+cat > wide.txt <<'PUZZLE'
+example 1: long
+  -32767,-32767 32767,32767
+example 2: long
+  32767,32767 0,0; 0,0 -32767,-32767
+example 3:
+  0,0 1,1
+PUZZLE
+check 0 wide.txt
+expect_line "    in 1: -32767,-32767 32767,32767"
