@@ -23,3 +23,21 @@
 5. A feature is never called inferred when another shape or another feature competes for it.
 6. A test symbol is never passed if it needs a feature or strokes that the examples don't show.
 7. A mistake in my file is refused with its line, and never checked as if it were another puzzle.
+
+## Other rules that a user would notice
+- A shape appears in a symbol even if other strokes touch, cross or continue it. So a short line
+  appears in a long one. Shapes are never scaled.
+- A shape can start or end only at a grid point. Strokes that cross between grid points do touch.
+- Where a part is, and how many times it's drawn, mean nothing. A test may move or repeat a part.
+- One example is enough to infer a feature, and so is a feature that every example has. The report
+  points out the second case.
+- An ambiguous feature doesn't flag a test symbol that all of its listed matches agree on. A piece of
+  a listed match doesn't count as that match.
+- An example's strokes that are in no listed match are reported, but don't fail the puzzle. A test
+  may use them, or a piece of them.
+- A symbol may have no features, but needs a stroke. There are no dots: a stroke needs two points.
+- A puzzle needs an example. Symbols' names have to differ, and a symbol can't list a feature twice.
+- Names and features may have spaces. Capitals matter, but extra spaces and the encoding of accents
+  don't. A comment begins at a word that starts with `#`.
+- Only the first mistake in a file is reported.
+- A shape that's more than 16 cells wide or tall gets its coordinates, but no picture.
