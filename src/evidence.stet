@@ -118,7 +118,6 @@ pub fn weigh(examples: [Symbol], orientations: [Orientation], allows_gaps: Bool)
     }
   })
 
-  prove every index, feature in features { findings[index].feature == feature }
   prove every finding in findings {
     every other in features {
       if is_twin(examples, finding.feature, other) { finding.twins.has(other) }

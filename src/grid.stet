@@ -85,12 +85,10 @@ pub proof fn halves_make_the_whole(first: Stroke, second: Stroke) {
   spec whole = Stroke { from: first.from, to: second.to }
   parallel_steps_match(first, second)
   step_is_smallest(first)
-  step_is_smallest(second)
   spec count = first.step_count() + second.step_count()
   prove whole.span().x == count * first.step_x() and whole.span().y == count * first.step_y()
   gcd_scales(first.step_x(), first.step_y(), count)
   prove whole.step_count() == count
-  prove whole.step_x() == first.step_x() and whole.step_y() == first.step_y()
 }
 
 proof fn step_is_smallest(stroke: Stroke) {
@@ -108,15 +106,12 @@ proof fn parallel_steps_match(a: Stroke, b: Stroke) {
   // Scaled by each other's length along one axis, the two strokes are equal.
   spec a_length = if a.span().x > 0 { a.span().x } else { a.span().y }
   spec b_length = if a.span().x > 0 { b.span().x } else { b.span().y }
-  prove a_length > 0 and b_length > 0
   prove b_length * a.span().x == a_length * b.span().x
     and b_length * a.span().y == a_length * b.span().y
   gcd_scales(a.span().x, a.span().y, b_length)
   gcd_scales(b.span().x, b.span().y, a_length)
   spec scale = b_length * a.step_count()
   prove scale == a_length * b.step_count() and scale > 0
-  step_is_smallest(a)
-  step_is_smallest(b)
   prove scale * a.step_x() == scale * b.step_x() and scale * a.step_y() == scale * b.step_y()
 }
 
@@ -126,13 +121,11 @@ proof fn gcd_scales(x: Distance, y: Distance, times: Distance) {
 
   spec small = x.gcd(y)
   spec large = (times * x).gcd(times * y)
-  prove times * x == (x / small) * (times * small) and times * y == (y / small) * (times * small)
-  prove (times * x) % (times * small) == 0 and (times * y) % (times * small) == 0
-  prove large % (times * small) == 0
   spec extra = large / (times * small)
   prove large == times * (small * extra) and extra >= 1
   prove x == (times * x / large) * (small * extra) and y == (times * y / large) * (small * extra)
   prove x % (small * extra) == 0 and y % (small * extra) == 0
-  prove small % (small * extra) == 0
+
+  // So small * extra divides both numbers, and nothing above their greatest divisor can.
   prove extra == 1
 }

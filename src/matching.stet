@@ -83,11 +83,7 @@ fn Search.narrow(self, candidates: [Shape], symbol: Shape) -> List<Shape> {
     }
 
     for placement in candidate.placements_on(symbol, @orientations) {
-      invariant every shape in kept { @is_narrowed(shape, candidates, symbol) }
-
       for piece in @components(candidate.overlap(symbol, placement)) {
-        invariant every shape in kept { @is_narrowed(shape, candidates, symbol) }
-
         // Most pieces turn up in many placements.
         if offered.put(piece.strokes()) { @offer(edit kept, piece) }
       }

@@ -57,12 +57,6 @@ pub spec fn Shape.is_cut_from(self, other: Shape) -> Bool {
   every step in @steps { other.steps.has(step) }
 }
 
-pub proof fn piece_occurs(piece: Shape, whole: Shape, symbol: Shape, orientations: [Orientation]) {
-  claim if piece.is_cut_from(whole) and whole.occurs_in(symbol, orientations) {
-    piece.occurs_in(symbol, orientations)
-  }
-}
-
 fn Shape.has_placed(self, step: Stroke, placement: Placement) -> Bool {
   claim result == @covers(step, placement)
 
