@@ -7,6 +7,11 @@
   shown without a second one, and its match has the second one's part in it, then what's left without
   that part competes too, provided that it matches. A solver might settle that by elimination, but
   the spec's rule doesn't, so the feature is called ambiguous.
+- **Which copies of that part are taken out, if there are several?** Every combination of them is, and
+  the smallest pieces that still match are all listed. The spec sets no limit, but each copy doubles
+  the work. So if more than ten could each be taken out, they're only tried singly and all together.
+  The feature is ambiguous either way, but a test symbol isn't flagged for a piece that only some other
+  combination would leave.
 - **Must a component be in one piece?** It's taken to be strokes that touch or cross, since otherwise
   any strokes that happen to be the same distance apart compete. A puzzle can say `allow gaps`.
 - **Do permitted reflections combine?** They do, since two shapes that are each the same as a third
@@ -23,6 +28,7 @@
 5. A feature is never called inferred when another shape or another feature competes for it.
 6. A test symbol is never passed if it needs a feature or strokes that the examples don't show.
 7. A mistake in my file is refused with its line, and never checked as if it were another puzzle.
+8. Where I draw a symbol, and the order of my examples, change no verdict and no listed shape.
 
 ## Other rules that a user would notice
 - A shape appears in a symbol even if other strokes touch, cross or continue it. So a short line

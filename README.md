@@ -36,7 +36,8 @@ be read, and 3 if the report can't be written.
 A shape *matches* a feature if it appears in exactly the examples with that feature. The largest
 matches are listed, with their coordinates in the first of those examples, and each stands for its
 own pieces. If a feature is only ever shown with another one, the match is also listed without that
-one's part, where what's left still matches.
+one's part, where what's left still matches. If that part can be taken out in several ways, the
+smallest pieces that they leave are all listed.
 
 | A feature is | If |
 |-|-|

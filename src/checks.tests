@@ -126,12 +126,40 @@ test "the report is the same however the strokes are entered" (seed: u32) {
   expect report_on(in_pieces) == report_on(file_of(puzzle, drawn => drawn.strokes()))
 }
 
-test "moving, mirroring and reordering the symbols changes no feature's status" (seed: u32) {
-  var rng = random.new(seed)
-  var puzzle = invent_puzzle(edit rng)
-  puzzle.mirrors.push_unique(:left_right)
+// A few examples that share strokes by chance, so that a match often has several copies of another
+// feature's part in it. Each test symbol is some of an example's steps.
+fn scribble_puzzle(edit rng: random.Rng) -> Puzzle {
+  examples = List.filled_by(2 + rng.below(2), number => {
+    var features = List<Text>()
+    for odds, feature in ["x", "y", "z"] {
+      if rng.below(5) > odds { features.push(feature) }
+    }
+
+    Symbol { name: "{number}", features, shape: scribble(edit rng, 3 + rng.below(4)) }
+  })
+
+  tests = List.filled_by(3, number => {
+    var steps = examples[rng.below(examples.size)].shape.steps.keys()
+    rng.shuffle(edit steps)
+    Symbol {
+      name: "T{number}",
+      features: examples[rng.below(examples.size)].features.filter(_ => rng.below(8) > 0),
+      shape: Shape.of(steps.first_items(2 + rng.below(4)) + scribble(edit rng, 1).strokes()),
+    }
+  })
+
+  Puzzle {
+    mirrors: Mirror.all.filter(_ => rng.below(8) == 0),
+    allows_gaps: rng.below(4) == 0,
+    examples,
+    tests,
+  }
+}
+
+// Moves each symbol, mirrors some of them if that's permitted, and shuffles the examples.
+fn rearranged(puzzle: Puzzle, edit rng: random.Rng) -> Puzzle {
   var moved = puzzles.read(file_of(puzzle, drawn => {
-    sign = 1 - 2 * rng.below(2)
+    sign = if puzzle.mirrors.has(:left_right) { 1 - 2 * rng.below(2) } else { 1 }
     offset = rng.below(200) - 100
     drawn.strokes().map(
       stroke => Stroke.between(
@@ -142,12 +170,47 @@ test "moving, mirroring and reordering the symbols changes no feature's status" 
   }))
 
   rng.shuffle(edit moved.examples)
+  moved
+}
+
+fn expect_same_outcome(puzzle: Puzzle, moved: Puzzle) {
   before = check(puzzle)
   after = check(moved)
   expect Map.of(after.findings, finding => (finding.feature, finding.status()))
     == Map.of(before.findings, finding => (finding.feature, finding.status()))
   expect after.faults.map(each => each.is_empty()) == before.faults.map(each => each.is_empty())
   expect after.has_enough_evidence() == before.has_enough_evidence()
+
+  orientations = mirrors.orientations(puzzle.mirrors)
+  listed = Map.of(after.findings, finding => (finding.feature, finding.matches))
+  for finding in before.findings {
+    expect listed[finding.feature].size == finding.matches.size
+    for part in finding.matches {
+      expect listed[finding.feature].any(other => other.is_copy_of(part, orientations))
+    }
+  }
+}
+
+test "moving, mirroring and reordering the symbols changes no verdict and no listed shape" (
+  seed: u32,
+) {
+  var rng = random.new(seed)
+  var invented = invent_puzzle(edit rng)
+  invented.mirrors.push_unique(:left_right)
+  expect_same_outcome(invented, rearranged(invented, edit rng))
+
+  for _ in 0..10 {
+    var scribbled = scribble_puzzle(edit rng)
+    if rng.below(2) == 0 { scribbled.mirrors.push_unique(:left_right) }
+    expect_same_outcome(scribbled, rearranged(scribbled, edit rng))
+  }
+}
+
+test "a test symbol with any of a match's remainders is flagged, whichever example is first" {
+  both = "example 1: x, y\n0,1 1,0 2,0; 1,0 1,1\n"
+  alone = "example 2: x\n0,3 1,3; 2,2 2,1 3,0\n"
+  strokes = each("0,1 1,0; 3,1 3,0 4,0", "0,1 1,0 2,0; 4,0 4,1", "0,1 1,0 1,1; 3,0 4,0")
+  expect faults_of(each(both + alone, alone + both), "x", strokes) == [:matches_disagree("y")]
 }
 
 test "a solver who goes by any one match reads each supported test symbol correctly" (seed: u32) {

@@ -47,3 +47,36 @@ test "one copy of the other part is taken out, even if they can't all be" {
   expect findings_of(plain_x + "example 2: x, y\n0,0 0,3 1,4\nexample 3:\n0,0 1,1")
     == ["x inferred: 0,0 0,2", "y ambiguous: 0,0 0,3; 0,3 1,4 | 0,2 0,3; 0,3 1,4"]
 }
+
+test "if either of two copies can go but not both, what each leaves is listed" {
+  expect findings_of(plain_x + "example 2: x, y\n0,0 0,2 2,2 2,4\nexample 3:\n0,0 2,0") == [
+    "x inferred: 0,0 0,2",
+    "y ambiguous: 0,0 0,2; 0,2 2,2; 2,2 2,4 | 0,0 0,2; 0,2 2,2 | 0,2 2,2; 2,2 2,4",
+  ]
+}
+
+// Lists the sizes of y's matches. Its example is a comb of x's bars, and its spine needs one of
+// them.
+fn sizes_in_comb(teeth: Int) -> List<Int> {
+  comb = List.filled_by(teeth, x => "{x},0 {x},1").join("; ")
+  puzzle = puzzles.read("""
+    example 1: x
+      0,0 0,1
+    example 2: x, y
+      -20,0 20,0; {comb}
+    example 3:
+      -20,0 20,0
+    """)
+  weigh(puzzle.examples, mirrors.orientations([]), false)[1].matches.map(shape => shape.steps.size)
+}
+
+test "up to ten copies are taken out in every combination, and more than that one at a time" {
+  expect sizes_in_comb(10) == [50] + List.filled(10, 41)
+  expect sizes_in_comb(11) == [51] + List.filled(11, 50)
+}
+
+test "any number of copies are taken out together" {
+  comb = List.filled_by(30, x => "{x},0 {x},1").join("; ")
+  findings = findings_of("example 1: x\n0,0 0,1\nexample 2: x, y\n0,0 30,0; {comb}")
+  expect findings[1].split('|').list()[1..] == [" 0,0 30,0"]
+}

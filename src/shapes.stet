@@ -159,3 +159,9 @@ pub fn Shape.without(self, other: Shape) -> Shape {
 
   Shape { steps: @steps.filter(step => not other.steps.has(step)) }
 }
+
+pub fn Shape.union_of(shapes: [Shape]) -> Shape {
+  var steps = Set<Stroke>()
+  for shape in shapes { steps.add_all(shape.steps) }
+  Shape { steps }
+}
