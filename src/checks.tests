@@ -247,3 +247,27 @@ test "a test symbol that repeats an example is supported, apart from its unmatch
     expect outcome.faults[index] == expected
   }
 }
+
+test "the listed shapes and the verdicts are those of trying every subset" (seed: u32) {
+  var rng = random.new(seed)
+  for _ in 0..4 {
+    puzzle = scribble_puzzle(edit rng)
+    outcome = check(puzzle)
+    listed = model.listed_shapes(puzzle)
+    expect outcome.findings.map(finding => finding.feature) == listed.keys()
+    for finding in outcome.findings {
+      found = finding.matches.map(model.ink_of)
+      expect found.size == listed[finding.feature].size
+      for ink in listed[finding.feature] {
+        expect found.any(other => model.is_copy(ink, other, puzzle.mirrors))
+      }
+
+      expect (finding.status() == :inferred) == model.is_inferred(puzzle, listed, finding.feature)
+    }
+
+    expect outcome.fillers.map(model.ink_of)
+      == puzzle.examples.map(example => model.unexplained(example, listed, puzzle.mirrors))
+    expect outcome.faults.map(each => each.is_empty())
+      == puzzle.tests.map(symbol => model.is_supported(puzzle, listed, symbol))
+  }
+}

@@ -1,5 +1,6 @@
 // A slow, plain version of the rules, which calls none of the code that it's compared with.
 import ./mirrors { Mirror }
+import ./puzzles { Puzzle, Symbol }
 import ./shapes { Shape }
 
 pub type Spot = (Int, Int)
@@ -33,23 +34,34 @@ fn reflections(ink: Ink, permitted: [Mirror]) -> List<Ink> {
   all
 }
 
-// Tries every shift that can matter when both are drawn between 0,0 and 3,3.
-pub fn appears(part: Ink, symbol: Ink, permitted: [Mirror]) -> Bool {
+// Returns the symbol's steps under each copy of the part. It tries every shift that can matter when
+// both are drawn between 0,0 and 3,3.
+fn copies(part: Ink, symbol: Ink, permitted: [Mirror]) -> List<Ink> {
+  var found = List<Ink>()
   for each in reflections(part, permitted) {
     for dx in -3..=6 {
       for dy in -3..=6 {
-        fits = each.all(((a, b)) => {
-          from = (a.0 + dx, a.1 + dy)
-          to = (b.0 + dx, b.1 + dy)
-          symbol.has((from, to)) or symbol.has((to, from))
-        })
-
-        if fits { return true }
+        if not each.all(step => symbol.has(shifted(step, dx, dy))) { continue }
+        found.push_unique(each.map(step => shifted(step, dx, dy)).sorted())
       }
     }
   }
 
-  false
+  found
+}
+
+fn shifted(step: (Spot, Spot), dx: Int, dy: Int) -> (Spot, Spot) {
+  from = (step.0.0 + dx, step.0.1 + dy)
+  to = (step.1.0 + dx, step.1.1 + dy)
+  (min(from, to), max(from, to))
+}
+
+pub fn appears(part: Ink, symbol: Ink, permitted: [Mirror]) -> Bool {
+  not copies(part, symbol, permitted).is_empty()
+}
+
+pub fn is_copy(a: Ink, b: Ink, permitted: [Mirror]) -> Bool {
+  a.size == b.size and appears(a, b, permitted)
 }
 
 // Solves a + t(b - a) = c + u(d - c), with t and u from 0 to 1.
@@ -72,16 +84,130 @@ pub fn is_connected(ink: Ink) -> Bool {
   reached.size == ink.size
 }
 
+fn subsets_of(ink: Ink) -> List<Ink> {
+  var subsets: List<Ink> = [[]]
+  for step in ink { subsets.append(subsets.map(subset => subset + [step])) }
+  subsets
+}
+
 pub data Example { ink: Ink, has_feature: Bool }
 
 // Tries every subset of the steps of one example that has the feature.
 pub fn all_matches(examples: [Example], permitted: [Mirror], allows_gaps: Bool) -> List<Ink> {
   first = examples.first_where(example => example.has_feature) else return []
-  var subsets: List<Ink> = [[]]
-  for step in first.ink { subsets.append(subsets.map(subset => subset + [step])) }
-  subsets.filter(subset => {
+  subsets_of(first.ink).filter(subset => {
     subset.size > 0
       and (allows_gaps or is_connected(subset))
       and examples.all(example => appears(subset, example.ink, permitted) == example.has_feature)
+  })
+}
+
+fn is_within(inner: Ink, outer: Ink) -> Bool { inner.all(step => outer.has(step)) }
+
+fn showing(puzzle: Puzzle, feature: Str) -> List<Text> {
+  puzzle.examples.filter(example => example.features.has(feature)).map(example => example.name)
+}
+
+fn features_of(puzzle: Puzzle) -> List<Text> {
+  Set.of(puzzle.examples.flat_map(example => example.features)).keys()
+}
+
+fn matches_of(puzzle: Puzzle, feature: Str) -> List<Ink> {
+  examples = puzzle.examples.map(example => Example {
+    ink: ink_of(example.shape),
+    has_feature: example.features.has(feature),
+  })
+
+  all_matches(examples, puzzle.mirrors, puzzle.allows_gaps)
+}
+
+fn largest(matches: [Ink], permitted: [Mirror]) -> List<Ink> {
+  matches.filter(ink => {
+    not matches.any(other => other.size > ink.size and appears(ink, other, permitted))
+  })
+}
+
+fn are_apart(a: Ink, b: Ink) -> Bool { not a.any(step => b.has(step)) }
+
+// Whatever joins the piece to the rest of the whole is in a copy that leaves the piece alone.
+fn is_cut_off(piece: Ink, whole: Ink, drawn: [Ink], allows_gaps: Bool) -> Bool {
+  taken = drawn.filter(each => are_apart(each, piece)).flatten()
+  piece.size < whole.size and is_within(piece, whole) and whole.all(step => {
+    piece.has(step) or taken.has(step) or not (allows_gaps or piece.any(own => meet(own, step)))
+  })
+}
+
+fn remainders(whole: Ink, matches: [Ink], drawn: [Ink], allows_gaps: Bool) -> List<Ink> {
+  pieces = matches.filter(piece => is_within(piece, whole))
+  spare = drawn.filter(each => pieces.any(piece => are_apart(each, piece)))
+  left = pieces.filter(piece => {
+    if spare.size <= 10 { return is_cut_off(piece, whole, spare, allows_gaps) }
+    (spare + [spare.flatten()]).any(taken => is_cut_off(piece, whole, [taken], allows_gaps))
+  })
+
+  left.filter(piece => left.all(other => other == piece or not is_within(other, piece)))
+}
+
+// Returns the shapes that have to be listed for the feature, some of them more than once.
+fn to_list(puzzle: Puzzle, feature: Str) -> List<Ink> {
+  own = showing(puzzle, feature)
+  other_parts = features_of(puzzle)
+    .filter(other => {
+      theirs = showing(puzzle, other)
+      theirs.size > own.size and own.all(name => theirs.has(name))
+    })
+    .flat_map(other => largest(matches_of(puzzle, other), puzzle.mirrors))
+
+  matches = matches_of(puzzle, feature)
+  largest(matches, puzzle.mirrors).flat_map(whole => {
+    drawn = Set.of(other_parts.flat_map(part => copies(part, whole, puzzle.mirrors))).keys()
+    [whole] + remainders(whole, matches, drawn, puzzle.allows_gaps)
+  })
+}
+
+// Returns each feature's listed shapes, with no two alike.
+pub fn listed_shapes(puzzle: Puzzle) -> Map<Text, List<Ink>> {
+  Map.of(features_of(puzzle), feature => {
+    var listed = List<Ink>()
+    for ink in to_list(puzzle, feature) {
+      if not listed.any(other => is_copy(ink, other, puzzle.mirrors)) { listed.push(ink) }
+    }
+
+    (feature, listed)
+  })
+}
+
+fn twins_of(puzzle: Puzzle, feature: Str) -> List<Text> {
+  features_of(puzzle)
+    .filter(other => other != feature and showing(puzzle, other) == showing(puzzle, feature))
+}
+
+pub fn is_inferred(puzzle: Puzzle, listed: Map<Text, List<Ink>>, feature: Str) -> Bool {
+  listed[feature].size == 1 and twins_of(puzzle, feature).is_empty()
+}
+
+pub fn unexplained(symbol: Symbol, listed: Map<Text, List<Ink>>, permitted: [Mirror]) -> Ink {
+  ink = ink_of(symbol.shape)
+  explained = listed.values().flatten().flat_map(part => copies(part, ink, permitted)).flatten()
+  ink.filter(step => not explained.has(step))
+}
+
+pub fn is_supported(puzzle: Puzzle, listed: Map<Text, List<Ink>>, symbol: Symbol) -> Bool {
+  for feature in symbol.features {
+    if (listed.get(feature) else []).is_empty() { return false }
+    if not twins_of(puzzle, feature).all(twin => symbol.features.has(twin)) { return false }
+  }
+
+  for feature, parts in listed {
+    for part in parts {
+      if appears(part, ink_of(symbol.shape), puzzle.mirrors) != symbol.features.has(feature) {
+        return false
+      }
+    }
+  }
+
+  fillers = puzzle.examples.map(example => unexplained(example, listed, puzzle.mirrors))
+  subsets_of(unexplained(symbol, listed, puzzle.mirrors)).all(ink => {
+    not is_connected(ink) or fillers.any(filler => appears(ink, filler, puzzle.mirrors))
   })
 }
