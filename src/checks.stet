@@ -13,17 +13,16 @@ pub data Outcome {
 }
 
 pub fn check(puzzle: Puzzle) -> Outcome {
+  // These claims count the reflections that the puzzle permits, and no others.
+  spec permitted = mirrors.orientations(puzzle.mirrors)
+  claim mirrors.are_permitted(permitted, puzzle.mirrors)
+
   claim result.faults.size == puzzle.tests.size
 
   // No shape is reported for a feature unless it's in exactly the examples with that feature.
   claim every finding in result.findings {
     every shape in finding.matches {
-      matching.is_match(
-        shape,
-        puzzle.examples,
-        finding.feature,
-        mirrors.orientations(puzzle.mirrors),
-      )
+      matching.is_match(shape, puzzle.examples, finding.feature, permitted)
     }
   }
 
@@ -39,9 +38,7 @@ pub fn check(puzzle: Puzzle) -> Outcome {
   // No test symbol passes if a reported shape would mislead the solver about it.
   claim every at, symbol in puzzle.tests {
     if result.faults[at].is_empty() {
-      every finding in result.findings {
-        fairness.is_readable(symbol, finding, mirrors.orientations(puzzle.mirrors))
-      }
+      every finding in result.findings { fairness.is_readable(symbol, finding, permitted) }
     }
   }
 

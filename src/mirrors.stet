@@ -1,4 +1,6 @@
 // The reflections that a puzzle can permit, and the ways that they let a shape be put down.
+part proofs/mirrors
+
 import ./grid { Point, Shift, Stroke }
 
 pub table Mirror | word: Str {
@@ -14,7 +16,44 @@ pub data Orientation { swaps_axes: Bool = false, flips_x: Bool = false, flips_y:
 // A shape is put down by orienting it about 0,0 and then shifting it.
 pub data Placement { orientation: Orientation, shift: Shift }
 
+// What a puzzle's reflections permit, alone or combined. The proof of `orientations` shows that
+// these are just the orientations that a series of them can reach.
+pub spec fn permits(permitted: [Mirror], orientation: Orientation) -> Bool {
+  (left_right, up_down) = (permitted.has(:left_right), permitted.has(:up_down))
+  (diagonal, antidiagonal) = (permitted.has(:diagonal), permitted.has(:antidiagonal))
+
+  // Two mirrors at 45 degrees to each other make a quarter turn, and so every other orientation.
+  if (left_right or up_down) and (diagonal or antidiagonal) { return true }
+  match (orientation.swaps_axes, orientation.flips_x, orientation.flips_y) {
+    (false, false, false) => true
+    (false, true, false) => left_right
+    (false, false, true) => up_down
+    (false, true, true) => (left_right and up_down) or (diagonal and antidiagonal)
+    (true, false, false) => diagonal
+    (true, true, true) => antidiagonal
+    (true, true, false) | (true, false, true) => false
+  }
+}
+
+// The list has each orientation that the reflections permit, and no other.
+pub spec fn are_permitted(orientations: [Orientation], permitted: [Mirror]) -> Bool {
+  every orientation: Orientation {
+    orientations.has(orientation) == permits(permitted, orientation)
+  }
+}
+
+spec fn Mirror.reflected(self, point: Point) -> Point {
+  match self {
+    :left_right => Point { x: -point.x, y: point.y }
+    :up_down => Point { x: point.x, y: -point.y }
+    :diagonal => Point { x: point.y, y: point.x }
+    :antidiagonal => Point { x: -point.y, y: -point.x }
+  }
+}
+
 fn Orientation.followed_by(self, mirror: Mirror) -> Orientation {
+  claim every point: Point { result.of_point(point) == mirror.reflected(@of_point(point)) }
+
   swapped = Orientation { swaps_axes: not @swaps_axes, flips_x: @flips_y, flips_y: @flips_x }
   match mirror {
     :left_right => Orientation { ..self, flips_x: not @flips_x }
@@ -27,8 +66,18 @@ fn Orientation.followed_by(self, mirror: Mirror) -> Orientation {
 // Returns every orientation that a series of these reflections can reach, with the upright one
 // first. The search relies on that: a copy of a copy of a shape has to be a copy of that shape.
 pub fn orientations(permitted: [Mirror]) -> List<Orientation> {
+  claim are_permitted(result, permitted)
+
   var reached: List<Orientation> = [Orientation {}], done = 0
   while done < reached.size {
+    invariant reached.has(Orientation {}) and 0 <= done <= reached.size
+    invariant every orientation in reached { permits(permitted, orientation) }
+    invariant every orientation in reached[..done] {
+      every mirror: Mirror {
+        if permitted.has(mirror) { reached.has(orientation.followed_by(mirror)) }
+      }
+    }
+
     for mirror in Mirror.all {
       if permitted.has(mirror) { reached.push_unique(reached[done].followed_by(mirror)) }
     }
@@ -36,6 +85,7 @@ pub fn orientations(permitted: [Mirror]) -> List<Orientation> {
     done += 1
   }
 
+  proof reaches_all(reached, permitted)
   reached
 }
 
