@@ -65,9 +65,31 @@ fn Stroke.side_of(self, point: Point) -> Int {
   (along.x * across.y - along.y * across.x).sign()
 }
 
+// Twice the area of the triangle that the stroke makes with the point, signed by the point's side.
+pub spec fn Stroke.area_with(self, point: Point) -> Int {
+  (@to.x - @from.x) * (point.y - @from.y) - (@to.y - @from.y) * (point.x - @from.x)
+}
+
+// The other stroke's ends are on opposite sides of this one's line.
+pub spec fn Stroke.divides(self, other: Stroke) -> Bool {
+  @area_with(other.from) < 0 < @area_with(other.to)
+    or @area_with(other.to) < 0 < @area_with(other.from)
+}
+
+pub spec fn Stroke.touches(self, other: Stroke) -> Bool {
+  opaque
+  @from == other.from
+    or @from == other.to
+    or @to == other.from
+    or @to == other.to
+    or (@divides(other) and other.divides(self))
+}
+
 // Says whether two steps touch. Neither has a grid point inside it, so they can only share an end
 // or cross between grid points.
 pub fn steps_touch(a: Stroke, b: Stroke) -> Bool {
+  claim result == a.touches(b)
+
   if a.from == b.from or a.from == b.to or a.to == b.from or a.to == b.to { return true }
   a.side_of(b.from) * a.side_of(b.to) < 0 and b.side_of(a.from) * b.side_of(a.to) < 0
 }
@@ -128,4 +150,25 @@ proof fn gcd_scales(x: Distance, y: Distance, times: Distance) {
 
   // So small * extra divides both numbers, and nothing above their greatest divisor can.
   prove extra == 1
+}
+
+// Every point of a step sorts between its ends, so it can't touch one that starts after it ends.
+pub proof fn later_step_is_clear(a: Stroke, b: Stroke) {
+  require b.from > a.to
+  claim not a.touches(b)
+
+  // Where the two lines cross is a weighted mean of either one's ends.
+  spec b_from = a.area_with(b.from)
+  spec b_to = a.area_with(b.to)
+  spec a_to = b.area_with(a.to)
+  prove b_to - b_from == b.area_with(a.from) - a_to
+  prove b_to * (b.from.x - a.to.x) - b_from * (b.to.x - a.to.x) == a_to * (a.to.x - a.from.x)
+  prove b_to * (b.from.y - a.to.y) - b_from * (b.to.y - a.to.y) == a_to * (a.to.y - a.from.y)
+  prove not (b_from < 0 < b_to and a_to < 0)
+  prove not (b_to < 0 < b_from and a_to > 0)
+}
+
+pub proof fn touching_is_mutual(a: Stroke, b: Stroke) {
+  about a.touches(b)
+  claim a.touches(b) == b.touches(a)
 }

@@ -1,7 +1,9 @@
 // A shape is the ink that some strokes leave, with no record of how they were entered.
-import graph
+part proofs/shapes
+
 import ./grid { Stroke }
 import ./mirrors { Orientation, Placement }
+import ./touching
 
 // Each step runs from one grid point to the next one on its line.
 pub type Shape { pub readonly steps: Set<Stroke> }
@@ -90,26 +92,90 @@ pub fn Shape.is_copy_of(self, other: Shape, orientations: [Orientation]) -> Bool
   @steps.size == other.steps.size and @appears_in(other, orientations)
 }
 
-// Splits the shape into its connected pieces.
-pub fn Shape.pieces(self) -> List<Shape> {
-  claim every piece in result { not piece.steps.is_empty() and piece.is_cut_from(self) }
-
-  steps = @steps.keys().sorted()
-  var groups = graph.UnionFind.new()
-  for i, step in steps {
-    for j in i + 1..steps.size {
-      // Every point of a step sorts between its ends, so nothing from here on can touch this one.
-      if steps[j].from > step.to { break }
-      if grid.steps_touch(step, steps[j]) { _ = groups.union(i, j) }
+// None of the shape's steps that are in the group touches one that isn't.
+pub spec fn Shape.sets_apart(self, group: [Stroke]) -> Bool {
+  every a in @steps {
+    every b in @steps {
+      if a.touches(b) { group.has(a) == group.has(b) }
     }
   }
+}
 
-  var pieces = Map<Int, Shape>()
-  for i, step in steps {
-    pieces.get_or_insert(groups.find(i), Shape { steps: Set() }).steps.add(step)
+// The shape can't be split into two groups of steps that don't touch.
+pub spec fn Shape.is_connected(self) -> Bool {
+  opaque
+  every group: List<Stroke> {
+    if @sets_apart(group) {
+      every a in @steps {
+        every b in @steps { group.has(a) == group.has(b) }
+      }
+    }
+  }
+}
+
+// The shape is cut from the other, and touches none of the rest of it.
+pub spec fn Shape.stands_alone_in(self, other: Shape) -> Bool {
+  @is_cut_from(other) and every step in @steps {
+    every next in other.steps {
+      if step.touches(next) { @steps.has(next) }
+    }
+  }
+}
+
+// Splits the shape into its connected pieces.
+pub fn Shape.pieces(self) -> List<Shape> {
+  claim every piece in result {
+    not piece.steps.is_empty() and piece.is_connected() and piece.stands_alone_in(self)
+  }
+
+  claim every step in @steps {
+    any piece in result { piece.steps.has(step) }
+  }
+
+  steps = @steps.keys().sorted()
+  labels = touching.label_pieces(steps)
+  pieces = by_label(steps, labels)
+  prove every label, piece in pieces { piece.is_connected() } by {
+    labeled_piece_is_connected(steps, labels, label, piece)
   }
 
   pieces.values()
+}
+
+spec fn Shape.has_label(self, label: Int, steps: [Stroke], labels: [Int]) -> Bool {
+  steps.size == labels.size
+    and every step in @steps {
+      any k in 0..steps.size { steps[k] == step and labels[k] == label }
+    }
+    and every k in 0..steps.size {
+      if labels[k] == label { @steps.has(steps[k]) }
+    }
+}
+
+fn by_label(steps: [Stroke], labels: [Int]) -> Map<Int, Shape> {
+  proved require steps.size == labels.size
+  claim every label, piece in result {
+    not piece.steps.is_empty() and piece.has_label(label, steps, labels)
+  }
+
+  claim every label in labels { result.has(label) }
+
+  var pieces = Map<Int, Shape>()
+  for i, step in steps {
+    invariant every label, piece in pieces {
+      not piece.steps.is_empty() and every each in piece.steps {
+        any k in 0..i { steps[k] == each and labels[k] == label }
+      }
+    }
+
+    invariant every k in 0..i {
+      pieces.get(labels[k]) is some(piece) and piece.steps.has(steps[k])
+    }
+
+    pieces.get_or_insert(labels[i], Shape { steps: Set() }).steps.add(step)
+  }
+
+  pieces
 }
 
 // Returns each placement that puts at least one of the shape's steps on the symbol.
