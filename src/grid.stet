@@ -40,6 +40,8 @@ pub fn Stroke.span(self) -> Shift { @from.shift_to(@to) }
 // Cuts the stroke at every grid point that it passes through. However a line was entered, it has
 // the same steps.
 pub fn Stroke.steps(self) -> List<Stroke> {
+  claim every step: Stroke { result.has(step) == @has_step(step) }
+  claim every step in result { step.is_step() } by { steps_are_steps(self, step) }
   claim result.size == @step_count()
   claim every i, step in result {
     step.from.x == @from.x + i * @step_x()
@@ -97,6 +99,67 @@ pub fn steps_touch(a: Stroke, b: Stroke) -> Bool {
 spec fn Stroke.step_count(self) -> Int { (@to.x - @from.x).gcd(@to.y - @from.y) }
 spec fn Stroke.step_x(self) -> Int { (@to.x - @from.x) / @step_count() }
 spec fn Stroke.step_y(self) -> Int { (@to.y - @from.y) / @step_count() }
+
+// The stroke has no grid point inside it.
+pub spec fn Stroke.is_step(self) -> Bool {
+  opaque
+  @step_count() == 1
+}
+
+spec fn Stroke.has_step_at(self, i: Int, step: Stroke) -> Bool {
+  step.from.x == @from.x + i * @step_x()
+    and step.from.y == @from.y + i * @step_y()
+    and step.to.x == @from.x + (i + 1) * @step_x()
+    and step.to.y == @from.y + (i + 1) * @step_y()
+}
+
+pub spec fn Stroke.has_step(self, step: Stroke) -> Bool {
+  opaque
+  any i in 0..@step_count() { @has_step_at(i, step) }
+}
+
+// The stroke is made of steps that each go as far as this.
+pub spec fn Stroke.advances_by(self, span: Shift) -> Bool {
+  opaque
+  @step_x() == span.x and @step_y() == span.y
+}
+
+proof fn steps_are_steps(stroke: Stroke, step: Stroke) {
+  require stroke.has_step(step)
+  claim step.is_step()
+
+  step_is_smallest(stroke)
+  prove step.span().x == stroke.step_x() and step.span().y == stroke.step_y()
+}
+
+pub proof fn step_is_its_only_step(step: Stroke) {
+  require step.is_step()
+  claim step.advances_by(step.span())
+  claim every other: Stroke { step.has_step(other) == (other == step) }
+
+  prove step.has_step_at(0, step)
+}
+
+pub proof fn stroke_grows_by_a_step(stroke: Stroke, next: Stroke) {
+  require stroke.advances_by(next.span()), stroke.to == next.from
+
+  spec longer = Stroke { from: stroke.from, to: next.to }
+  claim longer.advances_by(next.span())
+  claim every step: Stroke {
+    longer.has_step(step) == (stroke.has_step(step) or step == next)
+  }
+
+  step_is_smallest(stroke)
+  spec count = stroke.step_count() + 1
+  prove longer.span().x == count * stroke.step_x() and longer.span().y == count * stroke.step_y()
+  gcd_scales(stroke.step_x(), stroke.step_y(), count)
+  prove longer.step_count() == count
+  prove longer.step_x() == stroke.step_x() and longer.step_y() == stroke.step_y()
+  prove longer.has_step_at(count - 1, next)
+  prove every step: Stroke {
+    every i in 0..count { longer.has_step_at(i, step) == stroke.has_step_at(i, step) }
+  }
+}
 
 // A stroke that's drawn in two aligned halves has the same steps as one that's drawn whole.
 pub proof fn halves_make_the_whole(first: Stroke, second: Stroke) {

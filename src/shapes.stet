@@ -7,6 +7,7 @@ import ./touching
 
 // Each step runs from one grid point to the next one on its line.
 pub type Shape { pub readonly steps: Set<Stroke> }
+  claim every step in @steps { step.is_step() }
 
 pub fn Shape.of(strokes: [Stroke]) -> Shape {
   claim every step: Stroke {
@@ -17,17 +18,71 @@ pub fn Shape.of(strokes: [Stroke]) -> Shape {
   Shape { steps: Set.of(strokes.flat_map(stroke => stroke.steps()).sorted()) }
 }
 
+pub spec fn Shape.is_drawn_by(self, strokes: [Stroke]) -> Bool {
+  every step: Stroke {
+    @steps.has(step) == any stroke in strokes { stroke.has_step(step) }
+  }
+}
+
+// The stroke is in the shape, and the shape has no step that would continue it.
+spec fn Shape.has_full_run(self, stroke: Stroke) -> Bool {
+  every step: Stroke {
+    if stroke.has_step(step) {
+      @steps.has(step) and every next in @steps {
+        if next.from == step.to and next.span() == step.span() { stroke.has_step(next) }
+      }
+    }
+  }
+}
+
+// Returns the stroke that starts with this step, and goes on for as long as the shape does.
+fn Shape.run_from(self, first: Stroke) -> Stroke {
+  proved require @steps.has(first)
+  claim result.has_step(first) and @has_full_run(result)
+
+  proof grid.step_is_its_only_step(first)
+  span = first.span()
+  var run = first
+  while run.to.shifted(span) is some(to) and @steps.has(Stroke { from: run.to, to }) {
+    invariant run.advances_by(span) and run.has_step(first)
+    invariant every step: Stroke {
+      if run.has_step(step) {
+        @steps.has(step)
+          and step.span() == span
+          and (step.to == run.to or every next in @steps {
+            if next.from == step.to and next.span() == span { run.has_step(next) }
+          })
+      }
+    }
+
+    proof grid.stroke_grows_by_a_step(run, Stroke { from: run.to, to })
+    run = Stroke { from: run.from, to }
+  }
+
+  run
+}
+
 // Returns the fewest strokes that draw the shape, in order.
 pub fn Shape.strokes(self) -> List<Stroke> {
+  claim @is_drawn_by(result)
+
+  steps = @steps.keys().sorted()
   var strokes = List<Stroke>()
-  for first in @steps.keys().sorted() {
+  for at, first in steps {
+    invariant every stroke in strokes { @has_full_run(stroke) }
+    invariant every step in steps[..at] {
+      any stroke in strokes { stroke.has_step(step) }
+    }
+
     span = first.span()
     before = first.from.shifted(grid.Shift { x: -span.x, y: -span.y })
-    if before is some(from) and @steps.has(Stroke { from, to: first.from }) { continue }
+    if before is some(from) and @steps.has(Stroke { from, to: first.from }) {
+      prove steps[..at].has(Stroke { from, to: first.from })
+      prove any stroke in strokes { stroke.has_step(first) }
+      continue
+    }
 
-    var end = first.to
-    while end.shifted(span) is some(to) and @steps.has(Stroke { from: end, to }) { end = to }
-    strokes.push(Stroke { from: first.from, to: end })
+    strokes.push(@run_from(first))
   }
 
   strokes
@@ -153,7 +208,7 @@ spec fn Shape.has_label(self, label: Int, steps: [Stroke], labels: [Int]) -> Boo
 }
 
 fn by_label(steps: [Stroke], labels: [Int]) -> Map<Int, Shape> {
-  proved require steps.size == labels.size
+  proved require steps.size == labels.size, every step in steps { step.is_step() }
   claim every label, piece in result {
     not piece.steps.is_empty() and piece.has_label(label, steps, labels)
   }
@@ -201,6 +256,21 @@ pub fn Shape.overlap(self, symbol: Shape, placement: Placement) -> Shape {
   Shape { steps: @steps.filter(step => symbol.has_placed(step, placement)) }
 }
 
+// The placement puts the part on just this shape's steps.
+pub spec fn Shape.is_image_of(self, part: Shape, placement: Placement) -> Bool {
+  part.fits(self, placement) and every target in @steps {
+    any step in part.steps { placement.lands(step, target) }
+  }
+}
+
+// Returns the steps of this shape that the placement puts the part on.
+fn Shape.under(self, part: Shape, placement: Placement) -> Shape {
+  proved require part.fits(self, placement)
+  claim result.is_cut_from(self) and result.is_image_of(part, placement)
+
+  Shape { steps: Set.of(part.steps.filter_map(step => placement.of_stroke(step))) }
+}
+
 // Returns each copy of the part that's in this shape. Copies may overlap.
 pub fn Shape.copies_of(self, part: Shape, orientations: [Orientation]) -> List<Shape> {
   var copies = List<Shape>()
@@ -209,11 +279,7 @@ pub fn Shape.copies_of(self, part: Shape, orientations: [Orientation]) -> List<S
   for orientation in orientations {
     for target in @steps {
       placement = orientation.aligning(anchor, target) else continue
-      if @has_all_placed(part, placement) {
-        copies.push(Shape {
-          steps: Set.of(part.steps.filter_map(step => placement.of_stroke(step))),
-        })
-      }
+      if @has_all_placed(part, placement) { copies.push(@under(part, placement)) }
     }
   }
 
