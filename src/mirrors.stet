@@ -42,6 +42,15 @@ pub spec fn are_permitted(orientations: [Orientation], permitted: [Mirror]) -> B
   }
 }
 
+// A copy of a copy of a shape is a copy of that shape, and a shape is a copy of each of its copies.
+pub spec fn are_closed(orientations: [Orientation]) -> Bool {
+  opaque
+  orientations.has(Orientation {}) and every first in orientations {
+    orientations.has(first.undone())
+      and every next in orientations { orientations.has(first.then(next)) }
+  }
+}
+
 spec fn Mirror.reflected(self, point: Point) -> Point {
   match self {
     :left_right => Point { x: -point.x, y: point.y }
@@ -66,7 +75,7 @@ fn Orientation.followed_by(self, mirror: Mirror) -> Orientation {
 // Returns every orientation that a series of these reflections can reach, with the upright one
 // first. The search relies on that: a copy of a copy of a shape has to be a copy of that shape.
 pub fn orientations(permitted: [Mirror]) -> List<Orientation> {
-  claim are_permitted(result, permitted)
+  claim are_permitted(result, permitted) and are_closed(result)
 
   var reached: List<Orientation> = [Orientation {}], done = 0
   while done < reached.size {
@@ -86,6 +95,7 @@ pub fn orientations(permitted: [Mirror]) -> List<Orientation> {
   }
 
   proof reaches_all(reached, permitted)
+  proof permitted_are_closed(reached, permitted)
   reached
 }
 
@@ -98,6 +108,7 @@ spec fn Placement.puts(self, point: Point, image: Point) -> Bool {
 
 // The placement puts the stroke exactly on the target, either way round.
 pub spec fn Placement.lands(self, stroke: Stroke, target: Stroke) -> Bool {
+  opaque
   (@puts(stroke.from, target.from) and @puts(stroke.to, target.to))
     or (@puts(stroke.from, target.to) and @puts(stroke.to, target.from))
 }

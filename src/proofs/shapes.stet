@@ -29,3 +29,80 @@ proof fn labeled_piece_is_connected(steps: [Stroke], labels: [Int], label: Int, 
     }
   }
 }
+
+pub proof fn fits_in_place(part: Shape, shape: Shape, orientations: [Orientation]) {
+  claim part.fits(shape, mirrors.in_place) == part.is_cut_from(shape)
+  claim if part.is_cut_from(shape) and mirrors.are_closed(orientations) {
+    part.occurs_in(shape, orientations)
+  }
+
+  mirrors.lands_in_place(orientations)
+}
+
+proof fn fits_in_turn(a: Shape, b: Shape, c: Shape, first: Placement, next: Placement) {
+  require a.fits(b, first), b.fits(c, next)
+  claim a.fits(c, first.then(next))
+
+  prove every x in a.steps {
+    every y in b.steps {
+      every z in c.steps {
+        if first.lands(x, y) and next.lands(y, z) { first.then(next).lands(x, z) }
+      }
+    }
+  } by {
+    mirrors.lands_in_turn(first, next, x, y, z)
+  }
+}
+
+// A piece of a piece is a piece.
+pub proof fn occurs_in_turn(a: Shape, b: Shape, c: Shape, orientations: [Orientation]) {
+  require mirrors.are_closed(orientations),
+    a.occurs_in(b, orientations),
+    b.occurs_in(c, orientations)
+  claim a.occurs_in(c, orientations)
+
+  prove every first: Placement {
+    every next: Placement {
+      if orientations.has(first.orientation)
+          and a.fits(b, first)
+          and orientations.has(next.orientation)
+          and b.fits(c, next) {
+        a.occurs_in(c, orientations)
+      }
+    }
+  } by {
+    mirrors.placements_combine(orientations, first, next)
+    fits_in_turn(a, b, c, first, next)
+  }
+}
+
+// A connected part can't be spread over several pieces.
+pub proof fn fits_one_piece(part: Shape, shape: Shape, piece: Shape, placement: Placement) {
+  require part.is_connected(), part.fits(shape, placement), piece.stands_alone_in(shape)
+  require any step in part.steps { piece.covers(step, placement) }
+  claim part.fits(piece, placement)
+
+  spec group = part.steps.keys().filter(step => piece.covers(step, placement))
+  prove every step in part.steps { group.has(step) == piece.covers(step, placement) }
+  prove every a in part.steps {
+    every b in part.steps {
+      every on_a in piece.steps {
+        every on_b in shape.steps {
+          if placement.lands(a, on_a) and placement.lands(b, on_b) and a.touches(b) {
+            piece.steps.has(on_b)
+          }
+        }
+      }
+    }
+  } by {
+    mirrors.keeps_touching(placement, a, b, on_a, on_b)
+  }
+
+  prove every a in part.steps {
+    every b in part.steps {
+      if a.touches(b) and piece.covers(a, placement) { piece.covers(b, placement) }
+    }
+  }
+
+  prove part.sets_apart(group)
+}
