@@ -26,6 +26,25 @@ pub fn check(puzzle: Puzzle) -> Outcome {
     }
   }
 
+  claim evidence.covers_features(result.findings, puzzle.examples)
+
+  // Competing matches are all reported: any shape that matches is listed, or is a piece of one that
+  // is.
+  claim every finding in result.findings {
+    every part: Shape {
+      if matching.is_part(part, puzzle.allows_gaps)
+          and matching.is_match(part, puzzle.examples, finding.feature, permitted) {
+        any listed in finding.matches { part.occurs_in(listed, permitted) }
+      }
+    }
+  }
+
+  claim every finding in result.findings {
+    finding.has_right_status(puzzle.examples, permitted, puzzle.allows_gaps)
+  } by {
+    evidence.status_follows(finding, puzzle.examples, permitted, puzzle.allows_gaps)
+  }
+
   // No test symbol passes with a feature that the solver was never shown.
   claim every at, symbol in puzzle.tests {
     if result.faults[at].is_empty() {

@@ -35,6 +35,16 @@ fn features_of(examples: [Symbol]) -> List<Text> {
   features
 }
 
+pub spec fn is_shown(examples: [Symbol], feature: Str) -> Bool {
+  any example in examples { example.features.has(feature) }
+}
+
+// The two features are in just the same examples, so none tells them apart.
+pub spec fn are_twins(examples: [Symbol], feature: Str, other: Str) -> Bool {
+  other != feature
+    and every example in examples { example.features.has(feature) == example.features.has(other) }
+}
+
 fn is_twin(examples: [Symbol], feature: Str, other: Str) -> Bool {
   other != feature
     and examples.all(example => example.features.has(feature) == example.features.has(other))
@@ -47,17 +57,16 @@ fn is_companion(examples: [Symbol], feature: Str, other: Str) -> Bool {
 
 // A companion's part may have been swept into a match, and no example shows whether it belongs.
 fn with_remainders(search: Search, largest: [Shape], companion_parts: [Shape]) -> List<Shape> {
-  proved require every shape in largest {
-    matching.is_match(shape, search.examples, search.feature, search.orientations)
-  }
-
-  claim every shape in result {
-    matching.is_match(shape, search.examples, search.feature, search.orientations)
-  }
+  proved require search.are_matches(largest), search.is_complete(largest)
+  claim search.are_matches(result) and search.is_complete(result)
 
   var matches = copy largest
   for whole in largest {
+    invariant search.are_matches(matches) and search.is_complete(matches)
+
     for piece in search.remainders(whole, companion_parts) {
+      invariant search.are_matches(matches) and search.is_complete(matches)
+
       if not matches.any(shape => shape.is_copy_of(piece, search.orientations)) {
         matches.push(piece)
       }
@@ -67,23 +76,46 @@ fn with_remainders(search: Search, largest: [Shape], companion_parts: [Shape]) -
   matches
 }
 
+// Says what a finding has to hold, whatever search produced it.
+pub spec fn Finding.is_right(
+  self,
+  examples: [Symbol],
+  orientations: [Orientation],
+  allows_gaps: Bool,
+) -> Bool {
+  search = Search { examples, feature: @feature, orientations, allows_gaps }
+  search.are_matches(@matches) and search.is_complete(@matches) and @has_its_twins(examples)
+}
+
+pub spec fn Finding.has_its_twins(self, examples: [Symbol]) -> Bool {
+  every other: Text { @twins.has(other) == are_twins(examples, @feature, other) }
+}
+
+// There's a finding for each feature of the examples, and for no other.
+pub spec fn covers_features(findings: [Finding], examples: [Symbol]) -> Bool {
+  every finding in findings { is_shown(examples, finding.feature) } and every example in examples {
+    every feature in example.features {
+      any finding in findings { finding.feature == feature }
+    }
+  }
+}
+
+fn twins_of(examples: [Symbol], features: [Text], feature: Str) -> List<Text> {
+  proved require is_shown(examples, feature)
+  proved require every example in examples {
+    every each in example.features { features.has(each) }
+  }
+
+  claim every other: Text { result.has(other) == are_twins(examples, feature, other) }
+
+  features.filter(other => is_twin(examples, feature, other))
+}
+
 // Returns a finding for each feature of the examples, in the order that they first come up.
 pub fn weigh(examples: [Symbol], orientations: [Orientation], allows_gaps: Bool) -> List<Finding> {
-  claim every finding in result {
-    any example in examples { example.features.has(finding.feature) }
-  }
-
-  claim every example in examples {
-    every feature in example.features {
-      any finding in result { finding.feature == feature }
-    }
-  }
-
-  claim every finding in result {
-    every shape in finding.matches {
-      matching.is_match(shape, examples, finding.feature, orientations)
-    }
-  }
+  proved require mirrors.are_closed(orientations)
+  claim covers_features(result, examples)
+  claim every finding in result { finding.is_right(examples, orientations, allows_gaps) }
 
   // A feature is never inferred unless some example tells it apart from each of the others.
   claim every finding in result {
@@ -101,7 +133,7 @@ pub fn weigh(examples: [Symbol], orientations: [Orientation], allows_gaps: Bool)
     Search { examples, feature, orientations, allows_gaps }.largest_matches()
   })
 
-  findings = List.filled_by(features.size, index => {
+  List.filled_by(features.size, index => {
     feature = features[index]
     companions = features.filter(other => is_companion(examples, feature, other))
     var companion_parts = List<Shape>()
@@ -113,16 +145,44 @@ pub fn weigh(examples: [Symbol], orientations: [Orientation], allows_gaps: Bool)
     Finding {
       feature,
       matches: with_remainders(search, largest[index], companion_parts),
-      twins: features.filter(other => is_twin(examples, feature, other)),
+      twins: twins_of(examples, features, feature),
       companions,
     }
   })
+}
 
-  prove every finding in findings {
-    every other in features {
-      if is_twin(examples, finding.feature, other) { finding.twins.has(other) }
-    }
+// A feature is inferred exactly when neither another shape nor another feature competes for it, and
+// is said to have no part exactly when no shape matches it.
+pub spec fn Finding.has_right_status(
+  self,
+  examples: [Symbol],
+  orientations: [Orientation],
+  allows_gaps: Bool,
+) -> Bool {
+  has_twin = any other: Text { are_twins(examples, @feature, other) }
+  has_match = any part: Shape {
+    matching.is_part(part, allows_gaps)
+      and matching.is_match(part, examples, @feature, orientations)
   }
 
-  findings
+  match @status() {
+    :inferred => has_match and @matches.size == 1 and not has_twin
+    :ambiguous => has_match and (@matches.size > 1 or has_twin)
+    :unmatched => not has_match
+  }
+}
+
+pub proof fn status_follows(
+  finding: Finding,
+  examples: [Symbol],
+  orientations: [Orientation],
+  allows_gaps: Bool,
+) {
+  require finding.is_right(examples, orientations, allows_gaps)
+  claim finding.has_right_status(examples, orientations, allows_gaps)
+
+  if finding.twins.first() is some(twin) { prove are_twins(examples, finding.feature, twin) }
+  if finding.matches.first() is some(part) {
+    prove matching.is_match(part, examples, finding.feature, orientations)
+  }
 }

@@ -3,8 +3,10 @@
 // A shape that's missing from an example stays missing as it grows. So every match is a piece of a
 // largest shape that the feature's examples share, and that shape is a match too. The search starts
 // with the whole of one example, and cuts it down to what each of the others shares with it.
+part proofs/matching
+
 import ./grid { Stroke }
-import ./mirrors { Orientation }
+import ./mirrors { Orientation, Placement }
 import ./puzzles { Symbol }
 import ./shapes { Shape }
 
@@ -30,9 +32,27 @@ spec fn Search.is_distinctive(self, shape: Shape) -> Bool {
   }
 }
 
+// The shape could be a part: it's in one piece, unless the puzzle allows gaps.
+pub spec fn is_part(shape: Shape, allows_gaps: Bool) -> Bool {
+  not shape.steps.is_empty() and (allows_gaps or shape.is_connected())
+}
+
+// The piece is a part of the shape, and no more of the shape could be added to it.
+spec fn Search.is_component(self, piece: Shape, shape: Shape) -> Bool {
+  is_part(piece, @allows_gaps)
+    and piece.stands_alone_in(shape)
+    and (not @allows_gaps or shape.is_cut_from(piece))
+}
+
+spec fn Search.are_components(self, pieces: [Shape], shape: Shape) -> Bool {
+  every piece in pieces { @is_component(piece, shape) } and every step in shape.steps {
+    any piece in pieces { piece.steps.has(step) }
+  }
+}
+
 // Returns the largest shapes in this one that could be a part.
 fn Search.components(self, shape: Shape) -> List<Shape> {
-  claim every piece in result { not piece.steps.is_empty() and piece.is_cut_from(shape) }
+  claim @are_components(result, shape)
 
   if @allows_gaps and not shape.steps.is_empty() { [shape] } else { shape.pieces() }
 }
@@ -49,59 +69,190 @@ fn Search.is_piece_of(self, shape: Shape, other: Shape) -> Bool {
   shape.steps.size <= other.steps.size and shape.appears_in(other, @orientations)
 }
 
+// The shape is one of the others, or a piece of one.
+pub spec fn is_among(shape: Shape, others: [Shape], orientations: [Orientation]) -> Bool {
+  any other in others { shape.occurs_in(other, orientations) }
+}
+
 // Adds the shape unless it can't match or is a piece of another, and drops its own pieces.
 fn Search.offer(self, edit kept: List<Shape>, shape: Shape) {
-  proved require not shape.steps.is_empty()
+  proved require not shape.steps.is_empty(), mirrors.are_closed(@orientations)
   claim every each in kept {
     (identical(each, shape) and @is_distinctive(shape))
       or any earlier in old kept { identical(each, earlier) }
   }
 
-  if @is_seen_without_feature(shape) or kept.any(other => @is_piece_of(shape, other)) { return }
+  claim @keeps_all_in(kept, shape) and @keeps_as_much(kept, old kept)
+
+  if @is_seen_without_feature(shape) {
+    proof pieces_are_seen_too(self, kept, shape)
+    return
+  }
+
+  if kept.any(other => @is_piece_of(shape, other)) {
+    proof pieces_are_kept_too(self, kept, shape)
+    return
+  }
+
+  spec before = kept
   kept.retain(other => not @is_piece_of(other, shape))
   kept.push(shape)
+  proof shapes.fits_in_place(shape, shape, @orientations)
+  prove every other in before { is_among(other, kept, @orientations) } by {
+    shapes.fits_in_place(other, other, @orientations)
+  }
+
+  prove every other in before { @keeps_all_in(kept, other) } by {
+    pieces_are_kept_too(self, kept, other)
+  }
+
+  proof pieces_are_kept_too(self, kept, shape)
+}
+
+// Offers each component of the shape that hasn't been offered before.
+fn Search.offer_components(
+  self,
+  edit kept: List<Shape>,
+  edit offered: Set<List<Stroke>>,
+  shape: Shape,
+) {
+  proved require mirrors.are_closed(@orientations), @keeps_offered(kept, offered)
+  claim every each in kept {
+    (is_part(each, @allows_gaps) and @is_distinctive(each) and each.is_cut_from(shape))
+      or any earlier in old kept { identical(each, earlier) }
+  }
+
+  claim @keeps_parts_in(kept, shape)
+    and @keeps_as_much(kept, old kept)
+    and @keeps_offered(kept, offered)
+
+  pieces = @components(shape)
+  for at, piece in pieces {
+    invariant @keeps_as_much(kept, old kept) and @keeps_offered(kept, offered)
+    invariant every earlier in pieces[..at] { @keeps_all_in(kept, earlier) }
+    invariant every each in kept {
+      (is_part(each, @allows_gaps) and @is_distinctive(each) and each.is_cut_from(shape))
+        or any earlier in old kept { identical(each, earlier) }
+    }
+
+    strokes = piece.strokes()
+    proof same_strokes_are_kept(self, piece, strokes)
+
+    // Most pieces turn up in many placements.
+    if offered.put(strokes) { @offer(edit kept, piece) }
+  }
+
+  proof parts_are_kept(self, kept, pieces, shape)
 }
 
 spec fn Search.is_narrowed(self, shape: Shape, candidates: [Shape], symbol: Shape) -> Bool {
-  @is_distinctive(shape)
+  is_part(shape, @allows_gaps)
+    and @is_distinctive(shape)
     and shape.occurs_in(symbol, @orientations)
     and any candidate in candidates { shape.is_cut_from(candidate) }
 }
 
 // Returns the largest pieces of the candidates that the symbol has too.
 fn Search.narrow(self, candidates: [Shape], symbol: Shape) -> List<Shape> {
-  proved require every candidate in candidates { not candidate.steps.is_empty() }
+  proved require mirrors.are_closed(@orientations)
+  proved require every candidate in candidates { is_part(candidate, @allows_gaps) }
   claim every shape in result { @is_narrowed(shape, candidates, symbol) }
+  claim every candidate in candidates { @keeps_parts_in_both(result, candidate, symbol) }
 
   var kept = List<Shape>(), offered = Set<List<Stroke>>()
-  for candidate in candidates {
+  for at, candidate in candidates {
     invariant every shape in kept { @is_narrowed(shape, candidates, symbol) }
+    invariant @keeps_offered(kept, offered)
+    invariant every earlier in candidates[..at] { @keeps_parts_in_both(kept, earlier, symbol) }
 
     if candidate.appears_in(symbol, @orientations) {
       @offer(edit kept, candidate)
-      continue
-    }
-
-    for placement in candidate.placements_on(symbol, @orientations) {
-      for piece in @components(candidate.overlap(symbol, placement)) {
-        // Most pieces turn up in many placements.
-        if offered.put(piece.strokes()) { @offer(edit kept, piece) }
-      }
+    } else {
+      @offer_overlaps(edit kept, edit offered, candidate, symbol)
     }
   }
 
   kept
 }
 
+// Offers what the candidate shares with the symbol, in each placement.
+fn Search.offer_overlaps(
+  self,
+  edit kept: List<Shape>,
+  edit offered: Set<List<Stroke>>,
+  candidate: Shape,
+  symbol: Shape,
+) {
+  proved require mirrors.are_closed(@orientations), @keeps_offered(kept, offered)
+  claim every shape in kept {
+    @is_narrowed(shape, [candidate], symbol)
+      or any earlier in old kept { identical(shape, earlier) }
+  }
+
+  claim @keeps_parts_in_both(kept, candidate, symbol)
+  claim @keeps_as_much(kept, old kept) and @keeps_offered(kept, offered)
+
+  placements = candidate.placements_on(symbol, @orientations)
+  for placement in placements {
+    invariant @keeps_as_much(kept, old kept) and @keeps_offered(kept, offered)
+    invariant every shape in kept {
+      @is_narrowed(shape, [candidate], symbol)
+        or any earlier in old kept { identical(shape, earlier) }
+    }
+
+    invariant every done in placements {
+      _rest.has(done) or @keeps_overlap(kept, candidate, symbol, done)
+    }
+
+    @offer_components(edit kept, edit offered, candidate.overlap(symbol, placement))
+  }
+
+  prove every part: Shape {
+    if is_part(part, @allows_gaps)
+        and part.occurs_in(candidate, @orientations)
+        and part.occurs_in(symbol, @orientations) {
+      @keeps(kept, part)
+    }
+  } by {
+    shapes.copies_line_up(part, candidate, symbol, @orientations)
+  }
+}
+
+pub spec fn Search.are_matches(self, listed: [Shape]) -> Bool {
+  every shape in listed {
+    is_part(shape, @allows_gaps) and is_match(shape, @examples, @feature, @orientations)
+  }
+}
+
+// No match is missed: each one is in the list, or is a piece of a shape that is.
+pub spec fn Search.is_complete(self, listed: [Shape]) -> Bool {
+  every part: Shape {
+    if is_part(part, @allows_gaps) and is_match(part, @examples, @feature, @orientations) {
+      is_among(part, listed, @orientations)
+    }
+  }
+}
+
 // Returns the matches that aren't pieces of other matches, largest first. Each has the coordinates
 // that it has in the first example with the feature.
 pub fn Search.largest_matches(self) -> List<Shape> {
-  claim every shape in result { is_match(shape, @examples, @feature, @orientations) }
+  proved require mirrors.are_closed(@orientations)
+  claim @are_matches(result)
+  claim if any example in @examples { example.features.has(@feature) } { @is_complete(result) }
 
   first = @examples.first_where(example => example.features.has(@feature)) else return []
   var candidates = @components(first.shape)
+  prove every part: Shape {
+    if is_part(part, @allows_gaps) and part.occurs_in(first.shape, @orientations) {
+      is_among(part, candidates, @orientations)
+    }
+  } by {
+    part_is_in_a_component(self, part, candidates, first.shape)
+  }
+
   for at, example in @examples {
-    invariant every shape in candidates { not shape.steps.is_empty() }
+    invariant every shape in candidates { is_part(shape, @allows_gaps) }
+    invariant @is_complete(candidates)
     invariant every shape in candidates {
       every earlier in @examples[..at] {
         if earlier.features.has(@feature) {
@@ -161,14 +312,18 @@ fn Search.offer_remainder(self, edit kept: List<Shape>, piece: Shape) {
 // piece.
 pub fn Search.remainders(self, whole: Shape, parts: [Shape]) -> List<Shape> {
   proved require is_match(whole, @examples, @feature, @orientations)
-  claim every shape in result { is_match(shape, @examples, @feature, @orientations) }
+  claim @are_matches(result)
 
   var kept = List<Shape>()
   for taken in combinations(@spare_copies(whole, parts)) {
-    invariant every shape in kept { @is_distinctive(shape) and shape.is_cut_from(whole) }
+    invariant every shape in kept {
+      is_part(shape, @allows_gaps) and @is_distinctive(shape) and shape.is_cut_from(whole)
+    }
 
     for piece in @components(whole.without(taken)) {
-      invariant every shape in kept { @is_distinctive(shape) and shape.is_cut_from(whole) }
+      invariant every shape in kept {
+        is_part(shape, @allows_gaps) and @is_distinctive(shape) and shape.is_cut_from(whole)
+      }
 
       @offer_remainder(edit kept, piece)
     }

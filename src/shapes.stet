@@ -93,7 +93,7 @@ pub fn Shape.outline(self) -> Text {
   @strokes().map(stroke => "{stroke.from.x},{stroke.from.y} {stroke.to.x},{stroke.to.y}").join("; ")
 }
 
-spec fn Shape.covers(self, step: Stroke, placement: Placement) -> Bool {
+pub spec fn Shape.covers(self, step: Stroke, placement: Placement) -> Bool {
   any target in @steps { placement.lands(step, target) }
 }
 
@@ -235,12 +235,39 @@ fn by_label(steps: [Stroke], labels: [Int]) -> Map<Int, Shape> {
 
 // Returns each placement that puts at least one of the shape's steps on the symbol.
 pub fn Shape.placements_on(self, symbol: Shape, orientations: [Orientation]) -> Set<Placement> {
-  claim every placement in result { orientations.has(placement.orientation) }
+  claim every placement: Placement {
+    result.has(placement)
+      == (orientations.has(placement.orientation)
+        and any step in @steps { symbol.covers(step, placement) })
+  }
 
   var placements = Set<Placement>()
-  for orientation in orientations {
+  for at, orientation in orientations {
+    invariant every placement: Placement {
+      placements.has(placement)
+        == (orientations[..at].has(placement.orientation)
+          and any step in @steps { symbol.covers(step, placement) })
+    }
+
+    spec before_orientation = placements
     for step in @steps {
+      invariant every placement: Placement {
+        placements.has(placement)
+          == (before_orientation.has(placement)
+            or (placement.orientation == orientation
+              and any done in @steps { not _rest.has(done) and symbol.covers(done, placement) }))
+      }
+
+      spec before_step = placements
       for target in symbol.steps {
+        invariant every placement: Placement {
+          placements.has(placement)
+            == (before_step.has(placement)
+              or (placement.orientation == orientation and any done in symbol.steps {
+                not _rest.has(done) and placement.lands(step, done)
+              }))
+        }
+
         if orientation.aligning(step, target) is some(placement) { placements.add(placement) }
       }
     }
@@ -249,9 +276,27 @@ pub fn Shape.placements_on(self, symbol: Shape, orientations: [Orientation]) -> 
   placements
 }
 
+// The part appears among those of the shape's steps that the placement puts on the symbol.
+pub spec fn Shape.shares(
+  self,
+  part: Shape,
+  symbol: Shape,
+  placement: Placement,
+  orientations: [Orientation],
+) -> Bool {
+  any inside: Placement {
+    orientations.has(inside.orientation) and every step in part.steps {
+      any own in @steps { inside.lands(step, own) and symbol.covers(own, placement) }
+    }
+  }
+}
+
 // Returns those of the shape's steps that the placement puts on the symbol, where they were before.
 pub fn Shape.overlap(self, symbol: Shape, placement: Placement) -> Shape {
   claim result.is_cut_from(self) and result.fits(symbol, placement)
+  claim every step in @steps {
+    if symbol.covers(step, placement) { result.steps.has(step) }
+  }
 
   Shape { steps: @steps.filter(step => symbol.has_placed(step, placement)) }
 }

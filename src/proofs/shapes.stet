@@ -106,3 +106,49 @@ pub proof fn fits_one_piece(part: Shape, shape: Shape, piece: Shape, placement: 
 
   prove part.sets_apart(group)
 }
+
+// If a part is in two shapes, some placement of one on the other lines those copies up.
+pub proof fn copies_line_up(part: Shape, shape: Shape, symbol: Shape, orientations: [Orientation]) {
+  require mirrors.are_closed(orientations), not part.steps.is_empty()
+  require part.occurs_in(shape, orientations), part.occurs_in(symbol, orientations)
+
+  spec is_lined_up = any placement: Placement {
+    orientations.has(placement.orientation)
+      and any own in shape.steps { symbol.covers(own, placement) }
+      and shape.shares(part, symbol, placement, orientations)
+  }
+
+  claim is_lined_up
+
+  prove every inside: Placement {
+    every onto: Placement {
+      if orientations.has(inside.orientation)
+          and part.fits(shape, inside)
+          and orientations.has(onto.orientation)
+          and part.fits(symbol, onto) {
+        is_lined_up
+      }
+    }
+  } by {
+    spec placement = inside.undone().then(onto)
+    mirrors.placements_combine(orientations, inside, onto)
+    mirrors.placements_combine(orientations, inside.undone(), onto)
+    prove every step in part.steps {
+      every own in shape.steps {
+        every target in symbol.steps {
+          if inside.lands(step, own) and onto.lands(step, target) { placement.lands(own, target) }
+        }
+      }
+    } by {
+      mirrors.lands_back(inside, step, own)
+      mirrors.lands_in_turn(inside.undone(), onto, own, step, target)
+    }
+
+    prove every step in part.steps {
+      any own in shape.steps { inside.lands(step, own) and symbol.covers(own, placement) }
+    }
+
+    prove shape.covers(part.steps.key_at(0), inside)
+    prove shape.shares(part, symbol, placement, orientations)
+  }
+}

@@ -1,0 +1,159 @@
+part of matching
+
+// If the part could still match, then it's a piece of a shape that has been kept.
+spec fn Search.keeps(self, kept: [Shape], part: Shape) -> Bool {
+  opaque
+  not @is_distinctive(part) or is_among(part, kept, @orientations)
+}
+
+spec fn Search.keeps_as_much(self, kept: [Shape], before: [Shape]) -> Bool {
+  every part: Shape {
+    if @keeps(before, part) { @keeps(kept, part) }
+  }
+}
+
+spec fn Search.keeps_all_in(self, kept: [Shape], shape: Shape) -> Bool {
+  every part: Shape {
+    if part.occurs_in(shape, @orientations) { @keeps(kept, part) }
+  }
+}
+
+spec fn Search.keeps_parts_in(self, kept: [Shape], shape: Shape) -> Bool {
+  every part: Shape {
+    if is_part(part, @allows_gaps) and part.occurs_in(shape, @orientations) { @keeps(kept, part) }
+  }
+}
+
+spec fn Search.keeps_parts_in_both(self, kept: [Shape], shape: Shape, symbol: Shape) -> Bool {
+  every part: Shape {
+    if is_part(part, @allows_gaps)
+        and part.occurs_in(shape, @orientations)
+        and part.occurs_in(symbol, @orientations) {
+      @keeps(kept, part)
+    }
+  }
+}
+
+spec fn Search.keeps_overlap(
+  self,
+  kept: [Shape],
+  shape: Shape,
+  symbol: Shape,
+  placement: Placement,
+) -> Bool {
+  every part: Shape {
+    if is_part(part, @allows_gaps) and shape.shares(part, symbol, placement, @orientations) {
+      @keeps(kept, part)
+    }
+  }
+}
+
+// The part appears in what the strokes draw.
+spec fn Search.is_in_drawing(self, part: Shape, strokes: [Stroke]) -> Bool {
+  opaque
+  any shape: Shape {
+    shape.is_drawn_by(strokes) and part.occurs_in(shape, @orientations)
+  }
+}
+
+spec fn Search.keeps_offered(self, kept: [Shape], offered: Set<List<Stroke>>) -> Bool {
+  every strokes in offered {
+    every part: Shape {
+      if @is_in_drawing(part, strokes) { @keeps(kept, part) }
+    }
+  }
+}
+
+proof fn same_strokes_are_kept(search: Search, shape: Shape, strokes: [Stroke]) {
+  require shape.is_drawn_by(strokes)
+  claim every part: Shape {
+    search.is_in_drawing(part, strokes) == part.occurs_in(shape, search.orientations)
+  }
+
+  prove every other: Shape {
+    if other.is_drawn_by(strokes) { other.is_cut_from(shape) }
+  }
+}
+
+proof fn pieces_are_seen_too(search: Search, kept: [Shape], shape: Shape) {
+  require mirrors.are_closed(search.orientations),
+    not shape.steps.is_empty(),
+    not search.is_distinctive(shape)
+  claim search.keeps_all_in(kept, shape)
+
+  prove every part: Shape {
+    every example in search.examples {
+      if part.occurs_in(shape, search.orientations)
+          and shape.occurs_in(example.shape, search.orientations) {
+        part.occurs_in(example.shape, search.orientations)
+      }
+    }
+  } by {
+    shapes.occurs_in_turn(part, shape, example.shape, search.orientations)
+  }
+}
+
+proof fn pieces_are_kept_too(search: Search, kept: [Shape], shape: Shape) {
+  require mirrors.are_closed(search.orientations), is_among(shape, kept, search.orientations)
+  claim search.keeps_all_in(kept, shape)
+
+  prove every part: Shape {
+    every other in kept {
+      if part.occurs_in(shape, search.orientations)
+          and shape.occurs_in(other, search.orientations) {
+        part.occurs_in(other, search.orientations)
+      }
+    }
+  } by {
+    shapes.occurs_in_turn(part, shape, other, search.orientations)
+  }
+}
+
+proof fn part_fits_a_component(
+  search: Search,
+  part: Shape,
+  pieces: [Shape],
+  shape: Shape,
+  placement: Placement,
+) {
+  require search.are_components(pieces, shape),
+    is_part(part, search.allows_gaps),
+    part.fits(shape, placement)
+  claim any piece in pieces { part.fits(piece, placement) }
+
+  spec anchor = part.steps.key_at(0)
+  prove any piece in pieces { piece.covers(anchor, placement) }
+  prove every piece in pieces {
+    if piece.covers(anchor, placement) { part.fits(piece, placement) }
+  } by {
+    if not search.allows_gaps { shapes.fits_one_piece(part, shape, piece, placement) }
+  }
+}
+
+proof fn part_is_in_a_component(search: Search, part: Shape, pieces: [Shape], shape: Shape) {
+  require search.are_components(pieces, shape), is_part(part, search.allows_gaps)
+  require part.occurs_in(shape, search.orientations)
+  claim is_among(part, pieces, search.orientations)
+
+  prove every placement: Placement {
+    if part.fits(shape, placement) {
+      any piece in pieces { part.fits(piece, placement) }
+    }
+  } by {
+    part_fits_a_component(search, part, pieces, shape, placement)
+  }
+}
+
+proof fn parts_are_kept(search: Search, kept: [Shape], pieces: [Shape], shape: Shape) {
+  require search.are_components(pieces, shape),
+    every piece in pieces { search.keeps_all_in(kept, piece) }
+  claim search.keeps_parts_in(kept, shape)
+
+  prove every part: Shape {
+    if is_part(part, search.allows_gaps) and part.occurs_in(shape, search.orientations) {
+      is_among(part, pieces, search.orientations)
+    }
+  } by {
+    part_is_in_a_component(search, part, pieces, shape)
+  }
+}
