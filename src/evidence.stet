@@ -57,6 +57,7 @@ fn is_companion(examples: [Symbol], feature: Str, other: Str) -> Bool {
 
 // A companion's part may have been swept into a match, and no example shows whether it belongs.
 fn with_remainders(search: Search, largest: [Shape], companion_parts: [Shape]) -> List<Shape> {
+  proved require mirrors.are_closed(search.orientations)
   proved require search.are_matches(largest), search.is_complete(largest)
   claim search.are_matches(result) and search.is_complete(result)
 

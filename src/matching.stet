@@ -3,7 +3,7 @@
 // A shape that's missing from an example stays missing as it grows. So every match is a piece of a
 // largest shape that the feature's examples share, and that shape is a match too. The search starts
 // with the whole of one example, and cuts it down to what each of the others shares with it.
-part proofs/matching
+part remainders, proofs/matching, proofs/remainders
 
 import ./grid { Stroke }
 import ./mirrors { Orientation, Placement }
@@ -265,69 +265,4 @@ pub fn Search.largest_matches(self) -> List<Shape> {
   }
 
   candidates.sorted_by(shape => (-shape.steps.size, shape.strokes()))
-}
-
-// Each further copy doubles the number of combinations, so past this they aren't all tried.
-const max_combined_copies = 10
-
-// Returns the steps of each combination of the copies, starting with all of them together. If there
-// are too many, the only others are the copies by themselves. Neither depends on their order.
-fn combinations(copies: [Shape]) -> List<Shape> {
-  if copies.size > max_combined_copies { return [Shape.union_of(copies)] + copies }
-
-  var combined = List<Shape>()
-  for drawn in copies {
-    combined = combined.map(others => Shape.union_of([others, copy drawn])) + [drawn] + combined
-  }
-
-  combined
-}
-
-// Returns the copies of the parts that leave a match behind when they're taken out singly. No other
-// copy can be in a combination that does.
-fn Search.spare_copies(self, whole: Shape, parts: [Shape]) -> List<Shape> {
-  var spare = List<Shape>()
-  for drawn in parts.flat_map(part => whole.copies_of(part, @orientations)) {
-    if spare.has(drawn) { continue }
-    if @components(whole.without(drawn)).any(piece => not @is_seen_without_feature(piece)) {
-      spare.push(drawn)
-    }
-  }
-
-  spare
-}
-
-// Adds the piece unless it can't match or has another inside it, and drops those that it's inside.
-fn Search.offer_remainder(self, edit kept: List<Shape>, piece: Shape) {
-  if kept.any(other => piece.steps.has_all(other.steps)) or @is_seen_without_feature(piece) {
-    return
-  }
-
-  kept.retain(other => not other.steps.has_all(piece.steps))
-  kept.push(piece)
-}
-
-// Takes copies of other features' parts out of a match, and returns the smallest pieces that are
-// left and still match. If the copies can't all go, each choice of them can leave a different
-// piece.
-pub fn Search.remainders(self, whole: Shape, parts: [Shape]) -> List<Shape> {
-  proved require is_match(whole, @examples, @feature, @orientations)
-  claim @are_matches(result)
-
-  var kept = List<Shape>()
-  for taken in combinations(@spare_copies(whole, parts)) {
-    invariant every shape in kept {
-      is_part(shape, @allows_gaps) and @is_distinctive(shape) and shape.is_cut_from(whole)
-    }
-
-    for piece in @components(whole.without(taken)) {
-      invariant every shape in kept {
-        is_part(shape, @allows_gaps) and @is_distinctive(shape) and shape.is_cut_from(whole)
-      }
-
-      @offer_remainder(edit kept, piece)
-    }
-  }
-
-  kept
 }

@@ -114,6 +114,10 @@ pub spec fn Shape.is_cut_from(self, other: Shape) -> Bool {
   every step in @steps { other.steps.has(step) }
 }
 
+pub spec fn Shape.has_same_steps(self, other: Shape) -> Bool {
+  @is_cut_from(other) and other.is_cut_from(self)
+}
+
 fn Shape.has_placed(self, step: Stroke, placement: Placement) -> Bool {
   claim result == @covers(step, placement)
 
@@ -316,13 +320,49 @@ fn Shape.under(self, part: Shape, placement: Placement) -> Shape {
   Shape { steps: Set.of(part.steps.filter_map(step => placement.of_stroke(step))) }
 }
 
+// The drawn steps are this shape's, and are just where the part lands in one of the orientations.
+pub spec fn Shape.has_copy(self, drawn: Shape, part: Shape, orientations: [Orientation]) -> Bool {
+  not drawn.steps.is_empty() and drawn.is_cut_from(self) and any placement: Placement {
+    orientations.has(placement.orientation) and drawn.is_image_of(part, placement)
+  }
+}
+
 // Returns each copy of the part that's in this shape. Copies may overlap.
 pub fn Shape.copies_of(self, part: Shape, orientations: [Orientation]) -> List<Shape> {
+  claim every drawn in result { @has_copy(drawn, part, orientations) }
+  claim every drawn: Shape {
+    if @has_copy(drawn, part, orientations) {
+      any found in result { found.has_same_steps(drawn) }
+    }
+  } by {
+    copy_is_listed(self, drawn, part, orientations, result)
+  }
+
   var copies = List<Shape>()
   if part.steps.is_empty() { return copies }
   anchor = part.steps.key_at(0)
-  for orientation in orientations {
+  for at, orientation in orientations {
+    invariant every drawn in copies { @has_copy(drawn, part, orientations) }
+    invariant every placement: Placement {
+      if orientations[..at].has(placement.orientation) { @has_image(part, placement, copies) }
+    }
+
     for target in @steps {
+      invariant every drawn in copies { @has_copy(drawn, part, orientations) }
+      invariant every placement: Placement {
+        if orientations[..at].has(placement.orientation) { @has_image(part, placement, copies) }
+      }
+
+      invariant every placement: Placement {
+        every done in @steps {
+          if not _rest.has(done)
+              and placement.orientation == orientation
+              and placement.lands(anchor, done) {
+            @has_image(part, placement, copies)
+          }
+        }
+      }
+
       placement = orientation.aligning(anchor, target) else continue
       if @has_all_placed(part, placement) { copies.push(@under(part, placement)) }
     }
@@ -333,11 +373,17 @@ pub fn Shape.copies_of(self, part: Shape, orientations: [Orientation]) -> List<S
 
 pub fn Shape.without(self, other: Shape) -> Shape {
   claim result.is_cut_from(self)
+  claim every step in @steps { result.steps.has(step) == not other.steps.has(step) }
 
   Shape { steps: @steps.filter(step => not other.steps.has(step)) }
 }
 
 pub fn Shape.union_of(shapes: [Shape]) -> Shape {
+  claim every shape in shapes { shape.is_cut_from(result) }
+  claim every step in result.steps {
+    any shape in shapes { shape.steps.has(step) }
+  }
+
   var steps = Set<Stroke>()
   for shape in shapes { steps.add_all(shape.steps) }
   Shape { steps }

@@ -125,3 +125,13 @@ pub proof fn keeps_touching(
     keeps_division(placement, b, a, on_b, on_a)
   }
 }
+
+pub proof fn lands_once(placement: Placement) {
+  claim every stroke: Stroke {
+    every a: Stroke {
+      every b: Stroke {
+        if placement.lands(stroke, a) and placement.lands(stroke, b) { a == b }
+      }
+    }
+  }
+}

@@ -152,3 +152,39 @@ pub proof fn copies_line_up(part: Shape, shape: Shape, symbol: Shape, orientatio
     prove shape.shares(part, symbol, placement, orientations)
   }
 }
+
+// If the placement puts the part on this shape, one of the copies is where it lands.
+spec fn Shape.has_image(self, part: Shape, placement: Placement, copies: [Shape]) -> Bool {
+  not part.fits(self, placement) or any drawn in copies { drawn.is_image_of(part, placement) }
+}
+
+proof fn copy_is_listed(
+  shape: Shape,
+  drawn: Shape,
+  part: Shape,
+  orientations: [Orientation],
+  copies: [Shape],
+) {
+  require shape.has_copy(drawn, part, orientations)
+  require part.steps.is_empty() or every placement: Placement {
+    if orientations.has(placement.orientation) { shape.has_image(part, placement, copies) }
+  }
+
+  claim any found in copies { found.has_same_steps(drawn) }
+
+  prove drawn.steps.has(drawn.steps.key_at(0))
+  prove not part.steps.is_empty()
+  prove every placement: Placement {
+    every found in copies {
+      if drawn.is_image_of(part, placement) and found.is_image_of(part, placement) {
+        found.has_same_steps(drawn)
+      }
+    }
+  } by {
+    mirrors.lands_once(placement)
+  }
+
+  prove every placement: Placement {
+    if drawn.is_image_of(part, placement) { part.fits(shape, placement) }
+  }
+}
