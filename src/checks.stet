@@ -26,6 +26,7 @@ pub fn check(puzzle: Puzzle) -> Outcome {
     }
   }
 
+  claim identical(result.findings, evidence.weigh(puzzle.examples, permitted, puzzle.allows_gaps))
   claim evidence.covers_features(result.findings, puzzle.examples)
 
   // Competing matches are all reported: any shape that matches is listed, or is a piece of one that

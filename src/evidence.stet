@@ -50,7 +50,19 @@ fn is_twin(examples: [Symbol], feature: Str, other: Str) -> Bool {
     and examples.all(example => example.features.has(feature) == example.features.has(other))
 }
 
+// The feature is never shown without the other, which is also shown without it.
+pub spec fn comes_with(examples: [Symbol], feature: Str, other: Str) -> Bool {
+  every example in examples {
+    if example.features.has(feature) { example.features.has(other) }
+  }
+    and any example in examples {
+      example.features.has(other) and not example.features.has(feature)
+    }
+}
+
 fn is_companion(examples: [Symbol], feature: Str, other: Str) -> Bool {
+  claim result == comes_with(examples, feature, other)
+
   examples.all(example => not example.features.has(feature) or example.features.has(other))
     and examples.any(example => example.features.has(other) and not example.features.has(feature))
 }
@@ -60,21 +72,57 @@ fn with_remainders(search: Search, largest: [Shape], companion_parts: [Shape]) -
   proved require mirrors.are_closed(search.orientations)
   proved require search.are_matches(largest), search.is_complete(largest)
   claim search.are_matches(result) and search.is_complete(result)
+  claim if companion_parts.is_empty() { identical(result[..], largest) }
+  claim every whole in largest {
+    every part in companion_parts { search.lists_remainders(result, whole, part) }
+  }
 
   var matches = copy largest
-  for whole in largest {
+  for at, whole in largest {
     invariant search.are_matches(matches) and search.is_complete(matches)
+    invariant if companion_parts.is_empty() { identical(matches[..], largest) }
+    invariant every earlier in largest[..at] {
+      every part in companion_parts { search.lists_remainders(matches, earlier, part) }
+    }
 
-    for piece in search.remainders(whole, companion_parts) {
-      invariant search.are_matches(matches) and search.is_complete(matches)
+    pieces = search.remainders(whole, companion_parts)
+    spec before = matches
+    add_unlisted(edit matches, pieces, search.orientations)
+    prove every earlier in largest[..at] {
+      every part in companion_parts { search.lists_remainders(matches, earlier, part) }
+    } by {
+      matching.remainders_stay_listed(search, before, matches, earlier, part)
+    }
 
-      if not matches.any(shape => shape.is_copy_of(piece, search.orientations)) {
-        matches.push(piece)
-      }
+    prove every part in companion_parts { search.lists_remainders(matches, whole, part) } by {
+      matching.copies_do_too(search, pieces, matches, whole, part)
     }
   }
 
   matches
+}
+
+// Adds each piece that isn't a copy of a listed shape.
+fn add_unlisted(edit listed: List<Shape>, pieces: [Shape], orientations: [Orientation]) {
+  proved require mirrors.are_closed(orientations)
+  claim if pieces.is_empty() { identical(listed, old listed) }
+  claim every earlier in old listed {
+    any shape in listed { identical(shape, earlier) }
+  }
+
+  claim every shape in listed {
+    any earlier in old listed { identical(shape, earlier) }
+      or any piece in pieces { identical(shape, piece) }
+  }
+
+  claim every piece in pieces {
+    any shape in listed { shape.occurs_in(piece, orientations) }
+  }
+
+  for piece in pieces {
+    proof shapes.fits_in_place(piece, piece, orientations)
+    if not listed.any(shape => shape.is_copy_of(piece, orientations)) { listed.push(piece) }
+  }
 }
 
 // Says what a finding has to hold, whatever search produced it.
@@ -112,6 +160,26 @@ fn twins_of(examples: [Symbol], features: [Text], feature: Str) -> List<Text> {
   features.filter(other => is_twin(examples, feature, other))
 }
 
+// Returns the chosen features' matches, given each feature's.
+fn parts_of(chosen: [Text], features: [Text], matches: [List<Shape>]) -> List<Shape> {
+  proved require matches.size == features.size
+  claim if chosen.is_empty() { result.is_empty() }
+  claim every at, feature in features {
+    if chosen.has(feature) {
+      every shape in matches[at] {
+        any part in result { identical(part, shape) }
+      }
+    }
+  }
+
+  var parts = List<Shape>()
+  for at, feature in features {
+    if chosen.has(feature) { parts.extend(matches[at]) }
+  }
+
+  parts
+}
+
 // Returns a finding for each feature of the examples, in the order that they first come up.
 pub fn weigh(examples: [Symbol], orientations: [Orientation], allows_gaps: Bool) -> List<Finding> {
   proved require mirrors.are_closed(orientations)
@@ -129,6 +197,26 @@ pub fn weigh(examples: [Symbol], orientations: [Orientation], allows_gaps: Bool)
     }
   }
 
+  // Unless a feature always comes with another, no listed match is a copy or a piece of the others.
+  claim every finding in result {
+    matching.are_rivals(finding.matches, orientations)
+      or any other in result { comes_with(examples, finding.feature, other.feature) }
+  }
+
+  // If it does, what's left of its largest matches without one of that feature's is listed too.
+  claim every finding in result {
+    every other in result {
+      search = Search { examples, feature: finding.feature, orientations, allows_gaps }
+      if comes_with(examples, finding.feature, other.feature) {
+        every whole in search.largest_matches() {
+          every part in (Search { ..search, feature: other.feature }).largest_matches() {
+            search.lists_remainders(finding.matches, whole, part)
+          }
+        }
+      }
+    }
+  }
+
   features = features_of(examples)
   largest = features.map(feature => {
     Search { examples, feature, orientations, allows_gaps }.largest_matches()
@@ -137,11 +225,7 @@ pub fn weigh(examples: [Symbol], orientations: [Orientation], allows_gaps: Bool)
   List.filled_by(features.size, index => {
     feature = features[index]
     companions = features.filter(other => is_companion(examples, feature, other))
-    var companion_parts = List<Shape>()
-    for at, other in features {
-      if companions.has(other) { companion_parts.extend(largest[at]) }
-    }
-
+    companion_parts = parts_of(companions, features, largest)
     search = Search { examples, feature, orientations, allows_gaps }
     Finding {
       feature,

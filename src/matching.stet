@@ -66,12 +66,23 @@ fn Search.is_seen_without_feature(self, shape: Shape) -> Bool {
 }
 
 fn Search.is_piece_of(self, shape: Shape, other: Shape) -> Bool {
+  claim result == shape.occurs_in(other, @orientations) by {
+    shapes.piece_is_no_larger(shape, other, @orientations)
+  }
+
   shape.steps.size <= other.steps.size and shape.appears_in(other, @orientations)
 }
 
 // The shape is one of the others, or a piece of one.
 pub spec fn is_among(shape: Shape, others: [Shape], orientations: [Orientation]) -> Bool {
   any other in others { shape.occurs_in(other, orientations) }
+}
+
+// None of the shapes is a copy or a piece of another.
+pub spec fn are_rivals(listed: [Shape], orientations: [Orientation]) -> Bool {
+  every i, shape in listed {
+    every j, other in listed { i == j or not shape.occurs_in(other, orientations) }
+  }
 }
 
 // Adds the shape unless it can't match or is a piece of another, and drops its own pieces.
@@ -83,6 +94,7 @@ fn Search.offer(self, edit kept: List<Shape>, shape: Shape) {
   }
 
   claim @keeps_all_in(kept, shape) and @keeps_as_much(kept, old kept)
+  claim if are_rivals(old kept, @orientations) { are_rivals(kept, @orientations) }
 
   if @is_seen_without_feature(shape) {
     proof pieces_are_seen_too(self, kept, shape)
@@ -116,7 +128,7 @@ fn Search.offer_components(
   edit offered: Set<List<Stroke>>,
   shape: Shape,
 ) {
-  proved require mirrors.are_closed(@orientations), @keeps_offered(kept, offered)
+  proved require mirrors.are_closed(@orientations), @is_in_order(kept, offered)
   claim every each in kept {
     (is_part(each, @allows_gaps) and @is_distinctive(each) and each.is_cut_from(shape))
       or any earlier in old kept { identical(each, earlier) }
@@ -124,11 +136,11 @@ fn Search.offer_components(
 
   claim @keeps_parts_in(kept, shape)
     and @keeps_as_much(kept, old kept)
-    and @keeps_offered(kept, offered)
+    and @is_in_order(kept, offered)
 
   pieces = @components(shape)
   for at, piece in pieces {
-    invariant @keeps_as_much(kept, old kept) and @keeps_offered(kept, offered)
+    invariant @keeps_as_much(kept, old kept) and @is_in_order(kept, offered)
     invariant every earlier in pieces[..at] { @keeps_all_in(kept, earlier) }
     invariant every each in kept {
       (is_part(each, @allows_gaps) and @is_distinctive(each) and each.is_cut_from(shape))
@@ -157,12 +169,13 @@ fn Search.narrow(self, candidates: [Shape], symbol: Shape) -> List<Shape> {
   proved require mirrors.are_closed(@orientations)
   proved require every candidate in candidates { is_part(candidate, @allows_gaps) }
   claim every shape in result { @is_narrowed(shape, candidates, symbol) }
+  claim are_rivals(result, @orientations)
   claim every candidate in candidates { @keeps_parts_in_both(result, candidate, symbol) }
 
   var kept = List<Shape>(), offered = Set<List<Stroke>>()
   for at, candidate in candidates {
     invariant every shape in kept { @is_narrowed(shape, candidates, symbol) }
-    invariant @keeps_offered(kept, offered)
+    invariant @is_in_order(kept, offered)
     invariant every earlier in candidates[..at] { @keeps_parts_in_both(kept, earlier, symbol) }
 
     if candidate.appears_in(symbol, @orientations) {
@@ -183,18 +196,18 @@ fn Search.offer_overlaps(
   candidate: Shape,
   symbol: Shape,
 ) {
-  proved require mirrors.are_closed(@orientations), @keeps_offered(kept, offered)
+  proved require mirrors.are_closed(@orientations), @is_in_order(kept, offered)
   claim every shape in kept {
     @is_narrowed(shape, [candidate], symbol)
       or any earlier in old kept { identical(shape, earlier) }
   }
 
   claim @keeps_parts_in_both(kept, candidate, symbol)
-  claim @keeps_as_much(kept, old kept) and @keeps_offered(kept, offered)
+  claim @keeps_as_much(kept, old kept) and @is_in_order(kept, offered)
 
   placements = candidate.placements_on(symbol, @orientations)
   for placement in placements {
-    invariant @keeps_as_much(kept, old kept) and @keeps_offered(kept, offered)
+    invariant @keeps_as_much(kept, old kept) and @is_in_order(kept, offered)
     invariant every shape in kept {
       @is_narrowed(shape, [candidate], symbol)
         or any earlier in old kept { identical(shape, earlier) }
@@ -237,7 +250,7 @@ pub spec fn Search.is_complete(self, listed: [Shape]) -> Bool {
 // that it has in the first example with the feature.
 pub fn Search.largest_matches(self) -> List<Shape> {
   proved require mirrors.are_closed(@orientations)
-  claim @are_matches(result)
+  claim @are_matches(result) and are_rivals(result, @orientations)
   claim if any example in @examples { example.features.has(@feature) } { @is_complete(result) }
 
   first = @examples.first_where(example => example.features.has(@feature)) else return []
@@ -253,6 +266,10 @@ pub fn Search.largest_matches(self) -> List<Shape> {
   for at, example in @examples {
     invariant every shape in candidates { is_part(shape, @allows_gaps) }
     invariant @is_complete(candidates)
+    invariant if any earlier in @examples[..at] { earlier.features.has(@feature) } {
+      are_rivals(candidates, @orientations)
+    }
+
     invariant every shape in candidates {
       every earlier in @examples[..at] {
         if earlier.features.has(@feature) {

@@ -39,6 +39,19 @@ pub spec fn Search.lists_what_is_left(self, listed: [Shape], taken: Shape, whole
   }
 }
 
+// Wherever the part is taken out of the whole, each piece that still matches has a listed shape in
+// it.
+pub spec fn Search.lists_remainders(self, listed: [Shape], whole: Shape, part: Shape) -> Bool {
+  opaque
+  every taken: Shape {
+    every piece: Shape {
+      if whole.has_copy(taken, part, @orientations) and @leaves(taken, whole, piece) {
+        any shape in listed { shape.occurs_in(piece, @orientations) }
+      }
+    }
+  }
+}
+
 // Returns the steps of each combination of the copies, starting with all of them together. If there
 // are too many, the only others are the copies by themselves. Neither depends on their order.
 fn combinations(copies: [Shape]) -> List<Shape> {
@@ -197,6 +210,7 @@ pub fn Search.remainders(self, whole: Shape, parts: [Shape]) -> List<Shape> {
   proved require mirrors.are_closed(@orientations),
     is_match(whole, @examples, @feature, @orientations)
   claim @are_matches(result)
+  claim if parts.is_empty() { result.is_empty() }
   claim every piece in result {
     any taken: Shape {
       @is_some_copies(taken, whole, parts) and @leaves(taken, whole, piece)

@@ -56,8 +56,9 @@ spec fn Search.is_in_drawing(self, part: Shape, strokes: [Stroke]) -> Bool {
   }
 }
 
-spec fn Search.keeps_offered(self, kept: [Shape], offered: Set<List<Stroke>>) -> Bool {
-  every strokes in offered {
+// Nothing is kept twice, and nothing would be gained by offering a shape again.
+spec fn Search.is_in_order(self, kept: [Shape], offered: Set<List<Stroke>>) -> Bool {
+  are_rivals(kept, @orientations) and every strokes in offered {
     every part: Shape {
       if @is_in_drawing(part, strokes) { @keeps(kept, part) }
     }

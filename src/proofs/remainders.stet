@@ -176,3 +176,46 @@ proof fn choice_is_some_copies(
     not drawn.steps.is_empty() and drawn.steps.has(drawn.steps.key_at(0))
   }
 }
+
+pub proof fn remainders_stay_listed(
+  search: Search,
+  before: [Shape],
+  listed: [Shape],
+  whole: Shape,
+  part: Shape,
+) {
+  require search.lists_remainders(before, whole, part)
+  require every earlier in before {
+    any shape in listed { identical(shape, earlier) }
+  }
+
+  claim search.lists_remainders(listed, whole, part)
+}
+
+pub proof fn copies_do_too(
+  search: Search,
+  pieces: [Shape],
+  listed: [Shape],
+  whole: Shape,
+  part: Shape,
+) {
+  require every taken: Shape {
+    if whole.has_copy(taken, part, search.orientations) {
+      search.lists_what_is_left(pieces, taken, whole)
+    }
+  }
+
+  require every piece in pieces {
+    any shape in listed { shape.occurs_in(piece, search.orientations) }
+  }
+
+  claim search.lists_remainders(listed, whole, part)
+
+  prove every piece in pieces {
+    every larger: Shape {
+      if piece.is_cut_from(larger) {
+        any shape in listed { shape.occurs_in(larger, search.orientations) }
+      }
+    }
+  }
+}

@@ -188,3 +188,31 @@ proof fn copy_is_listed(
     if drawn.is_image_of(part, placement) { part.fits(shape, placement) }
   }
 }
+
+pub proof fn piece_is_no_larger(part: Shape, shape: Shape, orientations: [Orientation]) {
+  claim if part.occurs_in(shape, orientations) { part.steps.size <= shape.steps.size }
+
+  prove every placement: Placement {
+    if part.fits(shape, placement) { part.steps.size <= shape.steps.size }
+  } by {
+    prove every a in part.steps {
+      every b in part.steps {
+        every target in shape.steps {
+          if placement.lands(a, target) and placement.lands(b, target) { a == b }
+        }
+      }
+    } by {
+      mirrors.lands_back(placement, a, target)
+      mirrors.lands_back(placement, b, target)
+      mirrors.lands_once(placement.undone())
+    }
+
+    spec targets = shape.steps.keys()
+    pigeonhole_in_range(
+      part.steps.keys(),
+      step => targets.find_where(target => placement.lands(step, target)) else 0,
+      0,
+      targets.size,
+    )
+  }
+}
