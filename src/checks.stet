@@ -62,6 +62,31 @@ pub fn check(puzzle: Puzzle) -> Outcome {
     }
   }
 
+  // No test symbol passes if it has just one of two features that are only shown together.
+  claim every at, symbol in puzzle.tests {
+    if result.faults[at].is_empty() {
+      every feature in symbol.features {
+        every other: Text {
+          if evidence.are_twins(puzzle.examples, feature, other) { symbol.features.has(other) }
+        }
+      }
+    }
+  } by {
+    fairness.twins_stay_together(
+      symbol, puzzle.examples, result.findings, result.fillers, permitted,
+    )
+  }
+
+  // Every fair test symbol passes, and no other does.
+  claim every at, symbol in puzzle.tests {
+    result.faults[at].is_empty()
+      == fairness.is_fair(symbol, result.findings, result.fillers, permitted)
+  }
+
+  claim result.fillers.size == puzzle.examples.size and every at, example in puzzle.examples {
+    fairness.is_leftover(result.fillers[at], example.shape, result.findings, permitted)
+  }
+
   orientations = mirrors.orientations(puzzle.mirrors)
   findings = evidence.weigh(puzzle.examples, orientations, puzzle.allows_gaps)
   fillers = puzzle.examples.map(example => fairness.leftover(example.shape, findings, orientations))

@@ -1,6 +1,9 @@
 // Whether a solver who has seen only the examples could read and write a test symbol.
+part proofs/fairness
+
 import ./evidence { Finding }
-import ./mirrors { Orientation }
+import ./grid { Stroke }
+import ./mirrors { Orientation, Placement }
 import ./puzzles { Symbol }
 import ./shapes { Shape }
 
@@ -20,9 +23,83 @@ pub spec fn is_readable(symbol: Symbol, finding: Finding, orientations: [Orienta
     and every part in finding.matches { part.occurs_in(symbol.shape, orientations) == is_listed }
 }
 
+// The symbol doesn't leave out the feature while it has one that's only shown with it.
+pub spec fn keeps_twins_together(symbol: Symbol, finding: Finding) -> Bool {
+  symbol.features.has(finding.feature)
+    or every twin in finding.twins { not symbol.features.has(twin) }
+}
+
+spec fn is_in_copy(step: Stroke, shape: Shape, part: Shape, orientations: [Orientation]) -> Bool {
+  opaque
+  any drawn: Shape {
+    shape.has_copy(drawn, part, orientations) and drawn.steps.has(step)
+  }
+}
+
+// The step is the shape's, and isn't in a copy of any listed match.
+pub spec fn is_unexplained(
+  step: Stroke,
+  shape: Shape,
+  findings: [Finding],
+  orientations: [Orientation],
+) -> Bool {
+  shape.steps.has(step) and every finding in findings {
+    every part in finding.matches { not is_in_copy(step, shape, part, orientations) }
+  }
+}
+
+pub spec fn is_leftover(
+  rest: Shape,
+  shape: Shape,
+  findings: [Finding],
+  orientations: [Orientation],
+) -> Bool {
+  every step: Stroke {
+    rest.steps.has(step) == is_unexplained(step, shape, findings, orientations)
+  }
+}
+
+// Any unexplained strokes that are joined together appear, joined like that, in one of the fillers.
+pub spec fn has_only_shown_strokes(
+  shape: Shape,
+  findings: [Finding],
+  fillers: [Shape],
+  orientations: [Orientation],
+) -> Bool {
+  opaque
+  every piece: Shape {
+    if not piece.steps.is_empty()
+        and piece.is_connected()
+        and every step in piece.steps { is_unexplained(step, shape, findings, orientations) } {
+      any filler in fillers { piece.occurs_in(filler, orientations) }
+    }
+  }
+}
+
+// The symbol needs nothing that the examples don't show.
+pub spec fn is_fair(
+  symbol: Symbol,
+  findings: [Finding],
+  fillers: [Shape],
+  orientations: [Orientation],
+) -> Bool {
+  has_known_features = every feature in symbol.features {
+    any finding in findings { finding.feature == feature }
+  }
+
+  can_be_read = every finding in findings {
+    is_readable(symbol, finding, orientations) and keeps_twins_together(symbol, finding)
+  }
+
+  has_known_features
+    and can_be_read
+    and has_only_shown_strokes(symbol.shape, findings, fillers, orientations)
+}
+
 // An ambiguous feature does no harm if each of its matches leads to the right answer.
 fn feature_fault(symbol: Symbol, finding: Finding, orientations: [Orientation]) -> Fault? {
-  claim if result is none { is_readable(symbol, finding, orientations) }
+  claim (result is none)
+    == (is_readable(symbol, finding, orientations) and keeps_twins_together(symbol, finding))
 
   feature = finding.feature
   is_any_drawn = finding.matches.any(part => part.appears_in(symbol.shape, orientations))
@@ -41,16 +118,63 @@ fn feature_fault(symbol: Symbol, finding: Finding, orientations: [Orientation]) 
   if is_any_drawn { :matches_disagree(feature) } else { :missing_part(feature) }
 }
 
+// Takes the steps of each copy of the part that's in the shape out of `rest`.
+fn erase_copies(edit rest: Shape, shape: Shape, part: Shape, orientations: [Orientation]) {
+  claim every step: Stroke {
+    rest.steps.has(step)
+      == ((old rest).steps.has(step) and not is_in_copy(step, shape, part, orientations))
+  }
+
+  copies = shape.copies_of(part, orientations)
+  for at, drawn in copies {
+    invariant every step: Stroke {
+      rest.steps.has(step)
+        == ((old rest).steps.has(step)
+          and every earlier in copies[..at] { not earlier.steps.has(step) })
+    }
+
+    rest = rest.without(drawn)
+  }
+}
+
 // Returns the strokes that aren't in a copy of any match.
 pub fn leftover(shape: Shape, findings: [Finding], orientations: [Orientation]) -> Shape {
+  claim is_leftover(result, shape, findings, orientations)
+
   var rest = copy shape
-  for finding in findings {
-    for part in finding.matches {
-      for drawn in shape.copies_of(part, orientations) { rest = rest.without(drawn) }
+  for at, finding in findings {
+    invariant is_leftover(rest, shape, findings[..at], orientations)
+
+    for done, part in finding.matches {
+      invariant every step: Stroke {
+        rest.steps.has(step)
+          == (is_unexplained(step, shape, findings[..at], orientations)
+            and every earlier in finding.matches[..done] {
+              not is_in_copy(step, shape, earlier, orientations)
+            })
+      }
+
+      erase_copies(edit rest, shape, part, orientations)
     }
   }
 
   rest
+}
+
+// Returns the pieces of the shape's leftover that are in no filler.
+fn unseen_pieces(
+  shape: Shape,
+  findings: [Finding],
+  fillers: [Shape],
+  orientations: [Orientation],
+) -> List<Shape> {
+  proved require mirrors.are_closed(orientations)
+  claim result.is_empty() == has_only_shown_strokes(shape, findings, fillers, orientations)
+
+  rest = leftover(shape, findings, orientations)
+  pieces = rest.pieces()
+  proof pieces_settle_it(shape, findings, fillers, orientations, rest, pieces)
+  pieces.filter(piece => not fillers.any(filler => piece.appears_in(filler, orientations)))
 }
 
 // `fillers` has each example's leftover. A solver has seen those strokes, and can pass over them.
@@ -60,31 +184,32 @@ pub fn faults(
   fillers: [Shape],
   orientations: [Orientation],
 ) -> List<Fault> {
-  claim if result.is_empty() {
-    every feature in symbol.features {
-      any finding in findings { finding.feature == feature }
-    }
-  }
-
-  claim if result.is_empty() {
-    every finding in findings { is_readable(symbol, finding, orientations) }
-  }
+  proved require mirrors.are_closed(orientations)
+  claim result.is_empty() == is_fair(symbol, findings, fillers, orientations)
 
   var faults = List<Fault>()
-  for feature in symbol.features {
+  for at, feature in symbol.features {
+    invariant faults.is_empty() == every earlier in symbol.features[..at] {
+      any finding in findings { finding.feature == earlier }
+    }
+
     if not findings.any(finding => finding.feature == feature) {
       faults.push(:unseen_feature(feature))
     }
   }
 
-  for finding in findings {
+  spec has_known_features = faults.is_empty()
+  for at, finding in findings {
+    invariant faults.is_empty()
+      == (has_known_features and every earlier in findings[..at] {
+        is_readable(symbol, earlier, orientations) and keeps_twins_together(symbol, earlier)
+      })
+
     if feature_fault(symbol, finding, orientations) is some(fault) { faults.push(fault) }
   }
 
-  for piece in leftover(symbol.shape, findings, orientations).pieces() {
-    if not fillers.any(filler => piece.appears_in(filler, orientations)) {
-      faults.push(:unseen_strokes(piece))
-    }
+  for piece in unseen_pieces(symbol.shape, findings, fillers, orientations) {
+    faults.push(:unseen_strokes(piece))
   }
 
   faults

@@ -85,11 +85,7 @@ proof fn piece_is_a_component(search: Search, piece: Shape, pieces: [Shape], sha
     if piece.is_cut_from(found) { found.is_cut_from(piece) }
   } by {
     if not search.allows_gaps {
-      shapes.fits_in_place(found, shape, search.orientations)
-      shapes.fits_in_place(found, piece, search.orientations)
-      shapes.fits_in_place(piece, piece, search.orientations)
-      prove piece.covers(piece.steps.key_at(0), mirrors.in_place)
-      shapes.fits_one_piece(found, shape, piece, mirrors.in_place)
+      shapes.stays_in_one_piece(found, shape, piece, piece.steps.key_at(0))
     }
   }
 }

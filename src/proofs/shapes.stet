@@ -216,3 +216,11 @@ pub proof fn piece_is_no_larger(part: Shape, shape: Shape, orientations: [Orient
     )
   }
 }
+
+pub proof fn stays_in_one_piece(part: Shape, shape: Shape, piece: Shape, step: Stroke) {
+  require part.is_connected(), part.is_cut_from(shape), piece.stands_alone_in(shape)
+  require part.steps.has(step), piece.steps.has(step)
+  claim part.is_cut_from(piece)
+
+  prove part.sets_apart(piece.steps.keys())
+}
