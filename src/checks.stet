@@ -77,6 +77,17 @@ pub fn check(puzzle: Puzzle) -> Outcome {
     )
   }
 
+  // No test symbol passes with a step that's in no example.
+  claim every at, symbol in puzzle.tests {
+    if result.faults[at].is_empty() {
+      every step in symbol.shape.steps { fairness.is_shown_step(step, puzzle.examples, permitted) }
+    }
+  } by {
+    fairness.steps_are_shown(
+      symbol.shape, puzzle.examples, result.findings, result.fillers, permitted,
+    )
+  }
+
   // Every fair test symbol passes, and no other does.
   claim every at, symbol in puzzle.tests {
     result.faults[at].is_empty()
@@ -94,6 +105,14 @@ pub fn check(puzzle: Puzzle) -> Outcome {
   Outcome { findings, fillers, faults }
 }
 
+// Each feature has one shape and no twin, and no test symbol has a fault.
+pub spec fn Outcome.is_clear(self) -> Bool {
+  every finding in @findings { finding.matches.size == 1 and finding.twins.is_empty() }
+    and every faults in @faults { faults.is_empty() }
+}
+
 pub fn Outcome.has_enough_evidence(self) -> Bool {
+  claim result == @is_clear()
+
   @findings.all(finding => finding.status() == :inferred) and @faults.all(each => each.is_empty())
 }

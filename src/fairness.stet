@@ -96,6 +96,15 @@ pub spec fn is_fair(
     and has_only_shown_strokes(symbol.shape, findings, fillers, orientations)
 }
 
+// Some example has this step too, shifted or in one of the orientations.
+pub spec fn is_shown_step(step: Stroke, examples: [Symbol], orientations: [Orientation]) -> Bool {
+  any example in examples {
+    any placement: Placement {
+      orientations.has(placement.orientation) and example.shape.covers(step, placement)
+    }
+  }
+}
+
 // An ambiguous feature does no harm if each of its matches leads to the right answer.
 fn feature_fault(symbol: Symbol, finding: Finding, orientations: [Orientation]) -> Fault? {
   claim (result is none)
@@ -170,10 +179,12 @@ fn unseen_pieces(
 ) -> List<Shape> {
   proved require mirrors.are_closed(orientations)
   claim result.is_empty() == has_only_shown_strokes(shape, findings, fillers, orientations)
+  claim if result.is_empty() { are_steps_in_fillers(shape, findings, fillers, orientations) }
 
   rest = leftover(shape, findings, orientations)
   pieces = rest.pieces()
   proof pieces_settle_it(shape, findings, fillers, orientations, rest, pieces)
+  proof pieces_show_steps(shape, findings, fillers, orientations, rest, pieces)
   pieces.filter(piece => not fillers.any(filler => piece.appears_in(filler, orientations)))
 }
 
@@ -186,6 +197,9 @@ pub fn faults(
 ) -> List<Fault> {
   proved require mirrors.are_closed(orientations)
   claim result.is_empty() == is_fair(symbol, findings, fillers, orientations)
+  claim if result.is_empty() {
+    are_steps_in_fillers(symbol.shape, findings, fillers, orientations)
+  }
 
   var faults = List<Fault>()
   for at, feature in symbol.features {

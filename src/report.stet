@@ -75,6 +75,10 @@ fn section(title: Str, entries: [Text]) -> Text {
 }
 
 fn verdict_line(outcome: Outcome) -> Text {
+  claim result.starts_with(
+    if outcome.is_clear() { "Enough evidence: " } else { "Not enough evidence: " }
+  )
+
   verdict = if outcome.has_enough_evidence() { "Enough evidence" } else { "Not enough evidence" }
   inferred = outcome.findings.count(finding => finding.status() == :inferred)
   features = outcome.findings.size.with_noun("feature", "features")
@@ -85,6 +89,8 @@ fn verdict_line(outcome: Outcome) -> Text {
 }
 
 pub fn write(puzzle: Puzzle, outcome: Outcome) -> Text {
+  claim result.ends_with(verdict_line(outcome))
+
   var text = ""
   for status in Status.all {
     findings = outcome.findings.filter(finding => finding.status() == status)

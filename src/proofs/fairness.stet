@@ -70,3 +70,109 @@ pub proof fn twins_stay_together(
     prove evidence.is_shown(examples, other) and evidence.are_twins(examples, other, feature)
   }
 }
+
+spec fn are_steps_in_fillers(
+  shape: Shape,
+  findings: [Finding],
+  fillers: [Shape],
+  orientations: [Orientation],
+) -> Bool {
+  every step in shape.steps {
+    not is_unexplained(step, shape, findings, orientations) or any filler in fillers {
+      any placement: Placement {
+        orientations.has(placement.orientation) and filler.covers(step, placement)
+      }
+    }
+  }
+}
+
+proof fn pieces_show_steps(
+  shape: Shape,
+  findings: [Finding],
+  fillers: [Shape],
+  orientations: [Orientation],
+  rest: Shape,
+  pieces: [Shape],
+) {
+  require is_leftover(rest, shape, findings, orientations)
+  require every step in rest.steps {
+    any piece in pieces { piece.steps.has(step) }
+  }
+
+  claim if every piece in pieces {
+    any filler in fillers { piece.occurs_in(filler, orientations) }
+  } {
+    are_steps_in_fillers(shape, findings, fillers, orientations)
+  }
+
+  prove every piece in pieces {
+    every filler in fillers {
+      every step in piece.steps {
+        if piece.occurs_in(filler, orientations) {
+          any placement: Placement {
+            orientations.has(placement.orientation) and filler.covers(step, placement)
+          }
+        }
+      }
+    }
+  }
+}
+
+// A step is either in a copy of a match or in a piece that's in a filler, and both are in an
+// example.
+pub proof fn steps_are_shown(
+  shape: Shape,
+  examples: [Symbol],
+  findings: [Finding],
+  fillers: [Shape],
+  orientations: [Orientation],
+) {
+  require mirrors.are_closed(orientations),
+    are_steps_in_fillers(shape, findings, fillers, orientations)
+  require every finding in findings {
+    every part in finding.matches {
+      any example in examples { part.occurs_in(example.shape, orientations) }
+    }
+  }
+
+  require every filler in fillers {
+    any example in examples { filler.is_cut_from(example.shape) }
+  }
+
+  claim every step in shape.steps { is_shown_step(step, examples, orientations) }
+
+  prove every step in shape.steps {
+    every finding in findings {
+      every part in finding.matches {
+        if is_in_copy(step, shape, part, orientations) {
+          is_shown_step(step, examples, orientations)
+        }
+      }
+    }
+  } by {
+    copied_step_is_shown(step, shape, part, examples, orientations)
+  }
+}
+
+proof fn copied_step_is_shown(
+  step: Stroke,
+  shape: Shape,
+  part: Shape,
+  examples: [Symbol],
+  orientations: [Orientation],
+) {
+  require mirrors.are_closed(orientations), is_in_copy(step, shape, part, orientations)
+  require any example in examples { part.occurs_in(example.shape, orientations) }
+  claim is_shown_step(step, examples, orientations)
+
+  prove every drawn: Shape {
+    every example in examples {
+      if shape.has_copy(drawn, part, orientations) and part.occurs_in(example.shape, orientations) {
+        drawn.occurs_in(example.shape, orientations)
+      }
+    }
+  } by {
+    shapes.copy_occurs_in_its_part(shape, drawn, part, orientations)
+    shapes.occurs_in_turn(drawn, part, example.shape, orientations)
+  }
+}

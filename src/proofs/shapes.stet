@@ -224,3 +224,30 @@ pub proof fn stays_in_one_piece(part: Shape, shape: Shape, piece: Shape, step: S
 
   prove part.sets_apart(piece.steps.keys())
 }
+
+pub proof fn copy_occurs_in_its_part(
+  shape: Shape,
+  drawn: Shape,
+  part: Shape,
+  orientations: [Orientation],
+) {
+  require mirrors.are_closed(orientations), shape.has_copy(drawn, part, orientations)
+  claim drawn.occurs_in(part, orientations)
+
+  prove every placement: Placement {
+    if orientations.has(placement.orientation) and drawn.is_image_of(part, placement) {
+      drawn.occurs_in(part, orientations)
+    }
+  } by {
+    mirrors.placements_combine(orientations, placement, placement)
+    prove every step in part.steps {
+      every target in drawn.steps {
+        if placement.lands(step, target) { placement.undone().lands(target, step) }
+      }
+    } by {
+      mirrors.lands_back(placement, step, target)
+    }
+
+    prove drawn.fits(part, placement.undone())
+  }
+}
