@@ -109,6 +109,37 @@ fn file_of(puzzle: Puzzle, draw: fn(Shape) -> List<Stroke>) -> Text {
   file
 }
 
+test "a puzzle's file reads back as that puzzle" (seed: u32) {
+  var rng = random.new(seed)
+  puzzle = invent_puzzle(edit rng)
+  expect puzzles.read(file_of(puzzle, drawn => drawn.strokes())) == puzzle
+}
+
+test "a faulty line is refused with its number, wherever it is" (seed: u32) {
+  var rng = random.new(seed)
+  lines = file_of(invent_puzzle(edit rng), drawn => drawn.strokes()).lines().map(line => copy line)
+  faulty = [
+    "exmaple 9: x",
+    "example 9 x",
+    "test 9: x,",
+    "mirror left-right sideways",
+    "allow gaps too",
+    "0,0",
+    "0,0 1,1 1,1",
+    "0,0 1, 1",
+    "0,0 1,1 2",
+    "0,0 1,1;; 2,2 3,3",
+    "0,0 1,1#",
+    "x,y 1,1",
+  ]
+
+  for line in faulty {
+    at = rng.below(lines.size + 1)
+    file = (lines[..at] + [copy line] + lines[at..]).join("\n")
+    expect puzzles.read(file) fails puzzles.Mistake { line_number, .. } and line_number == at + 1
+  }
+}
+
 fn report_on(file: Str) -> Text {
   puzzle = puzzles.read(file)
   report.write(puzzle, check(puzzle))
@@ -269,5 +300,57 @@ test "the listed shapes and the verdicts are those of trying every subset" (seed
       == puzzle.examples.map(example => model.unexplained(example, listed, puzzle.mirrors))
     expect outcome.faults.map(each => each.is_empty())
       == puzzle.tests.map(symbol => model.is_supported(puzzle, listed, symbol))
+  }
+}
+
+// Returns the lines under a heading of the report, apart from its pictures and sentences.
+fn entries_under(heading: Str, text: Str) -> List<Text> {
+  var entries = List<Text>(), is_inside = false
+  for line in text.lines() {
+    if not line.is_empty() and not line.starts_with(" ") { is_inside = line == heading }
+    is_entry = line.starts_with("  ") and not line.starts_with("   ")
+    if is_inside and (is_entry or line.starts_with("    in ")) {
+      entries.push(line.trim().cut_text(" (").0)
+    }
+  }
+
+  entries
+}
+
+test "the report has each listed shape under its verdict, and each flagged test symbol" (
+  seed: u32,
+) {
+  var rng = random.new(seed)
+  for puzzle in [invent_puzzle(edit rng), scribble_puzzle(edit rng)] {
+    outcome = check(puzzle)
+    text = report.write(puzzle, outcome)
+    headings = [
+      (evidence.Status.inferred, "Inferred parts"),
+      (:ambiguous, "Ambiguous features"),
+      (:unmatched, "Features with no part"),
+    ]
+
+    for (status, heading) in headings {
+      var expected = List<Text>()
+      for finding in outcome.findings.filter(each => each.status() == status) {
+        first = puzzle.examples.filter(example => example.features.has(finding.feature))[0]
+        expected.push(finding.feature)
+        for part in finding.matches {
+          // The shape is where the report says that it is.
+          expect first.shape.steps.has_all(shape(part.outline()).steps)
+          expect shape(part.outline()) == part
+          expected.push("in {first.name}: {part.outline()}")
+        }
+      }
+
+      expect entries_under(heading, text) == expected
+    }
+
+    var flagged = List<Text>()
+    for at, symbol in puzzle.tests {
+      if not outcome.faults[at].is_empty() { flagged.push(symbol.name) }
+    }
+
+    expect entries_under("Test symbols that depend on something never shown", text) == flagged
   }
 }

@@ -114,6 +114,54 @@ test "an unsupported test symbol is explained, and exits with 1" with scenarios 
   })
 }
 
+test "competing remainders, and a test symbol that has one of them, are explained" with scenarios {
+  input = """
+    example 1: x
+      0,0 1,0; 2,0 2,1
+    example 2: x, y
+      0,0 1,0 1,1 0,1
+    example 3: z
+      0,0 1,1
+    example 4: z
+      0,1 1,0
+    test A: x, z
+      0,0 1,0 1,1
+    """
+
+  with_tool(() => {
+    run = run_command("-", input: input)
+    expect run.exit_code == 1
+    expect run.stdout.lines().filter(line => not line.starts_with("      ")).join("\n") == """
+      Ambiguous features
+        x (examples 1, 2)
+          2 shapes compete for it.
+          in 1: 0,0 1,0
+          in 1: 2,0 2,1
+        y (example 2)
+          It's never shown without 'x'.
+          3 shapes compete for it.
+          in 2: 0,0 1,0; 0,1 1,1; 1,0 1,1
+          in 2: 0,0 1,0; 1,0 1,1
+          in 2: 0,1 1,1; 1,0 1,1
+
+      Features with no part
+        z (examples 3, 4)
+          No shape appears in exactly the examples that have it.
+
+      Example strokes that belong to no part
+        in 3: 0,0 1,1
+        in 4: 0,1 1,0
+
+      Test symbols that depend on something never shown
+        A
+          It has only some of the shapes that compete for 'y'.
+          It has the feature 'z', which no shape matches.
+
+      Not enough evidence: 0 of 3 features inferred, 0 of 1 test symbol supported.
+      """
+  })
+}
+
 test "a puzzle that can't be read exits with 2" with scenarios {
   with_tool(() => {
     expect run_command("-", input: "example 1: x\n0,0 0,0\n") == CommandResult {

@@ -43,3 +43,18 @@ example 3:
 PUZZLE
 check 0 wide.txt
 expect_line "    in 1: -32767,-32767 32767,32767"
+
+# A match with 200 copies of another feature's part in it, any one of which it needs.
+awk 'BEGIN {
+  print "example 1: bar\n0,0 0,1\nexample 2:\n0,0 199,0\nexample 3: bar, comb\n0,0 199,0"
+  for (x = 0; x < 200; x++) print x ",0 " x ",1"
+}' > comb.txt
+check 1 comb.txt
+expect_line "    201 shapes compete for it."
+
+# A report that can't be written isn't taken for a verdict.
+if [ -w /dev/full ]; then
+  code=0
+  "$PROGRAM" wide.txt > /dev/full 2> out || code=$?
+  [ "$code" = 3 ] || { echo "expected exit code 3 on a full disk, but got $code"; exit 1; }
+fi
