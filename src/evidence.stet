@@ -79,12 +79,6 @@ fn with_remainders(search: Search, largest: [Shape], companion_parts: [Shape]) -
 
   var matches = copy largest
   for at, whole in largest {
-    invariant search.are_matches(matches) and search.is_complete(matches)
-    invariant if companion_parts.is_empty() { identical(matches[..], largest) }
-    invariant every earlier in largest[..at] {
-      every part in companion_parts { search.lists_remainders(matches, earlier, part) }
-    }
-
     pieces = search.remainders(whole, companion_parts)
     spec before = matches
     add_unlisted(edit matches, pieces, search.orientations)
@@ -265,9 +259,4 @@ pub proof fn status_follows(
 ) {
   require finding.is_right(examples, orientations, allows_gaps)
   claim finding.has_right_status(examples, orientations, allows_gaps)
-
-  if finding.twins.first() is some(twin) { prove are_twins(examples, finding.feature, twin) }
-  if finding.matches.first() is some(part) {
-    prove matching.is_match(part, examples, finding.feature, orientations)
-  }
 }

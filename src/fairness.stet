@@ -152,8 +152,6 @@ pub fn leftover(shape: Shape, findings: [Finding], orientations: [Orientation]) 
 
   var rest = copy shape
   for at, finding in findings {
-    invariant is_leftover(rest, shape, findings[..at], orientations)
-
     for done, part in finding.matches {
       invariant every step: Stroke {
         rest.steps.has(step)

@@ -129,15 +129,12 @@ proof fn steps_are_steps(stroke: Stroke, step: Stroke) {
   claim step.is_step()
 
   step_is_smallest(stroke)
-  prove step.span().x == stroke.step_x() and step.span().y == stroke.step_y()
 }
 
 pub proof fn step_is_its_only_step(step: Stroke) {
   require step.is_step()
   claim step.advances_by(step.span())
   claim every other: Stroke { step.has_step(other) == (other == step) }
-
-  prove step.has_step_at(0, step)
 }
 
 pub proof fn stroke_grows_by_a_step(stroke: Stroke, next: Stroke) {
@@ -156,9 +153,6 @@ pub proof fn stroke_grows_by_a_step(stroke: Stroke, next: Stroke) {
   prove longer.step_count() == count
   prove longer.step_x() == stroke.step_x() and longer.step_y() == stroke.step_y()
   prove longer.has_step_at(count - 1, next)
-  prove every step: Stroke {
-    every i in 0..count { longer.has_step_at(i, step) == stroke.has_step_at(i, step) }
-  }
 }
 
 // A stroke that's drawn in two aligned halves has the same steps as one that's drawn whole.
@@ -224,11 +218,10 @@ pub proof fn later_step_is_clear(a: Stroke, b: Stroke) {
   spec b_from = a.area_with(b.from)
   spec b_to = a.area_with(b.to)
   spec a_to = b.area_with(a.to)
-  prove b_to - b_from == b.area_with(a.from) - a_to
   prove b_to * (b.from.x - a.to.x) - b_from * (b.to.x - a.to.x) == a_to * (a.to.x - a.from.x)
+
+  // The same goes for y, which settles it if all four ends are in one column.
   prove b_to * (b.from.y - a.to.y) - b_from * (b.to.y - a.to.y) == a_to * (a.to.y - a.from.y)
-  prove not (b_from < 0 < b_to and a_to < 0)
-  prove not (b_to < 0 < b_from and a_to > 0)
 }
 
 pub proof fn touching_is_mutual(a: Stroke, b: Stroke) {

@@ -97,11 +97,13 @@ fn Search.offer(self, edit kept: List<Shape>, shape: Shape) {
   claim if are_rivals(old kept, @orientations) { are_rivals(kept, @orientations) }
 
   if @is_seen_without_feature(shape) {
+    // An example that has the shape has all of its pieces, so none of them can match either.
     proof pieces_are_seen_too(self, kept, shape)
     return
   }
 
   if kept.any(other => @is_piece_of(shape, other)) {
+    // The larger shape stands for this one's pieces too.
     proof pieces_are_kept_too(self, kept, shape)
     return
   }
@@ -110,10 +112,13 @@ fn Search.offer(self, edit kept: List<Shape>, shape: Shape) {
   kept.retain(other => not @is_piece_of(other, shape))
   kept.push(shape)
   proof shapes.fits_in_place(shape, shape, @orientations)
+
+  // Each shape that was dropped is a piece of the new one.
   prove every other in before { is_among(other, kept, @orientations) } by {
     shapes.fits_in_place(other, other, @orientations)
   }
 
+  // So whatever it stood for is still kept.
   prove every other in before { @keeps_all_in(kept, other) } by {
     pieces_are_kept_too(self, kept, other)
   }
@@ -174,8 +179,7 @@ fn Search.narrow(self, candidates: [Shape], symbol: Shape) -> List<Shape> {
 
   var kept = List<Shape>(), offered = Set<List<Stroke>>()
   for at, candidate in candidates {
-    invariant every shape in kept { @is_narrowed(shape, candidates, symbol) }
-    invariant @is_in_order(kept, offered)
+    // No part that an earlier candidate shares with the symbol has been lost.
     invariant every earlier in candidates[..at] { @keeps_parts_in_both(kept, earlier, symbol) }
 
     if candidate.appears_in(symbol, @orientations) {

@@ -79,7 +79,6 @@ pub fn orientations(permitted: [Mirror]) -> List<Orientation> {
 
   var reached: List<Orientation> = [Orientation {}], done = 0
   while done < reached.size {
-    invariant reached.has(Orientation {}) and 0 <= done <= reached.size
     invariant every orientation in reached { permits(permitted, orientation) }
     invariant every orientation in reached[..done] {
       every mirror: Mirror {
@@ -95,7 +94,6 @@ pub fn orientations(permitted: [Mirror]) -> List<Orientation> {
   }
 
   proof reaches_all(reached, permitted)
-  proof permitted_are_closed(reached, permitted)
   reached
 }
 

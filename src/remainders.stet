@@ -233,10 +233,6 @@ pub fn Search.remainders(self, whole: Shape, parts: [Shape]) -> List<Shape> {
   choices = combinations(spare)
   var kept = List<Shape>()
   for at, taken in choices {
-    invariant every piece in kept {
-      any choice in choices { @leaves(choice, whole, piece) }
-    }
-
     invariant every earlier in choices[..at] { @lists_what_is_left(kept, earlier, whole) }
 
     spec before = kept

@@ -44,7 +44,6 @@ fn Shape.run_from(self, first: Stroke) -> Stroke {
   span = first.span()
   var run = first
   while run.to.shifted(span) is some(to) and @steps.has(Stroke { from: run.to, to }) {
-    invariant run.advances_by(span) and run.has_step(first)
     invariant every step: Stroke {
       if run.has_step(step) {
         @steps.has(step)
@@ -78,7 +77,6 @@ pub fn Shape.strokes(self) -> List<Stroke> {
     before = first.from.shifted(grid.Shift { x: -span.x, y: -span.y })
     if before is some(from) and @steps.has(Stroke { from, to: first.from }) {
       prove steps[..at].has(Stroke { from, to: first.from })
-      prove any stroke in strokes { stroke.has_step(first) }
       continue
     }
 
@@ -348,7 +346,6 @@ pub fn Shape.copies_of(self, part: Shape, orientations: [Orientation]) -> List<S
     }
 
     for target in @steps {
-      invariant every drawn in copies { @has_copy(drawn, part, orientations) }
       invariant every placement: Placement {
         if orientations[..at].has(placement.orientation) { @has_image(part, placement, copies) }
       }

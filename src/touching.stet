@@ -41,10 +41,6 @@ pub fn label_pieces(steps: [Stroke]) -> List<Int> {
 
     for j in i + 1..steps.size {
       invariant are_joined(steps, labels) and share_labels(steps, labels, i)
-      invariant 0 <= reached <= steps.size and every k in reached..steps.size { labels[k] == k }
-      invariant every k in i + 1..j {
-        if step.touches(steps[k]) { labels[i] == labels[k] }
-      }
 
       // Every point of a step sorts between its ends, so nothing from here on can touch this one.
       if steps[j].from > step.to {

@@ -22,10 +22,6 @@ proof fn pieces_settle_it(
     any filler in fillers { piece.occurs_in(filler, orientations) }
   }
 
-  prove every piece in pieces {
-    every step in piece.steps { is_unexplained(step, shape, findings, orientations) }
-  }
-
   prove every joined: Shape {
     if not joined.steps.is_empty()
         and joined.is_connected()
@@ -33,8 +29,6 @@ proof fn pieces_settle_it(
       any piece in pieces { joined.is_cut_from(piece) }
     }
   } by {
-    prove joined.is_cut_from(rest)
-    prove any piece in pieces { piece.steps.has(joined.steps.key_at(0)) }
     prove every piece in pieces {
       if piece.steps.has(joined.steps.key_at(0)) { joined.is_cut_from(piece) }
     } by {
@@ -66,8 +60,6 @@ pub proof fn twins_stay_together(
         any finding in findings { finding.feature == other and finding.twins.has(feature) }
       }
     }
-  } by {
-    prove evidence.is_shown(examples, other) and evidence.are_twins(examples, other, feature)
   }
 }
 
@@ -103,18 +95,6 @@ proof fn pieces_show_steps(
     any filler in fillers { piece.occurs_in(filler, orientations) }
   } {
     are_steps_in_fillers(shape, findings, fillers, orientations)
-  }
-
-  prove every piece in pieces {
-    every filler in fillers {
-      every step in piece.steps {
-        if piece.occurs_in(filler, orientations) {
-          any placement: Placement {
-            orientations.has(placement.orientation) and filler.covers(step, placement)
-          }
-        }
-      }
-    }
   }
 }
 

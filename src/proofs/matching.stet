@@ -123,7 +123,6 @@ proof fn part_fits_a_component(
   claim any piece in pieces { part.fits(piece, placement) }
 
   spec anchor = part.steps.key_at(0)
-  prove any piece in pieces { piece.covers(anchor, placement) }
   prove every piece in pieces {
     if piece.covers(anchor, placement) { part.fits(piece, placement) }
   } by {

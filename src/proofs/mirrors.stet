@@ -54,24 +54,12 @@ pub spec fn Placement.undone(self) -> Placement {
 // Leaves a shape where it is.
 pub const in_place = Placement { orientation: Orientation {}, shift: Shift { x: 0, y: 0 } }
 
-proof fn permitted_are_closed(orientations: [Orientation], permitted: [Mirror]) {
-  require are_permitted(orientations, permitted)
-  claim are_closed(orientations)
-}
-
 pub proof fn placements_combine(orientations: [Orientation], first: Placement, next: Placement) {
   require are_closed(orientations),
     orientations.has(first.orientation),
     orientations.has(next.orientation)
   claim orientations.has(first.then(next).orientation)
     and orientations.has(first.undone().orientation)
-}
-
-pub proof fn lands_in_place(orientations: [Orientation]) {
-  claim if are_closed(orientations) { orientations.has(in_place.orientation) }
-  claim every a: Stroke {
-    every b: Stroke { in_place.lands(a, b) == (a == b) }
-  }
 }
 
 pub proof fn lands_in_turn(first: Placement, next: Placement, a: Stroke, b: Stroke, c: Stroke) {
@@ -107,6 +95,8 @@ proof fn keeps_division(placement: Placement, a: Stroke, b: Stroke, on_a: Stroke
 
   spec is_forward = placement.puts(b.from, on_b.from)
   keeps_area(placement, a, on_a, b.from, if is_forward { on_b.from } else { on_b.to })
+
+  // The other end's area changes sign just when that one's does.
   keeps_area(placement, a, on_a, b.to, if is_forward { on_b.to } else { on_b.from })
 }
 
@@ -120,6 +110,7 @@ pub proof fn keeps_touching(
   require placement.lands(a, on_a), placement.lands(b, on_b), a.touches(b)
   claim on_a.touches(on_b)
 
+  // Steps that cross each divide the other.
   if a.divides(b) and b.divides(a) {
     keeps_division(placement, a, b, on_a, on_b)
     keeps_division(placement, b, a, on_b, on_a)

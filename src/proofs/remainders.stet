@@ -66,12 +66,9 @@ proof fn match_is_in_a_component(search: Search, piece: Shape, pieces: [Shape], 
   require is_part(piece, search.allows_gaps), search.is_distinctive(piece), piece.is_cut_from(shape)
   claim any larger in pieces { piece.is_cut_from(larger) and search.is_distinctive(larger) }
 
-  shapes.fits_in_place(piece, shape, search.orientations)
   part_fits_a_component(search, piece, pieces, shape, mirrors.in_place)
   prove every larger in pieces {
     if piece.fits(larger, mirrors.in_place) { piece.is_cut_from(larger) }
-  } by {
-    shapes.fits_in_place(piece, larger, search.orientations)
   }
 }
 
@@ -167,10 +164,6 @@ proof fn choice_is_some_copies(
   require is_made_of(choice, spare),
     every drawn in spare { search.is_one_copy(drawn, whole, parts) }
   claim search.is_some_copies(choice, whole, parts)
-
-  prove every drawn in spare {
-    not drawn.steps.is_empty() and drawn.steps.has(drawn.steps.key_at(0))
-  }
 }
 
 pub proof fn remainders_stay_listed(

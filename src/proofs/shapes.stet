@@ -35,8 +35,6 @@ pub proof fn fits_in_place(part: Shape, shape: Shape, orientations: [Orientation
   claim if part.is_cut_from(shape) and mirrors.are_closed(orientations) {
     part.occurs_in(shape, orientations)
   }
-
-  mirrors.lands_in_place(orientations)
 }
 
 proof fn fits_in_turn(a: Shape, b: Shape, c: Shape, first: Placement, next: Placement) {
@@ -71,7 +69,6 @@ pub proof fn occurs_in_turn(a: Shape, b: Shape, c: Shape, orientations: [Orienta
       }
     }
   } by {
-    mirrors.placements_combine(orientations, first, next)
     fits_in_turn(a, b, c, first, next)
   }
 }
@@ -131,7 +128,6 @@ pub proof fn copies_line_up(part: Shape, shape: Shape, symbol: Shape, orientatio
     }
   } by {
     spec placement = inside.undone().then(onto)
-    mirrors.placements_combine(orientations, inside, onto)
     mirrors.placements_combine(orientations, inside.undone(), onto)
     prove every step in part.steps {
       every own in shape.steps {
@@ -149,7 +145,6 @@ pub proof fn copies_line_up(part: Shape, shape: Shape, symbol: Shape, orientatio
     }
 
     prove shape.covers(part.steps.key_at(0), inside)
-    prove shape.shares(part, symbol, placement, orientations)
   }
 }
 
@@ -172,7 +167,6 @@ proof fn copy_is_listed(
 
   claim any found in copies { found.has_same_steps(drawn) }
 
-  prove drawn.steps.has(drawn.steps.key_at(0))
   prove not part.steps.is_empty()
   prove every placement: Placement {
     every found in copies {
@@ -239,15 +233,6 @@ pub proof fn copy_occurs_in_its_part(
       drawn.occurs_in(part, orientations)
     }
   } by {
-    mirrors.placements_combine(orientations, placement, placement)
-    prove every step in part.steps {
-      every target in drawn.steps {
-        if placement.lands(step, target) { placement.undone().lands(target, step) }
-      }
-    } by {
-      mirrors.lands_back(placement, step, target)
-    }
-
     prove drawn.fits(part, placement.undone())
   }
 }
