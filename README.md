@@ -51,23 +51,46 @@ listed match, or if it has strokes that the examples don't explain.
 
 ## What's proved, and what's tested
 
-Proved:
+The proofs start from the puzzle as it was read, and cover the runs that finish. Most of the claims are
+at the top of `check` in src/checks.stet, `weigh` in src/evidence.stet and `main`.
+
+Proved, about shapes:
 - A stroke that's drawn in two aligned halves is cut into the same steps as one that's drawn whole,
-  and a symbol is just the set of its strokes' steps.
-- A shape is found in a symbol exactly when some shift, in one of the given orientations, puts all of
-  it on the symbol. Working out those orientations from the `mirror` line is only tested.
-- Every match that's found appears in exactly the examples with its feature.
-- Every feature of the examples gets a verdict, and none is inferred unless the examples tell it apart
-  from each of the others.
-- A test symbol is supported only if each of its features is in an example and has a match, and it
-  contains every listed match of its own features, and none of any other feature's.
+  and a symbol is just the set of its strokes' steps. The strokes that are worked out for a shape in
+  the report draw exactly that shape.
+- A shape is found in a symbol exactly when some shift puts all of it on the symbol, upright or under
+  the puzzle's reflections, alone or combined. No other reflection counts.
+
+About features:
+- Every listed match appears in exactly the examples with its feature, and is in one piece unless gaps
+  are allowed.
+- No match is missed: any such shape is listed, or is a piece of one that is.
+- Every feature of the examples gets a verdict. It has no part exactly when no shape matches it. It's
+  inferred exactly when one match is listed and no other feature is in just the same examples.
+- If a feature is only ever shown with a more common one, and taking one copy of that one's part out of
+  a largest match leaves a piece that matches, then that piece is listed, or a smaller one inside it is.
+  For any other feature, no listed match is a copy or a piece of another.
+- The function that takes parts out does the same for every combination of copies, if it counts at most
+  ten that could go, and returns only pieces that some combination leaves.
+
+About test symbols and the verdict:
+- A test symbol is supported exactly when each of its features is in an example and has a match, it
+  separates no features that are in just the same examples, it contains every listed match of its own
+  features and none of any other's, and each connected group of its strokes that no listed match covers
+  appears among one example's uncovered strokes.
+- So it's never supported with a feature, or even one step of a stroke, that no example has.
+- The report ends with "Enough evidence", and the exit code is 0, if every feature is inferred and every
+  test symbol is supported. Otherwise it ends with "Not enough evidence", and the code is 1. The code is
+  3 if the report can't be written, and 2 if the puzzle can't be read.
 
 Only tested:
-- That no match is missed. The search is compared with trying every subset of an example's steps, on
-  small generated puzzles.
-- That unexplained strokes are found, that fair test symbols aren't flagged, and that moving,
-  mirroring or reordering the symbols changes no verdict.
-- Reading the file, and the report's words and pictures.
+- The exact list of pieces once parts are taken out: that only the smallest are listed, each just once,
+  that the copies are counted correctly, and that more than ten are also taken out all together. On
+  small generated puzzles, the lists and the verdicts are compared with trying every subset of steps.
+- That moving, mirroring or reordering the symbols changes no verdict and no listed shape.
+- That the formula for whether two steps touch, which the proofs rely on, agrees with plain geometry.
+- Reading the file, including the `mirror` line, and refusing a mistake with its line.
+- The reasons that are given for flagging a test symbol, and the rest of the report's words and pictures.
 
 Overflow and indexes that aren't proved safe are checked at run time.
 
@@ -75,4 +98,5 @@ Overflow and indexes that aren't proved safe are checked at run time.
 
 A syllabary of 870 examples takes a tenth of a second. Time grows quickly with how crowded the symbols
 are, and with the square of a stroke's length in grid steps: 20 random symbols of 40 strokes each, with
-every reflection, take about 10 seconds, and two strokes of 10,000 steps take about 20.
+every reflection, take about 10 seconds, and two strokes of 10,000 steps take about 20. A match
+with hundreds of copies of another feature's part in it can have hundreds of pieces to list.
