@@ -58,6 +58,29 @@ test "competing matches are a fault only where they disagree" {
   expect faults_of(competing, each("x", ""), "0,0 1,1") == [:matches_disagree("x")]
 }
 
+test "a test symbol is flagged for a piece of a match that matches too" {
+  // Only the hook's example has a line that's two steps long.
+  examples = """
+    example 1: dash
+      0,0 1,0
+    example 2: dash, hook
+      0,0 2,0 3,1
+    example 3:
+      0,0 1,1
+    example 4: dash
+      0,0 1,0 2,1
+    """
+
+  expect faults_of(examples, "dash", "5,5 7,5") != []
+  expect faults_of(examples, "dash", "5,5 6,5 7,6") == []
+}
+
+test "that piece is found however many copies of another part could be taken out" {
+  comb = List.filled_by(each(10, 11, 30), x => "{x},0 {x},1").join("; ")
+  examples = "example 1: x\n0,0 0,1\nexample 2: x, y\n0,0 30,0; {comb}\nexample 3:\n0,0 30,0"
+  expect faults_of(examples, "x", "0,1 0,0 30,0") != []
+}
+
 test "twins are a fault only where they're separated" {
   twins = "example 1: x, y\n0,0 1,0"
   expect faults_of(twins, "y, x", "0,0 1,0") == []
