@@ -62,6 +62,20 @@ pub fn check(puzzle: Puzzle) -> Outcome {
     }
   }
 
+  // Nor if any other shape that fits the examples would.
+  claim every at, symbol in puzzle.tests {
+    if result.faults[at].is_empty() {
+      every finding in result.findings {
+        every part: Shape {
+          if matching.is_part(part, puzzle.allows_gaps)
+              and matching.is_match(part, puzzle.examples, finding.feature, permitted) {
+            part.occurs_in(symbol.shape, permitted) == symbol.features.has(finding.feature)
+          }
+        }
+      }
+    }
+  }
+
   // No test symbol passes if it has just one of two features that are only shown together.
   claim every at, symbol in puzzle.tests {
     if result.faults[at].is_empty() {
