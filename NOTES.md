@@ -2,16 +2,18 @@
 
 ## Open questions about the spec
 - **Does a piece of a match compete with it?** A shape that matches a feature usually has many pieces
-  that match too, so counting them would make nearly every feature ambiguous. The largest matches
-  are reported, and each stands for its own pieces. There's one exception. If a feature is never
-  shown without a second one, and its match has the second one's part in it, then what's left without
-  that part competes too, provided that it matches. A solver might settle that by elimination, but
-  the spec's rule doesn't, so the feature is called ambiguous.
+  that match too, so counting them would make nearly every feature ambiguous. The largest matches are
+  reported, and each stands for its own pieces. A piece that matches still flags a test symbol that
+  has it without the feature, since a solver could go by it. The other choice is to let such a symbol
+  pass. And one kind of piece does make a feature ambiguous. If a feature is never shown without a
+  second one, and its match has the second one's part in it, then what's left without that part
+  competes too, provided that it matches. A solver might settle that by elimination, but the spec's
+  rule doesn't, so the feature is called ambiguous.
 - **Which copies of that part are taken out, if there are several?** Every combination of them is, and
   the smallest pieces that still match are all listed. The spec sets no limit, but each copy doubles
   the work. So if more than ten could each be taken out, they're only tried singly and all together.
-  The feature is ambiguous either way, but a test symbol isn't flagged for a piece that only some other
-  combination would leave.
+  The feature is ambiguous either way, and a test symbol is still flagged for any piece that matches.
+  But the list may then have larger pieces than the smallest, and the report doesn't say so.
 - **Must a component be in one piece?** It's taken to be strokes that touch or cross, since otherwise
   any strokes that happen to be the same distance apart compete. A puzzle can say `allow gaps`.
 - **Do permitted reflections combine?** They do, since two shapes that are each the same as a third
@@ -26,7 +28,8 @@
 4. No competing match is hidden from me: every shape that matches is reported, or is a piece of one
    that is.
 5. A feature is never called inferred when another shape or another feature competes for it.
-6. A test symbol is never passed if it needs a feature or strokes that the examples don't show.
+6. A test symbol is never passed if it needs a feature or strokes that the examples don't show, or if
+   some shape that matches a feature would give the wrong answer for it.
 7. A mistake in my file is refused with its line, and never checked as if it were another puzzle.
 8. Where I draw a symbol, and the order of my examples, change no verdict and no listed shape.
 
@@ -37,8 +40,8 @@
 - Where a part is, and how many times it's drawn, mean nothing. A test may move or repeat a part.
 - One example is enough to infer a feature, and so is a feature that every example has. The report
   points out the second case.
-- An ambiguous feature doesn't flag a test symbol that all of its listed matches agree on. A piece of
-  a listed match doesn't count as that match.
+- An ambiguous feature doesn't flag a test symbol that all of its matches agree on. A symbol with the
+  feature needs each listed match whole, and not just a piece that matches.
 - An example's strokes that are in no listed match are reported, but don't fail the puzzle. A test
   may use them, or a piece of them.
 - A symbol may have no features, but needs a stroke. There are no dots: a stroke needs two points.

@@ -47,7 +47,8 @@ smallest pieces that they leave are all listed.
 
 A test symbol is flagged if it has a feature that no example has or that has no part, if it separates
 features that the examples only show together, if its strokes disagree with its features by any
-listed match, or if it has strokes that the examples don't explain.
+match, or if it has strokes that the examples don't explain. That includes a match that's only a piece
+of a listed one, which is then printed with its coordinates in the listed one.
 
 ## What's proved, and what's tested
 
@@ -75,10 +76,11 @@ About features:
 
 About test symbols and the verdict:
 - A test symbol is supported exactly when each of its features is in an example and has a match, it
-  separates no features that are in just the same examples, it contains every listed match of its own
-  features and none of any other's, and each connected group of its strokes that no listed match covers
-  appears among one example's uncovered strokes.
-- So it's never supported with a feature, or even one step of a stroke, that no example has.
+  separates no features that are in just the same examples, it contains every match of its own
+  features and none of any other's, listed or not, and each connected group of its strokes that no listed
+  match covers appears among one example's uncovered strokes.
+- So it's never supported with a feature, or even one step of a stroke, that no example has. And
+  whichever matching shape a solver goes by, they're right about whether it has that feature.
 - The report ends with "Enough evidence", and the exit code is 0, if every feature is inferred and every
   test symbol is supported. Otherwise it ends with "Not enough evidence", and the code is 1. The code is
   3 if the report can't be written, and 2 if the puzzle can't be read.

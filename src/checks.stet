@@ -64,16 +64,17 @@ pub fn check(puzzle: Puzzle) -> Outcome {
 
   // Nor if any other shape that fits the examples would.
   claim every at, symbol in puzzle.tests {
-    if result.faults[at].is_empty() {
-      every finding in result.findings {
-        every part: Shape {
-          if matching.is_part(part, puzzle.allows_gaps)
-              and matching.is_match(part, puzzle.examples, finding.feature, permitted) {
-            part.occurs_in(symbol.shape, permitted) == symbol.features.has(finding.feature)
-          }
+    every finding in result.findings {
+      every part: Shape {
+        if result.faults[at].is_empty()
+            and matching.is_part(part, puzzle.allows_gaps)
+            and matching.is_match(part, puzzle.examples, finding.feature, permitted) {
+          part.occurs_in(symbol.shape, permitted) == symbol.features.has(finding.feature)
         }
       }
     }
+  } by {
+    fairness.every_match_agrees(symbol, finding, part, puzzle, permitted)
   }
 
   // No test symbol passes if it has just one of two features that are only shown together.
@@ -86,9 +87,7 @@ pub fn check(puzzle: Puzzle) -> Outcome {
       }
     }
   } by {
-    fairness.twins_stay_together(
-      symbol, puzzle.examples, result.findings, result.fillers, permitted,
-    )
+    fairness.twins_stay_together(symbol, puzzle, result.findings, result.fillers, permitted)
   }
 
   // No test symbol passes with a step that's in no example.
@@ -105,7 +104,7 @@ pub fn check(puzzle: Puzzle) -> Outcome {
   // Every fair test symbol passes, and no other does.
   claim every at, symbol in puzzle.tests {
     result.faults[at].is_empty()
-      == fairness.is_fair(symbol, result.findings, result.fillers, permitted)
+      == fairness.is_fair(symbol, puzzle, result.findings, result.fillers, permitted)
   }
 
   claim result.fillers.size == puzzle.examples.size and every at, example in puzzle.examples {
@@ -115,7 +114,8 @@ pub fn check(puzzle: Puzzle) -> Outcome {
   orientations = mirrors.orientations(puzzle.mirrors)
   findings = evidence.weigh(puzzle.examples, orientations, puzzle.allows_gaps)
   fillers = puzzle.examples.map(example => fairness.leftover(example.shape, findings, orientations))
-  faults = puzzle.tests.map(symbol => fairness.faults(symbol, findings, fillers, orientations))
+  faults =
+    puzzle.tests.map(symbol => fairness.faults(symbol, puzzle, findings, fillers, orientations))
   Outcome { findings, fillers, faults }
 }
 

@@ -33,7 +33,8 @@ test "new strokes are a fault, even with no new feature" {
 }
 
 test "a piece of a part hasn't been shown on its own, but filler has" {
-  expect faults_of(clear, "y", "0,0 1,1 1,2") == [:unseen_strokes(shape("1,1 1,2"))]
+  expect faults_of(clear, "y", "0,0 1,1 1,2")
+    == [:matching_pieces("x", [shape("0,0 0,1")]), :unseen_strokes(shape("1,1 1,2"))]
   expect faults_of(clear, "y", "0,0 1,1 4,1") == []
 }
 
@@ -71,7 +72,7 @@ test "a test symbol is flagged for a piece of a match that matches too" {
       0,0 1,0 2,1
     """
 
-  expect faults_of(examples, "dash", "5,5 7,5") != []
+  expect faults_of(examples, "dash", "5,5 7,5") == [:matching_pieces("hook", [shape("0,0 2,0")])]
   expect faults_of(examples, "dash", "5,5 6,5 7,6") == []
 }
 

@@ -3,8 +3,9 @@ part proofs/fairness
 
 import ./evidence { Finding }
 import ./grid { Stroke }
+import ./matching { Search }
 import ./mirrors { Orientation, Placement }
-import ./puzzles { Symbol }
+import ./puzzles { Puzzle, Symbol }
 import ./shapes { Shape }
 
 pub type Fault =
@@ -14,13 +15,31 @@ pub type Fault =
   | missing_part(Text)
   | unlisted_part(Text)
   | matches_disagree(Text)
+  | matching_pieces(Text, List<Shape>)
   | unseen_strokes(Shape)
 
-// Whichever match a solver goes by, they're right about whether the symbol has the feature.
+// Whichever listed match a solver goes by, they're right about whether the symbol has the feature.
 pub spec fn is_readable(symbol: Symbol, finding: Finding, orientations: [Orientation]) -> Bool {
   is_listed = symbol.features.has(finding.feature)
   (not is_listed or finding.matches.size > 0)
     and every part in finding.matches { part.occurs_in(symbol.shape, orientations) == is_listed }
+}
+
+// The symbol doesn't leave out the feature while it has a shape that matches it, listed or not.
+pub spec fn has_no_stray_match(
+  symbol: Symbol,
+  feature: Str,
+  puzzle: Puzzle,
+  orientations: [Orientation],
+) -> Bool {
+  search = Search {
+    examples: puzzle.examples,
+    feature,
+    orientations,
+    allows_gaps: puzzle.allows_gaps,
+  }
+
+  symbol.features.has(feature) or not search.has_match_in(symbol.shape)
 }
 
 // The symbol doesn't leave out the feature while it has one that's only shown with it.
@@ -76,9 +95,21 @@ pub spec fn has_only_shown_strokes(
   }
 }
 
+pub spec fn shows_feature_fairly(
+  symbol: Symbol,
+  finding: Finding,
+  puzzle: Puzzle,
+  orientations: [Orientation],
+) -> Bool {
+  is_readable(symbol, finding, orientations)
+    and has_no_stray_match(symbol, finding.feature, puzzle, orientations)
+    and keeps_twins_together(symbol, finding)
+}
+
 // The symbol needs nothing that the examples don't show.
 pub spec fn is_fair(
   symbol: Symbol,
+  puzzle: Puzzle,
   findings: [Finding],
   fillers: [Shape],
   orientations: [Orientation],
@@ -88,7 +119,7 @@ pub spec fn is_fair(
   }
 
   can_be_read = every finding in findings {
-    is_readable(symbol, finding, orientations) and keeps_twins_together(symbol, finding)
+    shows_feature_fairly(symbol, finding, puzzle, orientations)
   }
 
   has_known_features
@@ -106,9 +137,15 @@ pub spec fn is_shown_step(step: Stroke, examples: [Symbol], orientations: [Orien
 }
 
 // An ambiguous feature does no harm if each of its matches leads to the right answer.
-fn feature_fault(symbol: Symbol, finding: Finding, orientations: [Orientation]) -> Fault? {
-  claim (result is none)
-    == (is_readable(symbol, finding, orientations) and keeps_twins_together(symbol, finding))
+fn feature_fault(
+  symbol: Symbol,
+  finding: Finding,
+  puzzle: Puzzle,
+  orientations: [Orientation],
+) -> Fault? {
+  proved require mirrors.are_closed(orientations)
+  proved require finding.is_right(puzzle.examples, orientations, puzzle.allows_gaps)
+  claim (result is none) == shows_feature_fairly(symbol, finding, puzzle, orientations)
 
   feature = finding.feature
   is_any_drawn = finding.matches.any(part => part.appears_in(symbol.shape, orientations))
@@ -118,8 +155,20 @@ fn feature_fault(symbol: Symbol, finding: Finding, orientations: [Orientation]) 
       return :separates_twins(twin, feature)
     }
 
-    if not is_any_drawn { return none }
-    return if are_all_drawn { :unlisted_part(feature) } else { :matches_disagree(feature) }
+    if is_any_drawn {
+      return if are_all_drawn { :unlisted_part(feature) } else { :matches_disagree(feature) }
+    }
+
+    // A listed match stands for its pieces, and a solver could go by any of them that matches.
+    search = Search {
+      examples: puzzle.examples,
+      feature,
+      orientations,
+      allows_gaps: puzzle.allows_gaps,
+    }
+
+    pieces = search.matches_in(symbol.shape, finding.matches)
+    return if pieces.is_empty() { none } else { :matching_pieces(feature, pieces) }
   }
 
   if finding.matches.is_empty() { return :unmatched_feature(feature) }
@@ -189,12 +238,17 @@ fn unseen_pieces(
 // `fillers` has each example's leftover. A solver has seen those strokes, and can pass over them.
 pub fn faults(
   symbol: Symbol,
+  puzzle: Puzzle,
   findings: [Finding],
   fillers: [Shape],
   orientations: [Orientation],
 ) -> List<Fault> {
   proved require mirrors.are_closed(orientations)
-  claim result.is_empty() == is_fair(symbol, findings, fillers, orientations)
+  proved require every finding in findings {
+    finding.is_right(puzzle.examples, orientations, puzzle.allows_gaps)
+  }
+
+  claim result.is_empty() == is_fair(symbol, puzzle, findings, fillers, orientations)
   claim if result.is_empty() {
     are_steps_in_fillers(symbol.shape, findings, fillers, orientations)
   }
@@ -214,10 +268,10 @@ pub fn faults(
   for at, finding in findings {
     invariant faults.is_empty()
       == (has_known_features and every earlier in findings[..at] {
-        is_readable(symbol, earlier, orientations) and keeps_twins_together(symbol, earlier)
+        shows_feature_fairly(symbol, earlier, puzzle, orientations)
       })
 
-    if feature_fault(symbol, finding, orientations) is some(fault) { faults.push(fault) }
+    if feature_fault(symbol, finding, puzzle, orientations) is some(fault) { faults.push(fault) }
   }
 
   for piece in unseen_pieces(symbol.shape, findings, fillers, orientations) {

@@ -162,6 +162,34 @@ test "competing remainders, and a test symbol that has one of them, are explaine
   })
 }
 
+test "a test symbol with a matching piece of another feature's part is explained" with scenarios {
+  input = """
+    example 1: dash
+      0,0 1,0
+    example 2: hook, dash
+      0,0 2,0 3,1
+    example 3: dash
+      0,0 1,0 2,1
+    test A: dash
+      5,5 7,5
+    """
+
+  ending = """
+    Test symbols that depend on something never shown
+      A
+        It lacks 'hook', but has a piece of its shape that matches too: 0,0 2,0
+          o---o---o
+
+    Not enough evidence: 2 of 2 features inferred, 0 of 1 test symbol supported.
+
+    """
+
+  with_tool(() => {
+    run = run_command("-", input: input)
+    expect run.exit_code == 1 and run.stdout.ends_with(ending)
+  })
+}
+
 test "a puzzle that can't be read exits with 2" with scenarios {
   with_tool(() => {
     expect run_command("-", input: "example 1: x\n0,0 0,0\n") == CommandResult {

@@ -287,3 +287,22 @@ pub fn Search.largest_matches(self) -> List<Shape> {
 
   candidates.sorted_by(shape => (-shape.steps.size, shape.strokes()))
 }
+
+// Some shape that matches appears in the symbol, whether or not that shape is listed.
+pub spec fn Search.has_match_in(self, symbol: Shape) -> Bool {
+  opaque
+  any part: Shape {
+    is_part(part, @allows_gaps)
+      and is_match(part, @examples, @feature, @orientations)
+      and part.occurs_in(symbol, @orientations)
+  }
+}
+
+// Returns the largest matches that appear in the symbol. Each is cut from a listed one.
+pub fn Search.matches_in(self, symbol: Shape, listed: [Shape]) -> List<Shape> {
+  proved require mirrors.are_closed(@orientations), @are_matches(listed), @is_complete(listed)
+  claim @are_matches(result) and every piece in result { piece.occurs_in(symbol, @orientations) }
+  claim result.is_empty() == not @has_match_in(symbol)
+
+  @narrow(listed, symbol)
+}

@@ -198,8 +198,8 @@ pub fn is_supported(puzzle: Puzzle, listed: Map<Text, List<Ink>>, symbol: Symbol
     if not twins_of(puzzle, feature).all(twin => symbol.features.has(twin)) { return false }
   }
 
-  for feature, parts in listed {
-    for part in parts {
+  for feature in features_of(puzzle) {
+    for part in matches_of(puzzle, feature) {
       if appears(part, ink_of(symbol.shape), puzzle.mirrors) != symbol.features.has(feature) {
         return false
       }

@@ -63,6 +63,10 @@ fn fault_lines(fault: Fault) -> Text {
       "It has the feature '{feature}', but not the whole shape shown for it."
     :unlisted_part(feature) => "It has the shape shown for '{feature}', but not that feature."
     :matches_disagree(feature) => "It has only some of the shapes that compete for '{feature}'."
+    :matching_pieces(feature, pieces) => {
+      label = "It lacks '{feature}', but has a piece of its shape that matches too"
+      return pieces.map(piece => shape_lines(label, piece)).join("")
+    }
     :unseen_strokes(shape) => return shape_lines("No example explains these strokes", shape)
   }
 

@@ -39,14 +39,17 @@ proof fn pieces_settle_it(
 
 pub proof fn twins_stay_together(
   symbol: Symbol,
-  examples: [Symbol],
+  puzzle: Puzzle,
   findings: [Finding],
   fillers: [Shape],
   orientations: [Orientation],
 ) {
+  spec examples = puzzle.examples
+
   require evidence.covers_features(findings, examples),
     every finding in findings { finding.has_its_twins(examples) }
-  claim if is_fair(symbol, findings, fillers, orientations) {
+
+  claim if is_fair(symbol, puzzle, findings, fillers, orientations) {
     every feature in symbol.features {
       every other: Text {
         if evidence.are_twins(examples, feature, other) { symbol.features.has(other) }
@@ -154,5 +157,29 @@ proof fn copied_step_is_shown(
   } by {
     shapes.copy_occurs_in_its_part(shape, drawn, part, orientations)
     shapes.occurs_in_turn(drawn, part, example.shape, orientations)
+  }
+}
+
+// Every match is a piece of a listed one, so a symbol that has all of those has every match.
+pub proof fn every_match_agrees(
+  symbol: Symbol,
+  finding: Finding,
+  part: Shape,
+  puzzle: Puzzle,
+  orientations: [Orientation],
+) {
+  require mirrors.are_closed(orientations),
+    shows_feature_fairly(symbol, finding, puzzle, orientations)
+  require finding.is_right(puzzle.examples, orientations, puzzle.allows_gaps)
+  require matching.is_part(part, puzzle.allows_gaps),
+    matching.is_match(part, puzzle.examples, finding.feature, orientations)
+  claim part.occurs_in(symbol.shape, orientations) == symbol.features.has(finding.feature)
+
+  prove every listed in finding.matches {
+    if part.occurs_in(listed, orientations) and listed.occurs_in(symbol.shape, orientations) {
+      part.occurs_in(symbol.shape, orientations)
+    }
+  } by {
+    shapes.occurs_in_turn(part, listed, symbol.shape, orientations)
   }
 }
