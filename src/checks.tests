@@ -1,4 +1,5 @@
 import random
+import tasks
 import ./grid { Point, Stroke }
 import ./mirrors { Mirror }
 import ./model
@@ -87,6 +88,16 @@ test "twins are a fault only where they're separated" {
   expect faults_of(twins, "y, x", "0,0 1,0") == []
   expect faults_of(twins, "y", "0,0 1,0") == [:separates_twins("y", "x")]
   expect faults_of(twins, "", "0,0 1,0") == [:unlisted_part("x"), :unlisted_part("y")]
+}
+
+// The symbols in these tests take well under a megabyte.
+fn is_supported_in_little_memory(file: Str) -> Bool {
+  puzzle = puzzles.read(file)
+  tasks.isolated(limits: tasks.Limits { memory: 8 << 20 }, () => check(puzzle).faults[0].is_empty())
+}
+
+test "a long part that fits a longer stroke in many places takes little memory" {
+  expect is_supported_in_little_memory("example 1: x\n0,0 1000,0\ntest A: x\n0,0 2000,0")
 }
 
 // Builds each symbol from its features' parts, and now and then gets that wrong.
