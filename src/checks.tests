@@ -100,6 +100,15 @@ test "a long part that fits a longer stroke in many places takes little memory" 
   expect is_supported_in_little_memory("example 1: x\n0,0 1000,0\ntest A: x\n0,0 2000,0")
 }
 
+test "so does any long part, under any reflections" {
+  mirror = each("", "mirror left-right diagonal\n")
+  (dx, dy) = each((0, 1), (2, -1))
+  is_bent = each(false, true)
+  path = List.filled_by(1000, i => "{i * dx + if is_bent { i % 2 } else { 0 }},{i * dy}")
+  part = path[..500].join(" ")
+  expect is_supported_in_little_memory("{mirror}example 1: x\n{part}\ntest A: x\n{path.join(" ")}")
+}
+
 // Builds each symbol from its features' parts, and now and then gets that wrong.
 fn invent_puzzle(edit rng: random.Rng) -> Puzzle {
   parts = List.filled_by(4, _ => scribble(edit rng, 3))
