@@ -183,15 +183,30 @@ fn erase_copies(edit rest: Shape, shape: Shape, part: Shape, orientations: [Orie
       == ((old rest).steps.has(step) and not is_in_copy(step, shape, part, orientations))
   }
 
-  copies = shape.copies_of(part, orientations)
-  for at, drawn in copies {
-    invariant every step: Stroke {
-      rest.steps.has(step)
-        == ((old rest).steps.has(step)
-          and every earlier in copies[..at] { not earlier.steps.has(step) })
+  // A long part can have thousands of copies, so only one is held at a time.
+  places = shape.places_for(part, orientations)
+  for at, placement in places {
+    invariant rest.is_cut_from(old rest)
+    invariant every step in (old rest).steps {
+      rest.steps.has(step) or is_in_copy(step, shape, part, orientations)
     }
 
+    invariant every earlier in places[..at] {
+      every step in part.steps { not rest.covers(step, earlier) }
+    }
+
+    drawn = shape.under(part, placement)
+    prove shape.has_copy(drawn, part, orientations)
+    proof mirrors.lands_once(placement)
     rest = rest.without(drawn)
+  }
+
+  prove every drawn: Shape {
+    every placement: Placement {
+      if drawn.is_cut_from(shape) and drawn.is_image_of(part, placement) {
+        part.fits(shape, placement)
+      }
+    }
   }
 }
 

@@ -311,7 +311,7 @@ pub spec fn Shape.is_image_of(self, part: Shape, placement: Placement) -> Bool {
 }
 
 // Returns the steps of this shape that the placement puts the part on.
-fn Shape.under(self, part: Shape, placement: Placement) -> Shape {
+pub fn Shape.under(self, part: Shape, placement: Placement) -> Shape {
   proved require part.fits(self, placement)
   claim result.is_cut_from(self) and result.is_image_of(part, placement)
 
@@ -325,6 +325,42 @@ pub spec fn Shape.has_copy(self, drawn: Shape, part: Shape, orientations: [Orien
   }
 }
 
+// Returns each placement that puts all of the part on this shape.
+pub fn Shape.places_for(self, part: Shape, orientations: [Orientation]) -> List<Placement> {
+  claim every placement: Placement {
+    result.has(placement)
+      == (not part.steps.is_empty()
+        and orientations.has(placement.orientation)
+        and part.fits(self, placement))
+  }
+
+  var places = List<Placement>()
+  if part.steps.is_empty() { return places }
+  anchor = part.steps.key_at(0)
+  for at, orientation in orientations {
+    invariant every placement: Placement {
+      places.has(placement)
+        == (orientations[..at].has(placement.orientation) and part.fits(self, placement))
+    }
+
+    spec before = places
+    for target in @steps {
+      invariant every placement: Placement {
+        places.has(placement)
+          == (before.has(placement)
+            or (placement.orientation == orientation
+              and part.fits(self, placement)
+              and any done in @steps { not _rest.has(done) and placement.lands(anchor, done) }))
+      }
+
+      placement = orientation.aligning(anchor, target) else continue
+      if @has_all_placed(part, placement) { places.push(placement) }
+    }
+  }
+
+  places
+}
+
 // Returns each copy of the part that's in this shape. Copies may overlap.
 pub fn Shape.copies_of(self, part: Shape, orientations: [Orientation]) -> List<Shape> {
   claim every drawn in result { @has_copy(drawn, part, orientations) }
@@ -336,36 +372,7 @@ pub fn Shape.copies_of(self, part: Shape, orientations: [Orientation]) -> List<S
     copy_is_listed(self, drawn, part, orientations, result)
   }
 
-  var copies = List<Shape>()
-  if part.steps.is_empty() { return copies }
-  anchor = part.steps.key_at(0)
-  for at, orientation in orientations {
-    invariant every drawn in copies { @has_copy(drawn, part, orientations) }
-    invariant every placement: Placement {
-      if orientations[..at].has(placement.orientation) { @has_image(part, placement, copies) }
-    }
-
-    for target in @steps {
-      invariant every placement: Placement {
-        if orientations[..at].has(placement.orientation) { @has_image(part, placement, copies) }
-      }
-
-      invariant every placement: Placement {
-        every done in @steps {
-          if not _rest.has(done)
-              and placement.orientation == orientation
-              and placement.lands(anchor, done) {
-            @has_image(part, placement, copies)
-          }
-        }
-      }
-
-      placement = orientation.aligning(anchor, target) else continue
-      if @has_all_placed(part, placement) { copies.push(@under(part, placement)) }
-    }
-  }
-
-  copies
+  @places_for(part, orientations).map(placement => @under(part, placement))
 }
 
 pub fn Shape.without(self, other: Shape) -> Shape {
