@@ -68,6 +68,11 @@ test "a mistake in a stroke is refused with its line" {
   expect mistake_in("example 1: x\n0,0 {point}") == (2, :bad_point(point))
 }
 
+test "a line break that isn't LF or CR LF is refused with its line" {
+  expect mistake_in("example 1: x\n0,0 1,0\r0,1 1,1") is some((2, _))
+  expect mistake_in("example 1: x\n0,0 1,0\n# Tests\rtest A: z\r0,0 3,1") is some((3, _))
+}
+
 test "a damaged file is read or refused" (position: u16, new_byte: u8?) {
   var file = copy sample.bytes
   index = Int(position) % file.size
