@@ -73,6 +73,20 @@ test "a line break that isn't LF or CR LF is refused with its line" {
   expect mistake_in("example 1: x\n0,0 1,0\n# Tests\rtest A: z\r0,0 3,1") is some((3, _))
 }
 
+// Unicode's other ways to end a line.
+const other_breaks = ["\r", "\u{b}", "\u{c}", "\u{85}", "\u{2028}", "\u{2029}"]
+
+test "whatever ends a line, the file is the same puzzle or is refused at that line" {
+  lines = sample.lines()
+  at = each(1..lines.size)
+  file = lines[..at].join("\n") + each(other_breaks) + lines[at..].join("\n")
+  if lines[at - 1].is_empty() or lines[at].is_empty() {
+    expect read(file) == read(sample)
+  } else {
+    expect mistake_in(file) is some((line_number, _)) and line_number == at
+  }
+}
+
 test "a damaged file is read or refused" (position: u16, new_byte: u8?) {
   var file = copy sample.bytes
   index = Int(position) % file.size
