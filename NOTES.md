@@ -48,5 +48,7 @@
 - A puzzle needs an example. Symbols' names have to differ, and a symbol can't list a feature twice.
 - Names and features may have spaces. Capitals matter, but extra spaces and the encoding of accents
   don't. A comment begins at a word that starts with `#`.
+- A line ends with LF or CR LF. Any other line break, such as a lone CR, is refused if there's text on
+  both sides of it, even in a comment.
 - Only the first mistake in a file is reported.
 - A shape that's more than 16 cells wide or tall gets its coordinates, but no picture.

@@ -15,6 +15,7 @@ pub data Puzzle {
 
 pub type Problem =
   | not_utf8
+  | stray_line_break
   | unknown_word(Text)
   | unknown_mirror(Text)
   | no_mirror
@@ -38,6 +39,7 @@ const mirror_words = Mirror.all.map(mirror => copy mirror.word).join(", ")
 pub fn Problem.message(self) -> Text {
   match self {
     :not_utf8 => "this isn't UTF-8 text"
+    :stray_line_break => "this line has a line break in it that isn't LF or CR LF"
     :unknown_word(word) => "expected mirror, allow, example, test or a point, but found '{word}'"
     :unknown_mirror(word) => "'{word}' isn't a reflection: choose from {mirror_words}"
     :no_mirror => "name at least one of {mirror_words}"
@@ -137,11 +139,20 @@ fn Draft.add_paths(edit self, paths: Str) {
   for path in paths.split(';') { entry.strokes.append(read_path(path)) }
 }
 
-fn Draft.add_line(edit self, bytes: [u8], line_number: Int) {
-  text = bytes.utf8() else fail Problem.not_utf8
+// Some editors start a new line at these and others don't, so there's no telling what was meant.
+fn is_line_break(c: Char) -> Bool { c is '\u{b}'..='\r' | '\u{85}' | '\u{2028}' | '\u{2029}' }
+
+// Returns the line's words with a space between each, up to any comment.
+fn read_line(bytes: [u8]) -> Text {
+  text = unicode.trim(bytes.utf8() else fail Problem.not_utf8)
+  if text.chars.any(is_line_break) { fail Problem.stray_line_break }
 
   // A comment starts at a word, so that a feature can be named as "k#" is.
-  line = text.words().list().split_where(word => word.starts_with("#"))[0].join(" ")
+  text.words().list().split_where(word => word.starts_with("#"))[0].join(" ")
+}
+
+fn Draft.add_line(edit self, bytes: [u8], line_number: Int) {
+  line = read_line(bytes)
   (word, rest) = line.cut(' ')
   match word {
     "" => {}

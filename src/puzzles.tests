@@ -69,8 +69,8 @@ test "a mistake in a stroke is refused with its line" {
 }
 
 test "a line break that isn't LF or CR LF is refused with its line" {
-  expect mistake_in("example 1: x\n0,0 1,0\r0,1 1,1") is some((2, _))
-  expect mistake_in("example 1: x\n0,0 1,0\n# Tests\rtest A: z\r0,0 3,1") is some((3, _))
+  expect mistake_in("example 1: x\n0,0 1,0\r0,1 1,1") == (2, :stray_line_break)
+  expect mistake_in("example 1: x\n0,0 1,0\n# Tests\rtest A: z\r0,0 3,1") == (3, :stray_line_break)
 }
 
 // Unicode's other ways to end a line.
@@ -83,7 +83,7 @@ test "whatever ends a line, the file is the same puzzle or is refused at that li
   if lines[at - 1].is_empty() or lines[at].is_empty() {
     expect read(file) == read(sample)
   } else {
-    expect mistake_in(file) is some((line_number, _)) and line_number == at
+    expect mistake_in(file) == (at, :stray_line_break)
   }
 }
 
