@@ -38,6 +38,11 @@ test "accents match however they're encoded, but capitals differ" {
   expect read("example 1: e\u{301}, T, t\n0,0 1,0").examples[0].features == ["\u{e9}", "T", "t"]
 }
 
+test "a no-break space or a zero-width space doesn't make another feature" {
+  feature = each("water\u{a0}# a comment", "water\u{200b}")
+  expect read("example 1: {feature}\n0,0 1,0").examples[0].features == ["water"]
+}
+
 fn mistake_in(file: [u8]) -> (Int, Problem)? {
   _ = read(file) catch mistake { return (mistake.line_number, mistake.problem) }
   none
