@@ -43,6 +43,23 @@ test "a no-break space or a zero-width space doesn't make another feature" {
   expect read("example 1: {feature}\n0,0 1,0").examples[0].features == ["water"]
 }
 
+fn chars_where(is_wanted: fn(Char) -> Bool) -> List<Char> {
+  List.filled_by(0x110000, code => code).filter_map(code => Char.of(u32(code))).filter(is_wanted)
+}
+
+test "every kind of space is a space" {
+  for space in chars_where(c => unicode.category(c) == :space_separator) {
+    expect read(sample.replace(" ", "{space}")) == read(sample)
+  }
+}
+
+// Marks that change the direction of text are refused in a name, since the report prints it.
+test "an invisible character makes no difference, wherever it is" {
+  for mark in chars_where(c => unicode.is_default_ignorable(c) and not c.is_unsafe_to_print()) {
+    expect read(sample.char_list().map(c => "{mark}{c}").join("")) == read(sample)
+  }
+}
+
 fn mistake_in(file: [u8]) -> (Int, Problem)? {
   _ = read(file) catch mistake { return (mistake.line_number, mistake.problem) }
   none
