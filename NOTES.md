@@ -48,6 +48,8 @@
 - A puzzle needs an example. Symbols' names have to differ, and a symbol can't list a feature twice.
 - Names and features may have spaces. Capitals matter, but extra spaces and the encoding of accents
   don't. A comment begins at a word that starts with `#`.
+- Every kind of space is a space, and invisible characters, such as a soft hyphen or a zero-width
+  joiner, are dropped. A name can't have a control character or a mark that changes its direction.
 - A line ends with LF or CR LF. Any other line break, such as a lone CR, is refused if there's text on
   both sides of it, even in a comment.
 - Only the first mistake in a file is reported.

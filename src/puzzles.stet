@@ -74,9 +74,9 @@ fn read_mirror(word: Str) -> Mirror {
   Mirror.all.first_where(mirror => mirror.word == word) else fail Problem.unknown_mirror(word)
 }
 
-// Spellings that differ only in spacing, or in how an accent is encoded, are the same name.
+// Spellings that differ only in how an accent is encoded are the same name.
 fn read_name(text: Str) -> Text {
-  name = unicode.nfc(unicode.words(text).join(" "))
+  name = unicode.nfc(text.trim())
   if name.chars.any(c => c.is_unsafe_to_print()) { fail Problem.control_character }
   name
 }
@@ -142,13 +142,24 @@ fn Draft.add_paths(edit self, paths: Str) {
 // Some editors start a new line at these and others don't, so there's no telling what was meant.
 fn is_line_break(c: Char) -> Bool { c is '\u{b}'..='\r' | '\u{85}' | '\u{2028}' | '\u{2029}' }
 
+// Drops what can't be seen, such as a byte-order mark or a soft hyphen. Marks that change the
+// direction of text are kept, since they do change how a line looks.
+fn visible(text: Str) -> Text {
+  var kept = ""
+  for c in text.chars {
+    if c.is_unsafe_to_print() or not unicode.is_default_ignorable(c) { kept.push_char(c) }
+  }
+
+  kept
+}
+
 // Returns the line's words with a space between each, up to any comment.
 fn read_line(bytes: [u8]) -> Text {
-  text = unicode.trim(bytes.utf8() else fail Problem.not_utf8)
-  if text.chars.any(is_line_break) { fail Problem.stray_line_break }
+  text = visible(bytes.utf8() else fail Problem.not_utf8)
+  if unicode.trim(text).chars.any(is_line_break) { fail Problem.stray_line_break }
 
   // A comment starts at a word, so that a feature can be named as "k#" is.
-  text.words().list().split_where(word => word.starts_with("#"))[0].join(" ")
+  unicode.words(text).split_where(word => word.starts_with("#"))[0].join(" ")
 }
 
 fn Draft.add_line(edit self, bytes: [u8], line_number: Int) {
@@ -166,7 +177,7 @@ fn Draft.add_line(edit self, bytes: [u8], line_number: Int) {
 
 pub fn read(file: [u8]) -> Puzzle {
   var draft = Draft {}, last_line_number = 1
-  for index, line in (file.strip_prefix("\u{feff}") else file).split('\n').list() {
+  for index, line in file.split('\n').list() {
     line_number = index + 1
     draft.add_line(line, line_number) catch problem { fail Mistake { line_number, problem } }
     if not line.is_empty() { last_line_number = line_number }
