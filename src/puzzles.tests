@@ -90,6 +90,12 @@ test "a mistake in a stroke is refused with its line" {
   expect mistake_in("example 1: x\n0,0 {point}") == (2, :bad_point(point))
 }
 
+test "strokes on a heading's line are refused, but numbers can be features" {
+  expect mistake_in("example 1: water 0,0 1,2\n0,0 0,1") is some((1, _))
+  expect read("example 1: tone 1,2,3 plural\n0,0 0,1").examples[0].features.size == 3
+  expect read("example 1: 1,2 dual\n0,0 0,1").examples[0].features == ["1", "2 dual"]
+}
+
 test "a line break that isn't LF or CR LF is refused with its line" {
   expect mistake_in("example 1: x\n0,0 1,0\r0,1 1,1") == (2, :stray_line_break)
   expect mistake_in("example 1: x\n0,0 1,0\n# Tests\rtest A: z\r0,0 3,1") == (3, :stray_line_break)
