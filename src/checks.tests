@@ -184,6 +184,18 @@ test "a faulty line is refused with its number, wherever it is" (seed: u32) {
   }
 }
 
+test "two lines that run together are refused there, unless both are strokes" (seed: u32) {
+  var rng = random.new(seed)
+  lines = file_of(invent_puzzle(edit rng), drawn => drawn.strokes()).lines()
+  for at in 1..lines.size {
+    if lines[at - 1][0].is_digit() and lines[at][0].is_digit() { continue }
+    for glue in [" ", ";", ", "] {
+      file = lines[..at].join("\n") + glue + lines[at..].join("\n")
+      expect puzzles.read(file) fails puzzles.Mistake { line_number, .. } and line_number == at
+    }
+  }
+}
+
 fn report_on(file: Str) -> Text {
   puzzle = puzzles.read(file)
   report.write(puzzle, check(puzzle))
