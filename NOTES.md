@@ -45,6 +45,7 @@
 - An example's strokes that are in no listed match are reported, but don't fail the puzzle. A test
   may use them, or a piece of them.
 - A symbol may have no features, but needs a stroke. There are no dots: a stroke needs two points.
+- Two points in a row among a symbol's features are refused, as strokes on the wrong line.
 - A puzzle needs an example. Symbols' names have to differ, and a symbol can't list a feature twice.
 - Names and features may have spaces. Capitals matter, but extra spaces and the encoding of accents
   don't. A comment begins at a word that starts with `#`.

@@ -22,6 +22,7 @@ pub type Problem =
   | unknown_allowance
   | late_setting
   | bad_heading
+  | stroke_in_heading
   | control_character
   | name_taken(Text)
   | blank_feature
@@ -46,6 +47,7 @@ pub fn Problem.message(self) -> Text {
     :unknown_allowance => "expected 'allow gaps'"
     :late_setting => "this line has to come before the first symbol"
     :bad_heading => "expected a name, a colon and the features, as in 'example 1: water, plural'"
+    :stroke_in_heading => "strokes go on the lines below a symbol's name and features"
     :control_character => "a name or a feature has a control character in it"
     :name_taken(name) => "there's already a symbol named '{name}'"
     :blank_feature => "a feature is blank"
@@ -99,6 +101,16 @@ fn read_point(word: Str) -> Point? {
   Point.at(try x.to_int(), try (try y).to_int())
 }
 
+// It takes two points in a row, since "1,2" alone can be a list of features.
+fn has_stroke(text: Str) -> Bool {
+  are_points = text.replace(";", " ").words().map(word => read_point(word) is not none)
+  for i in 1..are_points.size {
+    if are_points[i - 1] and are_points[i] { return true }
+  }
+
+  false
+}
+
 // A path is a series of points, each joined to the next by a stroke.
 fn read_path(path: Str) -> List<Stroke> {
   points = path.words().map(word => read_point(word) else fail Problem.bad_point(word))
@@ -127,6 +139,7 @@ fn Draft.allow(edit self, words: Str) {
 
 fn Draft.add_heading(edit self, heading: Str, line_number: Int, is_test: Bool) {
   (title, some(features)) = heading.cut(':') else fail Problem.bad_heading
+  if has_stroke(features) { fail Problem.stroke_in_heading }
   name = read_name(title)
   if name.is_empty() { fail Problem.bad_heading }
   if @entries.has(name) { fail Problem.name_taken(name) }

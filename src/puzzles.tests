@@ -91,7 +91,7 @@ test "a mistake in a stroke is refused with its line" {
 }
 
 test "strokes on a heading's line are refused, but numbers can be features" {
-  expect mistake_in("example 1: water 0,0 1,2\n0,0 0,1") is some((1, _))
+  expect mistake_in("example 1: water 0,0 1,2\n0,0 0,1") == (1, :stroke_in_heading)
   expect read("example 1: tone 1,2,3 plural\n0,0 0,1").examples[0].features.size == 3
   expect read("example 1: 1,2 dual\n0,0 0,1").examples[0].features == ["1", "2 dual"]
 }
