@@ -96,6 +96,10 @@ test "strokes on a heading's line are refused, but numbers can be features" {
   expect read("example 1: 1,2 dual\n0,0 0,1").examples[0].features == ["1", "2 dual"]
 }
 
+test "a symbol with no strokes is reported before a later mistake" {
+  expect mistake_in("example 1: x\nexample 2: y\n0,0 0,0") == (1, :no_strokes("1"))
+}
+
 test "a line break that isn't LF or CR LF is refused with its line" {
   expect mistake_in("example 1: x\n0,0 1,0\r0,1 1,1") == (2, :stray_line_break)
   expect mistake_in("example 1: x\n0,0 1,0\n# Tests\rtest A: z\r0,0 3,1") == (3, :stray_line_break)
