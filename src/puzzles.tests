@@ -100,6 +100,23 @@ test "a symbol with no strokes is reported before a later mistake" {
   expect mistake_in("example 1: x\nexample 2: y\n0,0 0,0") == (1, :no_strokes("1"))
 }
 
+const faulty_lines = [
+  "exmaple 2: x",
+  "mirror up-down",
+  "example 2 x",
+  "example 1: y",
+  "test A: x, x",
+  "test B: x",
+  "0,0 1",
+  "0,0 0,0",
+]
+
+test "of any two mistakes, the first is reported" {
+  file = "example 1: x\n0,0 1,0\n{each(faulty_lines)}\nexample 3: y\n0,0 0,1\n"
+  expect mistake_in(file) is some((3, _))
+  expect mistake_in(file + each(faulty_lines)) == mistake_in(file)
+}
+
 test "a line break that isn't LF or CR LF is refused with its line" {
   expect mistake_in("example 1: x\n0,0 1,0\r0,1 1,1") == (2, :stray_line_break)
   expect mistake_in("example 1: x\n0,0 1,0\n# Tests\rtest A: z\r0,0 3,1") == (3, :stray_line_break)
