@@ -188,20 +188,30 @@ fn Draft.add_line(edit self, bytes: [u8], line_number: Int) {
   }
 }
 
+// Fails if there's a symbol at that position, and it has no strokes.
+fn Draft.check_strokes(self, at: Int) {
+  if at < 0 { return }
+  entry = @entries.value_at(at)
+  if entry.strokes.is_empty() {
+    fail Mistake { line_number: entry.line_number, problem: :no_strokes(@entries.key_at(at)) }
+  }
+}
+
 pub fn read(file: [u8]) -> Puzzle {
   var draft = Draft {}, last_line_number = 1
   for index, line in file.split('\n').list() {
     line_number = index + 1
     draft.add_line(line, line_number) catch problem { fail Mistake { line_number, problem } }
     if not line.is_empty() { last_line_number = line_number }
+
+    // A symbol is finished once the next one begins.
+    draft.check_strokes(draft.entries.size - 2)
   }
+
+  draft.check_strokes(draft.entries.size - 1)
 
   var puzzle = Puzzle { mirrors: draft.mirrors, allows_gaps: draft.allows_gaps }
   for name, entry in draft.entries {
-    if entry.strokes.is_empty() {
-      fail Mistake { line_number: entry.line_number, problem: :no_strokes(name) }
-    }
-
     symbol = Symbol { name, features: entry.features, shape: Shape.of(entry.strokes) }
     if entry.is_test { puzzle.tests.push(symbol) } else { puzzle.examples.push(symbol) }
   }
