@@ -6,7 +6,8 @@ import ./puzzles
 import ./report
 
 // Checks whether a puzzle's examples show what the parts of its symbols mean.
-// Exits with 0 if they do, 1 if they don't, and 2 if the puzzle can't be read.
+// Exits with 0 if they do, 1 if they don't, 2 if the puzzle can't be read, and 3 if the report
+// can't be written.
 data Options {
   file: cli.FileOrDash,  // the puzzle, or - for standard input
 }
