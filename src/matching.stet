@@ -111,7 +111,6 @@ fn Search.offer(self, edit kept: List<Shape>, shape: Shape) {
   spec before = kept
   kept.retain(other => not @is_piece_of(other, shape))
   kept.push(shape)
-  proof shapes.fits_in_place(shape, shape, @orientations)
 
   // Each shape that was dropped is a piece of the new one.
   prove every other in before { is_among(other, kept, @orientations) } by {
@@ -119,9 +118,7 @@ fn Search.offer(self, edit kept: List<Shape>, shape: Shape) {
   }
 
   // So whatever it stood for is still kept.
-  prove every other in before { @keeps_all_in(kept, other) } by {
-    pieces_are_kept_too(self, kept, other)
-  }
+  prove every other in before { @keeps_all_in(kept, other) }
 
   proof pieces_are_kept_too(self, kept, shape)
 }

@@ -242,9 +242,7 @@ pub fn Search.remainders(self, whole: Shape, parts: [Shape]) -> List<Shape> {
     }
   }
 
-  prove every piece in kept { is_match(piece, @examples, @feature, @orientations) } by {
-    piece_matches_too(self, piece, whole)
-  }
+  prove every piece in kept { is_match(piece, @examples, @feature, @orientations) }
 
   prove every choice in choices { @is_some_copies(choice, whole, parts) } by {
     choice_is_some_copies(self, choice, whole, parts, spare)

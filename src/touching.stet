@@ -36,6 +36,7 @@ pub fn label_pieces(steps: [Stroke]) -> List<Int> {
   // The steps from `reached` on haven't been joined to any yet.
   var labels = List.filled_by(steps.size, i => i), reached = 0
   for i, step in steps {
+    // Steps share a label only if they're joined, and each one so far shares its neighbors'.
     invariant are_joined(steps, labels) and share_labels(steps, labels, i)
     invariant 0 <= reached <= steps.size and every k in reached..steps.size { labels[k] == k }
 

@@ -67,9 +67,6 @@ proof fn match_is_in_a_component(search: Search, piece: Shape, pieces: [Shape], 
   claim any larger in pieces { piece.is_cut_from(larger) and search.is_distinctive(larger) }
 
   part_fits_a_component(search, piece, pieces, shape, mirrors.in_place)
-  prove every larger in pieces {
-    if piece.fits(larger, mirrors.in_place) { piece.is_cut_from(larger) }
-  }
 }
 
 proof fn piece_is_a_component(search: Search, piece: Shape, pieces: [Shape], shape: Shape) {
@@ -146,12 +143,6 @@ proof fn smaller_pieces_do_too(
   }
 
   claim search.lists_what_is_left(kept, taken, whole)
-}
-
-proof fn piece_matches_too(search: Search, piece: Shape, whole: Shape) {
-  require is_match(whole, search.examples, search.feature, search.orientations)
-  require piece.is_cut_from(whole), search.is_distinctive(piece)
-  claim is_match(piece, search.examples, search.feature, search.orientations)
 }
 
 proof fn choice_is_some_copies(

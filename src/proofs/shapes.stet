@@ -177,10 +177,6 @@ proof fn copy_is_listed(
   } by {
     mirrors.lands_once(placement)
   }
-
-  prove every placement: Placement {
-    if drawn.is_image_of(part, placement) { part.fits(shape, placement) }
-  }
 }
 
 pub proof fn piece_is_no_larger(part: Shape, shape: Shape, orientations: [Orientation]) {
