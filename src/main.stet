@@ -21,11 +21,17 @@ fn stop(exit_code: u8, message: Str) -> u8 {
 fn main() -> u8 {
   // The puzzle that was read is the one that's checked, and its report is what's printed.
   claim before checks.check(puzzle) { last puzzles.read returned read and identical(read, puzzle) }
-  claim before report.write(_, outcome) {
-    last checks.check returned checked and identical(checked, outcome)
+  claim before report.write(puzzle, outcome) {
+    last puzzles.read returned read
+      and identical(read, puzzle)
+      and last checks.check returned checked
+      and identical(checked, outcome)
   }
 
   claim before io.write_stdout(bytes) { last report.write returned text and bytes == text.bytes }
+
+  // No puzzle that was read goes unchecked, or without an attempt to print its report.
+  claim after puzzles.read(_) returned _ { checks.check called and io.write_stdout called }
 
   // Once that's printed, the exit code gives its verdict.
   claim every checks.check(_) returned outcome {
@@ -34,6 +40,7 @@ fn main() -> u8 {
 
   // A puzzle that isn't checked exits with 2. A request for help goes to cli.report.
   claim checks.check called or cli.report called or result == 2
+  claim if cli.read returned _ { cli.report never called }
 
   options = cli.read<Options>("scriptcheck") catch e { return cli.report(e) }
   file = io.reader_or_stdin(options.file.path()).read_all() catch e { return stop(2, "{e}") }
