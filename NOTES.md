@@ -20,6 +20,11 @@
   have to be the same as each other. So left-right with up-down also permits a half turn.
 - **Is a permitted reflection something that the solver has to be shown?** It's taken as given, so a
   test may mirror a part that no example mirrors.
+- **Should a puzzle with no features pass?** It does, with "0 of 0 features inferred". It could be
+  refused instead. It can happen by accident, since a feature such as `#1` is read as a comment.
+- **Will strokes be thousands of grid steps long?** They're taken not to be. They're accepted, but time
+  and memory can grow with the square of their length (README.md has figures). The other choices are to
+  refuse them, or to rewrite the search so that it works on whole strokes.
 
 ## Rules that must always hold
 1. How I enter a stroke never matters: whole or in aligned pieces, in either direction, once or twice.

@@ -98,9 +98,10 @@ Overflow and indexes that aren't proved safe are checked at run time.
 
 ## Speed
 
-A syllabary of 870 examples takes a tenth of a second. Time grows quickly with how crowded the symbols
-are, and with the square of a stroke's length in grid steps: 20 random symbols of 40 strokes each, with
-every reflection, take about 10 seconds, and two strokes of 10,000 steps take about 20. A match
-with hundreds of copies of another feature's part in it can have hundreds of pieces to list. Those
-copies and pieces are all held at once, so a match of 6,000 steps with a part of 2,000 in it takes
-about 900 MB.
+A syllabary of 870 examples takes a tenth of a second. Time grows quickly with how crowded the
+symbols are, and with the square of a stroke's length in grid steps: 20 random symbols of 40 strokes
+each, with every reflection, take about 10 seconds, and two strokes of 10,000 steps take about 20.
+Each test symbol adds such a comparison with the shapes of each feature that it lacks. A match with
+hundreds of copies of another feature's part in it can have hundreds of pieces to list. Those copies
+and pieces are all held at once, so a match of 6,000 steps with a part of 2,000 in it takes about 900
+MB.
