@@ -80,7 +80,8 @@ About test symbols and the verdict:
   features and none of any other's, listed or not, and each connected group of its strokes that no listed
   match covers appears among one example's uncovered strokes.
 - So it's never supported with a feature, or even one step of a stroke, that no example has. And
-  whichever matching shape a solver goes by, they're right about whether it has that feature.
+  whichever matching shape a solver goes by, they're right about whether it has that feature. As above,
+  only shapes in one piece count as matches, unless gaps are allowed.
 - The report ends with "Enough evidence", and the exit code is 0, if every feature is inferred and every
   test symbol is supported. Otherwise it ends with "Not enough evidence", and the code is 1. The code is
   3 if the report can't be written, and 2 if the puzzle can't be read.
