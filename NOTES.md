@@ -1,30 +1,13 @@
 # Notes
 
 ## Open questions about the spec
-- **Does a piece of a match compete with it?** A shape that matches a feature usually has many pieces
-  that match too, so counting them would make nearly every feature ambiguous. The largest matches are
-  reported, and each stands for its own pieces. A piece that matches still flags a test symbol that
-  has it without the feature, since a solver could go by it. The other choice is to let such a symbol
-  pass. And one kind of piece does make a feature ambiguous. If a feature is never shown without a
-  second one, and its match has the second one's part in it, then what's left without that part
-  competes too, provided that it matches. A solver might settle that by elimination, but the spec's
-  rule doesn't, so the feature is called ambiguous.
-- **Which copies of that part are taken out, if there are several?** Every combination of them is, and
+- **Which copies of another feature's part are taken out of a match?** Every combination is, and
   the smallest pieces that still match are all listed. The spec sets no limit, but each copy doubles
   the work. So if more than ten could each be taken out, they're only tried singly and all together.
   The feature is ambiguous either way, and a test symbol is still flagged for any piece that matches.
   But the list may then have larger pieces than the smallest, and the report doesn't say so.
-- **Must a component be in one piece?** It's taken to be strokes that touch or cross, since otherwise
-  any strokes that happen to be the same distance apart compete. A puzzle can say `allow gaps`.
-- **Do permitted reflections combine?** They do, since two shapes that are each the same as a third
-  have to be the same as each other. So left-right with up-down also permits a half turn.
-- **Is a permitted reflection something that the solver has to be shown?** It's taken as given, so a
-  test may mirror a part that no example mirrors.
 - **Should a puzzle with no features pass?** It does, with "0 of 0 features inferred". It could be
   refused instead. It can happen by accident, since a feature such as `#1` is read as a comment.
-- **Will strokes be thousands of grid steps long?** They're taken not to be. They're accepted, but time
-  and memory can grow with the square of their length (README.md has figures). The other choices are to
-  refuse them, or to rewrite the search so that it works on whole strokes.
 
 ## Rules that must always hold
 1. How I enter a stroke never matters: whole or in aligned pieces, in either direction, once or twice.
@@ -39,6 +22,14 @@
 8. Where I draw a symbol, and the order of my examples, change no verdict and no listed shape.
 
 ## Other rules that a user would notice
+- The largest matches stand for their pieces. A piece that matches flags a test symbol that has it
+  without the feature, and doesn't by itself make the feature ambiguous.
+- A feature that's never shown without another is ambiguous if what's left without the other's part
+  still matches, even if a solver could settle it by elimination.
+- A part is in one piece, of strokes that touch or cross, unless the puzzle says `allow gaps`.
+- Permitted reflections combine, so left-right with up-down also permits a half turn. They needn't be
+  shown in an example, so a test may mirror a part that no example mirrors.
+- Strokes that are thousands of steps long are accepted, and are slow. README.md gives the cost.
 - A shape appears in a symbol even if other strokes touch, cross or continue it. So a short line
   appears in a long one. Shapes are never scaled.
 - A shape can start or end only at a grid point. Strokes that cross between grid points do touch.
