@@ -205,3 +205,41 @@ test "a puzzle that can't be read exits with 2" with scenarios {
     expect run_command("").exit_code == 2
   })
 }
+
+fn refused_for_no_features(line_number: Int) -> CommandResult {
+  CommandResult {
+    exit_code: 2,
+    stderr: "scriptcheck: line {line_number}: no example has a feature\n",
+  }
+}
+
+test "a puzzle with no feature in any example is refused at its first example" with scenarios {
+  numbered = "example a: #1\n  0,0 1,0\nexample b: #2\n  0,0 0,1\ntest T: #2\n  0,0 1,0\n"
+  only_tested = "mirror left-right\n\ntest T: water\n  0,0 1,0\nexample a:\n  0,0 1,0\n"
+  with_tool(() => {
+    expect run_command("-", input: numbered) == refused_for_no_features(1)
+    expect run_command("-", input: only_tested) == refused_for_no_features(5)
+  })
+}
+
+test "one example with a feature is enough" with scenarios {
+  input = "example a:\n  0,0 1,0\nexample b: one\n  0,0 0,1\n"
+  expected = """
+    Inferred parts
+      one (example b)
+        in b: 0,0 0,1
+          o
+          |
+          o
+
+    Example strokes that belong to no part
+      in a: 0,0 1,0
+
+    Enough evidence: 1 of 1 feature inferred.
+
+    """
+
+  with_tool(() => {
+    expect run_command("-", input: input) == CommandResult { stdout: expected }
+  })
+}

@@ -117,6 +117,14 @@ test "of any two mistakes, the first is reported" {
   expect mistake_in(file + each(faulty_lines)) == mistake_in(file)
 }
 
+test "any other mistake is reported in place of having no features" {
+  expect mistake_in("example a:\n  0,0 1,0\nexample b:\n  0,0 0,x\n") == (4, :bad_point("0,x"))
+
+  rest = "\n0,0 1,0\n{each(faulty_lines)}"
+  expect mistake_in("example 1:" + rest) is some((3, _))
+  expect mistake_in("example 1:" + rest) == mistake_in("example 1: x" + rest)
+}
+
 test "a line break that isn't LF or CR LF is refused with its line" {
   expect mistake_in("example 1: x\n0,0 1,0\r0,1 1,1") == (2, :stray_line_break)
   expect mistake_in("example 1: x\n0,0 1,0\n# Tests\rtest A: z\r0,0 3,1") == (3, :stray_line_break)
