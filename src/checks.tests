@@ -159,6 +159,19 @@ test "a puzzle's file reads back as that puzzle" (seed: u32) {
   expect puzzles.read(file_of(puzzle, drawn => drawn.strokes())) == puzzle
 }
 
+test "a puzzle is read if any one example has a feature, and refused if none does" (seed: u32) {
+  var rng = random.new(seed)
+  var puzzle = invent_puzzle(edit rng)
+  for edit example in puzzle.examples { example.features.clear() }
+  file = file_of(puzzle, drawn => drawn.strokes())
+  settings = file.lines().count(line => line.starts_with("allow") or line.starts_with("mirror"))
+  expect puzzles.read(file) fails puzzles.Mistake { line_number, .. }
+    and line_number == settings + 1
+
+  puzzle.examples[rng.below(puzzle.examples.size)].features.push("x")
+  expect puzzles.read(file_of(puzzle, drawn => drawn.strokes())) == puzzle
+}
+
 test "a faulty line is refused with its number, wherever it is" (seed: u32) {
   var rng = random.new(seed)
   lines = file_of(invent_puzzle(edit rng), drawn => drawn.strokes()).lines().map(line => copy line)
