@@ -6,8 +6,9 @@
   the work. So if more than ten could each be taken out, they're only tried singly and all together.
   The feature is ambiguous either way, and a test symbol is still flagged for any piece that matches.
   But the list may then have larger pieces than the smallest, and the report doesn't say so.
-- **Should a puzzle with no features pass?** It does, with "0 of 0 features inferred". It could be
-  refused instead. It can happen by accident, since a feature such as `#1` is read as a comment.
+- **Should `example a:#1` be refused?** A feature can't start with `#` after a space, since that begins
+  a comment. But with no space after the colon or the comma, the `#` is in the middle of a word, and
+  the feature `#1` is accepted.
 
 ## Rules that must always hold
 1. How I enter a stroke never matters: whole or in aligned pieces, in either direction, once or twice.
@@ -20,6 +21,7 @@
    some shape that matches a feature would give the wrong answer for it.
 7. A mistake in my file is refused with its line, and never checked as if it were another puzzle.
 8. Where I draw a symbol, and the order of my examples, change no verdict and no listed shape.
+9. I'm never told "Enough evidence" unless at least one feature was inferred.
 
 ## Other rules that a user would notice
 - The largest matches stand for their pieces. A piece that matches flags a test symbol that has it
@@ -43,6 +45,8 @@
 - A symbol may have no features, but needs a stroke. There are no dots: a stroke needs two points.
 - Two points in a row among a symbol's features are refused, as strokes on the wrong line.
 - A puzzle needs an example. Symbols' names have to differ, and a symbol can't list a feature twice.
+- A puzzle in which no example has a feature is refused at its first example's heading, whatever its
+  test symbols have. Any other mistake in the file is reported instead, even a later one.
 - Names and features may have spaces. Capitals matter, but extra spaces and the encoding of accents
   don't. A comment begins at a word that starts with `#`.
 - Every kind of space is a space, and invisible characters, such as a soft hyphen or a zero-width

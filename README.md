@@ -30,6 +30,9 @@ be read, and 3 if the report can't be written.
 - `mirror` permits any of `left-right`, `up-down`, `diagonal` (about a `\` line) and `antidiagonal`
   (about a `/` line), alone or combined. Without it, only shifts count.
 - A part's strokes have to touch or cross, unless a line says `allow gaps`, as `=` would need.
+- A word that starts with `#` begins a comment, so a feature can't start with one: `example a: #1` has
+  no features. A `#` with no space before it, as in `k#`, is just part of its word.
+- Some examples may have no features, but the puzzle is refused unless at least one has a feature.
 
 ## Reading the report
 
@@ -85,6 +88,7 @@ About test symbols and the verdict:
 - The report ends with "Enough evidence", and the exit code is 0, if every feature is inferred and every
   test symbol is supported. Otherwise it ends with "Not enough evidence", and the code is 1. The code is
   3 if the report can't be written, and 2 if the puzzle can't be read.
+- It never ends with "Enough evidence" unless at least one feature was inferred.
 
 Only tested:
 - The exact list of pieces once parts are taken out: that only the smallest are listed, each just once,

@@ -109,6 +109,11 @@ test "so does any long part, under any reflections" {
   expect is_supported_in_little_memory("{mirror}example 1: x\n{part}\ntest A: x\n{path.join(" ")}")
 }
 
+// A puzzle without one is refused, so the generators below draw again.
+fn has_a_feature(examples: [Symbol]) -> Bool {
+  examples.any(example => not example.features.is_empty())
+}
+
 // Builds each symbol from its features' parts, and now and then gets that wrong.
 fn invent_puzzle(edit rng: random.Rng) -> Puzzle {
   parts = List.filled_by(4, _ => scribble(edit rng, 3))
@@ -129,6 +134,8 @@ fn invent_puzzle(edit rng: random.Rng) -> Puzzle {
     if strokes.is_empty() or rng.below(20) == 0 { strokes.append(scribble(edit rng, 1).strokes()) }
     Symbol { name: "{number}", features, shape: Shape.of(strokes) }
   })
+
+  if not has_a_feature(symbols[..6]) { return invent_puzzle(edit rng) }
 
   Puzzle {
     mirrors: Mirror.all.filter(_ => rng.below(5) == 0),
@@ -237,6 +244,8 @@ fn scribble_puzzle(edit rng: random.Rng) -> Puzzle {
 
     Symbol { name: "{number}", features, shape: scribble(edit rng, 3 + rng.below(4)) }
   })
+
+  if not has_a_feature(examples) { return scribble_puzzle(edit rng) }
 
   tests = List.filled_by(3, number => {
     var steps = examples[rng.below(examples.size)].shape.steps.keys()

@@ -32,6 +32,7 @@ pub type Problem =
   | no_length
   | no_strokes(Text)
   | no_examples
+  | no_features
 
 pub data Mistake { line_number: Int, problem: Problem }
 
@@ -60,6 +61,7 @@ pub fn Problem.message(self) -> Text {
     :no_length => "a stroke needs two different points"
     :no_strokes(name) => "the symbol '{name}' has no strokes"
     :no_examples => "the puzzle has no examples"
+    :no_features => "no example has a feature"
   }
 }
 
@@ -198,6 +200,10 @@ fn Draft.check_strokes(self, at: Int) {
 }
 
 pub fn read(file: [u8]) -> Puzzle {
+  claim if succeeds {
+    any example in result.examples { not example.features.is_empty() }
+  }
+
   var draft = Draft {}, last_line_number = 1
   for index, line in file.split('\n').list() {
     line_number = index + 1
@@ -218,6 +224,11 @@ pub fn read(file: [u8]) -> Puzzle {
 
   if puzzle.examples.is_empty() {
     fail Mistake { line_number: last_line_number, problem: :no_examples }
+  }
+
+  if puzzle.examples.all(example => example.features.is_empty()) {
+    first = draft.entries[puzzle.examples[0].name]
+    fail Mistake { line_number: first.line_number, problem: :no_features }
   }
 
   puzzle
