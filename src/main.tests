@@ -162,6 +162,127 @@ test "competing remainders, and a test symbol that has one of them, are explaine
   })
 }
 
+// Each step of the gate's posts is a copy of the tick, and the right post has five.
+fn gate_puzzle(left_post: Int) -> Text {
+  """
+    example tick: plural
+      0,0 0,1
+    example gate: plural, house
+      0,0 0,{left_post}; 0,2 1,2; 1,0 1,5
+    example dash:
+      0,0 1,0
+    """
+}
+
+test "a list from ten copies has no warning" with scenarios {
+  expected = """
+    Inferred parts
+      plural (examples tick, gate)
+        in tick: 0,0 0,1
+          o
+          |
+          o
+
+    Ambiguous features
+      house (example gate)
+        It's never shown without 'plural'.
+        6 shapes compete for it.
+        in gate: 0,0 0,5; 0,2 1,2; 1,0 1,5
+          o   o
+          |   |
+          o   o
+          |   |
+          o---o
+          |   |
+          o   o
+          |   |
+          o   o
+          |   |
+          o   o
+        in gate: 0,1 0,2; 0,2 1,2
+          o
+          |
+          o---o
+        in gate: 0,2 0,3; 0,2 1,2
+          o---o
+          |
+          o
+        in gate: 0,3 0,5
+          o
+          |
+          o
+          |
+          o
+        in gate: 0,2 1,2; 1,1 1,2
+              o
+              |
+          o---o
+        in gate: 0,2 1,2; 1,2 1,3
+          o---o
+              |
+              o
+
+    Example strokes that belong to no part
+      in dash: 0,0 1,0
+
+    Not enough evidence: 1 of 2 features inferred.
+
+    """
+
+  with_tool(() => {
+    expect run_command("-", input: gate_puzzle(5))
+      == CommandResult { exit_code: 1, stdout: expected }
+  })
+}
+
+test "a list from eleven copies says that smaller shapes may compete too" with scenarios {
+  expected = """
+    Inferred parts
+      plural (examples tick, gate)
+        in tick: 0,0 0,1
+          o
+          |
+          o
+
+    Ambiguous features
+      house (example gate)
+        It's never shown without 'plural'.
+        2 shapes compete for it.
+        More than ten copies of other parts could be taken out, so smaller shapes may compete too.
+        in gate: 0,0 0,6; 0,2 1,2; 1,0 1,5
+          o   o
+          |   |
+          o   o
+          |   |
+          o---o
+          |   |
+          o   o
+          |   |
+          o   o
+          |   |
+          o   o
+          |
+          o
+        in gate: 0,4 0,6
+          o
+          |
+          o
+          |
+          o
+
+    Example strokes that belong to no part
+      in dash: 0,0 1,0
+
+    Not enough evidence: 1 of 2 features inferred.
+
+    """
+
+  with_tool(() => {
+    expect run_command("-", input: gate_puzzle(6))
+      == CommandResult { exit_code: 1, stdout: expected }
+  })
+}
+
 test "a test symbol with a matching piece of another feature's part is explained" with scenarios {
   input = """
     example 1: dash
