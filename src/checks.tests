@@ -432,3 +432,93 @@ test "the report has each listed shape under its verdict, and each flagged test 
     expect entries_under("Test symbols that depend on something never shown", text) == flagged
   }
 }
+
+const warning =
+  "    More than ten copies of other parts could be taken out, so smaller shapes may compete too."
+
+// Returns the feature that each of the report's warnings is under.
+fn warned_features(puzzle: Puzzle) -> List<Text> {
+  lines = report.write(puzzle, check(puzzle)).lines().map(line => copy line)
+  var warned = List<Text>(), feature = ""
+  for at, line in lines {
+    if not line.starts_with("   ") { feature = line.trim().cut_text(" (").0 }
+    if line == warning {
+      expect lines[at - 1].ends_with(" shapes compete for it.")
+      warned.push(feature)
+    }
+  }
+
+  warned
+}
+
+// Each has a part that's a piece of the next one's, so their copies overlap.
+const nested_examples = """
+  example step: a
+    0,0 1,0
+  example line: a, b
+    0,0 2,0
+  example corner: a, c
+    0,0 1,0 1,1
+  example cup: a, c, d
+    0,0 1,0 1,1 0,1
+  """
+
+// Adds an example that's small enough for the model, yet has about ten copies of those parts in it.
+fn crowded_puzzle(edit rng: random.Rng) -> Puzzle {
+  var steps = shape("0,0 2,0 2,2 0,2 0,0; 0,1 2,1; 1,0 1,2").steps.keys()
+  rng.shuffle(edit steps)
+  crowded =
+    "example crowded: a, b, c, d, y\n0,0 2,1; {Shape.of(steps[..5 + rng.below(2)]).outline()}"
+  Puzzle {
+    ..puzzles.read("{nested_examples}\n{crowded}"),
+    mirrors: Mirror.all.filter(mirror => mirror == :diagonal or rng.below(3) == 0),
+    allows_gaps: rng.below(2) == 0,
+  }
+}
+
+test "a list is said to be cut short just when the model's is, however the symbols are arranged" (
+  seed: u32,
+) {
+  var rng = random.new(seed)
+  for puzzle in [crowded_puzzle(edit rng), scribble_puzzle(edit rng)] {
+    expected = model.cut_short_features(puzzle)
+    expect warned_features(puzzle) == expected
+    expect warned_features(rearranged(puzzle, edit rng)).sorted() == expected.sorted()
+  }
+}
+
+test "the copies in each largest match are counted by themselves, once each, and warned of once" {
+  // The combs' spines have different slopes, so each comb is a largest match of y.
+  (flat_teeth, sloped_teeth) = (each(6, 10, 11), each(6, 11))
+  flat = List.filled_by(flat_teeth, x => "{x},0 {x},1").join("; ")
+  sloped = List.filled_by(sloped_teeth, x => "{x},{x + 5} {x},{x + 6}").join("; ")
+
+  // A tooth is the part of both features, and is its own reflection.
+  puzzle = puzzles.read("""
+    mirror up-down
+    example tooth: w, x
+      0,0 0,1
+    example combs: w, x, y
+      0,0 10,0; {flat}
+      0,5 10,15; {sloped}
+    """)
+
+  expected: List<Text> = if max(flat_teeth, sloped_teeth) > 10 { ["y"] } else { [] }
+  expect warned_features(puzzle) == expected
+}
+
+test "a copy isn't counted if taking it out leaves no match" {
+  // Another example has the comb without its last tooth, so only ten of the eleven can go.
+  teeth = List.filled_by(11, x => "{x},0 {x},1")
+  puzzle = puzzles.read("""
+    example 1: x
+      0,0 10,0; {teeth[..10].join("; ")}
+    example 2: x
+      0,0 0,1
+    example 3: x, y
+      0,0 10,0; {teeth.join("; ")}
+    """)
+
+  expect check(puzzle).findings[1].matches.size > 1
+  expect warned_features(puzzle) == []
+}

@@ -137,9 +137,14 @@ fn is_cut_off(piece: Ink, whole: Ink, drawn: [Ink], allows_gaps: Bool) -> Bool {
   })
 }
 
-fn remainders(whole: Ink, matches: [Ink], drawn: [Ink], allows_gaps: Bool) -> List<Ink> {
+// Returns the copies of the parts that could each be taken out of the whole, and leave a match.
+fn spare_copies(whole: Ink, matches: [Ink], parts: [Ink], permitted: [Mirror]) -> List<Ink> {
+  drawn = Set.of(parts.flat_map(part => copies(part, whole, permitted))).keys()
+  drawn.filter(each => matches.any(piece => is_within(piece, whole) and are_apart(each, piece)))
+}
+
+fn remainders(whole: Ink, matches: [Ink], spare: [Ink], allows_gaps: Bool) -> List<Ink> {
   pieces = matches.filter(piece => is_within(piece, whole))
-  spare = drawn.filter(each => pieces.any(piece => are_apart(each, piece)))
   left = pieces.filter(piece => {
     if spare.size <= 10 { return is_cut_off(piece, whole, spare, allows_gaps) }
     (spare + [spare.flatten()]).any(taken => is_cut_off(piece, whole, [taken], allows_gaps))
@@ -148,20 +153,34 @@ fn remainders(whole: Ink, matches: [Ink], drawn: [Ink], allows_gaps: Bool) -> Li
   left.filter(piece => left.all(other => other == piece or not is_within(other, piece)))
 }
 
-// Returns the shapes that have to be listed for the feature, some of them more than once.
-fn to_list(puzzle: Puzzle, feature: Str) -> List<Ink> {
+// Returns the largest matches of the more common features that this one is never shown without.
+fn other_parts(puzzle: Puzzle, feature: Str) -> List<Ink> {
   own = showing(puzzle, feature)
-  other_parts = features_of(puzzle)
+  features_of(puzzle)
     .filter(other => {
       theirs = showing(puzzle, other)
       theirs.size > own.size and own.all(name => theirs.has(name))
     })
     .flat_map(other => largest(matches_of(puzzle, other), puzzle.mirrors))
+}
 
+// Returns the shapes that have to be listed for the feature, some of them more than once.
+fn to_list(puzzle: Puzzle, feature: Str) -> List<Ink> {
+  parts = other_parts(puzzle, feature)
   matches = matches_of(puzzle, feature)
   largest(matches, puzzle.mirrors).flat_map(whole => {
-    drawn = Set.of(other_parts.flat_map(part => copies(part, whole, puzzle.mirrors))).keys()
-    [whole] + remainders(whole, matches, drawn, puzzle.allows_gaps)
+    spare = spare_copies(whole, matches, parts, puzzle.mirrors)
+    [whole] + remainders(whole, matches, spare, puzzle.allows_gaps)
+  })
+}
+
+// Returns the features that have a largest match from which more than ten copies could be taken.
+pub fn cut_short_features(puzzle: Puzzle) -> List<Text> {
+  features_of(puzzle).filter(feature => {
+    parts = other_parts(puzzle, feature)
+    matches = matches_of(puzzle, feature)
+    largest(matches, puzzle.mirrors)
+      .any(whole => spare_copies(whole, matches, parts, puzzle.mirrors).size > 10)
   })
 }
 
