@@ -1,11 +1,6 @@
 # Notes
 
 ## Open questions about the spec
-- **Which copies of another feature's part are taken out of a match?** Every combination is, and
-  the smallest pieces that still match are all listed. The spec sets no limit, but each copy doubles
-  the work. So if more than ten could each be taken out, they're only tried singly and all together.
-  The feature is ambiguous either way, and a test symbol is still flagged for any piece that matches.
-  But the list may then have larger pieces than the smallest, and the report doesn't say so.
 - **Should `example a:#1` be refused?** A feature can't start with `#` after a space, since that begins
   a comment. But with no space after the colon or the comma, the `#` is in the middle of a word, and
   the feature `#1` is accepted.
@@ -22,12 +17,17 @@
 7. A mistake in my file is refused with its line, and never checked as if it were another puzzle.
 8. Where I draw a symbol, and the order of my examples, change no verdict and no listed shape.
 9. I'm never told "Enough evidence" unless at least one feature was inferred.
+10. If the limit of ten may have left a shape off a feature's list, the report says so there, wherever
+    I draw the symbols and in whatever order.
 
 ## Other rules that a user would notice
 - The largest matches stand for their pieces. A piece that matches flags a test symbol that has it
   without the feature, and doesn't by itself make the feature ambiguous.
 - A feature that's never shown without another is ambiguous if what's left without the other's part
   still matches, even if a solver could settle it by elimination.
+- Copies of such parts are taken out of a largest match in every combination, unless more than ten
+  could each be taken out of it. Then they're only tried singly and all together, and the report says
+  so, once for the feature. A copy counts if a match is left without it. The warning changes no verdict.
 - A part is in one piece, of strokes that touch or cross, unless the puzzle says `allow gaps`.
 - Permitted reflections combine, so left-right with up-down also permits a half turn. They needn't be
   shown in an example, so a test may mirror a part that no example mirrors.

@@ -40,7 +40,9 @@ A shape *matches* a feature if it appears in exactly the examples with that feat
 matches are listed, with their coordinates in the first of those examples, and each stands for its
 own pieces. If a feature is only ever shown with another one, the match is also listed without that
 one's part, where what's left still matches. If that part can be taken out in several ways, the
-smallest pieces that they leave are all listed.
+smallest pieces that they leave are all listed. But if more than ten copies could each be taken out of
+one largest match, they're only taken out singly and all together. The report then says that smaller
+shapes may compete too, under its count of those that do.
 
 | A feature is | If |
 |-|-|

@@ -1,5 +1,5 @@
 // What the examples show about each feature.
-import ./matching { Search }
+import ./matching { Listing, Search }
 import ./mirrors { Orientation }
 import ./puzzles { Symbol }
 import ./shapes { Shape }
@@ -9,6 +9,7 @@ pub type Status = inferred | ambiguous | unmatched
 pub data Finding {
   feature: Text,
   matches: List<Shape>,
+  is_cut_short: Bool,      // The limit on combinations may have left smaller matches off that list.
   twins: List<Text>,       // The other features that are in just the same examples.
   companions: List<Text>,  // The features that are in all of those examples, and in more.
 }
@@ -68,20 +69,21 @@ fn is_companion(examples: [Symbol], feature: Str, other: Str) -> Bool {
 }
 
 // A companion's part may have been swept into a match, and no example shows whether it belongs.
-fn with_remainders(search: Search, largest: [Shape], companion_parts: [Shape]) -> List<Shape> {
+fn with_remainders(search: Search, largest: [Shape], companion_parts: [Shape]) -> Listing {
   proved require mirrors.are_closed(search.orientations)
   proved require search.are_matches(largest), search.is_complete(largest)
-  claim search.are_matches(result) and search.is_complete(result)
-  claim if companion_parts.is_empty() { identical(result[..], largest) }
+  claim search.are_matches(result.shapes) and search.is_complete(result.shapes)
+  claim if companion_parts.is_empty() { identical(result.shapes[..], largest) }
   claim every whole in largest {
-    every part in companion_parts { search.lists_remainders(result, whole, part) }
+    every part in companion_parts { search.lists_remainders(result.shapes, whole, part) }
   }
 
-  var matches = copy largest
+  var matches = copy largest, is_cut_short = false
   for at, whole in largest {
-    pieces = search.remainders(whole, companion_parts)
+    left = search.remainders(whole, companion_parts)
+    if left.is_cut_short { is_cut_short = true }
     spec before = matches
-    add_unlisted(edit matches, pieces, search.orientations)
+    add_unlisted(edit matches, left.shapes, search.orientations)
     prove every earlier in largest[..at] {
       every part in companion_parts { search.lists_remainders(matches, earlier, part) }
     } by {
@@ -89,11 +91,11 @@ fn with_remainders(search: Search, largest: [Shape], companion_parts: [Shape]) -
     }
 
     prove every part in companion_parts { search.lists_remainders(matches, whole, part) } by {
-      matching.copies_do_too(search, pieces, matches, whole, part)
+      matching.copies_do_too(search, left.shapes, matches, whole, part)
     }
   }
 
-  matches
+  Listing { shapes: matches, is_cut_short }
 }
 
 // Adds each piece that isn't a copy of a listed shape.
@@ -221,9 +223,11 @@ pub fn weigh(examples: [Symbol], orientations: [Orientation], allows_gaps: Bool)
     companions = features.filter(other => is_companion(examples, feature, other))
     companion_parts = parts_of(companions, features, largest)
     search = Search { examples, feature, orientations, allows_gaps }
+    listing = with_remainders(search, largest[index], companion_parts)
     Finding {
       feature,
-      matches: with_remainders(search, largest[index], companion_parts),
+      matches: listing.shapes,
+      is_cut_short: listing.is_cut_short,
       twins: twins_of(examples, features, feature),
       companions,
     }

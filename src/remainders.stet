@@ -4,6 +4,11 @@ part of matching
 // Each further copy doubles the number of combinations, so past this they aren't all tried.
 const max_combined_copies = 10
 
+pub data Listing {
+  shapes: List<Shape>,
+  is_cut_short: Bool,  // Some combinations weren't tried, so smaller shapes may be missing.
+}
+
 // Taking these steps out of the whole leaves the piece, joined to nothing else, and it still
 // matches.
 pub spec fn Search.leaves(self, taken: Shape, whole: Shape, piece: Shape) -> Bool {
@@ -206,12 +211,12 @@ fn Search.take_out(self, edit kept: List<Shape>, taken: Shape, whole: Shape) {
 // Takes copies of other features' parts out of a match, and returns the smallest pieces that are
 // left and still match. If the copies can't all go, each choice of them can leave a different
 // piece.
-pub fn Search.remainders(self, whole: Shape, parts: [Shape]) -> List<Shape> {
+pub fn Search.remainders(self, whole: Shape, parts: [Shape]) -> Listing {
   proved require mirrors.are_closed(@orientations),
     is_match(whole, @examples, @feature, @orientations)
-  claim @are_matches(result)
-  claim if parts.is_empty() { result.is_empty() }
-  claim every piece in result {
+  claim @are_matches(result.shapes)
+  claim if parts.is_empty() { result.shapes.is_empty() }
+  claim every piece in result.shapes {
     any taken: Shape {
       @is_some_copies(taken, whole, parts) and @leaves(taken, whole, piece)
     }
@@ -219,13 +224,16 @@ pub fn Search.remainders(self, whole: Shape, parts: [Shape]) -> List<Shape> {
 
   claim every part in parts {
     every taken: Shape {
-      if whole.has_copy(taken, part, @orientations) { @lists_what_is_left(result, taken, whole) }
+      if whole.has_copy(taken, part, @orientations) {
+        @lists_what_is_left(result.shapes, taken, whole)
+      }
     }
   }
 
-  claim if @spare_copies(whole, parts).size <= 10 {
+  claim result.is_cut_short == (@spare_copies(whole, parts).size > 10)
+  claim if not result.is_cut_short {
     every taken: Shape {
-      if @is_some_copies(taken, whole, parts) { @lists_what_is_left(result, taken, whole) }
+      if @is_some_copies(taken, whole, parts) { @lists_what_is_left(result.shapes, taken, whole) }
     }
   }
 
@@ -260,5 +268,5 @@ pub fn Search.remainders(self, whole: Shape, parts: [Shape]) -> List<Shape> {
     choice_is_tried(self, taken, piece, whole, parts, spare, choices)
   }
 
-  kept
+  Listing { shapes: kept, is_cut_short: spare.size > max_combined_copies }
 }

@@ -12,6 +12,9 @@ table heading(status: Status) -> Str {
   :unmatched => "Features with no part"
 }
 
+const cut_short_line =
+  "    More than ten copies of other parts could be taken out, so smaller shapes may compete too.\n"
+
 fn quoted(names: [Text]) -> Text { names.map(name => "'{name}'").join(", ") }
 
 fn shape_lines(label: Str, shape: Shape) -> Text {
@@ -48,6 +51,7 @@ fn finding_lines(puzzle: Puzzle, finding: Finding) -> Text {
     text.add("    {finding.matches.size} shapes compete for it.\n")
   }
 
+  if finding.is_cut_short { text.add(cut_short_line) }
   for shape in finding.matches { text.add(shape_lines("in {names[0]}", shape)) }
   text
 }

@@ -51,6 +51,7 @@ awk 'BEGIN {
 }' > comb.txt
 check 1 comb.txt
 expect_line "    201 shapes compete for it."
+expect_line "    More than ten copies of other parts could be taken out, so smaller shapes may compete too."
 
 # A report that can't be written isn't taken for a verdict.
 if [ -w /dev/full ]; then
