@@ -76,8 +76,10 @@ About features:
 - If a feature is only ever shown with a more common one, and taking one copy of that one's part out of
   a largest match leaves a piece that matches, then that piece is listed, or a smaller one inside it is.
   For any other feature, no listed match is a copy or a piece of another.
-- The function that takes parts out does the same for every combination of copies, if it counts at most
-  ten that could go, and returns only pieces that some combination leaves.
+- The same holds for every combination of copies, unless the feature's list is marked as cut short, and
+  a marked feature's entry in the report has the line that says so.
+- The function that takes parts out of one match marks its answer exactly when it counts more than ten
+  copies that could go, and returns only pieces that some combination leaves.
 
 About test symbols and the verdict:
 - A test symbol is supported exactly when each of its features is in an example and has a match, it
@@ -96,7 +98,9 @@ Only tested:
 - The exact list of pieces once parts are taken out: that only the smallest are listed, each just once,
   that the copies are counted correctly, and that more than ten are also taken out all together. On
   small generated puzzles, the lists and the verdicts are compared with trying every subset of steps.
-- That moving, mirroring or reordering the symbols changes no verdict and no listed shape.
+- That a list is marked as cut short only if one match has more than ten such copies, and that the report
+  has the line just once, under the feature's count.
+- That moving, mirroring or reordering the symbols changes no verdict, listed shape or such line.
 - That the formula for whether two steps touch, which the proofs rely on, agrees with plain geometry.
 - Reading the file, including the `mirror` line, and refusing a mistake with its line.
 - The reasons that are given for flagging a test symbol, and the rest of the report's words and pictures.

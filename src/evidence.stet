@@ -78,6 +78,12 @@ fn with_remainders(search: Search, largest: [Shape], companion_parts: [Shape]) -
     every part in companion_parts { search.lists_remainders(result.shapes, whole, part) }
   }
 
+  claim if not result.is_cut_short {
+    every whole in largest {
+      search.lists_all_remainders(result.shapes, whole, companion_parts)
+    }
+  }
+
   var matches = copy largest, is_cut_short = false
   for at, whole in largest {
     left = search.remainders(whole, companion_parts)
@@ -92,6 +98,18 @@ fn with_remainders(search: Search, largest: [Shape], companion_parts: [Shape]) -
 
     prove every part in companion_parts { search.lists_remainders(matches, whole, part) } by {
       matching.copies_do_too(search, left.shapes, matches, whole, part)
+    }
+
+    prove every earlier in largest[..at] {
+      if not is_cut_short {
+        search.lists_all_remainders(matches, earlier, companion_parts)
+      }
+    } by {
+      matching.all_remainders_stay_listed(search, before, matches, earlier, companion_parts)
+    }
+
+    prove if not is_cut_short { search.lists_all_remainders(matches, whole, companion_parts) } by {
+      matching.copies_do_for_all(search, left.shapes, matches, whole, companion_parts)
     }
   }
 
@@ -210,6 +228,20 @@ pub fn weigh(examples: [Symbol], orientations: [Orientation], allows_gaps: Bool)
           }
         }
       }
+    }
+  }
+
+  // The limit on combinations leaves nothing off a list that isn't marked as cut short.
+  claim every finding in result {
+    search = Search { examples, feature: finding.feature, orientations, allows_gaps }
+    all = features_of(examples)
+    parts = parts_of(
+      all.filter(other => is_companion(examples, finding.feature, other)),
+      all,
+      all.map(feature => Search { examples, feature, orientations, allows_gaps }.largest_matches()),
+    )
+    finding.is_cut_short or every whole in search.largest_matches() {
+      search.lists_all_remainders(finding.matches, whole, parts)
     }
   }
 

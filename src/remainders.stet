@@ -27,7 +27,7 @@ spec fn Search.is_one_copy(self, taken: Shape, whole: Shape, parts: [Shape]) -> 
   any part in parts { whole.has_copy(taken, part, @orientations) }
 }
 
-spec fn Search.is_some_copies(self, taken: Shape, whole: Shape, parts: [Shape]) -> Bool {
+pub spec fn Search.is_some_copies(self, taken: Shape, whole: Shape, parts: [Shape]) -> Bool {
   not taken.steps.is_empty() and every step in taken.steps {
     any drawn: Shape {
       @is_one_copy(drawn, whole, parts) and drawn.steps.has(step) and drawn.is_cut_from(taken)
@@ -51,6 +51,23 @@ pub spec fn Search.lists_remainders(self, listed: [Shape], whole: Shape, part: S
   every taken: Shape {
     every piece: Shape {
       if whole.has_copy(taken, part, @orientations) and @leaves(taken, whole, piece) {
+        any shape in listed { shape.occurs_in(piece, @orientations) }
+      }
+    }
+  }
+}
+
+// The same holds for every combination of copies of the parts.
+pub spec fn Search.lists_all_remainders(
+  self,
+  listed: [Shape],
+  whole: Shape,
+  parts: [Shape],
+) -> Bool {
+  opaque
+  every taken: Shape {
+    every piece: Shape {
+      if @is_some_copies(taken, whole, parts) and @leaves(taken, whole, piece) {
         any shape in listed { shape.occurs_in(piece, @orientations) }
       }
     }

@@ -29,6 +29,8 @@ fn shape_lines(label: Str, shape: Shape) -> Text {
 }
 
 fn finding_lines(puzzle: Puzzle, finding: Finding) -> Text {
+  claim if finding.is_cut_short { result.contains(cut_short_line) }
+
   names = puzzle.examples
     .filter(example => example.features.has(finding.feature))
     .map(example => example.name)

@@ -172,6 +172,21 @@ pub proof fn remainders_stay_listed(
   claim search.lists_remainders(listed, whole, part)
 }
 
+pub proof fn all_remainders_stay_listed(
+  search: Search,
+  before: [Shape],
+  listed: [Shape],
+  whole: Shape,
+  parts: [Shape],
+) {
+  require search.lists_all_remainders(before, whole, parts)
+  require every earlier in before {
+    any shape in listed { identical(shape, earlier) }
+  }
+
+  claim search.lists_all_remainders(listed, whole, parts)
+}
+
 pub proof fn copies_do_too(
   search: Search,
   pieces: [Shape],
@@ -190,6 +205,34 @@ pub proof fn copies_do_too(
   }
 
   claim search.lists_remainders(listed, whole, part)
+
+  prove every piece in pieces {
+    every larger: Shape {
+      if piece.is_cut_from(larger) {
+        any shape in listed { shape.occurs_in(larger, search.orientations) }
+      }
+    }
+  }
+}
+
+pub proof fn copies_do_for_all(
+  search: Search,
+  pieces: [Shape],
+  listed: [Shape],
+  whole: Shape,
+  parts: [Shape],
+) {
+  require every taken: Shape {
+    if search.is_some_copies(taken, whole, parts) {
+      search.lists_what_is_left(pieces, taken, whole)
+    }
+  }
+
+  require every piece in pieces {
+    any shape in listed { shape.occurs_in(piece, search.orientations) }
+  }
+
+  claim search.lists_all_remainders(listed, whole, parts)
 
   prove every piece in pieces {
     every larger: Shape {
