@@ -218,6 +218,8 @@ pub proof fn later_step_is_clear(a: Stroke, b: Stroke) {
   spec b_from = a.area_with(b.from)
   spec b_to = a.area_with(b.to)
   spec a_to = b.area_with(a.to)
+
+  // The two means agree on x.
   prove b_to * (b.from.x - a.to.x) - b_from * (b.to.x - a.to.x) == a_to * (a.to.x - a.from.x)
 
   // The same goes for y, which settles it if all four ends are in one column.
