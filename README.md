@@ -76,8 +76,8 @@ About features:
 - If a feature is only ever shown with a more common one, and taking one copy of that one's part out of
   a largest match leaves a piece that matches, then that piece is listed, or a smaller one inside it is.
   For any other feature, no listed match is a copy or a piece of another.
-- The same holds for every combination of copies, unless the feature's list is marked as cut short, and
-  a marked feature's entry in the report has the line that says so.
+- The pieces that any combination of copies leaves are listed in that way too, unless the feature's list
+  is marked as cut short. The text that's written for a marked feature has the line that says so.
 - The function that takes parts out of one match marks its answer exactly when it counts more than ten
   copies that could go, and returns only pieces that some combination leaves.
 
