@@ -116,3 +116,6 @@ Each test symbol adds such a comparison with the shapes of each feature that it 
 hundreds of copies of another feature's part in it can have hundreds of pieces to list. Those copies
 and pieces are all held at once, so a match of 6,000 steps with a part of 2,000 in it takes about 900
 MB.
+
+With `allow gaps`, taking a short part out of a long stroke grows with about the cube of its length: a
+one-step part in a stroke of 500 steps takes 3 seconds, and in one of 1,000 it takes 30.
