@@ -1,9 +1,7 @@
 # Notes
 
 ## Open questions about the spec
-- **Should `example a:#1` be refused?** A feature can't start with `#` after a space, since that begins
-  a comment. But with no space after the colon or the comma, the `#` is in the middle of a word, and
-  the feature `#1` is accepted.
+None.
 
 ## Rules that must always hold
 1. How I enter a stroke never matters: whole or in aligned pieces, in either direction, once or twice.
@@ -19,6 +17,10 @@
 9. I'm never told "Enough evidence" unless at least one feature was inferred.
 10. If the limit of ten may have left a shape off a feature's list, the report says so there, wherever
     I draw the symbols and in whatever order.
+11. When parts stand apart, a group of touching strokes is never split: no shape is matched, listed or
+    found in a test where other strokes touch it.
+12. A feature with no part gets its hint exactly when adding or removing `parts stand apart` would give
+    it a match.
 
 ## Other rules that a user would notice
 - The largest matches stand for their pieces. A piece that matches flags a test symbol that has it
@@ -32,8 +34,16 @@
 - Permitted reflections combine, so left-right with up-down also permits a half turn. They needn't be
   shown in an example, so a test may mirror a part that no example mirrors.
 - Strokes that are thousands of steps long are accepted, and are slow. README.md gives the cost.
-- A shape appears in a symbol even if other strokes touch, cross or continue it. So a short line
-  appears in a long one. Shapes are never scaled.
+- Unless parts stand apart, a shape appears in a symbol even if other strokes touch, cross or continue
+  it. So a short line appears in a long one. Shapes are never scaled.
+- With `parts stand apart`, a shape appears only where a copy of it touches no other stroke, and one
+  such copy is enough. Every rule goes by that. So a match's pieces are only its whole groups, and
+  another feature's part is taken out of it, or counted toward the ten, only where it stands clear.
+- With that setting, a test symbol that has a feature, and a clear copy of none of its listed shapes, is
+  told that other strokes touch the shape if any one of them is drawn whole.
+- A hint changes no verdict and no exit code. It promises a match, which may still be ambiguous.
+- Any other line whose first word is `parts` is refused with `expected 'parts stand apart'`, even if it
+  comes after the first symbol.
 - A shape can start or end only at a grid point. Strokes that cross between grid points do touch.
 - Where a part is, and how many times it's drawn, mean nothing. A test may move or repeat a part.
 - One example is enough to infer a feature, and so is a feature that every example has. The report
@@ -41,14 +51,15 @@
 - An ambiguous feature doesn't flag a test symbol that all of its matches agree on. A symbol with the
   feature needs each listed match whole, and not just a piece that matches.
 - An example's strokes that are in no listed match are reported, but don't fail the puzzle. A test
-  may use them, or a piece of them.
+  may use them, or a piece of them. When parts stand apart, it may only use a whole group of them.
 - A symbol may have no features, but needs a stroke. There are no dots: a stroke needs two points.
 - Two points in a row among a symbol's features are refused, as strokes on the wrong line.
 - A puzzle needs an example. Symbols' names have to differ, and a symbol can't list a feature twice.
 - A puzzle in which no example has a feature is refused at its first example's heading, whatever its
   test symbols have. Any other mistake in the file is reported instead, even a later one.
 - Names and features may have spaces. Capitals matter, but extra spaces and the encoding of accents
-  don't. A comment begins at a word that starts with `#`.
+  don't. A comment begins at a word that starts with `#`. A feature that starts with `#`, as in
+  `example a:#1` or `test b: x,#1`, is refused.
 - Every kind of space is a space, and invisible characters, such as a soft hyphen or a zero-width
   joiner, are dropped. A name can't have a control character or a mark that changes its direction.
 - A line ends with LF or CR LF. Any other line break, such as a lone CR, is refused if there's text on
