@@ -31,7 +31,7 @@ be read, and 3 if the report can't be written.
   (about a `/` line), alone or combined. Without it, only shifts count.
 - A part's strokes have to touch or cross, unless a line says `allow gaps`, as `=` would need.
 - A word that starts with `#` begins a comment, so a feature can't start with one: `example a: #1` has
-  no features. A `#` with no space before it, as in `k#`, is just part of its word.
+  no features, and `example a:#1` is refused. A `#` later in a feature, as in `k#`, is just part of it.
 - Some examples may have no features, but the puzzle is refused unless at least one has a feature.
 
 ## Reading the report

@@ -186,6 +186,7 @@ test "a faulty line is refused with its number, wherever it is" (seed: u32) {
     "exmaple 9: x",
     "example 9 x",
     "test 9: x,",
+    "test 9: x,#1",
     "mirror left-right sideways",
     "allow gaps too",
     "0,0",

@@ -327,6 +327,16 @@ test "a puzzle that can't be read exits with 2" with scenarios {
   })
 }
 
+test "a feature that starts with # is refused with its line" with scenarios {
+  input = "example a: k#\n  0,0 1,0\nexample b: x,#1\n  0,0 0,1\n"
+  with_tool(() => {
+    expect run_command("-", input: input) == CommandResult {
+      exit_code: 2,
+      stderr: "scriptcheck: line 3: a feature can't start with '#'\n",
+    }
+  })
+}
+
 fn refused_for_no_features(line_number: Int) -> CommandResult {
   CommandResult {
     exit_code: 2,

@@ -26,6 +26,7 @@ pub type Problem =
   | control_character
   | name_taken(Text)
   | blank_feature
+  | hash_feature
   | repeated_feature(Text)
   | stroke_without_symbol
   | bad_point(Text)
@@ -52,6 +53,7 @@ pub fn Problem.message(self) -> Text {
     :control_character => "a name or a feature has a control character in it"
     :name_taken(name) => "there's already a symbol named '{name}'"
     :blank_feature => "a feature is blank"
+    :hash_feature => "a feature can't start with '#'"
     :repeated_feature(feature) => "the feature '{feature}' is listed twice"
     :stroke_without_symbol => "strokes have to follow an example or a test line"
     :bad_point(word) => {
@@ -91,6 +93,7 @@ fn read_features(text: Str) -> List<Text> {
   for item in text.split(',') {
     feature = read_name(item)
     if feature.is_empty() { fail Problem.blank_feature }
+    if feature.starts_with("#") { fail Problem.hash_feature }
     if features.has(feature) { fail Problem.repeated_feature(feature) }
     features.push(feature)
   }

@@ -83,6 +83,12 @@ test "a mistake in a heading or a setting is refused with its line" {
   expect mistake_in("example 1: x\nexample 2: y\n0,0 1,0") == (1, :no_strokes("1"))
 }
 
+test "a feature can't start with a #, but can have one" {
+  features = each("#1", "#", " x,#1", " x ,#1, y", "\u{200b}#1")
+  expect mistake_in("{each("example", "test")} a:{features}\n0,0 1,0") == (1, :hash_feature)
+  expect read("example a:k#,x#1 #2\n0,0 1,0").examples[0].features == ["k#", "x#1"]
+}
+
 test "a mistake in a stroke is refused with its line" {
   expect mistake_in("0,0 1,0") == (1, :stroke_without_symbol)
   expect mistake_in("example 1: x\n" + each("0,0", "0,0 0,0", "0,0 1,0;")) == (2, :no_length)
