@@ -4,7 +4,7 @@ import ./fairness { Fault }
 import ./matching
 import ./mirrors
 import ./puzzles { Puzzle }
-import ./shapes { Shape }
+import ./shapes { Rules, Shape }
 
 pub data Outcome {
   findings: List<Finding>,
@@ -14,8 +14,9 @@ pub data Outcome {
 
 pub fn check(puzzle: Puzzle) -> Outcome {
   // These claims count the reflections that the puzzle permits, and no others.
-  spec permitted = mirrors.orientations(puzzle.mirrors)
-  claim mirrors.are_permitted(permitted, puzzle.mirrors)
+  spec reached = mirrors.orientations(puzzle.mirrors)
+  spec permitted = Rules { orientations: reached }
+  claim mirrors.are_permitted(reached, puzzle.mirrors)
 
   claim result.faults.size == puzzle.tests.size
 
@@ -112,10 +113,10 @@ pub fn check(puzzle: Puzzle) -> Outcome {
   }
 
   orientations = mirrors.orientations(puzzle.mirrors)
-  findings = evidence.weigh(puzzle.examples, orientations, puzzle.allows_gaps)
-  fillers = puzzle.examples.map(example => fairness.leftover(example.shape, findings, orientations))
-  faults =
-    puzzle.tests.map(symbol => fairness.faults(symbol, puzzle, findings, fillers, orientations))
+  rules = Rules { orientations }
+  findings = evidence.weigh(puzzle.examples, rules, puzzle.allows_gaps)
+  fillers = puzzle.examples.map(example => fairness.leftover(example.shape, findings, rules))
+  faults = puzzle.tests.map(symbol => fairness.faults(symbol, puzzle, findings, fillers, rules))
   Outcome { findings, fillers, faults }
 }
 

@@ -296,7 +296,7 @@ fn expect_same_outcome(puzzle: Puzzle, moved: Puzzle) {
   for finding in before.findings {
     expect listed[finding.feature].size == finding.matches.size
     for part in finding.matches {
-      expect listed[finding.feature].any(other => other.is_copy_of(part, orientations))
+      expect listed[finding.feature].any(other => other.is_copy_of(part, Rules { orientations }))
     }
   }
 }

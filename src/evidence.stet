@@ -1,8 +1,7 @@
 // What the examples show about each feature.
 import ./matching { Listing, Search }
-import ./mirrors { Orientation }
 import ./puzzles { Symbol }
-import ./shapes { Shape }
+import ./shapes { Rules, Shape }
 
 pub type Status = inferred | ambiguous | unmatched
 
@@ -70,7 +69,7 @@ fn is_companion(examples: [Symbol], feature: Str, other: Str) -> Bool {
 
 // A companion's part may have been swept into a match, and no example shows whether it belongs.
 fn with_remainders(search: Search, largest: [Shape], companion_parts: [Shape]) -> Listing {
-  proved require mirrors.are_closed(search.orientations)
+  proved require search.rules.are_closed()
   proved require search.are_matches(largest), search.is_complete(largest)
   claim search.are_matches(result.shapes) and search.is_complete(result.shapes)
   claim if companion_parts.is_empty() { identical(result.shapes[..], largest) }
@@ -89,7 +88,7 @@ fn with_remainders(search: Search, largest: [Shape], companion_parts: [Shape]) -
     left = search.remainders(whole, companion_parts)
     if left.is_cut_short { is_cut_short = true }
     spec before = matches
-    add_unlisted(edit matches, left.shapes, search.orientations)
+    add_unlisted(edit matches, left.shapes, search.rules)
     prove every earlier in largest[..at] {
       every part in companion_parts { search.lists_remainders(matches, earlier, part) }
     } by {
@@ -117,8 +116,8 @@ fn with_remainders(search: Search, largest: [Shape], companion_parts: [Shape]) -
 }
 
 // Adds each piece that isn't a copy of a listed shape.
-fn add_unlisted(edit listed: List<Shape>, pieces: [Shape], orientations: [Orientation]) {
-  proved require mirrors.are_closed(orientations)
+fn add_unlisted(edit listed: List<Shape>, pieces: [Shape], rules: Rules) {
+  proved require rules.are_closed()
   claim if pieces.is_empty() { identical(listed, old listed) }
   claim every earlier in old listed {
     any shape in listed { identical(shape, earlier) }
@@ -130,23 +129,18 @@ fn add_unlisted(edit listed: List<Shape>, pieces: [Shape], orientations: [Orient
   }
 
   claim every piece in pieces {
-    any shape in listed { shape.occurs_in(piece, orientations) }
+    any shape in listed { shape.occurs_in(piece, rules) }
   }
 
   for piece in pieces {
-    proof shapes.fits_in_place(piece, piece, orientations)
-    if not listed.any(shape => shape.is_copy_of(piece, orientations)) { listed.push(piece) }
+    proof shapes.fits_in_place(piece, piece, rules)
+    if not listed.any(shape => shape.is_copy_of(piece, rules)) { listed.push(piece) }
   }
 }
 
 // Says what a finding has to hold, whatever search produced it.
-pub spec fn Finding.is_right(
-  self,
-  examples: [Symbol],
-  orientations: [Orientation],
-  allows_gaps: Bool,
-) -> Bool {
-  search = Search { examples, feature: @feature, orientations, allows_gaps }
+pub spec fn Finding.is_right(self, examples: [Symbol], rules: Rules, allows_gaps: Bool) -> Bool {
+  search = Search { examples, feature: @feature, rules, allows_gaps }
   search.are_matches(@matches) and search.is_complete(@matches) and @has_its_twins(examples)
 }
 
@@ -195,10 +189,10 @@ fn parts_of(chosen: [Text], features: [Text], matches: [List<Shape>]) -> List<Sh
 }
 
 // Returns a finding for each feature of the examples, in the order that they first come up.
-pub fn weigh(examples: [Symbol], orientations: [Orientation], allows_gaps: Bool) -> List<Finding> {
-  proved require mirrors.are_closed(orientations)
+pub fn weigh(examples: [Symbol], rules: Rules, allows_gaps: Bool) -> List<Finding> {
+  proved require rules.are_closed()
   claim covers_features(result, examples)
-  claim every finding in result { finding.is_right(examples, orientations, allows_gaps) }
+  claim every finding in result { finding.is_right(examples, rules, allows_gaps) }
 
   // A feature is never inferred unless some example tells it apart from each of the others.
   claim every finding in result {
@@ -213,14 +207,14 @@ pub fn weigh(examples: [Symbol], orientations: [Orientation], allows_gaps: Bool)
 
   // Unless a feature always comes with another, no listed match is a copy or a piece of the others.
   claim every finding in result {
-    matching.are_rivals(finding.matches, orientations)
+    matching.are_rivals(finding.matches, rules)
       or any other in result { comes_with(examples, finding.feature, other.feature) }
   }
 
   // If it does, what's left of its largest matches without one of that feature's is listed too.
   claim every finding in result {
     every other in result {
-      search = Search { examples, feature: finding.feature, orientations, allows_gaps }
+      search = Search { examples, feature: finding.feature, rules, allows_gaps }
       if comes_with(examples, finding.feature, other.feature) {
         every whole in search.largest_matches() {
           every part in (Search { ..search, feature: other.feature }).largest_matches() {
@@ -233,12 +227,12 @@ pub fn weigh(examples: [Symbol], orientations: [Orientation], allows_gaps: Bool)
 
   // The limit on combinations leaves nothing off a list that isn't marked as cut short.
   claim every finding in result {
-    search = Search { examples, feature: finding.feature, orientations, allows_gaps }
+    search = Search { examples, feature: finding.feature, rules, allows_gaps }
     all = features_of(examples)
     parts = parts_of(
       all.filter(other => is_companion(examples, finding.feature, other)),
       all,
-      all.map(feature => Search { examples, feature, orientations, allows_gaps }.largest_matches()),
+      all.map(feature => Search { examples, feature, rules, allows_gaps }.largest_matches()),
     )
     finding.is_cut_short or every whole in search.largest_matches() {
       search.lists_all_remainders(finding.matches, whole, parts)
@@ -247,14 +241,14 @@ pub fn weigh(examples: [Symbol], orientations: [Orientation], allows_gaps: Bool)
 
   features = features_of(examples)
   largest = features.map(feature => {
-    Search { examples, feature, orientations, allows_gaps }.largest_matches()
+    Search { examples, feature, rules, allows_gaps }.largest_matches()
   })
 
   List.filled_by(features.size, index => {
     feature = features[index]
     companions = features.filter(other => is_companion(examples, feature, other))
     companion_parts = parts_of(companions, features, largest)
-    search = Search { examples, feature, orientations, allows_gaps }
+    search = Search { examples, feature, rules, allows_gaps }
     listing = with_remainders(search, largest[index], companion_parts)
     Finding {
       feature,
@@ -271,13 +265,12 @@ pub fn weigh(examples: [Symbol], orientations: [Orientation], allows_gaps: Bool)
 pub spec fn Finding.has_right_status(
   self,
   examples: [Symbol],
-  orientations: [Orientation],
+  rules: Rules,
   allows_gaps: Bool,
 ) -> Bool {
   has_twin = any other: Text { are_twins(examples, @feature, other) }
   has_match = any part: Shape {
-    matching.is_part(part, allows_gaps)
-      and matching.is_match(part, examples, @feature, orientations)
+    matching.is_part(part, allows_gaps) and matching.is_match(part, examples, @feature, rules)
   }
 
   match @status() {
@@ -287,12 +280,7 @@ pub spec fn Finding.has_right_status(
   }
 }
 
-pub proof fn status_follows(
-  finding: Finding,
-  examples: [Symbol],
-  orientations: [Orientation],
-  allows_gaps: Bool,
-) {
-  require finding.is_right(examples, orientations, allows_gaps)
-  claim finding.has_right_status(examples, orientations, allows_gaps)
+pub proof fn status_follows(finding: Finding, examples: [Symbol], rules: Rules, allows_gaps: Bool) {
+  require finding.is_right(examples, rules, allows_gaps)
+  claim finding.has_right_status(examples, rules, allows_gaps)
 }

@@ -1,7 +1,14 @@
+import ./mirrors
+
+fn findings_in(puzzle: puzzles.Puzzle) -> List<Finding> {
+  orientations = mirrors.orientations(puzzle.mirrors)
+  weigh(puzzle.examples, Rules { orientations }, puzzle.allows_gaps)
+}
+
 // Gives each feature's status, matches and twins.
 fn findings_of(file: Str) -> List<Text> {
   puzzle = puzzles.read(file)
-  weigh(puzzle.examples, mirrors.orientations(puzzle.mirrors), puzzle.allows_gaps).map(finding => {
+  findings_in(puzzle).map(finding => {
     details = finding.matches.map(shape => shape.outline()) + finding.twins
     "{finding.feature} {finding.status()}: {details.join(" | ")}"
   })
@@ -67,7 +74,7 @@ fn sizes_in_comb(teeth: Int) -> List<Int> {
     example 3:
       -20,0 20,0
     """)
-  weigh(puzzle.examples, mirrors.orientations([]), false)[1].matches.map(shape => shape.steps.size)
+  findings_in(puzzle)[1].matches.map(shape => shape.steps.size)
 }
 
 test "up to ten copies are taken out in every combination, and more than that one at a time" {

@@ -4,9 +4,9 @@ part proofs/fairness
 import ./evidence { Finding }
 import ./grid { Stroke }
 import ./matching { Search }
-import ./mirrors { Orientation, Placement }
+import ./mirrors { Placement }
 import ./puzzles { Puzzle, Symbol }
-import ./shapes { Shape }
+import ./shapes { Rules, Shape }
 
 pub type Fault =
   | unseen_feature(Text)
@@ -19,25 +19,15 @@ pub type Fault =
   | unseen_strokes(Shape)
 
 // Whichever listed match a solver goes by, they're right about whether the symbol has the feature.
-pub spec fn is_readable(symbol: Symbol, finding: Finding, orientations: [Orientation]) -> Bool {
+pub spec fn is_readable(symbol: Symbol, finding: Finding, rules: Rules) -> Bool {
   is_listed = symbol.features.has(finding.feature)
   (not is_listed or finding.matches.size > 0)
-    and every part in finding.matches { part.occurs_in(symbol.shape, orientations) == is_listed }
+    and every part in finding.matches { part.occurs_in(symbol.shape, rules) == is_listed }
 }
 
 // The symbol doesn't leave out the feature while it has a shape that matches it, listed or not.
-pub spec fn has_no_stray_match(
-  symbol: Symbol,
-  feature: Str,
-  puzzle: Puzzle,
-  orientations: [Orientation],
-) -> Bool {
-  search = Search {
-    examples: puzzle.examples,
-    feature,
-    orientations,
-    allows_gaps: puzzle.allows_gaps,
-  }
+pub spec fn has_no_stray_match(symbol: Symbol, feature: Str, puzzle: Puzzle, rules: Rules) -> Bool {
+  search = Search { examples: puzzle.examples, feature, rules, allows_gaps: puzzle.allows_gaps }
 
   symbol.features.has(feature) or not search.has_match_in(symbol.shape)
 }
@@ -48,33 +38,21 @@ pub spec fn keeps_twins_together(symbol: Symbol, finding: Finding) -> Bool {
     or every twin in finding.twins { not symbol.features.has(twin) }
 }
 
-spec fn is_in_copy(step: Stroke, shape: Shape, part: Shape, orientations: [Orientation]) -> Bool {
+spec fn is_in_copy(step: Stroke, shape: Shape, part: Shape, rules: Rules) -> Bool {
   opaque
-  any drawn: Shape {
-    shape.has_copy(drawn, part, orientations) and drawn.steps.has(step)
-  }
+  any drawn: Shape { shape.has_copy(drawn, part, rules) and drawn.steps.has(step) }
 }
 
 // The step is the shape's, and isn't in a copy of any listed match.
-pub spec fn is_unexplained(
-  step: Stroke,
-  shape: Shape,
-  findings: [Finding],
-  orientations: [Orientation],
-) -> Bool {
+pub spec fn is_unexplained(step: Stroke, shape: Shape, findings: [Finding], rules: Rules) -> Bool {
   shape.steps.has(step) and every finding in findings {
-    every part in finding.matches { not is_in_copy(step, shape, part, orientations) }
+    every part in finding.matches { not is_in_copy(step, shape, part, rules) }
   }
 }
 
-pub spec fn is_leftover(
-  rest: Shape,
-  shape: Shape,
-  findings: [Finding],
-  orientations: [Orientation],
-) -> Bool {
+pub spec fn is_leftover(rest: Shape, shape: Shape, findings: [Finding], rules: Rules) -> Bool {
   every step: Stroke {
-    rest.steps.has(step) == is_unexplained(step, shape, findings, orientations)
+    rest.steps.has(step) == is_unexplained(step, shape, findings, rules)
   }
 }
 
@@ -83,14 +61,14 @@ pub spec fn has_only_shown_strokes(
   shape: Shape,
   findings: [Finding],
   fillers: [Shape],
-  orientations: [Orientation],
+  rules: Rules,
 ) -> Bool {
   opaque
   every piece: Shape {
     if not piece.steps.is_empty()
         and piece.is_connected()
-        and every step in piece.steps { is_unexplained(step, shape, findings, orientations) } {
-      any filler in fillers { piece.occurs_in(filler, orientations) }
+        and every step in piece.steps { is_unexplained(step, shape, findings, rules) } {
+      any filler in fillers { piece.occurs_in(filler, rules) }
     }
   }
 }
@@ -99,10 +77,10 @@ pub spec fn shows_feature_fairly(
   symbol: Symbol,
   finding: Finding,
   puzzle: Puzzle,
-  orientations: [Orientation],
+  rules: Rules,
 ) -> Bool {
-  is_readable(symbol, finding, orientations)
-    and has_no_stray_match(symbol, finding.feature, puzzle, orientations)
+  is_readable(symbol, finding, rules)
+    and has_no_stray_match(symbol, finding.feature, puzzle, rules)
     and keeps_twins_together(symbol, finding)
 }
 
@@ -112,44 +90,37 @@ pub spec fn is_fair(
   puzzle: Puzzle,
   findings: [Finding],
   fillers: [Shape],
-  orientations: [Orientation],
+  rules: Rules,
 ) -> Bool {
   has_known_features = every feature in symbol.features {
     any finding in findings { finding.feature == feature }
   }
 
-  can_be_read = every finding in findings {
-    shows_feature_fairly(symbol, finding, puzzle, orientations)
-  }
+  can_be_read = every finding in findings { shows_feature_fairly(symbol, finding, puzzle, rules) }
 
   has_known_features
     and can_be_read
-    and has_only_shown_strokes(symbol.shape, findings, fillers, orientations)
+    and has_only_shown_strokes(symbol.shape, findings, fillers, rules)
 }
 
 // Some example has this step too, shifted or in one of the orientations.
-pub spec fn is_shown_step(step: Stroke, examples: [Symbol], orientations: [Orientation]) -> Bool {
+pub spec fn is_shown_step(step: Stroke, examples: [Symbol], rules: Rules) -> Bool {
   any example in examples {
     any placement: Placement {
-      orientations.has(placement.orientation) and example.shape.covers(step, placement)
+      rules.orientations.has(placement.orientation) and example.shape.covers(step, placement)
     }
   }
 }
 
 // An ambiguous feature does no harm if each of its matches leads to the right answer.
-fn feature_fault(
-  symbol: Symbol,
-  finding: Finding,
-  puzzle: Puzzle,
-  orientations: [Orientation],
-) -> Fault? {
-  proved require mirrors.are_closed(orientations)
-  proved require finding.is_right(puzzle.examples, orientations, puzzle.allows_gaps)
-  claim (result is none) == shows_feature_fairly(symbol, finding, puzzle, orientations)
+fn feature_fault(symbol: Symbol, finding: Finding, puzzle: Puzzle, rules: Rules) -> Fault? {
+  proved require rules.are_closed()
+  proved require finding.is_right(puzzle.examples, rules, puzzle.allows_gaps)
+  claim (result is none) == shows_feature_fairly(symbol, finding, puzzle, rules)
 
   feature = finding.feature
-  is_any_drawn = finding.matches.any(part => part.appears_in(symbol.shape, orientations))
-  are_all_drawn = finding.matches.all(part => part.appears_in(symbol.shape, orientations))
+  is_any_drawn = finding.matches.any(part => part.appears_in(symbol.shape, rules))
+  are_all_drawn = finding.matches.all(part => part.appears_in(symbol.shape, rules))
   if not symbol.features.has(feature) {
     if finding.twins.first_where(twin => symbol.features.has(twin)) is some(twin) {
       return :separates_twins(twin, feature)
@@ -160,12 +131,7 @@ fn feature_fault(
     }
 
     // A listed match stands for its pieces, and a solver could go by any of them that matches.
-    search = Search {
-      examples: puzzle.examples,
-      feature,
-      orientations,
-      allows_gaps: puzzle.allows_gaps,
-    }
+    search = Search { examples: puzzle.examples, feature, rules, allows_gaps: puzzle.allows_gaps }
 
     pieces = search.matches_in(symbol.shape, finding.matches)
     return if pieces.is_empty() { none } else { :matching_pieces(feature, pieces) }
@@ -177,18 +143,18 @@ fn feature_fault(
 }
 
 // Takes the steps of each copy of the part that's in the shape out of `rest`.
-fn erase_copies(edit rest: Shape, shape: Shape, part: Shape, orientations: [Orientation]) {
+fn erase_copies(edit rest: Shape, shape: Shape, part: Shape, rules: Rules) {
   claim every step: Stroke {
     rest.steps.has(step)
-      == ((old rest).steps.has(step) and not is_in_copy(step, shape, part, orientations))
+      == ((old rest).steps.has(step) and not is_in_copy(step, shape, part, rules))
   }
 
   // A long part can have thousands of copies, so only one is held at a time.
-  places = shape.places_for(part, orientations)
+  places = shape.places_for(part, rules)
   for at, placement in places {
     invariant rest.is_cut_from(old rest)
     invariant every step in (old rest).steps {
-      rest.steps.has(step) or is_in_copy(step, shape, part, orientations)
+      rest.steps.has(step) or is_in_copy(step, shape, part, rules)
     }
 
     invariant every earlier in places[..at] {
@@ -196,7 +162,7 @@ fn erase_copies(edit rest: Shape, shape: Shape, part: Shape, orientations: [Orie
     }
 
     drawn = shape.under(part, placement)
-    prove shape.has_copy(drawn, part, orientations)
+    prove shape.has_copy(drawn, part, rules)
     proof mirrors.lands_once(placement)
     rest = rest.without(drawn)
   }
@@ -211,21 +177,21 @@ fn erase_copies(edit rest: Shape, shape: Shape, part: Shape, orientations: [Orie
 }
 
 // Returns the strokes that aren't in a copy of any match.
-pub fn leftover(shape: Shape, findings: [Finding], orientations: [Orientation]) -> Shape {
-  claim is_leftover(result, shape, findings, orientations)
+pub fn leftover(shape: Shape, findings: [Finding], rules: Rules) -> Shape {
+  claim is_leftover(result, shape, findings, rules)
 
   var rest = copy shape
   for at, finding in findings {
     for done, part in finding.matches {
       invariant every step: Stroke {
         rest.steps.has(step)
-          == (is_unexplained(step, shape, findings[..at], orientations)
+          == (is_unexplained(step, shape, findings[..at], rules)
             and every earlier in finding.matches[..done] {
-              not is_in_copy(step, shape, earlier, orientations)
+              not is_in_copy(step, shape, earlier, rules)
             })
       }
 
-      erase_copies(edit rest, shape, part, orientations)
+      erase_copies(edit rest, shape, part, rules)
     }
   }
 
@@ -233,21 +199,16 @@ pub fn leftover(shape: Shape, findings: [Finding], orientations: [Orientation]) 
 }
 
 // Returns the pieces of the shape's leftover that are in no filler.
-fn unseen_pieces(
-  shape: Shape,
-  findings: [Finding],
-  fillers: [Shape],
-  orientations: [Orientation],
-) -> List<Shape> {
-  proved require mirrors.are_closed(orientations)
-  claim result.is_empty() == has_only_shown_strokes(shape, findings, fillers, orientations)
-  claim if result.is_empty() { are_steps_in_fillers(shape, findings, fillers, orientations) }
+fn unseen_pieces(shape: Shape, findings: [Finding], fillers: [Shape], rules: Rules) -> List<Shape> {
+  proved require rules.are_closed()
+  claim result.is_empty() == has_only_shown_strokes(shape, findings, fillers, rules)
+  claim if result.is_empty() { are_steps_in_fillers(shape, findings, fillers, rules) }
 
-  rest = leftover(shape, findings, orientations)
+  rest = leftover(shape, findings, rules)
   pieces = rest.pieces()
-  proof pieces_settle_it(shape, findings, fillers, orientations, rest, pieces)
-  proof pieces_show_steps(shape, findings, fillers, orientations, rest, pieces)
-  pieces.filter(piece => not fillers.any(filler => piece.appears_in(filler, orientations)))
+  proof pieces_settle_it(shape, findings, fillers, rules, rest, pieces)
+  proof pieces_show_steps(shape, findings, fillers, rules, rest, pieces)
+  pieces.filter(piece => not fillers.any(filler => piece.appears_in(filler, rules)))
 }
 
 // `fillers` has each example's leftover. A solver has seen those strokes, and can pass over them.
@@ -256,17 +217,15 @@ pub fn faults(
   puzzle: Puzzle,
   findings: [Finding],
   fillers: [Shape],
-  orientations: [Orientation],
+  rules: Rules,
 ) -> List<Fault> {
-  proved require mirrors.are_closed(orientations)
+  proved require rules.are_closed()
   proved require every finding in findings {
-    finding.is_right(puzzle.examples, orientations, puzzle.allows_gaps)
+    finding.is_right(puzzle.examples, rules, puzzle.allows_gaps)
   }
 
-  claim result.is_empty() == is_fair(symbol, puzzle, findings, fillers, orientations)
-  claim if result.is_empty() {
-    are_steps_in_fillers(symbol.shape, findings, fillers, orientations)
-  }
+  claim result.is_empty() == is_fair(symbol, puzzle, findings, fillers, rules)
+  claim if result.is_empty() { are_steps_in_fillers(symbol.shape, findings, fillers, rules) }
 
   var faults = List<Fault>()
   for at, feature in symbol.features {
@@ -283,13 +242,13 @@ pub fn faults(
   for at, finding in findings {
     invariant faults.is_empty()
       == (has_known_features and every earlier in findings[..at] {
-        shows_feature_fairly(symbol, earlier, puzzle, orientations)
+        shows_feature_fairly(symbol, earlier, puzzle, rules)
       })
 
-    if feature_fault(symbol, finding, puzzle, orientations) is some(fault) { faults.push(fault) }
+    if feature_fault(symbol, finding, puzzle, rules) is some(fault) { faults.push(fault) }
   }
 
-  for piece in unseen_pieces(symbol.shape, findings, fillers, orientations) {
+  for piece in unseen_pieces(symbol.shape, findings, fillers, rules) {
     faults.push(:unseen_strokes(piece))
   }
 

@@ -6,29 +6,24 @@
 part remainders, proofs/matching, proofs/remainders
 
 import ./grid { Stroke }
-import ./mirrors { Orientation, Placement }
+import ./mirrors { Placement }
 import ./puzzles { Symbol }
-import ./shapes { Shape }
+import ./shapes { Rules, Shape }
 
 // The search for one feature's matches.
-pub data Search { examples: [Symbol], feature: Str, orientations: [Orientation], allows_gaps: Bool }
+pub data Search { examples: [Symbol], feature: Str, rules: Rules, allows_gaps: Bool }
 
 // The spec's rule: the shape appears in exactly the examples that have the feature.
-pub spec fn is_match(
-  shape: Shape,
-  examples: [Symbol],
-  feature: Str,
-  orientations: [Orientation],
-) -> Bool {
+pub spec fn is_match(shape: Shape, examples: [Symbol], feature: Str, rules: Rules) -> Bool {
   not shape.steps.is_empty() and every example in examples {
-    shape.occurs_in(example.shape, orientations) == example.features.has(feature)
+    shape.occurs_in(example.shape, rules) == example.features.has(feature)
   }
 }
 
 // The shape is in no example that lacks the feature.
 spec fn Search.is_distinctive(self, shape: Shape) -> Bool {
   not shape.steps.is_empty() and every example in @examples {
-    example.features.has(@feature) or not shape.occurs_in(example.shape, @orientations)
+    example.features.has(@feature) or not shape.occurs_in(example.shape, @rules)
   }
 }
 
@@ -61,40 +56,40 @@ fn Search.is_seen_without_feature(self, shape: Shape) -> Bool {
   claim if not shape.steps.is_empty() { result == not @is_distinctive(shape) }
 
   @examples.any(example => {
-    not example.features.has(@feature) and shape.appears_in(example.shape, @orientations)
+    not example.features.has(@feature) and shape.appears_in(example.shape, @rules)
   })
 }
 
 fn Search.is_piece_of(self, shape: Shape, other: Shape) -> Bool {
-  claim result == shape.occurs_in(other, @orientations) by {
-    shapes.piece_is_no_larger(shape, other, @orientations)
+  claim result == shape.occurs_in(other, @rules) by {
+    shapes.piece_is_no_larger(shape, other, @rules)
   }
 
-  shape.steps.size <= other.steps.size and shape.appears_in(other, @orientations)
+  shape.steps.size <= other.steps.size and shape.appears_in(other, @rules)
 }
 
 // The shape is one of the others, or a piece of one.
-pub spec fn is_among(shape: Shape, others: [Shape], orientations: [Orientation]) -> Bool {
-  any other in others { shape.occurs_in(other, orientations) }
+pub spec fn is_among(shape: Shape, others: [Shape], rules: Rules) -> Bool {
+  any other in others { shape.occurs_in(other, rules) }
 }
 
 // None of the shapes is a copy or a piece of another.
-pub spec fn are_rivals(listed: [Shape], orientations: [Orientation]) -> Bool {
+pub spec fn are_rivals(listed: [Shape], rules: Rules) -> Bool {
   every i, shape in listed {
-    every j, other in listed { i == j or not shape.occurs_in(other, orientations) }
+    every j, other in listed { i == j or not shape.occurs_in(other, rules) }
   }
 }
 
 // Adds the shape unless it can't match or is a piece of another, and drops its own pieces.
 fn Search.offer(self, edit kept: List<Shape>, shape: Shape) {
-  proved require not shape.steps.is_empty(), mirrors.are_closed(@orientations)
+  proved require not shape.steps.is_empty(), @rules.are_closed()
   claim every each in kept {
     (identical(each, shape) and @is_distinctive(shape))
       or any earlier in old kept { identical(each, earlier) }
   }
 
   claim @keeps_all_in(kept, shape) and @keeps_as_much(kept, old kept)
-  claim if are_rivals(old kept, @orientations) { are_rivals(kept, @orientations) }
+  claim if are_rivals(old kept, @rules) { are_rivals(kept, @rules) }
 
   if @is_seen_without_feature(shape) {
     // An example that has the shape has all of its pieces, so none of them can match either.
@@ -113,8 +108,8 @@ fn Search.offer(self, edit kept: List<Shape>, shape: Shape) {
   kept.push(shape)
 
   // Each shape that was dropped is a piece of the new one.
-  prove every other in before { is_among(other, kept, @orientations) } by {
-    shapes.fits_in_place(other, other, @orientations)
+  prove every other in before { is_among(other, kept, @rules) } by {
+    shapes.fits_in_place(other, other, @rules)
   }
 
   // So whatever it stood for is still kept.
@@ -130,7 +125,7 @@ fn Search.offer_components(
   edit offered: Set<List<Stroke>>,
   shape: Shape,
 ) {
-  proved require mirrors.are_closed(@orientations), @is_in_order(kept, offered)
+  proved require @rules.are_closed(), @is_in_order(kept, offered)
   claim every each in kept {
     (is_part(each, @allows_gaps) and @is_distinctive(each) and each.is_cut_from(shape))
       or any earlier in old kept { identical(each, earlier) }
@@ -162,16 +157,16 @@ fn Search.offer_components(
 spec fn Search.is_narrowed(self, shape: Shape, candidates: [Shape], symbol: Shape) -> Bool {
   is_part(shape, @allows_gaps)
     and @is_distinctive(shape)
-    and shape.occurs_in(symbol, @orientations)
+    and shape.occurs_in(symbol, @rules)
     and any candidate in candidates { shape.is_cut_from(candidate) }
 }
 
 // Returns the largest pieces of the candidates that the symbol has too.
 fn Search.narrow(self, candidates: [Shape], symbol: Shape) -> List<Shape> {
-  proved require mirrors.are_closed(@orientations)
+  proved require @rules.are_closed()
   proved require every candidate in candidates { is_part(candidate, @allows_gaps) }
   claim every shape in result { @is_narrowed(shape, candidates, symbol) }
-  claim are_rivals(result, @orientations)
+  claim are_rivals(result, @rules)
   claim every candidate in candidates { @keeps_parts_in_both(result, candidate, symbol) }
 
   var kept = List<Shape>(), offered = Set<List<Stroke>>()
@@ -179,7 +174,7 @@ fn Search.narrow(self, candidates: [Shape], symbol: Shape) -> List<Shape> {
     // No part that an earlier candidate shares with the symbol has been lost.
     invariant every earlier in candidates[..at] { @keeps_parts_in_both(kept, earlier, symbol) }
 
-    if candidate.appears_in(symbol, @orientations) {
+    if candidate.appears_in(symbol, @rules) {
       @offer(edit kept, candidate)
     } else {
       @offer_overlaps(edit kept, edit offered, candidate, symbol)
@@ -197,7 +192,7 @@ fn Search.offer_overlaps(
   candidate: Shape,
   symbol: Shape,
 ) {
-  proved require mirrors.are_closed(@orientations), @is_in_order(kept, offered)
+  proved require @rules.are_closed(), @is_in_order(kept, offered)
   claim every shape in kept {
     @is_narrowed(shape, [candidate], symbol)
       or any earlier in old kept { identical(shape, earlier) }
@@ -206,7 +201,7 @@ fn Search.offer_overlaps(
   claim @keeps_parts_in_both(kept, candidate, symbol)
   claim @keeps_as_much(kept, old kept) and @is_in_order(kept, offered)
 
-  placements = candidate.placements_on(symbol, @orientations)
+  placements = candidate.placements_on(symbol, @rules.orientations)
   for placement in placements {
     invariant @keeps_as_much(kept, old kept) and @is_in_order(kept, offered)
     invariant every shape in kept {
@@ -223,26 +218,26 @@ fn Search.offer_overlaps(
 
   prove every part: Shape {
     if is_part(part, @allows_gaps)
-        and part.occurs_in(candidate, @orientations)
-        and part.occurs_in(symbol, @orientations) {
+        and part.occurs_in(candidate, @rules)
+        and part.occurs_in(symbol, @rules) {
       @keeps(kept, part)
     }
   } by {
-    shapes.copies_line_up(part, candidate, symbol, @orientations)
+    shapes.copies_line_up(part, candidate, symbol, @rules)
   }
 }
 
 pub spec fn Search.are_matches(self, listed: [Shape]) -> Bool {
   every shape in listed {
-    is_part(shape, @allows_gaps) and is_match(shape, @examples, @feature, @orientations)
+    is_part(shape, @allows_gaps) and is_match(shape, @examples, @feature, @rules)
   }
 }
 
 // No match is missed: each one is in the list, or is a piece of a shape that is.
 pub spec fn Search.is_complete(self, listed: [Shape]) -> Bool {
   every part: Shape {
-    if is_part(part, @allows_gaps) and is_match(part, @examples, @feature, @orientations) {
-      is_among(part, listed, @orientations)
+    if is_part(part, @allows_gaps) and is_match(part, @examples, @feature, @rules) {
+      is_among(part, listed, @rules)
     }
   }
 }
@@ -250,15 +245,15 @@ pub spec fn Search.is_complete(self, listed: [Shape]) -> Bool {
 // Returns the matches that aren't pieces of other matches, largest first. Each has the coordinates
 // that it has in the first example with the feature.
 pub fn Search.largest_matches(self) -> List<Shape> {
-  proved require mirrors.are_closed(@orientations)
-  claim @are_matches(result) and are_rivals(result, @orientations)
+  proved require @rules.are_closed()
+  claim @are_matches(result) and are_rivals(result, @rules)
   claim if any example in @examples { example.features.has(@feature) } { @is_complete(result) }
 
   first = @examples.first_where(example => example.features.has(@feature)) else return []
   var candidates = @components(first.shape)
   prove every part: Shape {
-    if is_part(part, @allows_gaps) and part.occurs_in(first.shape, @orientations) {
-      is_among(part, candidates, @orientations)
+    if is_part(part, @allows_gaps) and part.occurs_in(first.shape, @rules) {
+      is_among(part, candidates, @rules)
     }
   } by {
     part_is_in_a_component(self, part, candidates, first.shape)
@@ -268,13 +263,13 @@ pub fn Search.largest_matches(self) -> List<Shape> {
     invariant every shape in candidates { is_part(shape, @allows_gaps) }
     invariant @is_complete(candidates)
     invariant if any earlier in @examples[..at] { earlier.features.has(@feature) } {
-      are_rivals(candidates, @orientations)
+      are_rivals(candidates, @rules)
     }
 
     invariant every shape in candidates {
       every earlier in @examples[..at] {
         if earlier.features.has(@feature) {
-          @is_distinctive(shape) and shape.occurs_in(earlier.shape, @orientations)
+          @is_distinctive(shape) and shape.occurs_in(earlier.shape, @rules)
         }
       }
     }
@@ -290,15 +285,15 @@ pub spec fn Search.has_match_in(self, symbol: Shape) -> Bool {
   opaque
   any part: Shape {
     is_part(part, @allows_gaps)
-      and is_match(part, @examples, @feature, @orientations)
-      and part.occurs_in(symbol, @orientations)
+      and is_match(part, @examples, @feature, @rules)
+      and part.occurs_in(symbol, @rules)
   }
 }
 
 // Returns the largest matches that appear in the symbol. Each is cut from a listed one.
 pub fn Search.matches_in(self, symbol: Shape, listed: [Shape]) -> List<Shape> {
-  proved require mirrors.are_closed(@orientations), @are_matches(listed), @is_complete(listed)
-  claim @are_matches(result) and every piece in result { piece.occurs_in(symbol, @orientations) }
+  proved require @rules.are_closed(), @are_matches(listed), @is_complete(listed)
+  claim @are_matches(result) and every piece in result { piece.occurs_in(symbol, @rules) }
   claim result.is_empty() == not @has_match_in(symbol)
 
   @narrow(listed, symbol)

@@ -9,7 +9,7 @@ fn search_for_x(puzzle: Puzzle) -> List<Shape> {
   Search {
     examples: puzzle.examples,
     feature: "x",
-    orientations,
+    rules: Rules { orientations },
     allows_gaps: puzzle.allows_gaps,
   }.largest_matches()
 }

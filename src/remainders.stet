@@ -24,7 +24,7 @@ pub spec fn Search.leaves(self, taken: Shape, whole: Shape, piece: Shape) -> Boo
 
 spec fn Search.is_one_copy(self, taken: Shape, whole: Shape, parts: [Shape]) -> Bool {
   opaque
-  any part in parts { whole.has_copy(taken, part, @orientations) }
+  any part in parts { whole.has_copy(taken, part, @rules) }
 }
 
 pub spec fn Search.is_some_copies(self, taken: Shape, whole: Shape, parts: [Shape]) -> Bool {
@@ -50,8 +50,8 @@ pub spec fn Search.lists_remainders(self, listed: [Shape], whole: Shape, part: S
   opaque
   every taken: Shape {
     every piece: Shape {
-      if whole.has_copy(taken, part, @orientations) and @leaves(taken, whole, piece) {
-        any shape in listed { shape.occurs_in(piece, @orientations) }
+      if whole.has_copy(taken, part, @rules) and @leaves(taken, whole, piece) {
+        any shape in listed { shape.occurs_in(piece, @rules) }
       }
     }
   }
@@ -68,7 +68,7 @@ pub spec fn Search.lists_all_remainders(
   every taken: Shape {
     every piece: Shape {
       if @is_some_copies(taken, whole, parts) and @leaves(taken, whole, piece) {
-        any shape in listed { shape.occurs_in(piece, @orientations) }
+        any shape in listed { shape.occurs_in(piece, @rules) }
       }
     }
   }
@@ -109,7 +109,7 @@ fn combinations(copies: [Shape]) -> List<Shape> {
 }
 
 fn Search.has_matching_piece(self, shape: Shape) -> Bool {
-  proved require mirrors.are_closed(@orientations)
+  proved require @rules.are_closed()
   claim every piece: Shape {
     if is_part(piece, @allows_gaps) and @is_distinctive(piece) and piece.is_cut_from(shape) {
       result
@@ -131,13 +131,13 @@ fn Search.has_matching_piece(self, shape: Shape) -> Bool {
 // Returns the copies of the parts that leave a match behind when they're taken out singly. No other
 // copy can be in a combination that does.
 fn Search.spare_copies(self, whole: Shape, parts: [Shape]) -> List<Shape> {
-  proved require mirrors.are_closed(@orientations)
+  proved require @rules.are_closed()
   claim every drawn in result { @is_one_copy(drawn, whole, parts) }
   claim every drawn: Shape {
     if @is_one_copy(drawn, whole, parts) { @has_if_spare(result, drawn, whole) }
   }
 
-  copies = parts.flat_map(part => whole.copies_of(part, @orientations))
+  copies = parts.flat_map(part => whole.copies_of(part, @rules))
   prove every drawn in copies { @is_one_copy(drawn, whole, parts) }
   prove every drawn: Shape {
     if @is_one_copy(drawn, whole, parts) {
@@ -182,7 +182,7 @@ fn Search.offer_remainder(self, edit kept: List<Shape>, piece: Shape) {
 
 // Offers each piece that's left once these steps are taken out.
 fn Search.take_out(self, edit kept: List<Shape>, taken: Shape, whole: Shape) {
-  proved require mirrors.are_closed(@orientations)
+  proved require @rules.are_closed()
   claim every each in kept {
     @leaves(taken, whole, each) or any earlier in old kept { identical(each, earlier) }
   }
@@ -229,8 +229,7 @@ fn Search.take_out(self, edit kept: List<Shape>, taken: Shape, whole: Shape) {
 // left and still match. If the copies can't all go, each choice of them can leave a different
 // piece.
 pub fn Search.remainders(self, whole: Shape, parts: [Shape]) -> Listing {
-  proved require mirrors.are_closed(@orientations),
-    is_match(whole, @examples, @feature, @orientations)
+  proved require @rules.are_closed(), is_match(whole, @examples, @feature, @rules)
   claim @are_matches(result.shapes)
   claim if parts.is_empty() { result.shapes.is_empty() }
   claim every piece in result.shapes {
@@ -241,9 +240,7 @@ pub fn Search.remainders(self, whole: Shape, parts: [Shape]) -> Listing {
 
   claim every part in parts {
     every taken: Shape {
-      if whole.has_copy(taken, part, @orientations) {
-        @lists_what_is_left(result.shapes, taken, whole)
-      }
+      if whole.has_copy(taken, part, @rules) { @lists_what_is_left(result.shapes, taken, whole) }
     }
   }
 
@@ -267,7 +264,7 @@ pub fn Search.remainders(self, whole: Shape, parts: [Shape]) -> Listing {
     }
   }
 
-  prove every piece in kept { is_match(piece, @examples, @feature, @orientations) }
+  prove every piece in kept { is_match(piece, @examples, @feature, @rules) }
 
   prove every choice in choices { @is_some_copies(choice, whole, parts) } by {
     choice_is_some_copies(self, choice, whole, parts, spare)

@@ -9,6 +9,11 @@ import ./touching
 pub type Shape { pub readonly steps: Set<Stroke> }
   claim every step in @steps { step.is_step() }
 
+// A puzzle's rules for where a shape appears.
+pub data Rules { orientations: [Orientation] }
+
+pub spec fn Rules.are_closed(self) -> Bool { mirrors.are_closed(@orientations) }
+
 pub fn Shape.of(strokes: [Stroke]) -> Shape {
   claim every step: Stroke {
     result.steps.has(step) == any stroke in strokes { stroke.steps().has(step) }
@@ -101,9 +106,9 @@ pub spec fn Shape.fits(self, symbol: Shape, placement: Placement) -> Bool {
 
 // What it means for a shape to appear in a symbol: some shift, in one of the orientations, puts
 // every one of its steps on a step of the symbol.
-pub spec fn Shape.occurs_in(self, symbol: Shape, orientations: [Orientation]) -> Bool {
+pub spec fn Shape.occurs_in(self, symbol: Shape, rules: Rules) -> Bool {
   @steps.is_empty() or any placement: Placement {
-    orientations.has(placement.orientation) and @fits(symbol, placement)
+    rules.orientations.has(placement.orientation) and @fits(symbol, placement)
   }
 }
 
@@ -132,21 +137,21 @@ fn Shape.has_all_placed(self, part: Shape, placement: Placement) -> Bool {
 }
 
 // Other strokes of the symbol may touch, cross or continue the shape.
-pub fn Shape.appears_in(self, symbol: Shape, orientations: [Orientation]) -> Bool {
-  claim result == @occurs_in(symbol, orientations)
+pub fn Shape.appears_in(self, symbol: Shape, rules: Rules) -> Bool {
+  claim result == @occurs_in(symbol, rules)
 
   if @steps.is_empty() { return true }
 
   // Wherever the shape is, its first step is on one of the symbol's.
   anchor = @steps.key_at(0)
-  orientations.any(orientation => symbol.steps.any(target => {
+  rules.orientations.any(orientation => symbol.steps.any(target => {
     orientation.aligning(anchor, target) is some(placement)
       and symbol.has_all_placed(self, placement)
   }))
 }
 
-pub fn Shape.is_copy_of(self, other: Shape, orientations: [Orientation]) -> Bool {
-  @steps.size == other.steps.size and @appears_in(other, orientations)
+pub fn Shape.is_copy_of(self, other: Shape, rules: Rules) -> Bool {
+  @steps.size == other.steps.size and @appears_in(other, rules)
 }
 
 // None of the shape's steps that are in the group touches one that isn't.
@@ -319,28 +324,28 @@ pub fn Shape.under(self, part: Shape, placement: Placement) -> Shape {
 }
 
 // The drawn steps are this shape's, and are just where the part lands in one of the orientations.
-pub spec fn Shape.has_copy(self, drawn: Shape, part: Shape, orientations: [Orientation]) -> Bool {
+pub spec fn Shape.has_copy(self, drawn: Shape, part: Shape, rules: Rules) -> Bool {
   not drawn.steps.is_empty() and drawn.is_cut_from(self) and any placement: Placement {
-    orientations.has(placement.orientation) and drawn.is_image_of(part, placement)
+    rules.orientations.has(placement.orientation) and drawn.is_image_of(part, placement)
   }
 }
 
 // Returns each placement that puts all of the part on this shape.
-pub fn Shape.places_for(self, part: Shape, orientations: [Orientation]) -> List<Placement> {
+pub fn Shape.places_for(self, part: Shape, rules: Rules) -> List<Placement> {
   claim every placement: Placement {
     result.has(placement)
       == (not part.steps.is_empty()
-        and orientations.has(placement.orientation)
+        and rules.orientations.has(placement.orientation)
         and part.fits(self, placement))
   }
 
   var places = List<Placement>()
   if part.steps.is_empty() { return places }
   anchor = part.steps.key_at(0)
-  for at, orientation in orientations {
+  for at, orientation in rules.orientations {
     invariant every placement: Placement {
       places.has(placement)
-        == (orientations[..at].has(placement.orientation) and part.fits(self, placement))
+        == (rules.orientations[..at].has(placement.orientation) and part.fits(self, placement))
     }
 
     spec before = places
@@ -362,17 +367,17 @@ pub fn Shape.places_for(self, part: Shape, orientations: [Orientation]) -> List<
 }
 
 // Returns each copy of the part that's in this shape. Copies may overlap.
-pub fn Shape.copies_of(self, part: Shape, orientations: [Orientation]) -> List<Shape> {
-  claim every drawn in result { @has_copy(drawn, part, orientations) }
+pub fn Shape.copies_of(self, part: Shape, rules: Rules) -> List<Shape> {
+  claim every drawn in result { @has_copy(drawn, part, rules) }
   claim every drawn: Shape {
-    if @has_copy(drawn, part, orientations) {
+    if @has_copy(drawn, part, rules) {
       any found in result { found.has_same_steps(drawn) }
     }
   } by {
-    copy_is_listed(self, drawn, part, orientations, result)
+    copy_is_listed(self, drawn, part, rules, result)
   }
 
-  @places_for(part, orientations).map(placement => @under(part, placement))
+  @places_for(part, rules).map(placement => @under(part, placement))
 }
 
 pub fn Shape.without(self, other: Shape) -> Shape {

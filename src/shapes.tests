@@ -39,7 +39,8 @@ test "a shape's strokes draw it again" (lines: List<Line>) {
 }
 
 fn appears(part: Str, symbol: Str, permitted: [Mirror]) -> Bool {
-  shape(part).appears_in(shape(symbol), mirrors.orientations(permitted))
+  orientations = mirrors.orientations(permitted)
+  shape(part).appears_in(shape(symbol), Rules { orientations })
 }
 
 test "a shape is found after a shift, and inside longer strokes" {
@@ -85,7 +86,8 @@ test "finding a shape agrees with trying every shift" (
 ) {
   small = Shape.of(strokes_of(part))
   large = Shape.of(strokes_of(symbol))
-  expect small.appears_in(large, mirrors.orientations(permitted))
+  orientations = mirrors.orientations(permitted)
+  expect small.appears_in(large, Rules { orientations })
     == model.appears(model.ink_of(small), model.ink_of(large), permitted)
 }
 

@@ -5,11 +5,11 @@ proof fn pieces_settle_it(
   shape: Shape,
   findings: [Finding],
   fillers: [Shape],
-  orientations: [Orientation],
+  rules: Rules,
   rest: Shape,
   pieces: [Shape],
 ) {
-  require mirrors.are_closed(orientations), is_leftover(rest, shape, findings, orientations)
+  require rules.are_closed(), is_leftover(rest, shape, findings, rules)
   require every piece in pieces {
     not piece.steps.is_empty() and piece.is_connected() and piece.stands_alone_in(rest)
   }
@@ -18,14 +18,14 @@ proof fn pieces_settle_it(
     any piece in pieces { piece.steps.has(step) }
   }
 
-  claim has_only_shown_strokes(shape, findings, fillers, orientations) == every piece in pieces {
-    any filler in fillers { piece.occurs_in(filler, orientations) }
+  claim has_only_shown_strokes(shape, findings, fillers, rules) == every piece in pieces {
+    any filler in fillers { piece.occurs_in(filler, rules) }
   }
 
   prove every joined: Shape {
     if not joined.steps.is_empty()
         and joined.is_connected()
-        and every step in joined.steps { is_unexplained(step, shape, findings, orientations) } {
+        and every step in joined.steps { is_unexplained(step, shape, findings, rules) } {
       any piece in pieces { joined.is_cut_from(piece) }
     }
   } by {
@@ -42,14 +42,14 @@ pub proof fn twins_stay_together(
   puzzle: Puzzle,
   findings: [Finding],
   fillers: [Shape],
-  orientations: [Orientation],
+  rules: Rules,
 ) {
   spec examples = puzzle.examples
 
   require evidence.covers_features(findings, examples),
     every finding in findings { finding.has_its_twins(examples) }
 
-  claim if is_fair(symbol, puzzle, findings, fillers, orientations) {
+  claim if is_fair(symbol, puzzle, findings, fillers, rules) {
     every feature in symbol.features {
       every other: Text {
         if evidence.are_twins(examples, feature, other) { symbol.features.has(other) }
@@ -70,12 +70,12 @@ spec fn are_steps_in_fillers(
   shape: Shape,
   findings: [Finding],
   fillers: [Shape],
-  orientations: [Orientation],
+  rules: Rules,
 ) -> Bool {
   every step in shape.steps {
-    not is_unexplained(step, shape, findings, orientations) or any filler in fillers {
+    not is_unexplained(step, shape, findings, rules) or any filler in fillers {
       any placement: Placement {
-        orientations.has(placement.orientation) and filler.covers(step, placement)
+        rules.orientations.has(placement.orientation) and filler.covers(step, placement)
       }
     }
   }
@@ -85,19 +85,19 @@ proof fn pieces_show_steps(
   shape: Shape,
   findings: [Finding],
   fillers: [Shape],
-  orientations: [Orientation],
+  rules: Rules,
   rest: Shape,
   pieces: [Shape],
 ) {
-  require is_leftover(rest, shape, findings, orientations)
+  require is_leftover(rest, shape, findings, rules)
   require every step in rest.steps {
     any piece in pieces { piece.steps.has(step) }
   }
 
   claim if every piece in pieces {
-    any filler in fillers { piece.occurs_in(filler, orientations) }
+    any filler in fillers { piece.occurs_in(filler, rules) }
   } {
-    are_steps_in_fillers(shape, findings, fillers, orientations)
+    are_steps_in_fillers(shape, findings, fillers, rules)
   }
 }
 
@@ -108,13 +108,12 @@ pub proof fn steps_are_shown(
   examples: [Symbol],
   findings: [Finding],
   fillers: [Shape],
-  orientations: [Orientation],
+  rules: Rules,
 ) {
-  require mirrors.are_closed(orientations),
-    are_steps_in_fillers(shape, findings, fillers, orientations)
+  require rules.are_closed(), are_steps_in_fillers(shape, findings, fillers, rules)
   require every finding in findings {
     every part in finding.matches {
-      any example in examples { part.occurs_in(example.shape, orientations) }
+      any example in examples { part.occurs_in(example.shape, rules) }
     }
   }
 
@@ -122,18 +121,16 @@ pub proof fn steps_are_shown(
     any example in examples { filler.is_cut_from(example.shape) }
   }
 
-  claim every step in shape.steps { is_shown_step(step, examples, orientations) }
+  claim every step in shape.steps { is_shown_step(step, examples, rules) }
 
   prove every step in shape.steps {
     every finding in findings {
       every part in finding.matches {
-        if is_in_copy(step, shape, part, orientations) {
-          is_shown_step(step, examples, orientations)
-        }
+        if is_in_copy(step, shape, part, rules) { is_shown_step(step, examples, rules) }
       }
     }
   } by {
-    copied_step_is_shown(step, shape, part, examples, orientations)
+    copied_step_is_shown(step, shape, part, examples, rules)
   }
 }
 
@@ -142,21 +139,21 @@ proof fn copied_step_is_shown(
   shape: Shape,
   part: Shape,
   examples: [Symbol],
-  orientations: [Orientation],
+  rules: Rules,
 ) {
-  require mirrors.are_closed(orientations), is_in_copy(step, shape, part, orientations)
-  require any example in examples { part.occurs_in(example.shape, orientations) }
-  claim is_shown_step(step, examples, orientations)
+  require rules.are_closed(), is_in_copy(step, shape, part, rules)
+  require any example in examples { part.occurs_in(example.shape, rules) }
+  claim is_shown_step(step, examples, rules)
 
   prove every drawn: Shape {
     every example in examples {
-      if shape.has_copy(drawn, part, orientations) and part.occurs_in(example.shape, orientations) {
-        drawn.occurs_in(example.shape, orientations)
+      if shape.has_copy(drawn, part, rules) and part.occurs_in(example.shape, rules) {
+        drawn.occurs_in(example.shape, rules)
       }
     }
   } by {
-    shapes.copy_occurs_in_its_part(shape, drawn, part, orientations)
-    shapes.occurs_in_turn(drawn, part, example.shape, orientations)
+    shapes.copy_occurs_in_its_part(shape, drawn, part, rules)
+    shapes.occurs_in_turn(drawn, part, example.shape, rules)
   }
 }
 
@@ -166,20 +163,19 @@ pub proof fn every_match_agrees(
   finding: Finding,
   part: Shape,
   puzzle: Puzzle,
-  orientations: [Orientation],
+  rules: Rules,
 ) {
-  require mirrors.are_closed(orientations),
-    shows_feature_fairly(symbol, finding, puzzle, orientations)
-  require finding.is_right(puzzle.examples, orientations, puzzle.allows_gaps)
+  require rules.are_closed(), shows_feature_fairly(symbol, finding, puzzle, rules)
+  require finding.is_right(puzzle.examples, rules, puzzle.allows_gaps)
   require matching.is_part(part, puzzle.allows_gaps),
-    matching.is_match(part, puzzle.examples, finding.feature, orientations)
-  claim part.occurs_in(symbol.shape, orientations) == symbol.features.has(finding.feature)
+    matching.is_match(part, puzzle.examples, finding.feature, rules)
+  claim part.occurs_in(symbol.shape, rules) == symbol.features.has(finding.feature)
 
   prove every listed in finding.matches {
-    if part.occurs_in(listed, orientations) and listed.occurs_in(symbol.shape, orientations) {
-      part.occurs_in(symbol.shape, orientations)
+    if part.occurs_in(listed, rules) and listed.occurs_in(symbol.shape, rules) {
+      part.occurs_in(symbol.shape, rules)
     }
   } by {
-    shapes.occurs_in_turn(part, listed, symbol.shape, orientations)
+    shapes.occurs_in_turn(part, listed, symbol.shape, rules)
   }
 }

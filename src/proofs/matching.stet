@@ -3,7 +3,7 @@ part of matching
 // If the part could still match, then it's a piece of a shape that has been kept.
 spec fn Search.keeps(self, kept: [Shape], part: Shape) -> Bool {
   opaque
-  not @is_distinctive(part) or is_among(part, kept, @orientations)
+  not @is_distinctive(part) or is_among(part, kept, @rules)
 }
 
 spec fn Search.keeps_as_much(self, kept: [Shape], before: [Shape]) -> Bool {
@@ -14,21 +14,21 @@ spec fn Search.keeps_as_much(self, kept: [Shape], before: [Shape]) -> Bool {
 
 spec fn Search.keeps_all_in(self, kept: [Shape], shape: Shape) -> Bool {
   every part: Shape {
-    if part.occurs_in(shape, @orientations) { @keeps(kept, part) }
+    if part.occurs_in(shape, @rules) { @keeps(kept, part) }
   }
 }
 
 spec fn Search.keeps_parts_in(self, kept: [Shape], shape: Shape) -> Bool {
   every part: Shape {
-    if is_part(part, @allows_gaps) and part.occurs_in(shape, @orientations) { @keeps(kept, part) }
+    if is_part(part, @allows_gaps) and part.occurs_in(shape, @rules) { @keeps(kept, part) }
   }
 }
 
 spec fn Search.keeps_parts_in_both(self, kept: [Shape], shape: Shape, symbol: Shape) -> Bool {
   every part: Shape {
     if is_part(part, @allows_gaps)
-        and part.occurs_in(shape, @orientations)
-        and part.occurs_in(symbol, @orientations) {
+        and part.occurs_in(shape, @rules)
+        and part.occurs_in(symbol, @rules) {
       @keeps(kept, part)
     }
   }
@@ -42,7 +42,7 @@ spec fn Search.keeps_overlap(
   placement: Placement,
 ) -> Bool {
   every part: Shape {
-    if is_part(part, @allows_gaps) and shape.shares(part, symbol, placement, @orientations) {
+    if is_part(part, @allows_gaps) and shape.shares(part, symbol, placement, @rules.orientations) {
       @keeps(kept, part)
     }
   }
@@ -51,14 +51,12 @@ spec fn Search.keeps_overlap(
 // The part appears in what the strokes draw.
 spec fn Search.is_in_drawing(self, part: Shape, strokes: [Stroke]) -> Bool {
   opaque
-  any shape: Shape {
-    shape.is_drawn_by(strokes) and part.occurs_in(shape, @orientations)
-  }
+  any shape: Shape { shape.is_drawn_by(strokes) and part.occurs_in(shape, @rules) }
 }
 
 // Nothing is kept twice, and nothing would be gained by offering a shape again.
 spec fn Search.is_in_order(self, kept: [Shape], offered: Set<List<Stroke>>) -> Bool {
-  are_rivals(kept, @orientations) and every strokes in offered {
+  are_rivals(kept, @rules) and every strokes in offered {
     every part: Shape {
       if @is_in_drawing(part, strokes) { @keeps(kept, part) }
     }
@@ -68,7 +66,7 @@ spec fn Search.is_in_order(self, kept: [Shape], offered: Set<List<Stroke>>) -> B
 proof fn same_strokes_are_kept(search: Search, shape: Shape, strokes: [Stroke]) {
   require shape.is_drawn_by(strokes)
   claim every part: Shape {
-    search.is_in_drawing(part, strokes) == part.occurs_in(shape, search.orientations)
+    search.is_in_drawing(part, strokes) == part.occurs_in(shape, search.rules)
   }
 
   prove every other: Shape {
@@ -77,36 +75,32 @@ proof fn same_strokes_are_kept(search: Search, shape: Shape, strokes: [Stroke]) 
 }
 
 proof fn pieces_are_seen_too(search: Search, kept: [Shape], shape: Shape) {
-  require mirrors.are_closed(search.orientations),
-    not shape.steps.is_empty(),
-    not search.is_distinctive(shape)
+  require search.rules.are_closed(), not shape.steps.is_empty(), not search.is_distinctive(shape)
   claim search.keeps_all_in(kept, shape)
 
   prove every part: Shape {
     every example in search.examples {
-      if part.occurs_in(shape, search.orientations)
-          and shape.occurs_in(example.shape, search.orientations) {
-        part.occurs_in(example.shape, search.orientations)
+      if part.occurs_in(shape, search.rules) and shape.occurs_in(example.shape, search.rules) {
+        part.occurs_in(example.shape, search.rules)
       }
     }
   } by {
-    shapes.occurs_in_turn(part, shape, example.shape, search.orientations)
+    shapes.occurs_in_turn(part, shape, example.shape, search.rules)
   }
 }
 
 proof fn pieces_are_kept_too(search: Search, kept: [Shape], shape: Shape) {
-  require mirrors.are_closed(search.orientations), is_among(shape, kept, search.orientations)
+  require search.rules.are_closed(), is_among(shape, kept, search.rules)
   claim search.keeps_all_in(kept, shape)
 
   prove every part: Shape {
     every other in kept {
-      if part.occurs_in(shape, search.orientations)
-          and shape.occurs_in(other, search.orientations) {
-        part.occurs_in(other, search.orientations)
+      if part.occurs_in(shape, search.rules) and shape.occurs_in(other, search.rules) {
+        part.occurs_in(other, search.rules)
       }
     }
   } by {
-    shapes.occurs_in_turn(part, shape, other, search.orientations)
+    shapes.occurs_in_turn(part, shape, other, search.rules)
   }
 }
 
@@ -132,8 +126,8 @@ proof fn part_fits_a_component(
 
 proof fn part_is_in_a_component(search: Search, part: Shape, pieces: [Shape], shape: Shape) {
   require search.are_components(pieces, shape), is_part(part, search.allows_gaps)
-  require part.occurs_in(shape, search.orientations)
-  claim is_among(part, pieces, search.orientations)
+  require part.occurs_in(shape, search.rules)
+  claim is_among(part, pieces, search.rules)
 
   prove every placement: Placement {
     if part.fits(shape, placement) {
@@ -150,8 +144,8 @@ proof fn parts_are_kept(search: Search, kept: [Shape], pieces: [Shape], shape: S
   claim search.keeps_parts_in(kept, shape)
 
   prove every part: Shape {
-    if is_part(part, search.allows_gaps) and part.occurs_in(shape, search.orientations) {
-      is_among(part, pieces, search.orientations)
+    if is_part(part, search.allows_gaps) and part.occurs_in(shape, search.rules) {
+      is_among(part, pieces, search.rules)
     }
   } by {
     part_is_in_a_component(search, part, pieces, shape)

@@ -62,7 +62,7 @@ spec fn Search.has_if_spare(self, spare: [Shape], drawn: Shape, whole: Shape) ->
 }
 
 proof fn match_is_in_a_component(search: Search, piece: Shape, pieces: [Shape], shape: Shape) {
-  require mirrors.are_closed(search.orientations), search.are_components(pieces, shape)
+  require search.rules.are_closed(), search.are_components(pieces, shape)
   require is_part(piece, search.allows_gaps), search.is_distinctive(piece), piece.is_cut_from(shape)
   claim any larger in pieces { piece.is_cut_from(larger) and search.is_distinctive(larger) }
 
@@ -70,7 +70,7 @@ proof fn match_is_in_a_component(search: Search, piece: Shape, pieces: [Shape], 
 }
 
 proof fn piece_is_a_component(search: Search, piece: Shape, pieces: [Shape], shape: Shape) {
-  require mirrors.are_closed(search.orientations), search.are_components(pieces, shape)
+  require search.rules.are_closed(), search.are_components(pieces, shape)
   require search.is_component(piece, shape), search.is_distinctive(piece)
   claim any found in pieces { search.is_distinctive(found) and found.is_cut_from(piece) }
 
@@ -195,13 +195,11 @@ pub proof fn copies_do_too(
   part: Shape,
 ) {
   require every taken: Shape {
-    if whole.has_copy(taken, part, search.orientations) {
-      search.lists_what_is_left(pieces, taken, whole)
-    }
+    if whole.has_copy(taken, part, search.rules) { search.lists_what_is_left(pieces, taken, whole) }
   }
 
   require every piece in pieces {
-    any shape in listed { shape.occurs_in(piece, search.orientations) }
+    any shape in listed { shape.occurs_in(piece, search.rules) }
   }
 
   claim search.lists_remainders(listed, whole, part)
@@ -209,7 +207,7 @@ pub proof fn copies_do_too(
   prove every piece in pieces {
     every larger: Shape {
       if piece.is_cut_from(larger) {
-        any shape in listed { shape.occurs_in(larger, search.orientations) }
+        any shape in listed { shape.occurs_in(larger, search.rules) }
       }
     }
   }
@@ -229,7 +227,7 @@ pub proof fn copies_do_for_all(
   }
 
   require every piece in pieces {
-    any shape in listed { shape.occurs_in(piece, search.orientations) }
+    any shape in listed { shape.occurs_in(piece, search.rules) }
   }
 
   claim search.lists_all_remainders(listed, whole, parts)
@@ -237,7 +235,7 @@ pub proof fn copies_do_for_all(
   prove every piece in pieces {
     every larger: Shape {
       if piece.is_cut_from(larger) {
-        any shape in listed { shape.occurs_in(larger, search.orientations) }
+        any shape in listed { shape.occurs_in(larger, search.rules) }
       }
     }
   }

@@ -30,11 +30,9 @@ proof fn labeled_piece_is_connected(steps: [Stroke], labels: [Int], label: Int, 
   }
 }
 
-pub proof fn fits_in_place(part: Shape, shape: Shape, orientations: [Orientation]) {
+pub proof fn fits_in_place(part: Shape, shape: Shape, rules: Rules) {
   claim part.fits(shape, mirrors.in_place) == part.is_cut_from(shape)
-  claim if part.is_cut_from(shape) and mirrors.are_closed(orientations) {
-    part.occurs_in(shape, orientations)
-  }
+  claim if part.is_cut_from(shape) and rules.are_closed() { part.occurs_in(shape, rules) }
 }
 
 proof fn fits_in_turn(a: Shape, b: Shape, c: Shape, first: Placement, next: Placement) {
@@ -53,19 +51,17 @@ proof fn fits_in_turn(a: Shape, b: Shape, c: Shape, first: Placement, next: Plac
 }
 
 // A piece of a piece is a piece.
-pub proof fn occurs_in_turn(a: Shape, b: Shape, c: Shape, orientations: [Orientation]) {
-  require mirrors.are_closed(orientations),
-    a.occurs_in(b, orientations),
-    b.occurs_in(c, orientations)
-  claim a.occurs_in(c, orientations)
+pub proof fn occurs_in_turn(a: Shape, b: Shape, c: Shape, rules: Rules) {
+  require rules.are_closed(), a.occurs_in(b, rules), b.occurs_in(c, rules)
+  claim a.occurs_in(c, rules)
 
   prove every first: Placement {
     every next: Placement {
-      if orientations.has(first.orientation)
+      if rules.orientations.has(first.orientation)
           and a.fits(b, first)
-          and orientations.has(next.orientation)
+          and rules.orientations.has(next.orientation)
           and b.fits(c, next) {
-        a.occurs_in(c, orientations)
+        a.occurs_in(c, rules)
       }
     }
   } by {
@@ -105,30 +101,30 @@ pub proof fn fits_one_piece(part: Shape, shape: Shape, piece: Shape, placement: 
 }
 
 // If a part is in two shapes, some placement of one on the other lines those copies up.
-pub proof fn copies_line_up(part: Shape, shape: Shape, symbol: Shape, orientations: [Orientation]) {
-  require mirrors.are_closed(orientations), not part.steps.is_empty()
-  require part.occurs_in(shape, orientations), part.occurs_in(symbol, orientations)
+pub proof fn copies_line_up(part: Shape, shape: Shape, symbol: Shape, rules: Rules) {
+  require rules.are_closed(), not part.steps.is_empty()
+  require part.occurs_in(shape, rules), part.occurs_in(symbol, rules)
 
   spec is_lined_up = any placement: Placement {
-    orientations.has(placement.orientation)
+    rules.orientations.has(placement.orientation)
       and any own in shape.steps { symbol.covers(own, placement) }
-      and shape.shares(part, symbol, placement, orientations)
+      and shape.shares(part, symbol, placement, rules.orientations)
   }
 
   claim is_lined_up
 
   prove every inside: Placement {
     every onto: Placement {
-      if orientations.has(inside.orientation)
+      if rules.orientations.has(inside.orientation)
           and part.fits(shape, inside)
-          and orientations.has(onto.orientation)
+          and rules.orientations.has(onto.orientation)
           and part.fits(symbol, onto) {
         is_lined_up
       }
     }
   } by {
     spec placement = inside.undone().then(onto)
-    mirrors.placements_combine(orientations, inside.undone(), onto)
+    mirrors.placements_combine(rules.orientations, inside.undone(), onto)
     prove every step in part.steps {
       every own in shape.steps {
         every target in symbol.steps {
@@ -153,16 +149,10 @@ spec fn Shape.has_image(self, part: Shape, placement: Placement, copies: [Shape]
   not part.fits(self, placement) or any drawn in copies { drawn.is_image_of(part, placement) }
 }
 
-proof fn copy_is_listed(
-  shape: Shape,
-  drawn: Shape,
-  part: Shape,
-  orientations: [Orientation],
-  copies: [Shape],
-) {
-  require shape.has_copy(drawn, part, orientations)
+proof fn copy_is_listed(shape: Shape, drawn: Shape, part: Shape, rules: Rules, copies: [Shape]) {
+  require shape.has_copy(drawn, part, rules)
   require part.steps.is_empty() or every placement: Placement {
-    if orientations.has(placement.orientation) { shape.has_image(part, placement, copies) }
+    if rules.orientations.has(placement.orientation) { shape.has_image(part, placement, copies) }
   }
 
   claim any found in copies { found.has_same_steps(drawn) }
@@ -179,8 +169,8 @@ proof fn copy_is_listed(
   }
 }
 
-pub proof fn piece_is_no_larger(part: Shape, shape: Shape, orientations: [Orientation]) {
-  claim if part.occurs_in(shape, orientations) { part.steps.size <= shape.steps.size }
+pub proof fn piece_is_no_larger(part: Shape, shape: Shape, rules: Rules) {
+  claim if part.occurs_in(shape, rules) { part.steps.size <= shape.steps.size }
 
   prove every placement: Placement {
     if part.fits(shape, placement) { part.steps.size <= shape.steps.size }
@@ -215,18 +205,13 @@ pub proof fn stays_in_one_piece(part: Shape, shape: Shape, piece: Shape, step: S
   prove part.sets_apart(piece.steps.keys())
 }
 
-pub proof fn copy_occurs_in_its_part(
-  shape: Shape,
-  drawn: Shape,
-  part: Shape,
-  orientations: [Orientation],
-) {
-  require mirrors.are_closed(orientations), shape.has_copy(drawn, part, orientations)
-  claim drawn.occurs_in(part, orientations)
+pub proof fn copy_occurs_in_its_part(shape: Shape, drawn: Shape, part: Shape, rules: Rules) {
+  require rules.are_closed(), shape.has_copy(drawn, part, rules)
+  claim drawn.occurs_in(part, rules)
 
   prove every placement: Placement {
-    if orientations.has(placement.orientation) and drawn.is_image_of(part, placement) {
-      drawn.occurs_in(part, orientations)
+    if rules.orientations.has(placement.orientation) and drawn.is_image_of(part, placement) {
+      drawn.occurs_in(part, rules)
     }
   } by {
     prove drawn.fits(part, placement.undone())
