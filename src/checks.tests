@@ -296,7 +296,10 @@ fn expect_same_outcome(puzzle: Puzzle, moved: Puzzle) {
   for finding in before.findings {
     expect listed[finding.feature].size == finding.matches.size
     for part in finding.matches {
-      expect listed[finding.feature].any(other => other.is_copy_of(part, Rules { orientations }))
+      expect listed[finding.feature].any(other => other.is_copy_of(part, Rules {
+        orientations,
+        parts_stand_apart: false,
+      }))
     }
   }
 }
@@ -335,7 +338,7 @@ test "a solver who goes by any one match reads each supported test symbol correc
   for finding in outcome.findings {
     for part in finding.matches.map(model.ink_of) {
       for symbol in readable {
-        expect model.appears(part, model.ink_of(symbol.shape), puzzle.mirrors)
+        expect model.appears(part, model.ink_of(symbol.shape), model.settings_of(puzzle))
           == symbol.features.has(finding.feature)
       }
     }
@@ -369,14 +372,15 @@ test "the listed shapes and the verdicts are those of trying every subset" (seed
       found = finding.matches.map(model.ink_of)
       expect found.size == listed[finding.feature].size
       for ink in listed[finding.feature] {
-        expect found.any(other => model.is_copy(ink, other, puzzle.mirrors))
+        expect found.any(other => model.is_copy(ink, other, model.settings_of(puzzle)))
       }
 
       expect (finding.status() == :inferred) == model.is_inferred(puzzle, listed, finding.feature)
     }
 
-    expect outcome.fillers.map(model.ink_of)
-      == puzzle.examples.map(example => model.unexplained(example, listed, puzzle.mirrors))
+    expect outcome.fillers.map(model.ink_of) == puzzle.examples.map(
+      example => model.unexplained(example, listed, model.settings_of(puzzle))
+    )
     expect outcome.faults.map(each => each.is_empty())
       == puzzle.tests.map(symbol => model.is_supported(puzzle, listed, symbol))
   }

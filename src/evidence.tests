@@ -2,7 +2,7 @@ import ./mirrors
 
 fn findings_in(puzzle: puzzles.Puzzle) -> List<Finding> {
   orientations = mirrors.orientations(puzzle.mirrors)
-  weigh(puzzle.examples, Rules { orientations }, puzzle.allows_gaps)
+  weigh(puzzle.examples, Rules { orientations, parts_stand_apart: false }, puzzle.allows_gaps)
 }
 
 // Gives each feature's status, matches and twins.

@@ -9,7 +9,7 @@ fn search_for_x(puzzle: Puzzle) -> List<Shape> {
   Search {
     examples: puzzle.examples,
     feature: "x",
-    rules: Rules { orientations },
+    rules: Rules { orientations, parts_stand_apart: false },
     allows_gaps: puzzle.allows_gaps,
   }.largest_matches()
 }
@@ -62,22 +62,24 @@ test "the search agrees with trying every subset of an example" (seed: u32, allo
     Symbol { name: "{i}", features, shape: scribble(edit rng, 4 + 5 * features.size) }
   })
 
-  found = search_for_x(Puzzle { mirrors: permitted, allows_gaps, examples }).map(model.ink_of)
+  puzzle = Puzzle { mirrors: permitted, allows_gaps, examples }
+  settings = model.settings_of(puzzle)
+  found = search_for_x(puzzle).map(model.ink_of)
   expected = model.all_matches(
     examples.map(example => model.Example {
       ink: model.ink_of(example.shape),
       has_feature: example.features.has("x"),
     }),
-    permitted,
+    settings,
     allows_gaps,
   )
 
   for ink in expected {
-    expect found.any(larger => model.appears(ink, larger, permitted))
+    expect found.any(larger => model.appears(ink, larger, settings))
   }
 
   for ink in found {
     expect expected.has(ink)
-    expect found.count(other => model.appears(ink, other, permitted)) == 1
+    expect found.count(other => model.appears(ink, other, settings)) == 1
   }
 }

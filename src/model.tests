@@ -6,6 +6,12 @@ import ./shapes { Shape }
 pub type Spot = (Int, Int)
 pub type Ink = List<(Spot, Spot)>
 
+pub data Settings { permitted: [Mirror], is_apart: Bool }
+
+pub fn settings_of(puzzle: Puzzle) -> Settings {
+  Settings { permitted: puzzle.mirrors, is_apart: false }
+}
+
 pub fn ink_of(shape: Shape) -> Ink {
   shape.steps.map(step => ((Int(step.from.x), Int(step.from.y)), (Int(step.to.x), Int(step.to.y))))
 }
@@ -36,9 +42,9 @@ fn reflections(ink: Ink, permitted: [Mirror]) -> List<Ink> {
 
 // Returns the symbol's steps under each copy of the part. It tries every shift that can matter when
 // both are drawn between 0,0 and 3,3.
-fn copies(part: Ink, symbol: Ink, permitted: [Mirror]) -> List<Ink> {
+pub fn copies(part: Ink, symbol: Ink, settings: Settings) -> List<Ink> {
   var found = List<Ink>()
-  for each in reflections(part, permitted) {
+  for each in reflections(part, settings.permitted) {
     for dx in -3..=6 {
       for dy in -3..=6 {
         if not each.all(step => symbol.has(shifted(step, dx, dy))) { continue }
@@ -47,7 +53,12 @@ fn copies(part: Ink, symbol: Ink, permitted: [Mirror]) -> List<Ink> {
     }
   }
 
-  found
+  found.filter(drawn => not settings.is_apart or is_clear(drawn, symbol))
+}
+
+// The copy touches none of the symbol's other strokes.
+pub fn is_clear(drawn: Ink, symbol: Ink) -> Bool {
+  symbol.all(step => drawn.has(step) or not drawn.any(own => meet(own, step)))
 }
 
 fn shifted(step: (Spot, Spot), dx: Int, dy: Int) -> (Spot, Spot) {
@@ -56,12 +67,12 @@ fn shifted(step: (Spot, Spot), dx: Int, dy: Int) -> (Spot, Spot) {
   (min(from, to), max(from, to))
 }
 
-pub fn appears(part: Ink, symbol: Ink, permitted: [Mirror]) -> Bool {
-  not copies(part, symbol, permitted).is_empty()
+pub fn appears(part: Ink, symbol: Ink, settings: Settings) -> Bool {
+  not copies(part, symbol, settings).is_empty()
 }
 
-pub fn is_copy(a: Ink, b: Ink, permitted: [Mirror]) -> Bool {
-  a.size == b.size and appears(a, b, permitted)
+pub fn is_copy(a: Ink, b: Ink, settings: Settings) -> Bool {
+  a.size == b.size and appears(a, b, settings)
 }
 
 // Solves a + t(b - a) = c + u(d - c), with t and u from 0 to 1.
@@ -93,12 +104,12 @@ fn subsets_of(ink: Ink) -> List<Ink> {
 pub data Example { ink: Ink, has_feature: Bool }
 
 // Tries every subset of the steps of one example that has the feature.
-pub fn all_matches(examples: [Example], permitted: [Mirror], allows_gaps: Bool) -> List<Ink> {
+pub fn all_matches(examples: [Example], settings: Settings, allows_gaps: Bool) -> List<Ink> {
   first = examples.first_where(example => example.has_feature) else return []
   subsets_of(first.ink).filter(subset => {
     subset.size > 0
       and (allows_gaps or is_connected(subset))
-      and examples.all(example => appears(subset, example.ink, permitted) == example.has_feature)
+      and examples.all(example => appears(subset, example.ink, settings) == example.has_feature)
   })
 }
 
@@ -118,12 +129,12 @@ fn matches_of(puzzle: Puzzle, feature: Str) -> List<Ink> {
     has_feature: example.features.has(feature),
   })
 
-  all_matches(examples, puzzle.mirrors, puzzle.allows_gaps)
+  all_matches(examples, settings_of(puzzle), puzzle.allows_gaps)
 }
 
-fn largest(matches: [Ink], permitted: [Mirror]) -> List<Ink> {
+fn largest(matches: [Ink], settings: Settings) -> List<Ink> {
   matches.filter(ink => {
-    not matches.any(other => other.size > ink.size and appears(ink, other, permitted))
+    not matches.any(other => other.size > ink.size and appears(ink, other, settings))
   })
 }
 
@@ -138,8 +149,8 @@ fn is_cut_off(piece: Ink, whole: Ink, drawn: [Ink], allows_gaps: Bool) -> Bool {
 }
 
 // Returns the copies of the parts that could each be taken out of the whole, and leave a match.
-fn spare_copies(whole: Ink, matches: [Ink], parts: [Ink], permitted: [Mirror]) -> List<Ink> {
-  drawn = Set.of(parts.flat_map(part => copies(part, whole, permitted))).keys()
+fn spare_copies(whole: Ink, matches: [Ink], parts: [Ink], settings: Settings) -> List<Ink> {
+  drawn = Set.of(parts.flat_map(part => copies(part, whole, settings))).keys()
   drawn.filter(each => matches.any(piece => is_within(piece, whole) and are_apart(each, piece)))
 }
 
@@ -161,15 +172,15 @@ fn other_parts(puzzle: Puzzle, feature: Str) -> List<Ink> {
       theirs = showing(puzzle, other)
       theirs.size > own.size and own.all(name => theirs.has(name))
     })
-    .flat_map(other => largest(matches_of(puzzle, other), puzzle.mirrors))
+    .flat_map(other => largest(matches_of(puzzle, other), settings_of(puzzle)))
 }
 
 // Returns the shapes that have to be listed for the feature, some of them more than once.
 fn to_list(puzzle: Puzzle, feature: Str) -> List<Ink> {
   parts = other_parts(puzzle, feature)
   matches = matches_of(puzzle, feature)
-  largest(matches, puzzle.mirrors).flat_map(whole => {
-    spare = spare_copies(whole, matches, parts, puzzle.mirrors)
+  largest(matches, settings_of(puzzle)).flat_map(whole => {
+    spare = spare_copies(whole, matches, parts, settings_of(puzzle))
     [whole] + remainders(whole, matches, spare, puzzle.allows_gaps)
   })
 }
@@ -179,8 +190,8 @@ pub fn cut_short_features(puzzle: Puzzle) -> List<Text> {
   features_of(puzzle).filter(feature => {
     parts = other_parts(puzzle, feature)
     matches = matches_of(puzzle, feature)
-    largest(matches, puzzle.mirrors)
-      .any(whole => spare_copies(whole, matches, parts, puzzle.mirrors).size > 10)
+    largest(matches, settings_of(puzzle))
+      .any(whole => spare_copies(whole, matches, parts, settings_of(puzzle)).size > 10)
   })
 }
 
@@ -189,7 +200,7 @@ pub fn listed_shapes(puzzle: Puzzle) -> Map<Text, List<Ink>> {
   Map.of(features_of(puzzle), feature => {
     var listed = List<Ink>()
     for ink in to_list(puzzle, feature) {
-      if not listed.any(other => is_copy(ink, other, puzzle.mirrors)) { listed.push(ink) }
+      if not listed.any(other => is_copy(ink, other, settings_of(puzzle))) { listed.push(ink) }
     }
 
     (feature, listed)
@@ -205,9 +216,9 @@ pub fn is_inferred(puzzle: Puzzle, listed: Map<Text, List<Ink>>, feature: Str) -
   listed[feature].size == 1 and twins_of(puzzle, feature).is_empty()
 }
 
-pub fn unexplained(symbol: Symbol, listed: Map<Text, List<Ink>>, permitted: [Mirror]) -> Ink {
+pub fn unexplained(symbol: Symbol, listed: Map<Text, List<Ink>>, settings: Settings) -> Ink {
   ink = ink_of(symbol.shape)
-  explained = listed.values().flatten().flat_map(part => copies(part, ink, permitted)).flatten()
+  explained = listed.values().flatten().flat_map(part => copies(part, ink, settings)).flatten()
   ink.filter(step => not explained.has(step))
 }
 
@@ -219,14 +230,14 @@ pub fn is_supported(puzzle: Puzzle, listed: Map<Text, List<Ink>>, symbol: Symbol
 
   for feature in features_of(puzzle) {
     for part in matches_of(puzzle, feature) {
-      if appears(part, ink_of(symbol.shape), puzzle.mirrors) != symbol.features.has(feature) {
+      if appears(part, ink_of(symbol.shape), settings_of(puzzle)) != symbol.features.has(feature) {
         return false
       }
     }
   }
 
-  fillers = puzzle.examples.map(example => unexplained(example, listed, puzzle.mirrors))
-  subsets_of(unexplained(symbol, listed, puzzle.mirrors)).all(ink => {
-    not is_connected(ink) or fillers.any(filler => appears(ink, filler, puzzle.mirrors))
+  fillers = puzzle.examples.map(example => unexplained(example, listed, settings_of(puzzle)))
+  subsets_of(unexplained(symbol, listed, settings_of(puzzle))).all(ink => {
+    not is_connected(ink) or fillers.any(filler => appears(ink, filler, settings_of(puzzle)))
   })
 }

@@ -52,3 +52,26 @@ pub fn scribble(edit rng: random.Rng, count: Int) -> Shape {
 
   Shape.of(strokes)
 }
+
+// Some of these are pieces or reflections of others.
+const letters = ["0,0 1,0", "0,0 0,1", "0,0 1,1", "0,0 1,0 1,1", "1,0 0,0 0,1", "0,0 1,1; 0,1 1,0"]
+
+// Draws `count` letters in the corners of a grid of 4 by 4 points, and now and then a stroke that
+// may touch them.
+pub fn spaced_letters(edit rng: random.Rng, count: Int) -> Shape {
+  var corners = [(0, 0), (2, 0), (0, 2), (2, 2)], strokes = List<Stroke>()
+  rng.shuffle(edit corners)
+  for (x, y) in corners[..count] {
+    // The simplest letters are the commonest, so that they often recur.
+    letter = shape(letters[rng.below(1 + rng.below(letters.size))])
+    for step in letter.steps {
+      strokes.push(Stroke {
+        from: Point { x: step.from.x + x, y: step.from.y + y },
+        to: Point { x: step.to.x + x, y: step.to.y + y },
+      })
+    }
+  }
+
+  if rng.below(4) == 0 { strokes.append(scribble(edit rng, 1).strokes()) }
+  Shape.of(strokes)
+}

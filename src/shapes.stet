@@ -1,5 +1,5 @@
 // A shape is the ink that some strokes leave, with no record of how they were entered.
-part proofs/shapes
+part groups, proofs/shapes
 
 import ./grid { Stroke }
 import ./mirrors { Orientation, Placement }
@@ -10,7 +10,7 @@ pub type Shape { pub readonly steps: Set<Stroke> }
   claim every step in @steps { step.is_step() }
 
 // A puzzle's rules for where a shape appears.
-pub data Rules { orientations: [Orientation] }
+pub data Rules { orientations: [Orientation], parts_stand_apart: Bool }
 
 pub spec fn Rules.are_closed(self) -> Bool { mirrors.are_closed(@orientations) }
 
@@ -104,12 +104,30 @@ pub spec fn Shape.fits(self, symbol: Shape, placement: Placement) -> Bool {
   every step in @steps { symbol.covers(step, placement) }
 }
 
-// What it means for a shape to appear in a symbol: some shift, in one of the orientations, puts
-// every one of its steps on a step of the symbol.
-pub spec fn Shape.occurs_in(self, symbol: Shape, rules: Rules) -> Bool {
-  @steps.is_empty() or any placement: Placement {
-    rules.orientations.has(placement.orientation) and @fits(symbol, placement)
+pub spec fn Shape.reaches(self, target: Stroke, placement: Placement) -> Bool {
+  any step in @steps { placement.lands(step, target) }
+}
+
+// Where the placement puts the shape, it touches none of the symbol's other steps.
+pub spec fn Shape.is_clear_in(self, symbol: Shape, placement: Placement) -> Bool {
+  opaque
+  every target in symbol.steps {
+    every next in symbol.steps {
+      if @reaches(target, placement) and target.touches(next) { @reaches(next, placement) }
+    }
   }
+}
+
+pub spec fn Shape.sits_in(self, symbol: Shape, placement: Placement, rules: Rules) -> Bool {
+  rules.orientations.has(placement.orientation)
+    and @fits(symbol, placement)
+    and (not rules.parts_stand_apart or @is_clear_in(symbol, placement))
+}
+
+// What it means for a shape to appear in a symbol: some shift, in one of the orientations, puts
+// every one of its steps on a step of the symbol, and clear of the others if parts stand apart.
+pub spec fn Shape.occurs_in(self, symbol: Shape, rules: Rules) -> Bool {
+  @steps.is_empty() or any placement: Placement { @sits_in(symbol, placement, rules) }
 }
 
 // The shape is some of the other's steps, right where they are.
@@ -137,17 +155,28 @@ fn Shape.has_all_placed(self, part: Shape, placement: Placement) -> Bool {
 }
 
 // Other strokes of the symbol may touch, cross or continue the shape.
-pub fn Shape.appears_in(self, symbol: Shape, rules: Rules) -> Bool {
-  claim result == @occurs_in(symbol, rules)
+pub fn Shape.is_drawn_in(self, symbol: Shape, orientations: [Orientation]) -> Bool {
+  claim result == @occurs_in(symbol, Rules { orientations, parts_stand_apart: false })
 
   if @steps.is_empty() { return true }
 
   // Wherever the shape is, its first step is on one of the symbol's.
   anchor = @steps.key_at(0)
-  rules.orientations.any(orientation => symbol.steps.any(target => {
+  orientations.any(orientation => symbol.steps.any(target => {
     orientation.aligning(anchor, target) is some(placement)
       and symbol.has_all_placed(self, placement)
   }))
+}
+
+pub fn Shape.appears_in(self, symbol: Shape, rules: Rules) -> Bool {
+  claim result == @occurs_in(symbol, rules)
+
+  // This is much quicker than finding the groups, and usually settles it.
+  if not @is_drawn_in(symbol, rules.orientations) { return false }
+  if not rules.parts_stand_apart or @steps.is_empty() { return true }
+  groups = symbol.pieces()
+  @likely_places(groups, rules.orientations)
+    .any(placement => symbol.has_clear(self, placement, groups))
 }
 
 pub fn Shape.is_copy_of(self, other: Shape, rules: Rules) -> Bool {
@@ -184,15 +213,23 @@ pub spec fn Shape.stands_alone_in(self, other: Shape) -> Bool {
   }
 }
 
+// The shape is cut from the other, and in whole groups if parts stand apart.
+pub spec fn Shape.lifts_out_of(self, other: Shape, rules: Rules) -> Bool {
+  @is_cut_from(other) and (not rules.parts_stand_apart or @stands_alone_in(other))
+}
+
+pub spec fn Shape.has_groups(self, groups: [Shape]) -> Bool {
+  every group in groups {
+    not group.steps.is_empty() and group.is_connected() and group.stands_alone_in(self)
+  }
+    and every step in @steps {
+      any group in groups { group.steps.has(step) }
+    }
+}
+
 // Splits the shape into its connected pieces.
 pub fn Shape.pieces(self) -> List<Shape> {
-  claim every piece in result {
-    not piece.steps.is_empty() and piece.is_connected() and piece.stands_alone_in(self)
-  }
-
-  claim every step in @steps {
-    any piece in result { piece.steps.has(step) }
-  }
+  claim @has_groups(result)
 
   steps = @steps.keys().sorted()
   labels = touching.label_pieces(steps)
@@ -310,9 +347,7 @@ pub fn Shape.overlap(self, symbol: Shape, placement: Placement) -> Shape {
 
 // The placement puts the part on just this shape's steps.
 pub spec fn Shape.is_image_of(self, part: Shape, placement: Placement) -> Bool {
-  part.fits(self, placement) and every target in @steps {
-    any step in part.steps { placement.lands(step, target) }
-  }
+  part.fits(self, placement) and every target in @steps { part.reaches(target, placement) }
 }
 
 // Returns the steps of this shape that the placement puts the part on.
@@ -323,29 +358,30 @@ pub fn Shape.under(self, part: Shape, placement: Placement) -> Shape {
   Shape { steps: Set.of(part.steps.filter_map(step => placement.of_stroke(step))) }
 }
 
-// The drawn steps are this shape's, and are just where the part lands in one of the orientations.
+// The drawn steps lift out of this shape, and are just where the part lands in one of the
+// orientations.
 pub spec fn Shape.has_copy(self, drawn: Shape, part: Shape, rules: Rules) -> Bool {
-  not drawn.steps.is_empty() and drawn.is_cut_from(self) and any placement: Placement {
+  not drawn.steps.is_empty() and drawn.lifts_out_of(self, rules) and any placement: Placement {
     rules.orientations.has(placement.orientation) and drawn.is_image_of(part, placement)
   }
 }
 
 // Returns each placement that puts all of the part on this shape.
-pub fn Shape.places_for(self, part: Shape, rules: Rules) -> List<Placement> {
+fn Shape.fitting_places(self, part: Shape, orientations: [Orientation]) -> List<Placement> {
   claim every placement: Placement {
     result.has(placement)
       == (not part.steps.is_empty()
-        and rules.orientations.has(placement.orientation)
+        and orientations.has(placement.orientation)
         and part.fits(self, placement))
   }
 
   var places = List<Placement>()
   if part.steps.is_empty() { return places }
   anchor = part.steps.key_at(0)
-  for at, orientation in rules.orientations {
+  for at, orientation in orientations {
     invariant every placement: Placement {
       places.has(placement)
-        == (rules.orientations[..at].has(placement.orientation) and part.fits(self, placement))
+        == (orientations[..at].has(placement.orientation) and part.fits(self, placement))
     }
 
     spec before = places
@@ -364,6 +400,19 @@ pub fn Shape.places_for(self, part: Shape, rules: Rules) -> List<Placement> {
   }
 
   places
+}
+
+// Returns each placement in which the part appears in this shape.
+pub fn Shape.places_for(self, part: Shape, rules: Rules) -> List<Placement> {
+  claim every placement: Placement {
+    result.has(placement) == (not part.steps.is_empty() and part.sits_in(self, placement, rules))
+  }
+
+  if not rules.parts_stand_apart { return @fitting_places(part, rules.orientations) }
+  if part.steps.is_empty() or not part.is_drawn_in(self, rules.orientations) { return [] }
+  groups = @pieces()
+  part.likely_places(groups, rules.orientations)
+    .filter(placement => @has_clear(part, placement, groups))
 }
 
 // Returns each copy of the part that's in this shape. Copies may overlap.

@@ -1,6 +1,7 @@
+import random
 import ./mirrors { Mirror }
 import ./model
-import ./samples { Line, shape, strokes_of }
+import ./samples { Line, shape, spaced_letters, strokes_of }
 
 test "aligned halves are the same as the whole" {
   expect shape("0,0 1,0; 1,0 2,0") == shape("0,0 2,0")
@@ -38,9 +39,9 @@ test "a shape's strokes draw it again" (lines: List<Line>) {
   expect drawn.strokes().size <= lines.size
 }
 
-fn appears(part: Str, symbol: Str, permitted: [Mirror]) -> Bool {
+fn appears(part: Str, symbol: Str, permitted: [Mirror], is_apart: Bool = false) -> Bool {
   orientations = mirrors.orientations(permitted)
-  shape(part).appears_in(shape(symbol), Rules { orientations })
+  shape(part).appears_in(shape(symbol), Rules { orientations, parts_stand_apart: is_apart })
 }
 
 test "a shape is found after a shift, and inside longer strokes" {
@@ -72,10 +73,11 @@ test "two reflections make a turn" {
 
 test "each set of reflections permits just the orientations that the model's does" {
   permitted = Mirror.all.filter(_ => each(false, true))
+  settings = model.Settings { permitted, is_apart: false }
   turned = ["0,0 0,2 1,2", "0,0 1,0 1,2", "0,1 2,1 2,0", "0,1 0,0 2,0"]
   for drawn in turned + Mirror.all.map(mirror => image(mirror)) {
     expect appears("0,0 0,2 1,2", drawn, permitted)
-      == model.appears(model.ink_of(shape("0,0 0,2 1,2")), model.ink_of(shape(drawn)), permitted)
+      == model.appears(model.ink_of(shape("0,0 0,2 1,2")), model.ink_of(shape(drawn)), settings)
   }
 }
 
@@ -87,8 +89,42 @@ test "finding a shape agrees with trying every shift" (
   small = Shape.of(strokes_of(part))
   large = Shape.of(strokes_of(symbol))
   orientations = mirrors.orientations(permitted)
-  expect small.appears_in(large, Rules { orientations })
-    == model.appears(model.ink_of(small), model.ink_of(large), permitted)
+  settings = model.Settings { permitted, is_apart: false }
+  expect small.appears_in(large, Rules { orientations, parts_stand_apart: false })
+    == model.appears(model.ink_of(small), model.ink_of(large), settings)
+}
+
+test "when parts stand apart, a shape isn't found where a stroke continues, meets or crosses it" {
+  touched = each("0,0 2,2", "0,0 1,1 2,0", "0,0 1,1; 0,2 2,0", "0,0 1,1; 0,1 1,0")
+  expect appears("0,0 1,1", touched, [])
+  expect not appears("0,0 1,1", touched, [], is_apart: true)
+
+  // One clear copy is enough, before or after the other.
+  expect appears("0,0 1,1", "{touched}; {each("-3,0 -2,1", "5,0 6,1")}", [], is_apart: true)
+}
+
+test "a shape with a gap needs each of its groups clear, whatever is between them" {
+  expect appears("0,0 1,0; 0,2 1,2", "5,0 6,0; 4,1 7,1; 5,2 6,2", [], is_apart: true)
+  expect not appears("0,0 1,0; 0,2 1,2", "5,0 6,0; 5,2 7,2; 9,9 10,9", [], is_apart: true)
+}
+
+test "the copies that stand clear are those of trying every shift" (seed: u32) {
+  var rng = random.new(seed)
+  permitted = Mirror.all.filter(_ => rng.below(4) == 0)
+  orientations = mirrors.orientations(permitted)
+  rules = Rules { orientations, parts_stand_apart: true }
+  symbol = spaced_letters(edit rng, 4)
+  for count in [1, 1, 1, 2, 2, 2] {
+    part = spaced_letters(edit rng, count)
+    expected = model.copies(model.ink_of(part), model.ink_of(symbol), model.Settings {
+      permitted,
+      is_apart: true,
+    })
+
+    found = symbol.copies_of(part, rules).map(drawn => model.ink_of(drawn).sorted())
+    expect Set.of(found) == Set.of(expected)
+    expect part.appears_in(symbol, rules) == not expected.is_empty()
+  }
 }
 
 fn pieces_of(paths: Str) -> List<Text> {
