@@ -33,3 +33,28 @@ fn Shape.has_clear(self, part: Shape, placement: Placement, groups: [Shape]) -> 
     drawn.steps.has_all(group.steps) or not group.steps.any(step => drawn.steps.has(step))
   })
 }
+
+// Returns, for each placement that puts any of the shape's groups on the whole of one of the
+// symbol's, all of the groups that it does that for. They're where they were before.
+pub fn Shape.shared_groups(self, symbol: Shape, rules: Rules) -> List<Shape> {
+  proved require rules.are_closed(), rules.parts_stand_apart
+  claim every shared in result {
+    shared.lifts_out_of(self, rules) and shared.occurs_in(symbol, rules)
+  }
+
+  claim every part: Shape {
+    if not part.steps.is_empty() and part.occurs_in(self, rules) and part.occurs_in(symbol, rules) {
+      any shared in result { part.occurs_in(shared, rules) }
+    }
+  }
+
+  targets = symbol.pieces()
+  var by_placement = Map<Placement, Shape>()
+  for group in @pieces() {
+    for placement in group.places_among(targets, rules.orientations) {
+      by_placement.get_or_insert(placement, Shape { steps: Set() }).steps.add_all(group.steps)
+    }
+  }
+
+  by_placement.values()
+}

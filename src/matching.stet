@@ -3,6 +3,8 @@
 // A shape that's missing from an example stays missing as it grows. So every match is a piece of a
 // largest shape that the feature's examples share, and that shape is a match too. The search starts
 // with the whole of one example, and cuts it down to what each of the others shares with it.
+//
+// If parts stand apart, the same holds of shapes that grow and are cut by whole groups.
 part remainders, proofs/matching, proofs/remainders
 
 import ./grid { Stroke }
@@ -176,6 +178,10 @@ fn Search.narrow(self, candidates: [Shape], symbol: Shape) -> List<Shape> {
 
     if candidate.appears_in(symbol, @rules) {
       @offer(edit kept, candidate)
+    } else if @rules.parts_stand_apart {
+      for shared in candidate.shared_groups(symbol, @rules) {
+        @offer_components(edit kept, edit offered, shared)
+      }
     } else {
       @offer_overlaps(edit kept, edit offered, candidate, symbol)
     }
@@ -192,7 +198,7 @@ fn Search.offer_overlaps(
   candidate: Shape,
   symbol: Shape,
 ) {
-  proved require @rules.are_closed(), @is_in_order(kept, offered)
+  proved require @rules.are_closed(), not @rules.parts_stand_apart, @is_in_order(kept, offered)
   claim every shape in kept {
     @is_narrowed(shape, [candidate], symbol)
       or any earlier in old kept { identical(shape, earlier) }

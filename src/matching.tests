@@ -2,14 +2,14 @@ import random
 import ./mirrors { Mirror }
 import ./model
 import ./puzzles { Puzzle }
-import ./samples { scribble }
+import ./samples { scribble, spaced_letters }
 
 fn search_for_x(puzzle: Puzzle) -> List<Shape> {
   orientations = mirrors.orientations(puzzle.mirrors)
   Search {
     examples: puzzle.examples,
     feature: "x",
-    rules: Rules { orientations, parts_stand_apart: false },
+    rules: Rules { orientations, parts_stand_apart: puzzle.parts_stand_apart },
     allows_gaps: puzzle.allows_gaps,
   }.largest_matches()
 }
@@ -54,24 +54,38 @@ test "strokes that don't touch are one part only if gaps are allowed" {
   expect matches_of_x("allow gaps\n" + file) == ["0,0 1,0; 0,1 1,1"]
 }
 
-test "the search agrees with trying every subset of an example" (seed: u32, allows_gaps: Bool) {
-  var rng = random.new(seed)
-  permitted = Mirror.all.filter(_ => rng.below(5) == 0)
-  examples = List.filled_by(2 + rng.below(4), i => {
-    features: List<Text> = if rng.below(3) > 0 { ["x"] } else { [] }
-    Symbol { name: "{i}", features, shape: scribble(edit rng, 4 + 5 * features.size) }
-  })
+fn matches_apart(file: Str) -> List<Text> {
+  search_for_x(Puzzle { ..puzzles.read(file), parts_stand_apart: true })
+    .map(shape => shape.outline())
+}
 
-  puzzle = Puzzle { mirrors: permitted, allows_gaps, examples }
+test "when parts stand apart, a longer line neither spoils a match nor makes one" {
+  expect matches_apart("example 1: x\n0,0 1,0\nexample 2:\n0,0 2,0") == ["0,0 1,0"]
+  expect matches_apart("example 1: x\n0,0 1,0\nexample 2: x\n0,0 2,0") == []
+}
+
+test "when parts stand apart, a group competes with one that it's drawn in" {
+  file = "example 1: x\n0,0 1,0; 3,0 4,0 4,1"
+  expect matches_of_x(file) == ["3,0 4,0; 4,0 4,1"]
+  expect matches_apart(file) == ["3,0 4,0; 4,0 4,1", "0,0 1,0"]
+}
+
+test "when parts stand apart, a match with gaps has just the whole groups that are shared" {
+  first = "allow gaps\nexample 1: x\n0,0 1,0; 0,1 1,1; 0,2 2,2\n"
+  expect matches_apart(first + "example 2: x\n0,0 1,0; 0,1 1,1; 0,2 {each(1, 3)},3; 0,2 2,2")
+    == ["0,0 1,0; 0,1 1,1"]
+}
+
+fn expect_the_model_to_agree(puzzle: Puzzle) {
   settings = model.settings_of(puzzle)
   found = search_for_x(puzzle).map(model.ink_of)
   expected = model.all_matches(
-    examples.map(example => model.Example {
+    puzzle.examples.map(example => model.Example {
       ink: model.ink_of(example.shape),
       has_feature: example.features.has("x"),
     }),
     settings,
-    allows_gaps,
+    puzzle.allows_gaps,
   )
 
   for ink in expected {
@@ -82,4 +96,31 @@ test "the search agrees with trying every subset of an example" (seed: u32, allo
     expect expected.has(ink)
     expect found.count(other => model.appears(ink, other, settings)) == 1
   }
+}
+
+test "the search agrees with trying every subset of an example" (seed: u32, allows_gaps: Bool) {
+  var rng = random.new(seed)
+  permitted = Mirror.all.filter(_ => rng.below(5) == 0)
+  examples = List.filled_by(2 + rng.below(4), i => {
+    features: List<Text> = if rng.below(3) > 0 { ["x"] } else { [] }
+    Symbol { name: "{i}", features, shape: scribble(edit rng, 4 + 5 * features.size) }
+  })
+
+  expect_the_model_to_agree(Puzzle { mirrors: permitted, allows_gaps, examples })
+}
+
+test "so does the search for parts that stand apart" (seed: u32, allows_gaps: Bool) {
+  var rng = random.new(seed)
+  permitted = Mirror.all.filter(_ => rng.below(5) == 0)
+  examples = List.filled_by(2 + rng.below(3), i => {
+    features: List<Text> = if rng.below(3) > 0 { ["x"] } else { [] }
+    Symbol { name: "{i}", features, shape: spaced_letters(edit rng, 2 + 2 * features.size) }
+  })
+
+  expect_the_model_to_agree(Puzzle {
+    mirrors: permitted,
+    allows_gaps,
+    parts_stand_apart: true,
+    examples,
+  })
 }

@@ -9,7 +9,7 @@ pub type Ink = List<(Spot, Spot)>
 pub data Settings { permitted: [Mirror], is_apart: Bool }
 
 pub fn settings_of(puzzle: Puzzle) -> Settings {
-  Settings { permitted: puzzle.mirrors, is_apart: false }
+  Settings { permitted: puzzle.mirrors, is_apart: puzzle.parts_stand_apart }
 }
 
 pub fn ink_of(shape: Shape) -> Ink {
@@ -109,6 +109,7 @@ pub fn all_matches(examples: [Example], settings: Settings, allows_gaps: Bool) -
   subsets_of(first.ink).filter(subset => {
     subset.size > 0
       and (allows_gaps or is_connected(subset))
+      and (not settings.is_apart or is_clear(subset, first.ink))
       and examples.all(example => appears(subset, example.ink, settings) == example.has_feature)
   })
 }

@@ -9,6 +9,8 @@ pub data Symbol { name: Text, features: List<Text>, shape: Shape }
 pub data Puzzle {
   mirrors: List<Mirror> = [],
   allows_gaps: Bool = false,  // Whether a part's strokes can be apart, as those of = are.
+  // Whether a shape only appears where no other stroke touches it.
+  parts_stand_apart: Bool = false,
   examples: List<Symbol> = [],
   tests: List<Symbol> = [],
 }
