@@ -15,7 +15,7 @@ pub data Outcome {
 pub fn check(puzzle: Puzzle) -> Outcome {
   // These claims count the reflections that the puzzle permits, and no others.
   spec reached = mirrors.orientations(puzzle.mirrors)
-  spec permitted = Rules { orientations: reached, parts_stand_apart: false }
+  spec permitted = Rules { orientations: reached, parts_stand_apart: puzzle.parts_stand_apart }
   claim mirrors.are_permitted(reached, puzzle.mirrors)
 
   claim result.faults.size == puzzle.tests.size
@@ -113,7 +113,7 @@ pub fn check(puzzle: Puzzle) -> Outcome {
   }
 
   orientations = mirrors.orientations(puzzle.mirrors)
-  rules = Rules { orientations, parts_stand_apart: false }
+  rules = Rules { orientations, parts_stand_apart: puzzle.parts_stand_apart }
   findings = evidence.weigh(puzzle.examples, rules, puzzle.allows_gaps)
   fillers = puzzle.examples.map(example => fairness.leftover(example.shape, findings, rules))
   faults = puzzle.tests.map(symbol => fairness.faults(symbol, puzzle, findings, fillers, rules))

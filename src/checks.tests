@@ -5,7 +5,7 @@ import ./mirrors { Mirror }
 import ./model
 import ./puzzles { Symbol }
 import ./report
-import ./samples { scribble, shape }
+import ./samples { scribble, shape, spaced_letters }
 
 fn faults_of(examples: Str, features: Str, strokes: Str) -> List<Fault> {
   check(puzzles.read("{examples}\ntest A: {features}\n{strokes}")).faults[0]
@@ -148,6 +148,7 @@ fn invent_puzzle(edit rng: random.Rng) -> Puzzle {
 // Writes the puzzle's file, with each symbol drawn by the strokes that `draw` gives.
 fn file_of(puzzle: Puzzle, draw: fn(Shape) -> List<Stroke>) -> Text {
   var file = if puzzle.allows_gaps { "allow gaps\n" } else { "" }
+  if puzzle.parts_stand_apart { file.add("parts stand apart\n") }
   for mirror in puzzle.mirrors { file.add("mirror {mirror.word}\n") }
   for index, symbol in puzzle.examples + puzzle.tests {
     kind = if index < puzzle.examples.size { "example" } else { "test" }
@@ -189,6 +190,7 @@ test "a faulty line is refused with its number, wherever it is" (seed: u32) {
     "test 9: x,#1",
     "mirror left-right sideways",
     "allow gaps too",
+    "parts apart",
     "0,0",
     "0,0 1,1 1,1",
     "0,0 1, 1",
@@ -266,6 +268,23 @@ fn scribble_puzzle(edit rng: random.Rng) -> Puzzle {
   }
 }
 
+// The same, but the symbols are mostly letters that don't touch, and parts stand apart.
+fn spaced_puzzle(edit rng: random.Rng) -> Puzzle {
+  var puzzle = scribble_puzzle(edit rng)
+  puzzle.parts_stand_apart = true
+  puzzle.allows_gaps = rng.below(2) == 0
+  for edit example in puzzle.examples { example.shape = spaced_letters(edit rng, 1 + rng.below(3)) }
+  for edit symbol in puzzle.tests {
+    source = puzzle.examples[rng.below(puzzle.examples.size)]
+    groups = source.shape.pieces().filter(_ => rng.below(4) > 0)
+    added = spaced_letters(edit rng, if groups.is_empty() { 1 } else { rng.below(2) })
+    symbol.shape = Shape.union_of(groups + [added])
+    symbol.features = source.features.filter(_ => rng.below(8) > 0)
+  }
+
+  puzzle
+}
+
 // Moves each symbol, mirrors some of them if that's permitted, and shuffles the examples.
 fn rearranged(puzzle: Puzzle, edit rng: random.Rng) -> Puzzle {
   var moved = puzzles.read(file_of(puzzle, drawn => {
@@ -298,7 +317,7 @@ fn expect_same_outcome(puzzle: Puzzle, moved: Puzzle) {
     for part in finding.matches {
       expect listed[finding.feature].any(other => other.is_copy_of(part, Rules {
         orientations,
-        parts_stand_apart: false,
+        parts_stand_apart: puzzle.parts_stand_apart,
       }))
     }
   }
@@ -316,6 +335,15 @@ test "moving, mirroring and reordering the symbols changes no verdict and no lis
     var scribbled = scribble_puzzle(edit rng)
     if rng.below(2) == 0 { scribbled.mirrors.push_unique(:left_right) }
     expect_same_outcome(scribbled, rearranged(scribbled, edit rng))
+  }
+}
+
+test "nor does it when parts stand apart" (seed: u32) {
+  var rng = random.new(seed)
+  for _ in 0..10 {
+    var puzzle = spaced_puzzle(edit rng)
+    if rng.below(2) == 0 { puzzle.mirrors.push_unique(:left_right) }
+    expect_same_outcome(puzzle, rearranged(puzzle, edit rng))
   }
 }
 
@@ -361,29 +389,34 @@ test "a test symbol that repeats an example is supported, apart from its unmatch
   }
 }
 
-test "the listed shapes and the verdicts are those of trying every subset" (seed: u32) {
-  var rng = random.new(seed)
-  for _ in 0..4 {
-    puzzle = scribble_puzzle(edit rng)
-    outcome = check(puzzle)
-    listed = model.listed_shapes(puzzle)
-    expect outcome.findings.map(finding => finding.feature) == listed.keys()
-    for finding in outcome.findings {
-      found = finding.matches.map(model.ink_of)
-      expect found.size == listed[finding.feature].size
-      for ink in listed[finding.feature] {
-        expect found.any(other => model.is_copy(ink, other, model.settings_of(puzzle)))
-      }
-
-      expect (finding.status() == :inferred) == model.is_inferred(puzzle, listed, finding.feature)
+fn expect_the_model_to_agree(puzzle: Puzzle) {
+  outcome = check(puzzle)
+  listed = model.listed_shapes(puzzle)
+  expect outcome.findings.map(finding => finding.feature) == listed.keys()
+  for finding in outcome.findings {
+    found = finding.matches.map(model.ink_of)
+    expect found.size == listed[finding.feature].size
+    for ink in listed[finding.feature] {
+      expect found.any(other => model.is_copy(ink, other, model.settings_of(puzzle)))
     }
 
-    expect outcome.fillers.map(model.ink_of) == puzzle.examples.map(
-      example => model.unexplained(example, listed, model.settings_of(puzzle))
-    )
-    expect outcome.faults.map(each => each.is_empty())
-      == puzzle.tests.map(symbol => model.is_supported(puzzle, listed, symbol))
+    expect (finding.status() == :inferred) == model.is_inferred(puzzle, listed, finding.feature)
   }
+
+  expect outcome.fillers.map(model.ink_of)
+    == puzzle.examples.map(example => model.unexplained(example, listed, model.settings_of(puzzle)))
+  expect outcome.faults.map(each => each.is_empty())
+    == puzzle.tests.map(symbol => model.is_supported(puzzle, listed, symbol))
+}
+
+test "the listed shapes and the verdicts are those of trying every subset" (seed: u32) {
+  var rng = random.new(seed)
+  for _ in 0..4 { expect_the_model_to_agree(scribble_puzzle(edit rng)) }
+}
+
+test "so are those of a puzzle whose parts stand apart" (seed: u32) {
+  var rng = random.new(seed)
+  for _ in 0..4 { expect_the_model_to_agree(spaced_puzzle(edit rng)) }
 }
 
 // Returns the lines under a heading of the report, apart from its pictures and sentences.
@@ -526,4 +559,33 @@ test "a copy isn't counted if taking it out leaves no match" {
 
   expect check(puzzle).findings[1].matches.size > 1
   expect warned_features(puzzle) == []
+}
+
+test "when parts stand apart, only clear copies are taken out, or counted toward the ten" {
+  // The comb's twelve teeth and the longer stroke have the tick in them too.
+  teeth = List.filled_by(12, x => "{x},0 {x},1").join("; ")
+  count = each(10, 11)
+  ticks = List.filled_by(count, x => "{x},5 {x},6").join("; ")
+  puzzle = puzzles.read("""
+    allow gaps
+    parts stand apart
+    example 1: x
+      0,0 0,1
+    example 2: x, y
+      0,0 11,0; {teeth}; 20,0 20,2; {ticks}
+    """)
+
+  expect check(puzzle).findings[1].matches.map(part => part.steps.size) == [25 + count, 25]
+  expect warned_features(puzzle).size == if count > 10 { 1 } else { 0 }
+}
+
+test "when parts stand apart, a test may use a leftover group whole, but not a piece of it" {
+  apart = "parts stand apart\n" + clear
+  expect faults_of(apart, "y", "0,0 1,1; 0,2 3,2") == []
+  expect faults_of(apart, "y", "0,0 1,1; 0,2 2,2") == [:unseen_strokes(shape("0,2 2,2"))]
+}
+
+test "when parts stand apart, a shape inside a larger group doesn't flag a test that lacks it" {
+  examples = "example 1: g\n0,0 1,0 1,1\nexample 2: k\n0,0 1,0 1,1 0,1"
+  expect faults_of("parts stand apart\n" + examples, "k", "5,0 6,0 6,1 5,1") == []
 }

@@ -57,6 +57,7 @@ pub spec fn is_leftover(rest: Shape, shape: Shape, findings: [Finding], rules: R
 }
 
 // Any unexplained strokes that are joined together appear, joined like that, in one of the fillers.
+// If parts stand apart, that goes for whole groups, both here and in the filler.
 pub spec fn has_only_shown_strokes(
   shape: Shape,
   findings: [Finding],
@@ -67,6 +68,7 @@ pub spec fn has_only_shown_strokes(
   every piece: Shape {
     if not piece.steps.is_empty()
         and piece.is_connected()
+        and piece.lifts_out_of(shape, rules)
         and every step in piece.steps { is_unexplained(step, shape, findings, rules) } {
       any filler in fillers { piece.occurs_in(filler, rules) }
     }

@@ -374,3 +374,145 @@ test "one example with a feature is enough" with scenarios {
     expect run_command("-", input: input) == CommandResult { stdout: expected }
   })
 }
+
+// g is k without its bar, and i is a without its tick.
+const hangul = """
+  example ga: g, a
+    0,0 2,0 2,2
+    4,0 4,4; 4,2 5,2
+  example gi: g, i
+    0,0 2,0 2,2
+    4,0 4,4
+  example ka: k, a
+    0,0 2,0 2,2; 0,1 2,1
+    4,0 4,4; 4,2 5,2
+  example ki: k, i
+    0,0 2,0 2,2; 0,1 2,1
+    4,0 4,4
+  example na: n, a
+    0,0 0,2 2,2
+    4,0 4,4; 4,2 5,2
+  test ni: n, i
+    0,0 0,2 2,2
+    4,0 4,2; 4,2 4,4
+  """
+
+test "letters that stand apart are told from those that they're drawn in" with scenarios {
+  input = "parts stand apart\n" + hangul
+
+  expected = """
+    Inferred parts
+      g (examples ga, gi)
+        in ga: 0,0 2,0; 2,0 2,2
+          o---o---o
+                  |
+                  o
+                  |
+                  o
+      a (examples ga, ka, na)
+        in ga: 4,0 4,4; 4,2 5,2
+          o
+          |
+          o
+          |
+          o---o
+          |
+          o
+          |
+          o
+      i (examples gi, ki)
+        in gi: 4,0 4,4
+          o
+          |
+          o
+          |
+          o
+          |
+          o
+          |
+          o
+      k (examples ka, ki)
+        in ka: 0,0 2,0; 0,1 2,1; 2,0 2,2
+          o---o---o
+                  |
+          o---o---o
+                  |
+                  o
+      n (example na)
+        in na: 0,0 0,2; 0,2 2,2
+          o
+          |
+          o
+          |
+          o---o---o
+
+    Enough evidence: 5 of 5 features inferred, 1 of 1 test symbol supported.
+
+    """
+
+  with_tool(() => {
+    expect run_command("-", input: input) == CommandResult { stdout: expected }
+  })
+}
+
+test "a corner and a box compete when parts stand apart" with scenarios {
+  input = """
+    mirror left-right
+    parts stand apart
+    example sun: day
+      0,0 1,0 1,1
+      3,0 4,0 4,1 3,1 3,0
+    example noon: day, high
+      1,0 0,0 0,1
+      3,0 4,0 4,1 3,1 3,0
+      0,4 1,3 2,4
+    example peak: high
+      0,1 1,0 2,1
+    test dawn: day
+      0,0 1,0 1,1 0,1 0,0
+    """
+
+  expected = """
+    Inferred parts
+      high (examples noon, peak)
+        in noon: 0,4 1,3; 1,3 2,4
+              o
+            /   \\
+          o       o
+
+    Ambiguous features
+      day (examples sun, noon)
+        2 shapes compete for it.
+        in sun: 3,0 3,1; 3,0 4,0; 3,1 4,1; 4,0 4,1
+          o---o
+          |   |
+          o---o
+        in sun: 0,0 1,0; 1,0 1,1
+          o---o
+              |
+              o
+
+    Test symbols that depend on something never shown
+      dawn
+        It has only some of the shapes that compete for 'day'.
+
+    Not enough evidence: 1 of 2 features inferred, 0 of 1 test symbol supported.
+
+    """
+
+  with_tool(() => {
+    expect run_command("-", input: input) == CommandResult { exit_code: 1, stdout: expected }
+  })
+}
+
+test "a mistaken setting is refused with what was expected" with scenarios {
+  with_tool(() => {
+    expect run_command("-", input: "parts apart\nexample a: x\n  0,0 1,0\n") == CommandResult {
+      exit_code: 2,
+      stderr: "scriptcheck: line 1: expected 'parts stand apart'\n",
+    }
+
+    expect run_command("-", input: "part\n").stderr
+      == "scriptcheck: line 1: expected mirror, allow, parts, example, test or a point, but found 'part'\n"
+  })
+}

@@ -239,6 +239,8 @@ pub fn is_supported(puzzle: Puzzle, listed: Map<Text, List<Ink>>, symbol: Symbol
 
   fillers = puzzle.examples.map(example => unexplained(example, listed, settings_of(puzzle)))
   subsets_of(unexplained(symbol, listed, settings_of(puzzle))).all(ink => {
-    not is_connected(ink) or fillers.any(filler => appears(ink, filler, settings_of(puzzle)))
+    not is_connected(ink)
+      or (puzzle.parts_stand_apart and not is_clear(ink, ink_of(symbol.shape)))
+      or fillers.any(filler => appears(ink, filler, settings_of(puzzle)))
   })
 }

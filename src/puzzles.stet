@@ -22,6 +22,7 @@ pub type Problem =
   | unknown_mirror(Text)
   | no_mirror
   | unknown_allowance
+  | bad_parts_line
   | late_setting
   | bad_heading
   | stroke_in_heading
@@ -45,10 +46,12 @@ pub fn Problem.message(self) -> Text {
   match self {
     :not_utf8 => "this isn't UTF-8 text"
     :stray_line_break => "this line has a line break in it that isn't LF or CR LF"
-    :unknown_word(word) => "expected mirror, allow, example, test or a point, but found '{word}'"
+    :unknown_word(word) =>
+      "expected mirror, allow, parts, example, test or a point, but found '{word}'"
     :unknown_mirror(word) => "'{word}' isn't a reflection: choose from {mirror_words}"
     :no_mirror => "name at least one of {mirror_words}"
     :unknown_allowance => "expected 'allow gaps'"
+    :bad_parts_line => "expected 'parts stand apart'"
     :late_setting => "this line has to come before the first symbol"
     :bad_heading => "expected a name, a colon and the features, as in 'example 1: water, plural'"
     :stroke_in_heading => "strokes go on the lines below a symbol's name and features"
@@ -75,6 +78,7 @@ type Entry { line_number: Int, is_test: Bool, features: List<Text>, strokes: Lis
 type Draft {
   mirrors: List<Mirror> = [],
   allows_gaps: Bool = false,
+  parts_stand_apart: Bool = false,
   entries: Map<Text, Entry> = Map(),
 }
 
@@ -144,6 +148,12 @@ fn Draft.allow(edit self, words: Str) {
   @allows_gaps = true
 }
 
+fn Draft.set_parts_apart(edit self, words: Str) {
+  if words != "stand apart" { fail Problem.bad_parts_line }
+  if not @entries.is_empty() { fail Problem.late_setting }
+  @parts_stand_apart = true
+}
+
 fn Draft.add_heading(edit self, heading: Str, line_number: Int, is_test: Bool) {
   (title, some(features)) = heading.cut(':') else fail Problem.bad_heading
   if has_stroke(features) { fail Problem.stroke_in_heading }
@@ -189,6 +199,7 @@ fn Draft.add_line(edit self, bytes: [u8], line_number: Int) {
     "" => {}
     "mirror" => @add_mirrors(rest else "")
     "allow" => @allow(rest else "")
+    "parts" => @set_parts_apart(rest else "")
     "example" | "test" => @add_heading(rest else "", line_number, is_test: word == "test")
     _ if word.has(',') or word[0].is_digit() => @add_paths(line)
     else => fail Problem.unknown_word(word)
@@ -221,7 +232,12 @@ pub fn read(file: [u8]) -> Puzzle {
 
   draft.check_strokes(draft.entries.size - 1)
 
-  var puzzle = Puzzle { mirrors: draft.mirrors, allows_gaps: draft.allows_gaps }
+  var puzzle = Puzzle {
+    mirrors: draft.mirrors,
+    allows_gaps: draft.allows_gaps,
+    parts_stand_apart: draft.parts_stand_apart,
+  }
+
   for name, entry in draft.entries {
     symbol = Symbol { name, features: entry.features, shape: Shape.of(entry.strokes) }
     if entry.is_test { puzzle.tests.push(symbol) } else { puzzle.examples.push(symbol) }

@@ -4,6 +4,7 @@ const sample = """
   # A comment
   mirror left-right, diagonal
   allow gaps
+  parts stand apart
 
   example big river: water,  very   big  # another comment
     0,0 0,2 1,2
@@ -18,6 +19,7 @@ test "reads each kind of line" {
   expect read(sample) == Puzzle {
     mirrors: [:left_right, :diagonal],
     allows_gaps: true,
+    parts_stand_apart: true,
     examples: [
       Symbol {
         name: "big river",
@@ -73,14 +75,27 @@ test "a mistake in a heading or a setting is refused with its line" {
   expect mistake_in("mirror sideways") == (1, :unknown_mirror("sideways"))
   expect mistake_in(each("mirror", "mirror ,")) == (1, :no_mirror)
   expect mistake_in(each("allow", "allow turns")) == (1, :unknown_allowance)
-  expect mistake_in("example 1: x\n0,0 1,0\n" + each("mirror up-down", "allow gaps"))
-    == (3, :late_setting)
+  expect mistake_in(
+    "example 1: x\n0,0 1,0\n" + each("mirror up-down", "allow gaps", "parts stand apart")
+  ) == (3, :late_setting)
   expect mistake_in(each("example", "example 1 x", "test : x")) == (1, :bad_heading)
   expect mistake_in("example 1: \u{1b}[2J") == (1, :control_character)
   expect mistake_in("example 1: x\n0,0 1,0\ntest 1: x") == (3, :name_taken("1"))
   expect mistake_in("example 1: x,,y") == (1, :blank_feature)
   expect mistake_in("example 1: x, x") == (1, :repeated_feature("x"))
   expect mistake_in("example 1: x\nexample 2: y\n0,0 1,0") == (1, :no_strokes("1"))
+}
+
+test "parts stand apart only if a line says so, and it may say so twice" {
+  symbol = "example 1: x\n0,0 1,0"
+  expect not read(symbol).parts_stand_apart
+  expect read("parts stand apart\nparts  stand apart  # again\n" + symbol).parts_stand_apart
+}
+
+test "any other line that starts with 'parts' is refused, wherever it is" {
+  line = each("parts", "parts apart", "parts stand", "parts stand apart too", "parts 0,0 1,0")
+  expect mistake_in(line) == (1, :bad_parts_line)
+  expect mistake_in("example 1: x\n0,0 1,0\n" + line) == (3, :bad_parts_line)
 }
 
 test "a feature can't start with a #, but can have one" {

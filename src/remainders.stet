@@ -14,7 +14,7 @@ pub data Listing {
 pub spec fn Search.leaves(self, taken: Shape, whole: Shape, piece: Shape) -> Bool {
   is_part(piece, @allows_gaps)
     and @is_distinctive(piece)
-    and piece.is_cut_from(whole)
+    and piece.lifts_out_of(whole, @rules)
     and every own in piece.steps {
       not taken.steps.has(own) and every step in whole.steps {
         if @allows_gaps or own.touches(step) { piece.steps.has(step) or taken.steps.has(step) }
