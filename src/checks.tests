@@ -589,3 +589,16 @@ test "when parts stand apart, a shape inside a larger group doesn't flag a test 
   examples = "example 1: g\n0,0 1,0 1,1\nexample 2: k\n0,0 1,0 1,1 0,1"
   expect faults_of("parts stand apart\n" + examples, "k", "5,0 6,0 6,1 5,1") == []
 }
+
+test "a test symbol is told that a shape is touched only if one is whole, and none is clear" {
+  // A corner and a slope compete for x.
+  examples = "mirror left-right\nparts stand apart\nexample 1: x\n0,0 0,1 1,1; 3,0 4,1"
+  reason_for = each(
+    ("0,0 0,2 1,2", Fault.touched_part("x")),
+    ("0,2 2,0", :touched_part("x")),
+    ("0,0 0,2 1,2; 3,0 4,1", :matches_disagree("x")),
+    ("0,0 0,2", :missing_part("x")),
+  )
+
+  expect faults_of(examples, "x", reason_for.0)[0] == reason_for.1
+}

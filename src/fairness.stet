@@ -13,6 +13,7 @@ pub type Fault =
   | unmatched_feature(Text)
   | separates_twins(listed: Text, left_out: Text)
   | missing_part(Text)
+  | touched_part(Text)
   | unlisted_part(Text)
   | matches_disagree(Text)
   | matching_pieces(Text, List<Shape>)
@@ -141,7 +142,10 @@ fn feature_fault(symbol: Symbol, finding: Finding, puzzle: Puzzle, rules: Rules)
 
   if finding.matches.is_empty() { return :unmatched_feature(feature) }
   if are_all_drawn { return none }
-  if is_any_drawn { :matches_disagree(feature) } else { :missing_part(feature) }
+  if is_any_drawn { return :matches_disagree(feature) }
+  is_touched = rules.parts_stand_apart
+    and finding.matches.any(part => part.is_drawn_in(symbol.shape, rules.orientations))
+  if is_touched { :touched_part(feature) } else { :missing_part(feature) }
 }
 
 // Takes the steps of each copy of the part that's in the shape out of `rest`.

@@ -516,3 +516,135 @@ test "a mistaken setting is refused with what was expected" with scenarios {
       == "scriptcheck: line 1: expected mirror, allow, parts, example, test or a point, but found 'part'\n"
   })
 }
+
+test "a test symbol whose parts are joined or continued is explained" with scenarios {
+  input = """
+    parts stand apart
+    example river: water
+      0,0 1,1 2,0
+      0,3 2,3
+    example flood: water, big
+      0,0 1,1 2,0
+      4,0 4,2
+    example tower: big
+      0,0 0,2
+    test fair: big
+      5,5 5,7
+      1,1 3,1
+    test joined: water, big
+      0,0 1,1 2,0 2,2
+    test longer: big
+      0,0 0,3
+    test shorter: water
+      0,0 1,1 2,0
+      0,3 1,3
+    test extra: water
+      0,0 1,1 2,0
+      3,0 3,2
+    """
+
+  expected = """
+    Inferred parts
+      water (examples river, flood)
+        in river: 0,0 1,1; 1,1 2,0
+          o       o
+            \\   /
+              o
+      big (examples flood, tower)
+        in flood: 4,0 4,2
+          o
+          |
+          o
+          |
+          o
+
+    Example strokes that belong to no part
+      in river: 0,3 2,3
+
+    Test symbols that depend on something never shown
+      joined
+        It has the shape shown for 'water', but other strokes touch it.
+        It has the shape shown for 'big', but other strokes touch it.
+        No example explains these strokes: 0,0 1,1; 1,1 2,0; 2,0 2,2
+          o       o
+            \\   / |
+              o   o
+                  |
+                  o
+      longer
+        It has the shape shown for 'big', but other strokes touch it.
+        No example explains these strokes: 0,0 0,3
+          o
+          |
+          o
+          |
+          o
+          |
+          o
+      shorter
+        No example explains these strokes: 0,3 1,3
+          o---o
+      extra
+        It has the shape shown for 'big', but not that feature.
+
+    Not enough evidence: 2 of 2 features inferred, 1 of 5 test symbols supported.
+
+    """
+
+  with_tool(() => {
+    expect run_command("-", input: input) == CommandResult { exit_code: 1, stdout: expected }
+  })
+}
+
+test "so is one in which a part with a gap is touched" with scenarios {
+  input = """
+    allow gaps
+    parts stand apart
+    example two: equal
+      0,0 1,0; 0,1 1,1
+    example box: house
+      0,0 1,0 1,1 0,1 0,0
+    example village: house, equal
+      0,0 1,0 1,1 0,1 0,0
+      3,0 4,0; 3,1 4,1
+    example bar:
+      0,0 1,0
+    test A: equal, house
+      0,0 1,0; 0,1 1,1
+      0,3 1,3 1,4 0,4 0,3
+    test B: equal
+      0,0 1,0; 0,1 1,1 2,2
+    """
+
+  expected = """
+    Inferred parts
+      equal (examples two, village)
+        in two: 0,0 1,0; 0,1 1,1
+          o---o
+
+          o---o
+      house (examples box, village)
+        in box: 0,0 0,1; 0,0 1,0; 0,1 1,1; 1,0 1,1
+          o---o
+          |   |
+          o---o
+
+    Example strokes that belong to no part
+      in bar: 0,0 1,0
+
+    Test symbols that depend on something never shown
+      B
+        It has the shape shown for 'equal', but other strokes touch it.
+        No example explains these strokes: 0,1 1,1; 1,1 2,2
+          o---o
+                \\
+                  o
+
+    Not enough evidence: 2 of 2 features inferred, 1 of 2 test symbols supported.
+
+    """
+
+  with_tool(() => {
+    expect run_command("-", input: input) == CommandResult { exit_code: 1, stdout: expected }
+  })
+}

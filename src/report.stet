@@ -67,6 +67,7 @@ fn fault_lines(fault: Fault) -> Text {
     }
     :missing_part(feature) =>
       "It has the feature '{feature}', but not the whole shape shown for it."
+    :touched_part(feature) => "It has the shape shown for '{feature}', but other strokes touch it."
     :unlisted_part(feature) => "It has the shape shown for '{feature}', but not that feature."
     :matches_disagree(feature) => "It has only some of the shapes that compete for '{feature}'."
     :matching_pieces(feature, pieces) => {
