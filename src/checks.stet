@@ -47,6 +47,14 @@ pub fn check(puzzle: Puzzle) -> Outcome {
     evidence.status_follows(finding, puzzle.examples, permitted, puzzle.allows_gaps)
   }
 
+  // A feature gets a hint exactly when it has no part, and would have one with the setting changed.
+  spec changed = Rules { orientations: reached, parts_stand_apart: not puzzle.parts_stand_apart }
+  claim every finding in result.findings {
+    finding.has_hint
+      == (finding.status() == :unmatched
+        and evidence.can_match(puzzle.examples, finding.feature, changed, puzzle.allows_gaps))
+  }
+
   // No test symbol passes with a feature that the solver was never shown.
   claim every at, symbol in puzzle.tests {
     if result.faults[at].is_empty() {

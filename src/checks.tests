@@ -602,3 +602,49 @@ test "a test symbol is told that a shape is touched only if one is whole, and no
 
   expect faults_of(examples, "x", reason_for.0)[0] == reason_for.1
 }
+
+// Returns each feature that the report gives a hint for, and the hint.
+fn hints_in(puzzle: Puzzle) -> List<(Text, Text)> {
+  lines = report.write(puzzle, check(puzzle)).lines().map(line => copy line.trim())
+  var hints = List<(Text, Text)>()
+  for at, line in lines {
+    if not line.starts_with("A shape would match") { continue }
+    expect lines[at - 1] == "No shape appears in exactly the examples that have it."
+    hints.push((lines[at - 2].cut_text(" (").0, line))
+  }
+
+  hints
+}
+
+test "a feature has a hint just when the model gives it a part with the setting changed" (
+  seed: u32,
+) {
+  var rng = random.new(seed)
+  for _ in 0..2 {
+    touching = Puzzle { ..spaced_puzzle(edit rng), parts_stand_apart: false }
+    apart = Puzzle { ..touching, parts_stand_apart: true }
+    var need_apart = List<(Text, Text)>(), need_touching = List<(Text, Text)>()
+    listed_apart = model.listed_shapes(apart)
+    for feature, listed in model.listed_shapes(touching) {
+      if listed.is_empty() == listed_apart[feature].is_empty() { continue }
+      if listed.is_empty() {
+        need_apart.push((feature, "A shape would match if the puzzle said 'parts stand apart'."))
+      } else {
+        need_touching.push((feature, "A shape would match if parts could touch."))
+      }
+    }
+
+    expect hints_in(touching) == need_apart
+    expect hints_in(apart) == need_touching
+  }
+}
+
+test "a hint comes before the other lines about its feature" {
+  text = report_on("parts stand apart\nexample 1: x, y\n0,0 1,0\nexample 2: x, y\n0,0 2,0")
+  expect text.lines()[2..6] == [
+    "    No shape appears in exactly the examples that have it.",
+    "    A shape would match if parts could touch.",
+    "    No example is without it.",
+    "    It's in just the same examples as 'y'.",
+  ]
+}

@@ -8,9 +8,10 @@ pub type Status = inferred | ambiguous | unmatched
 pub data Finding {
   feature: Text,
   matches: List<Shape>,
-  is_cut_short: Bool,      // The limit on combinations may have left smaller matches off that list.
-  twins: List<Text>,       // The other features that are in just the same examples.
+  is_cut_short: Bool,  // The limit on combinations may have left smaller matches off that list.
+  twins: List<Text>,  // The other features that are in just the same examples.
   companions: List<Text>,  // The features that are in all of those examples, and in more.
+  has_hint: Bool,  // Nothing matches, but a shape would with 'parts stand apart' the other way.
 }
 
 pub fn Finding.status(self) -> Status {
@@ -188,11 +189,33 @@ fn parts_of(chosen: [Text], features: [Text], matches: [List<Shape>]) -> List<Sh
   parts
 }
 
+// Some shape would match the feature under these rules.
+pub spec fn can_match(examples: [Symbol], feature: Str, rules: Rules, allows_gaps: Bool) -> Bool {
+  opaque
+  any part: Shape {
+    matching.is_part(part, allows_gaps) and matching.is_match(part, examples, feature, rules)
+  }
+}
+
+fn matches_other_way(search: Search) -> Bool {
+  proved require search.rules.are_closed(), is_shown(search.examples, search.feature)
+  claim result
+    == can_match(search.examples, search.feature, search.rules.other_way(), search.allows_gaps)
+
+  not Search { ..search, rules: search.rules.other_way() }.largest_matches().is_empty()
+}
+
 // Returns a finding for each feature of the examples, in the order that they first come up.
 pub fn weigh(examples: [Symbol], rules: Rules, allows_gaps: Bool) -> List<Finding> {
   proved require rules.are_closed()
   claim covers_features(result, examples)
   claim every finding in result { finding.is_right(examples, rules, allows_gaps) }
+
+  claim every finding in result {
+    finding.has_hint
+      == (finding.matches.is_empty()
+        and can_match(examples, finding.feature, rules.other_way(), allows_gaps))
+  }
 
   // A feature is never inferred unless some example tells it apart from each of the others.
   claim every finding in result {
@@ -256,6 +279,7 @@ pub fn weigh(examples: [Symbol], rules: Rules, allows_gaps: Bool) -> List<Findin
       is_cut_short: listing.is_cut_short,
       twins: twins_of(examples, features, feature),
       companions,
+      has_hint: listing.shapes.is_empty() and matches_other_way(search),
     }
   })
 }

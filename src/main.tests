@@ -648,3 +648,109 @@ test "so is one in which a part with a gap is touched" with scenarios {
     expect run_command("-", input: input) == CommandResult { exit_code: 1, stdout: expected }
   })
 }
+
+test "a feature with no part is told if it would have one with parts apart" with scenarios {
+  input = hangul
+
+  expected = """
+    Inferred parts
+      a (examples ga, ka, na)
+        in ga: 4,0 4,4; 4,2 5,2
+          o
+          |
+          o
+          |
+          o---o
+          |
+          o
+          |
+          o
+      k (examples ka, ki)
+        in ka: 0,0 2,0; 0,1 2,1; 2,0 2,2
+          o---o---o
+                  |
+          o---o---o
+                  |
+                  o
+      n (example na)
+        in na: 0,0 0,2; 0,2 2,2
+          o
+          |
+          o
+          |
+          o---o---o
+
+    Features with no part
+      g (examples ga, gi)
+        No shape appears in exactly the examples that have it.
+        A shape would match if the puzzle said 'parts stand apart'.
+      i (examples gi, ki)
+        No shape appears in exactly the examples that have it.
+        A shape would match if the puzzle said 'parts stand apart'.
+
+    Example strokes that belong to no part
+      in ga: 0,0 2,0; 2,0 2,2
+      in gi: 0,0 2,0; 2,0 2,2; 4,0 4,4
+      in ki: 4,0 4,4
+
+    Test symbols that depend on something never shown
+      ni
+        It lacks 'a', but has a piece of its shape that matches too: 4,0 4,2; 4,2 5,2
+          o
+          |
+          o
+          |
+          o---o
+        It has the feature 'i', which no shape matches.
+
+    Not enough evidence: 3 of 5 features inferred, 0 of 1 test symbol supported.
+
+    """
+
+  with_tool(() => {
+    expect run_command("-", input: input) == CommandResult { exit_code: 1, stdout: expected }
+  })
+}
+
+test "or if it would have one with parts that touch" with scenarios {
+  input = """
+    parts stand apart
+    example rain: water
+      0,0 1,1
+    example stone: rock
+      0,1 1,0
+    example mud: water, rock
+      0,0 1,1
+      0,1 1,0
+    example ash: grey
+      0,0 1,0
+    example dash:
+      5,5 6,5
+    """
+
+  expected = """
+    Features with no part
+      water (examples rain, mud)
+        No shape appears in exactly the examples that have it.
+        A shape would match if parts could touch.
+      rock (examples stone, mud)
+        No shape appears in exactly the examples that have it.
+        A shape would match if parts could touch.
+      grey (example ash)
+        No shape appears in exactly the examples that have it.
+
+    Example strokes that belong to no part
+      in rain: 0,0 1,1
+      in stone: 0,1 1,0
+      in mud: 0,0 1,1; 0,1 1,0
+      in ash: 0,0 1,0
+      in dash: 5,5 6,5
+
+    Not enough evidence: 0 of 3 features inferred.
+
+    """
+
+  with_tool(() => {
+    expect run_command("-", input: input) == CommandResult { exit_code: 1, stdout: expected }
+  })
+}

@@ -15,6 +15,11 @@ table heading(status: Status) -> Str {
 const cut_short_line =
   "    More than ten copies of other parts could be taken out, so smaller shapes may compete too.\n"
 
+table hint_line(parts_stand_apart: Bool) -> Str {
+  false => "    A shape would match if the puzzle said 'parts stand apart'.\n"
+  true  => "    A shape would match if parts could touch.\n"
+}
+
 fn quoted(names: [Text]) -> Text { names.map(name => "'{name}'").join(", ") }
 
 fn shape_lines(label: Str, shape: Shape) -> Text {
@@ -30,6 +35,7 @@ fn shape_lines(label: Str, shape: Shape) -> Text {
 
 fn finding_lines(puzzle: Puzzle, finding: Finding) -> Text {
   claim if finding.is_cut_short { result.contains(cut_short_line) }
+  claim if finding.has_hint { result.contains(hint_line(puzzle.parts_stand_apart)) }
 
   names = puzzle.examples
     .filter(example => example.features.has(finding.feature))
@@ -40,6 +46,7 @@ fn finding_lines(puzzle: Puzzle, finding: Finding) -> Text {
     text.add("    No shape appears in exactly the examples that have it.\n")
   }
 
+  if finding.has_hint { text.add(hint_line(puzzle.parts_stand_apart)) }
   if names.size == puzzle.examples.size { text.add("    No example is without it.\n") }
   if not finding.twins.is_empty() {
     text.add("    It's in just the same examples as {quoted(finding.twins)}.\n")

@@ -14,6 +14,10 @@ pub data Rules { orientations: [Orientation], parts_stand_apart: Bool }
 
 pub spec fn Rules.are_closed(self) -> Bool { mirrors.are_closed(@orientations) }
 
+pub fn Rules.other_way(self) -> Rules {
+  Rules { ..self, parts_stand_apart: not @parts_stand_apart }
+}
+
 pub fn Shape.of(strokes: [Stroke]) -> Shape {
   claim every step: Stroke {
     result.steps.has(step) == any stroke in strokes { stroke.steps().has(step) }
