@@ -99,6 +99,19 @@ fn Search.offer(self, edit kept: List<Shape>, shape: Shape) {
     return
   }
 
+  @keep(edit kept, shape)
+}
+
+// Does the same for a shape that's known to be in no example without the feature.
+fn Search.keep(self, edit kept: List<Shape>, shape: Shape) {
+  proved require @is_distinctive(shape), @rules.are_closed()
+  claim every each in kept {
+    identical(each, shape) or any earlier in old kept { identical(each, earlier) }
+  }
+
+  claim @keeps_all_in(kept, shape) and @keeps_as_much(kept, old kept)
+  claim if are_rivals(old kept, @rules) { are_rivals(kept, @rules) }
+
   if kept.any(other => @is_piece_of(shape, other)) {
     // The larger shape stands for this one's pieces too.
     proof pieces_are_kept_too(self, kept, shape)
@@ -166,7 +179,10 @@ spec fn Search.is_narrowed(self, shape: Shape, candidates: [Shape], symbol: Shap
 // Returns the largest pieces of the candidates that the symbol has too.
 fn Search.narrow(self, candidates: [Shape], symbol: Shape) -> List<Shape> {
   proved require @rules.are_closed()
-  proved require every candidate in candidates { is_part(candidate, @allows_gaps) }
+  proved require every candidate in candidates {
+    is_part(candidate, @allows_gaps) and @is_distinctive(candidate)
+  }
+
   claim every shape in result { @is_narrowed(shape, candidates, symbol) }
   claim are_rivals(result, @rules)
   claim every candidate in candidates { @keeps_parts_in_both(result, candidate, symbol) }
@@ -177,7 +193,7 @@ fn Search.narrow(self, candidates: [Shape], symbol: Shape) -> List<Shape> {
     invariant every earlier in candidates[..at] { @keeps_parts_in_both(kept, earlier, symbol) }
 
     if candidate.appears_in(symbol, @rules) {
-      @offer(edit kept, candidate)
+      @keep(edit kept, candidate)
     } else if @rules.parts_stand_apart {
       for shared in candidate.shared_groups(symbol, @rules) {
         @offer_components(edit kept, edit offered, shared)
@@ -256,27 +272,14 @@ pub fn Search.largest_matches(self) -> List<Shape> {
   claim if any example in @examples { example.features.has(@feature) } { @is_complete(result) }
 
   first = @examples.first_where(example => example.features.has(@feature)) else return []
-  var candidates = @components(first.shape)
-  prove every part: Shape {
-    if is_part(part, @allows_gaps) and part.occurs_in(first.shape, @rules) {
-      is_among(part, candidates, @rules)
-    }
-  } by {
-    part_is_in_a_component(self, part, candidates, first.shape)
-  }
-
+  var candidates = List<Shape>(), offered = Set<List<Stroke>>()
+  @offer_components(edit candidates, edit offered, first.shape)
   for at, example in @examples {
-    invariant every shape in candidates { is_part(shape, @allows_gaps) }
-    invariant @is_complete(candidates)
-    invariant if any earlier in @examples[..at] { earlier.features.has(@feature) } {
-      are_rivals(candidates, @rules)
-    }
-
+    invariant every shape in candidates { is_part(shape, @allows_gaps) and @is_distinctive(shape) }
+    invariant @is_complete(candidates) and are_rivals(candidates, @rules)
     invariant every shape in candidates {
       every earlier in @examples[..at] {
-        if earlier.features.has(@feature) {
-          @is_distinctive(shape) and shape.occurs_in(earlier.shape, @rules)
-        }
+        if earlier.features.has(@feature) { shape.occurs_in(earlier.shape, @rules) }
       }
     }
 

@@ -53,6 +53,33 @@ check 1 comb.txt
 expect_line "    201 shapes compete for it."
 expect_line "    More than ten copies of other parts could be taken out, so smaller shapes may compete too."
 
+# A syllabary whose letters never touch, but are each a piece of the next one.
+awk 'BEGIN {
+  for (c = 1; c <= 30; c++) for (v = 1; v <= 30; v++) {
+    print (c == v ? "test" : "example"), c "-" v ": c" c ", v" v
+    print "0,1 0,0 " c ",0; -2,0 -2," v
+  }
+}' > nested.txt
+check 1 nested.txt
+[ "$(grep -cF "A shape would match if the puzzle said 'parts stand apart'." out)" = 58 ]
+{ echo "parts stand apart"; cat nested.txt; } | check 0 -
+expect_line "Enough evidence: 60 of 60 features inferred, 30 of 30 test symbols supported."
+
+# Neither the setting nor the hint slides one long stroke along another.
+cat > lines.txt <<'PUZZLE'
+allow gaps
+example 1: line
+  0,0 30000,0
+example 2: line
+  0,0 30001,0
+example 3:
+  -32767,0 32767,0
+PUZZLE
+check 1 lines.txt
+expect_line "Not enough evidence: 0 of 1 feature inferred."
+{ echo "parts stand apart"; cat lines.txt; } | check 1 -
+expect_line "Not enough evidence: 0 of 1 feature inferred."
+
 # A report that can't be written isn't taken for a verdict.
 if [ -w /dev/full ]; then
   code=0
