@@ -120,6 +120,53 @@ pub fn check(puzzle: Puzzle) -> Outcome {
     fairness.is_leftover(result.fillers[at], example.shape, result.findings, permitted)
   }
 
+  // When parts stand apart, no group is split. Nothing touches a listed shape in the example that
+  // the report names, or what's left over in any example.
+  claim every finding in result.findings {
+    every shape in finding.matches {
+      every at, example in puzzle.examples {
+        if puzzle.parts_stand_apart
+            and example.features.has(finding.feature)
+            and every earlier in puzzle.examples[..at] {
+              not earlier.features.has(finding.feature)
+            } {
+          shape.stands_alone_in(example.shape)
+        }
+      }
+    }
+  }
+
+  claim every at, example in puzzle.examples {
+    if puzzle.parts_stand_apart { result.fillers[at].stands_alone_in(example.shape) }
+  }
+
+  // And each example and supported test symbol has an untouched copy of its features' shapes.
+  claim every finding in result.findings {
+    every shape in finding.matches {
+      every example in puzzle.examples {
+        if puzzle.parts_stand_apart and example.features.has(finding.feature) {
+          example.shape.has_untouched_copy(shape)
+        }
+      }
+    }
+  } by {
+    shapes.copy_is_untouched(shape, example.shape, permitted)
+  }
+
+  claim every finding in result.findings {
+    every shape in finding.matches {
+      every at, symbol in puzzle.tests {
+        if puzzle.parts_stand_apart
+            and result.faults[at].is_empty()
+            and symbol.features.has(finding.feature) {
+          symbol.shape.has_untouched_copy(shape)
+        }
+      }
+    }
+  } by {
+    shapes.copy_is_untouched(shape, symbol.shape, permitted)
+  }
+
   orientations = mirrors.orientations(puzzle.mirrors)
   rules = Rules { orientations, parts_stand_apart: puzzle.parts_stand_apart }
   findings = evidence.weigh(puzzle.examples, rules, puzzle.allows_gaps)

@@ -72,6 +72,8 @@ fn is_companion(examples: [Symbol], feature: Str, other: Str) -> Bool {
 fn with_remainders(search: Search, largest: [Shape], companion_parts: [Shape]) -> Listing {
   proved require search.rules.are_closed()
   proved require search.are_matches(largest), search.is_complete(largest)
+  proved require every whole in largest { search.is_from_first_example(whole) }
+  claim every shape in result.shapes { search.is_from_first_example(shape) }
   claim search.are_matches(result.shapes) and search.is_complete(result.shapes)
   claim if companion_parts.is_empty() { identical(result.shapes[..], largest) }
   claim every whole in largest {
@@ -87,6 +89,10 @@ fn with_remainders(search: Search, largest: [Shape], companion_parts: [Shape]) -
   var matches = copy largest, is_cut_short = false
   for at, whole in largest {
     left = search.remainders(whole, companion_parts)
+    prove every piece in left.shapes { search.is_from_first_example(piece) } by {
+      matching.piece_is_from_there_too(search, piece, whole)
+    }
+
     if left.is_cut_short { is_cut_short = true }
     spec before = matches
     add_unlisted(edit matches, left.shapes, search.rules)
@@ -142,7 +148,10 @@ fn add_unlisted(edit listed: List<Shape>, pieces: [Shape], rules: Rules) {
 // Says what a finding has to hold, whatever search produced it.
 pub spec fn Finding.is_right(self, examples: [Symbol], rules: Rules, allows_gaps: Bool) -> Bool {
   search = Search { examples, feature: @feature, rules, allows_gaps }
-  search.are_matches(@matches) and search.is_complete(@matches) and @has_its_twins(examples)
+  search.are_matches(@matches)
+    and search.is_complete(@matches)
+    and every shape in @matches { search.is_from_first_example(shape) }
+    and @has_its_twins(examples)
 }
 
 pub spec fn Finding.has_its_twins(self, examples: [Symbol]) -> Bool {

@@ -168,23 +168,25 @@ fn erase_copies(edit rest: Shape, shape: Shape, part: Shape, rules: Rules) {
     }
 
     drawn = shape.under(part, placement)
+    proof shapes.copies_are_places(shape, drawn, part, rules)
     prove shape.has_copy(drawn, part, rules)
     proof mirrors.lands_once(placement)
     rest = rest.without(drawn)
   }
 
   prove every drawn: Shape {
-    every placement: Placement {
-      if drawn.is_cut_from(shape) and drawn.is_image_of(part, placement) {
-        part.fits(shape, placement)
-      }
+    if shape.has_copy(drawn, part, rules) {
+      any placement in places { drawn.is_image_of(part, placement) }
     }
+  } by {
+    shapes.copies_are_places(shape, drawn, part, rules)
   }
 }
 
 // Returns the strokes that aren't in a copy of any match.
 pub fn leftover(shape: Shape, findings: [Finding], rules: Rules) -> Shape {
   claim is_leftover(result, shape, findings, rules)
+  claim result.lifts_out_of(shape, rules) by { leftover_lifts_out(result, shape, findings, rules) }
 
   var rest = copy shape
   for at, finding in findings {

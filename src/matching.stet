@@ -142,7 +142,7 @@ fn Search.offer_components(
 ) {
   proved require @rules.are_closed(), @is_in_order(kept, offered)
   claim every each in kept {
-    (is_part(each, @allows_gaps) and @is_distinctive(each) and each.is_cut_from(shape))
+    (is_part(each, @allows_gaps) and @is_distinctive(each) and each.stands_alone_in(shape))
       or any earlier in old kept { identical(each, earlier) }
   }
 
@@ -155,7 +155,7 @@ fn Search.offer_components(
     invariant @keeps_as_much(kept, old kept) and @is_in_order(kept, offered)
     invariant every earlier in pieces[..at] { @keeps_all_in(kept, earlier) }
     invariant every each in kept {
-      (is_part(each, @allows_gaps) and @is_distinctive(each) and each.is_cut_from(shape))
+      (is_part(each, @allows_gaps) and @is_distinctive(each) and each.stands_alone_in(shape))
         or any earlier in old kept { identical(each, earlier) }
     }
 
@@ -173,7 +173,7 @@ spec fn Search.is_narrowed(self, shape: Shape, candidates: [Shape], symbol: Shap
   is_part(shape, @allows_gaps)
     and @is_distinctive(shape)
     and shape.occurs_in(symbol, @rules)
-    and any candidate in candidates { shape.is_cut_from(candidate) }
+    and any candidate in candidates { shape.lifts_out_of(candidate, @rules) }
 }
 
 // Returns the largest pieces of the candidates that the symbol has too.
@@ -195,9 +195,7 @@ fn Search.narrow(self, candidates: [Shape], symbol: Shape) -> List<Shape> {
     if candidate.appears_in(symbol, @rules) {
       @keep(edit kept, candidate)
     } else if @rules.parts_stand_apart {
-      for shared in candidate.shared_groups(symbol, @rules) {
-        @offer_components(edit kept, edit offered, shared)
-      }
+      @offer_shared_groups(edit kept, edit offered, candidate, symbol)
     } else {
       @offer_overlaps(edit kept, edit offered, candidate, symbol)
     }
@@ -249,9 +247,57 @@ fn Search.offer_overlaps(
   }
 }
 
+// Does the same when parts stand apart, so that only whole groups can be shared.
+fn Search.offer_shared_groups(
+  self,
+  edit kept: List<Shape>,
+  edit offered: Set<List<Stroke>>,
+  candidate: Shape,
+  symbol: Shape,
+) {
+  proved require @rules.are_closed(), @rules.parts_stand_apart, @is_in_order(kept, offered)
+  claim every shape in kept {
+    @is_narrowed(shape, [candidate], symbol)
+      or any earlier in old kept { identical(shape, earlier) }
+  }
+
+  claim @keeps_parts_in_both(kept, candidate, symbol)
+  claim @keeps_as_much(kept, old kept) and @is_in_order(kept, offered)
+
+  overlaps = candidate.shared_groups(symbol, @rules)
+  for at, shared in overlaps {
+    invariant @keeps_as_much(kept, old kept) and @is_in_order(kept, offered)
+    invariant every earlier in overlaps[..at] { @keeps_parts_in(kept, earlier) }
+    invariant every shape in kept {
+      @is_narrowed(shape, [candidate], symbol)
+        or any earlier in old kept { identical(shape, earlier) }
+    }
+
+    @offer_components(edit kept, edit offered, shared)
+    prove every shape in kept {
+      if shape.stands_alone_in(shared) {
+        shape.stands_alone_in(candidate) and shape.occurs_in(symbol, @rules)
+      }
+    } by {
+      shapes.piece_occurs_too(shape, shared, symbol, @rules)
+    }
+  }
+}
+
 pub spec fn Search.are_matches(self, listed: [Shape]) -> Bool {
   every shape in listed {
     is_part(shape, @allows_gaps) and is_match(shape, @examples, @feature, @rules)
+  }
+}
+
+// The shape lifts out of the first example with the feature, right where it is.
+pub spec fn Search.is_from_first_example(self, shape: Shape) -> Bool {
+  opaque
+  every at, example in @examples {
+    if example.features.has(@feature)
+        and every earlier in @examples[..at] { not earlier.features.has(@feature) } {
+      shape.lifts_out_of(example.shape, @rules)
+    }
   }
 }
 
@@ -269,6 +315,7 @@ pub spec fn Search.is_complete(self, listed: [Shape]) -> Bool {
 pub fn Search.largest_matches(self) -> List<Shape> {
   proved require @rules.are_closed()
   claim @are_matches(result) and are_rivals(result, @rules)
+  claim every shape in result { @is_from_first_example(shape) }
   claim if any example in @examples { example.features.has(@feature) } { @is_complete(result) }
 
   first = @examples.first_where(example => example.features.has(@feature)) else return []
@@ -276,6 +323,7 @@ pub fn Search.largest_matches(self) -> List<Shape> {
   @offer_components(edit candidates, edit offered, first.shape)
   for at, example in @examples {
     invariant every shape in candidates { is_part(shape, @allows_gaps) and @is_distinctive(shape) }
+    invariant every shape in candidates { @is_from_first_example(shape) }
     invariant @is_complete(candidates) and are_rivals(candidates, @rules)
     invariant every shape in candidates {
       every earlier in @examples[..at] {
@@ -283,7 +331,24 @@ pub fn Search.largest_matches(self) -> List<Shape> {
       }
     }
 
-    if example.features.has(@feature) { candidates = @narrow(candidates, example.shape) }
+    if not example.features.has(@feature) { continue }
+    spec before = candidates
+    candidates = @narrow(candidates, example.shape)
+    prove every shape in candidates {
+      every earlier in @examples[..at] {
+        if earlier.features.has(@feature) { shape.occurs_in(earlier.shape, @rules) }
+      }
+    } by {
+      narrowed_occurs_too(self, shape, before, earlier.shape)
+    }
+
+    prove every shape in candidates {
+      every whole in before {
+        if shape.lifts_out_of(whole, @rules) { @is_from_first_example(shape) }
+      }
+    } by {
+      piece_is_from_there_too(self, shape, whole)
+    }
   }
 
   candidates.sorted_by(shape => (-shape.steps.size, shape.strokes()))
@@ -305,5 +370,14 @@ pub fn Search.matches_in(self, symbol: Shape, listed: [Shape]) -> List<Shape> {
   claim @are_matches(result) and every piece in result { piece.occurs_in(symbol, @rules) }
   claim result.is_empty() == not @has_match_in(symbol)
 
-  @narrow(listed, symbol)
+  pieces = @narrow(listed, symbol)
+  prove every piece in pieces {
+    every example in @examples {
+      if example.features.has(@feature) { piece.occurs_in(example.shape, @rules) }
+    }
+  } by {
+    narrowed_occurs_too(self, piece, listed, example.shape)
+  }
+
+  pieces
 }

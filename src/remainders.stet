@@ -111,14 +111,18 @@ fn combinations(copies: [Shape]) -> List<Shape> {
 fn Search.has_matching_piece(self, shape: Shape) -> Bool {
   proved require @rules.are_closed()
   claim every piece: Shape {
-    if is_part(piece, @allows_gaps) and @is_distinctive(piece) and piece.is_cut_from(shape) {
+    if is_part(piece, @allows_gaps)
+        and @is_distinctive(piece)
+        and piece.lifts_out_of(shape, @rules) {
       result
     }
   }
 
   pieces = @components(shape)
   prove every piece: Shape {
-    if is_part(piece, @allows_gaps) and @is_distinctive(piece) and piece.is_cut_from(shape) {
+    if is_part(piece, @allows_gaps)
+        and @is_distinctive(piece)
+        and piece.lifts_out_of(shape, @rules) {
       any larger in pieces { @is_distinctive(larger) }
     }
   } by {
@@ -182,7 +186,7 @@ fn Search.offer_remainder(self, edit kept: List<Shape>, piece: Shape) {
 
 // Offers each piece that's left once these steps are taken out.
 fn Search.take_out(self, edit kept: List<Shape>, taken: Shape, whole: Shape) {
-  proved require @rules.are_closed()
+  proved require @rules.are_closed(), taken.lifts_out_of(whole, @rules)
   claim every each in kept {
     @leaves(taken, whole, each) or any earlier in old kept { identical(each, earlier) }
   }
@@ -193,6 +197,7 @@ fn Search.take_out(self, edit kept: List<Shape>, taken: Shape, whole: Shape) {
   }
 
   rest = whole.without(taken)
+  proof shapes.rest_lifts_out(rest, whole, taken, @rules)
   pieces = @components(rest)
   prove every piece in pieces {
     if @is_distinctive(piece) { @leaves(taken, whole, piece) }
@@ -231,6 +236,7 @@ fn Search.take_out(self, edit kept: List<Shape>, taken: Shape, whole: Shape) {
 pub fn Search.remainders(self, whole: Shape, parts: [Shape]) -> Listing {
   proved require @rules.are_closed(), is_match(whole, @examples, @feature, @rules)
   claim @are_matches(result.shapes)
+  claim every piece in result.shapes { piece.lifts_out_of(whole, @rules) }
   claim if parts.is_empty() { result.shapes.is_empty() }
   claim every piece in result.shapes {
     any taken: Shape {
@@ -253,6 +259,12 @@ pub fn Search.remainders(self, whole: Shape, parts: [Shape]) -> Listing {
 
   spare = @spare_copies(whole, parts)
   choices = combinations(spare)
+  prove every choice in choices {
+    @is_some_copies(choice, whole, parts) and choice.lifts_out_of(whole, @rules)
+  } by {
+    choice_is_some_copies(self, choice, whole, parts, spare)
+  }
+
   var kept = List<Shape>()
   for at, taken in choices {
     invariant every earlier in choices[..at] { @lists_what_is_left(kept, earlier, whole) }
@@ -264,10 +276,8 @@ pub fn Search.remainders(self, whole: Shape, parts: [Shape]) -> Listing {
     }
   }
 
-  prove every piece in kept { is_match(piece, @examples, @feature, @rules) }
-
-  prove every choice in choices { @is_some_copies(choice, whole, parts) } by {
-    choice_is_some_copies(self, choice, whole, parts, spare)
+  prove every piece in kept { is_match(piece, @examples, @feature, @rules) } by {
+    piece_is_a_match(self, piece, whole)
   }
 
   prove every taken: Shape {

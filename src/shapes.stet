@@ -1,5 +1,5 @@
 // A shape is the ink that some strokes leave, with no record of how they were entered.
-part groups, proofs/shapes
+part groups, proofs/groups, proofs/shapes
 
 import ./grid { Stroke }
 import ./mirrors { Orientation, Placement }
@@ -177,10 +177,7 @@ pub fn Shape.appears_in(self, symbol: Shape, rules: Rules) -> Bool {
 
   // This is much quicker than finding the groups, and usually settles it.
   if not @is_drawn_in(symbol, rules.orientations) { return false }
-  if not rules.parts_stand_apart or @steps.is_empty() { return true }
-  groups = symbol.pieces()
-  @likely_places(groups, rules.orientations)
-    .any(placement => symbol.has_clear(self, placement, groups))
+  not rules.parts_stand_apart or @steps.is_empty() or @stands_clear_in(symbol, rules.orientations)
 }
 
 pub fn Shape.is_copy_of(self, other: Shape, rules: Rules) -> Bool {
@@ -240,6 +237,12 @@ pub fn Shape.pieces(self) -> List<Shape> {
   pieces = by_label(steps, labels)
   prove every label, piece in pieces { piece.is_connected() } by {
     labeled_piece_is_connected(steps, labels, label, piece)
+  }
+
+  prove every step in @steps {
+    any piece in pieces.values() { piece.steps.has(step) }
+  } by {
+    prove steps.has(step)
   }
 
   pieces.values()
@@ -370,6 +373,17 @@ pub spec fn Shape.has_copy(self, drawn: Shape, part: Shape, rules: Rules) -> Boo
   }
 }
 
+// Some steps of this shape draw the part, and touch none of its other steps.
+pub spec fn Shape.has_untouched_copy(self, part: Shape) -> Bool {
+  opaque
+  any drawn: List<Stroke> {
+    @sets_apart(drawn) and any placement: Placement {
+      part.fits(self, placement)
+        and every step in @steps { drawn.has(step) == part.reaches(step, placement) }
+    }
+  }
+}
+
 // Returns each placement that puts all of the part on this shape.
 fn Shape.fitting_places(self, part: Shape, orientations: [Orientation]) -> List<Placement> {
   claim every placement: Placement {
@@ -415,13 +429,27 @@ pub fn Shape.places_for(self, part: Shape, rules: Rules) -> List<Placement> {
   if not rules.parts_stand_apart { return @fitting_places(part, rules.orientations) }
   if part.steps.is_empty() or not part.is_drawn_in(self, rules.orientations) { return [] }
   groups = @pieces()
-  part.likely_places(groups, rules.orientations)
-    .filter(placement => @has_clear(part, placement, groups))
+  likely = part.likely_places(groups, rules.orientations)
+  prove every placement: Placement {
+    if part.sits_in(self, placement, rules) { likely.has(placement) }
+  }
+
+  places = likely.filter(placement => @has_clear(part, placement, groups))
+  prove every placement in places { likely.has(placement) }
+  prove every placement in places { part.sits_in(self, placement, rules) }
+  prove every placement in likely {
+    if part.sits_in(self, placement, rules) { places.has(placement) }
+  }
+
+  places
 }
 
 // Returns each copy of the part that's in this shape. Copies may overlap.
 pub fn Shape.copies_of(self, part: Shape, rules: Rules) -> List<Shape> {
-  claim every drawn in result { @has_copy(drawn, part, rules) }
+  claim every drawn in result { @has_copy(drawn, part, rules) } by {
+    copies_are_places(self, drawn, part, rules)
+  }
+
   claim every drawn: Shape {
     if @has_copy(drawn, part, rules) {
       any found in result { found.has_same_steps(drawn) }

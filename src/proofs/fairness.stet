@@ -1,5 +1,20 @@
 part of fairness
 
+proof fn leftover_lifts_out(rest: Shape, shape: Shape, findings: [Finding], rules: Rules) {
+  require is_leftover(rest, shape, findings, rules)
+  claim rest.lifts_out_of(shape, rules)
+
+  prove every step in shape.steps {
+    every next in shape.steps {
+      every part: Shape {
+        if rules.parts_stand_apart and step.touches(next) and is_in_copy(next, shape, part, rules) {
+          is_in_copy(step, shape, part, rules)
+        }
+      }
+    }
+  }
+}
+
 // Any connected strokes of the leftover are in one of its pieces, so it's enough to look for those.
 proof fn pieces_settle_it(
   shape: Shape,
@@ -9,7 +24,9 @@ proof fn pieces_settle_it(
   rest: Shape,
   pieces: [Shape],
 ) {
-  require rules.are_closed(), is_leftover(rest, shape, findings, rules)
+  require rules.are_closed(),
+    is_leftover(rest, shape, findings, rules),
+    rest.lifts_out_of(shape, rules)
   require every piece in pieces {
     not piece.steps.is_empty() and piece.is_connected() and piece.stands_alone_in(rest)
   }
@@ -34,6 +51,21 @@ proof fn pieces_settle_it(
     } by {
       shapes.stays_in_one_piece(joined, rest, piece, joined.steps.key_at(0))
     }
+  }
+
+  prove every piece in pieces { piece.lifts_out_of(shape, rules) }
+  prove every joined: Shape {
+    every piece in pieces {
+      every filler in fillers {
+        if joined.lifts_out_of(shape, rules)
+            and joined.is_cut_from(piece)
+            and piece.occurs_in(filler, rules) {
+          joined.occurs_in(filler, rules)
+        }
+      }
+    }
+  } by {
+    shapes.piece_occurs_too(joined, piece, filler, rules)
   }
 }
 

@@ -70,7 +70,17 @@ proof fn same_strokes_are_kept(search: Search, shape: Shape, strokes: [Stroke]) 
   }
 
   prove every other: Shape {
-    if other.is_drawn_by(strokes) { other.is_cut_from(shape) }
+    if other.is_drawn_by(strokes) { other.has_same_steps(shape) }
+  }
+
+  prove every part: Shape {
+    every other: Shape {
+      if other.is_drawn_by(strokes) and part.occurs_in(other, search.rules) {
+        part.occurs_in(shape, search.rules)
+      }
+    }
+  } by {
+    shapes.occurs_around(part, other, shape, search.rules)
   }
 }
 
@@ -130,11 +140,16 @@ proof fn part_is_in_a_component(search: Search, part: Shape, pieces: [Shape], sh
   claim is_among(part, pieces, search.rules)
 
   prove every placement: Placement {
-    if part.fits(shape, placement) {
-      any piece in pieces { part.fits(piece, placement) }
+    if part.sits_in(shape, placement, search.rules) {
+      any piece in pieces { part.sits_in(piece, placement, search.rules) }
     }
   } by {
     part_fits_a_component(search, part, pieces, shape, placement)
+    prove every piece in pieces {
+      if part.fits(piece, placement) { part.sits_in(piece, placement, search.rules) }
+    } by {
+      shapes.sits_in_less(part, piece, shape, placement, search.rules)
+    }
   }
 }
 
@@ -150,4 +165,22 @@ proof fn parts_are_kept(search: Search, kept: [Shape], pieces: [Shape], shape: S
   } by {
     part_is_in_a_component(search, part, pieces, shape)
   }
+}
+
+proof fn narrowed_occurs_too(search: Search, shape: Shape, candidates: [Shape], symbol: Shape) {
+  require search.rules.are_closed(),
+    any candidate in candidates { shape.lifts_out_of(candidate, search.rules) }
+  require every candidate in candidates { candidate.occurs_in(symbol, search.rules) }
+  claim shape.occurs_in(symbol, search.rules)
+
+  prove every candidate in candidates {
+    if shape.lifts_out_of(candidate, search.rules) { shape.occurs_in(symbol, search.rules) }
+  } by {
+    shapes.piece_occurs_too(shape, candidate, symbol, search.rules)
+  }
+}
+
+pub proof fn piece_is_from_there_too(search: Search, piece: Shape, whole: Shape) {
+  require search.is_from_first_example(whole), piece.lifts_out_of(whole, search.rules)
+  claim search.is_from_first_example(piece)
 }

@@ -54,7 +54,7 @@ spec fn Search.has_if_spare(self, spare: [Shape], drawn: Shape, whole: Shape) ->
   every piece: Shape {
     if is_part(piece, @allows_gaps)
         and @is_distinctive(piece)
-        and piece.is_cut_from(whole)
+        and piece.lifts_out_of(whole, @rules)
         and every step in piece.steps { not drawn.steps.has(step) } {
       any found in spare { found.has_same_steps(drawn) }
     }
@@ -63,10 +63,39 @@ spec fn Search.has_if_spare(self, spare: [Shape], drawn: Shape, whole: Shape) ->
 
 proof fn match_is_in_a_component(search: Search, piece: Shape, pieces: [Shape], shape: Shape) {
   require search.rules.are_closed(), search.are_components(pieces, shape)
-  require is_part(piece, search.allows_gaps), search.is_distinctive(piece), piece.is_cut_from(shape)
+  require is_part(piece, search.allows_gaps),
+    search.is_distinctive(piece),
+    piece.lifts_out_of(shape, search.rules)
   claim any larger in pieces { piece.is_cut_from(larger) and search.is_distinctive(larger) }
 
+  shapes.fits_in_place(piece, shape, search.rules)
   part_fits_a_component(search, piece, pieces, shape, mirrors.in_place)
+  prove every larger in pieces {
+    if piece.fits(larger, mirrors.in_place) {
+      piece.is_cut_from(larger) and search.is_distinctive(larger)
+    }
+  } by {
+    shapes.fits_in_place(piece, larger, search.rules)
+    prove every example in search.examples {
+      if larger.occurs_in(example.shape, search.rules) {
+        piece.occurs_in(example.shape, search.rules)
+      }
+    } by {
+      shapes.piece_occurs_too(piece, larger, example.shape, search.rules)
+    }
+  }
+}
+
+proof fn piece_is_a_match(search: Search, piece: Shape, whole: Shape) {
+  require search.rules.are_closed(), is_match(whole, search.examples, search.feature, search.rules)
+  require search.is_distinctive(piece), piece.lifts_out_of(whole, search.rules)
+  claim is_match(piece, search.examples, search.feature, search.rules)
+
+  prove every example in search.examples {
+    if whole.occurs_in(example.shape, search.rules) { piece.occurs_in(example.shape, search.rules) }
+  } by {
+    shapes.piece_occurs_too(piece, whole, example.shape, search.rules)
+  }
 }
 
 proof fn piece_is_a_component(search: Search, piece: Shape, pieces: [Shape], shape: Shape) {
@@ -154,7 +183,7 @@ proof fn choice_is_some_copies(
 ) {
   require is_made_of(choice, spare),
     every drawn in spare { search.is_one_copy(drawn, whole, parts) }
-  claim search.is_some_copies(choice, whole, parts)
+  claim search.is_some_copies(choice, whole, parts) and choice.lifts_out_of(whole, search.rules)
 }
 
 pub proof fn remainders_stay_listed(
@@ -199,17 +228,24 @@ pub proof fn copies_do_too(
   }
 
   require every piece in pieces {
-    any shape in listed { shape.occurs_in(piece, search.rules) }
+    piece.lifts_out_of(whole, search.rules)
+      and any shape in listed { shape.occurs_in(piece, search.rules) }
   }
 
   claim search.lists_remainders(listed, whole, part)
 
   prove every piece in pieces {
     every larger: Shape {
-      if piece.is_cut_from(larger) {
-        any shape in listed { shape.occurs_in(larger, search.rules) }
+      every shape in listed {
+        if piece.is_cut_from(larger)
+            and larger.is_cut_from(whole)
+            and shape.occurs_in(piece, search.rules) {
+          shape.occurs_in(larger, search.rules)
+        }
       }
     }
+  } by {
+    shapes.occurs_around(shape, piece, larger, search.rules)
   }
 }
 
@@ -227,16 +263,23 @@ pub proof fn copies_do_for_all(
   }
 
   require every piece in pieces {
-    any shape in listed { shape.occurs_in(piece, search.rules) }
+    piece.lifts_out_of(whole, search.rules)
+      and any shape in listed { shape.occurs_in(piece, search.rules) }
   }
 
   claim search.lists_all_remainders(listed, whole, parts)
 
   prove every piece in pieces {
     every larger: Shape {
-      if piece.is_cut_from(larger) {
-        any shape in listed { shape.occurs_in(larger, search.rules) }
+      every shape in listed {
+        if piece.is_cut_from(larger)
+            and larger.is_cut_from(whole)
+            and shape.occurs_in(piece, search.rules) {
+          shape.occurs_in(larger, search.rules)
+        }
       }
     }
+  } by {
+    shapes.occurs_around(shape, piece, larger, search.rules)
   }
 }

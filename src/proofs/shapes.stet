@@ -32,7 +32,69 @@ proof fn labeled_piece_is_connected(steps: [Stroke], labels: [Int], label: Int, 
 
 pub proof fn fits_in_place(part: Shape, shape: Shape, rules: Rules) {
   claim part.fits(shape, mirrors.in_place) == part.is_cut_from(shape)
-  claim if part.is_cut_from(shape) and rules.are_closed() { part.occurs_in(shape, rules) }
+  claim if part.lifts_out_of(shape, rules) and rules.are_closed() {
+    part.sits_in(shape, mirrors.in_place, rules) and part.occurs_in(shape, rules)
+  }
+
+  prove part.is_image_of(part, mirrors.in_place)
+
+  if part.is_cut_from(shape) { image_is_clear(part, shape, part, mirrors.in_place) }
+}
+
+// Taking other steps away from around a copy leaves it as clear as it was.
+pub proof fn sits_in_less(
+  part: Shape,
+  piece: Shape,
+  shape: Shape,
+  placement: Placement,
+  rules: Rules,
+) {
+  require part.sits_in(shape, placement, rules),
+    piece.is_cut_from(shape),
+    part.fits(piece, placement)
+  claim part.sits_in(piece, placement, rules)
+}
+
+// What appears in a piece that lifts out of a shape appears in that shape.
+pub proof fn occurs_around(part: Shape, piece: Shape, shape: Shape, rules: Rules) {
+  require part.occurs_in(piece, rules), piece.lifts_out_of(shape, rules)
+  claim part.occurs_in(shape, rules)
+
+  prove every placement: Placement {
+    if part.sits_in(piece, placement, rules) { part.sits_in(shape, placement, rules) }
+  } by {
+    mirrors.lands_once(placement)
+    prove every target in shape.steps {
+      if part.reaches(target, placement) { piece.steps.has(target) }
+    }
+  }
+}
+
+// What appears in a symbol has all that lifts out of it there too.
+pub proof fn piece_occurs_too(piece: Shape, shape: Shape, symbol: Shape, rules: Rules) {
+  require rules.are_closed(), piece.lifts_out_of(shape, rules), shape.occurs_in(symbol, rules)
+  claim piece.occurs_in(symbol, rules)
+
+  fits_in_place(piece, shape, rules)
+  occurs_in_turn(piece, shape, symbol, rules)
+}
+
+// The steps that a part lands on are a copy of it just if it appears there.
+pub proof fn copies_are_places(shape: Shape, drawn: Shape, part: Shape, rules: Rules) {
+  claim shape.has_copy(drawn, part, rules)
+    == (not part.steps.is_empty() and drawn.is_cut_from(shape) and any placement: Placement {
+      drawn.is_image_of(part, placement) and part.sits_in(shape, placement, rules)
+    })
+
+  prove every placement: Placement {
+    if drawn.is_cut_from(shape) and drawn.is_image_of(part, placement) {
+      drawn.steps.is_empty() == part.steps.is_empty()
+        and part.fits(shape, placement)
+        and part.is_clear_in(shape, placement) == drawn.stands_alone_in(shape)
+    }
+  } by {
+    image_is_clear(part, shape, drawn, placement)
+  }
 }
 
 proof fn fits_in_turn(a: Shape, b: Shape, c: Shape, first: Placement, next: Placement) {
@@ -57,15 +119,14 @@ pub proof fn occurs_in_turn(a: Shape, b: Shape, c: Shape, rules: Rules) {
 
   prove every first: Placement {
     every next: Placement {
-      if rules.orientations.has(first.orientation)
-          and a.fits(b, first)
-          and rules.orientations.has(next.orientation)
-          and b.fits(c, next) {
-        a.occurs_in(c, rules)
+      if a.sits_in(b, first, rules) and b.sits_in(c, next, rules) {
+        a.sits_in(c, first.then(next), rules)
       }
     }
   } by {
+    mirrors.placements_combine(rules.orientations, first, next)
     fits_in_turn(a, b, c, first, next)
+    if rules.parts_stand_apart { clear_in_turn(a, b, c, first, next) }
   }
 }
 
@@ -144,20 +205,20 @@ pub proof fn copies_line_up(part: Shape, shape: Shape, symbol: Shape, rules: Rul
   }
 }
 
-// If the placement puts the part on this shape, one of the copies is where it lands.
-spec fn Shape.has_image(self, part: Shape, placement: Placement, copies: [Shape]) -> Bool {
-  not part.fits(self, placement) or any drawn in copies { drawn.is_image_of(part, placement) }
+// One of the copies is where the placement puts the part.
+spec fn has_image(part: Shape, placement: Placement, copies: [Shape]) -> Bool {
+  any drawn in copies { drawn.is_image_of(part, placement) }
 }
 
 proof fn copy_is_listed(shape: Shape, drawn: Shape, part: Shape, rules: Rules, copies: [Shape]) {
   require shape.has_copy(drawn, part, rules)
   require part.steps.is_empty() or every placement: Placement {
-    if rules.orientations.has(placement.orientation) { shape.has_image(part, placement, copies) }
+    if part.sits_in(shape, placement, rules) { has_image(part, placement, copies) }
   }
 
   claim any found in copies { found.has_same_steps(drawn) }
 
-  prove not part.steps.is_empty()
+  copies_are_places(shape, drawn, part, rules)
   prove every placement: Placement {
     every found in copies {
       if drawn.is_image_of(part, placement) and found.is_image_of(part, placement) {
@@ -169,31 +230,40 @@ proof fn copy_is_listed(shape: Shape, drawn: Shape, part: Shape, rules: Rules, c
   }
 }
 
+proof fn fits_in_no_fewer(part: Shape, targets: [Stroke], placement: Placement) {
+  require every step in part.steps {
+    any target in targets { placement.lands(step, target) }
+  }
+
+  claim part.steps.size <= targets.size
+
+  prove every a in part.steps {
+    every b in part.steps {
+      every target in targets {
+        if placement.lands(a, target) and placement.lands(b, target) { a == b }
+      }
+    }
+  } by {
+    mirrors.lands_back(placement, a, target)
+    mirrors.lands_back(placement, b, target)
+    mirrors.lands_once(placement.undone())
+  }
+
+  pigeonhole_in_range(
+    part.steps.keys(),
+    step => targets.find_where(target => placement.lands(step, target)) else 0,
+    0,
+    targets.size,
+  )
+}
+
 pub proof fn piece_is_no_larger(part: Shape, shape: Shape, rules: Rules) {
   claim if part.occurs_in(shape, rules) { part.steps.size <= shape.steps.size }
 
   prove every placement: Placement {
     if part.fits(shape, placement) { part.steps.size <= shape.steps.size }
   } by {
-    prove every a in part.steps {
-      every b in part.steps {
-        every target in shape.steps {
-          if placement.lands(a, target) and placement.lands(b, target) { a == b }
-        }
-      }
-    } by {
-      mirrors.lands_back(placement, a, target)
-      mirrors.lands_back(placement, b, target)
-      mirrors.lands_once(placement.undone())
-    }
-
-    spec targets = shape.steps.keys()
-    pigeonhole_in_range(
-      part.steps.keys(),
-      step => targets.find_where(target => placement.lands(step, target)) else 0,
-      0,
-      targets.size,
-    )
+    fits_in_no_fewer(part, shape.steps.keys(), placement)
   }
 }
 
@@ -214,6 +284,15 @@ pub proof fn copy_occurs_in_its_part(shape: Shape, drawn: Shape, part: Shape, ru
       drawn.occurs_in(part, rules)
     }
   } by {
-    prove drawn.fits(part, placement.undone())
+    mirrors.placements_combine(rules.orientations, placement, placement)
+    image_goes_back(part, drawn, placement)
+    image_is_clear(drawn, part, part, placement.undone())
+    prove drawn.sits_in(part, placement.undone(), rules)
   }
+}
+
+pub proof fn rest_lifts_out(rest: Shape, whole: Shape, taken: Shape, rules: Rules) {
+  require taken.lifts_out_of(whole, rules), rest.is_cut_from(whole)
+  require every step in whole.steps { rest.steps.has(step) == not taken.steps.has(step) }
+  claim rest.lifts_out_of(whole, rules)
 }
