@@ -169,8 +169,6 @@ fn erase_copies(edit rest: Shape, shape: Shape, part: Shape, rules: Rules) {
 
     drawn = shape.under(part, placement)
     proof shapes.copies_are_places(shape, drawn, part, rules)
-    prove shape.has_copy(drawn, part, rules)
-    proof mirrors.lands_once(placement)
     rest = rest.without(drawn)
   }
 

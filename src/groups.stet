@@ -115,12 +115,9 @@ pub fn Shape.shared_groups(self, symbol: Shape, rules: Rules) -> List<Shape> {
     }
   } by {
     mirrors.placements_combine(rules.orientations, inside, onto)
-    mirrors.placements_combine(rules.orientations, inside.undone(), onto)
     clear_copies_line_up(part, self, groups, symbol, targets, inside, onto)
     spec placement = inside.undone().then(onto)
     prove @covers(part.steps.key_at(0), inside)
-    prove any group in groups { group.fills_one_of(targets, placement) }
-    prove by_placement.has(placement)
     prove part.fits(by_placement[placement], inside)
     sits_in_less(part, by_placement[placement], self, inside, rules)
   }

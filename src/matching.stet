@@ -154,10 +154,6 @@ fn Search.offer_components(
   for at, piece in pieces {
     invariant @keeps_as_much(kept, old kept) and @is_in_order(kept, offered)
     invariant every earlier in pieces[..at] { @keeps_all_in(kept, earlier) }
-    invariant every each in kept {
-      (is_part(each, @allows_gaps) and @is_distinctive(each) and each.stands_alone_in(shape))
-        or any earlier in old kept { identical(each, earlier) }
-    }
 
     strokes = piece.strokes()
     proof same_strokes_are_kept(self, piece, strokes)
@@ -323,8 +319,9 @@ pub fn Search.largest_matches(self) -> List<Shape> {
   @offer_components(edit candidates, edit offered, first.shape)
   for at, example in @examples {
     invariant every shape in candidates { is_part(shape, @allows_gaps) and @is_distinctive(shape) }
-    invariant every shape in candidates { @is_from_first_example(shape) }
     invariant @is_complete(candidates) and are_rivals(candidates, @rules)
+
+    // Each candidate appears in all of the feature's examples so far.
     invariant every shape in candidates {
       every earlier in @examples[..at] {
         if earlier.features.has(@feature) { shape.occurs_in(earlier.shape, @rules) }

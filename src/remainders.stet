@@ -204,10 +204,6 @@ fn Search.take_out(self, edit kept: List<Shape>, taken: Shape, whole: Shape) {
   }
 
   for at, piece in pieces {
-    invariant every each in kept {
-      @leaves(taken, whole, each) or any earlier in old kept { identical(each, earlier) }
-    }
-
     invariant every earlier in old kept {
       any each in kept { each.is_cut_from(earlier) }
     }

@@ -430,13 +430,8 @@ pub fn Shape.places_for(self, part: Shape, rules: Rules) -> List<Placement> {
   if part.steps.is_empty() or not part.is_drawn_in(self, rules.orientations) { return [] }
   groups = @pieces()
   likely = part.likely_places(groups, rules.orientations)
-  prove every placement: Placement {
-    if part.sits_in(self, placement, rules) { likely.has(placement) }
-  }
-
   places = likely.filter(placement => @has_clear(part, placement, groups))
   prove every placement in places { likely.has(placement) }
-  prove every placement in places { part.sits_in(self, placement, rules) }
   prove every placement in likely {
     if part.sits_in(self, placement, rules) { places.has(placement) }
   }

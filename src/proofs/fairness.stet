@@ -3,16 +3,6 @@ part of fairness
 proof fn leftover_lifts_out(rest: Shape, shape: Shape, findings: [Finding], rules: Rules) {
   require is_leftover(rest, shape, findings, rules)
   claim rest.lifts_out_of(shape, rules)
-
-  prove every step in shape.steps {
-    every next in shape.steps {
-      every part: Shape {
-        if rules.parts_stand_apart and step.touches(next) and is_in_copy(next, shape, part, rules) {
-          is_in_copy(step, shape, part, rules)
-        }
-      }
-    }
-  }
 }
 
 // Any connected strokes of the leftover are in one of its pieces, so it's enough to look for those.

@@ -10,8 +10,6 @@ proof fn touching_carries_back(
   require placement.lands(a, on_a), placement.lands(b, on_b), on_a.touches(on_b)
   claim a.touches(b)
 
-  mirrors.lands_back(placement, a, on_a)
-  mirrors.lands_back(placement, b, on_b)
   mirrors.keeps_touching(placement.undone(), on_a, on_b, a, b)
 }
 
@@ -73,21 +71,12 @@ pub proof fn image_is_clear(part: Shape, symbol: Shape, drawn: Shape, placement:
   claim part.fits(symbol, placement)
   claim part.is_clear_in(symbol, placement) == drawn.stands_alone_in(symbol)
 
-  mirrors.lands_once(placement)
   prove every target in symbol.steps { part.reaches(target, placement) == drawn.steps.has(target) }
 }
 
 proof fn image_goes_back(part: Shape, drawn: Shape, placement: Placement) {
   require drawn.is_image_of(part, placement)
   claim part.is_image_of(drawn, placement.undone())
-
-  prove every step in part.steps {
-    every target in drawn.steps {
-      if placement.lands(step, target) { placement.undone().lands(target, step) }
-    }
-  } by {
-    mirrors.lands_back(placement, step, target)
-  }
 }
 
 // A part that fits a shape fills it exactly when they're the same size.
@@ -99,7 +88,6 @@ proof fn same_size_fills(part: Shape, shape: Shape, placement: Placement) {
     spec targets = shape.steps.keys()
     fits_in_no_fewer(part, targets, placement)
     if shape.is_image_of(part, placement) {
-      image_goes_back(part, shape, placement)
       fits_in_no_fewer(shape, part.steps.keys(), placement.undone())
     }
 
@@ -123,7 +111,6 @@ proof fn clear_part_fills_a_group(
   claim any group in groups { group.is_image_of(part, placement) }
 
   spec anchor = part.steps.key_at(0)
-  prove any group in groups { group.covers(anchor, placement) }
   prove every group in groups {
     if group.covers(anchor, placement) { group.is_image_of(part, placement) }
   } by {
@@ -131,7 +118,6 @@ proof fn clear_part_fills_a_group(
     spec reached = group.steps.keys().filter(step => part.reaches(step, placement))
     prove every step in group.steps { reached.has(step) == part.reaches(step, placement) }
     prove group.sets_apart(reached)
-    prove any step in group.steps { reached.has(step) }
   }
 }
 
@@ -282,14 +268,11 @@ proof fn reached_group_goes_back(
 
   spec reached = group.steps.keys().filter(each => part.reaches(each, placement))
   prove every each in group.steps { reached.has(each) == part.reaches(each, placement) }
-  prove group.sets_apart(reached)
   prove every each in group.steps { part.reaches(each, placement) }
   prove every own in part.steps {
     every target in shape.steps {
       if placement.lands(own, target) { placement.undone().lands(target, own) }
     }
-  } by {
-    mirrors.lands_back(placement, own, target)
   }
 
   prove every own in part.steps {
@@ -305,8 +288,6 @@ proof fn reached_group_goes_back(
       }
     }
   } by {
-    mirrors.lands_once(placement.undone())
-    prove placement.lands(own, target)
     mirrors.keeps_touching(placement, own, near, target, beside)
   }
 }
@@ -337,6 +318,5 @@ pub proof fn copy_is_untouched(part: Shape, symbol: Shape, rules: Rules) {
   } by {
     spec drawn = symbol.steps.keys().filter(step => part.reaches(step, placement))
     prove every step in symbol.steps { drawn.has(step) == part.reaches(step, placement) }
-    prove symbol.sets_apart(drawn)
   }
 }

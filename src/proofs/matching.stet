@@ -69,10 +69,6 @@ proof fn same_strokes_are_kept(search: Search, shape: Shape, strokes: [Stroke]) 
     search.is_in_drawing(part, strokes) == part.occurs_in(shape, search.rules)
   }
 
-  prove every other: Shape {
-    if other.is_drawn_by(strokes) { other.has_same_steps(shape) }
-  }
-
   prove every part: Shape {
     every other: Shape {
       if other.is_drawn_by(strokes) and part.occurs_in(other, search.rules) {
@@ -145,11 +141,6 @@ proof fn part_is_in_a_component(search: Search, part: Shape, pieces: [Shape], sh
     }
   } by {
     part_fits_a_component(search, part, pieces, shape, placement)
-    prove every piece in pieces {
-      if part.fits(piece, placement) { part.sits_in(piece, placement, search.rules) }
-    } by {
-      shapes.sits_in_less(part, piece, shape, placement, search.rules)
-    }
   }
 }
 

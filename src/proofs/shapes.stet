@@ -35,10 +35,6 @@ pub proof fn fits_in_place(part: Shape, shape: Shape, rules: Rules) {
   claim if part.lifts_out_of(shape, rules) and rules.are_closed() {
     part.sits_in(shape, mirrors.in_place, rules) and part.occurs_in(shape, rules)
   }
-
-  prove part.is_image_of(part, mirrors.in_place)
-
-  if part.is_cut_from(shape) { image_is_clear(part, shape, part, mirrors.in_place) }
 }
 
 // Taking other steps away from around a copy leaves it as clear as it was.
@@ -59,15 +55,6 @@ pub proof fn sits_in_less(
 pub proof fn occurs_around(part: Shape, piece: Shape, shape: Shape, rules: Rules) {
   require part.occurs_in(piece, rules), piece.lifts_out_of(shape, rules)
   claim part.occurs_in(shape, rules)
-
-  prove every placement: Placement {
-    if part.sits_in(piece, placement, rules) { part.sits_in(shape, placement, rules) }
-  } by {
-    mirrors.lands_once(placement)
-    prove every target in shape.steps {
-      if part.reaches(target, placement) { piece.steps.has(target) }
-    }
-  }
 }
 
 // What appears in a symbol has all that lifts out of it there too.
@@ -125,7 +112,6 @@ pub proof fn occurs_in_turn(a: Shape, b: Shape, c: Shape, rules: Rules) {
     }
   } by {
     mirrors.placements_combine(rules.orientations, first, next)
-    fits_in_turn(a, b, c, first, next)
     if rules.parts_stand_apart { clear_in_turn(a, b, c, first, next) }
   }
 }
@@ -284,10 +270,7 @@ pub proof fn copy_occurs_in_its_part(shape: Shape, drawn: Shape, part: Shape, ru
       drawn.occurs_in(part, rules)
     }
   } by {
-    mirrors.placements_combine(rules.orientations, placement, placement)
     image_goes_back(part, drawn, placement)
-    image_is_clear(drawn, part, part, placement.undone())
-    prove drawn.sits_in(part, placement.undone(), rules)
   }
 }
 
