@@ -34,6 +34,43 @@ be read, and 3 if the report can't be written.
   no features, and `example a:#1` is refused. A `#` later in a feature, as in `k#`, is just part of it.
 - Some examples may have no features, but the puzzle is refused unless at least one has a feature.
 
+## Parts that stand apart
+
+A shape normally appears in a symbol even where other strokes touch it. So a letter that looks like a
+piece of another one has no part. If your letters are drawn clear of each other, say so:
+
+    parts stand apart
+
+    example ga: g, a
+      0,0 2,0 2,2              # g is k without its bar
+      4,0 4,4; 4,2 5,2
+    example gi: g, i
+      0,0 2,0 2,2
+      4,0 4,4                  # i is a without its tick
+    example ka: k, a
+      0,0 2,0 2,2; 0,1 2,1
+      4,0 4,4; 4,2 5,2
+    example ki: k, i
+      0,0 2,0 2,2; 0,1 2,1
+      4,0 4,4
+
+All four features are then inferred. Without the first line, g and i have no part.
+
+With it, a shape appears only where a copy of it meets or crosses none of the symbol's other strokes,
+and one such copy is enough. So a group of touching strokes is never split:
+- A match is one whole group, or with `allow gaps`, one or more. Its pieces are only its whole groups,
+  so a corner and a box that both match a feature compete for it.
+- Another feature's part is taken out of a match only where it stands clear.
+- A group that's in no clear copy of a listed match is left over whole. A test symbol may use such a
+  group of an example's, but not a piece of it.
+
+**The setting can't find parts that are joined.** If a feature's part is touched wherever it's drawn in
+even one of its examples, that part doesn't match. A test symbol that joins two parts is flagged, and
+is told that other strokes touch them.
+
+With or without the setting, a feature with no part gets a hint if a shape would match it with the
+setting the other way. The hint changes no verdict.
+
 ## Reading the report
 
 A shape *matches* a feature if it appears in exactly the examples with that feature. The largest
@@ -65,7 +102,9 @@ Proved, about shapes:
   and a symbol is just the set of its strokes' steps. The strokes that are worked out for a shape in
   the report draw exactly that shape.
 - A shape is found in a symbol exactly when some shift puts all of it on the symbol, upright or under
-  the puzzle's reflections, alone or combined. No other reflection counts.
+  the puzzle's reflections, alone or combined. No other reflection counts. If parts stand apart, it also
+  has to touch none of the symbol's other strokes there. Everything below is proved with the setting and
+  without it, and goes by that meaning of "appears", "contains", "copy" and "piece".
 
 About features:
 - Every listed match appears in exactly the examples with its feature, and is in one piece unless gaps
@@ -94,22 +133,33 @@ About test symbols and the verdict:
   3 if the report can't be written, and 2 if the puzzle can't be read.
 - It never ends with "Enough evidence" unless at least one feature was inferred.
 
+About parts that stand apart:
+- No other stroke touches a listed match, at its coordinates in the first example with its feature.
+- Each example with a feature, and each supported test symbol with it, has an untouched copy of each of
+  that feature's listed matches.
+- An example's strokes that belong to no part are whole groups.
+- A feature is marked for a hint exactly when it has no part, and some shape would match it with the
+  setting the other way. The text that's written for a marked feature has the hint for that setting.
+
 Only tested:
 - The exact list of pieces once parts are taken out: that only the smallest are listed, each just once,
   that the copies are counted correctly, and that more than ten are also taken out all together. On
   small generated puzzles, the lists and the verdicts are compared with trying every subset of steps.
 - That a list is marked as cut short only if one match has more than ten such copies, and that the report
   has the line just once, under the feature's count.
+- That the report has a hint only for a marked feature, and straight after the line that says that no
+  shape appears.
 - That moving, mirroring or reordering the symbols changes no verdict, listed shape or such line.
 - That the formula for whether two steps touch, which the proofs rely on, agrees with plain geometry.
-- Reading the file, including the `mirror` line, and refusing a mistake with its line.
-- The reasons that are given for flagging a test symbol, and the rest of the report's words and pictures.
+- Reading the file, including its settings, and refusing a mistake with its line.
+- The reasons that are given for flagging a test symbol, such as that other strokes touch a shape, and the
+  rest of the report's words and pictures.
 
 Overflow and indexes that aren't proved safe are checked at run time.
 
 ## Speed
 
-A syllabary of 870 examples takes a tenth of a second. Time grows quickly with how crowded the
+A syllabary of 870 examples takes 0.3 seconds or less. Time grows quickly with how crowded the
 symbols are, and with the square of a stroke's length in grid steps: 20 random symbols of 40 strokes
 each, with every reflection, take about 10 seconds, and two strokes of 10,000 steps take about 20.
 Each test symbol adds such a comparison with the shapes of each feature that it lacks. A match with
@@ -119,3 +169,8 @@ MB.
 
 With `allow gaps`, taking a short part out of a long stroke grows with about the cube of its length: a
 one-step part in a stroke of 500 steps takes 3 seconds, and in one of 1,000 it takes 30.
+
+When parts stand apart, long strokes are quick, but with `allow gaps` time grows with about the cube of
+the number of groups: two symbols of 300 separate strokes take 2 seconds, and two of 1,000 take over a
+minute. For its hint, a feature with no part is searched for again with the setting the other way. That
+takes as long as it would in that puzzle, so the two strokes of 10,000 steps can still be slow.
