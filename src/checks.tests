@@ -226,14 +226,15 @@ fn report_on(file: Str) -> Text {
 
 test "the report is the same however the strokes are entered" (seed: u32) {
   var rng = random.new(seed)
-  puzzle = invent_puzzle(edit rng)
-  in_pieces = file_of(puzzle, drawn => {
-    var steps = drawn.steps.keys() + drawn.steps.keys().first_items(2)
-    rng.shuffle(edit steps)
-    steps
-  })
+  for puzzle in [invent_puzzle(edit rng), spaced_puzzle(edit rng)] {
+    in_pieces = file_of(puzzle, drawn => {
+      var steps = drawn.steps.keys() + drawn.steps.keys().first_items(2)
+      rng.shuffle(edit steps)
+      steps
+    })
 
-  expect report_on(in_pieces) == report_on(file_of(puzzle, drawn => drawn.strokes()))
+    expect report_on(in_pieces) == report_on(file_of(puzzle, drawn => drawn.strokes()))
+  }
 }
 
 // A few examples that share strokes by chance, so that a match often has several copies of another

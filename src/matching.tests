@@ -93,7 +93,7 @@ fn expect_the_model_to_agree(puzzle: Puzzle) {
   }
 
   for ink in found {
-    expect expected.has(ink)
+    expect expected.has(ink.sorted())
     expect found.count(other => model.appears(ink, other, settings)) == 1
   }
 }
