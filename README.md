@@ -65,8 +65,8 @@ and one such copy is enough. So a group of touching strokes is never split:
   group of an example's, but not a piece of it.
 
 **The setting can't find parts that are joined.** If a feature's part is touched wherever it's drawn in
-even one of its examples, that part doesn't match. A test symbol that joins two parts is flagged, and
-is told that other strokes touch them.
+even one of its examples, that part doesn't match. A test symbol is flagged if one of its parts is
+only drawn joined to other strokes.
 
 With or without the setting, a feature with no part gets a hint if a shape would match it with the
 setting the other way. The hint changes no verdict.
