@@ -1,7 +1,12 @@
 # Notes
 
 ## Open questions about the spec
-None.
+- What if a shape does match a feature that's named as `unwritten`? The ticket only describes one that
+  would go under "Features with no part". For now the name then has no effect: the feature is inferred or
+  ambiguous, is counted, and can fail the puzzle, since a solver would see that shape too (rules 4 and 6).
+- Should a puzzle pass if all of its features are unwritten? The ticket says that they don't keep it from
+  passing, but rule 9 outranks that. For now it gets "Not enough evidence: 0 of 0 features inferred", and
+  exit code 1.
 
 ## Rules that must always hold
 1. How I enter a stroke never matters: whole or in aligned pieces, in either direction, once or twice.
@@ -21,6 +26,8 @@ None.
     found in a test where other strokes touch it.
 12. A feature with no part gets its hint exactly when adding or removing `parts stand apart` would give
     it a match.
+13. Naming a feature as unwritten changes no other feature's verdict or listed shapes.
+14. Without `unwritten`, every report is as it was before there was such a setting.
 
 ## Other rules that a user would notice
 - The largest matches stand for their pieces. A piece that matches flags a test symbol that has it
@@ -44,6 +51,14 @@ None.
 - A hint changes no verdict and no exit code. It promises a match, which may still be ambiguous.
 - Any other line whose first word is `parts` is refused with `expected 'parts stand apart'`, even if it
   comes after the first symbol.
+- A feature that's named as `unwritten`, and that no shape matches, goes under "Unwritten features",
+  straight after "Features with no part". It keeps its hint and its other lines, except the one that says
+  that no shape appears. The last line doesn't count it, and it doesn't fail the puzzle.
+- A test symbol may have such a feature. It's still flagged if no example has the feature, or if it
+  separates it from one that's in just the same examples.
+- An `unwritten` line's list is read and refused as a heading's is, and can't be empty. Several lines add
+  up, and may repeat each other or name a feature that no symbol has. After the first symbol, such a line
+  is told that it's late, whatever else is wrong with it.
 - A shape can start or end only at a grid point. Strokes that cross between grid points do touch.
 - Where a part is, and how many times it's drawn, mean nothing. A test may move or repeat a part.
 - One example is enough to infer a feature, and so is a feature that every example has. The report
