@@ -513,7 +513,7 @@ test "a mistaken setting is refused with what was expected" with scenarios {
     }
 
     expect run_command("-", input: "part\n").stderr
-      == "scriptcheck: line 1: expected mirror, allow, parts, example, test or a point, but found 'part'\n"
+      == "scriptcheck: line 1: expected mirror, allow, parts, unwritten, example, test or a point, but found 'part'\n"
   })
 }
 
@@ -752,5 +752,23 @@ test "or if it would have one with parts that touch" with scenarios {
 
   with_tool(() => {
     expect run_command("-", input: input) == CommandResult { exit_code: 1, stdout: expected }
+  })
+}
+
+test "a mistaken line of unwritten features is refused with its line" with scenarios {
+  symbols = "example ka: k, a\n  0,0 1,0\nexample ma: m, a\n  0,0 0,1\n"
+  (input, message) = each(
+    ("unwritten # a\n" + symbols, "line 1: name at least one feature"),
+    ("mirror left-right\nunwritten a,, b\n" + symbols, "line 2: a feature is blank"),
+    (symbols + "unwritten a\n", "line 5: this line has to come before the first symbol"),
+    (
+      "silent a\n" + symbols,
+      "line 1: expected mirror, allow, parts, unwritten, example, test or a point, but found 'silent'",
+    ),
+  )
+
+  with_tool(() => {
+    expect run_command("-", input: input)
+      == CommandResult { exit_code: 2, stderr: "scriptcheck: {message}\n" }
   })
 }

@@ -11,6 +11,7 @@ pub data Puzzle {
   allows_gaps: Bool = false,  // Whether a part's strokes can be apart, as those of = are.
   // Whether a shape only appears where no other stroke touches it.
   parts_stand_apart: Bool = false,
+  unwritten: List<Text> = [],  // The features that need no part.
   examples: List<Symbol> = [],
   tests: List<Symbol> = [],
 }
@@ -23,6 +24,7 @@ pub type Problem =
   | no_mirror
   | unknown_allowance
   | bad_parts_line
+  | no_unwritten_feature
   | late_setting
   | bad_heading
   | stroke_in_heading
@@ -47,11 +49,12 @@ pub fn Problem.message(self) -> Text {
     :not_utf8 => "this isn't UTF-8 text"
     :stray_line_break => "this line has a line break in it that isn't LF or CR LF"
     :unknown_word(word) =>
-      "expected mirror, allow, parts, example, test or a point, but found '{word}'"
+      "expected mirror, allow, parts, unwritten, example, test or a point, but found '{word}'"
     :unknown_mirror(word) => "'{word}' isn't a reflection: choose from {mirror_words}"
     :no_mirror => "name at least one of {mirror_words}"
     :unknown_allowance => "expected 'allow gaps'"
     :bad_parts_line => "expected 'parts stand apart'"
+    :no_unwritten_feature => "name at least one feature"
     :late_setting => "this line has to come before the first symbol"
     :bad_heading => "expected a name, a colon and the features, as in 'example 1: water, plural'"
     :stroke_in_heading => "strokes go on the lines below a symbol's name and features"
@@ -79,6 +82,7 @@ type Draft {
   mirrors: List<Mirror> = [],
   allows_gaps: Bool = false,
   parts_stand_apart: Bool = false,
+  unwritten: List<Text> = [],
   entries: Map<Text, Entry> = Map(),
 }
 
@@ -154,6 +158,14 @@ fn Draft.set_parts_apart(edit self, words: Str) {
   @parts_stand_apart = true
 }
 
+fn Draft.add_unwritten(edit self, features: Str) {
+  if not @entries.is_empty() { fail Problem.late_setting }
+  if has_stroke(features) { fail Problem.stroke_in_heading }
+  named = read_features(features)
+  if named.is_empty() { fail Problem.no_unwritten_feature }
+  for feature in named { @unwritten.push_unique(feature) }
+}
+
 fn Draft.add_heading(edit self, heading: Str, line_number: Int, is_test: Bool) {
   (title, some(features)) = heading.cut(':') else fail Problem.bad_heading
   if has_stroke(features) { fail Problem.stroke_in_heading }
@@ -200,6 +212,7 @@ fn Draft.add_line(edit self, bytes: [u8], line_number: Int) {
     "mirror" => @add_mirrors(rest else "")
     "allow" => @allow(rest else "")
     "parts" => @set_parts_apart(rest else "")
+    "unwritten" => @add_unwritten(rest else "")
     "example" | "test" => @add_heading(rest else "", line_number, is_test: word == "test")
     _ if word.has(',') or word[0].is_digit() => @add_paths(line)
     else => fail Problem.unknown_word(word)
@@ -236,6 +249,7 @@ pub fn read(file: [u8]) -> Puzzle {
     mirrors: draft.mirrors,
     allows_gaps: draft.allows_gaps,
     parts_stand_apart: draft.parts_stand_apart,
+    unwritten: draft.unwritten,
   }
 
   for name, entry in draft.entries {

@@ -5,6 +5,7 @@ const sample = """
   mirror left-right, diagonal
   allow gaps
   parts stand apart
+  unwritten singular,  present   tense
 
   example big river: water,  very   big  # another comment
     0,0 0,2 1,2
@@ -20,6 +21,7 @@ test "reads each kind of line" {
     mirrors: [:left_right, :diagonal],
     allows_gaps: true,
     parts_stand_apart: true,
+    unwritten: ["singular", "present tense"],
     examples: [
       Symbol {
         name: "big river",
@@ -96,6 +98,33 @@ test "any other line that starts with 'parts' is refused, wherever it is" {
   line = each("parts", "parts apart", "parts stand", "parts stand apart too", "parts 0,0 1,0")
   expect mistake_in(line) == (1, :bad_parts_line)
   expect mistake_in("example 1: x\n0,0 1,0\n" + line) == (3, :bad_parts_line)
+}
+
+test "lines of unwritten features add up, and may repeat each other" {
+  symbol = "example 1: x\n0,0 1,0"
+  expect read(symbol).unwritten == []
+  expect read("unwritten e\u{301}, x\nallow gaps\nunwritten X, \u{e9}\n" + symbol).unwritten
+    == ["\u{e9}", "x", "X"]
+}
+
+test "a list of unwritten features can't be empty or late" {
+  expect mistake_in(each("unwritten", "unwritten  ", "unwritten #a")) == (1, :no_unwritten_feature)
+  expect mistake_in("{each("example", "test")} 1: x\n0,0 1,0\nunwritten {each("x", "", "x,,y")}")
+    == (3, :late_setting)
+}
+
+test "that list has the same refusals as a heading's" {
+  (list, problem) = each(
+    ("x,,y", Problem.blank_feature),
+    ("x,", :blank_feature),
+    (",", :blank_feature),
+    ("x,#1", :hash_feature),
+    ("x, y, x", :repeated_feature("x")),
+    ("\u{1b}[2J", :control_character),
+    ("x 0,0 1,2", :stroke_in_heading),
+  )
+
+  expect mistake_in("{each("unwritten", "example 1:")} {list}") == (1, problem)
 }
 
 test "a feature can't start with a #, but can have one" {
