@@ -27,7 +27,10 @@ pub fn check(puzzle: Puzzle) -> Outcome {
     }
   }
 
-  claim identical(result.findings, evidence.weigh(puzzle.examples, permitted, puzzle.allows_gaps))
+  claim identical(
+    result.findings,
+    evidence.weigh(puzzle.examples, permitted, puzzle.allows_gaps, puzzle.unwritten),
+  )
   claim evidence.covers_features(result.findings, puzzle.examples)
 
   // Competing matches are all reported: any shape that matches is listed, or is a piece of one that
@@ -51,7 +54,7 @@ pub fn check(puzzle: Puzzle) -> Outcome {
   spec changed = Rules { orientations: reached, parts_stand_apart: not puzzle.parts_stand_apart }
   claim every finding in result.findings {
     finding.has_hint
-      == (finding.status() == :unmatched
+      == (finding.status() is :unmatched | :unwritten
         and evidence.can_match(puzzle.examples, finding.feature, changed, puzzle.allows_gaps))
   }
 
@@ -169,20 +172,27 @@ pub fn check(puzzle: Puzzle) -> Outcome {
 
   orientations = mirrors.orientations(puzzle.mirrors)
   rules = Rules { orientations, parts_stand_apart: puzzle.parts_stand_apart }
-  findings = evidence.weigh(puzzle.examples, rules, puzzle.allows_gaps)
+  findings = evidence.weigh(puzzle.examples, rules, puzzle.allows_gaps, puzzle.unwritten)
   fillers = puzzle.examples.map(example => fairness.leftover(example.shape, findings, rules))
   faults = puzzle.tests.map(symbol => fairness.faults(symbol, puzzle, findings, fillers, rules))
   Outcome { findings, fillers, faults }
 }
 
-// Each feature has one shape and no twin, and no test symbol has a fault.
+// Each feature has one shape and no twin, or has no shape and needs none. At least one has a shape,
+// and no test symbol has a fault.
 pub spec fn Outcome.is_clear(self) -> Bool {
-  every finding in @findings { finding.matches.size == 1 and finding.twins.is_empty() }
+  every finding in @findings {
+    (finding.matches.size == 1 and finding.twins.is_empty())
+      or (finding.matches.is_empty() and finding.needs_no_part)
+  }
+    and any finding in @findings { not finding.matches.is_empty() }
     and every faults in @faults { faults.is_empty() }
 }
 
 pub fn Outcome.has_enough_evidence(self) -> Bool {
   claim result == @is_clear()
 
-  @findings.all(finding => finding.status() == :inferred) and @faults.all(each => each.is_empty())
+  @findings.all(finding => finding.status() is :inferred | :unwritten)
+    and @findings.any(finding => finding.status() == :inferred)
+    and @faults.all(each => each.is_empty())
 }

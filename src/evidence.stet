@@ -3,7 +3,7 @@ import ./matching { Listing, Search }
 import ./puzzles { Symbol }
 import ./shapes { Rules, Shape }
 
-pub type Status = inferred | ambiguous | unmatched
+pub type Status = inferred | ambiguous | unmatched | unwritten
 
 pub data Finding {
   feature: Text,
@@ -12,10 +12,15 @@ pub data Finding {
   twins: List<Text>,  // The other features that are in just the same examples.
   companions: List<Text>,  // The features that are in all of those examples, and in more.
   has_hint: Bool,  // Nothing matches, but a shape would with 'parts stand apart' the other way.
+  needs_no_part: Bool,  // The puzzle names it as unwritten.
 }
 
+// A solver can see a shape that matches, so it's judged as usual even if no part was intended.
 pub fn Finding.status(self) -> Status {
-  if @matches.is_empty() { return :unmatched }
+  if @matches.is_empty() {
+    return if @needs_no_part { :unwritten } else { :unmatched }
+  }
+
   if @matches.size == 1 and @twins.is_empty() { :inferred } else { :ambiguous }
 }
 
@@ -215,10 +220,16 @@ fn matches_other_way(search: Search) -> Bool {
 }
 
 // Returns a finding for each feature of the examples, in the order that they first come up.
-pub fn weigh(examples: [Symbol], rules: Rules, allows_gaps: Bool) -> List<Finding> {
+pub fn weigh(
+  examples: [Symbol],
+  rules: Rules,
+  allows_gaps: Bool,
+  unwritten: [Text],
+) -> List<Finding> {
   proved require rules.are_closed()
   claim covers_features(result, examples)
   claim every finding in result { finding.is_right(examples, rules, allows_gaps) }
+  claim every finding in result { finding.needs_no_part == unwritten.has(finding.feature) }
 
   claim every finding in result {
     finding.has_hint
@@ -289,6 +300,7 @@ pub fn weigh(examples: [Symbol], rules: Rules, allows_gaps: Bool) -> List<Findin
       twins: twins_of(examples, features, feature),
       companions,
       has_hint: listing.shapes.is_empty() and matches_other_way(search),
+      needs_no_part: unwritten.has(feature),
     }
   })
 }
@@ -309,7 +321,7 @@ pub spec fn Finding.has_right_status(
   match @status() {
     :inferred => has_match and @matches.size == 1 and not has_twin
     :ambiguous => has_match and (@matches.size > 1 or has_twin)
-    :unmatched => not has_match
+    :unmatched | :unwritten => not has_match
   }
 }
 

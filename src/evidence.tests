@@ -2,7 +2,8 @@ import ./mirrors
 
 fn findings_in(puzzle: puzzles.Puzzle) -> List<Finding> {
   orientations = mirrors.orientations(puzzle.mirrors)
-  weigh(puzzle.examples, Rules { orientations, parts_stand_apart: false }, puzzle.allows_gaps)
+  rules = Rules { orientations, parts_stand_apart: false }
+  weigh(puzzle.examples, rules, puzzle.allows_gaps, puzzle.unwritten)
 }
 
 // Gives each feature's status, matches and twins.
@@ -31,6 +32,13 @@ test "features that only come together compete for their match" {
 test "one symbol with two meanings matches neither" {
   expect findings_of("example 1: x\n0,0 1,0\nexample 2: y\n0,0 1,0")
     == ["x unmatched: ", "y unmatched: "]
+}
+
+test "a feature that's named as unwritten is judged as usual if a shape matches it" {
+  named = "unwritten x, y\nexample 1: x\n"
+  expect findings_of(named + "0,0 1,0") == ["x inferred: 0,0 1,0"]
+  expect findings_of(named + "0,0 1,0; 0,1 1,2") == ["x ambiguous: 0,0 1,0 | 0,1 1,2"]
+  expect findings_of(named + "0,0 1,0\nexample 2: z\n0,0 1,0") == ["x unwritten: ", "z unmatched: "]
 }
 
 const plain_x = "example 1: x\n0,0 0,2\n"

@@ -772,3 +772,118 @@ test "a mistaken line of unwritten features is refused with its line" with scena
       == CommandResult { exit_code: 2, stderr: "scriptcheck: {message}\n" }
   })
 }
+
+test "unwritten features have their own section, and aren't counted" with scenarios {
+  input = """
+    unwritten present tense, third person
+    unwritten dual, present tense
+    example runs: run, present tense, third person
+      0,0 1,0
+    example eats: eat, present tense, third person, polite
+      0,0 0,1
+    example sees: see, third person, polite
+      0,0 1,1
+    example sings: sing, present tense, third person
+      0,1 1,0
+    """
+
+  expected = """
+    Inferred parts
+      run (example runs)
+        in runs: 0,0 1,0
+          o---o
+      eat (example eats)
+        in eats: 0,0 0,1
+          o
+          |
+          o
+      see (example sees)
+        in sees: 0,0 1,1
+          o
+            \\
+              o
+      sing (example sings)
+        in sings: 0,1 1,0
+              o
+            /
+          o
+
+    Features with no part
+      polite (examples eats, sees)
+        No shape appears in exactly the examples that have it.
+
+    Unwritten features
+      present tense (examples runs, eats, sings)
+      third person (examples runs, eats, sees, sings)
+        No example is without it.
+
+    Not enough evidence: 4 of 5 features inferred.
+
+    """
+
+  with_tool(() => {
+    expect run_command("-", input: input) == CommandResult { exit_code: 1, stdout: expected }
+  })
+}
+
+test "an unwritten feature keeps its hint, and doesn't fail the puzzle" with scenarios {
+  input = """
+    unwritten i
+    example a: a
+      0,0 0,1 1,1
+    example i: i
+      0,0 0,1
+    """
+
+  expected = """
+    Inferred parts
+      a (example a)
+        in a: 0,0 0,1; 0,1 1,1
+          o
+          |
+          o---o
+
+    Unwritten features
+      i (example i)
+        A shape would match if the puzzle said 'parts stand apart'.
+
+    Example strokes that belong to no part
+      in i: 0,0 0,1
+
+    Enough evidence: 1 of 1 feature inferred.
+
+    """
+
+  with_tool(() => {
+    expect run_command("-", input: input) == CommandResult { stdout: expected }
+  })
+}
+
+test "a puzzle with only unwritten features doesn't have enough evidence" with scenarios {
+  input = """
+    unwritten x, y
+    example 1: x, y
+      0,0 1,0
+    example 2:
+      0,0 1,0
+    """
+
+  expected = """
+    Unwritten features
+      x (example 1)
+        It's in just the same examples as 'y'.
+      y (example 1)
+        It's in just the same examples as 'x'.
+
+    Example strokes that belong to no part
+      in 1: 0,0 1,0
+      in 2: 0,0 1,0
+
+    Not enough evidence: 0 of 0 features inferred.
+
+    """
+
+  with_tool(() => {
+    expect run_command("-", input: input) == CommandResult { exit_code: 1, stdout: expected }
+  })
+}

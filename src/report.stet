@@ -10,6 +10,7 @@ table heading(status: Status) -> Str {
   :inferred  => "Inferred parts"
   :ambiguous => "Ambiguous features"
   :unmatched => "Features with no part"
+  :unwritten => "Unwritten features"
 }
 
 const cut_short_line =
@@ -42,7 +43,7 @@ fn finding_lines(puzzle: Puzzle, finding: Finding) -> Text {
     .map(example => example.name)
   noun = if names.size == 1 { "example" } else { "examples" }
   var text = "  {finding.feature} ({noun} {names.join(", ")})\n"
-  if finding.matches.is_empty() {
+  if finding.status() == :unmatched {
     text.add("    No shape appears in exactly the examples that have it.\n")
   }
 
@@ -99,7 +100,8 @@ fn verdict_line(outcome: Outcome) -> Text {
 
   verdict = if outcome.has_enough_evidence() { "Enough evidence" } else { "Not enough evidence" }
   inferred = outcome.findings.count(finding => finding.status() == :inferred)
-  features = outcome.findings.size.with_noun("feature", "features")
+  written = outcome.findings.count(finding => finding.status() != :unwritten)
+  features = written.with_noun("feature", "features")
   if outcome.faults.is_empty() { return "{verdict}: {inferred} of {features} inferred.\n" }
   fair = outcome.faults.count(faults => faults.is_empty())
   tests = outcome.faults.size.with_noun("test symbol", "test symbols")
