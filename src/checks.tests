@@ -54,6 +54,25 @@ test "a feature with no part can't be tested" {
   expect faults_of(unmatched, "x", "0,0 1,0") == [:unmatched_feature("x")]
 }
 
+test "an unwritten feature can be tested, but only if an example has it" {
+  examples = "unwritten x, z\nexample 1: x\n0,0 1,0\nexample 2:\n0,0 1,0"
+  expect faults_of(examples, each("x", ""), "0,0 1,0") == []
+  expect faults_of(examples, "x, z", "0,0 1,0") == [:unseen_feature("z")]
+  expect faults_of(examples, "x", "0,0 1,1") == [:unseen_strokes(shape("0,0 1,1"))]
+}
+
+test "unwritten twins can't be separated either" {
+  twins = "unwritten x, y\nexample 1: x, y\n0,0 1,0\nexample 2:\n0,0 1,0"
+  expect faults_of(twins, "y, x", "0,0 1,0") == []
+  expect faults_of(twins, "y", "0,0 1,0") == [:separates_twins("y", "x")]
+}
+
+test "a shape that matches a feature has to agree with it, even if it's named as unwritten" {
+  named = "unwritten x\n" + clear
+  expect faults_of(named, "x, y", "0,0 1,1") == [:missing_part("x")]
+  expect faults_of(named, "y", "0,0 0,1 1,1 2,2") == [:unlisted_part("x")]
+}
+
 test "competing matches are a fault only where they disagree" {
   competing = "example 1: x\n0,0 1,0; 0,1 1,2"
   expect faults_of(competing, "x", "0,0 1,1 2,1") == []

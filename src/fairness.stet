@@ -20,9 +20,10 @@ pub type Fault =
   | unseen_strokes(Shape)
 
 // Whichever listed match a solver goes by, they're right about whether the symbol has the feature.
+// It can only have a feature with no match if that's unwritten.
 pub spec fn is_readable(symbol: Symbol, finding: Finding, rules: Rules) -> Bool {
   is_listed = symbol.features.has(finding.feature)
-  (not is_listed or finding.matches.size > 0)
+  (not is_listed or finding.matches.size > 0 or finding.needs_no_part)
     and every part in finding.matches { part.occurs_in(symbol.shape, rules) == is_listed }
 }
 
@@ -140,6 +141,7 @@ fn feature_fault(symbol: Symbol, finding: Finding, puzzle: Puzzle, rules: Rules)
     return if pieces.is_empty() { none } else { :matching_pieces(feature, pieces) }
   }
 
+  if finding.status() == :unwritten { return none }
   if finding.matches.is_empty() { return :unmatched_feature(feature) }
   if are_all_drawn { return none }
   if is_any_drawn { return :matches_disagree(feature) }

@@ -887,3 +887,119 @@ test "a puzzle with only unwritten features doesn't have enough evidence" with s
     expect run_command("-", input: input) == CommandResult { exit_code: 1, stdout: expected }
   })
 }
+
+test "a test symbol with an unwritten vowel is supported" with scenarios {
+  input = """
+    parts stand apart
+    unwritten a
+    example ka: k, a
+      0,1 1,1 1,2
+    example ki: k, i
+      0,1 1,1 1,2; 0,0 1,0
+    example ma: m, a
+      0,1 0,2 1,2
+    example mu: m, u
+      0,1 0,2 1,2; 1,3 1,4
+    example ti: t, i
+      0,1 1,2; 0,0 1,0
+    example tu: t, u
+      0,1 1,2; 1,3 1,4
+    test ta: t, a
+      0,1 1,2
+    test mi: m, i
+      0,1 0,2 1,2; 0,0 1,0
+    """
+
+  expected = """
+    Inferred parts
+      k (examples ka, ki)
+        in ka: 0,1 1,1; 1,1 1,2
+          o---o
+              |
+              o
+      i (examples ki, ti)
+        in ki: 0,0 1,0
+          o---o
+      m (examples ma, mu)
+        in ma: 0,1 0,2; 0,2 1,2
+          o
+          |
+          o---o
+      u (examples mu, tu)
+        in mu: 1,3 1,4
+          o
+          |
+          o
+      t (examples ti, tu)
+        in ti: 0,1 1,2
+          o
+            \\
+              o
+
+    Unwritten features
+      a (examples ka, ma)
+
+    Enough evidence: 5 of 5 features inferred, 2 of 2 test symbols supported.
+
+    """
+
+  with_tool(() => {
+    expect run_command("-", input: input) == CommandResult { stdout: expected }
+  })
+}
+
+test "an unwritten singular doesn't excuse the plural's shape" with scenarios {
+  input = """
+    unwritten singular
+    example bird: bird, singular
+      0,0 1,1
+    example birds: bird, plural
+      0,0 1,1; 0,2 1,2
+    example tree: tree, singular
+      0,0 0,1
+    example fishes: fish, plural
+      0,1 1,0; 0,2 1,2
+    example trees: tree, plural
+      0,0 0,1; 0,2 1,2
+    test A: fish, singular
+      0,1 1,0
+    test B: fish, singular
+      0,1 1,0; 0,2 1,2
+    """
+
+  expected = """
+    Inferred parts
+      bird (examples bird, birds)
+        in bird: 0,0 1,1
+          o
+            \\
+              o
+      plural (examples birds, fishes, trees)
+        in birds: 0,2 1,2
+          o---o
+      tree (examples tree, trees)
+        in tree: 0,0 0,1
+          o
+          |
+          o
+      fish (example fishes)
+        in fishes: 0,1 1,0
+              o
+            /
+          o
+
+    Unwritten features
+      singular (examples bird, tree)
+
+    Test symbols that depend on something never shown
+      B
+        It has the shape shown for 'plural', but not that feature.
+
+    Not enough evidence: 4 of 4 features inferred, 1 of 2 test symbols supported.
+
+    """
+
+  with_tool(() => {
+    expect run_command("-", input: input) == CommandResult { exit_code: 1, stdout: expected }
+  })
+}
