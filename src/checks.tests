@@ -168,6 +168,7 @@ fn invent_puzzle(edit rng: random.Rng) -> Puzzle {
 fn file_of(puzzle: Puzzle, draw: fn(Shape) -> List<Stroke>) -> Text {
   var file = if puzzle.allows_gaps { "allow gaps\n" } else { "" }
   if puzzle.parts_stand_apart { file.add("parts stand apart\n") }
+  for feature in puzzle.unwritten { file.add("unwritten {feature}\n") }
   for mirror in puzzle.mirrors { file.add("mirror {mirror.word}\n") }
   for index, symbol in puzzle.examples + puzzle.tests {
     kind = if index < puzzle.examples.size { "example" } else { "test" }
@@ -210,6 +211,8 @@ test "a faulty line is refused with its number, wherever it is" (seed: u32) {
     "mirror left-right sideways",
     "allow gaps too",
     "parts apart",
+    "unwritten",
+    "unwritten x,",
     "0,0",
     "0,0 1,1 1,1",
     "0,0 1, 1",
@@ -305,6 +308,24 @@ fn spaced_puzzle(edit rng: random.Rng) -> Puzzle {
   puzzle
 }
 
+// Gives some symbols a feature that isn't drawn, and names some features as unwritten, drawn or
+// not.
+fn with_unwritten(take puzzle: Puzzle, edit rng: random.Rng) -> Puzzle {
+  for edit symbol in puzzle.examples {
+    if rng.below(2) == 0 { symbol.features.push("u") }
+  }
+
+  for edit symbol in puzzle.tests {
+    if rng.below(2) == 0 { symbol.features.push("u") }
+  }
+
+  for feature in ["u", "x", "y", "z", "f0", "f1"] {
+    if rng.below(3) > 0 { puzzle.unwritten.push(feature) }
+  }
+
+  puzzle
+}
+
 // Moves each symbol, mirrors some of them if that's permitted, and shuffles the examples.
 fn rearranged(puzzle: Puzzle, edit rng: random.Rng) -> Puzzle {
   var moved = puzzles.read(file_of(puzzle, drawn => {
@@ -367,6 +388,14 @@ test "nor does it when parts stand apart" (seed: u32) {
   }
 }
 
+test "nor when some features are unwritten" (seed: u32) {
+  var rng = random.new(seed)
+  for _ in 0..4 {
+    puzzle = with_unwritten(scribble_puzzle(edit rng), edit rng)
+    expect_same_outcome(puzzle, rearranged(puzzle, edit rng))
+  }
+}
+
 test "a test symbol with any of a match's remainders is flagged, whichever example is first" {
   both = "example 1: x, y\n0,1 1,0 2,0; 1,0 1,1\n"
   alone = "example 2: x\n0,3 1,3; 2,2 2,1 3,0\n"
@@ -421,12 +450,14 @@ fn expect_the_model_to_agree(puzzle: Puzzle) {
     }
 
     expect (finding.status() == :inferred) == model.is_inferred(puzzle, listed, finding.feature)
+    expect (finding.status() == :unwritten) == model.is_unwritten(puzzle, listed, finding.feature)
   }
 
   expect outcome.fillers.map(model.ink_of)
     == puzzle.examples.map(example => model.unexplained(example, listed, model.settings_of(puzzle)))
   expect outcome.faults.map(each => each.is_empty())
     == puzzle.tests.map(symbol => model.is_supported(puzzle, listed, symbol))
+  expect outcome.has_enough_evidence() == model.passes(puzzle, listed)
 }
 
 test "the listed shapes and the verdicts are those of trying every subset" (seed: u32) {
@@ -437,6 +468,32 @@ test "the listed shapes and the verdicts are those of trying every subset" (seed
 test "so are those of a puzzle whose parts stand apart" (seed: u32) {
   var rng = random.new(seed)
   for _ in 0..4 { expect_the_model_to_agree(spaced_puzzle(edit rng)) }
+}
+
+test "and those of a puzzle with unwritten features" (seed: u32) {
+  var rng = random.new(seed)
+  for puzzle in [scribble_puzzle(edit rng), spaced_puzzle(edit rng)] {
+    expect_the_model_to_agree(with_unwritten(puzzle, edit rng))
+  }
+}
+
+test "naming features as unwritten only excuses those that have no part" (seed: u32) {
+  var rng = random.new(seed)
+  for drawn in [invent_puzzle(edit rng), scribble_puzzle(edit rng), spaced_puzzle(edit rng)] {
+    puzzle = with_unwritten(drawn, edit rng)
+    before = check(Puzzle { ..puzzle, unwritten: [] })
+    after = check(puzzle)
+    expect after.findings.map(finding => Finding { ..finding, needs_no_part: false })
+      == before.findings
+    expect after.findings.map(finding => finding.status()) == before.findings.map(finding => {
+      is_excused = finding.status() == :unmatched and puzzle.unwritten.has(finding.feature)
+      if is_excused { evidence.Status.unwritten } else { finding.status() }
+    })
+
+    excused = puzzle.unwritten.map(feature => Fault.unmatched_feature(feature))
+    expect after.fillers == before.fillers
+    expect after.faults == before.faults.map(each => each.filter(fault => not excused.has(fault)))
+  }
 }
 
 // Returns the lines under a heading of the report, apart from its pictures and sentences.
@@ -457,13 +514,20 @@ test "the report has each listed shape under its verdict, and each flagged test 
   seed: u32,
 ) {
   var rng = random.new(seed)
-  for puzzle in [invent_puzzle(edit rng), scribble_puzzle(edit rng)] {
+  puzzles_to_try = [
+    invent_puzzle(edit rng),
+    scribble_puzzle(edit rng),
+    with_unwritten(invent_puzzle(edit rng), edit rng),
+  ]
+
+  for puzzle in puzzles_to_try {
     outcome = check(puzzle)
     text = report.write(puzzle, outcome)
     headings = [
       (evidence.Status.inferred, "Inferred parts"),
       (:ambiguous, "Ambiguous features"),
       (:unmatched, "Features with no part"),
+      (:unwritten, "Unwritten features"),
     ]
 
     for (status, heading) in headings {

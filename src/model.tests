@@ -217,6 +217,10 @@ pub fn is_inferred(puzzle: Puzzle, listed: Map<Text, List<Ink>>, feature: Str) -
   listed[feature].size == 1 and twins_of(puzzle, feature).is_empty()
 }
 
+pub fn is_unwritten(puzzle: Puzzle, listed: Map<Text, List<Ink>>, feature: Str) -> Bool {
+  listed[feature].is_empty() and puzzle.unwritten.has(feature)
+}
+
 pub fn unexplained(symbol: Symbol, listed: Map<Text, List<Ink>>, settings: Settings) -> Ink {
   ink = ink_of(symbol.shape)
   explained = listed.values().flatten().flat_map(part => copies(part, ink, settings)).flatten()
@@ -225,7 +229,8 @@ pub fn unexplained(symbol: Symbol, listed: Map<Text, List<Ink>>, settings: Setti
 
 pub fn is_supported(puzzle: Puzzle, listed: Map<Text, List<Ink>>, symbol: Symbol) -> Bool {
   for feature in symbol.features {
-    if (listed.get(feature) else []).is_empty() { return false }
+    if not listed.has(feature) { return false }
+    if listed[feature].is_empty() and not puzzle.unwritten.has(feature) { return false }
     if not twins_of(puzzle, feature).all(twin => symbol.features.has(twin)) { return false }
   }
 
@@ -243,4 +248,11 @@ pub fn is_supported(puzzle: Puzzle, listed: Map<Text, List<Ink>>, symbol: Symbol
       or (puzzle.parts_stand_apart and not is_clear(ink, ink_of(symbol.shape)))
       or fillers.any(filler => appears(ink, filler, settings_of(puzzle)))
   })
+}
+
+pub fn passes(puzzle: Puzzle, listed: Map<Text, List<Ink>>) -> Bool {
+  counted = features_of(puzzle).filter(feature => not is_unwritten(puzzle, listed, feature))
+  not counted.is_empty()
+    and counted.all(feature => is_inferred(puzzle, listed, feature))
+    and puzzle.tests.all(symbol => is_supported(puzzle, listed, symbol))
 }

@@ -32,6 +32,15 @@ awk 'BEGIN {
 check 0 syllabary.txt
 expect_line "Enough evidence: 60 of 60 features inferred, 30 of 30 test symbols supported."
 
+# The same, with a vowel that isn't written.
+awk 'BEGIN {
+  for (c = 1; c <= 30; c++) print (c <= 2 ? "test" : "example"), c ": c" c ", a\n0,0 0,1 " (c + 1) ",2"
+}' | cat syllabary.txt - > abugida.txt
+check 1 abugida.txt
+expect_line "Not enough evidence: 60 of 61 features inferred, 30 of 32 test symbols supported."
+{ echo "unwritten a"; cat abugida.txt; } | check 0 -
+expect_line "Enough evidence: 60 of 60 features inferred, 32 of 32 test symbols supported."
+
 # Strokes that span all of the coordinates.
 cat > wide.txt <<'PUZZLE'
 example 1: long
