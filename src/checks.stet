@@ -50,6 +50,13 @@ pub fn check(puzzle: Puzzle) -> Outcome {
     evidence.status_follows(finding, puzzle.examples, permitted, puzzle.allows_gaps)
   }
 
+  // A feature is let off having a part exactly when the puzzle names it, and no shape matches it.
+  claim every finding in result.findings {
+    (finding.status() == :unwritten)
+      == (puzzle.unwritten.has(finding.feature)
+        and not evidence.can_match(puzzle.examples, finding.feature, permitted, puzzle.allows_gaps))
+  }
+
   // A feature gets a hint exactly when it has no part, and would have one with the setting changed.
   spec changed = Rules { orientations: reached, parts_stand_apart: not puzzle.parts_stand_apart }
   claim every finding in result.findings {
@@ -63,6 +70,15 @@ pub fn check(puzzle: Puzzle) -> Outcome {
     if result.faults[at].is_empty() {
       every feature in symbol.features {
         any example in puzzle.examples { example.features.has(feature) }
+      }
+    }
+  }
+
+  // Nor with one that no shape shows, unless the puzzle names it as unwritten.
+  claim every at, symbol in puzzle.tests {
+    every finding in result.findings {
+      if result.faults[at].is_empty() and symbol.features.has(finding.feature) {
+        not finding.matches.is_empty() or puzzle.unwritten.has(finding.feature)
       }
     }
   }
@@ -137,6 +153,8 @@ pub fn check(puzzle: Puzzle) -> Outcome {
         }
       }
     }
+  } by {
+    evidence.match_stands_alone(finding, shape, puzzle.examples, at, permitted, puzzle.allows_gaps)
   }
 
   claim every at, example in puzzle.examples {

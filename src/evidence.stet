@@ -219,6 +219,17 @@ fn matches_other_way(search: Search) -> Bool {
   not Search { ..search, rules: search.rules.other_way() }.largest_matches().is_empty()
 }
 
+// The shapes that are listed for a feature, worked out from the examples and the rules alone.
+spec fn listed_for(search: Search) -> List<Shape> {
+  all = features_of(search.examples)
+  parts = parts_of(
+    all.filter(other => is_companion(search.examples, search.feature, other)),
+    all,
+    all.map(feature => Search { ..search, feature }.largest_matches()),
+  )
+  with_remainders(search, search.largest_matches(), parts).shapes
+}
+
 // Returns a finding for each feature of the examples, in the order that they first come up.
 pub fn weigh(
   examples: [Symbol],
@@ -282,6 +293,14 @@ pub fn weigh(
     }
   }
 
+  // A feature's place, shapes and twins don't depend on what's named as unwritten.
+  claim result.size == features_of(examples).size and every at, finding in result {
+    feature = features_of(examples)[at]
+    finding.feature == feature
+      and identical(finding.matches, listed_for(Search { examples, feature, rules, allows_gaps }))
+      and identical(finding.twins, twins_of(examples, features_of(examples), feature))
+  }
+
   features = features_of(examples)
   largest = features.map(feature => {
     Search { examples, feature, rules, allows_gaps }.largest_matches()
@@ -328,4 +347,40 @@ pub spec fn Finding.has_right_status(
 pub proof fn status_follows(finding: Finding, examples: [Symbol], rules: Rules, allows_gaps: Bool) {
   require finding.is_right(examples, rules, allows_gaps)
   claim finding.has_right_status(examples, rules, allows_gaps)
+}
+
+// Whichever features are named as unwritten, each feature has the same shapes as if none were. It
+// has the same verdict too, unless it's named and has no part.
+pub proof fn naming_changes_no_other(
+  examples: [Symbol],
+  rules: Rules,
+  allows_gaps: Bool,
+  unwritten: [Text],
+) {
+  require rules.are_closed()
+  claim if weigh(examples, rules, allows_gaps, unwritten) returns named {
+    if weigh(examples, rules, allows_gaps, []) returns plain {
+      named.size == plain.size and every at, finding in named {
+        is_excused = unwritten.has(finding.feature) and plain[at].status() == :unmatched
+        finding.feature == plain[at].feature
+          and identical(finding.matches, plain[at].matches)
+          and finding.status() == if is_excused { Status.unwritten } else { plain[at].status() }
+      }
+    }
+  }
+}
+
+pub proof fn match_stands_alone(
+  finding: Finding,
+  shape: Shape,
+  examples: [Symbol],
+  at: Int,
+  rules: Rules,
+  allows_gaps: Bool,
+) {
+  require finding.is_right(examples, rules, allows_gaps), rules.parts_stand_apart
+  require any listed in finding.matches { identical(listed, shape) }
+  require 0 <= at < examples.size, examples[at].features.has(finding.feature)
+  require every earlier in examples[..at] { not earlier.features.has(finding.feature) }
+  claim shape.stands_alone_in(examples[at].shape)
 }
