@@ -153,6 +153,8 @@ fn Search.offer_components(
   pieces = @components(shape)
   for at, piece in pieces {
     invariant @keeps_as_much(kept, old kept) and @is_in_order(kept, offered)
+
+    // No match in an earlier piece has been lost.
     invariant every earlier in pieces[..at] { @keeps_all_in(kept, earlier) }
 
     strokes = piece.strokes()
@@ -318,6 +320,7 @@ pub fn Search.largest_matches(self) -> List<Shape> {
   var candidates = List<Shape>(), offered = Set<List<Stroke>>()
   @offer_components(edit candidates, edit offered, first.shape)
   for at, example in @examples {
+    // Each candidate could be a part, and is in no example that lacks the feature.
     invariant every shape in candidates { is_part(shape, @allows_gaps) and @is_distinctive(shape) }
     invariant @is_complete(candidates) and are_rivals(candidates, @rules)
 

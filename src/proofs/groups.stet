@@ -60,7 +60,6 @@ proof fn clear_in_turn(a: Shape, b: Shape, c: Shape, first: Placement, next: Pla
       if a.reaches(z, both) and z.touches(beside) { a.reaches(beside, both) }
     }
   } by {
-    prove b.reaches(z, next)
     prove b.reaches(beside, next)
   }
 }
@@ -151,7 +150,6 @@ proof fn group_is_clear(group: Shape, part: Shape, symbol: Shape, placement: Pla
       }
     }
   } by {
-    prove part.reaches(target, placement)
     prove part.reaches(beside, placement)
   }
 }
