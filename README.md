@@ -8,8 +8,8 @@ features, and any test symbols that depend on something the solver was never sho
     tmp/main examples/landscape.txt
 
 That prints [this report](examples/landscape.report). Give `-` to read standard input. The exit code
-is 0 if every feature is inferred and every test symbol is supported, 1 if not, 2 if the puzzle can't
-be read, and 3 if the report can't be written.
+is 0 if at least one feature is inferred, every other is inferred or unwritten, and every test symbol is
+supported. It's 1 if not, 2 if the puzzle can't be read, and 3 if the report can't be written.
 
 ## Writing a puzzle
 
@@ -71,6 +71,44 @@ only drawn joined to other strokes.
 With or without the setting, a feature with no part gets a hint if a shape would match it with the
 setting the other way. The hint changes no verdict.
 
+## Features that aren't written
+
+In Devanagari, a bare consonant is read with the vowel a. No shape stands for that vowel, so it would
+have no part. Name such features before the first symbol, and each heading can give the whole answer:
+
+    unwritten a                # a list, as in a heading: unwritten a, present tense
+
+    example ka: k, a
+      0,0 1,0
+    example ki: k, i
+      0,0 1,0; 3,0 3,1
+    example ma: m, a
+      0,0 1,1
+    example mi: m, i
+      0,0 1,1; 3,0 3,1
+    example ti: t, i
+      0,1 1,0; 3,0 3,1
+    test ta: t, a
+      0,1 1,0
+
+The exit code is then 0, and the report ends like this:
+
+    Unwritten features
+      a (examples ka, ma)
+
+    Enough evidence: 4 of 4 features inferred, 1 of 1 test symbol supported.
+
+**It's up to you to judge whether a solver can work out when an unwritten feature applies.** The checker
+doesn't: it would also support a test symbol that's drawn as `ki` is, with the answer `k, i, a`.
+
+- The last line doesn't count an unwritten feature, and a test symbol may have it. That symbol is still
+  flagged if no example has the feature, or if it separates it from one that's in just the same examples.
+- If a shape does match a feature that you named, a solver could go by it. So the feature is inferred or
+  ambiguous, and is counted, as if you hadn't named it.
+- A puzzle still needs one inferred feature to pass.
+- Several `unwritten` lines add up. It does no harm to name a feature again on another line, or one that
+  no symbol has.
+
 ## Reading the report
 
 A shape *matches* a feature if it appears in exactly the examples with that feature. The largest
@@ -85,12 +123,13 @@ shapes may compete too, under its count of those that do.
 |-|-|
 | inferred | one match is listed, and no other feature is in just the same examples |
 | ambiguous | several matches are listed, or another feature is in just the same examples |
-| without a part | nothing matches |
+| without a part | nothing matches, and it isn't named as `unwritten` |
+| unwritten | nothing matches, and it's named as `unwritten` |
 
-A test symbol is flagged if it has a feature that no example has or that has no part, if it separates
-features that the examples only show together, if its strokes disagree with its features by any
-match, or if it has strokes that the examples don't explain. That includes a match that's only a piece
-of a listed one, which is then printed with its coordinates in the listed one.
+A test symbol is flagged if it has a feature that no example has, or one that has no part and isn't
+unwritten, if it separates features that the examples only show together, if its strokes disagree with
+its features by any match, or if it has strokes that the examples don't explain. That includes a match
+that's only a piece of a listed one, which is then printed with its coordinates in the listed one.
 
 ## What's proved, and what's tested
 
@@ -110,8 +149,11 @@ About features:
 - Every listed match appears in exactly the examples with its feature, and is in one piece unless gaps
   are allowed.
 - No match is missed: any such shape is listed, or is a piece of one that is.
-- Every feature of the examples gets a verdict. It has no part exactly when no shape matches it. It's
-  inferred exactly when one match is listed and no other feature is in just the same examples.
+- Every feature of the examples gets a verdict. It has no part, or is unwritten, exactly when no shape
+  matches it. It's inferred exactly when one match is listed and no other feature is in just the same
+  examples.
+- A feature is unwritten exactly when the puzzle names it so and no shape matches it. Naming features
+  changes no feature's listed shapes, and no verdict except from "no part" to unwritten for a named one.
 - If a feature is only ever shown with a more common one, and taking one copy of that one's part out of
   a largest match leaves a piece that matches, then that piece is listed, or a smaller one inside it is.
   For any other feature, no listed match is a copy or a piece of another.
@@ -121,16 +163,17 @@ About features:
   copies that could go, and returns only pieces that some combination leaves.
 
 About test symbols and the verdict:
-- A test symbol is supported exactly when each of its features is in an example and has a match, it
-  separates no features that are in just the same examples, it contains every match of its own
-  features and none of any other's, listed or not, and each connected group of its strokes that no listed
-  match covers appears among one example's uncovered strokes.
+- A test symbol is supported exactly when each of its features is in an example and has a match or is
+  unwritten, it separates no features that are in just the same examples, it contains every match of its
+  own features and none of any other's, listed or not, and each connected group of its strokes that no
+  listed match covers appears among one example's uncovered strokes.
 - So it's never supported with a feature, or even one step of a stroke, that no example has. And
   whichever matching shape a solver goes by, they're right about whether it has that feature. As above,
   only shapes in one piece count as matches, unless gaps are allowed.
-- The report ends with "Enough evidence", and the exit code is 0, if every feature is inferred and every
-  test symbol is supported. Otherwise it ends with "Not enough evidence", and the code is 1. The code is
-  3 if the report can't be written, and 2 if the puzzle can't be read.
+- The report ends with "Enough evidence", and the exit code is 0, if at least one feature is inferred,
+  every other is inferred or unwritten, and every test symbol is supported. Otherwise it ends with "Not
+  enough evidence", and the code is 1. The code is 3 if the report can't be written, and 2 if the puzzle
+  can't be read.
 - It never ends with "Enough evidence" unless at least one feature was inferred.
 
 About parts that stand apart:
@@ -138,8 +181,8 @@ About parts that stand apart:
 - Each example with a feature, and each supported test symbol with it, has an untouched copy of each of
   that feature's listed matches.
 - An example's strokes that belong to no part are whole groups.
-- A feature is marked for a hint exactly when it has no part, and some shape would match it with the
-  setting the other way. The text that's written for a marked feature has the hint for that setting.
+- A feature is marked for a hint exactly when no shape matches it, and some shape would with the setting
+  the other way, even if it's unwritten. The text that's written for a marked feature has the hint for that setting.
 
 Only tested:
 - The exact list of pieces once parts are taken out: that only the smallest are listed, each just once,
@@ -148,7 +191,8 @@ Only tested:
 - That a list is marked as cut short only if one match has more than ten such copies, and that the report
   has the line just once, under the feature's count.
 - That the report has a hint only for a marked feature, and straight after the line that says that no
-  shape appears.
+  shape appears, or in its place for an unwritten feature.
+- The section for unwritten features, and that the last line doesn't count them.
 - That moving, mirroring or reordering the symbols changes no verdict, listed shape or such line.
 - That the formula for whether two steps touch, which the proofs rely on, agrees with plain geometry.
 - Reading the file, including its settings, and refusing a mistake with its line.
