@@ -122,7 +122,7 @@ shapes may compete too, under its count of those that do.
 | A feature is | If |
 |-|-|
 | inferred | one match is listed, and no other feature is in just the same examples |
-| ambiguous | several matches are listed, or another feature is in just the same examples |
+| ambiguous | several matches are listed, or one is and another feature is in just the same examples |
 | without a part | nothing matches, and it isn't named as `unwritten` |
 | unwritten | nothing matches, and it's named as `unwritten` |
 
@@ -133,71 +133,68 @@ that's only a piece of a listed one, which is then printed with its coordinates 
 
 ## What's proved, and what's tested
 
-The proofs start from the puzzle as it was read, and cover the runs that finish. Most of the claims are
-at the top of `check` in src/checks.stet, `weigh` in src/evidence.stet and `main`.
+The proofs start from the puzzle as it was read, and cover the runs that finish. They're about what the
+checker works out, such as each feature's list of shapes. **That the report prints all of that is only
+tested.** Of its text, just the closing "Enough evidence" or "Not enough evidence" is proved. Most of the
+claims are at the top of `check` in src/checks.stet, `weigh` in src/evidence.stet and `main`.
+
+Below, a *step* is the stretch of a stroke from one grid point to the next. A match has to be in one piece,
+unless gaps are allowed.
 
 Proved, about shapes:
-- A stroke that's drawn in two aligned halves is cut into the same steps as one that's drawn whole,
-  and a symbol is just the set of its strokes' steps. The strokes that are worked out for a shape in
-  the report draw exactly that shape.
-- A shape is found in a symbol exactly when some shift puts all of it on the symbol, upright or under
+- A stroke that's drawn in two aligned halves has the same steps as one that's drawn whole, and a symbol
+  is just the set of its steps.
+- The coordinates that are worked out for a shape draw exactly that shape.
+- A shape appears in a symbol exactly when some shift puts all of it on the symbol, upright or under
   the puzzle's reflections, alone or combined. No other reflection counts. If parts stand apart, it also
-  has to touch none of the symbol's other strokes there. Everything below is proved with the setting and
-  without it, and goes by that meaning of "appears", "contains", "copy" and "piece".
+  has to touch none of the symbol's other strokes there. The same goes for a copy or a piece, below.
 
 About features:
-- Every listed match appears in exactly the examples with its feature, and is in one piece unless gaps
-  are allowed.
-- No match is missed: any such shape is listed, or is a piece of one that is.
-- Every feature of the examples gets a verdict. It has no part, or is unwritten, exactly when no shape
-  matches it. It's inferred exactly when one match is listed and no other feature is in just the same
-  examples.
-- A feature is unwritten exactly when the puzzle names it so and no shape matches it. Naming features
-  changes no feature's listed shapes, and no verdict except from "no part" to unwritten for a named one.
-- If a feature is only ever shown with a more common one, and taking one copy of that one's part out of
-  a largest match leaves a piece that matches, then that piece is listed, or a smaller one inside it is.
-  For any other feature, no listed match is a copy or a piece of another.
-- The pieces that any combination of copies leaves are listed in that way too, unless the feature's list
-  is marked as cut short. The text that's written for a marked feature has the line that says so.
-- The function that takes parts out of one match marks its answer exactly when it counts more than ten
-  copies that could go, and returns only pieces that some combination leaves.
+- Every listed match appears in exactly the examples with its feature.
+- No match is missed: each one is listed, or is a piece of one that is.
+- Every feature of the examples gets the verdict that the table above gives.
+- Naming features as unwritten changes no feature's listed shapes. It changes no verdict, except that a
+  named feature with no part becomes unwritten.
+- Say that a feature is only ever shown with a more common one. If taking one copy of that one's part out
+  of a largest match leaves a piece that matches, then that piece is listed, or a smaller one inside it is.
+- The same holds for taking out several copies at once, unless the list is marked as cut short by the
+  limit of ten.
+- For any other feature, no listed match is a copy or a piece of another.
 
 About test symbols and the verdict:
-- A test symbol is supported exactly when each of its features is in an example and has a match or is
-  unwritten, it separates no features that are in just the same examples, it contains every match of its
-  own features and none of any other's, listed or not, and each connected group of its strokes that no
-  listed match covers appears among one example's uncovered strokes.
-- So it's never supported with a feature, or even one step of a stroke, that no example has. And
-  whichever matching shape a solver goes by, they're right about whether it has that feature. As above,
-  only shapes in one piece count as matches, unless gaps are allowed.
+- A test symbol is supported exactly when all of these hold:
+  - Each of its features is in an example, and has a match or is unwritten.
+  - It separates no features that are in just the same examples.
+  - Every match of its own features appears in it, and no match of any other does, listed or not.
+  - Each connected group of its strokes that no listed match covers appears among one example's
+    uncovered strokes.
+- So it's never supported with a feature, or even one step, that no example has.
+- Whichever match a solver goes by, they're right about whether a supported symbol has that feature. An
+  unwritten feature has no match, so this says nothing about whether a solver would get that one right.
 - The report ends with "Enough evidence", and the exit code is 0, if at least one feature is inferred,
   every other is inferred or unwritten, and every test symbol is supported. Otherwise it ends with "Not
   enough evidence", and the code is 1. The code is 3 if the report can't be written, and 2 if the puzzle
   can't be read.
-- It never ends with "Enough evidence" unless at least one feature was inferred.
 
-About parts that stand apart:
-- No other stroke touches a listed match, at its coordinates in the first example with its feature.
-- Each example with a feature, and each supported test symbol with it, has an untouched copy of each of
-  that feature's listed matches.
-- An example's strokes that belong to no part are whole groups.
-- A feature is marked for a hint exactly when no shape matches it, and some shape would with the setting
-  the other way, even if it's unwritten. The text that's written for a marked feature has the hint for that setting.
+About `parts stand apart`:
+- With it, no other stroke touches a listed match, at its coordinates in the first example with its feature.
+- With it, each example or supported test symbol has an untouched copy of each listed match of its features.
+- With it, an example's strokes that belong to no part are whole groups.
+- With it or without, a feature gets a hint exactly when no shape matches it, and some shape would with
+  the setting the other way. That goes for an unwritten feature too.
 
 Only tested:
-- The exact list of pieces once parts are taken out: that only the smallest are listed, each just once,
-  that the copies are counted correctly, and that more than ten are also taken out all together. On
-  small generated puzzles, the lists and the verdicts are compared with trying every subset of steps.
-- That a list is marked as cut short only if one match has more than ten such copies, and that the report
-  has the line just once, under the feature's count.
-- That the report has a hint only for a marked feature, and straight after the line that says that no
-  shape appears, or in its place for an unwritten feature.
-- The section for unwritten features, and that the last line doesn't count them.
-- That moving, mirroring or reordering the symbols changes no verdict, listed shape or such line.
-- That the formula for whether two steps touch, which the proofs rely on, agrees with plain geometry.
 - Reading the file, including its settings, and refusing a mistake with its line.
-- The reasons that are given for flagging a test symbol, such as that other strokes touch a shape, and the
-  rest of the report's words and pictures.
+- The report's text: that each feature, shape, hint, warning and flagged test symbol is printed in its
+  place, the pictures, and the last line's counts, which leave out unwritten features.
+- The reasons that are given for flagging a test symbol, such as that other strokes touch a shape.
+- That once other features' parts are taken out of a match, only the smallest pieces are listed, each just
+  once. On small generated puzzles, the lists and the verdicts are compared with trying every subset of steps.
+- The limit of ten: that copies are counted correctly, that a list is marked as cut short only if one
+  match has more than ten, and that they're then also taken out all together.
+- That moving or reordering the symbols, or mirroring them as permitted, changes no verdict, listed shape
+  or warning.
+- That the formula for whether two steps touch, which the proofs rely on, agrees with plain geometry.
 
 Overflow and indexes that aren't proved safe are checked at run time.
 
