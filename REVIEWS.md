@@ -68,3 +68,82 @@ The program does what's written down here, or nothing is written, but each could
    NOTES.md. It fails, with "0 of 0 features inferred", which is the safer answer.
 
 One blemish: from 1,000 up, the last line writes its numbers in two ways, as in "2000 of 2,000 features".
+
+## 2027-01-07, at 2e9a69a
+
+A second look, where the review above didn't go. I found three bugs. None gives a wrong exit code.
+
+### What I tried
+- About 20,000 generated puzzles, against a separate model of the reason that's given for each flagged test
+  symbol, and the shapes printed with it. They all agreed. Reversing the examples changed no verdict or
+  listed shape. Taking each listed shape out of the matches that always come with it found bug 1.
+- Syllabaries and words, drawn on finer and finer grids, with and without gaps, `parts stand apart` and a
+  reflection. That found bug 2.
+- Two mistakes on neighboring lines, odd numbers in points, and pictures of steep and shallow strokes.
+- Too few or too many arguments, odd file names, a named pipe, and closed input and output. All were fine.
+
+### Bugs
+1. **A feature is called inferred, though it still matches without a listed shape of another feature.**
+
+       example river: water
+         0,1 1,1
+       example flood: water, big
+         0,1 1,1 1,0
+       example floods: water, big, plural
+         0,2 0,1 1,1 1,0
+
+   `plural` should be ambiguous. It's never shown without `big`, and the report lists the upright
+   `1,0 1,1` as one of big's two shapes. Without it, `floods` leaves the corner `0,2 0,1 1,1`, which is in no
+   other example. NOTES.md says that such a feature is ambiguous (and see its rule 5). README.md calls it
+   proved that the piece is listed, and doesn't say that only the other feature's largest shapes count.
+
+   The program puts `plural` under "Inferred parts", as the whole of `floods`, with no warning, and counts
+   "2 of 3 features inferred". Add `example tower: big`, drawn as `1,0 1,1`, to settle `big`, and only then
+   does `plural` become ambiguous, with that corner listed. The exit code is 1 both times.
+
+2. **A small, sound puzzle on a fine grid takes minutes once it has an unwritten feature.**
+
+       parts stand apart
+       allow gaps
+       mirror left-right
+       unwritten a
+       example km: k, m, a
+         0,0 500,0 500,500; 0,250 500,250
+         750,0 1250,0 1250,500 750,500 750,0
+       example kr: k, r, a
+         0,0 500,0 500,500; 0,250 500,250
+         750,0 1250,0 1250,250 750,250 750,500 1250,500
+       example mr: m, r, a
+         0,0 500,0 500,500 0,500 0,0
+         750,0 1250,0 1250,250 750,250 750,500 1250,500
+
+   It passes, but takes two minutes. Without `a` in the headings it takes 0.01 s, and the only difference in
+   the report is a's entry, with its hint. Seconds should do. README.md does warn that a hint can be slow, but
+   its case is strokes of 10,000 steps, at 20 s.
+
+   Longer words need only letters that are 100 units wide. Draw k, m and r at a fifth of that size, and add b
+   as `0,0 0,100 100,100 100,0; 0,50 100,50` and s as `0,0 100,0; 0,50 100,50`. Make the examples kmrb, kmrs,
+   kmbs, krbs and mrbs, with a letter every 150 units. I stopped that after nine minutes, with nothing
+   printed. Without `a` it takes 0.01 s. With `a`, letters 50 wide take 36 s, and letters 20 wide take 1.3 s.
+
+3. **A later mistake is reported ahead of a symbol with no strokes.** (Minor.)
+
+       example river: water
+       example flood: water, big,
+         0,0 1,0
+
+   NOTES.md says that the first mistake is reported, which is `line 1: the symbol 'river' has no strokes`.
+   The program says `line 2: a feature is blank`, and reports line 1 only once line 2 is mended.
+
+### For the owner to decide
+1. **Should strokes under a heading that's commented out be refused?** They join the symbol above, with no
+   warning. Give a puzzle `test A: stone, plural`, drawn without plural's stroke, and then `test B: plural`.
+   It fails for A. Put `#` before B's heading alone, and A gets B's stroke, so the puzzle passes.
+2. **Should two parts of a test symbol be allowed to share a stroke?** With k as `0,0 1,0 1,1` and m as
+   `0,1 0,0 1,0`, `test T: k, m` is supported when it's drawn as `0,1 0,0 1,0 1,1`. Its one top stroke
+   serves both, though no example shows parts that merge.
+3. **How should a script for numerals write a thousand?** `example m: 1,000` is checked with the two
+   features `1` and `000`.
+4. **Should a picture be left out if it can't show a slant?** A shallow step is one mark, at its middle. So
+   the box `0,0 3,0 3,1 0,1 0,0` has the same picture with the diagonal `0,0 3,1` as with the short stroke
+   `1,0 2,1`. And `0,0 0,5; 0,0 1,5` is drawn with an `X`, though nothing crosses. The coordinates are right.
