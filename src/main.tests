@@ -1003,3 +1003,78 @@ test "an unwritten singular doesn't excuse the plural's shape" with scenarios {
     expect run_command("-", input: input) == CommandResult { exit_code: 1, stdout: expected }
   })
 }
+
+test "strokes below a heading that's commented out aren't given to the symbol above"
+    with scenarios {
+  input = """
+    example stone: stone
+      0,0 1,1
+    example stones: stone, plural
+      0,0 1,1; 0,2 1,2
+    example tree: tree
+      0,0 0,1
+    example trees: tree, plural
+      0,0 0,1; 0,2 1,2
+    test A: stone, plural
+      0,0 1,1
+    # test B: plural
+      0,2 1,2
+    """
+
+  with_tool(() => {
+    expect run_command("-", input: input) == CommandResult {
+      exit_code: 2,
+      stderr: "scriptcheck: line 12: these strokes follow a heading that's commented out\n",
+    }
+  })
+}
+
+test "old headings, other comments and numbers as features are harmless" with scenarios {
+  input = """
+    example one: 1
+    # example one: 1, odd
+      0,0 1,0
+    #example spare: 2
+    #  0,0 0,1
+    example three: 1,2, 3,4
+      0,0 1,0
+      # the hook: drawn last
+      # test this by hand
+      3,0 3,1
+    """
+
+  expected = """
+    Inferred parts
+      1 (examples one, three)
+        No example is without it.
+        in one: 0,0 1,0
+          o---o
+
+    Ambiguous features
+      2 (example three)
+        It's in just the same examples as '3', '4'.
+        in three: 3,0 3,1
+          o
+          |
+          o
+      3 (example three)
+        It's in just the same examples as '2', '4'.
+        in three: 3,0 3,1
+          o
+          |
+          o
+      4 (example three)
+        It's in just the same examples as '2', '3'.
+        in three: 3,0 3,1
+          o
+          |
+          o
+
+    Not enough evidence: 1 of 4 features inferred.
+
+    """
+
+  with_tool(() => {
+    expect run_command("-", input: input) == CommandResult { exit_code: 1, stdout: expected }
+  })
+}
