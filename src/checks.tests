@@ -241,6 +241,53 @@ test "two lines that run together are refused there, unless both are strokes" (s
   }
 }
 
+fn commented_out(line: Str, edit rng: random.Rng) -> Text {
+  signs = ["#", "# ", "  ##\t", "# # ", "#\u{a0}#", "\u{200b}#\u{ad}"]
+  "{signs[rng.below(signs.size)]}{line}"
+}
+
+test "whichever lines are commented out, no symbol gets another's strokes with its own" (
+  seed: u32,
+) {
+  var rng = random.new(seed)
+  var lines: List<Text> = ["example first: x", "0,0 1,0"]
+  var expected: Map<Text, Shape> = Map.of_pairs([("first", shape("0,0 1,0"))])
+  var first_stray: Int? = none
+  for number in 0..4 {
+    (is_heading_kept, are_strokes_kept) = match rng.below(6) {
+      0 => (false, true)
+      1 | 2 => (false, false)
+      else => (true, true)
+    }
+
+    kind = if rng.below(2) == 0 { "example" } else { "test" }
+    heading = "{kind} {number}:{["", " x", " x, y  # a note"][rng.below(3)]}"
+    lines.push(if is_heading_kept { copy heading } else { commented_out(heading, edit rng) })
+    if rng.below(3) == 0 { lines.push(commented_out("{kind} {number}: old", edit rng)) }
+
+    drawn = scribble(edit rng, 3)
+    if is_heading_kept { expected["{number}"] = drawn }
+    for step in drawn.steps {
+      harmless = ["", "# test this", "# note: test", "# examples: 2", "# test: 2", "# a test A: x"]
+      lines.push(harmless[rng.below(harmless.size)])
+      path = Shape.of([step]).outline() + ["", "  # test A: x"][rng.below(2)]
+      lines.push(if are_strokes_kept { path } else { commented_out(path, edit rng) })
+      if are_strokes_kept and not is_heading_kept and first_stray is none {
+        first_stray = lines.size
+      }
+    }
+  }
+
+  if first_stray is some(stray) {
+    expect puzzles.read(lines.join("\n")) fails puzzles.Mistake { line_number, problem }
+      and line_number == stray
+      and problem.message() == "these strokes follow a heading that's commented out"
+  } else {
+    puzzle = puzzles.read(lines.join("\n"))
+    expect Map.of(puzzle.examples + puzzle.tests, symbol => (symbol.name, symbol.shape)) == expected
+  }
+}
+
 fn report_on(file: Str) -> Text {
   puzzle = puzzles.read(file)
   report.write(puzzle, check(puzzle))
