@@ -75,6 +75,8 @@
 - Names and features may have spaces. Capitals matter, but extra spaces and the encoding of accents
   don't. A comment begins at a word that starts with `#`. A feature that starts with `#`, as in
   `example a:#1` or `test b: x,#1`, is refused.
+- A heading's first word is just `example` or `test`, whether or not it's commented out. So `# test: by hand`
+  and `# Example 2: x` are ordinary comments.
 - Every kind of space is a space, and invisible characters, such as a soft hyphen or a zero-width
   joiner, are dropped. A name can't have a control character or a mark that changes its direction.
 - A line ends with LF or CR LF. Any other line break, such as a lone CR, is refused if there's text on

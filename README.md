@@ -32,6 +32,11 @@ supported. It's 1 if not, 2 if the puzzle can't be read, and 3 if the report can
 - A part's strokes have to touch or cross, unless a line says `allow gaps`, as `=` would need.
 - A word that starts with `#` begins a comment, so a feature can't start with one: `example a: #1` has
   no features, and `example a:#1` is refused. A `#` later in a feature, as in `k#`, is just part of it.
+- To leave a symbol out, comment out its strokes as well as its heading. A line of strokes is refused if a
+  commented-out heading lies between it and the same symbol's earlier strokes. That's a line that's only a
+  comment, has a colon, and has `example` or `test` as its first word after any `#` signs and spaces.
+  **It isn't caught if the symbol above has no strokes yet,** since you may keep an old heading above a
+  symbol's first strokes. Nor is a heading that's deleted, or one that's commented out and has no colon.
 - Some examples may have no features, but the puzzle is refused unless at least one has a feature.
 
 ## Parts that stand apart

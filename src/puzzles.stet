@@ -34,6 +34,7 @@ pub type Problem =
   | hash_feature
   | repeated_feature(Text)
   | stroke_without_symbol
+  | stroke_after_commented_heading
   | bad_point(Text)
   | no_length
   | no_strokes(Text)
@@ -64,6 +65,7 @@ pub fn Problem.message(self) -> Text {
     :hash_feature => "a feature can't start with '#'"
     :repeated_feature(feature) => "the feature '{feature}' is listed twice"
     :stroke_without_symbol => "strokes have to follow an example or a test line"
+    :stroke_after_commented_heading => "these strokes follow a heading that's commented out"
     :bad_point(word) => {
       limit = grid.max_coordinate
       "'{word}' isn't a point: write x,y with no space, in whole numbers from -{limit} to {limit}"
@@ -76,7 +78,13 @@ pub fn Problem.message(self) -> Text {
 }
 
 // A symbol as it was entered, whose heading is at line_number.
-type Entry { line_number: Int, is_test: Bool, features: List<Text>, strokes: List<Stroke> = [] }
+type Entry {
+  line_number: Int,
+  is_test: Bool,
+  features: List<Text>,
+  strokes: List<Stroke> = [],
+  is_closed: Bool = false,  // A heading that's commented out has come after some of its strokes.
+}
 
 type Draft {
   mirrors: List<Mirror> = [],
@@ -178,7 +186,22 @@ fn Draft.add_heading(edit self, heading: Str, line_number: Int, is_test: Bool) {
 fn Draft.add_paths(edit self, paths: Str) {
   if @entries.is_empty() { fail Problem.stroke_without_symbol }
   edit entry = @entries.value_at(@entries.size - 1)
+  if entry.is_closed { fail Problem.stroke_after_commented_heading }
   for path in paths.split(';') { entry.strokes.append(read_path(path)) }
+}
+
+fn is_heading(line: Str) -> Bool { line.cut(' ').0 is "example" | "test" }
+
+const comment_signs = ascii_set("# ")
+
+// An old heading may be kept above a symbol's first strokes. Further down, it starts another
+// symbol.
+fn Draft.add_comment(edit self, comment: Str) {
+  if @entries.is_empty() { return }
+  edit entry = @entries.value_at(@entries.size - 1)
+  if is_heading(comment.trim_chars(comment_signs)) and comment.has(':') {
+    entry.is_closed = not entry.strokes.is_empty()
+  }
 }
 
 // Some editors start a new line at these and others don't, so there's no telling what was meant.
@@ -195,20 +218,22 @@ fn visible(text: Str) -> Text {
   kept
 }
 
-// Returns the line's words with a space between each, up to any comment.
+// Returns the line's words with a space between each.
 fn read_line(bytes: [u8]) -> Text {
   text = visible(bytes.utf8() else fail Problem.not_utf8)
   if unicode.trim(text).chars.any(is_line_break) { fail Problem.stray_line_break }
-
-  // A comment starts at a word, so that a feature can be named as "k#" is.
-  unicode.words(text).split_where(word => word.starts_with("#"))[0].join(" ")
+  unicode.words(text).join(" ")
 }
 
 fn Draft.add_line(edit self, bytes: [u8], line_number: Int) {
-  line = read_line(bytes)
+  text = read_line(bytes)
+
+  // A comment starts at a word, so that a feature can be named as "k#" is.
+  line = text.cut_text(" #").0
   (word, rest) = line.cut(' ')
   match word {
     "" => {}
+    _ if word.starts_with("#") => @add_comment(text)
     "mirror" => @add_mirrors(rest else "")
     "allow" => @allow(rest else "")
     "parts" => @set_parts_apart(rest else "")
