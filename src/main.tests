@@ -1078,3 +1078,55 @@ test "old headings, other comments and numbers as features are harmless" with sc
     expect run_command("-", input: input) == CommandResult { exit_code: 1, stdout: expected }
   })
 }
+
+test "a smaller listed shape of another feature is taken out of a match too" with scenarios {
+  input = """
+    example river: water
+      0,1 1,1
+    example flood: water, big
+      0,1 1,1 1,0
+    example floods: water, big, plural
+      0,2 0,1 1,1 1,0
+    """
+
+  expected = """
+    Inferred parts
+      water (examples river, flood, floods)
+        No example is without it.
+        in river: 0,1 1,1
+          o---o
+
+    Ambiguous features
+      big (examples flood, floods)
+        It's never shown without 'water'.
+        2 shapes compete for it.
+        in flood: 0,1 1,1; 1,0 1,1
+              o
+              |
+          o---o
+        in flood: 1,0 1,1
+          o
+          |
+          o
+      plural (example floods)
+        It's never shown without 'water', 'big'.
+        2 shapes compete for it.
+        in floods: 0,1 0,2; 0,1 1,1; 1,0 1,1
+              o
+              |
+          o---o
+          |
+          o
+        in floods: 0,1 0,2; 0,1 1,1
+          o---o
+          |
+          o
+
+    Not enough evidence: 1 of 3 features inferred.
+
+    """
+
+  with_tool(() => {
+    expect run_command("-", input: input) == CommandResult { exit_code: 1, stdout: expected }
+  })
+}
