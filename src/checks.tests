@@ -524,6 +524,34 @@ test "and those of a puzzle with unwritten features" (seed: u32) {
   }
 }
 
+// Each example has the features of the one before, and one more. It mostly has its strokes too.
+fn chained_puzzle(edit rng: random.Rng) -> Puzzle {
+  parts_stand_apart = rng.below(4) == 0
+  var examples = List<Symbol>(), features = List<Text>(), drawn = List<Shape>()
+  for number in 0..3 + rng.below(2) {
+    features.insert(rng.below(features.size + 1), "f{number}")
+    if number > 0 and rng.below(8) == 0 { _ = drawn.remove(rng.below(drawn.size)) }
+    drawn.push(if parts_stand_apart { spaced_letters(edit rng, 1) } else { scribble(edit rng, 1) })
+    examples.push(Symbol { name: "{number}", features, shape: Shape.union_of(drawn) })
+  }
+
+  rng.shuffle(edit examples)
+  Puzzle {
+    mirrors: Mirror.all.filter(_ => rng.below(8) == 0),
+    allows_gaps: rng.below(3) == 0,
+    parts_stand_apart,
+    examples,
+  }
+}
+
+test "and those of a chain of features, each only shown with the one before" (seed: u32) {
+  var rng = random.new(seed)
+  puzzle = chained_puzzle(edit rng)
+  expect_the_model_to_agree(puzzle)
+  expect warned_features(puzzle) == model.cut_short_features(puzzle)
+  expect_same_outcome(puzzle, rearranged(puzzle, edit rng))
+}
+
 test "naming features as unwritten only excuses those that have no part" (seed: u32) {
   var rng = random.new(seed)
   for drawn in [invent_puzzle(edit rng), scribble_puzzle(edit rng), spaced_puzzle(edit rng)] {

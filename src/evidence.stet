@@ -265,16 +265,25 @@ pub fn weigh(
       or any other in result { comes_with(examples, finding.feature, other.feature) }
   }
 
-  // If it does, what's left of its largest matches without one of that feature's is listed too.
+  // If it does, what's left of its largest matches without any shape that's listed for that feature
+  // is listed too.
   claim every finding in result {
     every other in result {
       search = Search { examples, feature: finding.feature, rules, allows_gaps }
       if comes_with(examples, finding.feature, other.feature) {
         every whole in search.largest_matches() {
-          every part in (Search { ..search, feature: other.feature }).largest_matches() {
-            search.lists_remainders(finding.matches, whole, part)
-          }
+          every part in other.matches { search.lists_remainders(finding.matches, whole, part) }
         }
+      }
+    }
+  }
+
+  // So a feature is never inferred if its shape still matches without one of those.
+  claim every finding in result {
+    every other in result {
+      search = Search { examples, feature: finding.feature, rules, allows_gaps }
+      if finding.status() == :inferred and comes_with(examples, finding.feature, other.feature) {
+        every part in other.matches { not search.matches_without(finding.matches[0], part) }
       }
     }
   }

@@ -165,7 +165,7 @@ fn remainders(whole: Ink, matches: [Ink], spare: [Ink], allows_gaps: Bool) -> Li
   left.filter(piece => left.all(other => other == piece or not is_within(other, piece)))
 }
 
-// Returns the largest matches of the more common features that this one is never shown without.
+// Returns the listed shapes of the more common features that this one is never shown without.
 fn other_parts(puzzle: Puzzle, feature: Str) -> List<Ink> {
   own = showing(puzzle, feature)
   features_of(puzzle)
@@ -173,7 +173,7 @@ fn other_parts(puzzle: Puzzle, feature: Str) -> List<Ink> {
       theirs = showing(puzzle, other)
       theirs.size > own.size and own.all(name => theirs.has(name))
     })
-    .flat_map(other => largest(matches_of(puzzle, other), settings_of(puzzle)))
+    .flat_map(other => to_list(puzzle, other))
 }
 
 // Returns the shapes that have to be listed for the feature, some of them more than once.

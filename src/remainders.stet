@@ -22,6 +22,16 @@ pub spec fn Search.leaves(self, taken: Shape, whole: Shape, piece: Shape) -> Boo
     }
 }
 
+// A match is left once some copy of the part is taken out of the whole.
+pub spec fn Search.matches_without(self, whole: Shape, part: Shape) -> Bool {
+  opaque
+  any taken: Shape {
+    any piece: Shape {
+      whole.has_copy(taken, part, @rules) and @leaves(taken, whole, piece)
+    }
+  }
+}
+
 spec fn Search.is_one_copy(self, taken: Shape, whole: Shape, parts: [Shape]) -> Bool {
   opaque
   any part in parts { whole.has_copy(taken, part, @rules) }
