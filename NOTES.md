@@ -1,12 +1,7 @@
 # Notes
 
 ## Open questions about the spec
-- What if a shape does match a feature that's named as `unwritten`? The ticket only describes one that
-  would go under "Features with no part". For now the name then has no effect: the feature is inferred or
-  ambiguous, is counted, and can fail the puzzle, since a solver would see that shape too (rules 4 and 6).
-- Should a puzzle pass if all of its features are unwritten? The ticket says that they don't keep it from
-  passing, but rule 9 outranks that. For now it gets "Not enough evidence: 0 of 0 features inferred", and
-  exit code 1.
+None.
 
 ## Rules that must always hold
 1. How I enter a stroke never matters: whole or in aligned pieces, in either direction, once or twice.
@@ -14,29 +9,32 @@
 3. A shape is matched to a feature only if it's in every example with that feature, and in no other.
 4. No competing match is hidden from me: every shape that matches is reported, or is a piece of one
    that is.
-5. A feature is never called inferred when another shape or another feature competes for it.
+5. A feature is never called inferred when another shape or another feature competes for it. That
+   includes what still matches without any listed shape of a feature that it always comes with.
 6. A test symbol is never passed if it needs a feature or strokes that the examples don't show, or if
    some shape that matches a feature would give the wrong answer for it.
 7. A mistake in my file is refused with its line, and never checked as if it were another puzzle.
 8. Where I draw a symbol, and the order of my examples, change no verdict and no listed shape.
 9. I'm never told "Enough evidence" unless at least one feature was inferred.
-10. If the limit of ten may have left a shape off a feature's list, the report says so there, wherever
-    I draw the symbols and in whatever order.
+10. If the limit of ten applied to the copies in one of a feature's own matches, the report says so under
+    that feature, wherever I draw the symbols and in whatever order.
 11. When parts stand apart, a group of touching strokes is never split: no shape is matched, listed or
     found in a test where other strokes touch it.
 12. A feature with no part gets its hint exactly when adding or removing `parts stand apart` would give
     it a match.
 13. Naming a feature as unwritten changes no other feature's verdict or listed shapes.
-14. Without `unwritten`, every report is as it was before there was such a setting.
+14. Without `unwritten`, no report shows any sign that there's such a setting.
 
 ## Other rules that a user would notice
 - The largest matches stand for their pieces. A piece that matches flags a test symbol that has it
   without the feature, and doesn't by itself make the feature ambiguous.
-- A feature that's never shown without another is ambiguous if what's left without the other's part
-  still matches, even if a solver could settle it by elimination.
+- A feature that's never shown without another is ambiguous if what's left without any of the other's
+  listed shapes still matches, even if a solver could settle it by elimination.
 - Copies of such parts are taken out of a largest match in every combination, unless more than ten
   could each be taken out of it. Then they're only tried singly and all together, and the report says
   so, once for the feature. A copy counts if a match is left without it. The warning changes no verdict.
+  A shape that the limit leaves off one feature's list isn't taken out of a rarer feature's matches, and
+  that one isn't warned of it.
 - A part is in one piece, of strokes that touch or cross, unless the puzzle says `allow gaps`.
 - Permitted reflections combine, so left-right with up-down also permits a half turn. They needn't be
   shown in an example, so a test may mirror a part that no example mirrors.
@@ -54,7 +52,9 @@
 - A feature that's named as `unwritten`, and that no shape matches, goes under "Unwritten features",
   straight after "Features with no part". It keeps its hint and its other lines, except the one that says
   that no shape appears. The last line doesn't count it, and it doesn't fail the puzzle.
-- A test symbol may have such a feature. It's still flagged if no example has the feature, or if it
+- A feature that's named as `unwritten` is treated as any other if a shape matches it. A puzzle whose
+  features are all unwritten fails, with "0 of 0 features inferred".
+- A test symbol may have an unwritten feature. It's still flagged if no example has the feature, or if it
   separates it from one that's in just the same examples.
 - An `unwritten` line's list is read and refused as a heading's is, and can't be empty. Several lines add
   up, and may repeat each other or name a feature that no symbol has. After the first symbol, such a line

@@ -118,11 +118,12 @@ doesn't: it would also support a test symbol that's drawn as `ki` is, with the a
 
 A shape *matches* a feature if it appears in exactly the examples with that feature. The largest
 matches are listed, with their coordinates in the first of those examples, and each stands for its
-own pieces. If a feature is only ever shown with another one, the match is also listed without that
-one's part, where what's left still matches. If that part can be taken out in several ways, the
-smallest pieces that they leave are all listed. But if more than ten copies could each be taken out of
-one largest match, they're only taken out singly and all together. The report then says that smaller
-shapes may compete too, under its count of those that do.
+own pieces. If a feature is only ever shown with a more common one, the match is also listed without that
+one's part, where what's left still matches. Every shape that's listed for that feature counts as its
+part, however long the chain of features. If parts can be taken out in several ways, the smallest pieces
+that they leave are all listed. But if more than ten copies could each be taken out of one largest match,
+they're only taken out singly and all together. The report then says that smaller shapes may compete
+too, under its count of those that do. It says so only for the feature whose match has those copies.
 
 | A feature is | If |
 |-|-|
@@ -160,8 +161,9 @@ About features:
 - Every feature of the examples gets the verdict that the table above gives.
 - Naming features as unwritten changes no feature's listed shapes. It changes no verdict, except that a
   named feature with no part becomes unwritten.
-- Say that a feature is only ever shown with a more common one. If taking one copy of that one's part out
-  of a largest match leaves a piece that matches, then that piece is listed, or a smaller one inside it is.
+- Say that a feature is only ever shown with a more common one. If taking one copy of any of that one's
+  listed shapes out of a largest match leaves a piece that matches, then that piece is listed, or a smaller
+  one inside it is. So the feature is never inferred if its shape still matches without such a copy.
 - The same holds for taking out several copies at once, unless the list is marked as cut short by the
   limit of ten.
 - For any other feature, no listed match is a copy or a piece of another.

@@ -720,6 +720,29 @@ test "a copy isn't counted if taking it out leaves no match" {
   expect warned_features(puzzle) == []
 }
 
+test "copies of another feature's smaller listed shapes count toward the ten" {
+  // The corner has three copies in it: itself, x's bar, and the upright that's also listed for y.
+  count = each(7, 8)
+  uprights = List.filled_by(count, x => "{x + 2},1 {x + 2},2").join("; ")
+  puzzle = puzzles.read("""
+    example 1: x
+      0,1 1,1
+    example 2: x, y
+      0,1 1,1 1,0
+    example 3: x, y, z
+      0,1 1,1 1,0; 1,1 20,2; {uprights}
+    """)
+
+  expected: List<Text> = if count + 3 > 10 { ["z"] } else { [] }
+  expect warned_features(puzzle) == expected
+}
+
+test "a feature isn't warned of copies in another feature's match" {
+  comb = "0,0 10,0; " + List.filled_by(11, x => "{x},0 {x},1").join("; ")
+  examples = "example 1: x\n0,0 0,1\nexample 2: x, y\n{comb}\nexample 3: x, y, z\n{comb}; 0,5 1,6"
+  expect warned_features(puzzles.read(examples)) == ["y"]
+}
+
 test "when parts stand apart, only clear copies are taken out, or counted toward the ten" {
   // The comb's twelve teeth and the longer stroke have the tick in them too.
   teeth = List.filled_by(12, x => "{x},0 {x},1").join("; ")

@@ -1,4 +1,6 @@
 // What the examples show about each feature.
+part proofs/evidence
+
 import ./matching { Listing, Search }
 import ./puzzles { Symbol }
 import ./shapes { Rules, Shape }
@@ -89,6 +91,10 @@ fn with_remainders(search: Search, largest: [Shape], companion_parts: [Shape]) -
     every whole in largest {
       search.lists_all_remainders(result.shapes, whole, companion_parts)
     }
+  }
+
+  claim every whole in largest {
+    any shape in result.shapes { identical(shape, whole) }
   }
 
   var matches = copy largest, is_cut_short = false
@@ -183,26 +189,6 @@ fn twins_of(examples: [Symbol], features: [Text], feature: Str) -> List<Text> {
   features.filter(other => is_twin(examples, feature, other))
 }
 
-// Returns the chosen features' matches, given each feature's.
-fn parts_of(chosen: [Text], features: [Text], matches: [List<Shape>]) -> List<Shape> {
-  proved require matches.size == features.size
-  claim if chosen.is_empty() { result.is_empty() }
-  claim every at, feature in features {
-    if chosen.has(feature) {
-      every shape in matches[at] {
-        any part in result { identical(part, shape) }
-      }
-    }
-  }
-
-  var parts = List<Shape>()
-  for at, feature in features {
-    if chosen.has(feature) { parts.extend(matches[at]) }
-  }
-
-  parts
-}
-
 // Some shape would match the feature under these rules.
 pub spec fn can_match(examples: [Symbol], feature: Str, rules: Rules, allows_gaps: Bool) -> Bool {
   opaque
@@ -219,15 +205,112 @@ fn matches_other_way(search: Search) -> Bool {
   not Search { ..search, rules: search.rules.other_way() }.largest_matches().is_empty()
 }
 
-// The shapes that are listed for a feature, worked out from the examples and the rules alone.
-spec fn listed_for(search: Search) -> List<Shape> {
-  all = features_of(search.examples)
-  parts = parts_of(
-    all.filter(other => is_companion(search.examples, search.feature, other)),
-    all,
-    all.map(feature => Search { ..search, feature }.largest_matches()),
-  )
-  with_remainders(search, search.largest_matches(), parts).shapes
+// Each of the parts is listed for a more common feature that this one is never shown without.
+spec fn are_companion_parts(parts: [Shape], search: Search, findings: [Finding]) -> Bool {
+  opaque
+  every part in parts {
+    any other in findings {
+      comes_with(search.examples, search.feature, other.feature)
+        and any shape in other.matches { identical(shape, part) }
+    }
+  }
+}
+
+// What's left of each largest match without one copy of a part is listed. So is what's left without
+// any combination of copies, unless the list is cut short.
+spec fn takes_out(search: Search, listed: [Shape], is_cut_short: Bool, parts: [Shape]) -> Bool {
+  opaque
+  search.largest_matches() returns _ and every whole in search.largest_matches() {
+    any shape in listed { identical(shape, whole) }
+      and every part in parts { search.lists_remainders(listed, whole, part) }
+      and (is_cut_short or search.lists_all_remainders(listed, whole, parts))
+  }
+}
+
+fn finding_for(search: Search, features: [Text], earlier: Map<Text, Finding>) -> Finding {
+  proved require search.rules.are_closed(), is_shown(search.examples, search.feature)
+  proved require every example in search.examples {
+    every each in example.features { features.has(each) }
+  }
+
+  proved require has_companions(earlier, search)
+  claim result.is_found_by(search) and result.takes_out_companions(search, earlier)
+
+  companions = features.filter(other => is_companion(search.examples, search.feature, other))
+  prove every other: Text {
+    if comes_with(search.examples, search.feature, other) { companions.has(other) }
+  }
+
+  parts = companions.flat_map(other => earlier[other].matches)
+  largest = search.largest_matches()
+  listing = with_remainders(search, largest, parts)
+  prove every chosen: List<Shape> {
+    if are_listed_for_companions(chosen, search, earlier) {
+      takes_out(search, listing.shapes, listing.is_cut_short, chosen)
+    }
+  } by {
+    prove every part in chosen {
+      any each in parts { identical(each, part) }
+    }
+
+    prove every whole in largest {
+      listing.is_cut_short or search.lists_all_remainders(listing.shapes, whole, chosen)
+    } by {
+      if not listing.is_cut_short {
+        matching.fewer_parts_leave_no_more(search, listing.shapes, whole, parts, chosen)
+      }
+    }
+  }
+
+  Finding {
+    feature: search.feature,
+    matches: listing.shapes,
+    is_cut_short: listing.is_cut_short,
+    twins: twins_of(search.examples, features, search.feature),
+    companions,
+    has_hint: listing.shapes.is_empty() and matches_other_way(search),
+    needs_no_part: false,
+  }
+}
+
+fn times_shown(examples: [Symbol], feature: Str) -> Int {
+  examples.count(example => example.features.has(feature))
+}
+
+// Returns each feature's finding, as if none were named as unwritten.
+fn findings_by_feature(examples: [Symbol], rules: Rules, allows_gaps: Bool) -> Map<Text, Finding> {
+  proved require rules.are_closed()
+  claim are_found(result, examples, rules, allows_gaps)
+  claim every example in examples {
+    every feature in example.features { result.has(feature) }
+  }
+
+  // A feature's list depends on its companions' lists, and they're in more examples than it is.
+  features = features_of(examples)
+  commonest_first = features.sorted_by(feature => -times_shown(examples, feature))
+  var findings = Map<Text, Finding>()
+  for at, feature in commonest_first {
+    invariant every other: Text { findings.has(other) == commonest_first[..at].has(other) }
+    invariant are_found(findings, examples, rules, allows_gaps)
+
+    search = Search { examples, feature, rules, allows_gaps }
+    prove every other: Text {
+      if comes_with(examples, feature, other) { findings.has(other) }
+    } by {
+      companion_is_commoner(examples, feature, other)
+      prove commonest_first.has(other)
+    }
+
+    prove every other in commonest_first[..at] { not comes_with(examples, other, feature) } by {
+      companion_is_commoner(examples, other, feature)
+    }
+
+    spec before = findings
+    findings[feature] = finding_for(search, features, findings)
+    proof finding_is_added(before, findings, search)
+  }
+
+  findings
 }
 
 // Returns a finding for each feature of the examples, in the order that they first come up.
@@ -266,15 +349,25 @@ pub fn weigh(
   }
 
   // If it does, what's left of its largest matches without any shape that's listed for that feature
-  // is listed too.
+  // is listed too. So is what's left without several, unless the list is marked as cut short.
   claim every finding in result {
-    every other in result {
-      search = Search { examples, feature: finding.feature, rules, allows_gaps }
-      if comes_with(examples, finding.feature, other.feature) {
-        every whole in search.largest_matches() {
-          every part in other.matches { search.lists_remainders(finding.matches, whole, part) }
-        }
+    search = Search { examples, feature: finding.feature, rules, allows_gaps }
+    every parts: List<Shape> {
+      if are_companion_parts(parts, search, result) {
+        takes_out(search, finding.matches, finding.is_cut_short, parts)
       }
+    }
+  } by {
+    spec own = Search { examples, feature: finding.feature, rules, allows_gaps }
+    spec found = findings_by_feature(examples, rules, allows_gaps)
+    prove every other in result {
+      found.has(other.feature) and identical(found[other.feature].matches, other.matches)
+    }
+
+    prove found[finding.feature].is_cut_short == finding.is_cut_short
+    prove found[finding.feature].takes_out_companions(own, found)
+    prove every chosen: List<Shape> {
+      if are_companion_parts(chosen, own, result) { are_listed_for_companions(chosen, own, found) }
     }
   }
 
@@ -286,50 +379,21 @@ pub fn weigh(
         every part in other.matches { not search.matches_without(finding.matches[0], part) }
       }
     }
-  }
-
-  // The limit on combinations leaves nothing off a list that isn't marked as cut short.
-  claim every finding in result {
-    search = Search { examples, feature: finding.feature, rules, allows_gaps }
-    all = features_of(examples)
-    parts = parts_of(
-      all.filter(other => is_companion(examples, finding.feature, other)),
-      all,
-      all.map(feature => Search { examples, feature, rules, allows_gaps }.largest_matches()),
-    )
-    finding.is_cut_short or every whole in search.largest_matches() {
-      search.lists_all_remainders(finding.matches, whole, parts)
-    }
+  } by {
+    spec own = Search { examples, feature: finding.feature, rules, allows_gaps }
+    prove are_companion_parts(other.matches, own, result)
+    lone_shape_needs_each_part(own, finding.matches, finding.is_cut_short, other.matches)
   }
 
   // A feature's place, shapes and twins don't depend on what's named as unwritten.
   claim result.size == features_of(examples).size and every at, finding in result {
-    feature = features_of(examples)[at]
-    finding.feature == feature
-      and identical(finding.matches, listed_for(Search { examples, feature, rules, allows_gaps }))
-      and identical(finding.twins, twins_of(examples, features_of(examples), feature))
+    plain = findings_by_feature(examples, rules, allows_gaps)[features_of(examples)[at]]
+    identical(finding, Finding { ..plain, needs_no_part: finding.needs_no_part })
   }
 
-  features = features_of(examples)
-  largest = features.map(feature => {
-    Search { examples, feature, rules, allows_gaps }.largest_matches()
-  })
-
-  List.filled_by(features.size, index => {
-    feature = features[index]
-    companions = features.filter(other => is_companion(examples, feature, other))
-    companion_parts = parts_of(companions, features, largest)
-    search = Search { examples, feature, rules, allows_gaps }
-    listing = with_remainders(search, largest[index], companion_parts)
-    Finding {
-      feature,
-      matches: listing.shapes,
-      is_cut_short: listing.is_cut_short,
-      twins: twins_of(examples, features, feature),
-      companions,
-      has_hint: listing.shapes.is_empty() and matches_other_way(search),
-      needs_no_part: unwritten.has(feature),
-    }
+  findings = findings_by_feature(examples, rules, allows_gaps)
+  features_of(examples).map(feature => {
+    Finding { ..findings[feature], needs_no_part: unwritten.has(feature) }
   })
 }
 

@@ -283,3 +283,43 @@ pub proof fn copies_do_for_all(
     shapes.occurs_around(shape, piece, larger, search.rules)
   }
 }
+
+pub proof fn fewer_parts_leave_no_more(
+  search: Search,
+  listed: [Shape],
+  whole: Shape,
+  parts: [Shape],
+  fewer: [Shape],
+) {
+  require search.lists_all_remainders(listed, whole, parts)
+  require every part in fewer {
+    any each in parts { identical(each, part) }
+  }
+
+  claim search.lists_all_remainders(listed, whole, fewer)
+
+  prove every drawn: Shape {
+    if search.is_one_copy(drawn, whole, fewer) { search.is_one_copy(drawn, whole, parts) }
+  }
+
+  prove every taken: Shape {
+    if search.is_some_copies(taken, whole, fewer) { search.is_some_copies(taken, whole, parts) }
+  }
+}
+
+// What's left of a shape is smaller than it, so that shape can't stand for it in a list.
+pub proof fn remainder_is_another_shape(search: Search, listed: [Shape], part: Shape) {
+  require listed.size == 1, search.lists_remainders(listed, listed[0], part)
+  claim not search.matches_without(listed[0], part)
+
+  spec whole = listed[0]
+  prove every taken: Shape {
+    every piece: Shape {
+      if whole.has_copy(taken, part, search.rules) and search.leaves(taken, whole, piece) {
+        not whole.occurs_in(piece, search.rules)
+      }
+    }
+  } by {
+    shapes.whole_is_in_no_piece(whole, piece, taken.steps.key_at(0), search.rules)
+  }
+}

@@ -253,6 +253,20 @@ pub proof fn piece_is_no_larger(part: Shape, shape: Shape, rules: Rules) {
   }
 }
 
+pub proof fn whole_is_in_no_piece(whole: Shape, piece: Shape, lost: Stroke, rules: Rules) {
+  require piece.is_cut_from(whole), whole.steps.has(lost), not piece.steps.has(lost)
+  claim not whole.occurs_in(piece, rules)
+
+  spec others = whole.steps.keys().filter(step => step != lost)
+  prove others.size < whole.steps.size
+  prove every step in piece.steps { others.has(step) }
+  prove every placement: Placement {
+    if whole.fits(piece, placement) { whole.steps.size <= others.size }
+  } by {
+    fits_in_no_fewer(whole, others, placement)
+  }
+}
+
 pub proof fn stays_in_one_piece(part: Shape, shape: Shape, piece: Shape, step: Stroke) {
   require part.is_connected(), part.is_cut_from(shape), piece.stands_alone_in(shape)
   require part.steps.has(step), piece.steps.has(step)
