@@ -119,6 +119,8 @@ words() {
   }'
 }
 
+count_hints() { grep -cF "A shape would match if parts could touch." out || true; }
+
 # Checks such a puzzle, and compares its exit code and its number of hints. That should take a second
 # or two, and the limit allows for a slow machine.
 check_words() {
@@ -127,7 +129,7 @@ check_words() {
   words "$@" > words.txt
   code=0
   timeout 20 "$PROGRAM" words.txt > out || code=$?
-  got="exit code $code, and $(grep -cF "A shape would match if parts could touch." out || true) hints"
+  got="exit code $code, and $(count_hints) hints"
   [ "$got" = "$expected" ] || { echo "$*: expected $expected, but got $got"; exit 1; }
 }
 
@@ -172,6 +174,33 @@ Unwritten features
 
 Enough evidence: 6 of 6 features inferred.
 REPORT
+
+# So it is for any words, whether or not there's a hint to find. These are drawn by a fixed series of
+# numbers, and each puzzle has the same verdict and hint as on a coarse grid.
+awk 'function below(n) { seed = seed * 75 % 65537; return seed % n }
+BEGIN {
+  seed = 1
+  for (puzzle = 0; puzzle < 40; puzzle++) {
+    line = " "; size = 2 + below(3); bare = 2 + below(4)
+    for (left = bare + below(5); left > 0;) {
+      for (word = ""; length(word) < size;) {
+        letter = substr("kmrbs", 1 + below(5), 1)
+        if (!index(word, letter)) word = word letter
+      }
+      if (left > bare) word = word "i"
+      if (!index(line, " " word " ")) { line = line word " "; left-- }
+    }
+    print line
+  }
+}' > drawn.txt
+while read -r drawn; do
+  coarse=0
+  words 6 $drawn | "$PROGRAM" - > out || coarse=$?
+  check_words $coarse "$(count_hints)" 100 $drawn
+  if grep -qx "Unwritten features" out; then count_hints >> hints.txt; fi
+done < drawn.txt
+[ "$(grep -cx 0 hints.txt)" -ge 5 ]
+[ "$(grep -cx 1 hints.txt)" -ge 5 ]
 
 # A report that can't be written isn't taken for a verdict.
 if [ -w /dev/full ]; then
