@@ -220,5 +220,14 @@ one-step part in a stroke of 500 steps takes 3 seconds, and in one of 1,000 it t
 
 When parts stand apart, long strokes are quick, but with `allow gaps` time grows with about the cube of
 the number of groups: two symbols of 300 separate strokes take 2 seconds, and two of 1,000 take over a
-minute. For its hint, a feature with no part is searched for again with the setting the other way. That
-takes as long as it would in that puzzle, so the two strokes of 10,000 steps can still be slow.
+minute.
+
+For its hint, a feature with no part, written or not, is searched for again with the setting the other way.
+With `parts stand apart`, `allow gaps` and a reflection, seven words of four letters take a tenth of a second
+if the letters are 100 units wide, and under 2 seconds if they're 500. These can still be slow:
+- A finer grid than that, if some examples lack the feature. With letters 1,000 wide, those words take 9
+  seconds and 500 MB, and with 1,500 they take 20 seconds and 1 GB.
+- A hint without `allow gaps`, unless one step or one whole group matches. It takes as long as the puzzle
+  would without `parts stand apart`, so two strokes of 10,000 steps can take 20 seconds.
+- `allow gaps` on a fine grid without `parts stand apart`, since every largest match is then listed. The
+  seven words take 3 seconds with letters just 20 wide.

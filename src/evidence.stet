@@ -202,7 +202,7 @@ fn matches_other_way(search: Search) -> Bool {
   claim result
     == can_match(search.examples, search.feature, search.rules.other_way(), search.allows_gaps)
 
-  not Search { ..search, rules: search.rules.other_way() }.largest_matches().is_empty()
+  Search { ..search, rules: search.rules.other_way() }.has_match()
 }
 
 // Each of the parts is listed for a more common feature that this one is never shown without.

@@ -118,6 +118,14 @@ pub spec fn Stroke.has_step(self, step: Stroke) -> Bool {
   any i in 0..@step_count() { @has_step_at(i, step) }
 }
 
+// The step is where the other would be after going its own length this many times.
+pub spec fn Stroke.is_moved_along(self, other: Stroke, times: Int) -> Bool {
+  opaque
+  @span() == other.span()
+    and @from.x == other.from.x + times * other.span().x
+    and @from.y == other.from.y + times * other.span().y
+}
+
 // The stroke is made of steps that each go as far as this.
 pub spec fn Stroke.advances_by(self, span: Shift) -> Bool {
   opaque

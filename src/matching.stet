@@ -5,12 +5,15 @@
 // with the whole of one example, and cuts it down to what each of the others shares with it.
 //
 // If parts stand apart, the same holds of shapes that grow and are cut by whole groups.
-part remainders, proofs/matching, proofs/remainders
+part any_match, remainders, proofs/any_match, proofs/matching, proofs/remainders
 
+import bitset { BitSet }
 import ./grid { Stroke }
 import ./mirrors { Placement }
+import ./overlaps
 import ./puzzles { Symbol }
 import ./shapes { Rules, Shape }
+import ./subsets
 
 // The search for one feature's matches.
 pub data Search { examples: [Symbol], feature: Str, rules: Rules, allows_gaps: Bool }

@@ -2,7 +2,7 @@ import random
 import ./mirrors { Mirror }
 import ./model
 import ./puzzles { Puzzle }
-import ./samples { scribble, spaced_letters }
+import ./samples { Line, scribble, spaced_letters, strokes_of }
 
 fn search_for_x(puzzle: Puzzle) -> List<Shape> {
   orientations = mirrors.orientations(puzzle.mirrors)
@@ -123,4 +123,45 @@ test "so does the search for parts that stand apart" (seed: u32, allows_gaps: Bo
     parts_stand_apart: true,
     examples,
   })
+}
+
+// Strokes on this grid are up to three steps long, so they can slide along each other.
+test "there's said to be a match just when one would be listed" (
+  drawn: [[Line; 4]; 4],
+  has_feature: [Bool; 3],
+  permitted: List<Mirror>,
+  allows_gaps: Bool,
+) {
+  examples = List.filled_by(drawn.size, i => {
+    features: List<Text> = if i == 0 or has_feature[i - 1] { ["x"] } else { [] }
+    Symbol { name: "{i}", features, shape: Shape.of(strokes_of(drawn[i])) }
+  })
+
+  orientations = mirrors.orientations(permitted)
+  rules = Rules { orientations, parts_stand_apart: false }
+  search = Search { examples, feature: "x", rules, allows_gaps }
+  expected = not search.largest_matches().is_empty()
+  expect search.has_match() == expected
+  if allows_gaps {
+    expect search.has_matching_steps(examples[0].shape) == expected
+  }
+}
+
+test "a match is found even if it's neither a whole example nor a single step" {
+  // Two steps are 4 apart in both of x's examples, and in neither of the others.
+  examples = """
+    example 1: x
+      0,0 2,0; 4,0 6,0
+    example 2: x
+      0,0 1,0; 4,0 5,0; 0,5 0,9
+    example 3:
+      0,0 4,0
+    """
+
+  (last, expected) = each(("0,0 1,0; 5,0 6,0", true), ("0,0 1,0; 4,0 6,0", false))
+  puzzle = puzzles.read("{examples}\nexample 4:\n{last}")
+  orientations = mirrors.orientations([])
+  rules = Rules { orientations, parts_stand_apart: false }
+  expect Search { examples: puzzle.examples, feature: "x", rules, allows_gaps: true }.has_match()
+    == expected
 }

@@ -127,6 +127,57 @@ pub fn Orientation.aligning(self, stroke: Stroke, target: Stroke) -> Placement? 
   Placement { orientation: self, shift: oriented.from.shift_to(target.from) }
 }
 
+// If a placement in this orientation puts a step on a target, it puts the steps before and after
+// that one on the targets before and after.
+pub spec fn Orientation.keeps_pace(self, steps: [Stroke], targets: [Stroke]) -> Bool {
+  opaque
+  every placement: Placement {
+    every i, step in steps {
+      every j, target in targets {
+        every k, other in steps {
+          if placement.orientation == self
+              and 0 <= j + k - i < targets.size
+              and placement.lands(step, target) {
+            placement.lands(other, targets[j + k - i])
+          }
+        }
+      }
+    }
+  }
+}
+
+// Returns the target's steps, in the order that this orientation would put the stroke's on them.
+pub fn Orientation.steps_along(self, stroke: Stroke, target: Stroke) -> List<Stroke> {
+  claim every step: Stroke { result.has(step) == target.has_step(step) }
+  claim result.size > 0 and @keeps_pace(stroke.steps(), result)
+
+  steps = target.steps()
+  is_forward = @of_point(stroke.from) < @of_point(stroke.to)
+  along = if is_forward { steps } else { steps.reversed() }
+  spec own = stroke.steps()
+  prove every placement: Placement {
+    every i, step in own {
+      every j, onto in along {
+        every k, other in own {
+          if placement.orientation == self
+              and 0 <= j + k - i < along.size
+              and placement.lands(step, onto) {
+            placement.lands(other, along[j + k - i])
+          }
+        }
+      }
+    }
+  } by {
+    spec way = if is_forward { 1 } else { -1 }
+    prove is_forward == (@of_point(step.from) < @of_point(step.to))
+    prove other.is_moved_along(step, k - i)
+    prove along[j + k - i].is_moved_along(onto, way * (k - i))
+    lands_further_along(placement, step, onto, other, along[j + k - i], k - i)
+  }
+
+  along
+}
+
 // Returns none if the stroke would leave the grid.
 pub fn Placement.of_stroke(self, stroke: Stroke) -> Stroke? {
   claim every target: Stroke { (result == target) == @lands(stroke, target) }

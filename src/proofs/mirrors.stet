@@ -126,3 +126,22 @@ pub proof fn lands_once(placement: Placement) {
     }
   }
 }
+
+proof fn lands_further_along(
+  placement: Placement,
+  step: Stroke,
+  target: Stroke,
+  other: Stroke,
+  onto: Stroke,
+  times: Int,
+) {
+  spec turn = placement.orientation
+
+  require placement.lands(step, target), other.is_moved_along(step, times)
+  require onto.is_moved_along(
+    target,
+    if turn.of_point(step.from) < turn.of_point(step.to) { times } else { -times },
+  )
+
+  claim placement.lands(other, onto)
+}

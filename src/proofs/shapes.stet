@@ -293,3 +293,16 @@ pub proof fn rest_lifts_out(rest: Shape, whole: Shape, taken: Shape, rules: Rule
   require every step in whole.steps { rest.steps.has(step) == not taken.steps.has(step) }
   claim rest.lifts_out_of(whole, rules)
 }
+
+// Those of the shape's steps that are in the list.
+pub spec fn Shape.keeping(self, kept: [Stroke]) -> Shape {
+  opaque
+
+  claim every step: Stroke {
+    result.steps.has(step) == (@steps.has(step) and kept.has(step))
+  }
+
+  var steps = copy @steps
+  steps.retain(step => kept.has(step))
+  Shape { steps }
+}
