@@ -1130,3 +1130,17 @@ test "a smaller listed shape of another feature is taken out of a match too" wit
     expect run_command("-", input: input) == CommandResult { exit_code: 1, stdout: expected }
   })
 }
+
+test "a stroke among the features is refused even with a comma next to it" with scenarios {
+  input = each(
+    "example river: water,0,0 1,2\n  0,0 1,0\n",
+    "unwritten 0,0 1,2, a\nexample river: water\n  0,0 1,0\n",
+  )
+
+  with_tool(() => {
+    expect run_command("-", input: input) == CommandResult {
+      exit_code: 2,
+      stderr: "scriptcheck: line 1: strokes go on the lines below a symbol's name and features\n",
+    }
+  })
+}
