@@ -1,3 +1,4 @@
+import random
 import ./samples { shape }
 
 const sample = """
@@ -144,6 +145,37 @@ test "strokes on a heading's line are refused, but numbers can be features" {
   expect mistake_in("example 1: water 0,0 1,2\n0,0 0,1") == (1, :stroke_in_heading)
   expect read("example 1: tone 1,2,3 plural\n0,0 0,1").examples[0].features.size == 3
   expect read("example 1: 1,2 dual\n0,0 0,1").examples[0].features == ["1", "2 dual"]
+}
+
+test "a list is refused for a stroke just when it has two points in a row, whatever is around them" (
+  seed: u32,
+) {
+  var rng = random.new(seed)
+  for start in ["example 1: ", "example 1:", "test 1: ", "unwritten "] {
+    // A word isn't a coordinate, even if it starts or ends with a digit.
+    are_numbers = List.filled_by(4 + rng.below(4), _ => rng.below(8) > 0)
+    gaps = [" ", ";", " ; ", "\t;;"]
+    joints = List.filled_by(are_numbers.size - 1, _ => match rng.below(8) {
+      0..=3 => ","
+      4..=6 => gaps[rng.below(gaps.size)]
+      else => [", ", " ,", ",;"][rng.below(3)]
+    })
+
+    var line = copy start, has_two_points = false
+    for i, is_number in are_numbers {
+      if i > 0 { line.add(joints[i - 1]) }
+      line.add(if is_number { "{i - 2}" } else { ["x{i}", "{i}x"][rng.below(2)] })
+      if i >= 3 and are_numbers[i - 3..i + 1].all(each => each) {
+        if joints[i - 3] == "," and gaps.has(joints[i - 2]) and joints[i - 1] == "," {
+          has_two_points = true
+        }
+      }
+    }
+
+    expected: (Int, Problem)? = if has_two_points { (1, :stroke_in_heading) } else { none }
+    rest = if start == "unwritten " { "" } else { "0,0 1,0\n" }
+    expect mistake_in("{line}\n{rest}example 2: x\n0,0 1,0") == expected
+  }
 }
 
 test "a symbol with no strokes is reported before a later mistake" {
