@@ -68,7 +68,8 @@ None.
 - An example's strokes that are in no listed match are reported, but don't fail the puzzle. A test
   may use them, or a piece of them. When parts stand apart, it may only use a whole group of them.
 - A symbol may have no features, but needs a stroke. There are no dots: a stroke needs two points.
-- Two points in a row among a symbol's features are refused, as strokes on the wrong line.
+- Two points with only spaces or semicolons between them are refused among a symbol's features, as strokes
+  on the wrong line, even with a comma straight before or after the pair. `1,2, 3,4` is four features.
 - A puzzle needs an example. Symbols' names have to differ, and a symbol can't list a feature twice.
 - A puzzle in which no example has a feature is refused at its first example's heading, whatever its
   test symbols have. Any other mistake in the file is reported instead, even a later one.

@@ -124,11 +124,15 @@ fn read_point(word: Str) -> Point? {
   Point.at(try x.to_int(), try (try y).to_int())
 }
 
-// It takes two points in a row, since "1,2" alone can be a list of features.
+fn is_point(items: [Str]) -> Bool { read_point(items.join(",")) is not none }
+
+// It takes two points in a row, since "1,2" alone can be a list of features. Commas may join other
+// features to them, as in "water,0,0 1,2,big".
 fn has_stroke(text: Str) -> Bool {
-  are_points = text.replace(";", " ").words().map(word => read_point(word) is not none)
-  for i in 1..are_points.size {
-    if are_points[i - 1] and are_points[i] { return true }
+  spaced = text.replace(";", " ")
+  words = spaced.words().map(word => word.split(',').list())
+  for i in 1..words.size {
+    if is_point(words[i - 1].last_items(2)) and is_point(words[i].first_items(2)) { return true }
   }
 
   false
