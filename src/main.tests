@@ -1144,3 +1144,13 @@ test "a stroke among the features is refused even with a comma next to it" with 
     }
   })
 }
+
+test "a symbol with no strokes is reported before a mistake in the next heading" with scenarios {
+  input = "example river: water\nexample flood: water, big,\n  0,0 1,0\n"
+  with_tool(() => {
+    expect run_command("-", input: input) == CommandResult {
+      exit_code: 2,
+      stderr: "scriptcheck: line 1: the symbol 'river' has no strokes\n",
+    }
+  })
+}
