@@ -199,6 +199,36 @@ test "of any two mistakes, the first is reported" {
   expect mistake_in(file + each(faulty_lines)) == mistake_in(file)
 }
 
+// Each has one of the things that can be wrong with what follows a heading's first word.
+const faulty_headings: List<List<u8>> = [
+  concat([""]),
+  concat([" 2 y"]),
+  concat([" : y"]),
+  concat([" 1: y"]),
+  concat([" 2: y,"]),
+  concat([" 2: y, y"]),
+  concat([" 2: y,#1"]),
+  concat([" 2: y 0,0 1,0"]),
+  concat([" 2: \u{1b}"]),
+  concat([" 2: y\r0,0 1,0"]),
+  concat([" 2: y # ", [u8(0xff)]]),
+]
+
+test "a symbol with no strokes is reported first, whatever is wrong with the next heading" {
+  start = each("example", "test", " \u{feff}ex\u{ad}ample\u{a0}")
+  heading = concat([start, each(faulty_headings)])
+  expect mistake_in(concat(["example 1: x\n0,0 1,0\n", heading])) is some((3, _))
+
+  between = each("", "\n", "# 0,0 1,0\n", "# test 3: z\n")
+  expect mistake_in(concat(["example 1: x\n", between, heading, "\n0,0 1,0"]))
+    == (1, :no_strokes("1"))
+}
+
+test "or whatever bytes it has" (rest: List<u8>) {
+  file = concat(["example 1: x\n{each("example", "test")} ", rest])
+  expect mistake_in(file) == (1, :no_strokes("1"))
+}
+
 test "any other mistake is reported in place of having no features" {
   expect mistake_in("example a:\n  0,0 1,0\nexample b:\n  0,0 0,x\n") == (4, :bad_point("0,x"))
 
