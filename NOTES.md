@@ -1,7 +1,8 @@
 # Notes
 
 ## Open questions about the spec
-None.
+- Is a line with a misspelled first word, such as `exmaple flood: water`, the next heading? For now it isn't,
+  since there's no telling it from mistyped strokes. So it's reported even if the symbol above has no strokes.
 
 ## Rules that must always hold
 1. How I enter a stroke never matters: whole or in aligned pieces, in either direction, once or twice.
@@ -82,5 +83,6 @@ None.
   joiner, are dropped. A name can't have a control character or a mark that changes its direction.
 - A line ends with LF or CR LF. Any other line break, such as a lone CR, is refused if there's text on
   both sides of it, even in a comment.
-- Only the first mistake in a file is reported.
+- Only the first mistake in a file is reported. A symbol is found to have no strokes at the next heading,
+  whatever is wrong with that, or at the end of the file. A faulty line before then is reported instead.
 - A shape that's more than 16 cells wide or tall gets its coordinates, but no picture.

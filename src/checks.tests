@@ -200,6 +200,8 @@ test "a puzzle is read if any one example has a feature, and refused if none doe
   expect puzzles.read(file_of(puzzle, drawn => drawn.strokes())) == puzzle
 }
 
+fn is_heading(line: Str) -> Bool { line.starts_with("example ") or line.starts_with("test ") }
+
 test "a faulty line is refused with its number, wherever it is" (seed: u32) {
   var rng = random.new(seed)
   lines = file_of(invent_puzzle(edit rng), drawn => drawn.strokes()).lines().map(line => copy line)
@@ -225,7 +227,10 @@ test "a faulty line is refused with its number, wherever it is" (seed: u32) {
   for line in faulty {
     at = rng.below(lines.size + 1)
     file = (lines[..at] + [copy line] + lines[at..]).join("\n")
-    expect puzzles.read(file) fails puzzles.Mistake { line_number, .. } and line_number == at + 1
+
+    // A heading straight after another leaves that one with no strokes, which is the first mistake.
+    first = if at > 0 and is_heading(lines[at - 1]) and is_heading(line) { at } else { at + 1 }
+    expect puzzles.read(file) fails puzzles.Mistake { line_number, .. } and line_number == first
   }
 }
 

@@ -194,7 +194,7 @@ fn Draft.add_paths(edit self, paths: Str) {
   for path in paths.split(';') { entry.strokes.append(read_path(path)) }
 }
 
-fn is_heading(line: Str) -> Bool { line.cut(' ').0 is "example" | "test" }
+fn is_heading(line: Str) -> Bool { unicode.words(line).first() is some("example" | "test") }
 
 const comment_signs = ascii_set("# ")
 
@@ -248,9 +248,10 @@ fn Draft.add_line(edit self, bytes: [u8], line_number: Int) {
   }
 }
 
-// Fails if there's a symbol at that position, and it has no strokes.
-fn Draft.check_strokes(self, at: Int) {
-  if at < 0 { return }
+// Fails if the latest symbol has no strokes.
+fn Draft.check_strokes(self) {
+  if @entries.is_empty() { return }
+  at = @entries.size - 1
   entry = @entries.value_at(at)
   if entry.strokes.is_empty() {
     fail Mistake { line_number: entry.line_number, problem: :no_strokes(@entries.key_at(at)) }
@@ -265,14 +266,14 @@ pub fn read(file: [u8]) -> Puzzle {
   var draft = Draft {}, last_line_number = 1
   for index, line in file.split('\n').list() {
     line_number = index + 1
+
+    // A symbol is finished once the next heading begins, whatever is wrong with the rest of that.
+    if is_heading(visible(line.utf8_lossy())) { draft.check_strokes() }
     draft.add_line(line, line_number) catch problem { fail Mistake { line_number, problem } }
     if not line.is_empty() { last_line_number = line_number }
-
-    // A symbol is finished once the next one begins.
-    draft.check_strokes(draft.entries.size - 2)
   }
 
-  draft.check_strokes(draft.entries.size - 1)
+  draft.check_strokes()
 
   var puzzle = Puzzle {
     mirrors: draft.mirrors,
