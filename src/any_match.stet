@@ -80,25 +80,12 @@ fn Search.has_matching_steps(self, shape: Shape) -> Bool {
   for at, example in @examples {
     invariant @is_stated_by(choices, ruled_out, steps, @examples[..at])
 
-    spec (choices_before, ruled_out_before) = (choices, ruled_out)
     all = overlaps.with_symbol(strokes, example.shape, @rules)
-    prove overlaps.are_overlaps(all, steps, example.shape, @rules)
-    spec found = all
     sets = subsets.largest(all, ruled_out)
     if example.features.has(@feature) { choices.push(sets) } else { ruled_out.append(sets) }
-    prove every numbers: List<Size> {
-      subsets.is_solution(numbers, choices, ruled_out)
-        == (subsets.is_solution(numbers, choices_before, ruled_out_before)
-          and subsets.is_in_any(numbers, found) == example.features.has(@feature))
-    }
-
-    proof example_is_stated(
-      self, choices_before, ruled_out_before, choices, ruled_out, found, steps, at,
-    )
   }
 
   every_step = BitSet.new().complement(steps.size)
-  prove every step: Stroke { steps.has(step) == shape.steps.has(step) }
   proof solutions_are_matches(self, shape, steps, every_step, choices, ruled_out)
   subsets.solve(every_step, choices, ruled_out) is not none
 }

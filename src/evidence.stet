@@ -291,6 +291,8 @@ fn findings_by_feature(examples: [Symbol], rules: Rules, allows_gaps: Bool) -> M
   var findings = Map<Text, Finding>()
   for at, feature in commonest_first {
     invariant every other: Text { findings.has(other) == commonest_first[..at].has(other) }
+
+    // Each finding so far has had all of its companions' listed shapes taken out.
     invariant are_found(findings, examples, rules, allows_gaps)
 
     search = Search { examples, feature, rules, allows_gaps }

@@ -112,16 +112,7 @@ fn slide_along_each(
   }
 
   steps = stroke.steps()
-  for at, target in targets {
-    invariant every placement: Placement {
-      every number: Int {
-        holds(overlaps, placement, number)
-          == (holds(old overlaps, placement, number)
-            or (orientations.has(placement.orientation)
-              and any done in targets[..at] { lands_on(number - start, stroke, done, placement) }))
-      }
-    }
-
+  for target in targets {
     spec before = overlaps
     for tried, orientation in orientations {
       invariant every placement: Placement {

@@ -50,12 +50,6 @@ fn cut_down(sets: [BitSet], within: BitSet, ruled_out: [BitSet]) -> List<BitSet>
 
   var pieces = copy sets
   for edit piece in pieces { piece.retain_all(within) }
-  prove every numbers: List<Size> {
-    every i, set in sets {
-      is_in(numbers, pieces[i]) == (is_in(numbers, within) and is_in(numbers, set))
-    }
-  }
-
   largest(pieces, ruled_out)
 }
 
@@ -82,11 +76,6 @@ pub fn solve(within: BitSet, choices: [List<BitSet>], ruled_out: [BitSet]) -> Li
   prove every numbers: List<Size> {
     is_solution(numbers, left, ruled_out)
       == (is_in(numbers, within) and is_solution(numbers, choices, ruled_out))
-  }
-
-  prove every numbers: List<Size> {
-    is_solution(numbers, left, ruled_out)
-      == (is_in_any(numbers, left[0]) and is_solution(numbers, left[1..], ruled_out))
   }
 
   for set in left[0] {

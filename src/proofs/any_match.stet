@@ -11,8 +11,6 @@ proof fn whole_is_distinctive_too(search: Search, part: Shape, whole: Shape) {
   } by {
     shapes.occurs_in_turn(part, whole, example.shape, search.rules)
   }
-
-  shapes.piece_is_no_larger(part, whole, search.rules)
 }
 
 proof fn match_has_a_copy_in(search: Search, part: Shape, shape: Shape) {
@@ -58,28 +56,6 @@ spec fn Search.is_stated_by(
       }
     }
   }
-}
-
-proof fn example_is_stated(
-  search: Search,
-  choices_before: [List<BitSet>],
-  ruled_out_before: [BitSet],
-  choices: [List<BitSet>],
-  ruled_out: [BitSet],
-  sets: [BitSet],
-  steps: [Stroke],
-  at: Int,
-) {
-  require 0 <= at < search.examples.size
-  require search.is_stated_by(choices_before, ruled_out_before, steps, search.examples[..at])
-  require overlaps.are_overlaps(sets, steps, search.examples[at].shape, search.rules)
-  require every numbers: List<Size> {
-    subsets.is_solution(numbers, choices, ruled_out)
-      == (subsets.is_solution(numbers, choices_before, ruled_out_before)
-        and subsets.is_in_any(numbers, sets) == search.examples[at].features.has(search.feature))
-  }
-
-  claim search.is_stated_by(choices, ruled_out, steps, search.examples[..at + 1])
 }
 
 proof fn solutions_are_matches(

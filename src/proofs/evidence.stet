@@ -80,11 +80,6 @@ proof fn finding_is_added(before: Map<Text, Finding>, after: Map<Text, Finding>,
     spec own = Search { ..search, feature }
     prove finding.takes_out_companions(own, before)
     prove not comes_with(search.examples, feature, search.feature)
-    prove every parts: List<Shape> {
-      if are_listed_for_companions(parts, own, after) {
-        are_listed_for_companions(parts, own, before)
-      }
-    }
   }
 }
 
@@ -99,7 +94,6 @@ proof fn lone_shape_needs_each_part(
     search.are_matches(listed),
     takes_out(search, listed, is_cut_short, parts)
   claim every part in parts { not search.matches_without(listed[0], part) } by {
-    prove search.lists_remainders(listed, listed[0], part)
     matching.remainder_is_another_shape(search, listed, part)
   }
 }

@@ -297,14 +297,6 @@ pub proof fn fewer_parts_leave_no_more(
   }
 
   claim search.lists_all_remainders(listed, whole, fewer)
-
-  prove every drawn: Shape {
-    if search.is_one_copy(drawn, whole, fewer) { search.is_one_copy(drawn, whole, parts) }
-  }
-
-  prove every taken: Shape {
-    if search.is_some_copies(taken, whole, fewer) { search.is_some_copies(taken, whole, parts) }
-  }
 }
 
 // What's left of a shape is smaller than it, so that shape can't stand for it in a list.

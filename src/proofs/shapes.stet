@@ -258,7 +258,6 @@ pub proof fn whole_is_in_no_piece(whole: Shape, piece: Shape, lost: Stroke, rule
   claim not whole.occurs_in(piece, rules)
 
   spec others = whole.steps.keys().filter(step => step != lost)
-  prove others.size < whole.steps.size
   prove every step in piece.steps { others.has(step) }
   prove every placement: Placement {
     if whole.fits(piece, placement) { whole.steps.size <= others.size }
