@@ -62,6 +62,23 @@ check 1 comb.txt
 expect_line "    201 shapes compete for it."
 expect_line "    More than ten copies of other parts could be taken out, so smaller shapes may compete too."
 
+# A chain whose middle feature lists a hundred shapes, each with hundreds of copies in the last one's match.
+# That should take a few seconds, and the limit allows for a slow machine.
+cat > chain.txt <<'PUZZLE'
+allow gaps
+example 1: x
+  0,0 1,0
+example 2: x, y
+  0,0 100,0
+example 3: x, y, z
+  0,0 500,0 500,1
+PUZZLE
+code=0
+timeout 60 "$PROGRAM" chain.txt > out || code=$?
+[ "$code" = 1 ] || { echo "chain.txt: expected exit code 1, but got $code"; exit 1; }
+expect_line "    in 3: 500,0 500,1"
+expect_line "Not enough evidence: 1 of 3 features inferred."
+
 # A syllabary whose letters never touch, but are each a piece of the next one.
 awk 'BEGIN {
   for (c = 1; c <= 30; c++) for (v = 1; v <= 30; v++) {
