@@ -216,7 +216,9 @@ and pieces are all held at once, so a match of 6,000 steps with a part of 2,000 
 MB.
 
 With `allow gaps`, taking a short part out of a long stroke grows with about the cube of its length: a
-one-step part in a stroke of 500 steps takes 3 seconds, and in one of 1,000 it takes 30.
+one-step part in a stroke of 500 steps takes 3 seconds, and in one of 1,000 it takes 30. A chain of features
+multiplies that, since the copies of each listed shape are all taken out of the next feature's match. With
+strokes of 1, 200 and 400 steps, a chain of three takes 3 seconds and about 1 GB.
 
 When parts stand apart, long strokes are quick, but with `allow gaps` time grows with about the cube of
 the number of groups: two symbols of 300 separate strokes take 2 seconds, and two of 1,000 take over a

@@ -151,7 +151,14 @@ fn Search.spare_copies(self, whole: Shape, parts: [Shape]) -> List<Shape> {
     if @is_one_copy(drawn, whole, parts) { @has_if_spare(result, drawn, whole) }
   }
 
-  copies = parts.flat_map(part => whole.copies_of(part, @rules))
+  with_repeats = parts.flat_map(part => whole.copies_of(part, @rules))
+  prove every drawn: Shape {
+    if @is_one_copy(drawn, whole, parts) {
+      any found in with_repeats { found.has_same_steps(drawn) }
+    }
+  }
+
+  copies = shapes.distinct(with_repeats)
   prove every drawn in copies { @is_one_copy(drawn, whole, parts) }
   prove every drawn: Shape {
     if @is_one_copy(drawn, whole, parts) {
@@ -164,7 +171,13 @@ fn Search.spare_copies(self, whole: Shape, parts: [Shape]) -> List<Shape> {
     invariant every each in spare { @is_one_copy(each, whole, parts) }
     invariant every earlier in copies[..at] { @has_if_spare(spare, earlier, whole) }
 
-    if not spare.has(drawn) and @has_matching_piece(whole.without(drawn)) { spare.push(drawn) }
+    if @has_matching_piece(whole.without(drawn)) { spare.push(drawn) }
+  }
+
+  prove every drawn: Shape {
+    if @is_one_copy(drawn, whole, parts) { @has_if_spare(spare, drawn, whole) }
+  } by {
+    same_steps_are_spare_too(self, spare, copies, drawn, whole)
   }
 
   spare

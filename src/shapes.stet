@@ -473,3 +473,33 @@ pub fn Shape.union_of(shapes: [Shape]) -> Shape {
   for shape in shapes { steps.add_all(shape.steps) }
   Shape { steps }
 }
+
+// Drops each shape that has the same steps as an earlier one.
+pub fn distinct(take shapes: List<Shape>) -> List<Shape> {
+  claim every kept in result {
+    any shape in old shapes { identical(kept, shape) }
+  }
+
+  claim every shape in old shapes {
+    any kept in result { kept.has_same_steps(shape) }
+  }
+
+  var firsts = List<Shape>(), seen = Set<List<Stroke>>()
+  for at, shape in take shapes {
+    invariant every kept in firsts {
+      any each in old shapes { identical(kept, each) }
+    }
+
+    invariant every strokes in seen {
+      any kept in firsts { kept.is_drawn_by(strokes) }
+    }
+
+    invariant every earlier in (old shapes)[..at] {
+      any kept in firsts { kept.has_same_steps(earlier) }
+    }
+
+    if seen.put(shape.strokes()) { firsts.push(shape) }
+  }
+
+  firsts
+}

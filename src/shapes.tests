@@ -39,6 +39,12 @@ test "a shape's strokes draw it again" (lines: List<Line>) {
   expect drawn.strokes().size <= lines.size
 }
 
+test "a repeated shape is dropped however it was put together, but a shifted one isn't" {
+  halves = Shape.union_of([shape("1,0 2,0"), shape("0,0 1,0")])
+  expect distinct([shape("0,0 2,0"), shape("0,1 2,1"), halves])
+    == [shape("0,0 2,0"), shape("0,1 2,1")]
+}
+
 fn appears(part: Str, symbol: Str, permitted: [Mirror], is_apart: Bool = false) -> Bool {
   orientations = mirrors.orientations(permitted)
   shape(part).appears_in(shape(symbol), Rules { orientations, parts_stand_apart: is_apart })

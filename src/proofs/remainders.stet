@@ -61,6 +61,18 @@ spec fn Search.has_if_spare(self, spare: [Shape], drawn: Shape, whole: Shape) ->
   }
 }
 
+proof fn same_steps_are_spare_too(
+  search: Search,
+  spare: [Shape],
+  copies: [Shape],
+  drawn: Shape,
+  whole: Shape,
+) {
+  require every found in copies { search.has_if_spare(spare, found, whole) }
+  require any found in copies { found.has_same_steps(drawn) }
+  claim search.has_if_spare(spare, drawn, whole)
+}
+
 proof fn match_is_in_a_component(search: Search, piece: Shape, pieces: [Shape], shape: Shape) {
   require search.rules.are_closed(), search.are_components(pieces, shape)
   require is_part(piece, search.allows_gaps),
