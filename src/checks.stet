@@ -185,6 +185,7 @@ pub fn check(puzzle: Puzzle) -> Outcome {
       }
     }
   } by {
+    // When parts stand apart, a shape only appears where a copy of it is untouched.
     shapes.copy_is_untouched(shape, symbol.shape, permitted)
   }
 

@@ -59,8 +59,6 @@ proof fn clear_in_turn(a: Shape, b: Shape, c: Shape, first: Placement, next: Pla
     every beside in c.steps {
       if a.reaches(z, both) and z.touches(beside) { a.reaches(beside, both) }
     }
-  } by {
-    prove b.reaches(beside, next)
   }
 }
 
