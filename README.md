@@ -226,9 +226,11 @@ minute.
 
 For its hint, a feature with no part, written or not, is searched for again with the setting the other way.
 With `parts stand apart`, `allow gaps` and a reflection, seven words of four letters take a tenth of a second
-if the letters are 100 units wide, and under 2 seconds if they're 500. These can still be slow:
+if the letters are 100 units wide, and 2 or 3 seconds if they're 500. These can still be slow:
 - A finer grid than that, if some examples lack the feature. With letters 1,000 wide, those words take 9
   seconds and 500 MB, and with 1,500 they take 20 seconds and 1 GB.
+- More reflections or many more words, if some lack the feature. The seven words with letters 500 wide take
+  9 seconds with every reflection, and 120 words with letters 100 wide take 4 with just one.
 - A hint without `allow gaps`, unless one step or one whole group matches. It takes as long as the puzzle
   would without `parts stand apart`, so two strokes of 10,000 steps can take 20 seconds.
 - `allow gaps` on a fine grid without `parts stand apart`, since every largest match is then listed. The
