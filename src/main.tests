@@ -5,6 +5,21 @@ fn with_tool(scene: fn()) {
   scenarios.run(main, autostart: false, files: [("one.txt", "example 1: x\n0,0 1,0\n")], scene)
 }
 
+// Gives the puzzle to the command on standard input.
+fn run_on(input: Str) -> CommandResult {
+  var run = CommandResult {}
+  with_tool(() => { run = run_command("-", input: input) })
+  run
+}
+
+fn passed(report: Str) -> CommandResult { CommandResult { stdout: report } }
+
+fn failed(report: Str) -> CommandResult { CommandResult { exit_code: 1, stdout: report } }
+
+fn refused(message: Str) -> CommandResult {
+  CommandResult { exit_code: 2, stderr: "scriptcheck: {message}\n" }
+}
+
 test "a puzzle with enough evidence exits with 0" with scenarios {
   expected = """
     Inferred parts
@@ -17,9 +32,7 @@ test "a puzzle with enough evidence exits with 0" with scenarios {
 
     """
 
-  with_tool(() => {
-    expect run_command("one.txt") == CommandResult { stdout: expected }
-  })
+  with_tool(() => { expect run_command("one.txt") == passed(expected) })
 }
 
 test "ambiguous and unmatched features are explained, and exit with 1" with scenarios {
@@ -67,9 +80,7 @@ test "ambiguous and unmatched features are explained, and exit with 1" with scen
 
     """
 
-  with_tool(() => {
-    expect run_command("-", input: input) == CommandResult { exit_code: 1, stdout: expected }
-  })
+  expect run_on(input) == failed(expected)
 }
 
 test "an unsupported test symbol is explained, and exits with 1" with scenarios {
@@ -109,9 +120,7 @@ test "an unsupported test symbol is explained, and exits with 1" with scenarios 
 
     """
 
-  with_tool(() => {
-    expect run_command("-", input: input) == CommandResult { exit_code: 1, stdout: expected }
-  })
+  expect run_on(input) == failed(expected)
 }
 
 test "competing remainders, and a test symbol that has one of them, are explained" with scenarios {
@@ -128,38 +137,36 @@ test "competing remainders, and a test symbol that has one of them, are explaine
       0,0 1,0 1,1
     """
 
-  with_tool(() => {
-    run = run_command("-", input: input)
-    expect run.exit_code == 1
-    expect run.stdout.lines().filter(line => not line.starts_with("      ")).join("\n") == """
-      Ambiguous features
-        x (examples 1, 2)
-          2 shapes compete for it.
-          in 1: 0,0 1,0
-          in 1: 2,0 2,1
-        y (example 2)
-          It's never shown without 'x'.
-          3 shapes compete for it.
-          in 2: 0,0 1,0; 0,1 1,1; 1,0 1,1
-          in 2: 0,0 1,0; 1,0 1,1
-          in 2: 0,1 1,1; 1,0 1,1
+  run = run_on(input)
+  expect run.exit_code == 1
+  expect run.stdout.lines().filter(line => not line.starts_with("      ")).join("\n") == """
+    Ambiguous features
+      x (examples 1, 2)
+        2 shapes compete for it.
+        in 1: 0,0 1,0
+        in 1: 2,0 2,1
+      y (example 2)
+        It's never shown without 'x'.
+        3 shapes compete for it.
+        in 2: 0,0 1,0; 0,1 1,1; 1,0 1,1
+        in 2: 0,0 1,0; 1,0 1,1
+        in 2: 0,1 1,1; 1,0 1,1
 
-      Features with no part
-        z (examples 3, 4)
-          No shape appears in exactly the examples that have it.
+    Features with no part
+      z (examples 3, 4)
+        No shape appears in exactly the examples that have it.
 
-      Example strokes that belong to no part
-        in 3: 0,0 1,1
-        in 4: 0,1 1,0
+    Example strokes that belong to no part
+      in 3: 0,0 1,1
+      in 4: 0,1 1,0
 
-      Test symbols that depend on something never shown
-        A
-          It has only some of the shapes that compete for 'y'.
-          It has the feature 'z', which no shape matches.
+    Test symbols that depend on something never shown
+      A
+        It has only some of the shapes that compete for 'y'.
+        It has the feature 'z', which no shape matches.
 
-      Not enough evidence: 0 of 3 features inferred, 0 of 1 test symbol supported.
-      """
-  })
+    Not enough evidence: 0 of 3 features inferred, 0 of 1 test symbol supported.
+    """
 }
 
 // Each step of the gate's posts is a copy of the tick, and the right post has five.
@@ -229,10 +236,7 @@ test "a list from ten copies has no warning" with scenarios {
 
     """
 
-  with_tool(() => {
-    expect run_command("-", input: gate_puzzle(5))
-      == CommandResult { exit_code: 1, stdout: expected }
-  })
+  expect run_on(gate_puzzle(5)) == failed(expected)
 }
 
 test "a list from eleven copies says that smaller shapes may compete too" with scenarios {
@@ -277,10 +281,7 @@ test "a list from eleven copies says that smaller shapes may compete too" with s
 
     """
 
-  with_tool(() => {
-    expect run_command("-", input: gate_puzzle(6))
-      == CommandResult { exit_code: 1, stdout: expected }
-  })
+  expect run_on(gate_puzzle(6)) == failed(expected)
 }
 
 test "a test symbol with a matching piece of another feature's part is explained" with scenarios {
@@ -305,52 +306,31 @@ test "a test symbol with a matching piece of another feature's part is explained
 
     """
 
-  with_tool(() => {
-    run = run_command("-", input: input)
-    expect run.exit_code == 1 and run.stdout.ends_with(ending)
-  })
+  run = run_on(input)
+  expect run.exit_code == 1 and run.stdout.ends_with(ending)
 }
 
-test "a puzzle that can't be read exits with 2" with scenarios {
+test "a puzzle with a mistake in it exits with 2" with scenarios {
+  expect run_on("example 1: x\n0,0 0,0\n") == refused("line 2: a stroke needs two different points")
+}
+
+test "a file that's missing or isn't named exits with 2" with scenarios {
   with_tool(() => {
-    expect run_command("-", input: "example 1: x\n0,0 0,0\n") == CommandResult {
-      exit_code: 2,
-      stderr: "scriptcheck: line 2: a stroke needs two different points\n",
-    }
-
-    expect run_command("lost.txt") == CommandResult {
-      exit_code: 2,
-      stderr: "scriptcheck: \"lost.txt\": no such file or folder\n",
-    }
-
+    expect run_command("lost.txt") == refused("\"lost.txt\": no such file or folder")
     expect run_command("").exit_code == 2
   })
 }
 
 test "a feature that starts with # is refused with its line" with scenarios {
   input = "example a: k#\n  0,0 1,0\nexample b: x,#1\n  0,0 0,1\n"
-  with_tool(() => {
-    expect run_command("-", input: input) == CommandResult {
-      exit_code: 2,
-      stderr: "scriptcheck: line 3: a feature can't start with '#'\n",
-    }
-  })
-}
-
-fn refused_for_no_features(line_number: Int) -> CommandResult {
-  CommandResult {
-    exit_code: 2,
-    stderr: "scriptcheck: line {line_number}: no example has a feature\n",
-  }
+  expect run_on(input) == refused("line 3: a feature can't start with '#'")
 }
 
 test "a puzzle with no feature in any example is refused at its first example" with scenarios {
   numbered = "example a: #1\n  0,0 1,0\nexample b: #2\n  0,0 0,1\ntest T: #2\n  0,0 1,0\n"
   only_tested = "mirror left-right\n\ntest T: water\n  0,0 1,0\nexample a:\n  0,0 1,0\n"
-  with_tool(() => {
-    expect run_command("-", input: numbered) == refused_for_no_features(1)
-    expect run_command("-", input: only_tested) == refused_for_no_features(5)
-  })
+  expect run_on(numbered) == refused("line 1: no example has a feature")
+  expect run_on(only_tested) == refused("line 5: no example has a feature")
 }
 
 test "one example with a feature is enough" with scenarios {
@@ -370,9 +350,7 @@ test "one example with a feature is enough" with scenarios {
 
     """
 
-  with_tool(() => {
-    expect run_command("-", input: input) == CommandResult { stdout: expected }
-  })
+  expect run_on(input) == passed(expected)
 }
 
 // g is k without its bar, and i is a without its tick.
@@ -450,9 +428,7 @@ test "letters that stand apart are told from those that they're drawn in" with s
 
     """
 
-  with_tool(() => {
-    expect run_command("-", input: input) == CommandResult { stdout: expected }
-  })
+  expect run_on(input) == passed(expected)
 }
 
 test "a corner and a box compete when parts stand apart" with scenarios {
@@ -500,21 +476,16 @@ test "a corner and a box compete when parts stand apart" with scenarios {
 
     """
 
-  with_tool(() => {
-    expect run_command("-", input: input) == CommandResult { exit_code: 1, stdout: expected }
-  })
+  expect run_on(input) == failed(expected)
 }
 
 test "a mistaken setting is refused with what was expected" with scenarios {
-  with_tool(() => {
-    expect run_command("-", input: "parts apart\nexample a: x\n  0,0 1,0\n") == CommandResult {
-      exit_code: 2,
-      stderr: "scriptcheck: line 1: expected 'parts stand apart'\n",
-    }
+  expect run_on("parts apart\nexample a: x\n  0,0 1,0\n")
+    == refused("line 1: expected 'parts stand apart'")
 
-    expect run_command("-", input: "part\n").stderr
-      == "scriptcheck: line 1: expected mirror, allow, parts, unwritten, example, test or a point, but found 'part'\n"
-  })
+  expect run_on("part\n") == refused(
+    "line 1: expected mirror, allow, parts, unwritten, example, test or a point, but found 'part'"
+  )
 }
 
 test "a test symbol whose parts are joined or continued is explained" with scenarios {
@@ -591,12 +562,10 @@ test "a test symbol whose parts are joined or continued is explained" with scena
 
     """
 
-  with_tool(() => {
-    expect run_command("-", input: input) == CommandResult { exit_code: 1, stdout: expected }
-  })
+  expect run_on(input) == failed(expected)
 }
 
-test "so is one in which a part with a gap is touched" with scenarios {
+test "a test symbol in which a part with a gap is touched is explained" with scenarios {
   input = """
     allow gaps
     parts stand apart
@@ -644,14 +613,10 @@ test "so is one in which a part with a gap is touched" with scenarios {
 
     """
 
-  with_tool(() => {
-    expect run_command("-", input: input) == CommandResult { exit_code: 1, stdout: expected }
-  })
+  expect run_on(input) == failed(expected)
 }
 
 test "a feature with no part is told if it would have one with parts apart" with scenarios {
-  input = hangul
-
   expected = """
     Inferred parts
       a (examples ga, ka, na)
@@ -707,12 +672,10 @@ test "a feature with no part is told if it would have one with parts apart" with
 
     """
 
-  with_tool(() => {
-    expect run_command("-", input: input) == CommandResult { exit_code: 1, stdout: expected }
-  })
+  expect run_on(hangul) == failed(expected)
 }
 
-test "or if it would have one with parts that touch" with scenarios {
+test "a feature with no part is told if it would have one with parts that touch" with scenarios {
   input = """
     parts stand apart
     example rain: water
@@ -750,9 +713,7 @@ test "or if it would have one with parts that touch" with scenarios {
 
     """
 
-  with_tool(() => {
-    expect run_command("-", input: input) == CommandResult { exit_code: 1, stdout: expected }
-  })
+  expect run_on(input) == failed(expected)
 }
 
 test "a mistaken line of unwritten features is refused with its line" with scenarios {
@@ -767,10 +728,7 @@ test "a mistaken line of unwritten features is refused with its line" with scena
     ),
   )
 
-  with_tool(() => {
-    expect run_command("-", input: input)
-      == CommandResult { exit_code: 2, stderr: "scriptcheck: {message}\n" }
-  })
+  expect run_on(input) == refused(message)
 }
 
 test "unwritten features have their own section, and aren't counted" with scenarios {
@@ -821,9 +779,7 @@ test "unwritten features have their own section, and aren't counted" with scenar
 
     """
 
-  with_tool(() => {
-    expect run_command("-", input: input) == CommandResult { exit_code: 1, stdout: expected }
-  })
+  expect run_on(input) == failed(expected)
 }
 
 test "an unwritten feature keeps its hint, and doesn't fail the puzzle" with scenarios {
@@ -854,9 +810,7 @@ test "an unwritten feature keeps its hint, and doesn't fail the puzzle" with sce
 
     """
 
-  with_tool(() => {
-    expect run_command("-", input: input) == CommandResult { stdout: expected }
-  })
+  expect run_on(input) == passed(expected)
 }
 
 test "a puzzle with only unwritten features doesn't have enough evidence" with scenarios {
@@ -883,9 +837,7 @@ test "a puzzle with only unwritten features doesn't have enough evidence" with s
 
     """
 
-  with_tool(() => {
-    expect run_command("-", input: input) == CommandResult { exit_code: 1, stdout: expected }
-  })
+  expect run_on(input) == failed(expected)
 }
 
 test "a test symbol with an unwritten vowel is supported" with scenarios {
@@ -943,9 +895,7 @@ test "a test symbol with an unwritten vowel is supported" with scenarios {
 
     """
 
-  with_tool(() => {
-    expect run_command("-", input: input) == CommandResult { stdout: expected }
-  })
+  expect run_on(input) == passed(expected)
 }
 
 test "an unwritten singular doesn't excuse the plural's shape" with scenarios {
@@ -999,9 +949,7 @@ test "an unwritten singular doesn't excuse the plural's shape" with scenarios {
 
     """
 
-  with_tool(() => {
-    expect run_command("-", input: input) == CommandResult { exit_code: 1, stdout: expected }
-  })
+  expect run_on(input) == failed(expected)
 }
 
 test "strokes below a heading that's commented out aren't given to the symbol above"
@@ -1021,12 +969,7 @@ test "strokes below a heading that's commented out aren't given to the symbol ab
       0,2 1,2
     """
 
-  with_tool(() => {
-    expect run_command("-", input: input) == CommandResult {
-      exit_code: 2,
-      stderr: "scriptcheck: line 12: these strokes follow a heading that's commented out\n",
-    }
-  })
+  expect run_on(input) == refused("line 12: these strokes follow a heading that's commented out")
 }
 
 test "old headings, other comments and numbers as features are harmless" with scenarios {
@@ -1074,9 +1017,7 @@ test "old headings, other comments and numbers as features are harmless" with sc
 
     """
 
-  with_tool(() => {
-    expect run_command("-", input: input) == CommandResult { exit_code: 1, stdout: expected }
-  })
+  expect run_on(input) == failed(expected)
 }
 
 test "a smaller listed shape of another feature is taken out of a match too" with scenarios {
@@ -1126,9 +1067,7 @@ test "a smaller listed shape of another feature is taken out of a match too" wit
 
     """
 
-  with_tool(() => {
-    expect run_command("-", input: input) == CommandResult { exit_code: 1, stdout: expected }
-  })
+  expect run_on(input) == failed(expected)
 }
 
 test "a stroke among the features is refused even with a comma next to it" with scenarios {
@@ -1137,20 +1076,11 @@ test "a stroke among the features is refused even with a comma next to it" with 
     "unwritten 0,0 1,2, a\nexample river: water\n  0,0 1,0\n",
   )
 
-  with_tool(() => {
-    expect run_command("-", input: input) == CommandResult {
-      exit_code: 2,
-      stderr: "scriptcheck: line 1: strokes go on the lines below a symbol's name and features\n",
-    }
-  })
+  expect run_on(input)
+    == refused("line 1: strokes go on the lines below a symbol's name and features")
 }
 
 test "a symbol with no strokes is reported before a mistake in the next heading" with scenarios {
   input = "example river: water\nexample flood: water, big,\n  0,0 1,0\n"
-  with_tool(() => {
-    expect run_command("-", input: input) == CommandResult {
-      exit_code: 2,
-      stderr: "scriptcheck: line 1: the symbol 'river' has no strokes\n",
-    }
-  })
+  expect run_on(input) == refused("line 1: the symbol 'river' has no strokes")
 }
