@@ -310,29 +310,6 @@ test "a test symbol with a matching piece of another feature's part is explained
   expect run.exit_code == 1 and run.stdout.ends_with(ending)
 }
 
-test "a puzzle with a mistake in it exits with 2" with scenarios {
-  expect run_on("example 1: x\n0,0 0,0\n") == refused("line 2: a stroke needs two different points")
-}
-
-test "a file that's missing or isn't named exits with 2" with scenarios {
-  with_tool(() => {
-    expect run_command("lost.txt") == refused("\"lost.txt\": no such file or folder")
-    expect run_command("").exit_code == 2
-  })
-}
-
-test "a feature that starts with # is refused with its line" with scenarios {
-  input = "example a: k#\n  0,0 1,0\nexample b: x,#1\n  0,0 0,1\n"
-  expect run_on(input) == refused("line 3: a feature can't start with '#'")
-}
-
-test "a puzzle with no feature in any example is refused at its first example" with scenarios {
-  numbered = "example a: #1\n  0,0 1,0\nexample b: #2\n  0,0 0,1\ntest T: #2\n  0,0 1,0\n"
-  only_tested = "mirror left-right\n\ntest T: water\n  0,0 1,0\nexample a:\n  0,0 1,0\n"
-  expect run_on(numbered) == refused("line 1: no example has a feature")
-  expect run_on(only_tested) == refused("line 5: no example has a feature")
-}
-
 test "one example with a feature is enough" with scenarios {
   input = "example a:\n  0,0 1,0\nexample b: one\n  0,0 0,1\n"
   expected = """
@@ -477,15 +454,6 @@ test "a corner and a box compete when parts stand apart" with scenarios {
     """
 
   expect run_on(input) == failed(expected)
-}
-
-test "a mistaken setting is refused with what was expected" with scenarios {
-  expect run_on("parts apart\nexample a: x\n  0,0 1,0\n")
-    == refused("line 1: expected 'parts stand apart'")
-
-  expect run_on("part\n") == refused(
-    "line 1: expected mirror, allow, parts, unwritten, example, test or a point, but found 'part'"
-  )
 }
 
 test "a test symbol whose parts are joined or continued is explained" with scenarios {
@@ -716,21 +684,6 @@ test "a feature with no part is told if it would have one with parts that touch"
   expect run_on(input) == failed(expected)
 }
 
-test "a mistaken line of unwritten features is refused with its line" with scenarios {
-  symbols = "example ka: k, a\n  0,0 1,0\nexample ma: m, a\n  0,0 0,1\n"
-  (input, message) = each(
-    ("unwritten # a\n" + symbols, "line 1: name at least one feature"),
-    ("mirror left-right\nunwritten a,, b\n" + symbols, "line 2: a feature is blank"),
-    (symbols + "unwritten a\n", "line 5: this line has to come before the first symbol"),
-    (
-      "silent a\n" + symbols,
-      "line 1: expected mirror, allow, parts, unwritten, example, test or a point, but found 'silent'",
-    ),
-  )
-
-  expect run_on(input) == refused(message)
-}
-
 test "unwritten features have their own section, and aren't counted" with scenarios {
   input = """
     unwritten present tense, third person
@@ -952,26 +905,6 @@ test "an unwritten singular doesn't excuse the plural's shape" with scenarios {
   expect run_on(input) == failed(expected)
 }
 
-test "strokes below a heading that's commented out aren't given to the symbol above"
-    with scenarios {
-  input = """
-    example stone: stone
-      0,0 1,1
-    example stones: stone, plural
-      0,0 1,1; 0,2 1,2
-    example tree: tree
-      0,0 0,1
-    example trees: tree, plural
-      0,0 0,1; 0,2 1,2
-    test A: stone, plural
-      0,0 1,1
-    # test B: plural
-      0,2 1,2
-    """
-
-  expect run_on(input) == refused("line 12: these strokes follow a heading that's commented out")
-}
-
 test "old headings, other comments and numbers as features are harmless" with scenarios {
   input = """
     example one: 1
@@ -1070,6 +1003,250 @@ test "a smaller listed shape of another feature is taken out of a match too" wit
   expect run_on(input) == failed(expected)
 }
 
+test "diagonal reflections combine, and don't permit a left-right one" with scenarios {
+  input = """
+    mirror diagonal antidiagonal
+    example hook: fish
+      0,0 0,2 1,2
+    example turned: fish, many
+      0,0 1,0 1,1; 1,1 1,2
+      3,0 4,1; 3,1 4,0
+    example star: many
+      0,0 1,1; 0,1 1,0
+    test A: fish
+      0,0 2,0 2,1
+    test B: fish
+      1,0 1,2 0,2
+    """
+
+  expected = """
+    Inferred parts
+      fish (examples hook, turned)
+        in hook: 0,0 0,2; 0,2 1,2
+          o
+          |
+          o
+          |
+          o---o
+      many (examples turned, star)
+        in turned: 3,0 4,1; 3,1 4,0
+          o   o
+            X
+          o   o
+
+    Test symbols that depend on something never shown
+      B
+        It has the feature 'fish', but not the whole shape shown for it.
+        No example explains these strokes: 0,2 1,2; 1,0 1,2
+              o
+              |
+              o
+              |
+          o---o
+
+    Not enough evidence: 2 of 2 features inferred, 1 of 2 test symbols supported.
+
+    """
+
+  expect run_on(input) == failed(expected)
+}
+
+test "a wide shape has no picture, and a test symbol can't separate twins" with scenarios {
+  input = """
+    example blaze: fire, plural
+      0,0 1,1
+    example road: way
+      0,0 17,0
+    test A: fire
+      0,0 1,1
+    test B: way, small
+      0,0 17,0
+    """
+
+  expected = """
+    Inferred parts
+      way (example road)
+        in road: 0,0 17,0
+
+    Ambiguous features
+      fire (example blaze)
+        It's in just the same examples as 'plural'.
+        in blaze: 0,0 1,1
+          o
+            \\
+              o
+      plural (example blaze)
+        It's in just the same examples as 'fire'.
+        in blaze: 0,0 1,1
+          o
+            \\
+              o
+
+    Test symbols that depend on something never shown
+      A
+        It has 'fire' without 'plural', but the examples only show them together.
+      B
+        No example has the feature 'small'.
+
+    Not enough evidence: 1 of 3 features inferred, 0 of 2 test symbols supported.
+
+    """
+
+  expect run_on(input) == failed(expected)
+}
+
+test "a feature that's named as unwritten is inferred, and needed, if a shape matches it"
+    with scenarios {
+  input = """
+    unwritten a
+    example ka: k, a
+      0,0 1,1; 0,2 1,2
+    example ma: m, a
+      0,1 1,0; 0,2 1,2
+    example k: k
+      0,0 1,1
+    example m: m
+      0,1 1,0
+    test A: k, a
+      0,0 1,1
+    """
+
+  expected = """
+    Inferred parts
+      k (examples ka, k)
+        in ka: 0,0 1,1
+          o
+            \\
+              o
+      a (examples ka, ma)
+        in ka: 0,2 1,2
+          o---o
+      m (examples ma, m)
+        in ma: 0,1 1,0
+              o
+            /
+          o
+
+    Test symbols that depend on something never shown
+      A
+        It has the feature 'a', but not the whole shape shown for it.
+
+    Not enough evidence: 3 of 3 features inferred, 0 of 1 test symbol supported.
+
+    """
+
+  expect run_on(input) == failed(expected)
+}
+
+test "a hint is given for a shape with a gap that's neither a whole group nor one step"
+    with scenarios {
+  input = """
+    parts stand apart
+    allow gaps
+    example 1: x, y
+      0,0 2,0; 4,0 6,0
+    example 2: x
+      0,0 1,0; 4,0 5,0; 0,5 0,6
+    example 3:
+      0,0 4,0
+    example 4:
+      0,0 2,0; 7,0 8,0
+    example 5: y
+      0,0 3,0
+    example 6:
+      0,0 1,0; 0,2 0,3
+    """
+
+  expected = """
+    Features with no part
+      x (examples 1, 2)
+        No shape appears in exactly the examples that have it.
+        A shape would match if parts could touch.
+      y (examples 1, 5)
+        No shape appears in exactly the examples that have it.
+
+    Example strokes that belong to no part
+      in 1: 0,0 2,0; 4,0 6,0
+      in 2: 0,0 1,0; 0,5 0,6; 4,0 5,0
+      in 3: 0,0 4,0
+      in 4: 0,0 2,0; 7,0 8,0
+      in 5: 0,0 3,0
+      in 6: 0,0 1,0; 0,2 0,3
+
+    Not enough evidence: 0 of 2 features inferred.
+
+    """
+
+  expect run_on(input) == failed(expected)
+}
+
+test "a puzzle with a mistake in it exits with 2" with scenarios {
+  expect run_on("example 1: x\n0,0 0,0\n") == refused("line 2: a stroke needs two different points")
+}
+
+test "a file that's missing or isn't named exits with 2" with scenarios {
+  with_tool(() => {
+    expect run_command("lost.txt") == refused("\"lost.txt\": no such file or folder")
+    expect run_command("").exit_code == 2
+  })
+}
+
+test "a feature that starts with # is refused with its line" with scenarios {
+  input = "example a: k#\n  0,0 1,0\nexample b: x,#1\n  0,0 0,1\n"
+  expect run_on(input) == refused("line 3: a feature can't start with '#'")
+}
+
+test "a puzzle with no feature in any example is refused at its first example" with scenarios {
+  numbered = "example a: #1\n  0,0 1,0\nexample b: #2\n  0,0 0,1\ntest T: #2\n  0,0 1,0\n"
+  only_tested = "mirror left-right\n\ntest T: water\n  0,0 1,0\nexample a:\n  0,0 1,0\n"
+  expect run_on(numbered) == refused("line 1: no example has a feature")
+  expect run_on(only_tested) == refused("line 5: no example has a feature")
+}
+
+test "a mistaken setting is refused with what was expected" with scenarios {
+  expect run_on("parts apart\nexample a: x\n  0,0 1,0\n")
+    == refused("line 1: expected 'parts stand apart'")
+
+  expect run_on("part\n") == refused(
+    "line 1: expected mirror, allow, parts, unwritten, example, test or a point, but found 'part'"
+  )
+}
+
+test "a mistaken line of unwritten features is refused with its line" with scenarios {
+  symbols = "example ka: k, a\n  0,0 1,0\nexample ma: m, a\n  0,0 0,1\n"
+  (input, message) = each(
+    ("unwritten # a\n" + symbols, "line 1: name at least one feature"),
+    ("mirror left-right\nunwritten a,, b\n" + symbols, "line 2: a feature is blank"),
+    (symbols + "unwritten a\n", "line 5: this line has to come before the first symbol"),
+    (
+      "silent a\n" + symbols,
+      "line 1: expected mirror, allow, parts, unwritten, example, test or a point, but found 'silent'",
+    ),
+  )
+
+  expect run_on(input) == refused(message)
+}
+
+test "strokes below a heading that's commented out aren't given to the symbol above"
+    with scenarios {
+  input = """
+    example stone: stone
+      0,0 1,1
+    example stones: stone, plural
+      0,0 1,1; 0,2 1,2
+    example tree: tree
+      0,0 0,1
+    example trees: tree, plural
+      0,0 0,1; 0,2 1,2
+    test A: stone, plural
+      0,0 1,1
+    # test B: plural
+      0,2 1,2
+    """
+
+  expect run_on(input) == refused("line 12: these strokes follow a heading that's commented out")
+}
+
 test "a stroke among the features is refused even with a comma next to it" with scenarios {
   input = each(
     "example river: water,0,0 1,2\n  0,0 1,0\n",
@@ -1083,4 +1260,18 @@ test "a stroke among the features is refused even with a comma next to it" with 
 test "a symbol with no strokes is reported before a mistake in the next heading" with scenarios {
   input = "example river: water\nexample flood: water, big,\n  0,0 1,0\n"
   expect run_on(input) == refused("line 1: the symbol 'river' has no strokes")
+}
+
+test "a line with a misspelled first word isn't a heading" with scenarios {
+  expect run_on("example river: water\nexmaple flood: water, big\n  0,0 1,0\n") == refused(
+    "line 2: expected mirror, allow, parts, unwritten, example, test or a point, but found 'exmaple'"
+  )
+}
+
+test "a late setting is refused for being late, unless it's a mistaken 'parts' line"
+    with scenarios {
+  symbol = "example river: water\n  0,0 1,0\n"
+  expect run_on(symbol + "parts apart\n") == refused("line 3: expected 'parts stand apart'")
+  expect run_on(symbol + "allow turns\n")
+    == refused("line 3: this line has to come before the first symbol")
 }
