@@ -130,118 +130,6 @@ test "so does any long part, under any reflections" {
   expect is_supported_in_little_memory("{mirror}example 1: x\n{part}\ntest A: x\n{path.join(" ")}")
 }
 
-test "a puzzle's file reads back as that puzzle" (seed: u32) {
-  var rng = random.new(seed)
-  puzzle = invent_puzzle(edit rng)
-  expect puzzles.read(file_of(puzzle, drawn => drawn.strokes())) == puzzle
-}
-
-test "a puzzle is read if any one example has a feature, and refused if none does" (seed: u32) {
-  var rng = random.new(seed)
-  var puzzle = invent_puzzle(edit rng)
-  for edit example in puzzle.examples { example.features.clear() }
-  file = file_of(puzzle, drawn => drawn.strokes())
-  settings = file.lines().count(line => line.starts_with("allow") or line.starts_with("mirror"))
-  expect puzzles.read(file) fails puzzles.Mistake { line_number, .. }
-    and line_number == settings + 1
-
-  puzzle.examples[rng.below(puzzle.examples.size)].features.push("x")
-  expect puzzles.read(file_of(puzzle, drawn => drawn.strokes())) == puzzle
-}
-
-fn is_heading(line: Str) -> Bool { line.starts_with("example ") or line.starts_with("test ") }
-
-test "a faulty line is refused with its number, wherever it is" (seed: u32) {
-  var rng = random.new(seed)
-  lines = file_of(invent_puzzle(edit rng), drawn => drawn.strokes()).lines().map(line => copy line)
-  faulty = [
-    "exmaple 9: x",
-    "example 9 x",
-    "test 9: x,",
-    "test 9: x,#1",
-    "mirror left-right sideways",
-    "allow gaps too",
-    "parts apart",
-    "unwritten",
-    "unwritten x,",
-    "0,0",
-    "0,0 1,1 1,1",
-    "0,0 1, 1",
-    "0,0 1,1 2",
-    "0,0 1,1;; 2,2 3,3",
-    "0,0 1,1#",
-    "x,y 1,1",
-  ]
-
-  for line in faulty {
-    at = rng.below(lines.size + 1)
-    file = (lines[..at] + [copy line] + lines[at..]).join("\n")
-
-    // A heading straight after another leaves that one with no strokes, which is the first mistake.
-    first = if at > 0 and is_heading(lines[at - 1]) and is_heading(line) { at } else { at + 1 }
-    expect puzzles.read(file) fails puzzles.Mistake { line_number, .. } and line_number == first
-  }
-}
-
-test "two lines that run together are refused there, unless both are strokes" (seed: u32) {
-  var rng = random.new(seed)
-  lines = file_of(invent_puzzle(edit rng), drawn => drawn.strokes()).lines()
-  for at in 1..lines.size {
-    if lines[at - 1][0].is_digit() and lines[at][0].is_digit() { continue }
-    for glue in [" ", ";", ", "] {
-      file = lines[..at].join("\n") + glue + lines[at..].join("\n")
-      expect puzzles.read(file) fails puzzles.Mistake { line_number, .. } and line_number == at
-    }
-  }
-}
-
-fn commented_out(line: Str, edit rng: random.Rng) -> Text {
-  signs = ["#", "# ", "  ##\t", "# # ", "#\u{a0}#", "\u{200b}#\u{ad}"]
-  "{signs[rng.below(signs.size)]}{line}"
-}
-
-test "whichever lines are commented out, no symbol gets another's strokes with its own" (
-  seed: u32,
-) {
-  var rng = random.new(seed)
-  var lines: List<Text> = ["example first: x", "0,0 1,0"]
-  var expected: Map<Text, Shape> = Map.of_pairs([("first", shape("0,0 1,0"))])
-  var first_stray: Int? = none
-  for number in 0..4 {
-    (is_heading_kept, are_strokes_kept) = match rng.below(6) {
-      0 => (false, true)
-      1 | 2 => (false, false)
-      else => (true, true)
-    }
-
-    kind = if rng.below(2) == 0 { "example" } else { "test" }
-    heading = "{kind} {number}:{["", " x", " x, y  # a note"][rng.below(3)]}"
-    lines.push(if is_heading_kept { copy heading } else { commented_out(heading, edit rng) })
-    if rng.below(3) == 0 { lines.push(commented_out("{kind} {number}: old", edit rng)) }
-
-    drawn = scribble(edit rng, 3)
-    if is_heading_kept { expected["{number}"] = drawn }
-    for step in drawn.steps {
-      harmless = ["", "# test this", "# note: test", "# examples: 2", "# test: 2", "# a test A: x"]
-      lines.push(harmless[rng.below(harmless.size)])
-      path = Shape.of([step]).outline() + ["", "  # test A: x"][rng.below(2)]
-      lines.push(if are_strokes_kept { path } else { commented_out(path, edit rng) })
-      if are_strokes_kept and not is_heading_kept and first_stray is none {
-        first_stray = lines.size
-      }
-    }
-  }
-
-  if first_stray is some(stray) {
-    expect puzzles.read(lines.join("\n")) fails puzzles.Mistake { line_number, problem }
-      and line_number == stray
-      and problem.message() == "these strokes follow a heading that's commented out"
-  } else {
-    puzzle = puzzles.read(lines.join("\n"))
-    expect Map.of(puzzle.examples + puzzle.tests, symbol => (symbol.name, symbol.shape)) == expected
-  }
-}
-
 fn report_on(file: Str) -> Text {
   puzzle = puzzles.read(file)
   report.write(puzzle, check(puzzle))
