@@ -1,13 +1,11 @@
 import random
 import tasks
 import ./generators {
-  chained_puzzle, crowded_puzzle, file_of, invent_puzzle, rearranged, scribble_puzzle,
-  spaced_puzzle, with_unwritten,
+  chained_puzzle, crowded_puzzle, invent_puzzle, rearranged, scribble_puzzle, spaced_puzzle,
+  with_unwritten,
 }
 import ./model
-import ./puzzles { Symbol }
-import ./report
-import ./samples { scribble, shape, spaced_letters }
+import ./readback { warned_features }
 
 // The symbols in these tests take well under a megabyte.
 fn is_supported_in_little_memory(file: Str) -> Bool {
@@ -26,24 +24,6 @@ test "so does any long part, under any reflections" {
   path = List.filled_by(1000, i => "{i * dx + if is_bent { i % 2 } else { 0 }},{i * dy}")
   part = path[..500].join(" ")
   expect is_supported_in_little_memory("{mirror}example 1: x\n{part}\ntest A: x\n{path.join(" ")}")
-}
-
-fn report_on(file: Str) -> Text {
-  puzzle = puzzles.read(file)
-  report.write(puzzle, check(puzzle))
-}
-
-test "the report is the same however the strokes are entered" (seed: u32) {
-  var rng = random.new(seed)
-  for puzzle in [invent_puzzle(edit rng), spaced_puzzle(edit rng)] {
-    in_pieces = file_of(puzzle, drawn => {
-      var steps = drawn.steps.keys() + drawn.steps.keys().first_items(2)
-      rng.shuffle(edit steps)
-      steps
-    })
-
-    expect report_on(in_pieces) == report_on(file_of(puzzle, drawn => drawn.strokes()))
-  }
 }
 
 fn expect_same_outcome(puzzle: Puzzle, moved: Puzzle) {
@@ -200,83 +180,6 @@ test "naming features as unwritten only excuses those that have no part" (seed: 
   }
 }
 
-// Returns the lines under a heading of the report, apart from its pictures and sentences.
-fn entries_under(heading: Str, text: Str) -> List<Text> {
-  var entries = List<Text>(), is_inside = false
-  for line in text.lines() {
-    if not line.is_empty() and not line.starts_with(" ") { is_inside = line == heading }
-    is_entry = line.starts_with("  ") and not line.starts_with("   ")
-    if is_inside and (is_entry or line.starts_with("    in ")) {
-      entries.push(line.trim().cut_text(" (").0)
-    }
-  }
-
-  entries
-}
-
-test "the report has each listed shape under its verdict, and each flagged test symbol" (
-  seed: u32,
-) {
-  var rng = random.new(seed)
-  puzzles_to_try = [
-    invent_puzzle(edit rng),
-    scribble_puzzle(edit rng),
-    with_unwritten(invent_puzzle(edit rng), edit rng),
-  ]
-
-  for puzzle in puzzles_to_try {
-    outcome = check(puzzle)
-    text = report.write(puzzle, outcome)
-    headings = [
-      (evidence.Status.inferred, "Inferred parts"),
-      (:ambiguous, "Ambiguous features"),
-      (:unmatched, "Features with no part"),
-      (:unwritten, "Unwritten features"),
-    ]
-
-    for (status, heading) in headings {
-      var expected = List<Text>()
-      for finding in outcome.findings.filter(each => each.status() == status) {
-        first = puzzle.examples.filter(example => example.features.has(finding.feature))[0]
-        expected.push(finding.feature)
-        for part in finding.matches {
-          // The shape is where the report says that it is.
-          expect first.shape.steps.has_all(shape(part.outline()).steps)
-          expect shape(part.outline()) == part
-          expected.push("in {first.name}: {part.outline()}")
-        }
-      }
-
-      expect entries_under(heading, text) == expected
-    }
-
-    var flagged = List<Text>()
-    for at, symbol in puzzle.tests {
-      if not outcome.faults[at].is_empty() { flagged.push(symbol.name) }
-    }
-
-    expect entries_under("Test symbols that depend on something never shown", text) == flagged
-  }
-}
-
-const warning =
-  "    More than ten copies of other parts could be taken out, so smaller shapes may compete too."
-
-// Returns the feature that each of the report's warnings is under.
-fn warned_features(puzzle: Puzzle) -> List<Text> {
-  lines = report.write(puzzle, check(puzzle)).lines().map(line => copy line)
-  var warned = List<Text>(), feature = ""
-  for at, line in lines {
-    if not line.starts_with("   ") { feature = line.trim().cut_text(" (").0 }
-    if line == warning {
-      expect lines[at - 1].ends_with(" shapes compete for it.")
-      warned.push(feature)
-    }
-  }
-
-  warned
-}
-
 test "a list is said to be cut short just when the model's is, however the symbols are arranged" (
   seed: u32,
 ) {
@@ -363,50 +266,4 @@ test "when parts stand apart, only clear copies are taken out, or counted toward
 
   expect check(puzzle).findings[1].matches.map(part => part.steps.size) == [25 + count, 25]
   expect warned_features(puzzle).size == if count > 10 { 1 } else { 0 }
-}
-
-// Returns each feature that the report gives a hint for, and the hint.
-fn hints_in(puzzle: Puzzle) -> List<(Text, Text)> {
-  lines = report.write(puzzle, check(puzzle)).lines().map(line => copy line.trim())
-  var hints = List<(Text, Text)>()
-  for at, line in lines {
-    if not line.starts_with("A shape would match") { continue }
-    expect lines[at - 1] == "No shape appears in exactly the examples that have it."
-    hints.push((lines[at - 2].cut_text(" (").0, line))
-  }
-
-  hints
-}
-
-test "a feature has a hint just when the model gives it a part with the setting changed" (
-  seed: u32,
-) {
-  var rng = random.new(seed)
-  for _ in 0..2 {
-    touching = Puzzle { ..spaced_puzzle(edit rng), parts_stand_apart: false }
-    apart = Puzzle { ..touching, parts_stand_apart: true }
-    var need_apart = List<(Text, Text)>(), need_touching = List<(Text, Text)>()
-    listed_apart = model.listed_shapes(apart)
-    for feature, listed in model.listed_shapes(touching) {
-      if listed.is_empty() == listed_apart[feature].is_empty() { continue }
-      if listed.is_empty() {
-        need_apart.push((feature, "A shape would match if the puzzle said 'parts stand apart'."))
-      } else {
-        need_touching.push((feature, "A shape would match if parts could touch."))
-      }
-    }
-
-    expect hints_in(touching) == need_apart
-    expect hints_in(apart) == need_touching
-  }
-}
-
-test "a hint comes before the other lines about its feature" {
-  text = report_on("parts stand apart\nexample 1: x, y\n0,0 1,0\nexample 2: x, y\n0,0 2,0")
-  expect text.lines()[2..6] == [
-    "    No shape appears in exactly the examples that have it.",
-    "    A shape would match if parts could touch.",
-    "    No example is without it.",
-    "    It's in just the same examples as 'y'.",
-  ]
 }
