@@ -6,6 +6,7 @@ import ./generators {
 }
 import ./model
 import ./readback { warned_features }
+import ./samples { comb, ticks }
 
 // The symbols in these tests take well under a megabyte.
 fn is_supported_in_little_memory(file: Str) -> Bool {
@@ -17,7 +18,7 @@ test "a long part that fits a longer stroke in many places takes little memory" 
   expect is_supported_in_little_memory("example 1: x\n0,0 1000,0\ntest A: x\n0,0 2000,0")
 }
 
-test "so does any long part, under any reflections" {
+test "a long part takes little memory at any slope, and under any reflections" {
   mirror = each("", "mirror left-right diagonal\n")
   (dx, dy) = each((0, 1), (2, -1))
   is_bent = each(false, true)
@@ -62,7 +63,7 @@ test "moving, mirroring and reordering the symbols changes no verdict and no lis
   }
 }
 
-test "nor does it when parts stand apart" (seed: u32) {
+test "rearranging symbols whose parts stand apart changes no verdict or shape" (seed: u32) {
   var rng = random.new(seed)
   for _ in 0..10 {
     var puzzle = spaced_puzzle(edit rng)
@@ -71,7 +72,7 @@ test "nor does it when parts stand apart" (seed: u32) {
   }
 }
 
-test "nor when some features are unwritten" (seed: u32) {
+test "rearranging symbols with unwritten features changes no verdict or shape" (seed: u32) {
   var rng = random.new(seed)
   for _ in 0..4 {
     puzzle = with_unwritten(scribble_puzzle(edit rng), edit rng)
@@ -141,19 +142,19 @@ test "the listed shapes and the verdicts are those of trying every subset" (seed
   for _ in 0..4 { expect_the_model_to_agree(scribble_puzzle(edit rng)) }
 }
 
-test "so are those of a puzzle whose parts stand apart" (seed: u32) {
+test "when parts stand apart, the shapes and verdicts are the model's" (seed: u32) {
   var rng = random.new(seed)
   for _ in 0..4 { expect_the_model_to_agree(spaced_puzzle(edit rng)) }
 }
 
-test "and those of a puzzle with unwritten features" (seed: u32) {
+test "with unwritten features, the shapes and verdicts are the model's" (seed: u32) {
   var rng = random.new(seed)
   for puzzle in [scribble_puzzle(edit rng), spaced_puzzle(edit rng)] {
     expect_the_model_to_agree(with_unwritten(puzzle, edit rng))
   }
 }
 
-test "and those of a chain of features, each only shown with the one before" (seed: u32) {
+test "a chain of features has the model's shapes, verdicts and warnings" (seed: u32) {
   var rng = random.new(seed)
   puzzle = chained_puzzle(edit rng)
   expect_the_model_to_agree(puzzle)
@@ -194,7 +195,6 @@ test "a list is said to be cut short just when the model's is, however the symbo
 test "the copies in each largest match are counted by themselves, once each, and warned of once" {
   // The combs' spines have different slopes, so each comb is a largest match of y.
   (flat_teeth, sloped_teeth) = (each(6, 10, 11), each(6, 11))
-  flat = List.filled_by(flat_teeth, x => "{x},0 {x},1").join("; ")
   sloped = List.filled_by(sloped_teeth, x => "{x},{x + 5} {x},{x + 6}").join("; ")
 
   // A tooth is the part of both features, and is its own reflection.
@@ -203,7 +203,7 @@ test "the copies in each largest match are counted by themselves, once each, and
     example tooth: w, x
       0,0 0,1
     example combs: w, x, y
-      0,0 10,0; {flat}
+      {comb(10, flat_teeth)}
       0,5 10,15; {sloped}
     """)
 
@@ -213,14 +213,13 @@ test "the copies in each largest match are counted by themselves, once each, and
 
 test "a copy isn't counted if taking it out leaves no match" {
   // Another example has the comb without its last tooth, so only ten of the eleven can go.
-  teeth = List.filled_by(11, x => "{x},0 {x},1")
   puzzle = puzzles.read("""
     example 1: x
-      0,0 10,0; {teeth[..10].join("; ")}
+      {comb(10, teeth: 10)}
     example 2: x
       0,0 0,1
     example 3: x, y
-      0,0 10,0; {teeth.join("; ")}
+      {comb(10, teeth: 11)}
     """)
 
   expect check(puzzle).findings[1].matches.size > 1
@@ -230,14 +229,13 @@ test "a copy isn't counted if taking it out leaves no match" {
 test "copies of another feature's smaller listed shapes count toward the ten" {
   // The corner has three copies in it: itself, x's bar, and the upright that's also listed for y.
   count = each(7, 8)
-  uprights = List.filled_by(count, x => "{x + 2},1 {x + 2},2").join("; ")
   puzzle = puzzles.read("""
     example 1: x
       0,1 1,1
     example 2: x, y
       0,1 1,1 1,0
     example 3: x, y, z
-      0,1 1,1 1,0; 1,1 20,2; {uprights}
+      0,1 1,1 1,0; 1,1 20,2; {ticks(count, x: 2, y: 1)}
     """)
 
   expected: List<Text> = if count + 3 > 10 { ["z"] } else { [] }
@@ -245,23 +243,21 @@ test "copies of another feature's smaller listed shapes count toward the ten" {
 }
 
 test "a feature isn't warned of copies in another feature's match" {
-  comb = "0,0 10,0; " + List.filled_by(11, x => "{x},0 {x},1").join("; ")
-  examples = "example 1: x\n0,0 0,1\nexample 2: x, y\n{comb}\nexample 3: x, y, z\n{comb}; 0,5 1,6"
+  drawn = comb(10, teeth: 11)
+  examples = "example 1: x\n0,0 0,1\nexample 2: x, y\n{drawn}\nexample 3: x, y, z\n{drawn}; 0,5 1,6"
   expect warned_features(puzzles.read(examples)) == ["y"]
 }
 
 test "when parts stand apart, only clear copies are taken out, or counted toward the ten" {
   // The comb's twelve teeth and the longer stroke have the tick in them too.
-  teeth = List.filled_by(12, x => "{x},0 {x},1").join("; ")
   count = each(10, 11)
-  ticks = List.filled_by(count, x => "{x},5 {x},6").join("; ")
   puzzle = puzzles.read("""
     allow gaps
     parts stand apart
     example 1: x
       0,0 0,1
     example 2: x, y
-      0,0 11,0; {teeth}; 20,0 20,2; {ticks}
+      {comb(11, teeth: 12)}; 20,0 20,2; {ticks(count, y: 5)}
     """)
 
   expect check(puzzle).findings[1].matches.map(part => part.steps.size) == [25 + count, 25]

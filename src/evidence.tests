@@ -1,4 +1,5 @@
 import ./mirrors
+import ./samples { comb, ticks }
 
 fn findings_in(puzzle: puzzles.Puzzle) -> List<Finding> {
   orientations = mirrors.orientations(puzzle.mirrors)
@@ -48,17 +49,17 @@ test "a part that's only shown joined to another competes with the two together"
     == ["x inferred: 0,0 0,2", "y ambiguous: 0,0 0,2; 0,2 1,3 | 0,2 1,3"]
 }
 
-test "an example that joins them in another way settles it" {
+test "a part that's shown joined to another in two ways is inferred" {
   expect findings_of(plain_x + "example 2: x, y\n0,0 0,2 1,3\nexample 3: x, y\n0,2 0,0 1,1")
     == ["x inferred: 0,0 0,2", "y inferred: 0,2 1,3"]
 }
 
-test "what's left doesn't compete unless it matches" {
+test "what's left without another feature's part doesn't compete unless it matches" {
   expect findings_of(plain_x + "example 2: x, y\n0,0 0,2 1,3\nexample 3:\n0,0 1,1")
     == ["x inferred: 0,0 0,2", "y inferred: 0,0 0,2; 0,2 1,3"]
 }
 
-test "one copy of the other part is taken out, even if they can't all be" {
+test "one copy of another feature's part is taken out, even if they can't all be" {
   expect findings_of(plain_x + "example 2: x, y\n0,0 0,3 1,4\nexample 3:\n0,0 1,1")
     == ["x inferred: 0,0 0,2", "y ambiguous: 0,0 0,3; 0,3 1,4 | 0,2 0,3; 0,3 1,4"]
 }
@@ -73,12 +74,11 @@ test "if either of two copies can go but not both, what each leaves is listed" {
 // Lists the sizes of y's matches. Its example is a comb of x's bars, and its spine needs one of
 // them.
 fn sizes_in_comb(teeth: Int) -> List<Int> {
-  comb = List.filled_by(teeth, x => "{x},0 {x},1").join("; ")
   puzzle = puzzles.read("""
     example 1: x
       0,0 0,1
     example 2: x, y
-      -20,0 20,0; {comb}
+      -20,0 20,0; {ticks(teeth)}
     example 3:
       -20,0 20,0
     """)
@@ -91,7 +91,6 @@ test "up to ten copies are taken out in every combination, and more than that on
 }
 
 test "any number of copies are taken out together" {
-  comb = List.filled_by(30, x => "{x},0 {x},1").join("; ")
-  findings = findings_of("example 1: x\n0,0 0,1\nexample 2: x, y\n0,0 30,0; {comb}")
+  findings = findings_of("example 1: x\n0,0 0,1\nexample 2: x, y\n{comb(30, teeth: 30)}")
   expect findings[1].split('|').list()[1..] == [" 0,0 30,0"]
 }

@@ -1,5 +1,5 @@
 import ./checks
-import ./samples { shape }
+import ./samples { comb, shape }
 
 fn faults_of(examples: Str, features: Str, strokes: Str) -> List<Fault> {
   checks.check(puzzles.read("{examples}\ntest A: {features}\n{strokes}")).faults[0]
@@ -92,8 +92,8 @@ test "a test symbol is flagged for a piece of a match that matches too" {
 }
 
 test "a matching piece flags a test symbol, however many copies of another part could go" {
-  comb = List.filled_by(each(10, 11, 30), x => "{x},0 {x},1").join("; ")
-  examples = "example 1: x\n0,0 0,1\nexample 2: x, y\n0,0 30,0; {comb}\nexample 3:\n0,0 30,0"
+  drawn = comb(30, teeth: each(10, 11, 30))
+  examples = "example 1: x\n0,0 0,1\nexample 2: x, y\n{drawn}\nexample 3:\n0,0 30,0"
   expect faults_of(examples, "x", "0,1 0,0 30,0") != []
 }
 

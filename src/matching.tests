@@ -109,7 +109,10 @@ test "the search agrees with trying every subset of an example" (seed: u32, allo
   expect_the_model_to_agree(Puzzle { mirrors: permitted, allows_gaps, examples })
 }
 
-test "so does the search for parts that stand apart" (seed: u32, allows_gaps: Bool) {
+test "the search for parts that stand apart agrees with trying every subset" (
+  seed: u32,
+  allows_gaps: Bool,
+) {
   var rng = random.new(seed)
   permitted = Mirror.all.filter(_ => rng.below(5) == 0)
   examples = List.filled_by(2 + rng.below(3), i => {

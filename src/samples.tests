@@ -19,6 +19,14 @@ pub fn shape(paths: Str) -> Shape {
   Shape.of(strokes)
 }
 
+// Writes a row of upright steps, the first of which goes down from x,y.
+pub fn ticks(count: Int, x: Int = 0, y: Int = 0) -> Text {
+  List.filled_by(count, i => "{x + i},{y} {x + i},{y + 1}").join("; ")
+}
+
+// Writes a level spine from 0,0, with a tick below each of its first points.
+pub fn comb(length: Int, teeth: Int) -> Text { "0,0 {length},0; {ticks(teeth)}" }
+
 // The grid is small, so that generated strokes often meet, overlap and recur.
 pub type Small = Int where 0 <= it <= 3
 

@@ -9,7 +9,7 @@ test "aligned halves are the same as the whole" {
   expect shape("0,0 0,3; 0,2 0,5; 0,0 0,1") == shape("0,0 0,5")
 }
 
-test "halves with a bend or a gap aren't" {
+test "halves with a bend or a gap aren't the same as the whole" {
   expect shape("0,0 1,0 2,1") != shape("0,0 2,1")
   expect shape("0,0 1,0; 2,0 3,0").outline() == "0,0 1,0; 2,0 3,0"
 }
