@@ -14,9 +14,13 @@ pub data Outcome {
 
 pub fn check(puzzle: Puzzle) -> Outcome {
   // These claims count the reflections that the puzzle permits, and no others.
-  spec reached = mirrors.orientations(puzzle.mirrors)
-  spec permitted = Rules { orientations: reached, parts_stand_apart: puzzle.parts_stand_apart }
-  claim mirrors.are_permitted(reached, puzzle.mirrors)
+  spec reached = mirrors.orientations(puzzle.settings.mirrors)
+  spec permitted = Rules {
+    orientations: reached,
+    parts_stand_apart: puzzle.settings.parts_stand_apart,
+  }
+
+  claim mirrors.are_permitted(reached, puzzle.settings.mirrors)
 
   claim result.faults.size == puzzle.tests.size
 
@@ -29,7 +33,9 @@ pub fn check(puzzle: Puzzle) -> Outcome {
 
   claim identical(
     result.findings,
-    evidence.weigh(puzzle.examples, permitted, puzzle.allows_gaps, puzzle.unwritten),
+    evidence.weigh(
+      puzzle.examples, permitted, puzzle.settings.allows_gaps, puzzle.settings.unwritten,
+    ),
   )
   claim evidence.covers_features(result.findings, puzzle.examples)
 
@@ -37,7 +43,7 @@ pub fn check(puzzle: Puzzle) -> Outcome {
   // is.
   claim every finding in result.findings {
     every part: Shape {
-      if matching.is_part(part, puzzle.allows_gaps)
+      if matching.is_part(part, puzzle.settings.allows_gaps)
           and matching.is_match(part, puzzle.examples, finding.feature, permitted) {
         any listed in finding.matches { part.occurs_in(listed, permitted) }
       }
@@ -45,24 +51,32 @@ pub fn check(puzzle: Puzzle) -> Outcome {
   }
 
   claim every finding in result.findings {
-    finding.has_right_status(puzzle.examples, permitted, puzzle.allows_gaps)
+    finding.has_right_status(puzzle.examples, permitted, puzzle.settings.allows_gaps)
   } by {
-    evidence.status_follows(finding, puzzle.examples, permitted, puzzle.allows_gaps)
+    evidence.status_follows(finding, puzzle.examples, permitted, puzzle.settings.allows_gaps)
   }
 
   // A feature is let off having a part exactly when the puzzle names it, and no shape matches it.
   claim every finding in result.findings {
     (finding.status() == :unwritten)
-      == (puzzle.unwritten.has(finding.feature)
-        and not evidence.can_match(puzzle.examples, finding.feature, permitted, puzzle.allows_gaps))
+      == (puzzle.settings.unwritten.has(finding.feature)
+        and not evidence.can_match(
+          puzzle.examples, finding.feature, permitted, puzzle.settings.allows_gaps,
+        ))
   }
 
   // A feature gets a hint exactly when it has no part, and would have one with the setting changed.
-  spec changed = Rules { orientations: reached, parts_stand_apart: not puzzle.parts_stand_apart }
+  spec changed = Rules {
+    orientations: reached,
+    parts_stand_apart: not puzzle.settings.parts_stand_apart,
+  }
+
   claim every finding in result.findings {
     finding.has_hint
       == (finding.status() is :unmatched | :unwritten
-        and evidence.can_match(puzzle.examples, finding.feature, changed, puzzle.allows_gaps))
+        and evidence.can_match(
+          puzzle.examples, finding.feature, changed, puzzle.settings.allows_gaps,
+        ))
   }
 
   // No test symbol passes with a feature that the solver was never shown.
@@ -78,7 +92,7 @@ pub fn check(puzzle: Puzzle) -> Outcome {
   claim every at, symbol in puzzle.tests {
     every finding in result.findings {
       if result.faults[at].is_empty() and symbol.features.has(finding.feature) {
-        not finding.matches.is_empty() or puzzle.unwritten.has(finding.feature)
+        not finding.matches.is_empty() or puzzle.settings.unwritten.has(finding.feature)
       }
     }
   }
@@ -95,7 +109,7 @@ pub fn check(puzzle: Puzzle) -> Outcome {
     every finding in result.findings {
       every part: Shape {
         if result.faults[at].is_empty()
-            and matching.is_part(part, puzzle.allows_gaps)
+            and matching.is_part(part, puzzle.settings.allows_gaps)
             and matching.is_match(part, puzzle.examples, finding.feature, permitted) {
           part.occurs_in(symbol.shape, permitted) == symbol.features.has(finding.feature)
         }
@@ -144,7 +158,7 @@ pub fn check(puzzle: Puzzle) -> Outcome {
   claim every finding in result.findings {
     every shape in finding.matches {
       every at, example in puzzle.examples {
-        if puzzle.parts_stand_apart
+        if puzzle.settings.parts_stand_apart
             and example.features.has(finding.feature)
             and every earlier in puzzle.examples[..at] {
               not earlier.features.has(finding.feature)
@@ -154,18 +168,20 @@ pub fn check(puzzle: Puzzle) -> Outcome {
       }
     }
   } by {
-    evidence.match_stands_alone(finding, shape, puzzle.examples, at, permitted, puzzle.allows_gaps)
+    evidence.match_stands_alone(
+      finding, shape, puzzle.examples, at, permitted, puzzle.settings.allows_gaps,
+    )
   }
 
   claim every at, example in puzzle.examples {
-    if puzzle.parts_stand_apart { result.fillers[at].stands_alone_in(example.shape) }
+    if puzzle.settings.parts_stand_apart { result.fillers[at].stands_alone_in(example.shape) }
   }
 
   // And each example and supported test symbol has an untouched copy of its features' shapes.
   claim every finding in result.findings {
     every shape in finding.matches {
       every example in puzzle.examples {
-        if puzzle.parts_stand_apart and example.features.has(finding.feature) {
+        if puzzle.settings.parts_stand_apart and example.features.has(finding.feature) {
           example.shape.has_untouched_copy(shape)
         }
       }
@@ -177,7 +193,7 @@ pub fn check(puzzle: Puzzle) -> Outcome {
   claim every finding in result.findings {
     every shape in finding.matches {
       every at, symbol in puzzle.tests {
-        if puzzle.parts_stand_apart
+        if puzzle.settings.parts_stand_apart
             and result.faults[at].is_empty()
             and symbol.features.has(finding.feature) {
           symbol.shape.has_untouched_copy(shape)
@@ -189,9 +205,10 @@ pub fn check(puzzle: Puzzle) -> Outcome {
     shapes.copy_is_untouched(shape, symbol.shape, permitted)
   }
 
-  orientations = mirrors.orientations(puzzle.mirrors)
-  rules = Rules { orientations, parts_stand_apart: puzzle.parts_stand_apart }
-  findings = evidence.weigh(puzzle.examples, rules, puzzle.allows_gaps, puzzle.unwritten)
+  orientations = mirrors.orientations(puzzle.settings.mirrors)
+  rules = Rules { orientations, parts_stand_apart: puzzle.settings.parts_stand_apart }
+  findings =
+    evidence.weigh(puzzle.examples, rules, puzzle.settings.allows_gaps, puzzle.settings.unwritten)
   fillers = puzzle.examples.map(example => fairness.leftover(example.shape, findings, rules))
   faults = puzzle.tests.map(symbol => fairness.faults(symbol, puzzle, findings, fillers, rules))
   Outcome { findings, fillers, faults }

@@ -35,14 +35,14 @@ fn expect_same_outcome(puzzle: Puzzle, moved: Puzzle) {
   expect after.faults.map(each => each.is_empty()) == before.faults.map(each => each.is_empty())
   expect after.has_enough_evidence() == before.has_enough_evidence()
 
-  orientations = mirrors.orientations(puzzle.mirrors)
+  orientations = mirrors.orientations(puzzle.settings.mirrors)
   listed = Map.of(after.findings, finding => (finding.feature, finding.matches))
   for finding in before.findings {
     expect listed[finding.feature].size == finding.matches.size
     for part in finding.matches {
       expect listed[finding.feature].any(other => other.is_copy_of(part, Rules {
         orientations,
-        parts_stand_apart: puzzle.parts_stand_apart,
+        parts_stand_apart: puzzle.settings.parts_stand_apart,
       }))
     }
   }
@@ -53,12 +53,12 @@ test "moving, mirroring and reordering the symbols changes no verdict and no lis
 ) {
   var rng = random.new(seed)
   var invented = invent_puzzle(edit rng)
-  invented.mirrors.push_unique(:left_right)
+  invented.settings.mirrors.push_unique(:left_right)
   expect_same_outcome(invented, rearranged(invented, edit rng))
 
   for _ in 0..10 {
     var scribbled = scribble_puzzle(edit rng)
-    if rng.below(2) == 0 { scribbled.mirrors.push_unique(:left_right) }
+    if rng.below(2) == 0 { scribbled.settings.mirrors.push_unique(:left_right) }
     expect_same_outcome(scribbled, rearranged(scribbled, edit rng))
   }
 }
@@ -67,7 +67,7 @@ test "rearranging symbols whose parts stand apart changes no verdict or shape" (
   var rng = random.new(seed)
   for _ in 0..10 {
     var puzzle = spaced_puzzle(edit rng)
-    if rng.below(2) == 0 { puzzle.mirrors.push_unique(:left_right) }
+    if rng.below(2) == 0 { puzzle.settings.mirrors.push_unique(:left_right) }
     expect_same_outcome(puzzle, rearranged(puzzle, edit rng))
   }
 }
@@ -92,7 +92,7 @@ test "a solver who goes by any one match reads each supported test symbol correc
   for finding in outcome.findings {
     for part in finding.matches.map(model.ink_of) {
       for symbol in readable {
-        expect model.appears(part, model.ink_of(symbol.shape), model.settings_of(puzzle))
+        expect model.appears(part, model.ink_of(symbol.shape), puzzle.settings)
           == symbol.features.has(finding.feature)
       }
     }
@@ -123,7 +123,7 @@ fn expect_the_model_to_agree(puzzle: Puzzle) {
     found = finding.matches.map(model.ink_of)
     expect found.size == listed[finding.feature].size
     for ink in listed[finding.feature] {
-      expect found.any(other => model.is_copy(ink, other, model.settings_of(puzzle)))
+      expect found.any(other => model.is_copy(ink, other, puzzle.settings))
     }
 
     expect (finding.status() == :inferred) == model.is_inferred(puzzle, listed, finding.feature)
@@ -131,7 +131,7 @@ fn expect_the_model_to_agree(puzzle: Puzzle) {
   }
 
   expect outcome.fillers.map(model.ink_of)
-    == puzzle.examples.map(example => model.unexplained(example, listed, model.settings_of(puzzle)))
+    == puzzle.examples.map(example => model.unexplained(example, listed, puzzle.settings))
   expect outcome.faults.map(each => each.is_empty())
     == puzzle.tests.map(symbol => model.is_supported(puzzle, listed, symbol))
   expect outcome.has_enough_evidence() == model.passes(puzzle, listed)
@@ -166,16 +166,17 @@ test "naming features as unwritten only excuses those that have no part" (seed: 
   var rng = random.new(seed)
   for drawn in [invent_puzzle(edit rng), scribble_puzzle(edit rng), spaced_puzzle(edit rng)] {
     puzzle = with_unwritten(drawn, edit rng)
-    before = check(Puzzle { ..puzzle, unwritten: [] })
+    before =
+      check(Puzzle { ..puzzle, settings: puzzles.Settings { ..puzzle.settings, unwritten: [] } })
     after = check(puzzle)
     expect after.findings.map(finding => Finding { ..finding, needs_no_part: false })
       == before.findings
     expect after.findings.map(finding => finding.status()) == before.findings.map(finding => {
-      is_excused = finding.status() == :unmatched and puzzle.unwritten.has(finding.feature)
+      is_excused = finding.status() == :unmatched and puzzle.settings.unwritten.has(finding.feature)
       if is_excused { evidence.Status.unwritten } else { finding.status() }
     })
 
-    excused = puzzle.unwritten.map(feature => Fault.unmatched_feature(feature))
+    excused = puzzle.settings.unwritten.map(feature => Fault.unmatched_feature(feature))
     expect after.fillers == before.fillers
     expect after.faults == before.faults.map(each => each.filter(fault => not excused.has(fault)))
   }

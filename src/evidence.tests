@@ -2,9 +2,9 @@ import ./mirrors
 import ./samples { comb, ticks }
 
 fn findings_in(puzzle: puzzles.Puzzle) -> List<Finding> {
-  orientations = mirrors.orientations(puzzle.mirrors)
+  orientations = mirrors.orientations(puzzle.settings.mirrors)
   rules = Rules { orientations, parts_stand_apart: false }
-  weigh(puzzle.examples, rules, puzzle.allows_gaps, puzzle.unwritten)
+  weigh(puzzle.examples, rules, puzzle.settings.allows_gaps, puzzle.settings.unwritten)
 }
 
 // Gives each feature's status, matches and twins.

@@ -29,7 +29,12 @@ pub spec fn is_readable(symbol: Symbol, finding: Finding, rules: Rules) -> Bool 
 
 // The symbol doesn't leave out the feature while it has a shape that matches it, listed or not.
 pub spec fn has_no_stray_match(symbol: Symbol, feature: Str, puzzle: Puzzle, rules: Rules) -> Bool {
-  search = Search { examples: puzzle.examples, feature, rules, allows_gaps: puzzle.allows_gaps }
+  search = Search {
+    examples: puzzle.examples,
+    feature,
+    rules,
+    allows_gaps: puzzle.settings.allows_gaps,
+  }
 
   symbol.features.has(feature) or not search.has_match_in(symbol.shape)
 }
@@ -119,7 +124,7 @@ pub spec fn is_shown_step(step: Stroke, examples: [Symbol], rules: Rules) -> Boo
 // An ambiguous feature does no harm if each of its matches leads to the right answer.
 fn feature_fault(symbol: Symbol, finding: Finding, puzzle: Puzzle, rules: Rules) -> Fault? {
   proved require rules.are_closed()
-  proved require finding.is_right(puzzle.examples, rules, puzzle.allows_gaps)
+  proved require finding.is_right(puzzle.examples, rules, puzzle.settings.allows_gaps)
   claim (result is none) == shows_feature_fairly(symbol, finding, puzzle, rules)
 
   feature = finding.feature
@@ -135,7 +140,12 @@ fn feature_fault(symbol: Symbol, finding: Finding, puzzle: Puzzle, rules: Rules)
     }
 
     // A listed match stands for its pieces, and a solver could go by any of them that matches.
-    search = Search { examples: puzzle.examples, feature, rules, allows_gaps: puzzle.allows_gaps }
+    search = Search {
+      examples: puzzle.examples,
+      feature,
+      rules,
+      allows_gaps: puzzle.settings.allows_gaps,
+    }
 
     pieces = search.matches_in(symbol.shape, finding.matches)
     return if pieces.is_empty() { none } else { :matching_pieces(feature, pieces) }
@@ -229,7 +239,7 @@ pub fn faults(
 ) -> List<Fault> {
   proved require rules.are_closed()
   proved require every finding in findings {
-    finding.is_right(puzzle.examples, rules, puzzle.allows_gaps)
+    finding.is_right(puzzle.examples, rules, puzzle.settings.allows_gaps)
   }
 
   claim result.is_empty() == is_fair(symbol, puzzle, findings, fillers, rules)

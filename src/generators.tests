@@ -2,7 +2,7 @@
 import random
 import ./grid { Point, Stroke }
 import ./mirrors { Mirror }
-import ./puzzles { Puzzle, Symbol }
+import ./puzzles { Puzzle, Settings, Symbol }
 import ./samples { scribble, shape, spaced_letters }
 import ./shapes { Shape }
 
@@ -35,8 +35,10 @@ pub fn invent_puzzle(edit rng: random.Rng) -> Puzzle {
   if not has_a_feature(symbols[..6]) { return invent_puzzle(edit rng) }
 
   Puzzle {
-    mirrors: Mirror.all.filter(_ => rng.below(5) == 0),
-    allows_gaps: rng.below(4) == 0,
+    settings: Settings {
+      mirrors: Mirror.all.filter(_ => rng.below(5) == 0),
+      allows_gaps: rng.below(4) == 0,
+    },
     examples: symbols[..6],
     tests: symbols[6..],
   }
@@ -67,8 +69,10 @@ pub fn scribble_puzzle(edit rng: random.Rng) -> Puzzle {
   })
 
   Puzzle {
-    mirrors: Mirror.all.filter(_ => rng.below(8) == 0),
-    allows_gaps: rng.below(4) == 0,
+    settings: Settings {
+      mirrors: Mirror.all.filter(_ => rng.below(8) == 0),
+      allows_gaps: rng.below(4) == 0,
+    },
     examples,
     tests,
   }
@@ -78,8 +82,8 @@ pub fn scribble_puzzle(edit rng: random.Rng) -> Puzzle {
 // apart.
 pub fn spaced_puzzle(edit rng: random.Rng) -> Puzzle {
   var puzzle = scribble_puzzle(edit rng)
-  puzzle.parts_stand_apart = true
-  puzzle.allows_gaps = rng.below(2) == 0
+  puzzle.settings.parts_stand_apart = true
+  puzzle.settings.allows_gaps = rng.below(2) == 0
   for edit example in puzzle.examples { example.shape = spaced_letters(edit rng, 1 + rng.below(3)) }
   for edit symbol in puzzle.tests {
     source = puzzle.examples[rng.below(puzzle.examples.size)]
@@ -105,9 +109,11 @@ pub fn chained_puzzle(edit rng: random.Rng) -> Puzzle {
 
   rng.shuffle(edit examples)
   Puzzle {
-    mirrors: Mirror.all.filter(_ => rng.below(8) == 0),
-    allows_gaps: rng.below(3) == 0,
-    parts_stand_apart,
+    settings: Settings {
+      mirrors: Mirror.all.filter(_ => rng.below(8) == 0),
+      allows_gaps: rng.below(3) == 0,
+      parts_stand_apart,
+    },
     examples,
   }
 }
@@ -132,8 +138,10 @@ pub fn crowded_puzzle(edit rng: random.Rng) -> Puzzle {
     "example crowded: a, b, c, d, y\n0,0 2,1; {Shape.of(steps[..5 + rng.below(2)]).outline()}"
   Puzzle {
     ..puzzles.read("{nested_examples}\n{crowded}"),
-    mirrors: Mirror.all.filter(mirror => mirror == :diagonal or rng.below(3) == 0),
-    allows_gaps: rng.below(2) == 0,
+    settings: Settings {
+      mirrors: Mirror.all.filter(mirror => mirror == :diagonal or rng.below(3) == 0),
+      allows_gaps: rng.below(2) == 0,
+    },
   }
 }
 
@@ -149,7 +157,7 @@ pub fn with_unwritten(take puzzle: Puzzle, edit rng: random.Rng) -> Puzzle {
   }
 
   for feature in ["u", "x", "y", "z", "f0", "f1"] {
-    if rng.below(3) > 0 { puzzle.unwritten.push(feature) }
+    if rng.below(3) > 0 { puzzle.settings.unwritten.push(feature) }
   }
 
   puzzle
@@ -157,10 +165,10 @@ pub fn with_unwritten(take puzzle: Puzzle, edit rng: random.Rng) -> Puzzle {
 
 // Writes the puzzle's file, with each symbol drawn by the strokes that `draw` gives.
 pub fn file_of(puzzle: Puzzle, draw: fn(Shape) -> List<Stroke>) -> Text {
-  var file = if puzzle.allows_gaps { "allow gaps\n" } else { "" }
-  if puzzle.parts_stand_apart { file.add("parts stand apart\n") }
-  for feature in puzzle.unwritten { file.add("unwritten {feature}\n") }
-  for mirror in puzzle.mirrors { file.add("mirror {mirror.word}\n") }
+  var file = if puzzle.settings.allows_gaps { "allow gaps\n" } else { "" }
+  if puzzle.settings.parts_stand_apart { file.add("parts stand apart\n") }
+  for feature in puzzle.settings.unwritten { file.add("unwritten {feature}\n") }
+  for mirror in puzzle.settings.mirrors { file.add("mirror {mirror.word}\n") }
   for index, symbol in puzzle.examples + puzzle.tests {
     kind = if index < puzzle.examples.size { "example" } else { "test" }
     file.add("{kind} {symbol.name}: {symbol.features.join(", ")}\n")
@@ -175,7 +183,7 @@ pub fn file_of(puzzle: Puzzle, draw: fn(Shape) -> List<Stroke>) -> Text {
 // Moves each symbol, mirrors some of them if that's permitted, and shuffles the examples.
 pub fn rearranged(puzzle: Puzzle, edit rng: random.Rng) -> Puzzle {
   var moved = puzzles.read(file_of(puzzle, drawn => {
-    sign = if puzzle.mirrors.has(:left_right) { 1 - 2 * rng.below(2) } else { 1 }
+    sign = if puzzle.settings.mirrors.has(:left_right) { 1 - 2 * rng.below(2) } else { 1 }
     offset = rng.below(200) - 100
     drawn.strokes().map(
       stroke => Stroke.between(

@@ -1,16 +1,16 @@
 import random
 import ./mirrors { Mirror }
 import ./model
-import ./puzzles { Puzzle }
+import ./puzzles { Puzzle, Settings }
 import ./samples { Line, scribble, spaced_letters, strokes_of }
 
 fn search_for_x(puzzle: Puzzle) -> List<Shape> {
-  orientations = mirrors.orientations(puzzle.mirrors)
+  orientations = mirrors.orientations(puzzle.settings.mirrors)
   Search {
     examples: puzzle.examples,
     feature: "x",
-    rules: Rules { orientations, parts_stand_apart: puzzle.parts_stand_apart },
-    allows_gaps: puzzle.allows_gaps,
+    rules: Rules { orientations, parts_stand_apart: puzzle.settings.parts_stand_apart },
+    allows_gaps: puzzle.settings.allows_gaps,
   }.largest_matches()
 }
 
@@ -54,10 +54,7 @@ test "strokes that don't touch are one part only if gaps are allowed" {
   expect matches_of_x("allow gaps\n" + file) == ["0,0 1,0; 0,1 1,1"]
 }
 
-fn matches_apart(file: Str) -> List<Text> {
-  search_for_x(Puzzle { ..puzzles.read(file), parts_stand_apart: true })
-    .map(shape => shape.outline())
-}
+fn matches_apart(file: Str) -> List<Text> { matches_of_x("parts stand apart\n" + file) }
 
 test "when parts stand apart, a longer line neither spoils a match nor makes one" {
   expect matches_apart("example 1: x\n0,0 1,0\nexample 2:\n0,0 2,0") == ["0,0 1,0"]
@@ -77,7 +74,7 @@ test "when parts stand apart, a match with gaps has just the whole groups that a
 }
 
 fn expect_the_model_to_agree(puzzle: Puzzle) {
-  settings = model.settings_of(puzzle)
+  settings = puzzle.settings
   found = search_for_x(puzzle).map(model.ink_of)
   expected = model.all_matches(
     puzzle.examples.map(example => model.Example {
@@ -85,7 +82,6 @@ fn expect_the_model_to_agree(puzzle: Puzzle) {
       has_feature: example.features.has("x"),
     }),
     settings,
-    puzzle.allows_gaps,
   )
 
   for ink in expected {
@@ -106,7 +102,8 @@ test "the search agrees with trying every subset of an example" (seed: u32, allo
     Symbol { name: "{i}", features, shape: scribble(edit rng, 4 + 5 * features.size) }
   })
 
-  expect_the_model_to_agree(Puzzle { mirrors: permitted, allows_gaps, examples })
+  settings = Settings { mirrors: permitted, allows_gaps }
+  expect_the_model_to_agree(Puzzle { settings, examples })
 }
 
 test "the search for parts that stand apart agrees with trying every subset" (
@@ -120,12 +117,8 @@ test "the search for parts that stand apart agrees with trying every subset" (
     Symbol { name: "{i}", features, shape: spaced_letters(edit rng, 2 + 2 * features.size) }
   })
 
-  expect_the_model_to_agree(Puzzle {
-    mirrors: permitted,
-    allows_gaps,
-    parts_stand_apart: true,
-    examples,
-  })
+  settings = Settings { mirrors: permitted, allows_gaps, parts_stand_apart: true }
+  expect_the_model_to_agree(Puzzle { settings, examples })
 }
 
 // Strokes on this grid are up to three steps long, so they can slide along each other.

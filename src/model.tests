@@ -1,16 +1,10 @@
 // A slow, plain version of the rules, which calls none of the code that it's compared with.
 import ./mirrors { Mirror }
-import ./puzzles { Puzzle, Symbol }
+import ./puzzles { Puzzle, Settings, Symbol }
 import ./shapes { Shape }
 
 pub type Spot = (Int, Int)
 pub type Ink = List<(Spot, Spot)>
-
-pub data Settings { permitted: [Mirror], is_apart: Bool }
-
-pub fn settings_of(puzzle: Puzzle) -> Settings {
-  Settings { permitted: puzzle.mirrors, is_apart: puzzle.parts_stand_apart }
-}
 
 pub fn ink_of(shape: Shape) -> Ink {
   shape.steps.map(step => ((Int(step.from.x), Int(step.from.y)), (Int(step.to.x), Int(step.to.y))))
@@ -44,7 +38,7 @@ fn reflections(ink: Ink, permitted: [Mirror]) -> List<Ink> {
 // both are drawn between 0,0 and 3,3.
 pub fn copies(part: Ink, symbol: Ink, settings: Settings) -> List<Ink> {
   var found = List<Ink>()
-  for each in reflections(part, settings.permitted) {
+  for each in reflections(part, settings.mirrors) {
     for dx in -3..=6 {
       for dy in -3..=6 {
         if not each.all(step => symbol.has(shifted(step, dx, dy))) { continue }
@@ -53,7 +47,7 @@ pub fn copies(part: Ink, symbol: Ink, settings: Settings) -> List<Ink> {
     }
   }
 
-  found.filter(drawn => not settings.is_apart or is_clear(drawn, symbol))
+  found.filter(drawn => not settings.parts_stand_apart or is_clear(drawn, symbol))
 }
 
 // The copy touches none of the symbol's other strokes.
@@ -104,12 +98,12 @@ fn subsets_of(ink: Ink) -> List<Ink> {
 pub data Example { ink: Ink, has_feature: Bool }
 
 // Tries every subset of the steps of one example that has the feature.
-pub fn all_matches(examples: [Example], settings: Settings, allows_gaps: Bool) -> List<Ink> {
+pub fn all_matches(examples: [Example], settings: Settings) -> List<Ink> {
   first = examples.first_where(example => example.has_feature) else return []
   subsets_of(first.ink).filter(subset => {
     subset.size > 0
-      and (allows_gaps or is_connected(subset))
-      and (not settings.is_apart or is_clear(subset, first.ink))
+      and (settings.allows_gaps or is_connected(subset))
+      and (not settings.parts_stand_apart or is_clear(subset, first.ink))
       and examples.all(example => appears(subset, example.ink, settings) == example.has_feature)
   })
 }
@@ -130,7 +124,7 @@ fn matches_of(puzzle: Puzzle, feature: Str) -> List<Ink> {
     has_feature: example.features.has(feature),
   })
 
-  all_matches(examples, settings_of(puzzle), puzzle.allows_gaps)
+  all_matches(examples, puzzle.settings)
 }
 
 fn largest(matches: [Ink], settings: Settings) -> List<Ink> {
@@ -180,9 +174,9 @@ fn other_parts(puzzle: Puzzle, feature: Str) -> List<Ink> {
 fn to_list(puzzle: Puzzle, feature: Str) -> List<Ink> {
   parts = other_parts(puzzle, feature)
   matches = matches_of(puzzle, feature)
-  largest(matches, settings_of(puzzle)).flat_map(whole => {
-    spare = spare_copies(whole, matches, parts, settings_of(puzzle))
-    [whole] + remainders(whole, matches, spare, puzzle.allows_gaps)
+  largest(matches, puzzle.settings).flat_map(whole => {
+    spare = spare_copies(whole, matches, parts, puzzle.settings)
+    [whole] + remainders(whole, matches, spare, puzzle.settings.allows_gaps)
   })
 }
 
@@ -191,8 +185,8 @@ pub fn cut_short_features(puzzle: Puzzle) -> List<Text> {
   features_of(puzzle).filter(feature => {
     parts = other_parts(puzzle, feature)
     matches = matches_of(puzzle, feature)
-    largest(matches, settings_of(puzzle))
-      .any(whole => spare_copies(whole, matches, parts, settings_of(puzzle)).size > 10)
+    largest(matches, puzzle.settings)
+      .any(whole => spare_copies(whole, matches, parts, puzzle.settings).size > 10)
   })
 }
 
@@ -201,7 +195,7 @@ pub fn listed_shapes(puzzle: Puzzle) -> Map<Text, List<Ink>> {
   Map.of(features_of(puzzle), feature => {
     var listed = List<Ink>()
     for ink in to_list(puzzle, feature) {
-      if not listed.any(other => is_copy(ink, other, settings_of(puzzle))) { listed.push(ink) }
+      if not listed.any(other => is_copy(ink, other, puzzle.settings)) { listed.push(ink) }
     }
 
     (feature, listed)
@@ -218,7 +212,7 @@ pub fn is_inferred(puzzle: Puzzle, listed: Map<Text, List<Ink>>, feature: Str) -
 }
 
 pub fn is_unwritten(puzzle: Puzzle, listed: Map<Text, List<Ink>>, feature: Str) -> Bool {
-  listed[feature].is_empty() and puzzle.unwritten.has(feature)
+  listed[feature].is_empty() and puzzle.settings.unwritten.has(feature)
 }
 
 pub fn unexplained(symbol: Symbol, listed: Map<Text, List<Ink>>, settings: Settings) -> Ink {
@@ -230,23 +224,23 @@ pub fn unexplained(symbol: Symbol, listed: Map<Text, List<Ink>>, settings: Setti
 pub fn is_supported(puzzle: Puzzle, listed: Map<Text, List<Ink>>, symbol: Symbol) -> Bool {
   for feature in symbol.features {
     if not listed.has(feature) { return false }
-    if listed[feature].is_empty() and not puzzle.unwritten.has(feature) { return false }
+    if listed[feature].is_empty() and not puzzle.settings.unwritten.has(feature) { return false }
     if not twins_of(puzzle, feature).all(twin => symbol.features.has(twin)) { return false }
   }
 
   for feature in features_of(puzzle) {
     for part in matches_of(puzzle, feature) {
-      if appears(part, ink_of(symbol.shape), settings_of(puzzle)) != symbol.features.has(feature) {
+      if appears(part, ink_of(symbol.shape), puzzle.settings) != symbol.features.has(feature) {
         return false
       }
     }
   }
 
-  fillers = puzzle.examples.map(example => unexplained(example, listed, settings_of(puzzle)))
-  subsets_of(unexplained(symbol, listed, settings_of(puzzle))).all(ink => {
+  fillers = puzzle.examples.map(example => unexplained(example, listed, puzzle.settings))
+  subsets_of(unexplained(symbol, listed, puzzle.settings)).all(ink => {
     not is_connected(ink)
-      or (puzzle.parts_stand_apart and not is_clear(ink, ink_of(symbol.shape)))
-      or fillers.any(filler => appears(ink, filler, settings_of(puzzle)))
+      or (puzzle.settings.parts_stand_apart and not is_clear(ink, ink_of(symbol.shape)))
+      or fillers.any(filler => appears(ink, filler, puzzle.settings))
   })
 }
 

@@ -6,12 +6,17 @@ import ./shapes { Shape }
 
 pub data Symbol { name: Text, features: List<Text>, shape: Shape }
 
-pub data Puzzle {
+// What the lines before the first symbol say.
+pub data Settings {
   mirrors: List<Mirror> = [],
   allows_gaps: Bool = false,  // Whether a part's strokes can be apart, as those of = are.
   // Whether a shape only appears where no other stroke touches it.
   parts_stand_apart: Bool = false,
   unwritten: List<Text> = [],  // The features that need no part.
+}
+
+pub data Puzzle {
+  settings: Settings = Settings {},
   examples: List<Symbol> = [],
   tests: List<Symbol> = [],
 }
@@ -86,13 +91,7 @@ type Entry {
   is_closed: Bool = false,  // A heading that's commented out has come after some of its strokes.
 }
 
-type Draft {
-  mirrors: List<Mirror> = [],
-  allows_gaps: Bool = false,
-  parts_stand_apart: Bool = false,
-  unwritten: List<Text> = [],
-  entries: Map<Text, Entry> = Map(),
-}
+type Draft { settings: Settings = Settings {}, entries: Map<Text, Entry> = Map() }
 
 fn read_mirror(word: Str) -> Mirror {
   Mirror.all.first_where(mirror => mirror.word == word) else fail Problem.unknown_mirror(word)
@@ -155,19 +154,19 @@ fn Draft.add_mirrors(edit self, words: Str) {
   if not @entries.is_empty() { fail Problem.late_setting }
   named = words.replace(",", " ").words().map(read_mirror)
   if named.is_empty() { fail Problem.no_mirror }
-  for mirror in named { @mirrors.push_unique(mirror) }
+  for mirror in named { @settings.mirrors.push_unique(mirror) }
 }
 
 fn Draft.allow(edit self, words: Str) {
   if not @entries.is_empty() { fail Problem.late_setting }
   if words != "gaps" { fail Problem.unknown_allowance }
-  @allows_gaps = true
+  @settings.allows_gaps = true
 }
 
 fn Draft.set_parts_apart(edit self, words: Str) {
   if words != "stand apart" { fail Problem.bad_parts_line }
   if not @entries.is_empty() { fail Problem.late_setting }
-  @parts_stand_apart = true
+  @settings.parts_stand_apart = true
 }
 
 fn Draft.add_unwritten(edit self, features: Str) {
@@ -175,7 +174,7 @@ fn Draft.add_unwritten(edit self, features: Str) {
   if has_stroke(features) { fail Problem.stroke_in_heading }
   named = read_features(features)
   if named.is_empty() { fail Problem.no_unwritten_feature }
-  for feature in named { @unwritten.push_unique(feature) }
+  for feature in named { @settings.unwritten.push_unique(feature) }
 }
 
 fn Draft.add_heading(edit self, heading: Str, line_number: Int, is_test: Bool) {
@@ -275,13 +274,7 @@ pub fn read(file: [u8]) -> Puzzle {
 
   draft.check_strokes()
 
-  var puzzle = Puzzle {
-    mirrors: draft.mirrors,
-    allows_gaps: draft.allows_gaps,
-    parts_stand_apart: draft.parts_stand_apart,
-    unwritten: draft.unwritten,
-  }
-
+  var puzzle = Puzzle { settings: draft.settings }
   for name, entry in draft.entries {
     symbol = Symbol { name, features: entry.features, shape: Shape.of(entry.strokes) }
     if entry.is_test { puzzle.tests.push(symbol) } else { puzzle.examples.push(symbol) }

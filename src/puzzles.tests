@@ -20,10 +20,12 @@ const sample = """
 
 test "reads each kind of line" {
   expect read(sample) == Puzzle {
-    mirrors: [:left_right, :diagonal],
-    allows_gaps: true,
-    parts_stand_apart: true,
-    unwritten: ["singular", "present tense"],
+    settings: Settings {
+      mirrors: [:left_right, :diagonal],
+      allows_gaps: true,
+      parts_stand_apart: true,
+      unwritten: ["singular", "present tense"],
+    },
     examples: [
       Symbol {
         name: "big river",
@@ -92,8 +94,10 @@ test "a mistake in a heading or a setting is refused with its line" {
 
 test "parts stand apart only if a line says so, and it may say so twice" {
   symbol = "example 1: x\n0,0 1,0"
-  expect not read(symbol).parts_stand_apart
-  expect read("parts stand apart\nparts  stand apart  # again\n" + symbol).parts_stand_apart
+  expect not read(symbol).settings.parts_stand_apart
+  expect read(
+    "parts stand apart\nparts  stand apart  # again\n" + symbol
+  ).settings.parts_stand_apart
 }
 
 test "a line that starts with 'parts' and isn't the setting is refused, wherever it is" {
@@ -104,9 +108,10 @@ test "a line that starts with 'parts' and isn't the setting is refused, wherever
 
 test "lines of unwritten features add up, and may repeat each other" {
   symbol = "example 1: x\n0,0 1,0"
-  expect read(symbol).unwritten == []
-  expect read("unwritten e\u{301}, x\nallow gaps\nunwritten X, \u{e9}\n" + symbol).unwritten
-    == ["\u{e9}", "x", "X"]
+  expect read(symbol).settings.unwritten == []
+  expect read(
+    "unwritten e\u{301}, x\nallow gaps\nunwritten X, \u{e9}\n" + symbol
+  ).settings.unwritten == ["\u{e9}", "x", "X"]
 }
 
 test "a list of unwritten features can't be empty or late" {

@@ -36,7 +36,9 @@ fn shape_lines(label: Str, shape: Shape) -> Text {
 
 fn finding_lines(puzzle: Puzzle, finding: Finding) -> Text {
   claim if finding.is_cut_short { result.contains(cut_short_line) }
-  claim if finding.has_hint { result.contains(hint_line(puzzle.parts_stand_apart)) }
+  claim if finding.has_hint {
+    result.contains(hint_line(puzzle.settings.parts_stand_apart))
+  }
 
   names = puzzle.examples
     .filter(example => example.features.has(finding.feature))
@@ -47,7 +49,7 @@ fn finding_lines(puzzle: Puzzle, finding: Finding) -> Text {
     text.add("    No shape appears in exactly the examples that have it.\n")
   }
 
-  if finding.has_hint { text.add(hint_line(puzzle.parts_stand_apart)) }
+  if finding.has_hint { text.add(hint_line(puzzle.settings.parts_stand_apart)) }
   if names.size == puzzle.examples.size { text.add("    No example is without it.\n") }
   if not finding.twins.is_empty() {
     text.add("    It's in just the same examples as {quoted(finding.twins)}.\n")

@@ -75,8 +75,9 @@ test "a feature has a hint just when the model gives it a part with the setting 
 ) {
   var rng = random.new(seed)
   for _ in 0..2 {
-    touching = Puzzle { ..spaced_puzzle(edit rng), parts_stand_apart: false }
-    apart = Puzzle { ..touching, parts_stand_apart: true }
+    apart = spaced_puzzle(edit rng)
+    var touching = copy apart
+    touching.settings.parts_stand_apart = false
     var need_apart = List<(Text, Text)>(), need_touching = List<(Text, Text)>()
     listed_apart = model.listed_shapes(apart)
     for feature, listed in model.listed_shapes(touching) {

@@ -1,6 +1,7 @@
 import random
 import ./mirrors { Mirror }
 import ./model
+import ./puzzles { Settings }
 import ./samples { Line, shape, spaced_letters, strokes_of }
 
 test "aligned halves are the same as the whole" {
@@ -79,7 +80,7 @@ test "two reflections make a turn" {
 
 test "each set of reflections permits just the orientations that the model's does" {
   permitted = Mirror.all.filter(_ => each(false, true))
-  settings = model.Settings { permitted, is_apart: false }
+  settings = Settings { mirrors: permitted }
   turned = ["0,0 0,2 1,2", "0,0 1,0 1,2", "0,1 2,1 2,0", "0,1 0,0 2,0"]
   for drawn in turned + Mirror.all.map(mirror => image(mirror)) {
     expect appears("0,0 0,2 1,2", drawn, permitted)
@@ -95,7 +96,7 @@ test "finding a shape agrees with trying every shift" (
   small = Shape.of(strokes_of(part))
   large = Shape.of(strokes_of(symbol))
   orientations = mirrors.orientations(permitted)
-  settings = model.Settings { permitted, is_apart: false }
+  settings = Settings { mirrors: permitted }
   expect small.appears_in(large, Rules { orientations, parts_stand_apart: false })
     == model.appears(model.ink_of(small), model.ink_of(large), settings)
 }
@@ -122,9 +123,9 @@ test "the copies that stand clear are those of trying every shift" (seed: u32) {
   symbol = spaced_letters(edit rng, 4)
   for count in [1, 1, 1, 2, 2, 2] {
     part = spaced_letters(edit rng, count)
-    expected = model.copies(model.ink_of(part), model.ink_of(symbol), model.Settings {
-      permitted,
-      is_apart: true,
+    expected = model.copies(model.ink_of(part), model.ink_of(symbol), Settings {
+      mirrors: permitted,
+      parts_stand_apart: true,
     })
 
     found = symbol.copies_of(part, rules).map(drawn => model.ink_of(drawn).sorted())

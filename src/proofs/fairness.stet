@@ -188,8 +188,8 @@ pub proof fn every_match_agrees(
   rules: Rules,
 ) {
   require rules.are_closed(), shows_feature_fairly(symbol, finding, puzzle, rules)
-  require finding.is_right(puzzle.examples, rules, puzzle.allows_gaps)
-  require matching.is_part(part, puzzle.allows_gaps),
+  require finding.is_right(puzzle.examples, rules, puzzle.settings.allows_gaps)
+  require matching.is_part(part, puzzle.settings.allows_gaps),
     matching.is_match(part, puzzle.examples, finding.feature, rules)
   claim part.occurs_in(symbol.shape, rules) == symbol.features.has(finding.feature)
 
