@@ -4,7 +4,7 @@ part of matching
 pub fn Search.has_match(self) -> Bool {
   proved require @rules.are_closed(), any example in @examples { example.features.has(@feature) }
   claim result == any part: Shape {
-    is_part(part, @allows_gaps) and is_match(part, @examples, @feature, @rules)
+    is_part(part, @rules) and is_match(part, @examples, @feature, @rules)
   }
 
   // Whole groups are quick to search, however fine the grid is.
@@ -27,13 +27,13 @@ pub fn Search.has_match(self) -> Bool {
 
   if shown.any(example => @is_seen_without_feature(example.shape)) { return false }
   if @has_obvious_match(smallest.shape) { return true }
-  if @allows_gaps { @has_matching_steps(smallest.shape) } else { @has_largest_match() }
+  if @rules.allows_gaps { @has_matching_steps(smallest.shape) } else { @has_largest_match() }
 }
 
 fn Search.has_largest_match(self) -> Bool {
   proved require @rules.are_closed(), any example in @examples { example.features.has(@feature) }
   claim result == any part: Shape {
-    is_part(part, @allows_gaps) and is_match(part, @examples, @feature, @rules)
+    is_part(part, @rules) and is_match(part, @examples, @feature, @rules)
   }
 
   not @largest_matches().is_empty()
@@ -43,7 +43,7 @@ fn Search.has_largest_match(self) -> Bool {
 fn Search.has_obvious_match(self, shape: Shape) -> Bool {
   claim if result {
     any part: Shape {
-      is_part(part, @allows_gaps) and is_match(part, @examples, @feature, @rules)
+      is_part(part, @rules) and is_match(part, @examples, @feature, @rules)
     }
   }
 

@@ -2,7 +2,6 @@
 import ./evidence { Finding }
 import ./fairness { Fault }
 import ./matching
-import ./mirrors
 import ./puzzles { Puzzle }
 import ./shapes { Rules, Shape }
 
@@ -14,13 +13,8 @@ pub data Outcome {
 
 pub fn check(puzzle: Puzzle) -> Outcome {
   // These claims count the reflections that the puzzle permits, and no others.
-  spec reached = mirrors.orientations(puzzle.settings.mirrors)
-  spec permitted = Rules {
-    orientations: reached,
-    parts_stand_apart: puzzle.settings.parts_stand_apart,
-  }
-
-  claim mirrors.are_permitted(reached, puzzle.settings.mirrors)
+  spec permitted = puzzle.settings.rules()
+  claim puzzle.settings.are_followed_by(permitted)
 
   claim result.faults.size == puzzle.tests.size
 
@@ -33,9 +27,7 @@ pub fn check(puzzle: Puzzle) -> Outcome {
 
   claim identical(
     result.findings,
-    evidence.weigh(
-      puzzle.examples, permitted, puzzle.settings.allows_gaps, puzzle.settings.unwritten,
-    ),
+    evidence.weigh(puzzle.examples, permitted, puzzle.settings.unwritten),
   )
   claim evidence.covers_features(result.findings, puzzle.examples)
 
@@ -43,7 +35,7 @@ pub fn check(puzzle: Puzzle) -> Outcome {
   // is.
   claim every finding in result.findings {
     every part: Shape {
-      if matching.is_part(part, puzzle.settings.allows_gaps)
+      if matching.is_part(part, permitted)
           and matching.is_match(part, puzzle.examples, finding.feature, permitted) {
         any listed in finding.matches { part.occurs_in(listed, permitted) }
       }
@@ -51,32 +43,25 @@ pub fn check(puzzle: Puzzle) -> Outcome {
   }
 
   claim every finding in result.findings {
-    finding.has_right_status(puzzle.examples, permitted, puzzle.settings.allows_gaps)
+    finding.has_right_status(puzzle.examples, permitted)
   } by {
-    evidence.status_follows(finding, puzzle.examples, permitted, puzzle.settings.allows_gaps)
+    evidence.status_follows(finding, puzzle.examples, permitted)
   }
 
   // A feature is let off having a part exactly when the puzzle names it, and no shape matches it.
   claim every finding in result.findings {
     (finding.status() == :unwritten)
       == (puzzle.settings.unwritten.has(finding.feature)
-        and not evidence.can_match(
-          puzzle.examples, finding.feature, permitted, puzzle.settings.allows_gaps,
-        ))
+        and not evidence.can_match(puzzle.examples, finding.feature, permitted))
   }
 
   // A feature gets a hint exactly when it has no part, and would have one with the setting changed.
-  spec changed = Rules {
-    orientations: reached,
-    parts_stand_apart: not puzzle.settings.parts_stand_apart,
-  }
+  spec changed = Rules { ..permitted, parts_stand_apart: not permitted.parts_stand_apart }
 
   claim every finding in result.findings {
     finding.has_hint
       == (finding.status() is :unmatched | :unwritten
-        and evidence.can_match(
-          puzzle.examples, finding.feature, changed, puzzle.settings.allows_gaps,
-        ))
+        and evidence.can_match(puzzle.examples, finding.feature, changed))
   }
 
   // No test symbol passes with a feature that the solver was never shown.
@@ -109,14 +94,14 @@ pub fn check(puzzle: Puzzle) -> Outcome {
     every finding in result.findings {
       every part: Shape {
         if result.faults[at].is_empty()
-            and matching.is_part(part, puzzle.settings.allows_gaps)
+            and matching.is_part(part, permitted)
             and matching.is_match(part, puzzle.examples, finding.feature, permitted) {
           part.occurs_in(symbol.shape, permitted) == symbol.features.has(finding.feature)
         }
       }
     }
   } by {
-    fairness.every_match_agrees(symbol, finding, part, puzzle, permitted)
+    fairness.every_match_agrees(symbol, finding, part, puzzle.examples, permitted)
   }
 
   // No test symbol passes if it has just one of two features that are only shown together.
@@ -129,7 +114,9 @@ pub fn check(puzzle: Puzzle) -> Outcome {
       }
     }
   } by {
-    fairness.twins_stay_together(symbol, puzzle, result.findings, result.fillers, permitted)
+    fairness.twins_stay_together(
+      symbol, puzzle.examples, result.findings, result.fillers, permitted,
+    )
   }
 
   // No test symbol passes with a step that's in no example.
@@ -146,7 +133,7 @@ pub fn check(puzzle: Puzzle) -> Outcome {
   // Every fair test symbol passes, and no other does.
   claim every at, symbol in puzzle.tests {
     result.faults[at].is_empty()
-      == fairness.is_fair(symbol, puzzle, result.findings, result.fillers, permitted)
+      == fairness.is_fair(symbol, puzzle.examples, result.findings, result.fillers, permitted)
   }
 
   claim result.fillers.size == puzzle.examples.size and every at, example in puzzle.examples {
@@ -168,9 +155,7 @@ pub fn check(puzzle: Puzzle) -> Outcome {
       }
     }
   } by {
-    evidence.match_stands_alone(
-      finding, shape, puzzle.examples, at, permitted, puzzle.settings.allows_gaps,
-    )
+    evidence.match_stands_alone(finding, shape, puzzle.examples, at, permitted)
   }
 
   claim every at, example in puzzle.examples {
@@ -205,12 +190,16 @@ pub fn check(puzzle: Puzzle) -> Outcome {
     shapes.copy_is_untouched(shape, symbol.shape, permitted)
   }
 
-  orientations = mirrors.orientations(puzzle.settings.mirrors)
-  rules = Rules { orientations, parts_stand_apart: puzzle.settings.parts_stand_apart }
-  findings =
-    evidence.weigh(puzzle.examples, rules, puzzle.settings.allows_gaps, puzzle.settings.unwritten)
+  rules = puzzle.settings.rules()
+  findings = evidence.weigh(puzzle.examples, rules, puzzle.settings.unwritten)
   fillers = puzzle.examples.map(example => fairness.leftover(example.shape, findings, rules))
-  faults = puzzle.tests.map(symbol => fairness.faults(symbol, puzzle, findings, fillers, rules))
+
+  // The prover can't follow this call inside a `map`.
+  var faults = List<List<Fault>>()
+  for symbol in puzzle.tests {
+    faults.push(fairness.faults(symbol, puzzle.examples, findings, fillers, rules))
+  }
+
   Outcome { findings, fillers, faults }
 }
 

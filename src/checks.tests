@@ -35,15 +35,12 @@ fn expect_same_outcome(puzzle: Puzzle, moved: Puzzle) {
   expect after.faults.map(each => each.is_empty()) == before.faults.map(each => each.is_empty())
   expect after.has_enough_evidence() == before.has_enough_evidence()
 
-  orientations = mirrors.orientations(puzzle.settings.mirrors)
+  rules = puzzle.settings.rules()
   listed = Map.of(after.findings, finding => (finding.feature, finding.matches))
   for finding in before.findings {
     expect listed[finding.feature].size == finding.matches.size
     for part in finding.matches {
-      expect listed[finding.feature].any(other => other.is_copy_of(part, Rules {
-        orientations,
-        parts_stand_apart: puzzle.settings.parts_stand_apart,
-      }))
+      expect listed[finding.feature].any(other => other.is_copy_of(part, rules))
     }
   }
 }

@@ -157,8 +157,8 @@ fn add_unlisted(edit listed: List<Shape>, pieces: [Shape], rules: Rules) {
 }
 
 // Says what a finding has to hold, whatever search produced it.
-pub spec fn Finding.is_right(self, examples: [Symbol], rules: Rules, allows_gaps: Bool) -> Bool {
-  search = Search { examples, feature: @feature, rules, allows_gaps }
+pub spec fn Finding.is_right(self, examples: [Symbol], rules: Rules) -> Bool {
+  search = Search { examples, feature: @feature, rules }
   search.are_matches(@matches)
     and search.is_complete(@matches)
     and every shape in @matches { search.is_from_first_example(shape) }
@@ -190,17 +190,16 @@ fn twins_of(examples: [Symbol], features: [Text], feature: Str) -> List<Text> {
 }
 
 // Some shape would match the feature under these rules.
-pub spec fn can_match(examples: [Symbol], feature: Str, rules: Rules, allows_gaps: Bool) -> Bool {
+pub spec fn can_match(examples: [Symbol], feature: Str, rules: Rules) -> Bool {
   opaque
   any part: Shape {
-    matching.is_part(part, allows_gaps) and matching.is_match(part, examples, feature, rules)
+    matching.is_part(part, rules) and matching.is_match(part, examples, feature, rules)
   }
 }
 
 fn matches_other_way(search: Search) -> Bool {
   proved require search.rules.are_closed(), is_shown(search.examples, search.feature)
-  claim result
-    == can_match(search.examples, search.feature, search.rules.other_way(), search.allows_gaps)
+  claim result == can_match(search.examples, search.feature, search.rules.other_way())
 
   Search { ..search, rules: search.rules.other_way() }.has_match()
 }
@@ -278,9 +277,9 @@ fn times_shown(examples: [Symbol], feature: Str) -> Int {
 }
 
 // Returns each feature's finding, as if none were named as unwritten.
-fn findings_by_feature(examples: [Symbol], rules: Rules, allows_gaps: Bool) -> Map<Text, Finding> {
+fn findings_by_feature(examples: [Symbol], rules: Rules) -> Map<Text, Finding> {
   proved require rules.are_closed()
-  claim are_found(result, examples, rules, allows_gaps)
+  claim are_found(result, examples, rules)
   claim every example in examples {
     every feature in example.features { result.has(feature) }
   }
@@ -293,9 +292,9 @@ fn findings_by_feature(examples: [Symbol], rules: Rules, allows_gaps: Bool) -> M
     invariant every other: Text { findings.has(other) == commonest_first[..at].has(other) }
 
     // Each finding so far has had all of its companions' listed shapes taken out.
-    invariant are_found(findings, examples, rules, allows_gaps)
+    invariant are_found(findings, examples, rules)
 
-    search = Search { examples, feature, rules, allows_gaps }
+    search = Search { examples, feature, rules }
     prove every other: Text {
       if comes_with(examples, feature, other) { findings.has(other) }
     } by {
@@ -316,21 +315,15 @@ fn findings_by_feature(examples: [Symbol], rules: Rules, allows_gaps: Bool) -> M
 }
 
 // Returns a finding for each feature of the examples, in the order that they first come up.
-pub fn weigh(
-  examples: [Symbol],
-  rules: Rules,
-  allows_gaps: Bool,
-  unwritten: [Text],
-) -> List<Finding> {
+pub fn weigh(examples: [Symbol], rules: Rules, unwritten: [Text]) -> List<Finding> {
   proved require rules.are_closed()
   claim covers_features(result, examples)
-  claim every finding in result { finding.is_right(examples, rules, allows_gaps) }
+  claim every finding in result { finding.is_right(examples, rules) }
   claim every finding in result { finding.needs_no_part == unwritten.has(finding.feature) }
 
   claim every finding in result {
     finding.has_hint
-      == (finding.matches.is_empty()
-        and can_match(examples, finding.feature, rules.other_way(), allows_gaps))
+      == (finding.matches.is_empty() and can_match(examples, finding.feature, rules.other_way()))
   }
 
   // A feature is never inferred unless some example tells it apart from each of the others.
@@ -353,15 +346,15 @@ pub fn weigh(
   // If it does, what's left of its largest matches without any shape that's listed for that feature
   // is listed too. So is what's left without several, unless the list is marked as cut short.
   claim every finding in result {
-    search = Search { examples, feature: finding.feature, rules, allows_gaps }
+    search = Search { examples, feature: finding.feature, rules }
     every parts: List<Shape> {
       if are_companion_parts(parts, search, result) {
         takes_out(search, finding.matches, finding.is_cut_short, parts)
       }
     }
   } by {
-    spec own = Search { examples, feature: finding.feature, rules, allows_gaps }
-    spec found = findings_by_feature(examples, rules, allows_gaps)
+    spec own = Search { examples, feature: finding.feature, rules }
+    spec found = findings_by_feature(examples, rules)
     prove every other in result {
       found.has(other.feature) and identical(found[other.feature].matches, other.matches)
     }
@@ -376,24 +369,24 @@ pub fn weigh(
   // So a feature is never inferred if its shape still matches without one of those.
   claim every finding in result {
     every other in result {
-      search = Search { examples, feature: finding.feature, rules, allows_gaps }
+      search = Search { examples, feature: finding.feature, rules }
       if finding.status() == :inferred and comes_with(examples, finding.feature, other.feature) {
         every part in other.matches { not search.matches_without(finding.matches[0], part) }
       }
     }
   } by {
-    spec own = Search { examples, feature: finding.feature, rules, allows_gaps }
+    spec own = Search { examples, feature: finding.feature, rules }
     prove are_companion_parts(other.matches, own, result)
     lone_shape_needs_each_part(own, finding.matches, finding.is_cut_short, other.matches)
   }
 
   // A feature's place, shapes and twins don't depend on what's named as unwritten.
   claim result.size == features_of(examples).size and every at, finding in result {
-    plain = findings_by_feature(examples, rules, allows_gaps)[features_of(examples)[at]]
+    plain = findings_by_feature(examples, rules)[features_of(examples)[at]]
     identical(finding, Finding { ..plain, needs_no_part: finding.needs_no_part })
   }
 
-  findings = findings_by_feature(examples, rules, allows_gaps)
+  findings = findings_by_feature(examples, rules)
   features_of(examples).map(feature => {
     Finding { ..findings[feature], needs_no_part: unwritten.has(feature) }
   })
@@ -401,15 +394,10 @@ pub fn weigh(
 
 // A feature is inferred exactly when neither another shape nor another feature competes for it, and
 // is said to have no part exactly when no shape matches it.
-pub spec fn Finding.has_right_status(
-  self,
-  examples: [Symbol],
-  rules: Rules,
-  allows_gaps: Bool,
-) -> Bool {
+pub spec fn Finding.has_right_status(self, examples: [Symbol], rules: Rules) -> Bool {
   has_twin = any other: Text { are_twins(examples, @feature, other) }
   has_match = any part: Shape {
-    matching.is_part(part, allows_gaps) and matching.is_match(part, examples, @feature, rules)
+    matching.is_part(part, rules) and matching.is_match(part, examples, @feature, rules)
   }
 
   match @status() {
@@ -419,22 +407,17 @@ pub spec fn Finding.has_right_status(
   }
 }
 
-pub proof fn status_follows(finding: Finding, examples: [Symbol], rules: Rules, allows_gaps: Bool) {
-  require finding.is_right(examples, rules, allows_gaps)
-  claim finding.has_right_status(examples, rules, allows_gaps)
+pub proof fn status_follows(finding: Finding, examples: [Symbol], rules: Rules) {
+  require finding.is_right(examples, rules)
+  claim finding.has_right_status(examples, rules)
 }
 
 // Whichever features are named as unwritten, each feature has the same shapes as if none were. It
 // has the same verdict too, unless it's named and has no part.
-pub proof fn naming_changes_no_other(
-  examples: [Symbol],
-  rules: Rules,
-  allows_gaps: Bool,
-  unwritten: [Text],
-) {
+pub proof fn naming_changes_no_other(examples: [Symbol], rules: Rules, unwritten: [Text]) {
   require rules.are_closed()
-  claim if weigh(examples, rules, allows_gaps, unwritten) returns named {
-    if weigh(examples, rules, allows_gaps, []) returns plain {
+  claim if weigh(examples, rules, unwritten) returns named {
+    if weigh(examples, rules, []) returns plain {
       named.size == plain.size and every at, finding in named {
         is_excused = unwritten.has(finding.feature) and plain[at].status() == :unmatched
         finding.feature == plain[at].feature
@@ -451,9 +434,8 @@ pub proof fn match_stands_alone(
   examples: [Symbol],
   at: Int,
   rules: Rules,
-  allows_gaps: Bool,
 ) {
-  require finding.is_right(examples, rules, allows_gaps), rules.parts_stand_apart
+  require finding.is_right(examples, rules), rules.parts_stand_apart
   require any listed in finding.matches { identical(listed, shape) }
   require 0 <= at < examples.size, examples[at].features.has(finding.feature)
   require every earlier in examples[..at] { not earlier.features.has(finding.feature) }

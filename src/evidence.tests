@@ -1,10 +1,7 @@
-import ./mirrors
 import ./samples { comb, ticks }
 
 fn findings_in(puzzle: puzzles.Puzzle) -> List<Finding> {
-  orientations = mirrors.orientations(puzzle.settings.mirrors)
-  rules = Rules { orientations, parts_stand_apart: false }
-  weigh(puzzle.examples, rules, puzzle.settings.allows_gaps, puzzle.settings.unwritten)
+  weigh(puzzle.examples, puzzle.settings.rules(), puzzle.settings.unwritten)
 }
 
 // Gives each feature's status, matches and twins.
@@ -40,6 +37,12 @@ test "a feature that's named as unwritten is judged as usual if a shape matches 
   expect findings_of(named + "0,0 1,0") == ["x inferred: 0,0 1,0"]
   expect findings_of(named + "0,0 1,0; 0,1 1,2") == ["x ambiguous: 0,0 1,0 | 0,1 1,2"]
   expect findings_of(named + "0,0 1,0\nexample 2: z\n0,0 1,0") == ["x unwritten: ", "z unmatched: "]
+}
+
+test "a shape inside a larger group spoils a match, unless parts stand apart" {
+  examples = "example 1: x\n0,0 1,0\nexample 2:\n0,0 2,0"
+  expect findings_of(examples) == ["x unmatched: "]
+  expect findings_of("parts stand apart\n" + examples) == ["x inferred: 0,0 1,0"]
 }
 
 const plain_x = "example 1: x\n0,0 0,2\n"

@@ -5,7 +5,7 @@ import ./evidence { Finding }
 import ./grid { Stroke }
 import ./matching { Search }
 import ./mirrors { Placement }
-import ./puzzles { Puzzle, Symbol }
+import ./puzzles { Symbol }
 import ./shapes { Rules, Shape }
 
 pub type Fault =
@@ -28,14 +28,13 @@ pub spec fn is_readable(symbol: Symbol, finding: Finding, rules: Rules) -> Bool 
 }
 
 // The symbol doesn't leave out the feature while it has a shape that matches it, listed or not.
-pub spec fn has_no_stray_match(symbol: Symbol, feature: Str, puzzle: Puzzle, rules: Rules) -> Bool {
-  search = Search {
-    examples: puzzle.examples,
-    feature,
-    rules,
-    allows_gaps: puzzle.settings.allows_gaps,
-  }
-
+pub spec fn has_no_stray_match(
+  symbol: Symbol,
+  feature: Str,
+  examples: [Symbol],
+  rules: Rules,
+) -> Bool {
+  search = Search { examples, feature, rules }
   symbol.features.has(feature) or not search.has_match_in(symbol.shape)
 }
 
@@ -85,18 +84,18 @@ pub spec fn has_only_shown_strokes(
 pub spec fn shows_feature_fairly(
   symbol: Symbol,
   finding: Finding,
-  puzzle: Puzzle,
+  examples: [Symbol],
   rules: Rules,
 ) -> Bool {
   is_readable(symbol, finding, rules)
-    and has_no_stray_match(symbol, finding.feature, puzzle, rules)
+    and has_no_stray_match(symbol, finding.feature, examples, rules)
     and keeps_twins_together(symbol, finding)
 }
 
 // The symbol needs nothing that the examples don't show.
 pub spec fn is_fair(
   symbol: Symbol,
-  puzzle: Puzzle,
+  examples: [Symbol],
   findings: [Finding],
   fillers: [Shape],
   rules: Rules,
@@ -105,7 +104,7 @@ pub spec fn is_fair(
     any finding in findings { finding.feature == feature }
   }
 
-  can_be_read = every finding in findings { shows_feature_fairly(symbol, finding, puzzle, rules) }
+  can_be_read = every finding in findings { shows_feature_fairly(symbol, finding, examples, rules) }
 
   has_known_features
     and can_be_read
@@ -122,10 +121,10 @@ pub spec fn is_shown_step(step: Stroke, examples: [Symbol], rules: Rules) -> Boo
 }
 
 // An ambiguous feature does no harm if each of its matches leads to the right answer.
-fn feature_fault(symbol: Symbol, finding: Finding, puzzle: Puzzle, rules: Rules) -> Fault? {
+fn feature_fault(symbol: Symbol, finding: Finding, examples: [Symbol], rules: Rules) -> Fault? {
   proved require rules.are_closed()
-  proved require finding.is_right(puzzle.examples, rules, puzzle.settings.allows_gaps)
-  claim (result is none) == shows_feature_fairly(symbol, finding, puzzle, rules)
+  proved require finding.is_right(examples, rules)
+  claim (result is none) == shows_feature_fairly(symbol, finding, examples, rules)
 
   feature = finding.feature
   is_any_drawn = finding.matches.any(part => part.appears_in(symbol.shape, rules))
@@ -140,13 +139,7 @@ fn feature_fault(symbol: Symbol, finding: Finding, puzzle: Puzzle, rules: Rules)
     }
 
     // A listed match stands for its pieces, and a solver could go by any of them that matches.
-    search = Search {
-      examples: puzzle.examples,
-      feature,
-      rules,
-      allows_gaps: puzzle.settings.allows_gaps,
-    }
-
+    search = Search { examples, feature, rules }
     pieces = search.matches_in(symbol.shape, finding.matches)
     return if pieces.is_empty() { none } else { :matching_pieces(feature, pieces) }
   }
@@ -155,8 +148,8 @@ fn feature_fault(symbol: Symbol, finding: Finding, puzzle: Puzzle, rules: Rules)
   if finding.matches.is_empty() { return :unmatched_feature(feature) }
   if are_all_drawn { return none }
   if is_any_drawn { return :matches_disagree(feature) }
-  is_touched = rules.parts_stand_apart
-    and finding.matches.any(part => part.is_drawn_in(symbol.shape, rules.orientations))
+  is_touched =
+    rules.parts_stand_apart and finding.matches.any(part => part.is_drawn_in(symbol.shape, rules))
   if is_touched { :touched_part(feature) } else { :missing_part(feature) }
 }
 
@@ -232,17 +225,15 @@ fn unseen_pieces(shape: Shape, findings: [Finding], fillers: [Shape], rules: Rul
 // `fillers` has each example's leftover. A solver has seen those strokes, and can pass over them.
 pub fn faults(
   symbol: Symbol,
-  puzzle: Puzzle,
+  examples: [Symbol],
   findings: [Finding],
   fillers: [Shape],
   rules: Rules,
 ) -> List<Fault> {
   proved require rules.are_closed()
-  proved require every finding in findings {
-    finding.is_right(puzzle.examples, rules, puzzle.settings.allows_gaps)
-  }
+  proved require every finding in findings { finding.is_right(examples, rules) }
 
-  claim result.is_empty() == is_fair(symbol, puzzle, findings, fillers, rules)
+  claim result.is_empty() == is_fair(symbol, examples, findings, fillers, rules)
   claim if result.is_empty() { are_steps_in_fillers(symbol.shape, findings, fillers, rules) }
 
   var faults = List<Fault>()
@@ -260,10 +251,10 @@ pub fn faults(
   for at, finding in findings {
     invariant faults.is_empty()
       == (has_known_features and every earlier in findings[..at] {
-        shows_feature_fairly(symbol, earlier, puzzle, rules)
+        shows_feature_fairly(symbol, earlier, examples, rules)
       })
 
-    if feature_fault(symbol, finding, puzzle, rules) is some(fault) { faults.push(fault) }
+    if feature_fault(symbol, finding, examples, rules) is some(fault) { faults.push(fault) }
   }
 
   for piece in unseen_pieces(symbol.shape, findings, fillers, rules) {

@@ -25,15 +25,12 @@ fn Shape.places_among(self, groups: [Shape], orientations: [Orientation]) -> Lis
 
 // Wherever the shape stands clear, its first group is on the whole of one of the symbol's. Trying
 // only those places keeps a long stroke from being slid along a longer one.
-fn Shape.likely_places(self, groups: [Shape], orientations: [Orientation]) -> List<Placement> {
-  proved require not @steps.is_empty()
-  claim every placement in result { orientations.has(placement.orientation) }
+fn Shape.likely_places(self, groups: [Shape], rules: Rules) -> List<Placement> {
+  proved require not @steps.is_empty(), rules.parts_stand_apart
+  claim every placement in result { rules.orientations.has(placement.orientation) }
   claim every symbol: Shape {
     every placement: Placement {
-      if symbol.has_groups(groups)
-          and @sits_in(symbol, placement, Rules { orientations, parts_stand_apart: true }) {
-        result.has(placement)
-      }
+      if symbol.has_groups(groups) and @sits_in(symbol, placement, rules) { result.has(placement) }
     }
   }
 
@@ -51,7 +48,7 @@ fn Shape.likely_places(self, groups: [Shape], orientations: [Orientation]) -> Li
     clear_part_fills_a_group(first, symbol, groups, placement)
   }
 
-  first.places_among(groups, orientations)
+  first.places_among(groups, rules.orientations)
 }
 
 fn Shape.has_clear(self, part: Shape, placement: Placement, groups: [Shape]) -> Bool {
@@ -67,12 +64,12 @@ fn Shape.has_clear(self, part: Shape, placement: Placement, groups: [Shape]) -> 
   })
 }
 
-fn Shape.stands_clear_in(self, symbol: Shape, orientations: [Orientation]) -> Bool {
-  proved require not @steps.is_empty()
-  claim result == @occurs_in(symbol, Rules { orientations, parts_stand_apart: true })
+fn Shape.stands_clear_in(self, symbol: Shape, rules: Rules) -> Bool {
+  proved require not @steps.is_empty(), rules.parts_stand_apart
+  claim result == @occurs_in(symbol, rules)
 
   groups = symbol.pieces()
-  for placement in @likely_places(groups, orientations) {
+  for placement in @likely_places(groups, rules) {
     if symbol.has_clear(self, placement, groups) { return true }
   }
 

@@ -16,7 +16,7 @@ import ./shapes { Rules, Shape }
 import ./subsets
 
 // The search for one feature's matches.
-pub data Search { examples: [Symbol], feature: Str, rules: Rules, allows_gaps: Bool }
+pub data Search { examples: [Symbol], feature: Str, rules: read Rules }
 
 // The spec's rule: the shape appears in exactly the examples that have the feature.
 pub spec fn is_match(shape: Shape, examples: [Symbol], feature: Str, rules: Rules) -> Bool {
@@ -33,15 +33,15 @@ spec fn Search.is_distinctive(self, shape: Shape) -> Bool {
 }
 
 // The shape could be a part: it's in one piece, unless the puzzle allows gaps.
-pub spec fn is_part(shape: Shape, allows_gaps: Bool) -> Bool {
-  not shape.steps.is_empty() and (allows_gaps or shape.is_connected())
+pub spec fn is_part(shape: Shape, rules: Rules) -> Bool {
+  not shape.steps.is_empty() and (rules.allows_gaps or shape.is_connected())
 }
 
 // The piece is a part of the shape, and no more of the shape could be added to it.
 spec fn Search.is_component(self, piece: Shape, shape: Shape) -> Bool {
-  is_part(piece, @allows_gaps)
+  is_part(piece, @rules)
     and piece.stands_alone_in(shape)
-    and (not @allows_gaps or shape.is_cut_from(piece))
+    and (not @rules.allows_gaps or shape.is_cut_from(piece))
 }
 
 spec fn Search.are_components(self, pieces: [Shape], shape: Shape) -> Bool {
@@ -54,7 +54,7 @@ spec fn Search.are_components(self, pieces: [Shape], shape: Shape) -> Bool {
 fn Search.components(self, shape: Shape) -> List<Shape> {
   claim @are_components(result, shape)
 
-  if @allows_gaps and not shape.steps.is_empty() { [shape] } else { shape.pieces() }
+  if @rules.allows_gaps and not shape.steps.is_empty() { [shape] } else { shape.pieces() }
 }
 
 fn Search.is_seen_without_feature(self, shape: Shape) -> Bool {
@@ -145,7 +145,7 @@ fn Search.offer_components(
 ) {
   proved require @rules.are_closed(), @is_in_order(kept, offered)
   claim every each in kept {
-    (is_part(each, @allows_gaps) and @is_distinctive(each) and each.stands_alone_in(shape))
+    (is_part(each, @rules) and @is_distinctive(each) and each.stands_alone_in(shape))
       or any earlier in old kept { identical(each, earlier) }
   }
 
@@ -171,7 +171,7 @@ fn Search.offer_components(
 }
 
 spec fn Search.is_narrowed(self, shape: Shape, candidates: [Shape], symbol: Shape) -> Bool {
-  is_part(shape, @allows_gaps)
+  is_part(shape, @rules)
     and @is_distinctive(shape)
     and shape.occurs_in(symbol, @rules)
     and any candidate in candidates { shape.lifts_out_of(candidate, @rules) }
@@ -181,7 +181,7 @@ spec fn Search.is_narrowed(self, shape: Shape, candidates: [Shape], symbol: Shap
 fn Search.narrow(self, candidates: [Shape], symbol: Shape) -> List<Shape> {
   proved require @rules.are_closed()
   proved require every candidate in candidates {
-    is_part(candidate, @allows_gaps) and @is_distinctive(candidate)
+    is_part(candidate, @rules) and @is_distinctive(candidate)
   }
 
   claim every shape in result { @is_narrowed(shape, candidates, symbol) }
@@ -238,7 +238,7 @@ fn Search.offer_overlaps(
   }
 
   prove every part: Shape {
-    if is_part(part, @allows_gaps)
+    if is_part(part, @rules)
         and part.occurs_in(candidate, @rules)
         and part.occurs_in(symbol, @rules) {
       @keeps(kept, part)
@@ -287,7 +287,7 @@ fn Search.offer_shared_groups(
 
 pub spec fn Search.are_matches(self, listed: [Shape]) -> Bool {
   every shape in listed {
-    is_part(shape, @allows_gaps) and is_match(shape, @examples, @feature, @rules)
+    is_part(shape, @rules) and is_match(shape, @examples, @feature, @rules)
   }
 }
 
@@ -305,7 +305,7 @@ pub spec fn Search.is_from_first_example(self, shape: Shape) -> Bool {
 // No match is missed: each one is in the list, or is a piece of a shape that is.
 pub spec fn Search.is_complete(self, listed: [Shape]) -> Bool {
   every part: Shape {
-    if is_part(part, @allows_gaps) and is_match(part, @examples, @feature, @rules) {
+    if is_part(part, @rules) and is_match(part, @examples, @feature, @rules) {
       is_among(part, listed, @rules)
     }
   }
@@ -324,7 +324,7 @@ pub fn Search.largest_matches(self) -> List<Shape> {
   @offer_components(edit candidates, edit offered, first.shape)
   for at, example in @examples {
     // Each candidate could be a part, and is in no example that lacks the feature.
-    invariant every shape in candidates { is_part(shape, @allows_gaps) and @is_distinctive(shape) }
+    invariant every shape in candidates { is_part(shape, @rules) and @is_distinctive(shape) }
     invariant @is_complete(candidates) and are_rivals(candidates, @rules)
 
     // Each candidate appears in all of the feature's examples so far.
@@ -361,7 +361,7 @@ pub fn Search.largest_matches(self) -> List<Shape> {
 pub spec fn Search.has_match_in(self, symbol: Shape) -> Bool {
   opaque
   any part: Shape {
-    is_part(part, @allows_gaps)
+    is_part(part, @rules)
       and is_match(part, @examples, @feature, @rules)
       and part.occurs_in(symbol, @rules)
   }

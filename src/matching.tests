@@ -4,18 +4,16 @@ import ./model
 import ./puzzles { Puzzle, Settings }
 import ./samples { Line, scribble, spaced_letters, strokes_of }
 
-fn search_for_x(puzzle: Puzzle) -> List<Shape> {
-  orientations = mirrors.orientations(puzzle.settings.mirrors)
-  Search {
-    examples: puzzle.examples,
-    feature: "x",
-    rules: Rules { orientations, parts_stand_apart: puzzle.settings.parts_stand_apart },
-    allows_gaps: puzzle.settings.allows_gaps,
-  }.largest_matches()
+fn search_for_x(examples: [Symbol], rules: Rules) -> Search {
+  Search { examples, feature: "x", rules }
+}
+
+fn largest_for_x(puzzle: Puzzle) -> List<Shape> {
+  search_for_x(puzzle.examples, puzzle.settings.rules()).largest_matches()
 }
 
 fn matches_of_x(file: Str) -> List<Text> {
-  search_for_x(puzzles.read(file)).map(shape => shape.outline())
+  largest_for_x(puzzles.read(file)).map(shape => shape.outline())
 }
 
 const two_corners = "example 1: x\n0,0 0,1 1,1 2,0\nexample 2: x\n5,5 5,6 6,6 7,7\n"
@@ -75,7 +73,7 @@ test "when parts stand apart, a match with gaps has just the whole groups that a
 
 fn expect_the_model_to_agree(puzzle: Puzzle) {
   settings = puzzle.settings
-  found = search_for_x(puzzle).map(model.ink_of)
+  found = largest_for_x(puzzle).map(model.ink_of)
   expected = model.all_matches(
     puzzle.examples.map(example => model.Example {
       ink: model.ink_of(example.shape),
@@ -133,9 +131,8 @@ test "there's said to be a match just when one would be listed" (
     Symbol { name: "{i}", features, shape: Shape.of(strokes_of(drawn[i])) }
   })
 
-  orientations = mirrors.orientations(permitted)
-  rules = Rules { orientations, parts_stand_apart: false }
-  search = Search { examples, feature: "x", rules, allows_gaps }
+  rules = Settings { mirrors: permitted, allows_gaps }.rules()
+  search = search_for_x(examples, rules)
   expected = not search.largest_matches().is_empty()
   expect search.has_match() == expected
   if allows_gaps {
@@ -155,9 +152,6 @@ test "a match is found even if it's neither a whole example nor a single step" {
     """
 
   (last, expected) = each(("0,0 1,0; 5,0 6,0", true), ("0,0 1,0; 4,0 6,0", false))
-  puzzle = puzzles.read("{examples}\nexample 4:\n{last}")
-  orientations = mirrors.orientations([])
-  rules = Rules { orientations, parts_stand_apart: false }
-  expect Search { examples: puzzle.examples, feature: "x", rules, allows_gaps: true }.has_match()
-    == expected
+  puzzle = puzzles.read("allow gaps\n{examples}\nexample 4:\n{last}")
+  expect search_for_x(puzzle.examples, puzzle.settings.rules()).has_match() == expected
 }

@@ -2,7 +2,7 @@
 import unicode
 import ./grid { Point, Stroke }
 import ./mirrors { Mirror }
-import ./shapes { Shape }
+import ./shapes { Rules, Shape }
 
 pub data Symbol { name: Text, features: List<Text>, shape: Shape }
 
@@ -13,6 +13,24 @@ pub data Settings {
   // Whether a shape only appears where no other stroke touches it.
   parts_stand_apart: Bool = false,
   unwritten: List<Text> = [],  // The features that need no part.
+}
+
+// The rules permit these reflections, alone or combined, and no others.
+pub spec fn Settings.are_followed_by(self, rules: Rules) -> Bool {
+  mirrors.are_permitted(rules.orientations, @mirrors)
+    and rules.allows_gaps == @allows_gaps
+    and rules.parts_stand_apart == @parts_stand_apart
+}
+
+// The unwritten features are left out, so that naming one can't change what matches.
+pub fn Settings.rules(self) -> Rules {
+  claim @are_followed_by(result) and result.are_closed()
+
+  Rules {
+    orientations: mirrors.orientations(@mirrors),
+    allows_gaps: @allows_gaps,
+    parts_stand_apart: @parts_stand_apart,
+  }
 }
 
 pub data Puzzle {

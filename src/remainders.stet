@@ -12,12 +12,14 @@ pub data Listing {
 // Taking these steps out of the whole leaves the piece, joined to nothing else, and it still
 // matches.
 pub spec fn Search.leaves(self, taken: Shape, whole: Shape, piece: Shape) -> Bool {
-  is_part(piece, @allows_gaps)
+  is_part(piece, @rules)
     and @is_distinctive(piece)
     and piece.lifts_out_of(whole, @rules)
     and every own in piece.steps {
       not taken.steps.has(own) and every step in whole.steps {
-        if @allows_gaps or own.touches(step) { piece.steps.has(step) or taken.steps.has(step) }
+        if @rules.allows_gaps or own.touches(step) {
+          piece.steps.has(step) or taken.steps.has(step)
+        }
       }
     }
 }
@@ -121,18 +123,14 @@ fn combinations(copies: [Shape]) -> List<Shape> {
 fn Search.has_matching_piece(self, shape: Shape) -> Bool {
   proved require @rules.are_closed()
   claim every piece: Shape {
-    if is_part(piece, @allows_gaps)
-        and @is_distinctive(piece)
-        and piece.lifts_out_of(shape, @rules) {
+    if is_part(piece, @rules) and @is_distinctive(piece) and piece.lifts_out_of(shape, @rules) {
       result
     }
   }
 
   pieces = @components(shape)
   prove every piece: Shape {
-    if is_part(piece, @allows_gaps)
-        and @is_distinctive(piece)
-        and piece.lifts_out_of(shape, @rules) {
+    if is_part(piece, @rules) and @is_distinctive(piece) and piece.lifts_out_of(shape, @rules) {
       any larger in pieces { @is_distinctive(larger) }
     }
   } by {

@@ -9,8 +9,12 @@ import ./touching
 pub type Shape { pub readonly steps: Set<Stroke> }
   claim every step in @steps { step.is_step() }
 
-// A puzzle's rules for where a shape appears.
-pub data Rules { orientations: [Orientation], parts_stand_apart: Bool }
+// All that decides whether a shape matches. A puzzle's come from `Settings.rules`.
+pub data Rules {
+  orientations: List<Orientation>,  // The ways that a shape may be turned or reflected.
+  allows_gaps: Bool,
+  parts_stand_apart: Bool,
+}
 
 pub spec fn Rules.are_closed(self) -> Bool { mirrors.are_closed(@orientations) }
 
@@ -159,14 +163,14 @@ fn Shape.has_all_placed(self, part: Shape, placement: Placement) -> Bool {
 }
 
 // Other strokes of the symbol may touch, cross or continue the shape.
-pub fn Shape.is_drawn_in(self, symbol: Shape, orientations: [Orientation]) -> Bool {
-  claim result == @occurs_in(symbol, Rules { orientations, parts_stand_apart: false })
+pub fn Shape.is_drawn_in(self, symbol: Shape, rules: Rules) -> Bool {
+  claim result == @occurs_in(symbol, Rules { ..rules, parts_stand_apart: false })
 
   if @steps.is_empty() { return true }
 
   // Wherever the shape is, its first step is on one of the symbol's.
   anchor = @steps.key_at(0)
-  orientations.any(orientation => symbol.steps.any(target => {
+  rules.orientations.any(orientation => symbol.steps.any(target => {
     orientation.aligning(anchor, target) is some(placement)
       and symbol.has_all_placed(self, placement)
   }))
@@ -176,8 +180,8 @@ pub fn Shape.appears_in(self, symbol: Shape, rules: Rules) -> Bool {
   claim result == @occurs_in(symbol, rules)
 
   // This is much quicker than finding the groups, and usually settles it.
-  if not @is_drawn_in(symbol, rules.orientations) { return false }
-  not rules.parts_stand_apart or @steps.is_empty() or @stands_clear_in(symbol, rules.orientations)
+  if not @is_drawn_in(symbol, rules) { return false }
+  not rules.parts_stand_apart or @steps.is_empty() or @stands_clear_in(symbol, rules)
 }
 
 pub fn Shape.is_copy_of(self, other: Shape, rules: Rules) -> Bool {
@@ -427,9 +431,9 @@ pub fn Shape.places_for(self, part: Shape, rules: Rules) -> List<Placement> {
   }
 
   if not rules.parts_stand_apart { return @fitting_places(part, rules.orientations) }
-  if part.steps.is_empty() or not part.is_drawn_in(self, rules.orientations) { return [] }
+  if part.steps.is_empty() or not part.is_drawn_in(self, rules) { return [] }
   groups = @pieces()
-  likely = part.likely_places(groups, rules.orientations)
+  likely = part.likely_places(groups, rules)
   places = likely.filter(placement => @has_clear(part, placement, groups))
   prove every placement in places { likely.has(placement) }
   prove every placement in likely {

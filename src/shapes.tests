@@ -47,8 +47,8 @@ test "a repeated shape is dropped however it was put together, but a shifted one
 }
 
 fn appears(part: Str, symbol: Str, permitted: [Mirror], is_apart: Bool = false) -> Bool {
-  orientations = mirrors.orientations(permitted)
-  shape(part).appears_in(shape(symbol), Rules { orientations, parts_stand_apart: is_apart })
+  settings = Settings { mirrors: permitted, parts_stand_apart: is_apart }
+  shape(part).appears_in(shape(symbol), settings.rules())
 }
 
 test "a shape is found after a shift, and inside longer strokes" {
@@ -95,9 +95,8 @@ test "finding a shape agrees with trying every shift" (
 ) {
   small = Shape.of(strokes_of(part))
   large = Shape.of(strokes_of(symbol))
-  orientations = mirrors.orientations(permitted)
   settings = Settings { mirrors: permitted }
-  expect small.appears_in(large, Rules { orientations, parts_stand_apart: false })
+  expect small.appears_in(large, settings.rules())
     == model.appears(model.ink_of(small), model.ink_of(large), settings)
 }
 
@@ -118,16 +117,12 @@ test "a shape with a gap needs each of its groups clear, whatever is between the
 test "the copies that stand clear are those of trying every shift" (seed: u32) {
   var rng = random.new(seed)
   permitted = Mirror.all.filter(_ => rng.below(4) == 0)
-  orientations = mirrors.orientations(permitted)
-  rules = Rules { orientations, parts_stand_apart: true }
+  settings = Settings { mirrors: permitted, parts_stand_apart: true }
+  rules = settings.rules()
   symbol = spaced_letters(edit rng, 4)
   for count in [1, 1, 1, 2, 2, 2] {
     part = spaced_letters(edit rng, count)
-    expected = model.copies(model.ink_of(part), model.ink_of(symbol), Settings {
-      mirrors: permitted,
-      parts_stand_apart: true,
-    })
-
+    expected = model.copies(model.ink_of(part), model.ink_of(symbol), settings)
     found = symbol.copies_of(part, rules).map(drawn => model.ink_of(drawn).sorted())
     expect Set.of(found) == Set.of(expected)
     expect part.appears_in(symbol, rules) == not expected.is_empty()

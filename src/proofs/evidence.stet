@@ -4,10 +4,9 @@ part of evidence
 spec fn Finding.is_found_by(self, search: Search) -> Bool {
   opaque
   @feature == search.feature
-    and @is_right(search.examples, search.rules, search.allows_gaps)
+    and @is_right(search.examples, search.rules)
     and @has_hint
-      == (@matches.is_empty()
-        and can_match(search.examples, @feature, search.rules.other_way(), search.allows_gaps))
+      == (@matches.is_empty() and can_match(search.examples, @feature, search.rules.other_way()))
     and (matching.are_rivals(@matches, search.rules)
       or any other: Text { comes_with(search.examples, @feature, other) })
 }
@@ -40,14 +39,9 @@ spec fn Finding.takes_out_companions(self, search: Search, findings: Map<Text, F
   }
 }
 
-spec fn are_found(
-  findings: Map<Text, Finding>,
-  examples: [Symbol],
-  rules: Rules,
-  allows_gaps: Bool,
-) -> Bool {
+spec fn are_found(findings: Map<Text, Finding>, examples: [Symbol], rules: Rules) -> Bool {
   every feature, finding in findings {
-    search = Search { examples, feature, rules, allows_gaps }
+    search = Search { examples, feature, rules }
     finding.is_found_by(search) and finding.takes_out_companions(search, findings)
   }
 }
@@ -62,7 +56,7 @@ proof fn companion_is_commoner(examples: [Symbol], feature: Str, other: Str) {
 // A new finding leaves the others right, unless it's for a companion of theirs.
 proof fn finding_is_added(before: Map<Text, Finding>, after: Map<Text, Finding>, search: Search) {
   require search.rules.are_closed()
-  require are_found(before, search.examples, search.rules, search.allows_gaps)
+  require are_found(before, search.examples, search.rules)
   require every other, _ in before { not comes_with(search.examples, other, search.feature) }
   require every other, finding in after {
     if other == search.feature {
@@ -72,7 +66,7 @@ proof fn finding_is_added(before: Map<Text, Finding>, after: Map<Text, Finding>,
     }
   }
 
-  claim are_found(after, search.examples, search.rules, search.allows_gaps)
+  claim are_found(after, search.examples, search.rules)
 
   prove every feature, finding in after {
     finding.takes_out_companions(Search { ..search, feature }, after)

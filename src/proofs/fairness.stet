@@ -61,17 +61,15 @@ proof fn pieces_settle_it(
 
 pub proof fn twins_stay_together(
   symbol: Symbol,
-  puzzle: Puzzle,
+  examples: [Symbol],
   findings: [Finding],
   fillers: [Shape],
   rules: Rules,
 ) {
-  spec examples = puzzle.examples
-
   require evidence.covers_features(findings, examples),
     every finding in findings { finding.has_its_twins(examples) }
 
-  claim if is_fair(symbol, puzzle, findings, fillers, rules) {
+  claim if is_fair(symbol, examples, findings, fillers, rules) {
     every feature in symbol.features {
       every other: Text {
         if evidence.are_twins(examples, feature, other) { symbol.features.has(other) }
@@ -184,13 +182,12 @@ pub proof fn every_match_agrees(
   symbol: Symbol,
   finding: Finding,
   part: Shape,
-  puzzle: Puzzle,
+  examples: [Symbol],
   rules: Rules,
 ) {
-  require rules.are_closed(), shows_feature_fairly(symbol, finding, puzzle, rules)
-  require finding.is_right(puzzle.examples, rules, puzzle.settings.allows_gaps)
-  require matching.is_part(part, puzzle.settings.allows_gaps),
-    matching.is_match(part, puzzle.examples, finding.feature, rules)
+  require rules.are_closed(), shows_feature_fairly(symbol, finding, examples, rules)
+  require finding.is_right(examples, rules)
+  require matching.is_part(part, rules), matching.is_match(part, examples, finding.feature, rules)
   claim part.occurs_in(symbol.shape, rules) == symbol.features.has(finding.feature)
 
   prove every listed in finding.matches {

@@ -20,15 +20,13 @@ spec fn Search.keeps_all_in(self, kept: [Shape], shape: Shape) -> Bool {
 
 spec fn Search.keeps_parts_in(self, kept: [Shape], shape: Shape) -> Bool {
   every part: Shape {
-    if is_part(part, @allows_gaps) and part.occurs_in(shape, @rules) { @keeps(kept, part) }
+    if is_part(part, @rules) and part.occurs_in(shape, @rules) { @keeps(kept, part) }
   }
 }
 
 spec fn Search.keeps_parts_in_both(self, kept: [Shape], shape: Shape, symbol: Shape) -> Bool {
   every part: Shape {
-    if is_part(part, @allows_gaps)
-        and part.occurs_in(shape, @rules)
-        and part.occurs_in(symbol, @rules) {
+    if is_part(part, @rules) and part.occurs_in(shape, @rules) and part.occurs_in(symbol, @rules) {
       @keeps(kept, part)
     }
   }
@@ -42,7 +40,7 @@ spec fn Search.keeps_overlap(
   placement: Placement,
 ) -> Bool {
   every part: Shape {
-    if is_part(part, @allows_gaps) and shape.shares(part, symbol, placement, @rules.orientations) {
+    if is_part(part, @rules) and shape.shares(part, symbol, placement, @rules.orientations) {
       @keeps(kept, part)
     }
   }
@@ -118,7 +116,7 @@ proof fn part_fits_a_component(
   placement: Placement,
 ) {
   require search.are_components(pieces, shape),
-    is_part(part, search.allows_gaps),
+    is_part(part, search.rules),
     part.fits(shape, placement)
   claim any piece in pieces { part.fits(piece, placement) }
 
@@ -126,12 +124,12 @@ proof fn part_fits_a_component(
   prove every piece in pieces {
     if piece.covers(anchor, placement) { part.fits(piece, placement) }
   } by {
-    if not search.allows_gaps { shapes.fits_one_piece(part, shape, piece, placement) }
+    if not search.rules.allows_gaps { shapes.fits_one_piece(part, shape, piece, placement) }
   }
 }
 
 proof fn part_is_in_a_component(search: Search, part: Shape, pieces: [Shape], shape: Shape) {
-  require search.are_components(pieces, shape), is_part(part, search.allows_gaps)
+  require search.are_components(pieces, shape), is_part(part, search.rules)
   require part.occurs_in(shape, search.rules)
   claim is_among(part, pieces, search.rules)
 
@@ -150,7 +148,7 @@ proof fn parts_are_kept(search: Search, kept: [Shape], pieces: [Shape], shape: S
   claim search.keeps_parts_in(kept, shape)
 
   prove every part: Shape {
-    if is_part(part, search.allows_gaps) and part.occurs_in(shape, search.rules) {
+    if is_part(part, search.rules) and part.occurs_in(shape, search.rules) {
       is_among(part, pieces, search.rules)
     }
   } by {

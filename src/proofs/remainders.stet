@@ -52,7 +52,7 @@ proof fn combinations_grow(combined: [Shape], joined: [Shape], copies: [Shape], 
 // The list has the copy, if a match is left without it.
 spec fn Search.has_if_spare(self, spare: [Shape], drawn: Shape, whole: Shape) -> Bool {
   every piece: Shape {
-    if is_part(piece, @allows_gaps)
+    if is_part(piece, @rules)
         and @is_distinctive(piece)
         and piece.lifts_out_of(whole, @rules)
         and every step in piece.steps { not drawn.steps.has(step) } {
@@ -75,7 +75,7 @@ proof fn same_steps_are_spare_too(
 
 proof fn match_is_in_a_component(search: Search, piece: Shape, pieces: [Shape], shape: Shape) {
   require search.rules.are_closed(), search.are_components(pieces, shape)
-  require is_part(piece, search.allows_gaps),
+  require is_part(piece, search.rules),
     search.is_distinctive(piece),
     piece.lifts_out_of(shape, search.rules)
   claim any larger in pieces { piece.is_cut_from(larger) and search.is_distinctive(larger) }
@@ -119,7 +119,7 @@ proof fn piece_is_a_component(search: Search, piece: Shape, pieces: [Shape], sha
   prove every found in pieces {
     if piece.is_cut_from(found) { found.is_cut_from(piece) }
   } by {
-    if not search.allows_gaps {
+    if not search.rules.allows_gaps {
       shapes.stays_in_one_piece(found, shape, piece, piece.steps.key_at(0))
     }
   }
