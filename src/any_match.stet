@@ -1,11 +1,17 @@
 // Whether any shape matches a feature, which can take far less work than listing those that do.
 part of matching
 
-pub fn Search.has_match(self) -> Bool {
-  proved require @rules.are_closed(), any example in @examples { example.features.has(@feature) }
-  claim result == any part: Shape {
+// Some shape that could be a part matches the feature.
+pub spec fn Search.can_match(self) -> Bool {
+  opaque
+  any part: Shape {
     is_part(part, @rules) and is_match(part, @examples, @feature, @rules)
   }
+}
+
+pub fn Search.has_match(self) -> Bool {
+  proved require @rules.are_closed(), any example in @examples { example.features.has(@feature) }
+  claim result == @can_match()
 
   // Whole groups are quick to search, however fine the grid is.
   if @rules.parts_stand_apart { return @has_largest_match() }
@@ -32,20 +38,14 @@ pub fn Search.has_match(self) -> Bool {
 
 fn Search.has_largest_match(self) -> Bool {
   proved require @rules.are_closed(), any example in @examples { example.features.has(@feature) }
-  claim result == any part: Shape {
-    is_part(part, @rules) and is_match(part, @examples, @feature, @rules)
-  }
+  claim result == @can_match()
 
   not @largest_matches().is_empty()
 }
 
 // A whole component of the shape or a single step of it often matches, and those are quick to try.
 fn Search.has_obvious_match(self, shape: Shape) -> Bool {
-  claim if result {
-    any part: Shape {
-      is_part(part, @rules) and is_match(part, @examples, @feature, @rules)
-    }
-  }
+  claim if result { @can_match() }
 
   likely = [copy shape] + shape.strokes().map(stroke => Shape.of(stroke.steps()[..1]))
   likely.any(each => @components(each).any(part => @is_matched_by(part)))

@@ -52,7 +52,7 @@ pub fn check(puzzle: Puzzle) -> Outcome {
   claim every finding in result.findings {
     (finding.status() == :unwritten)
       == (puzzle.settings.unwritten.has(finding.feature)
-        and not evidence.can_match(puzzle.examples, finding.feature, permitted))
+        and not finding.search(puzzle.examples, permitted).can_match())
   }
 
   // A feature gets a hint exactly when it has no part, and would have one with the setting changed.
@@ -61,7 +61,7 @@ pub fn check(puzzle: Puzzle) -> Outcome {
   claim every finding in result.findings {
     finding.has_hint
       == (finding.status() is :unmatched | :unwritten
-        and evidence.can_match(puzzle.examples, finding.feature, changed))
+        and finding.search(puzzle.examples, changed).can_match())
   }
 
   // No test symbol passes with a feature that the solver was never shown.
@@ -146,16 +146,11 @@ pub fn check(puzzle: Puzzle) -> Outcome {
     every shape in finding.matches {
       every at, example in puzzle.examples {
         if puzzle.settings.parts_stand_apart
-            and example.features.has(finding.feature)
-            and every earlier in puzzle.examples[..at] {
-              not earlier.features.has(finding.feature)
-            } {
+            and finding.search(puzzle.examples, permitted).is_first_example(at) {
           shape.stands_alone_in(example.shape)
         }
       }
     }
-  } by {
-    evidence.match_stands_alone(finding, shape, puzzle.examples, at, permitted)
   }
 
   claim every at, example in puzzle.examples {

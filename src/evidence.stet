@@ -156,9 +156,13 @@ fn add_unlisted(edit listed: List<Shape>, pieces: [Shape], rules: Rules) {
   }
 }
 
+pub spec fn Finding.search(self, examples: [Symbol], rules: Rules) -> Search {
+  Search { examples, feature: @feature, rules }
+}
+
 // Says what a finding has to hold, whatever search produced it.
 pub spec fn Finding.is_right(self, examples: [Symbol], rules: Rules) -> Bool {
-  search = Search { examples, feature: @feature, rules }
+  search = @search(examples, rules)
   search.are_matches(@matches)
     and search.is_complete(@matches)
     and every shape in @matches { search.is_from_first_example(shape) }
@@ -189,17 +193,9 @@ fn twins_of(examples: [Symbol], features: [Text], feature: Str) -> List<Text> {
   features.filter(other => is_twin(examples, feature, other))
 }
 
-// Some shape would match the feature under these rules.
-pub spec fn can_match(examples: [Symbol], feature: Str, rules: Rules) -> Bool {
-  opaque
-  any part: Shape {
-    matching.is_part(part, rules) and matching.is_match(part, examples, feature, rules)
-  }
-}
-
 fn matches_other_way(search: Search) -> Bool {
   proved require search.rules.are_closed(), is_shown(search.examples, search.feature)
-  claim result == can_match(search.examples, search.feature, search.rules.other_way())
+  claim result == Search { ..search, rules: search.rules.other_way() }.can_match()
 
   Search { ..search, rules: search.rules.other_way() }.has_match()
 }
@@ -323,7 +319,7 @@ pub fn weigh(examples: [Symbol], rules: Rules, unwritten: [Text]) -> List<Findin
 
   claim every finding in result {
     finding.has_hint
-      == (finding.matches.is_empty() and can_match(examples, finding.feature, rules.other_way()))
+      == (finding.matches.is_empty() and finding.search(examples, rules.other_way()).can_match())
   }
 
   // A feature is never inferred unless some example tells it apart from each of the others.
@@ -346,14 +342,14 @@ pub fn weigh(examples: [Symbol], rules: Rules, unwritten: [Text]) -> List<Findin
   // If it does, what's left of its largest matches without any shape that's listed for that feature
   // is listed too. So is what's left without several, unless the list is marked as cut short.
   claim every finding in result {
-    search = Search { examples, feature: finding.feature, rules }
+    search = finding.search(examples, rules)
     every parts: List<Shape> {
       if are_companion_parts(parts, search, result) {
         takes_out(search, finding.matches, finding.is_cut_short, parts)
       }
     }
   } by {
-    spec own = Search { examples, feature: finding.feature, rules }
+    spec own = finding.search(examples, rules)
     spec found = findings_by_feature(examples, rules)
     prove every other in result {
       found.has(other.feature) and identical(found[other.feature].matches, other.matches)
@@ -369,13 +365,13 @@ pub fn weigh(examples: [Symbol], rules: Rules, unwritten: [Text]) -> List<Findin
   // So a feature is never inferred if its shape still matches without one of those.
   claim every finding in result {
     every other in result {
-      search = Search { examples, feature: finding.feature, rules }
+      search = finding.search(examples, rules)
       if finding.status() == :inferred and comes_with(examples, finding.feature, other.feature) {
         every part in other.matches { not search.matches_without(finding.matches[0], part) }
       }
     }
   } by {
-    spec own = Search { examples, feature: finding.feature, rules }
+    spec own = finding.search(examples, rules)
     prove are_companion_parts(other.matches, own, result)
     lone_shape_needs_each_part(own, finding.matches, finding.is_cut_short, other.matches)
   }
@@ -396,9 +392,7 @@ pub fn weigh(examples: [Symbol], rules: Rules, unwritten: [Text]) -> List<Findin
 // is said to have no part exactly when no shape matches it.
 pub spec fn Finding.has_right_status(self, examples: [Symbol], rules: Rules) -> Bool {
   has_twin = any other: Text { are_twins(examples, @feature, other) }
-  has_match = any part: Shape {
-    matching.is_part(part, rules) and matching.is_match(part, examples, @feature, rules)
-  }
+  has_match = @search(examples, rules).can_match()
 
   match @status() {
     :inferred => has_match and @matches.size == 1 and not has_twin
@@ -426,18 +420,4 @@ pub proof fn naming_changes_no_other(examples: [Symbol], rules: Rules, unwritten
       }
     }
   }
-}
-
-pub proof fn match_stands_alone(
-  finding: Finding,
-  shape: Shape,
-  examples: [Symbol],
-  at: Int,
-  rules: Rules,
-) {
-  require finding.is_right(examples, rules), rules.parts_stand_apart
-  require any listed in finding.matches { identical(listed, shape) }
-  require 0 <= at < examples.size, examples[at].features.has(finding.feature)
-  require every earlier in examples[..at] { not earlier.features.has(finding.feature) }
-  claim shape.stands_alone_in(examples[at].shape)
 }

@@ -291,14 +291,19 @@ pub spec fn Search.are_matches(self, listed: [Shape]) -> Bool {
   }
 }
 
-// The shape lifts out of the first example with the feature, right where it is.
+// The example at that position is the first with the feature, which is the one that the report
+// names.
+pub spec fn Search.is_first_example(self, at: Int) -> Bool {
+  0 <= at < @examples.size
+    and @examples[at].features.has(@feature)
+    and every earlier in @examples[..at] { not earlier.features.has(@feature) }
+}
+
+// The shape lifts out of that example, right where it is.
 pub spec fn Search.is_from_first_example(self, shape: Shape) -> Bool {
   opaque
   every at, example in @examples {
-    if example.features.has(@feature)
-        and every earlier in @examples[..at] { not earlier.features.has(@feature) } {
-      shape.lifts_out_of(example.shape, @rules)
-    }
+    if @is_first_example(at) { shape.lifts_out_of(example.shape, @rules) }
   }
 }
 

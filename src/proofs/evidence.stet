@@ -6,7 +6,7 @@ spec fn Finding.is_found_by(self, search: Search) -> Bool {
   @feature == search.feature
     and @is_right(search.examples, search.rules)
     and @has_hint
-      == (@matches.is_empty() and can_match(search.examples, @feature, search.rules.other_way()))
+      == (@matches.is_empty() and @search(search.examples, search.rules.other_way()).can_match())
     and (matching.are_rivals(@matches, search.rules)
       or any other: Text { comes_with(search.examples, @feature, other) })
 }
