@@ -1,5 +1,5 @@
 // What the examples show about each feature.
-part proofs/evidence
+part companions, proofs/evidence
 
 import ./matching { Listing, Search }
 import ./puzzles { Symbol }
@@ -58,104 +58,6 @@ fn is_twin(examples: [Symbol], feature: Str, other: Str) -> Bool {
     and examples.all(example => example.features.has(feature) == example.features.has(other))
 }
 
-// The feature is never shown without the other, which is also shown without it.
-pub spec fn comes_with(examples: [Symbol], feature: Str, other: Str) -> Bool {
-  every example in examples {
-    if example.features.has(feature) { example.features.has(other) }
-  }
-    and any example in examples {
-      example.features.has(other) and not example.features.has(feature)
-    }
-}
-
-fn is_companion(examples: [Symbol], feature: Str, other: Str) -> Bool {
-  claim result == comes_with(examples, feature, other)
-
-  examples.all(example => not example.features.has(feature) or example.features.has(other))
-    and examples.any(example => example.features.has(other) and not example.features.has(feature))
-}
-
-// A companion's part may have been swept into a match, and no example shows whether it belongs.
-fn with_remainders(search: Search, largest: [Shape], companion_parts: [Shape]) -> Listing {
-  proved require search.rules.are_closed()
-  proved require search.are_matches(largest), search.is_complete(largest)
-  proved require every whole in largest { search.is_from_first_example(whole) }
-  claim every shape in result.shapes { search.is_from_first_example(shape) }
-  claim search.are_matches(result.shapes) and search.is_complete(result.shapes)
-  claim if companion_parts.is_empty() { identical(result.shapes[..], largest) }
-  claim every whole in largest {
-    every part in companion_parts { search.lists_remainders(result.shapes, whole, part) }
-  }
-
-  claim if not result.is_cut_short {
-    every whole in largest {
-      search.lists_all_remainders(result.shapes, whole, companion_parts)
-    }
-  }
-
-  claim every whole in largest {
-    any shape in result.shapes { identical(shape, whole) }
-  }
-
-  var matches = copy largest, is_cut_short = false
-  for at, whole in largest {
-    left = search.remainders(whole, companion_parts)
-    prove every piece in left.shapes { search.is_from_first_example(piece) } by {
-      matching.piece_is_from_there_too(search, piece, whole)
-    }
-
-    if left.is_cut_short { is_cut_short = true }
-    spec before = matches
-    add_unlisted(edit matches, left.shapes, search.rules)
-    prove every earlier in largest[..at] {
-      every part in companion_parts { search.lists_remainders(matches, earlier, part) }
-    } by {
-      matching.remainders_stay_listed(search, before, matches, earlier, part)
-    }
-
-    prove every part in companion_parts { search.lists_remainders(matches, whole, part) } by {
-      matching.copies_do_too(search, left.shapes, matches, whole, part)
-    }
-
-    prove every earlier in largest[..at] {
-      if not is_cut_short {
-        search.lists_all_remainders(matches, earlier, companion_parts)
-      }
-    } by {
-      matching.all_remainders_stay_listed(search, before, matches, earlier, companion_parts)
-    }
-
-    prove if not is_cut_short { search.lists_all_remainders(matches, whole, companion_parts) } by {
-      matching.copies_do_for_all(search, left.shapes, matches, whole, companion_parts)
-    }
-  }
-
-  Listing { shapes: matches, is_cut_short }
-}
-
-// Adds each piece that isn't a copy of a listed shape.
-fn add_unlisted(edit listed: List<Shape>, pieces: [Shape], rules: Rules) {
-  proved require rules.are_closed()
-  claim if pieces.is_empty() { identical(listed, old listed) }
-  claim every earlier in old listed {
-    any shape in listed { identical(shape, earlier) }
-  }
-
-  claim every shape in listed {
-    any earlier in old listed { identical(shape, earlier) }
-      or any piece in pieces { identical(shape, piece) }
-  }
-
-  claim every piece in pieces {
-    any shape in listed { shape.occurs_in(piece, rules) }
-  }
-
-  for piece in pieces {
-    proof shapes.fits_in_place(piece, piece, rules)
-    if not listed.any(shape => shape.is_copy_of(piece, rules)) { listed.push(piece) }
-  }
-}
-
 pub spec fn Finding.search(self, examples: [Symbol], rules: Rules) -> Search {
   Search { examples, feature: @feature, rules }
 }
@@ -198,28 +100,6 @@ fn matches_other_way(search: Search) -> Bool {
   claim result == Search { ..search, rules: search.rules.other_way() }.can_match()
 
   Search { ..search, rules: search.rules.other_way() }.has_match()
-}
-
-// Each of the parts is listed for a more common feature that this one is never shown without.
-spec fn are_companion_parts(parts: [Shape], search: Search, findings: [Finding]) -> Bool {
-  opaque
-  every part in parts {
-    any other in findings {
-      comes_with(search.examples, search.feature, other.feature)
-        and any shape in other.matches { identical(shape, part) }
-    }
-  }
-}
-
-// What's left of each largest match without one copy of a part is listed. So is what's left without
-// any combination of copies, unless the list is cut short.
-spec fn takes_out(search: Search, listed: [Shape], is_cut_short: Bool, parts: [Shape]) -> Bool {
-  opaque
-  search.largest_matches() returns _ and every whole in search.largest_matches() {
-    any shape in listed { identical(shape, whole) }
-      and every part in parts { search.lists_remainders(listed, whole, part) }
-      and (is_cut_short or search.lists_all_remainders(listed, whole, parts))
-  }
 }
 
 fn finding_for(search: Search, features: [Text], earlier: Map<Text, Finding>) -> Finding {
@@ -266,10 +146,6 @@ fn finding_for(search: Search, features: [Text], earlier: Map<Text, Finding>) ->
     has_hint: listing.shapes.is_empty() and matches_other_way(search),
     needs_no_part: false,
   }
-}
-
-fn times_shown(examples: [Symbol], feature: Str) -> Int {
-  examples.count(example => example.features.has(feature))
 }
 
 // Returns each feature's finding, as if none were named as unwritten.
