@@ -48,6 +48,36 @@ pub fn check(puzzle: Puzzle) -> Outcome {
     evidence.status_follows(finding, puzzle.examples, permitted)
   }
 
+  // A feature is never inferred unless some example tells it apart from each of the others.
+  claim every finding in result.findings {
+    every other in result.findings {
+      if finding.status() == :inferred and other.feature != finding.feature {
+        any example in puzzle.examples {
+          example.features.has(finding.feature) != example.features.has(other.feature)
+        }
+      }
+    }
+  }
+
+  // Nor if its shape still matches without one that's listed for a feature that it comes with.
+  claim every finding in result.findings {
+    every other in result.findings {
+      if finding.status() == :inferred
+          and evidence.comes_with(puzzle.examples, finding.feature, other.feature) {
+        every part in other.matches {
+          not finding.search(puzzle.examples, permitted).matches_without(finding.matches[0], part)
+        }
+      }
+    }
+  } by {
+    evidence.inferred_shape_needs_each_part(
+      finding,
+      other,
+      result.findings,
+      finding.search(puzzle.examples, permitted),
+    )
+  }
+
   // A feature is let off having a part exactly when the puzzle names it, and no shape matches it.
   claim every finding in result.findings {
     (finding.status() == :unwritten)

@@ -2,6 +2,8 @@
 // are in all of its examples, so its matches are also listed without them.
 part of evidence
 
+data FeatureShapes { companions: List<Text>, listing: Listing }
+
 // The feature is never shown without the other, which is also shown without it.
 pub spec fn comes_with(examples: [Symbol], feature: Str, other: Str) -> Bool {
   every example in examples {
@@ -38,6 +40,15 @@ spec fn takes_out(search: Search, listed: [Shape], is_cut_short: Bool, parts: [S
     any shape in listed { identical(shape, whole) }
       and every part in parts { search.lists_remainders(listed, whole, part) }
       and (is_cut_short or search.lists_all_remainders(listed, whole, parts))
+  }
+}
+
+// That goes for any of the shapes that are listed for the feature's companions.
+pub spec fn Finding.takes_out_companions(self, search: Search, findings: [Finding]) -> Bool {
+  every parts: List<Shape> {
+    if are_companion_parts(parts, search, findings) {
+      takes_out(search, @matches, @is_cut_short, parts)
+    }
   }
 }
 
@@ -124,4 +135,63 @@ fn add_unlisted(edit listed: List<Shape>, pieces: [Shape], rules: Rules) {
 
 fn times_shown(examples: [Symbol], feature: Str) -> Int {
   examples.count(example => example.features.has(feature))
+}
+
+fn shapes_for(
+  search: Search,
+  features: [Text],
+  earlier: Map<Text, FeatureShapes>,
+) -> FeatureShapes {
+  proved require search.rules.are_closed(), is_shown(search.examples, search.feature)
+  proved require has_all_features(features, search.examples)
+  proved require every other: Text {
+    if comes_with(search.examples, search.feature, other) { earlier.has(other) }
+  }
+
+  claim result.are_right(search) and result.are_built_on(earlier, search)
+
+  companions = features.filter(other => is_companion(search.examples, search.feature, other))
+  parts = companions.flat_map(other => earlier[other].listing.shapes)
+  listing = with_remainders(search, search.largest_matches(), parts)
+  prove takes_out(search, listing.shapes, listing.is_cut_short, parts)
+  proof fewer_are_taken_out_too(search, listing, parts, parts_of(companions, earlier))
+  FeatureShapes { companions, listing }
+}
+
+// Lists the shapes of each feature of the examples.
+fn shapes_by_feature(examples: [Symbol], rules: Rules) -> Map<Text, FeatureShapes> {
+  proved require rules.are_closed()
+  claim are_all_right(result, examples, rules)
+  claim every example in examples {
+    every feature in example.features { result.has(feature) }
+  }
+
+  // A feature's list depends on its companions' lists, and they're in more examples than it is.
+  features = features_of(examples)
+  commonest_first = features.sorted_by(feature => -times_shown(examples, feature))
+  var by_feature = Map<Text, FeatureShapes>()
+  for at, feature in commonest_first {
+    invariant every other: Text { by_feature.has(other) == commonest_first[..at].has(other) }
+
+    // Each list so far has had all of its companions' listed shapes taken out.
+    invariant are_all_right(by_feature, examples, rules)
+
+    search = Search { examples, feature, rules }
+    prove every other: Text {
+      if comes_with(examples, feature, other) { by_feature.has(other) }
+    } by {
+      companion_is_commoner(examples, feature, other)
+      prove commonest_first.has(other)
+    }
+
+    prove every other in commonest_first[..at] { not comes_with(examples, other, feature) } by {
+      companion_is_commoner(examples, other, feature)
+    }
+
+    spec before = by_feature
+    by_feature[feature] = shapes_for(search, features, by_feature)
+    proof feature_is_added(before, by_feature, search)
+  }
+
+  by_feature
 }

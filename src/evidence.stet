@@ -26,14 +26,20 @@ pub fn Finding.status(self) -> Status {
   if @matches.size == 1 and @twins.is_empty() { :inferred } else { :ambiguous }
 }
 
-fn features_of(examples: [Symbol]) -> List<Text> {
-  claim every feature in result {
-    any example in examples { example.features.has(feature) }
-  }
+pub spec fn is_shown(examples: [Symbol], feature: Str) -> Bool {
+  any example in examples { example.features.has(feature) }
+}
 
-  claim every example in examples {
-    every feature in example.features { result.has(feature) }
+spec fn has_all_features(features: [Text], examples: [Symbol]) -> Bool {
+  every example in examples {
+    every feature in example.features { features.has(feature) }
   }
+}
+
+// Returns the features in the order that they first come up.
+fn features_of(examples: [Symbol]) -> List<Text> {
+  claim has_all_features(result, examples)
+    and every feature in result { is_shown(examples, feature) }
 
   var features = List<Text>()
   for example in examples {
@@ -41,10 +47,6 @@ fn features_of(examples: [Symbol]) -> List<Text> {
   }
 
   features
-}
-
-pub spec fn is_shown(examples: [Symbol], feature: Str) -> Bool {
-  any example in examples { example.features.has(feature) }
 }
 
 // The two features are in just the same examples, so none tells them apart.
@@ -85,11 +87,7 @@ pub spec fn covers_features(findings: [Finding], examples: [Symbol]) -> Bool {
 }
 
 fn twins_of(examples: [Symbol], features: [Text], feature: Str) -> List<Text> {
-  proved require is_shown(examples, feature)
-  proved require every example in examples {
-    every each in example.features { features.has(each) }
-  }
-
+  proved require is_shown(examples, feature), has_all_features(features, examples)
   claim every other: Text { result.has(other) == are_twins(examples, feature, other) }
 
   features.filter(other => is_twin(examples, feature, other))
@@ -102,165 +100,65 @@ fn matches_other_way(search: Search) -> Bool {
   Search { ..search, rules: search.rules.other_way() }.has_match()
 }
 
-fn finding_for(search: Search, features: [Text], earlier: Map<Text, Finding>) -> Finding {
+// There's a hint exactly when nothing matches, and a shape would with the setting the other way.
+pub spec fn Finding.has_right_hint(self, examples: [Symbol], rules: Rules) -> Bool {
+  @has_hint == (@matches.is_empty() and @search(examples, rules.other_way()).can_match())
+}
+
+fn finding_for(
+  search: Search,
+  features: [Text],
+  found: FeatureShapes,
+  unwritten: [Text],
+) -> Finding {
   proved require search.rules.are_closed(), is_shown(search.examples, search.feature)
-  proved require every example in search.examples {
-    every each in example.features { features.has(each) }
-  }
-
-  proved require has_companions(earlier, search)
-  claim result.is_found_by(search) and result.takes_out_companions(search, earlier)
-
-  companions = features.filter(other => is_companion(search.examples, search.feature, other))
-  prove every other: Text {
-    if comes_with(search.examples, search.feature, other) { companions.has(other) }
-  }
-
-  parts = companions.flat_map(other => earlier[other].matches)
-  largest = search.largest_matches()
-  listing = with_remainders(search, largest, parts)
-  prove every chosen: List<Shape> {
-    if are_listed_for_companions(chosen, search, earlier) {
-      takes_out(search, listing.shapes, listing.is_cut_short, chosen)
-    }
-  } by {
-    prove every part in chosen {
-      any each in parts { identical(each, part) }
-    }
-
-    prove every whole in largest {
-      listing.is_cut_short or search.lists_all_remainders(listing.shapes, whole, chosen)
-    } by {
-      if not listing.is_cut_short {
-        matching.fewer_parts_leave_no_more(search, listing.shapes, whole, parts, chosen)
-      }
-    }
-  }
+  proved require has_all_features(features, search.examples)
 
   Finding {
     feature: search.feature,
-    matches: listing.shapes,
-    is_cut_short: listing.is_cut_short,
+    matches: found.listing.shapes,
+    is_cut_short: found.listing.is_cut_short,
     twins: twins_of(search.examples, features, search.feature),
-    companions,
-    has_hint: listing.shapes.is_empty() and matches_other_way(search),
-    needs_no_part: false,
+    companions: found.companions,
+    has_hint: found.listing.shapes.is_empty() and matches_other_way(search),
+    needs_no_part: unwritten.has(search.feature),
   }
-}
-
-// Returns each feature's finding, as if none were named as unwritten.
-fn findings_by_feature(examples: [Symbol], rules: Rules) -> Map<Text, Finding> {
-  proved require rules.are_closed()
-  claim are_found(result, examples, rules)
-  claim every example in examples {
-    every feature in example.features { result.has(feature) }
-  }
-
-  // A feature's list depends on its companions' lists, and they're in more examples than it is.
-  features = features_of(examples)
-  commonest_first = features.sorted_by(feature => -times_shown(examples, feature))
-  var findings = Map<Text, Finding>()
-  for at, feature in commonest_first {
-    invariant every other: Text { findings.has(other) == commonest_first[..at].has(other) }
-
-    // Each finding so far has had all of its companions' listed shapes taken out.
-    invariant are_found(findings, examples, rules)
-
-    search = Search { examples, feature, rules }
-    prove every other: Text {
-      if comes_with(examples, feature, other) { findings.has(other) }
-    } by {
-      companion_is_commoner(examples, feature, other)
-      prove commonest_first.has(other)
-    }
-
-    prove every other in commonest_first[..at] { not comes_with(examples, other, feature) } by {
-      companion_is_commoner(examples, other, feature)
-    }
-
-    spec before = findings
-    findings[feature] = finding_for(search, features, findings)
-    proof finding_is_added(before, findings, search)
-  }
-
-  findings
 }
 
 // Returns a finding for each feature of the examples, in the order that they first come up.
 pub fn weigh(examples: [Symbol], rules: Rules, unwritten: [Text]) -> List<Finding> {
   proved require rules.are_closed()
   claim covers_features(result, examples)
-  claim every finding in result { finding.is_right(examples, rules) }
-  claim every finding in result { finding.needs_no_part == unwritten.has(finding.feature) }
-
   claim every finding in result {
-    finding.has_hint
-      == (finding.matches.is_empty() and finding.search(examples, rules.other_way()).can_match())
+    finding.is_right(examples, rules)
+      and finding.has_right_hint(examples, rules)
+      and finding.needs_no_part == unwritten.has(finding.feature)
   }
 
-  // A feature is never inferred unless some example tells it apart from each of the others.
-  claim every finding in result {
-    every other in result {
-      if finding.status() == :inferred and other.feature != finding.feature {
-        any example in examples {
-          example.features.has(finding.feature) != example.features.has(other.feature)
-        }
-      }
-    }
+  // Nothing else depends on what's named as unwritten.
+  claim result.size == features_of(examples).size and every at, finding in result {
+    finding.feature == features_of(examples)[at]
+      and finding.is_made_from(shapes_by_feature(examples, rules))
+      and identical(finding.twins, twins_of(examples, features_of(examples), finding.feature))
   }
 
-  // Unless a feature always comes with another, no listed match is a copy or a piece of the others.
+  // Only a companion can make one listed match a copy or a piece of another.
   claim every finding in result {
     matching.are_rivals(finding.matches, rules)
       or any other in result { comes_with(examples, finding.feature, other.feature) }
   }
 
-  // If it does, what's left of its largest matches without any shape that's listed for that feature
-  // is listed too. So is what's left without several, unless the list is marked as cut short.
   claim every finding in result {
-    search = finding.search(examples, rules)
-    every parts: List<Shape> {
-      if are_companion_parts(parts, search, result) {
-        takes_out(search, finding.matches, finding.is_cut_short, parts)
-      }
-    }
+    finding.takes_out_companions(finding.search(examples, rules), result)
   } by {
-    spec own = finding.search(examples, rules)
-    spec found = findings_by_feature(examples, rules)
-    prove every other in result {
-      found.has(other.feature) and identical(found[other.feature].matches, other.matches)
-    }
-
-    prove found[finding.feature].is_cut_short == finding.is_cut_short
-    prove found[finding.feature].takes_out_companions(own, found)
-    prove every chosen: List<Shape> {
-      if are_companion_parts(chosen, own, result) { are_listed_for_companions(chosen, own, found) }
-    }
+    spec search = finding.search(examples, rules)
+    companions_are_taken_out(finding, result, shapes_by_feature(examples, rules), search)
   }
 
-  // So a feature is never inferred if its shape still matches without one of those.
-  claim every finding in result {
-    every other in result {
-      search = finding.search(examples, rules)
-      if finding.status() == :inferred and comes_with(examples, finding.feature, other.feature) {
-        every part in other.matches { not search.matches_without(finding.matches[0], part) }
-      }
-    }
-  } by {
-    spec own = finding.search(examples, rules)
-    prove are_companion_parts(other.matches, own, result)
-    lone_shape_needs_each_part(own, finding.matches, finding.is_cut_short, other.matches)
-  }
-
-  // A feature's place, shapes and twins don't depend on what's named as unwritten.
-  claim result.size == features_of(examples).size and every at, finding in result {
-    plain = findings_by_feature(examples, rules)[features_of(examples)[at]]
-    identical(finding, Finding { ..plain, needs_no_part: finding.needs_no_part })
-  }
-
-  findings = findings_by_feature(examples, rules)
-  features_of(examples).map(feature => {
-    Finding { ..findings[feature], needs_no_part: unwritten.has(feature) }
+  features = features_of(examples)
+  by_feature = shapes_by_feature(examples, rules)
+  features.map(feature => {
+    finding_for(Search { examples, feature, rules }, features, by_feature[feature], unwritten)
   })
 }
 
@@ -277,21 +175,15 @@ pub spec fn Finding.has_right_status(self, examples: [Symbol], rules: Rules) -> 
   }
 }
 
-pub proof fn status_follows(finding: Finding, examples: [Symbol], rules: Rules) {
-  require finding.is_right(examples, rules)
-  claim finding.has_right_status(examples, rules)
-}
-
-// Whichever features are named as unwritten, each feature has the same shapes as if none were. It
-// has the same verdict too, unless it's named and has no part.
+// Whichever features are named as unwritten, each feature has the same shapes, twins and hint as if
+// none were. It has the same verdict too, unless it's named and has no part.
 pub proof fn naming_changes_no_other(examples: [Symbol], rules: Rules, unwritten: [Text]) {
   require rules.are_closed()
   claim if weigh(examples, rules, unwritten) returns named {
     if weigh(examples, rules, []) returns plain {
       named.size == plain.size and every at, finding in named {
         is_excused = unwritten.has(finding.feature) and plain[at].status() == :unmatched
-        finding.feature == plain[at].feature
-          and identical(finding.matches, plain[at].matches)
+        identical(finding, Finding { ..plain[at], needs_no_part: finding.needs_no_part })
           and finding.status() == if is_excused { Status.unwritten } else { plain[at].status() }
       }
     }

@@ -1,49 +1,51 @@
 part of evidence
 
-// What has to hold of a finding, whatever is listed for the other features.
-spec fn Finding.is_found_by(self, search: Search) -> Bool {
+// What has to hold of a feature's shapes, whatever is listed for the other features.
+spec fn FeatureShapes.are_right(self, search: Search) -> Bool {
   opaque
-  @feature == search.feature
-    and @is_right(search.examples, search.rules)
-    and @has_hint
-      == (@matches.is_empty() and @search(search.examples, search.rules.other_way()).can_match())
-    and (matching.are_rivals(@matches, search.rules)
-      or any other: Text { comes_with(search.examples, @feature, other) })
+  search.are_matches(@listing.shapes)
+    and search.is_complete(@listing.shapes)
+    and every shape in @listing.shapes { search.is_from_first_example(shape) }
+    and (matching.are_rivals(@listing.shapes, search.rules)
+      or any other: Text { comes_with(search.examples, search.feature, other) })
 }
 
-spec fn has_companions(findings: Map<Text, Finding>, search: Search) -> Bool {
-  every other: Text {
-    if comes_with(search.examples, search.feature, other) { findings.has(other) }
-  }
+spec fn parts_of(features: [Text], by_feature: Map<Text, FeatureShapes>) -> [Shape] {
+  features.flat_map(feature => if by_feature.has(feature) {
+    by_feature[feature].listing.shapes
+  } else {
+    []
+  })
 }
 
-spec fn are_listed_for_companions(
-  parts: [Shape],
+// The shapes were listed with those that the map has for the feature's companions.
+spec fn FeatureShapes.are_built_on(
+  self,
+  by_feature: Map<Text, FeatureShapes>,
   search: Search,
-  findings: Map<Text, Finding>,
 ) -> Bool {
-  every part in parts {
-    any other, finding in findings {
-      comes_with(search.examples, search.feature, other)
-        and any shape in finding.matches { identical(shape, part) }
-    }
-  }
-}
-
-spec fn Finding.takes_out_companions(self, search: Search, findings: Map<Text, Finding>) -> Bool {
   opaque
-  every parts: List<Shape> {
-    if are_listed_for_companions(parts, search, findings) {
-      takes_out(search, @matches, @is_cut_short, parts)
-    }
+  every other: Text {
+    @companions.has(other) == comes_with(search.examples, search.feature, other)
+  } and takes_out(search, @listing.shapes, @listing.is_cut_short, parts_of(@companions, by_feature))
+}
+
+spec fn are_all_right(
+  by_feature: Map<Text, FeatureShapes>,
+  examples: [Symbol],
+  rules: Rules,
+) -> Bool {
+  every feature, found in by_feature {
+    search = Search { examples, feature, rules }
+    found.are_right(search) and found.are_built_on(by_feature, search)
   }
 }
 
-spec fn are_found(findings: Map<Text, Finding>, examples: [Symbol], rules: Rules) -> Bool {
-  every feature, finding in findings {
-    search = Search { examples, feature, rules }
-    finding.is_found_by(search) and finding.takes_out_companions(search, findings)
-  }
+spec fn Finding.is_made_from(self, by_feature: Map<Text, FeatureShapes>) -> Bool {
+  by_feature.get(@feature) is some(found)
+    and identical(@matches, found.listing.shapes)
+    and @is_cut_short == found.listing.is_cut_short
+    and identical(@companions, found.companions)
 }
 
 proof fn companion_is_commoner(examples: [Symbol], feature: Str, other: Str) {
@@ -53,41 +55,100 @@ proof fn companion_is_commoner(examples: [Symbol], feature: Str, other: Str) {
   }
 }
 
-// A new finding leaves the others right, unless it's for a companion of theirs.
-proof fn finding_is_added(before: Map<Text, Finding>, after: Map<Text, Finding>, search: Search) {
-  require search.rules.are_closed()
-  require are_found(before, search.examples, search.rules)
-  require every other, _ in before { not comes_with(search.examples, other, search.feature) }
-  require every other, finding in after {
-    if other == search.feature {
-      finding.is_found_by(search) and finding.takes_out_companions(search, before)
-    } else {
-      before.has(other) and identical(before[other], finding)
-    }
+proof fn fewer_are_taken_out_too(search: Search, listing: Listing, parts: [Shape], fewer: [Shape]) {
+  require search.rules.are_closed(), takes_out(search, listing.shapes, listing.is_cut_short, parts)
+  require every part in fewer {
+    any each in parts { identical(each, part) }
   }
 
-  claim are_found(after, search.examples, search.rules)
+  claim takes_out(search, listing.shapes, listing.is_cut_short, fewer)
 
-  prove every feature, finding in after {
-    finding.takes_out_companions(Search { ..search, feature }, after)
+  prove every whole: Shape {
+    if search.lists_all_remainders(listing.shapes, whole, parts) {
+      search.lists_all_remainders(listing.shapes, whole, fewer)
+    }
   } by {
-    spec own = Search { ..search, feature }
-    prove finding.takes_out_companions(own, before)
-    prove not comes_with(search.examples, feature, search.feature)
+    matching.fewer_parts_leave_no_more(search, listing.shapes, whole, parts, fewer)
   }
 }
 
-proof fn lone_shape_needs_each_part(
+// A new feature's shapes leave the others right, unless it's a companion of theirs.
+proof fn feature_is_added(
+  before: Map<Text, FeatureShapes>,
+  after: Map<Text, FeatureShapes>,
   search: Search,
-  listed: [Shape],
-  is_cut_short: Bool,
-  parts: [Shape],
+) {
+  require search.rules.are_closed(), are_all_right(before, search.examples, search.rules)
+  require every other, _ in before { not comes_with(search.examples, other, search.feature) }
+  require every other, found in after {
+    if other == search.feature {
+      found.are_right(search) and found.are_built_on(before, search)
+    } else {
+      before.has(other) and identical(before[other], found)
+    }
+  }
+
+  claim are_all_right(after, search.examples, search.rules)
+
+  prove every feature, found in after {
+    found.are_built_on(after, Search { ..search, feature })
+  } by {
+    spec own = Search { ..search, feature }
+    prove found.are_built_on(before, own)
+    prove not found.companions.has(search.feature)
+    fewer_are_taken_out_too(
+      own,
+      found.listing,
+      parts_of(found.companions, before),
+      parts_of(found.companions, after),
+    )
+  }
+}
+
+proof fn companions_are_taken_out(
+  finding: Finding,
+  findings: [Finding],
+  by_feature: Map<Text, FeatureShapes>,
+  search: Search,
+) {
+  require search.rules.are_closed(), search.feature == finding.feature
+  require are_all_right(by_feature, search.examples, search.rules)
+  require finding.is_made_from(by_feature),
+    every other in findings { other.is_made_from(by_feature) }
+
+  claim finding.takes_out_companions(search, findings)
+
+  spec found = by_feature[finding.feature]
+  prove found.are_built_on(by_feature, search)
+  prove every parts: List<Shape> {
+    if are_companion_parts(parts, search, findings) {
+      takes_out(search, finding.matches, finding.is_cut_short, parts)
+    }
+  } by {
+    fewer_are_taken_out_too(search, found.listing, parts_of(found.companions, by_feature), parts)
+  }
+}
+
+pub proof fn inferred_shape_needs_each_part(
+  finding: Finding,
+  other: Finding,
+  findings: [Finding],
+  search: Search,
 ) {
   require search.rules.are_closed(), is_shown(search.examples, search.feature)
-  require listed.size == 1,
-    search.are_matches(listed),
-    takes_out(search, listed, is_cut_short, parts)
-  claim every part in parts { not search.matches_without(listed[0], part) } by {
-    matching.remainder_is_another_shape(search, listed, part)
+  require finding.matches.size == 1, search.are_matches(finding.matches)
+  require finding.takes_out_companions(search, findings)
+  require comes_with(search.examples, search.feature, other.feature)
+  require any each in findings { identical(each, other) }
+
+  claim every part in other.matches { not search.matches_without(finding.matches[0], part) } by {
+    prove are_companion_parts(other.matches, search, findings)
+    prove takes_out(search, finding.matches, finding.is_cut_short, other.matches)
+    matching.remainder_is_another_shape(search, finding.matches, part)
   }
+}
+
+pub proof fn status_follows(finding: Finding, examples: [Symbol], rules: Rules) {
+  require finding.is_right(examples, rules)
+  claim finding.has_right_status(examples, rules)
 }
