@@ -1,4 +1,6 @@
 // A puzzle, and how it's read from its file. README.md describes the format.
+part lines
+
 import unicode
 import ./grid { Point, Stroke }
 import ./mirrors { Mirror }
@@ -102,14 +104,20 @@ pub fn Problem.message(self) -> Text {
 
 // A symbol as it was entered, whose heading is at line_number.
 type Entry {
+  name: Text,
   line_number: Int,
-  is_test: Bool,
+  role: Role,
   features: List<Text>,
   strokes: List<Stroke> = [],
   is_closed: Bool = false,  // A heading that's commented out has come after some of its strokes.
 }
 
 type Draft { settings: Settings = Settings {}, entries: Map<Text, Entry> = Map() }
+
+// The symbol that any strokes belong to.
+fn Draft.latest(self) -> edit Entry? {
+  if @entries.is_empty() { none } else { @entries.value_at(@entries.size - 1) }
+}
 
 fn read_mirror(word: Str) -> Mirror {
   Mirror.all.first_where(mirror => mirror.word == word) else fail Problem.unknown_mirror(word)
@@ -168,111 +176,91 @@ fn read_path(path: Str) -> List<Stroke> {
   strokes
 }
 
-fn Draft.add_mirrors(edit self, words: Str) {
-  if not @entries.is_empty() { fail Problem.late_setting }
-  named = words.replace(",", " ").words().map(read_mirror)
-  if named.is_empty() { fail Problem.no_mirror }
-  for mirror in named { @settings.mirrors.push_unique(mirror) }
+fn Settings.add(edit self, setting: Setting, words: Str) {
+  match setting {
+    :mirror => {
+      named = words.replace(",", " ").words().map(read_mirror)
+      if named.is_empty() { fail Problem.no_mirror }
+      for mirror in named { @mirrors.push_unique(mirror) }
+    }
+    :allow => {
+      if words != "gaps" { fail Problem.unknown_allowance }
+      @allows_gaps = true
+    }
+    :parts => @parts_stand_apart = true
+    :unwritten => {
+      if has_stroke(words) { fail Problem.stroke_in_heading }
+      named = read_features(words)
+      if named.is_empty() { fail Problem.no_unwritten_feature }
+      for feature in named { @unwritten.push_unique(feature) }
+    }
+  }
 }
 
-fn Draft.allow(edit self, words: Str) {
-  if not @entries.is_empty() { fail Problem.late_setting }
-  if words != "gaps" { fail Problem.unknown_allowance }
-  @settings.allows_gaps = true
-}
-
-fn Draft.set_parts_apart(edit self, words: Str) {
-  if words != "stand apart" { fail Problem.bad_parts_line }
-  if not @entries.is_empty() { fail Problem.late_setting }
-  @settings.parts_stand_apart = true
-}
-
-fn Draft.add_unwritten(edit self, features: Str) {
-  if not @entries.is_empty() { fail Problem.late_setting }
-  if has_stroke(features) { fail Problem.stroke_in_heading }
-  named = read_features(features)
-  if named.is_empty() { fail Problem.no_unwritten_feature }
-  for feature in named { @settings.unwritten.push_unique(feature) }
-}
-
-fn Draft.add_heading(edit self, heading: Str, line_number: Int, is_test: Bool) {
+fn Draft.add_heading(edit self, heading: Str, line_number: Int, role: Role) {
   (title, some(features)) = heading.cut(':') else fail Problem.bad_heading
   if has_stroke(features) { fail Problem.stroke_in_heading }
   name = read_name(title)
   if name.is_empty() { fail Problem.bad_heading }
   if @entries.has(name) { fail Problem.name_taken(name) }
-  @entries[name] = Entry { line_number, is_test, features: read_features(features) }
+  @entries[name] = Entry { name, line_number, role, features: read_features(features) }
 }
 
 fn Draft.add_paths(edit self, paths: Str) {
-  if @entries.is_empty() { fail Problem.stroke_without_symbol }
-  edit entry = @entries.value_at(@entries.size - 1)
+  edit entry = @latest() else fail Problem.stroke_without_symbol
   if entry.is_closed { fail Problem.stroke_after_commented_heading }
   for path in paths.split(';') { entry.strokes.append(read_path(path)) }
 }
 
-fn is_heading(line: Str) -> Bool { unicode.words(line).first() is some("example" | "test") }
+fn Draft.add_line(edit self, line: Line, line_number: Int) {
+  if line.flaw is some(problem) { fail problem }
+  match line.kind {
+    :ignored => {}
+    :setting(setting, words) => {
+      if not @entries.is_empty() { fail Problem.late_setting }
+      @settings.add(setting, words)
+    }
+    :heading(role, heading) => @add_heading(heading, line_number, role)
 
-const comment_signs = ascii_set("# ")
-
-// An old heading may be kept above a symbol's first strokes. Further down, it starts another
-// symbol.
-fn Draft.add_comment(edit self, comment: Str) {
-  if @entries.is_empty() { return }
-  edit entry = @entries.value_at(@entries.size - 1)
-  if is_heading(comment.trim_chars(comment_signs)) and comment.has(':') {
-    entry.is_closed = not entry.strokes.is_empty()
-  }
-}
-
-// Some editors start a new line at these and others don't, so there's no telling what was meant.
-fn is_line_break(c: Char) -> Bool { c is '\u{b}'..='\r' | '\u{85}' | '\u{2028}' | '\u{2029}' }
-
-// Drops what can't be seen, such as a byte-order mark or a soft hyphen. Marks that change the
-// direction of text are kept, since they do change how a line looks.
-fn visible(text: Str) -> Text {
-  var kept = ""
-  for c in text.chars {
-    if c.is_unsafe_to_print() or not unicode.is_default_ignorable(c) { kept.push_char(c) }
-  }
-
-  kept
-}
-
-// Returns the line's words with a space between each.
-fn read_line(bytes: [u8]) -> Text {
-  text = visible(bytes.utf8() else fail Problem.not_utf8)
-  if unicode.trim(text).chars.any(is_line_break) { fail Problem.stray_line_break }
-  unicode.words(text).join(" ")
-}
-
-fn Draft.add_line(edit self, bytes: [u8], line_number: Int) {
-  text = read_line(bytes)
-
-  // A comment starts at a word, so that a feature can be named as "k#" is.
-  line = text.cut_text(" #").0
-  (word, rest) = line.cut(' ')
-  match word {
-    "" => {}
-    _ if word.starts_with("#") => @add_comment(text)
-    "mirror" => @add_mirrors(rest else "")
-    "allow" => @allow(rest else "")
-    "parts" => @set_parts_apart(rest else "")
-    "unwritten" => @add_unwritten(rest else "")
-    "example" | "test" => @add_heading(rest else "", line_number, is_test: word == "test")
-    _ if word.has(',') or word[0].is_digit() => @add_paths(line)
-    else => fail Problem.unknown_word(word)
+    // An old heading may be kept above a symbol's first strokes. Further down, it starts another
+    // symbol.
+    :commented_heading => if edit @latest() is some(entry) {
+      entry.is_closed = not entry.strokes.is_empty()
+    }
+    :paths(paths) => @add_paths(paths)
+    :mistaken(problem) => fail problem
   }
 }
 
 // Fails if the latest symbol has no strokes.
 fn Draft.check_strokes(self) {
-  if @entries.is_empty() { return }
-  at = @entries.size - 1
-  entry = @entries.value_at(at)
-  if entry.strokes.is_empty() {
-    fail Mistake { line_number: entry.line_number, problem: :no_strokes(@entries.key_at(at)) }
+  if @latest() is some(entry) and entry.strokes.is_empty() {
+    fail Mistake { line_number: entry.line_number, problem: :no_strokes(entry.name) }
   }
+}
+
+fn Draft.puzzle(self) -> Puzzle {
+  var puzzle = Puzzle { settings: @settings }
+  for name, entry in @entries {
+    symbol = Symbol { name, features: entry.features, shape: Shape.of(entry.strokes) }
+    if entry.role == :test { puzzle.tests.push(symbol) } else { puzzle.examples.push(symbol) }
+  }
+
+  puzzle
+}
+
+// Fails for the mistakes that only show once the whole file has been read.
+fn Draft.finish(self, last_line_number: Int) -> Puzzle {
+  @check_strokes()
+  puzzle = @puzzle()
+  first = puzzle.examples.first()
+    else fail Mistake { line_number: last_line_number, problem: :no_examples }
+
+  if puzzle.examples.all(example => example.features.is_empty()) {
+    fail Mistake { line_number: @entries[first.name].line_number, problem: :no_features }
+  }
+
+  puzzle
 }
 
 pub fn read(file: [u8]) -> Puzzle {
@@ -281,31 +269,15 @@ pub fn read(file: [u8]) -> Puzzle {
   }
 
   var draft = Draft {}, last_line_number = 1
-  for index, line in file.split('\n').list() {
+  for index, bytes in file.split('\n').list() {
     line_number = index + 1
+    line = read_line(bytes)
 
     // A symbol is finished once the next heading begins, whatever is wrong with the rest of that.
-    if is_heading(visible(line.utf8_lossy())) { draft.check_strokes() }
+    if line.kind is :heading(_, _) { draft.check_strokes() }
     draft.add_line(line, line_number) catch problem { fail Mistake { line_number, problem } }
-    if not line.is_empty() { last_line_number = line_number }
+    if not bytes.is_empty() { last_line_number = line_number }
   }
 
-  draft.check_strokes()
-
-  var puzzle = Puzzle { settings: draft.settings }
-  for name, entry in draft.entries {
-    symbol = Symbol { name, features: entry.features, shape: Shape.of(entry.strokes) }
-    if entry.is_test { puzzle.tests.push(symbol) } else { puzzle.examples.push(symbol) }
-  }
-
-  if puzzle.examples.is_empty() {
-    fail Mistake { line_number: last_line_number, problem: :no_examples }
-  }
-
-  if puzzle.examples.all(example => example.features.is_empty()) {
-    first = draft.entries[puzzle.examples[0].name]
-    fail Mistake { line_number: first.line_number, problem: :no_features }
-  }
-
-  puzzle
+  draft.finish(last_line_number)
 }
