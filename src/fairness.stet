@@ -209,17 +209,17 @@ pub fn leftover(shape: Shape, findings: [Finding], rules: Rules) -> Shape {
   rest
 }
 
-// Returns the pieces of the shape's leftover that are in no filler.
-fn unseen_pieces(shape: Shape, findings: [Finding], fillers: [Shape], rules: Rules) -> List<Shape> {
+// Returns the groups of the shape's leftover that are in no filler.
+fn unseen_groups(shape: Shape, findings: [Finding], fillers: [Shape], rules: Rules) -> List<Shape> {
   proved require rules.are_closed()
   claim result.is_empty() == has_only_shown_strokes(shape, findings, fillers, rules)
   claim if result.is_empty() { are_steps_in_fillers(shape, findings, fillers, rules) }
 
   rest = leftover(shape, findings, rules)
-  pieces = rest.pieces()
-  proof pieces_settle_it(shape, findings, fillers, rules, rest, pieces)
-  proof pieces_show_steps(shape, findings, fillers, rules, rest, pieces)
-  pieces.filter(piece => not fillers.any(filler => piece.appears_in(filler, rules)))
+  groups = rest.groups()
+  proof groups_settle_it(shape, findings, fillers, rules, rest, groups)
+  proof groups_show_steps(shape, findings, fillers, rules, rest, groups)
+  groups.filter(group => not fillers.any(filler => group.appears_in(filler, rules)))
 }
 
 // `fillers` has each example's leftover. A solver has seen those strokes, and can pass over them.
@@ -257,8 +257,8 @@ pub fn faults(
     if feature_fault(symbol, finding, examples, rules) is some(fault) { faults.push(fault) }
   }
 
-  for piece in unseen_pieces(symbol.shape, findings, fillers, rules) {
-    faults.push(:unseen_strokes(piece))
+  for group in unseen_groups(symbol.shape, findings, fillers, rules) {
+    faults.push(:unseen_strokes(group))
   }
 
   faults

@@ -87,7 +87,7 @@ pub fn spaced_puzzle(edit rng: random.Rng) -> Puzzle {
   for edit example in puzzle.examples { example.shape = spaced_letters(edit rng, 1 + rng.below(3)) }
   for edit symbol in puzzle.tests {
     source = puzzle.examples[rng.below(puzzle.examples.size)]
-    groups = source.shape.pieces().filter(_ => rng.below(4) > 0)
+    groups = source.shape.groups().filter(_ => rng.below(4) > 0)
     added = spaced_letters(edit rng, if groups.is_empty() { 1 } else { rng.below(2) })
     symbol.shape = Shape.union_of(groups + [added])
     symbol.features = source.features.filter(_ => rng.below(8) > 0)

@@ -34,7 +34,7 @@ fn Shape.likely_places(self, groups: [Shape], rules: Rules) -> List<Placement> {
     }
   }
 
-  first = @pieces()[0]
+  first = @groups()[0]
   prove every symbol: Shape {
     every placement: Placement {
       if symbol.has_groups(groups)
@@ -68,7 +68,7 @@ fn Shape.stands_clear_in(self, symbol: Shape, rules: Rules) -> Bool {
   proved require not @steps.is_empty(), rules.parts_stand_apart
   claim result == @occurs_in(symbol, rules)
 
-  groups = symbol.pieces()
+  groups = symbol.groups()
   for placement in @likely_places(groups, rules) {
     if symbol.has_clear(self, placement, groups) { return true }
   }
@@ -90,8 +90,8 @@ pub fn Shape.shared_groups(self, symbol: Shape, rules: Rules) -> List<Shape> {
     }
   }
 
-  groups = @pieces()
-  targets = symbol.pieces()
+  groups = @groups()
+  targets = symbol.groups()
   by_placement = match_up(groups, targets, rules.orientations)
   prove every placement, shared in by_placement {
     shared.stands_alone_in(self) and shared.sits_in(symbol, placement, rules)

@@ -32,7 +32,7 @@ spec fn Search.is_distinctive(self, shape: Shape) -> Bool {
   }
 }
 
-// The shape could be a part: it's in one piece, unless the puzzle allows gaps.
+// The shape could be a part: it's connected, unless the puzzle allows gaps.
 pub spec fn is_part(shape: Shape, rules: Rules) -> Bool {
   not shape.steps.is_empty() and (rules.allows_gaps or shape.is_connected())
 }
@@ -54,7 +54,7 @@ spec fn Search.are_components(self, pieces: [Shape], shape: Shape) -> Bool {
 fn Search.components(self, shape: Shape) -> List<Shape> {
   claim @are_components(result, shape)
 
-  if @rules.allows_gaps and not shape.steps.is_empty() { [shape] } else { shape.pieces() }
+  if @rules.allows_gaps and not shape.steps.is_empty() { [shape] } else { shape.groups() }
 }
 
 fn Search.is_seen_without_feature(self, shape: Shape) -> Bool {

@@ -1,4 +1,6 @@
 // A shape is the ink that some strokes leave, with no record of how they were entered.
+//
+// A group is all of a shape's steps that are joined by touching. A piece is any of a shape's steps.
 part groups, proofs/groups, proofs/shapes
 
 import ./grid { Stroke }
@@ -188,22 +190,22 @@ pub fn Shape.is_copy_of(self, other: Shape, rules: Rules) -> Bool {
   @steps.size == other.steps.size and @appears_in(other, rules)
 }
 
-// None of the shape's steps that are in the group touches one that isn't.
-pub spec fn Shape.sets_apart(self, group: [Stroke]) -> Bool {
+// None of the shape's steps on this side touches one on the other.
+pub spec fn Shape.sets_apart(self, side: [Stroke]) -> Bool {
   every a in @steps {
     every b in @steps {
-      if a.touches(b) { group.has(a) == group.has(b) }
+      if a.touches(b) { side.has(a) == side.has(b) }
     }
   }
 }
 
-// The shape can't be split into two groups of steps that don't touch.
+// The shape can't be split into two sides that don't touch.
 pub spec fn Shape.is_connected(self) -> Bool {
   opaque
-  every group: List<Stroke> {
-    if @sets_apart(group) {
+  every side: List<Stroke> {
+    if @sets_apart(side) {
       every a in @steps {
-        every b in @steps { group.has(a) == group.has(b) }
+        every b in @steps { side.has(a) == side.has(b) }
       }
     }
   }
@@ -232,24 +234,24 @@ pub spec fn Shape.has_groups(self, groups: [Shape]) -> Bool {
     }
 }
 
-// Splits the shape into its connected pieces.
-pub fn Shape.pieces(self) -> List<Shape> {
+// Splits the shape into its groups of touching steps.
+pub fn Shape.groups(self) -> List<Shape> {
   claim @has_groups(result)
 
   steps = @steps.keys().sorted()
-  labels = touching.label_pieces(steps)
-  pieces = by_label(steps, labels)
-  prove every label, piece in pieces { piece.is_connected() } by {
-    labeled_piece_is_connected(steps, labels, label, piece)
+  labels = touching.label_groups(steps)
+  groups = by_label(steps, labels)
+  prove every label, group in groups { group.is_connected() } by {
+    labeled_group_is_connected(steps, labels, label, group)
   }
 
   prove every step in @steps {
-    any piece in pieces.values() { piece.steps.has(step) }
+    any group in groups.values() { group.steps.has(step) }
   } by {
     prove steps.has(step)
   }
 
-  pieces.values()
+  groups.values()
 }
 
 spec fn Shape.has_label(self, label: Int, steps: [Stroke], labels: [Int]) -> Bool {
@@ -264,28 +266,28 @@ spec fn Shape.has_label(self, label: Int, steps: [Stroke], labels: [Int]) -> Boo
 
 fn by_label(steps: [Stroke], labels: [Int]) -> Map<Int, Shape> {
   proved require steps.size == labels.size, every step in steps { step.is_step() }
-  claim every label, piece in result {
-    not piece.steps.is_empty() and piece.has_label(label, steps, labels)
+  claim every label, group in result {
+    not group.steps.is_empty() and group.has_label(label, steps, labels)
   }
 
   claim every label in labels { result.has(label) }
 
-  var pieces = Map<Int, Shape>()
+  var groups = Map<Int, Shape>()
   for i, step in steps {
-    invariant every label, piece in pieces {
-      not piece.steps.is_empty() and every each in piece.steps {
+    invariant every label, group in groups {
+      not group.steps.is_empty() and every each in group.steps {
         any k in 0..i { steps[k] == each and labels[k] == label }
       }
     }
 
     invariant every k in 0..i {
-      pieces.get(labels[k]) is some(piece) and piece.steps.has(steps[k])
+      groups.get(labels[k]) is some(group) and group.steps.has(steps[k])
     }
 
-    pieces.get_or_insert(labels[i], Shape { steps: Set() }).steps.add(step)
+    groups.get_or_insert(labels[i], Shape { steps: Set() }).steps.add(step)
   }
 
-  pieces
+  groups
 }
 
 // Returns each placement that puts at least one of the shape's steps on the symbol.
@@ -432,7 +434,7 @@ pub fn Shape.places_for(self, part: Shape, rules: Rules) -> List<Placement> {
 
   if not rules.parts_stand_apart { return @fitting_places(part, rules.orientations) }
   if part.steps.is_empty() or not part.is_drawn_in(self, rules) { return [] }
-  groups = @pieces()
+  groups = @groups()
   likely = part.likely_places(groups, rules)
   places = likely.filter(placement => @has_clear(part, placement, groups))
   prove every placement in places { likely.has(placement) }

@@ -129,28 +129,28 @@ test "the copies that stand clear are those of trying every shift" (seed: u32) {
   }
 }
 
-fn pieces_of(paths: Str) -> List<Text> {
-  shape(paths).pieces().map(piece => piece.outline()).sorted()
+fn groups_of(paths: Str) -> List<Text> {
+  shape(paths).groups().map(group => group.outline()).sorted()
 }
 
-test "strokes that meet or cross are one piece" {
-  expect pieces_of("0,0 2,0; 1,0 1,1") == ["0,0 2,0; 1,0 1,1"]
-  expect pieces_of("0,0 1,1; 0,1 1,0") == ["0,0 1,1; 0,1 1,0"]
-  expect pieces_of("0,0 2,1; 1,0 1,1") == ["0,0 2,1; 1,0 1,1"]
+test "strokes that meet or cross are one group" {
+  expect groups_of("0,0 2,0; 1,0 1,1") == ["0,0 2,0; 1,0 1,1"]
+  expect groups_of("0,0 1,1; 0,1 1,0") == ["0,0 1,1; 0,1 1,0"]
+  expect groups_of("0,0 2,1; 1,0 1,1") == ["0,0 2,1; 1,0 1,1"]
 }
 
-test "strokes that only come close are separate pieces" {
-  expect pieces_of("0,0 1,0; 2,0 3,0") == ["0,0 1,0", "2,0 3,0"]
-  expect pieces_of("0,0 2,1; 1,1 1,2") == ["0,0 2,1", "1,1 1,2"]
+test "strokes that only come close are separate groups" {
+  expect groups_of("0,0 1,0; 2,0 3,0") == ["0,0 1,0", "2,0 3,0"]
+  expect groups_of("0,0 2,1; 1,1 1,2") == ["0,0 2,1", "1,1 1,2"]
 }
 
-test "the pieces are the model's" (lines: [Line; 5]) {
+test "the groups are the model's" (lines: [Line; 5]) {
   drawn = Shape.of(strokes_of(lines))
-  pieces = drawn.pieces().map(model.ink_of)
-  expect pieces.flatten().sorted() == model.ink_of(drawn).sorted()
-  for i, piece in pieces {
-    expect model.is_connected(piece)
-    for other in pieces[..i] { expect not model.is_connected(piece + other) }
+  groups = drawn.groups().map(model.ink_of)
+  expect groups.flatten().sorted() == model.ink_of(drawn).sorted()
+  for i, group in groups {
+    expect model.is_connected(group)
+    for other in groups[..i] { expect not model.is_connected(group + other) }
   }
 }
 

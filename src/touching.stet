@@ -1,11 +1,11 @@
 // Works out which steps are joined, by touching each other or through other steps.
 import ./grid { Stroke }
 
-// No step in the group touches one that isn't.
-pub spec fn is_apart(group: [Stroke], steps: [Stroke]) -> Bool {
+// No step on this side touches one on the other.
+pub spec fn is_apart(side: [Stroke], steps: [Stroke]) -> Bool {
   every a in steps {
     every b in steps {
-      if a.touches(b) { group.has(a) == group.has(b) }
+      if a.touches(b) { side.has(a) == side.has(b) }
     }
   }
 }
@@ -13,8 +13,8 @@ pub spec fn is_apart(group: [Stroke], steps: [Stroke]) -> Bool {
 // Each label is the position of a step that nothing can set apart from the labeled one.
 pub spec fn are_joined(steps: [Stroke], labels: [Int]) -> Bool {
   labels.size == steps.size and every i, label in labels {
-    0 <= label <= i and every group: List<Stroke> {
-      if is_apart(group, steps) { group.has(steps[i]) == group.has(steps[label]) }
+    0 <= label <= i and every side: List<Stroke> {
+      if is_apart(side, steps) { side.has(steps[i]) == side.has(steps[label]) }
     }
   }
 }
@@ -28,8 +28,8 @@ pub spec fn share_labels(steps: [Stroke], labels: [Int], count: Int) -> Bool {
   }
 }
 
-// Gives two steps the same label exactly when they're joined.
-pub fn label_pieces(steps: [Stroke]) -> List<Int> {
+// Gives two steps the same label exactly when they're joined, and so are in the same group.
+pub fn label_groups(steps: [Stroke]) -> List<Int> {
   proved require steps.is_sorted()
   claim are_joined(steps, result) and share_labels(steps, result, steps.size)
 

@@ -5,57 +5,57 @@ proof fn leftover_lifts_out(rest: Shape, shape: Shape, findings: [Finding], rule
   claim rest.lifts_out_of(shape, rules)
 }
 
-// Any connected strokes of the leftover are in one of its pieces, so it's enough to look for those.
-proof fn pieces_settle_it(
+// Any connected strokes of the leftover are in one of its groups, so it's enough to look for those.
+proof fn groups_settle_it(
   shape: Shape,
   findings: [Finding],
   fillers: [Shape],
   rules: Rules,
   rest: Shape,
-  pieces: [Shape],
+  groups: [Shape],
 ) {
   require rules.are_closed(),
     is_leftover(rest, shape, findings, rules),
     rest.lifts_out_of(shape, rules)
-  require every piece in pieces {
-    not piece.steps.is_empty() and piece.is_connected() and piece.stands_alone_in(rest)
+  require every group in groups {
+    not group.steps.is_empty() and group.is_connected() and group.stands_alone_in(rest)
   }
 
   require every step in rest.steps {
-    any piece in pieces { piece.steps.has(step) }
+    any group in groups { group.steps.has(step) }
   }
 
-  claim has_only_shown_strokes(shape, findings, fillers, rules) == every piece in pieces {
-    any filler in fillers { piece.occurs_in(filler, rules) }
+  claim has_only_shown_strokes(shape, findings, fillers, rules) == every group in groups {
+    any filler in fillers { group.occurs_in(filler, rules) }
   }
 
   prove every joined: Shape {
     if not joined.steps.is_empty()
         and joined.is_connected()
         and every step in joined.steps { is_unexplained(step, shape, findings, rules) } {
-      any piece in pieces { joined.is_cut_from(piece) }
+      any group in groups { joined.is_cut_from(group) }
     }
   } by {
-    prove every piece in pieces {
-      if piece.steps.has(joined.steps.key_at(0)) { joined.is_cut_from(piece) }
+    prove every group in groups {
+      if group.steps.has(joined.steps.key_at(0)) { joined.is_cut_from(group) }
     } by {
-      shapes.stays_in_one_piece(joined, rest, piece, joined.steps.key_at(0))
+      shapes.stays_in_one_group(joined, rest, group, joined.steps.key_at(0))
     }
   }
 
-  prove every piece in pieces { piece.lifts_out_of(shape, rules) }
+  prove every group in groups { group.lifts_out_of(shape, rules) }
   prove every joined: Shape {
-    every piece in pieces {
+    every group in groups {
       every filler in fillers {
         if joined.lifts_out_of(shape, rules)
-            and joined.is_cut_from(piece)
-            and piece.occurs_in(filler, rules) {
+            and joined.is_cut_from(group)
+            and group.occurs_in(filler, rules) {
           joined.occurs_in(filler, rules)
         }
       }
     }
   } by {
-    shapes.piece_occurs_too(joined, piece, filler, rules)
+    shapes.piece_occurs_too(joined, group, filler, rules)
   }
 }
 
@@ -101,27 +101,27 @@ spec fn are_steps_in_fillers(
   }
 }
 
-proof fn pieces_show_steps(
+proof fn groups_show_steps(
   shape: Shape,
   findings: [Finding],
   fillers: [Shape],
   rules: Rules,
   rest: Shape,
-  pieces: [Shape],
+  groups: [Shape],
 ) {
   require is_leftover(rest, shape, findings, rules)
   require every step in rest.steps {
-    any piece in pieces { piece.steps.has(step) }
+    any group in groups { group.steps.has(step) }
   }
 
-  claim if every piece in pieces {
-    any filler in fillers { piece.occurs_in(filler, rules) }
+  claim if every group in groups {
+    any filler in fillers { group.occurs_in(filler, rules) }
   } {
     are_steps_in_fillers(shape, findings, fillers, rules)
   }
 }
 
-// A step is either in a copy of a match or in a piece that's in a filler, and both are in an
+// A step is either in a copy of a match or in a group that's in a filler, and both are in an
 // example.
 pub proof fn steps_are_shown(
   shape: Shape,

@@ -111,7 +111,7 @@ proof fn clear_part_fills_a_group(
   prove every group in groups {
     if group.covers(anchor, placement) { group.is_image_of(part, placement) }
   } by {
-    fits_one_piece(part, symbol, group, placement)
+    fits_one_group(part, symbol, group, placement)
     spec reached = group.steps.keys().filter(step => part.reaches(step, placement))
     prove every step in group.steps { reached.has(step) == part.reaches(step, placement) }
     prove group.sets_apart(reached)
@@ -164,7 +164,7 @@ proof fn splits_no_group(drawn: Shape, symbol: Shape, groups: [Shape]) {
       if drawn.stands_alone_in(symbol) and drawn.steps.has(step) { group.is_cut_from(drawn) }
     }
   } by {
-    stays_in_one_piece(group, symbol, drawn, step)
+    stays_in_one_group(group, symbol, drawn, step)
   }
 }
 

@@ -124,7 +124,7 @@ proof fn part_fits_a_component(
   prove every piece in pieces {
     if piece.covers(anchor, placement) { part.fits(piece, placement) }
   } by {
-    if not search.rules.allows_gaps { shapes.fits_one_piece(part, shape, piece, placement) }
+    if not search.rules.allows_gaps { shapes.fits_one_group(part, shape, piece, placement) }
   }
 }
 

@@ -120,7 +120,7 @@ proof fn piece_is_a_component(search: Search, piece: Shape, pieces: [Shape], sha
     if piece.is_cut_from(found) { found.is_cut_from(piece) }
   } by {
     if not search.rules.allows_gaps {
-      shapes.stays_in_one_piece(found, shape, piece, piece.steps.key_at(0))
+      shapes.stays_in_one_group(found, shape, piece, piece.steps.key_at(0))
     }
   }
 }

@@ -1,30 +1,30 @@
 part of shapes
 
-proof fn labeled_piece_is_connected(steps: [Stroke], labels: [Int], label: Int, piece: Shape) {
+proof fn labeled_group_is_connected(steps: [Stroke], labels: [Int], label: Int, group: Shape) {
   require touching.are_joined(steps, labels), touching.share_labels(steps, labels, steps.size)
-  require piece.has_label(label, steps, labels), steps.size <= 1 << 48
-  claim piece.is_connected()
+  require group.has_label(label, steps, labels), steps.size <= 1 << 48
+  claim group.is_connected()
 
-  prove every a in piece.steps {
+  prove every a in group.steps {
     every b in steps {
-      if a.touches(b) { piece.steps.has(b) }
+      if a.touches(b) { group.steps.has(b) }
     }
   }
 
-  prove every group: List<Stroke> {
-    if piece.sets_apart(group) {
-      every a in piece.steps {
-        every b in piece.steps { group.has(a) == group.has(b) }
+  prove every side: List<Stroke> {
+    if group.sets_apart(side) {
+      every a in group.steps {
+        every b in group.steps { side.has(a) == side.has(b) }
       }
     }
   } by {
-    spec inside = steps.filter(step => piece.steps.has(step) and group.has(step))
+    spec inside = steps.filter(step => group.steps.has(step) and side.has(step))
     prove every step in steps {
-      inside.has(step) == (piece.steps.has(step) and group.has(step))
+      inside.has(step) == (group.steps.has(step) and side.has(step))
     }
 
     prove touching.is_apart(inside, steps)
-    prove every a in piece.steps {
+    prove every a in group.steps {
       0 <= label < steps.size and inside.has(a) == inside.has(steps[label])
     }
   }
@@ -116,20 +116,20 @@ pub proof fn occurs_in_turn(a: Shape, b: Shape, c: Shape, rules: Rules) {
   }
 }
 
-// A connected part can't be spread over several pieces.
-pub proof fn fits_one_piece(part: Shape, shape: Shape, piece: Shape, placement: Placement) {
-  require part.is_connected(), part.fits(shape, placement), piece.stands_alone_in(shape)
-  require any step in part.steps { piece.covers(step, placement) }
-  claim part.fits(piece, placement)
+// A connected part can't be spread over several groups.
+pub proof fn fits_one_group(part: Shape, shape: Shape, group: Shape, placement: Placement) {
+  require part.is_connected(), part.fits(shape, placement), group.stands_alone_in(shape)
+  require any step in part.steps { group.covers(step, placement) }
+  claim part.fits(group, placement)
 
-  spec group = part.steps.keys().filter(step => piece.covers(step, placement))
-  prove every step in part.steps { group.has(step) == piece.covers(step, placement) }
+  spec side = part.steps.keys().filter(step => group.covers(step, placement))
+  prove every step in part.steps { side.has(step) == group.covers(step, placement) }
   prove every a in part.steps {
     every b in part.steps {
-      every on_a in piece.steps {
+      every on_a in group.steps {
         every on_b in shape.steps {
           if placement.lands(a, on_a) and placement.lands(b, on_b) and a.touches(b) {
-            piece.steps.has(on_b)
+            group.steps.has(on_b)
           }
         }
       }
@@ -140,11 +140,11 @@ pub proof fn fits_one_piece(part: Shape, shape: Shape, piece: Shape, placement: 
 
   prove every a in part.steps {
     every b in part.steps {
-      if a.touches(b) and piece.covers(a, placement) { piece.covers(b, placement) }
+      if a.touches(b) and group.covers(a, placement) { group.covers(b, placement) }
     }
   }
 
-  prove part.sets_apart(group)
+  prove part.sets_apart(side)
 }
 
 // If a part is in two shapes, some placement of one on the other lines those copies up.
@@ -266,12 +266,12 @@ pub proof fn whole_is_in_no_piece(whole: Shape, piece: Shape, lost: Stroke, rule
   }
 }
 
-pub proof fn stays_in_one_piece(part: Shape, shape: Shape, piece: Shape, step: Stroke) {
-  require part.is_connected(), part.is_cut_from(shape), piece.stands_alone_in(shape)
-  require part.steps.has(step), piece.steps.has(step)
-  claim part.is_cut_from(piece)
+pub proof fn stays_in_one_group(part: Shape, shape: Shape, group: Shape, step: Stroke) {
+  require part.is_connected(), part.is_cut_from(shape), group.stands_alone_in(shape)
+  require part.steps.has(step), group.steps.has(step)
+  claim part.is_cut_from(group)
 
-  prove part.sets_apart(piece.steps.keys())
+  prove part.sets_apart(group.steps.keys())
 }
 
 pub proof fn copy_occurs_in_its_part(shape: Shape, drawn: Shape, part: Shape, rules: Rules) {
