@@ -7,7 +7,7 @@ import ./shapes { Rules, Shape }
 
 pub data Outcome {
   findings: List<Finding>,
-  fillers: List<Shape>,       // For each example, the strokes that no match accounts for.
+  leftovers: List<Shape>,     // For each example, the strokes that no match accounts for.
   faults: List<List<Fault>>,  // For each test symbol.
 }
 
@@ -145,7 +145,7 @@ pub fn check(puzzle: Puzzle) -> Outcome {
     }
   } by {
     fairness.twins_stay_together(
-      symbol, puzzle.examples, result.findings, result.fillers, permitted,
+      symbol, puzzle.examples, result.findings, result.leftovers, permitted,
     )
   }
 
@@ -156,18 +156,18 @@ pub fn check(puzzle: Puzzle) -> Outcome {
     }
   } by {
     fairness.steps_are_shown(
-      symbol.shape, puzzle.examples, result.findings, result.fillers, permitted,
+      symbol.shape, puzzle.examples, result.findings, result.leftovers, permitted,
     )
   }
 
   // Every fair test symbol passes, and no other does.
   claim every at, symbol in puzzle.tests {
     result.faults[at].is_empty()
-      == fairness.is_fair(symbol, puzzle.examples, result.findings, result.fillers, permitted)
+      == fairness.is_fair(symbol, puzzle.examples, result.findings, result.leftovers, permitted)
   }
 
-  claim result.fillers.size == puzzle.examples.size and every at, example in puzzle.examples {
-    fairness.is_leftover(result.fillers[at], example.shape, result.findings, permitted)
+  claim result.leftovers.size == puzzle.examples.size and every at, example in puzzle.examples {
+    fairness.is_leftover(result.leftovers[at], example.shape, result.findings, permitted)
   }
 
   // When parts stand apart, no group is split. Nothing touches a listed shape in the example that
@@ -184,7 +184,7 @@ pub fn check(puzzle: Puzzle) -> Outcome {
   }
 
   claim every at, example in puzzle.examples {
-    if puzzle.settings.parts_stand_apart { result.fillers[at].stands_alone_in(example.shape) }
+    if puzzle.settings.parts_stand_apart { result.leftovers[at].stands_alone_in(example.shape) }
   }
 
   // And each example and supported test symbol has an untouched copy of its features' shapes.
@@ -217,15 +217,15 @@ pub fn check(puzzle: Puzzle) -> Outcome {
 
   rules = puzzle.settings.rules()
   findings = evidence.weigh(puzzle.examples, rules, puzzle.settings.unwritten)
-  fillers = puzzle.examples.map(example => fairness.leftover(example.shape, findings, rules))
+  leftovers = puzzle.examples.map(example => fairness.leftover_of(example.shape, findings, rules))
 
   // The prover can't follow this call inside a `map`.
   var faults = List<List<Fault>>()
   for symbol in puzzle.tests {
-    faults.push(fairness.faults(symbol, puzzle.examples, findings, fillers, rules))
+    faults.push(fairness.faults(symbol, puzzle.examples, findings, leftovers, rules))
   }
 
-  Outcome { findings, fillers, faults }
+  Outcome { findings, leftovers, faults }
 }
 
 // Each feature has one shape and no twin, or has no shape and needs none. At least one has a shape,

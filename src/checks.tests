@@ -127,8 +127,8 @@ fn expect_the_model_to_agree(puzzle: Puzzle) {
     expect (finding.status() == :unwritten) == model.is_unwritten(puzzle, listed, finding.feature)
   }
 
-  expect outcome.fillers.map(model.ink_of)
-    == puzzle.examples.map(example => model.unexplained(example, listed, puzzle.settings))
+  expect outcome.leftovers.map(model.ink_of)
+    == puzzle.examples.map(example => model.leftover_of(example, listed, puzzle.settings))
   expect outcome.faults.map(each => each.is_empty())
     == puzzle.tests.map(symbol => model.is_supported(puzzle, listed, symbol))
   expect outcome.has_enough_evidence() == model.passes(puzzle, listed)
@@ -174,7 +174,7 @@ test "naming features as unwritten only excuses those that have no part" (seed: 
     })
 
     excused = puzzle.settings.unwritten.map(feature => Fault.unmatched_feature(feature))
-    expect after.fillers == before.fillers
+    expect after.leftovers == before.leftovers
     expect after.faults == before.faults.map(each => each.filter(fault => not excused.has(fault)))
   }
 }

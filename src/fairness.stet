@@ -49,8 +49,13 @@ spec fn is_in_copy(step: Stroke, shape: Shape, part: Shape, rules: Rules) -> Boo
   any drawn: Shape { shape.has_copy(drawn, part, rules) and drawn.steps.has(step) }
 }
 
-// The step is the shape's, and isn't in a copy of any listed match.
-pub spec fn is_unexplained(step: Stroke, shape: Shape, findings: [Finding], rules: Rules) -> Bool {
+// A symbol's leftover is those of its steps that aren't in a copy of any listed match.
+pub spec fn is_leftover_step(
+  step: Stroke,
+  shape: Shape,
+  findings: [Finding],
+  rules: Rules,
+) -> Bool {
   shape.steps.has(step) and every finding in findings {
     every part in finding.matches { not is_in_copy(step, shape, part, rules) }
   }
@@ -58,16 +63,16 @@ pub spec fn is_unexplained(step: Stroke, shape: Shape, findings: [Finding], rule
 
 pub spec fn is_leftover(rest: Shape, shape: Shape, findings: [Finding], rules: Rules) -> Bool {
   every step: Stroke {
-    rest.steps.has(step) == is_unexplained(step, shape, findings, rules)
+    rest.steps.has(step) == is_leftover_step(step, shape, findings, rules)
   }
 }
 
-// Any unexplained strokes that are joined together appear, joined like that, in one of the fillers.
-// If parts stand apart, that goes for whole groups, both here and in the filler.
+// Any leftover strokes that are joined together appear, joined like that, in an example's leftover.
+// If parts stand apart, that goes for whole groups, both here and there.
 pub spec fn has_only_shown_strokes(
   shape: Shape,
   findings: [Finding],
-  fillers: [Shape],
+  leftovers: [Shape],
   rules: Rules,
 ) -> Bool {
   opaque
@@ -75,8 +80,8 @@ pub spec fn has_only_shown_strokes(
     if not piece.steps.is_empty()
         and piece.is_connected()
         and piece.lifts_out_of(shape, rules)
-        and every step in piece.steps { is_unexplained(step, shape, findings, rules) } {
-      any filler in fillers { piece.occurs_in(filler, rules) }
+        and every step in piece.steps { is_leftover_step(step, shape, findings, rules) } {
+      any leftover in leftovers { piece.occurs_in(leftover, rules) }
     }
   }
 }
@@ -97,7 +102,7 @@ pub spec fn is_fair(
   symbol: Symbol,
   examples: [Symbol],
   findings: [Finding],
-  fillers: [Shape],
+  leftovers: [Shape],
   rules: Rules,
 ) -> Bool {
   has_known_features = every feature in symbol.features {
@@ -108,7 +113,7 @@ pub spec fn is_fair(
 
   has_known_features
     and can_be_read
-    and has_only_shown_strokes(symbol.shape, findings, fillers, rules)
+    and has_only_shown_strokes(symbol.shape, findings, leftovers, rules)
 }
 
 // Some example has this step too, shifted or in one of the orientations.
@@ -187,7 +192,7 @@ fn erase_copies(edit rest: Shape, shape: Shape, part: Shape, rules: Rules) {
 }
 
 // Returns the strokes that aren't in a copy of any match.
-pub fn leftover(shape: Shape, findings: [Finding], rules: Rules) -> Shape {
+pub fn leftover_of(shape: Shape, findings: [Finding], rules: Rules) -> Shape {
   claim is_leftover(result, shape, findings, rules)
   claim result.lifts_out_of(shape, rules) by { leftover_lifts_out(result, shape, findings, rules) }
 
@@ -196,7 +201,7 @@ pub fn leftover(shape: Shape, findings: [Finding], rules: Rules) -> Shape {
     for done, part in finding.matches {
       invariant every step: Stroke {
         rest.steps.has(step)
-          == (is_unexplained(step, shape, findings[..at], rules)
+          == (is_leftover_step(step, shape, findings[..at], rules)
             and every earlier in finding.matches[..done] {
               not is_in_copy(step, shape, earlier, rules)
             })
@@ -209,32 +214,39 @@ pub fn leftover(shape: Shape, findings: [Finding], rules: Rules) -> Shape {
   rest
 }
 
-// Returns the groups of the shape's leftover that are in no filler.
-fn unseen_groups(shape: Shape, findings: [Finding], fillers: [Shape], rules: Rules) -> List<Shape> {
+// Returns the groups of the shape's leftover that are in no example's.
+fn unseen_groups(
+  shape: Shape,
+  findings: [Finding],
+  leftovers: [Shape],
+  rules: Rules,
+) -> List<Shape> {
   proved require rules.are_closed()
-  claim result.is_empty() == has_only_shown_strokes(shape, findings, fillers, rules)
-  claim if result.is_empty() { are_steps_in_fillers(shape, findings, fillers, rules) }
+  claim result.is_empty() == has_only_shown_strokes(shape, findings, leftovers, rules)
+  claim if result.is_empty() { are_steps_in_leftovers(shape, findings, leftovers, rules) }
 
-  rest = leftover(shape, findings, rules)
+  rest = leftover_of(shape, findings, rules)
   groups = rest.groups()
-  proof groups_settle_it(shape, findings, fillers, rules, rest, groups)
-  proof groups_show_steps(shape, findings, fillers, rules, rest, groups)
-  groups.filter(group => not fillers.any(filler => group.appears_in(filler, rules)))
+  proof groups_settle_it(shape, findings, leftovers, rules, rest, groups)
+  proof groups_show_steps(shape, findings, leftovers, rules, rest, groups)
+  groups.filter(group => not leftovers.any(leftover => group.appears_in(leftover, rules)))
 }
 
-// `fillers` has each example's leftover. A solver has seen those strokes, and can pass over them.
+// `leftovers` has each example's leftover. A solver has seen those strokes, and can pass over them.
 pub fn faults(
   symbol: Symbol,
   examples: [Symbol],
   findings: [Finding],
-  fillers: [Shape],
+  leftovers: [Shape],
   rules: Rules,
 ) -> List<Fault> {
   proved require rules.are_closed()
   proved require every finding in findings { finding.is_right(examples, rules) }
 
-  claim result.is_empty() == is_fair(symbol, examples, findings, fillers, rules)
-  claim if result.is_empty() { are_steps_in_fillers(symbol.shape, findings, fillers, rules) }
+  claim result.is_empty() == is_fair(symbol, examples, findings, leftovers, rules)
+  claim if result.is_empty() {
+    are_steps_in_leftovers(symbol.shape, findings, leftovers, rules)
+  }
 
   var faults = List<Fault>()
   for at, feature in symbol.features {
@@ -257,7 +269,7 @@ pub fn faults(
     if feature_fault(symbol, finding, examples, rules) is some(fault) { faults.push(fault) }
   }
 
-  for group in unseen_groups(symbol.shape, findings, fillers, rules) {
+  for group in unseen_groups(symbol.shape, findings, leftovers, rules) {
     faults.push(:unseen_strokes(group))
   }
 

@@ -27,7 +27,7 @@ test "new strokes are a fault, even with no new feature" {
   expect faults_of(corner_and_slope, "y", "0,0 1,1 3,2") == [:unseen_strokes(shape("1,1 3,2"))]
 }
 
-test "a piece of a part hasn't been shown on its own, but filler has" {
+test "a piece of a part hasn't been shown on its own, but a leftover has" {
   expect faults_of(corner_and_slope, "y", "0,0 1,1 1,2")
     == [:matching_pieces("x", [shape("0,0 0,1")]), :unseen_strokes(shape("1,1 1,2"))]
   expect faults_of(corner_and_slope, "y", "0,0 1,1 4,1") == []

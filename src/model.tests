@@ -215,7 +215,7 @@ pub fn is_unwritten(puzzle: Puzzle, listed: Map<Text, List<Ink>>, feature: Str) 
   listed[feature].is_empty() and puzzle.settings.unwritten.has(feature)
 }
 
-pub fn unexplained(symbol: Symbol, listed: Map<Text, List<Ink>>, settings: Settings) -> Ink {
+pub fn leftover_of(symbol: Symbol, listed: Map<Text, List<Ink>>, settings: Settings) -> Ink {
   ink = ink_of(symbol.shape)
   explained = listed.values().flatten().flat_map(part => copies(part, ink, settings)).flatten()
   ink.filter(step => not explained.has(step))
@@ -236,11 +236,11 @@ pub fn is_supported(puzzle: Puzzle, listed: Map<Text, List<Ink>>, symbol: Symbol
     }
   }
 
-  fillers = puzzle.examples.map(example => unexplained(example, listed, puzzle.settings))
-  subsets_of(unexplained(symbol, listed, puzzle.settings)).all(ink => {
+  leftovers = puzzle.examples.map(example => leftover_of(example, listed, puzzle.settings))
+  subsets_of(leftover_of(symbol, listed, puzzle.settings)).all(ink => {
     not is_connected(ink)
       or (puzzle.settings.parts_stand_apart and not is_clear(ink, ink_of(symbol.shape)))
-      or fillers.any(filler => appears(ink, filler, puzzle.settings))
+      or leftovers.any(leftover => appears(ink, leftover, puzzle.settings))
   })
 }
 

@@ -119,10 +119,10 @@ pub fn write(puzzle: Puzzle, outcome: Outcome) -> Text {
     text.add(section(heading(status), findings.map(finding => finding_lines(puzzle, finding))))
   }
 
-  var fillers = List<Text>(), unfair = List<Text>()
-  for index, filler in outcome.fillers {
-    if filler.steps.is_empty() { continue }
-    fillers.push("  in {puzzle.examples[index].name}: {filler.outline()}\n")
+  var leftovers = List<Text>(), unfair = List<Text>()
+  for index, leftover in outcome.leftovers {
+    if leftover.steps.is_empty() { continue }
+    leftovers.push("  in {puzzle.examples[index].name}: {leftover.outline()}\n")
   }
 
   for index, faults in outcome.faults {
@@ -130,7 +130,7 @@ pub fn write(puzzle: Puzzle, outcome: Outcome) -> Text {
     unfair.push("  {puzzle.tests[index].name}\n{faults.map(fault_lines).join("")}")
   }
 
-  text.add(section("Example strokes that belong to no part", fillers))
+  text.add(section("Example strokes that belong to no part", leftovers))
   text.add(section("Test symbols that depend on something never shown", unfair))
   text + verdict_line(outcome)
 }

@@ -9,7 +9,7 @@ proof fn leftover_lifts_out(rest: Shape, shape: Shape, findings: [Finding], rule
 proof fn groups_settle_it(
   shape: Shape,
   findings: [Finding],
-  fillers: [Shape],
+  leftovers: [Shape],
   rules: Rules,
   rest: Shape,
   groups: [Shape],
@@ -25,14 +25,14 @@ proof fn groups_settle_it(
     any group in groups { group.steps.has(step) }
   }
 
-  claim has_only_shown_strokes(shape, findings, fillers, rules) == every group in groups {
-    any filler in fillers { group.occurs_in(filler, rules) }
+  claim has_only_shown_strokes(shape, findings, leftovers, rules) == every group in groups {
+    any leftover in leftovers { group.occurs_in(leftover, rules) }
   }
 
   prove every joined: Shape {
     if not joined.steps.is_empty()
         and joined.is_connected()
-        and every step in joined.steps { is_unexplained(step, shape, findings, rules) } {
+        and every step in joined.steps { is_leftover_step(step, shape, findings, rules) } {
       any group in groups { joined.is_cut_from(group) }
     }
   } by {
@@ -46,16 +46,16 @@ proof fn groups_settle_it(
   prove every group in groups { group.lifts_out_of(shape, rules) }
   prove every joined: Shape {
     every group in groups {
-      every filler in fillers {
+      every leftover in leftovers {
         if joined.lifts_out_of(shape, rules)
             and joined.is_cut_from(group)
-            and group.occurs_in(filler, rules) {
-          joined.occurs_in(filler, rules)
+            and group.occurs_in(leftover, rules) {
+          joined.occurs_in(leftover, rules)
         }
       }
     }
   } by {
-    shapes.piece_occurs_too(joined, group, filler, rules)
+    shapes.piece_occurs_too(joined, group, leftover, rules)
   }
 }
 
@@ -63,13 +63,13 @@ pub proof fn twins_stay_together(
   symbol: Symbol,
   examples: [Symbol],
   findings: [Finding],
-  fillers: [Shape],
+  leftovers: [Shape],
   rules: Rules,
 ) {
   require evidence.covers_features(findings, examples),
     every finding in findings { finding.has_its_twins(examples) }
 
-  claim if is_fair(symbol, examples, findings, fillers, rules) {
+  claim if is_fair(symbol, examples, findings, leftovers, rules) {
     every feature in symbol.features {
       every other: Text {
         if evidence.are_twins(examples, feature, other) { symbol.features.has(other) }
@@ -86,16 +86,16 @@ pub proof fn twins_stay_together(
   }
 }
 
-spec fn are_steps_in_fillers(
+spec fn are_steps_in_leftovers(
   shape: Shape,
   findings: [Finding],
-  fillers: [Shape],
+  leftovers: [Shape],
   rules: Rules,
 ) -> Bool {
   every step in shape.steps {
-    not is_unexplained(step, shape, findings, rules) or any filler in fillers {
+    not is_leftover_step(step, shape, findings, rules) or any leftover in leftovers {
       any placement: Placement {
-        rules.orientations.has(placement.orientation) and filler.covers(step, placement)
+        rules.orientations.has(placement.orientation) and leftover.covers(step, placement)
       }
     }
   }
@@ -104,7 +104,7 @@ spec fn are_steps_in_fillers(
 proof fn groups_show_steps(
   shape: Shape,
   findings: [Finding],
-  fillers: [Shape],
+  leftovers: [Shape],
   rules: Rules,
   rest: Shape,
   groups: [Shape],
@@ -115,30 +115,29 @@ proof fn groups_show_steps(
   }
 
   claim if every group in groups {
-    any filler in fillers { group.occurs_in(filler, rules) }
+    any leftover in leftovers { group.occurs_in(leftover, rules) }
   } {
-    are_steps_in_fillers(shape, findings, fillers, rules)
+    are_steps_in_leftovers(shape, findings, leftovers, rules)
   }
 }
 
-// A step is either in a copy of a match or in a group that's in a filler, and both are in an
-// example.
+// A step is either in a copy of a match or in a group that's left over, and both are in an example.
 pub proof fn steps_are_shown(
   shape: Shape,
   examples: [Symbol],
   findings: [Finding],
-  fillers: [Shape],
+  leftovers: [Shape],
   rules: Rules,
 ) {
-  require rules.are_closed(), are_steps_in_fillers(shape, findings, fillers, rules)
+  require rules.are_closed(), are_steps_in_leftovers(shape, findings, leftovers, rules)
   require every finding in findings {
     every part in finding.matches {
       any example in examples { part.occurs_in(example.shape, rules) }
     }
   }
 
-  require every filler in fillers {
-    any example in examples { filler.is_cut_from(example.shape) }
+  require every leftover in leftovers {
+    any example in examples { leftover.is_cut_from(example.shape) }
   }
 
   claim every step in shape.steps { is_shown_step(step, examples, rules) }
