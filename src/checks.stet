@@ -230,7 +230,7 @@ pub fn check(puzzle: Puzzle) -> Outcome {
 
 // Each feature has one shape and no twin, or has no shape and needs none. At least one has a shape,
 // and no test symbol has a fault.
-pub spec fn Outcome.is_clear(self) -> Bool {
+pub spec fn Outcome.should_pass(self) -> Bool {
   every finding in @findings {
     (finding.matches.size == 1 and finding.twins.is_empty())
       or (finding.matches.is_empty() and finding.needs_no_part)
@@ -240,7 +240,7 @@ pub spec fn Outcome.is_clear(self) -> Bool {
 }
 
 pub fn Outcome.has_enough_evidence(self) -> Bool {
-  claim result == @is_clear()
+  claim result == @should_pass()
 
   @findings.all(finding => finding.status() is :inferred | :unwritten)
     and @findings.any(finding => finding.status() == :inferred)

@@ -32,7 +32,7 @@ fn main() -> u8 {
 
   // No report says "Enough evidence" unless at least one feature was inferred.
   claim before report.write(_, outcome) {
-    if outcome.is_clear() {
+    if outcome.should_pass() {
       any finding in outcome.findings { finding.status() == :inferred }
     }
   }
@@ -42,7 +42,7 @@ fn main() -> u8 {
 
   // Once that's printed, the exit code gives its verdict.
   claim every checks.check(_) returned outcome {
-    result == if not io.write_stdout returned _ { 3 } else if outcome.is_clear() { 0 } else { 1 }
+    result == if not io.write_stdout returned _ { 3 } else if outcome.should_pass() { 0 } else { 1 }
   }
 
   // A puzzle that isn't checked exits with 2. A request for help goes to cli.report.

@@ -143,7 +143,7 @@ fn Search.offer_components(
   edit offered: Set<List<Stroke>>,
   shape: Shape,
 ) {
-  proved require @rules.are_closed(), @is_in_order(kept, offered)
+  proved require @rules.are_closed(), @accounts_for(kept, offered)
   claim every each in kept {
     (is_part(each, @rules) and @is_distinctive(each) and each.stands_alone_in(shape))
       or any earlier in old kept { identical(each, earlier) }
@@ -151,11 +151,11 @@ fn Search.offer_components(
 
   claim @keeps_parts_in(kept, shape)
     and @keeps_as_much(kept, old kept)
-    and @is_in_order(kept, offered)
+    and @accounts_for(kept, offered)
 
   pieces = @components(shape)
   for at, piece in pieces {
-    invariant @keeps_as_much(kept, old kept) and @is_in_order(kept, offered)
+    invariant @keeps_as_much(kept, old kept) and @accounts_for(kept, offered)
 
     // No match in an earlier piece has been lost.
     invariant every earlier in pieces[..at] { @keeps_all_in(kept, earlier) }
@@ -213,18 +213,18 @@ fn Search.offer_overlaps(
   candidate: Shape,
   symbol: Shape,
 ) {
-  proved require @rules.are_closed(), not @rules.parts_stand_apart, @is_in_order(kept, offered)
+  proved require @rules.are_closed(), not @rules.parts_stand_apart, @accounts_for(kept, offered)
   claim every shape in kept {
     @is_narrowed(shape, [candidate], symbol)
       or any earlier in old kept { identical(shape, earlier) }
   }
 
   claim @keeps_parts_in_both(kept, candidate, symbol)
-  claim @keeps_as_much(kept, old kept) and @is_in_order(kept, offered)
+  claim @keeps_as_much(kept, old kept) and @accounts_for(kept, offered)
 
   placements = candidate.placements_on(symbol, @rules.orientations)
   for placement in placements {
-    invariant @keeps_as_much(kept, old kept) and @is_in_order(kept, offered)
+    invariant @keeps_as_much(kept, old kept) and @accounts_for(kept, offered)
     invariant every shape in kept {
       @is_narrowed(shape, [candidate], symbol)
         or any earlier in old kept { identical(shape, earlier) }
@@ -256,18 +256,18 @@ fn Search.offer_shared_groups(
   candidate: Shape,
   symbol: Shape,
 ) {
-  proved require @rules.are_closed(), @rules.parts_stand_apart, @is_in_order(kept, offered)
+  proved require @rules.are_closed(), @rules.parts_stand_apart, @accounts_for(kept, offered)
   claim every shape in kept {
     @is_narrowed(shape, [candidate], symbol)
       or any earlier in old kept { identical(shape, earlier) }
   }
 
   claim @keeps_parts_in_both(kept, candidate, symbol)
-  claim @keeps_as_much(kept, old kept) and @is_in_order(kept, offered)
+  claim @keeps_as_much(kept, old kept) and @accounts_for(kept, offered)
 
   overlaps = candidate.shared_groups(symbol, @rules)
   for at, shared in overlaps {
-    invariant @keeps_as_much(kept, old kept) and @is_in_order(kept, offered)
+    invariant @keeps_as_much(kept, old kept) and @accounts_for(kept, offered)
     invariant every earlier in overlaps[..at] { @keeps_parts_in(kept, earlier) }
     invariant every shape in kept {
       @is_narrowed(shape, [candidate], symbol)

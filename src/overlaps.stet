@@ -1,5 +1,12 @@
 // Works out what some strokes share with a symbol in every placement. It goes a stroke at a time,
 // since going a step at a time is too slow on a fine grid.
+//
+// `Shape.placements_on` and `Shape.overlap` work out the same overlaps, and the program needs both
+// ways. This one is for the hint, which only asks whether any shape matches. It holds every overlap
+// at once, as a set of step numbers, so that subsets.stet can intersect them quickly. The other is
+// for listing matches, which needs each overlap as a Shape, and only one at a time. The order of
+// its placements also decides which copy of a match is printed, so swapping them would change
+// reports.
 import bitset { BitSet }
 import ./grid { Stroke }
 import ./mirrors { Orientation, Placement }

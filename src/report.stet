@@ -97,7 +97,7 @@ fn section(title: Str, entries: [Text]) -> Text {
 
 fn verdict_line(outcome: Outcome) -> Text {
   claim result.starts_with(
-    if outcome.is_clear() { "Enough evidence: " } else { "Not enough evidence: " }
+    if outcome.should_pass() { "Enough evidence: " } else { "Not enough evidence: " }
   )
 
   verdict = if outcome.has_enough_evidence() { "Enough evidence" } else { "Not enough evidence" }

@@ -290,7 +290,8 @@ fn by_label(steps: [Stroke], labels: [Int]) -> Map<Int, Shape> {
   groups
 }
 
-// Returns each placement that puts at least one of the shape's steps on the symbol.
+// Returns each placement that puts at least one of the shape's steps on the symbol. The top of
+// overlaps.stet says why the hint doesn't use this.
 pub fn Shape.placements_on(self, symbol: Shape, orientations: [Orientation]) -> Set<Placement> {
   claim every placement: Placement {
     result.has(placement)

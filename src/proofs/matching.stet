@@ -53,7 +53,7 @@ spec fn Search.is_in_drawing(self, part: Shape, strokes: [Stroke]) -> Bool {
 }
 
 // Nothing is kept twice, and nothing would be gained by offering a shape again.
-spec fn Search.is_in_order(self, kept: [Shape], offered: Set<List<Stroke>>) -> Bool {
+spec fn Search.accounts_for(self, kept: [Shape], offered: Set<List<Stroke>>) -> Bool {
   are_rivals(kept, @rules) and every strokes in offered {
     every part: Shape {
       if @is_in_drawing(part, strokes) { @keeps(kept, part) }
