@@ -103,23 +103,7 @@ pub fn check(puzzle: Puzzle) -> Outcome {
     }
   }
 
-  // Nor with one that no shape shows, unless the puzzle names it as unwritten.
-  claim every at, symbol in puzzle.tests {
-    every finding in result.findings {
-      if result.faults[at].is_empty() and symbol.features.has(finding.feature) {
-        not finding.matches.is_empty() or puzzle.settings.unwritten.has(finding.feature)
-      }
-    }
-  }
-
-  // No test symbol passes if a reported shape would mislead the solver about it.
-  claim every at, symbol in puzzle.tests {
-    if result.faults[at].is_empty() {
-      every finding in result.findings { fairness.is_readable(symbol, finding, permitted) }
-    }
-  }
-
-  // Nor if any other shape that fits the examples would.
+  // Nor if a shape that fits the examples, listed or not, would mislead the solver about it.
   claim every at, symbol in puzzle.tests {
     every finding in result.findings {
       every part: Shape {
@@ -241,6 +225,11 @@ pub spec fn Outcome.should_pass(self) -> Bool {
 
 pub fn Outcome.has_enough_evidence(self) -> Bool {
   claim result == @should_pass()
+
+  // Rule 8: it's never enough unless at least one feature was inferred.
+  claim if result {
+    any finding in @findings { finding.status() == :inferred }
+  }
 
   @findings.all(finding => finding.status() is :inferred | :unwritten)
     and @findings.any(finding => finding.status() == :inferred)

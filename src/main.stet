@@ -30,13 +30,6 @@ fn main() -> u8 {
 
   claim before io.write_stdout(bytes) { last report.write returned text and bytes == text.bytes }
 
-  // No report says "Enough evidence" unless at least one feature was inferred.
-  claim before report.write(_, outcome) {
-    if outcome.should_pass() {
-      any finding in outcome.findings { finding.status() == :inferred }
-    }
-  }
-
   // No puzzle that was read goes unchecked, or without an attempt to print its report.
   claim after puzzles.read(_) returned _ { checks.check called and io.write_stdout called }
 
