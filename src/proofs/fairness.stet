@@ -86,7 +86,7 @@ pub proof fn twins_stay_together(
   }
 }
 
-spec fn are_steps_in_leftovers(
+pub spec fn are_steps_in_leftovers(
   shape: Shape,
   findings: [Finding],
   leftovers: [Shape],
