@@ -1,17 +1,56 @@
 # Invented Script Puzzle Checker
 
-Finds the recurring stroke shapes inside an invented script's symbols, and checks whether a puzzle's
-examples give enough evidence for their meanings. It prints the inferred parts, the ambiguous
-features, and any test symbols that depend on something the solver was never shown.
+This command is for people who set puzzles about invented scripts, as a linguistics olympiad does. You give
+it example symbols with their meanings, and the test symbols that a solver has to read. It finds the shape
+that stands for each feature of meaning, and tells you whether the examples give a solver enough evidence.
+
+Here is a small puzzle, which is in examples/water.txt. Each symbol has a name, its features, and strokes
+between grid points.
+
+    example river: water
+      0,0 1,1 2,0
+    example flood: water, big
+      0,0 1,1 2,0
+      4,0 4,2
+    example tower: big
+      0,0 0,2
+
+    test lake: big, water
+      0,0 0,2
+      1,1 2,2 3,1
+
+To build the checker and run it on that puzzle, type this in the project's folder:
 
     stet build
-    tmp/main examples/landscape.txt
+    tmp/main examples/water.txt
 
-That prints [this report](examples/landscape.report). Give `-` to read standard input. The exit code
-is 0 if at least one feature is inferred, every other is inferred or unwritten, and every test symbol is
-supported. It's 1 if not, 2 if the puzzle can't be read, and 3 if the report can't be written.
+It prints this report, which says that the wave means "water", that the post means "big", and that a solver
+could read `lake`:
+
+    Inferred parts
+      water (examples river, flood)
+        in river: 0,0 1,1; 1,1 2,0
+          o       o
+            \   /
+              o
+      big (examples flood, tower)
+        in flood: 4,0 4,2
+          o
+          |
+          o
+          |
+          o
+
+    Enough evidence: 2 of 2 features inferred, 1 of 1 test symbol supported.
+
+For a puzzle that fails, see [landscape.txt](examples/landscape.txt) and [its report](examples/landscape.report).
+
+Give `-` in place of a file to read standard input. The exit code is 0 if there's enough evidence, and 1 if
+there isn't. It's 2 if the puzzle can't be read, and 3 if the report can't be written.
 
 ## Writing a puzzle
+
+A puzzle is a text file, which has any settings and then the symbols.
 
     mirror left-right          # settings come first, and are optional
 
@@ -39,6 +78,12 @@ supported. It's 1 if not, 2 if the puzzle can't be read, and 3 if the report can
   symbol's first strokes. Nor is a heading that's deleted, or one that's commented out and has no colon.
 - Some examples may have no features, but the puzzle is refused unless at least one has a feature.
 
+Three slips aren't refused, because each reads as a list of features:
+- A setting that has run into an `unwritten` line becomes part of a feature's name, and has no effect. That
+  happens in `unwritten a, dual mirror left-right`.
+- A second colon in a heading belongs to a feature, so `example pa:: p, a` has the feature `: p`.
+- A comma always separates features, so `1,000` is the two features `1` and `000`.
+
 ## Parts that stand apart
 
 A shape normally appears in a symbol even where other strokes touch it. So a letter that looks like a
@@ -62,7 +107,8 @@ piece of another one has no part. If your letters are drawn clear of each other,
 All four features are then inferred. Without the first line, g and i have no part.
 
 With it, a shape appears only where a copy of it meets or crosses none of the symbol's other strokes,
-and one such copy is enough. So a group of touching strokes is never split:
+and one such copy is enough. So a *group*, which is all the strokes that are joined by touching, is never
+split:
 - A match is one whole group, or with `allow gaps`, one or more. Its pieces are only its whole groups,
   so a corner and a box that both match a feature compete for it.
 - Another feature's part is taken out of a match only where it stands clear.
@@ -104,12 +150,15 @@ The exit code is then 0, and the report ends like this:
     Enough evidence: 4 of 4 features inferred, 1 of 1 test symbol supported.
 
 **It's up to you to judge whether a solver can work out when an unwritten feature applies.** The checker
-doesn't: it would also support a test symbol that's drawn as `ki` is, with the answer `k, i, a`.
+doesn't. It even supports a test symbol that's drawn just as an example is, but whose answer differs in an
+unwritten feature, such as `ki` with the answer `k, i, a`, or `ka` with just `k`.
 
 - The last line doesn't count an unwritten feature, and a test symbol may have it. That symbol is still
   flagged if no example has the feature, or if it separates it from one that's in just the same examples.
 - If a shape does match a feature that you named, a solver could go by it. So the feature is inferred or
-  ambiguous, and is counted, as if you hadn't named it.
+  ambiguous, and is counted, as if you hadn't named it. That can happen by chance, as when the only two
+  consonants that are shown bare have a stroke that no other example has. The report doesn't then mention
+  that you named the feature.
 - A puzzle still needs one inferred feature to pass.
 - Several `unwritten` lines add up. It does no harm to name a feature again on another line, or one that
   no symbol has.
@@ -118,8 +167,10 @@ doesn't: it would also support a test symbol that's drawn as `ki` is, with the a
 
 A shape *matches* a feature if it appears in exactly the examples with that feature. The largest
 matches are listed, with their coordinates in the first of those examples, and each stands for its
-own pieces. If a feature is only ever shown with a more common one, the match is also listed without that
-one's part, where what's left still matches. Every shape that's listed for that feature counts as its
+own *pieces*, which are any smaller shapes in it.
+
+If a feature is only ever shown with a more common one, the match is also listed without that one's
+part, where what's left still matches. Every shape that's listed for that feature counts as its
 part, however long the chain of features. If parts can be taken out in several ways, the smallest pieces
 that they leave are all listed. But if more than ten copies could each be taken out of one largest match,
 they're only taken out singly and all together. The report then says that smaller shapes may compete
@@ -137,17 +188,30 @@ unwritten, if it separates features that the examples only show together, if its
 its features by any match, or if it has strokes that the examples don't explain. That includes a match
 that's only a piece of a listed one, which is then printed with its coordinates in the listed one.
 
+The puzzle has enough evidence if at least one feature is inferred, every other is inferred or unwritten, and
+every test symbol is *supported*, which means that it isn't flagged.
+
+There are three things to check by eye:
+- A new figure is supported if copies of small parts cover it. If one feature is a dash and another is a
+  tick, a large box passes as the two, though no example has a corner or a long line.
+- Two parts of a test symbol may share a stroke, even if no example shows parts that merge.
+- A picture can misdraw a shallow or steep slant. A shallow one may be just a mark at its middle, and a steep
+  one may make an `X` beside a stroke that it doesn't cross. The coordinates are right.
+
 ## What's proved, and what's tested
 
 The proofs start from the puzzle as it was read, and cover the runs that finish. They're about what the
 checker works out, such as each feature's list of shapes. **That the report prints all of that is only
-tested.** Of its text, just the closing "Enough evidence" or "Not enough evidence" is proved. Most of the
-claims are at the top of `check` in src/checks.stet, `weigh` in src/evidence.stet and `main`.
+tested.** Of its text, just the closing "Enough evidence" or "Not enough evidence" is proved.
 
-Below, a *step* is the stretch of a stroke from one grid point to the next. A match has to be in one piece,
-unless gaps are allowed.
+To find a rule's claim, start at `check` in src/checks.stet, whose claims go by the numbered rules in
+[NOTES.md](NOTES.md). Most of the others are on `weigh` in src/evidence.stet and on `main`. To check all of
+the proofs and tests, run `stet prove --thorough` and then `stet test --thorough --scripts`.
 
-Proved, about shapes:
+Below, a *step* is the stretch of a stroke from one grid point to the next. A match's strokes have to be
+connected, unless gaps are allowed.
+
+These are proved about shapes:
 - A stroke that's drawn in two aligned halves has the same steps as one that's drawn whole, and a symbol
   is just the set of its steps.
 - The coordinates that are worked out for a shape draw exactly that shape.
@@ -155,7 +219,7 @@ Proved, about shapes:
   the puzzle's reflections, alone or combined. No other reflection counts. If parts stand apart, it also
   has to touch none of the symbol's other strokes there. The same goes for a copy or a piece, below.
 
-About features:
+These are proved about features:
 - Every listed match appears in exactly the examples with its feature.
 - No match is missed: each one is listed, or is a piece of one that is.
 - Every feature of the examples gets the verdict that the table above gives.
@@ -168,13 +232,13 @@ About features:
   limit of ten.
 - For any other feature, no listed match is a copy or a piece of another.
 
-About test symbols and the verdict:
+These are proved about test symbols and the verdict:
 - A test symbol is supported exactly when all of these hold:
   - Each of its features is in an example, and has a match or is unwritten.
   - It separates no features that are in just the same examples.
   - Every match of its own features appears in it, and no match of any other does, listed or not.
-  - Each connected group of its strokes that no listed match covers appears among one example's
-    uncovered strokes.
+  - Each group in its *leftover*, which is the strokes that no listed match covers, appears in one
+    example's leftover.
 - So it's never supported with a feature, or even one step, that no example has.
 - Whichever match a solver goes by, they're right about whether a supported symbol has that feature. An
   unwritten feature has no match, so this says nothing about whether a solver would get that one right.
@@ -183,55 +247,47 @@ About test symbols and the verdict:
   enough evidence", and the code is 1. The code is 3 if the report can't be written, and 2 if the puzzle
   can't be read.
 
-About `parts stand apart`:
+These are proved about `parts stand apart`:
 - With it, no other stroke touches a listed match, at its coordinates in the first example with its feature.
 - With it, each example or supported test symbol has an untouched copy of each listed match of its features.
-- With it, an example's strokes that belong to no part are whole groups.
+- With it, an example's leftover is made of whole groups.
 - With it or without, a feature gets a hint exactly when no shape matches it, and some shape would with
   the setting the other way. That goes for an unwritten feature too.
 
-Only tested:
-- Reading the file, including its settings, and refusing a mistake with its line.
-- The report's text: that each feature, shape, hint, warning and flagged test symbol is printed in its
-  place, the pictures, and the last line's counts, which leave out unwritten features.
-- The reasons that are given for flagging a test symbol, such as that other strokes touch a shape.
-- That once other features' parts are taken out of a match, only the smallest pieces are listed, each just
-  once. On small generated puzzles, the lists and the verdicts are compared with trying every subset of steps.
-- The limit of ten: that copies are counted correctly, that a list is marked as cut short only if one
-  match has more than ten, and that they're then also taken out all together.
-- That moving or reordering the symbols, or mirroring them as permitted, changes no verdict, listed shape
-  or warning.
-- That the formula for whether two steps touch, which the proofs rely on, agrees with plain geometry.
+These are only tested:
+- The file is read as it's written, including its settings, and a mistake is refused with its line.
+- The report prints each feature, shape, picture, hint, warning and flagged test symbol in its place. Its last
+  line's counts are right, and leave out unwritten features.
+- The right reasons are given for flagging a test symbol, such as that other strokes touch a shape.
+- Once other features' parts are taken out of a match, only the smallest pieces are listed, each just once.
+  On small generated puzzles, the lists and the verdicts are compared with trying every subset of steps.
+- Copies are counted correctly toward the limit of ten. A list is marked as cut short only if one match has
+  more than ten, and they're then also taken out all together.
+- Moving or reordering the symbols, or mirroring them as permitted, changes no verdict, listed shape or
+  warning.
+- The formula for whether two steps touch, which the proofs rely on, agrees with plain geometry.
 
 Overflow and indexes that aren't proved safe are checked at run time.
 
 ## Speed
 
-A syllabary of 870 examples takes 0.3 seconds or less. Time grows quickly with how crowded the
-symbols are, and with the square of a stroke's length in grid steps: 20 random symbols of 40 strokes
-each, with every reflection, take about 10 seconds, and two strokes of 10,000 steps take about 20.
-Each test symbol adds such a comparison with the shapes of each feature that it lacks. A match with
-hundreds of copies of another feature's part in it can have hundreds of pieces to list. Those copies
-and pieces are all held at once, so a match of 6,000 steps with a part of 2,000 in it takes about 900
-MB.
+A puzzle on a coarse grid is quick, even if it has many symbols. A syllabary of 870 examples takes well under a
+second. When parts stand apart, long strokes are quick too.
 
-With `allow gaps`, taking a short part out of a long stroke grows with about the cube of its length: a
-one-step part in a stroke of 500 steps takes 3 seconds, and in one of 1,000 it takes 30. A chain of features
-multiplies that, since the copies of each listed shape are all taken out of the next feature's match. With
-strokes of 1, 200 and 400 steps, a chain of three takes 3 seconds and about 1 GB.
+These can take from seconds to minutes, and some need a gigabyte of memory:
+- Crowded symbols are slow, such as 20 that have 40 strokes each, under every reflection.
+- Strokes of thousands of steps are slow, since time grows with the square of their length. Each test symbol
+  adds to that. A long part that fits a longer match in many places also takes a lot of memory, and can leave
+  hundreds of pieces to list.
+- With `allow gaps`, strokes of hundreds of steps are slow if a short part has to be taken out of them. A chain
+  of features, each only shown with the one before, multiplies that. Without `parts stand apart`, even words
+  whose letters are 20 steps wide take seconds.
+- With both `allow gaps` and `parts stand apart`, a symbol of many hundreds of separate strokes is slow.
+- A feature with no part, written or not, is searched for again for its hint. With both of those settings,
+  that's slow if some examples lack the feature and letters are about 500 steps wide, or sooner with more
+  words or reflections. Without `allow gaps`, it can take as long as the puzzle would if parts could touch.
 
-When parts stand apart, long strokes are quick, but with `allow gaps` time grows with about the cube of
-the number of groups: two symbols of 300 separate strokes take 2 seconds, and two of 1,000 take over a
-minute.
-
-For its hint, a feature with no part, written or not, is searched for again with the setting the other way.
-With `parts stand apart`, `allow gaps` and a reflection, seven words of four letters take a tenth of a second
-if the letters are 100 units wide, and 2 or 3 seconds if they're 500. These can still be slow:
-- A finer grid than that, if some examples lack the feature. With letters 1,000 wide, those words take 9
-  seconds and 500 MB, and with 1,500 they take 20 seconds and 1 GB.
-- More reflections or many more words, if some lack the feature. The seven words with letters 500 wide take
-  9 seconds with every reflection, and 120 words with letters 100 wide take 4 with just one.
-- A hint without `allow gaps`, unless one step or one whole group matches. It takes as long as the puzzle
-  would without `parts stand apart`, so two strokes of 10,000 steps can take 20 seconds.
-- `allow gaps` on a fine grid without `parts stand apart`, since every largest match is then listed. The
-  seven words take 3 seconds with letters just 20 wide.
+If your puzzle is slow, first draw it on the coarsest grid that shows its shapes. Then permit only the
+reflections that it uses, leave out `allow gaps` unless a part needs it, and say `parts stand apart` if they do.
+It also helps to show each feature without the one that it always comes with, and to leave an unwritten
+feature out of the headings until your last check.

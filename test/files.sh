@@ -2,6 +2,14 @@
 # Real files, pipes and disks.
 . "$(dirname "$0")/helpers.sh"
 
+# README.md begins with this puzzle and its report, just as they are.
+as_one_line() { tr '\n' '|' < "$1"; }
+check 0 "$project/examples/water.txt"
+for shown in "$project/examples/water.txt" out; do
+  sed 's/^./    &/' "$shown" > indented
+  as_one_line "$project/README.md" | grep -qF -- "$(as_one_line indented)" || fail "README.md lacks $shown"
+done
+
 check 1 - < "$project/examples/landscape.txt"
 diff "$project/examples/landscape.report" out
 check 2 missing.txt
