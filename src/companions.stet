@@ -153,7 +153,6 @@ fn shapes_for(
   companions = features.filter(other => is_companion(search.examples, search.feature, other))
   parts = companions.flat_map(other => earlier[other].listing.shapes)
   listing = with_remainders(search, search.largest_matches(), parts)
-  prove takes_out(search, listing.shapes, listing.is_cut_short, parts)
   proof fewer_are_taken_out_too(search, listing, parts, parts_of(companions, earlier))
   FeatureShapes { companions, listing }
 }
@@ -180,6 +179,7 @@ fn shapes_by_feature(examples: [Symbol], rules: Rules) -> Map<Text, FeatureShape
     prove every other: Text {
       if comes_with(examples, feature, other) { by_feature.has(other) }
     } by {
+      // A companion is in more examples, so it was sorted ahead of this feature.
       companion_is_commoner(examples, feature, other)
       prove commonest_first.has(other)
     }

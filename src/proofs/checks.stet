@@ -46,7 +46,6 @@ proof fn no_step_is_new(outcome: Outcome, puzzle: Puzzle, rules: Rules) {
 
   claim outcome.supports_no_new_step(puzzle, rules)
 
-  prove every at, leftover in outcome.leftovers { leftover.is_cut_from(puzzle.examples[at].shape) }
   prove every at, symbol in puzzle.tests {
     if outcome.supports(at) {
       every step in symbol.shape.steps { fairness.is_shown_step(step, puzzle.examples, rules) }

@@ -142,7 +142,6 @@ pub proof fn inferred_shape_needs_each_part(
   require any each in findings { identical(each, other) }
 
   claim every part in other.matches { not search.matches_without(finding.matches[0], part) } by {
-    prove are_companion_parts(other.matches, search, findings)
     prove takes_out(search, finding.matches, finding.is_cut_short, other.matches)
     matching.remainder_is_another_shape(search, finding.matches, part)
   }
