@@ -218,7 +218,7 @@ proof fn gcd_scales(x: Distance, y: Distance, times: Distance) {
 }
 
 // Every point of a step sorts between its ends, so it can't touch one that starts after it ends.
-pub proof fn later_step_should_pass(a: Stroke, b: Stroke) {
+pub proof fn later_step_is_clear(a: Stroke, b: Stroke) {
   require b.from > a.to
   claim not a.touches(b)
 

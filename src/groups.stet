@@ -44,7 +44,7 @@ fn Shape.likely_places(self, groups: [Shape], rules: Rules) -> List<Placement> {
       }
     }
   } by {
-    group_should_pass(first, self, symbol, placement)
+    group_is_clear(first, self, symbol, placement)
     clear_part_fills_a_group(first, symbol, groups, placement)
   }
 
@@ -57,7 +57,7 @@ fn Shape.has_clear(self, part: Shape, placement: Placement, groups: [Shape]) -> 
 
   if not @has_all_placed(part, placement) { return false }
   drawn = @under(part, placement)
-  proof image_should_pass(part, self, drawn, placement)
+  proof image_is_clear(part, self, drawn, placement)
   proof splits_no_group(drawn, self, groups)
   groups.all(group => {
     drawn.steps.has_all(group.steps) or not group.steps.any(step => drawn.steps.has(step))

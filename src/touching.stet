@@ -47,7 +47,7 @@ pub fn label_groups(steps: [Stroke]) -> List<Int> {
       if steps[j].from > step.to {
         prove every k in j..steps.size { not step.touches(steps[k]) } by {
           prove steps[j] <= steps[k]
-          grid.later_step_should_pass(step, steps[k])
+          grid.later_step_is_clear(step, steps[k])
         }
 
         break

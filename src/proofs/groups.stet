@@ -63,7 +63,7 @@ proof fn clear_in_turn(a: Shape, b: Shape, c: Shape, first: Placement, next: Pla
 }
 
 // A part stands clear just where the steps that it lands on stand alone.
-pub proof fn image_should_pass(part: Shape, symbol: Shape, drawn: Shape, placement: Placement) {
+pub proof fn image_is_clear(part: Shape, symbol: Shape, drawn: Shape, placement: Placement) {
   require drawn.is_cut_from(symbol), drawn.is_image_of(part, placement)
   claim part.fits(symbol, placement)
   claim part.is_clear_in(symbol, placement) == drawn.stands_alone_in(symbol)
@@ -119,7 +119,7 @@ proof fn clear_part_fills_a_group(
 }
 
 // Whole groups of a shape that stands clear do so too.
-proof fn group_should_pass(group: Shape, part: Shape, symbol: Shape, placement: Placement) {
+proof fn group_is_clear(group: Shape, part: Shape, symbol: Shape, placement: Placement) {
   require group.stands_alone_in(part),
     part.fits(symbol, placement),
     part.is_clear_in(symbol, placement)
@@ -203,7 +203,7 @@ proof fn shared_groups_are_clear(
       }
     }
   } by {
-    image_should_pass(group, symbol, target, placement)
+    image_is_clear(group, symbol, target, placement)
   }
 
   prove every step in shared.steps {

@@ -80,7 +80,7 @@ pub proof fn copies_are_places(shape: Shape, drawn: Shape, part: Shape, rules: R
         and part.is_clear_in(shape, placement) == drawn.stands_alone_in(shape)
     }
   } by {
-    image_should_pass(part, shape, drawn, placement)
+    image_is_clear(part, shape, drawn, placement)
   }
 }
 
