@@ -2,6 +2,7 @@
 // are in all of its examples, so its matches are also listed without them.
 part of evidence
 
+// What's listed for a feature, and the companions whose parts were taken out of its matches.
 data FeatureShapes { companions: List<Text>, listing: Listing }
 
 // The feature is never shown without the other, which is also shown without it.

@@ -135,7 +135,7 @@ pub fn weigh(examples: [Symbol], rules: Rules, unwritten: [Text]) -> List<Findin
       and finding.needs_no_part == unwritten.has(finding.feature)
   }
 
-  // Nothing else depends on what's named as unwritten.
+  // A feature's place, shapes and twins don't depend on what's named as unwritten.
   claim result.size == features_of(examples).size and every at, finding in result {
     finding.feature == features_of(examples)[at]
       and finding.is_made_from(shapes_by_feature(examples, rules))
@@ -148,6 +148,7 @@ pub fn weigh(examples: [Symbol], rules: Rules, unwritten: [Text]) -> List<Findin
       or any other in result { comes_with(examples, finding.feature, other.feature) }
   }
 
+  // What's left of a largest match without its companions' listed shapes is listed too.
   claim every finding in result {
     finding.takes_out_companions(finding.search(examples, rules), result)
   } by {
